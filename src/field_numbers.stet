@@ -1,0 +1,29 @@
+// A collector's running numbers, such as 105, No. 105a or HB-0105.
+import unicode
+
+// The last run of digits is the running number. What comes before it names a series, and what
+// follows it, such as the letter for one specimen of a lot, has no bearing on the order.
+pub data TypedNumber { prefix: Text, digits: Text, suffix: Text }
+
+pub fn parse(text: Str) -> TypedNumber? {
+  end = (try text.bytes.find_last_where(byte => byte.is_digit())) + 1
+  before = text.bytes[..end].find_last_where(byte => not byte.is_digit())
+  start = if before is some(at) { at + 1 } else { 0 }
+  TypedNumber { prefix: text[..start], digits: text[start..end], suffix: text[end..] }
+}
+
+// Returns none if there are too many digits for a number.
+pub fn TypedNumber.value(self) -> Int? { @digits.parse_digits(10) }
+
+// Numbers are only compared within a series. Case, punctuation and a "No." don't make a new one.
+pub fn TypedNumber.series(self) -> Text {
+  key = unicode.name_key(@prefix)
+  words = key.split_in(ascii_set(" .-_/:#")).filter(word => not word.is_empty())
+  if words.last() is some("no" | "nr") {
+    words[..words.size - 1].join(" ")
+  } else {
+    words.join(" ")
+  }
+}
+
+pub fn TypedNumber.text(self) -> Text { "{@prefix}{@digits}{@suffix}" }
