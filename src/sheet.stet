@@ -1,0 +1,52 @@
+// Reads the columns that we need from a CSV file that people keep in a spreadsheet.
+import csv
+import unicode
+
+// Something that's wrong with a whole file, so that no check can be made.
+pub data Mistake { line: Size, message: Text }
+
+// A column may go by several headings. The first of them that the file has is used.
+pub data Column { headings: List<Text>, is_optional: Bool = false }
+
+// The cells are trimmed, and in the order that their columns were asked for.
+pub data Row { line: Size, cells: List<Text> }
+
+// Leaves out blank rows. An optional column that the file lacks has empty cells.
+pub fn read(text: Str, columns: [Column]) -> List<Row> {
+  read_rows(text, columns) catch csv.ParseError(e) {
+    fail Mistake { line: e.line, message: "{e.kind.message()}" }
+  }
+}
+
+fn read_rows(text: Str, columns: [Column]) -> List<Row> {
+  var reader = csv.named_reader(text, csv.guess_separator(text))
+  positions = columns.map(column => find_column(reader.names, column))
+  var rows = List<Row>()
+  while reader.next() {
+    cells: List<Text> = positions.map(position => {
+      if position is some(at) { Text(unicode.trim(reader.row[at])) } else { "" }
+    })
+
+    if cells.any(cell => not cell.is_empty()) { rows.push(Row { line: reader.line, cells }) }
+  }
+
+  rows
+}
+
+fn find_column(header: [Text], column: Column) -> Int? {
+  for heading in column.headings {
+    key = heading_key(heading)
+    at = header.find_where(name => heading_key(name) == key) else continue
+    if header.count(name => heading_key(name) == key) > 1 {
+      fail Mistake { line: 1, message: "two columns are named {heading}" }
+    }
+
+    return at
+  }
+
+  if column.is_optional { return none }
+  fail Mistake { line: 1, message: "no column is named {column.headings.join(" or ")}" }
+}
+
+// Makes "Field number", "field_number" and "fieldNumber" the same.
+fn heading_key(heading: Str) -> Text { heading.lower_ascii().replace("_", "").replace(" ", "") }

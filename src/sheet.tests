@@ -1,0 +1,24 @@
+const columns: List<Column> = [
+  Column { headings: ["field_number", "recordNumber"] },
+  Column { headings: ["note"], is_optional: true },
+]
+
+test "columns are found however their headings are typed" {
+  expect read("Note;other;Field Number\r\n a ;x;7\r\n;;\r\nb;y;8\r\n", columns)
+    == [Row { line: 2, cells: ["7", "a"] }, Row { line: 4, cells: ["8", "b"] }]
+  expect read("\u{feff}recordNumber,x\n7,y\n", columns) == [Row { line: 2, cells: ["7", ""] }]
+}
+
+test "a file that can't be read says where" {
+  expect read(each("", "note\na\n"), columns) fails Mistake {
+    line: 1,
+    message: "no column is named field_number or recordNumber",
+  }
+
+  expect read("field_number,Field number\n", columns) fails Mistake {
+    line: 1,
+    message: "two columns are named field_number",
+  }
+
+  expect read("field_number,note\n1,a\n2,b,c\n", columns) fails Mistake { line: 3, .. }
+}
