@@ -86,7 +86,15 @@ pub fn Speeds.reach(self, start: Day, end: Day) -> Int {
 }
 
 // Whether someone could be in one place on `start`, and `km` away on `end`.
+pub spec fn in_reach(speeds: Speeds, km: Km, start: Day, end: Day) -> Bool {
+  start <= end
+    and (speeds.surely_allows(km, start, end)
+      or km <= speeds.eras.sum(era => era.km_per_day * era.days_within(start, end)))
+}
+
 pub fn Speeds.allows(self, km: Km, start: Day, end: Day) -> Bool {
+  claim result == in_reach(self, km, start, end)
+
   start <= end and (@surely_allows(km, start, end) or km <= @reach(start, end))
 }
 
@@ -96,14 +104,10 @@ pub fn Speeds.surely_allows(self, km: Km, start: Day, end: Day) -> Bool {
 }
 
 // Setting out earlier or arriving later never makes a journey impossible.
-pub proof fn more_time_helps(
-  speeds: Speeds,
-  km: Km,
-  start: Day,
-  end: Day,
-  earlier: Day,
-  later: Day,
-) {
-  require earlier <= start, end <= later
-  claim if speeds.allows(km, start, end) { speeds.allows(km, earlier, later) }
+pub proof fn more_time_helps(speeds: Speeds, km: Km, start: Day, end: Day) {
+  claim every earlier: Day, later: Day {
+    if earlier <= start and end <= later and in_reach(speeds, km, start, end) {
+      in_reach(speeds, km, earlier, later)
+    }
+  }
 }

@@ -1,0 +1,69 @@
+// Entries and speeds for the other tests, and a slow model of the rule to compare the code with.
+import ./conflicts { Entry, Number }
+import ./dates { Span }
+import ./places
+import ./speeds { Speeds }
+
+pub fn steady(km_per_day: Int) -> Speeds { speeds.read("from,to,km_per_day\n,,{km_per_day}\n") }
+
+// An entry on the equator, where a degree of longitude is 111 km.
+pub fn entry(first: Int, last: Int, longitude: Int?, number: Int? = none) -> Entry {
+  Entry {
+    record: 0,
+    days: Span { first, last },
+    place: if longitude is some(east) { places.parse("0", "{east}")?.place() } else { none },
+    number: number.map(value => Number { series: 0, value }),
+  }
+}
+
+pub fn on(day: Int, longitude: Int?, number: Int? = none) -> Entry {
+  entry(day, day, longitude, number)
+}
+
+// A small world, in which generated entries often clash. It spans the change of speed in 1970.
+pub data Sketch {
+  start: Small,
+  length: Length,
+  longitude: Small?,
+  number: Small?,
+  is_series_b: Bool,
+}
+
+pub type Small = Int where 0 <= it <= 11
+
+pub table Length | days: Int {
+  exact          | 0
+  two            | 1
+  week           | 6
+}
+
+pub fn small_world_speeds() -> Speeds { speeds.read("from,to,km_per_day\n,1969,120\n1970,,250\n") }
+
+pub fn Sketch.entry(self) -> Entry {
+  var sketched = entry(@start - 6, @start - 6 + @length.days, @longitude, @number)
+  if @is_series_b and edit sketched.number is some(number) { number.series = 1 }
+  sketched
+}
+
+// Written from the rule's words, with a day at a time.
+pub fn model_agree(a: Entry, a_day: Int, b: Entry, b_day: Int) -> Bool {
+  if a.number is some(x) and b.number is some(y) and x.series == y.series {
+    if (x.value - y.value) * (a_day - b_day) < 0 { return false }
+  }
+
+  (some(here), some(there)) = (a.place, b.place) else return true
+  var km = (here.longitude - there.longitude).abs().to_int(:down) * 111_195 / 1000
+  for day in min(a_day, b_day)..=max(a_day, b_day) {
+    km -= if day < 0 { 120 } else { 250 }
+  }
+
+  km <= 0
+}
+
+pub fn model_rules_out(other: Entry, subject: Entry, day: Int) -> Bool {
+  for other_day in other.days.first..=other.days.last {
+    if model_agree(subject, day, other, other_day) { return false }
+  }
+
+  true
+}
