@@ -8,6 +8,11 @@ pub data Span { first: Day, last: Day } where first <= last
 
 pub fn Span.has(self, day: Int) -> Bool { @first <= day <= @last }
 
+// How far apart the nearest days of two spans are, which is 0 if they overlap.
+pub fn Span.days_from(self, other: Span) -> Int {
+  max(max(other.first - @last, @first - other.last), 0)
+}
+
 // A year, month and day as they were typed, where 0 means that the label doesn't say. They needn't
 // be on the calendar, since 1923-25-03 is just the kind of slip that we look for.
 pub data Parts { year: time.Year, month: TwoDigits = 0, day: TwoDigits = 0 }

@@ -1,0 +1,113 @@
+// Weighs one record against many. A partial date may be ruled out piece by piece, by several.
+import ./conflicts { Entry, ruled_out_days, rules_out }
+import ./dates { Day, Span }
+import ./speeds { Speeds }
+
+// The days of a record that `witness` rules out.
+pub data Objection { witness: Entry, days: Span }
+
+// An impossible record comes with a few objections that between them cover its date.
+pub type Outcome = possible(Day) | impossible(List<Objection>)
+
+// Specimens with one date and place are one stop on the journey. They're often typed once and
+// copied down, so they count as a single witness.
+pub fn is_same_stop(a: Entry, b: Entry) -> Bool { a.days == b.days and a.place == b.place }
+
+// `subject` could be from `day`, as far as any of the witnesses can tell.
+pub spec fn fits_on(speeds: Speeds, witnesses: [Entry], subject: Entry, day: Day) -> Bool {
+  subject.days.has(day)
+    and every witness in witnesses { not rules_out(speeds, witness, subject, day) }
+}
+
+pub fn objections(speeds: Speeds, witnesses: [Entry], subject: Entry) -> List<Objection> {
+  claim every objection in result {
+    witnesses.has(objection.witness) and every day in objection.days.first..=objection.days.last {
+      rules_out(speeds, objection.witness, subject, day)
+    }
+  }
+
+  claim every witness in witnesses {
+    every day in subject.days.first..=subject.days.last {
+      if rules_out(speeds, witness, subject, day) {
+        any objection in result { objection.days.has(day) }
+      }
+    }
+  }
+
+  var found = List<Objection>()
+  for witness in witnesses {
+    if ruled_out_days(speeds, witness, subject) is some(days) {
+      found.push(Objection { witness, days })
+    }
+  }
+
+  found
+}
+
+// Finds the first day that the subject could be from.
+pub fn examine(speeds: Speeds, witnesses: [Entry], subject: Entry) -> Outcome {
+  claim if result is :possible(day) { fits_on(speeds, witnesses, subject, day) }
+  claim if result is :impossible(_) {
+    every day in subject.days.first..=subject.days.last {
+      any witness in witnesses { rules_out(speeds, witness, subject, day) }
+    }
+  }
+
+  raised = objections(speeds, witnesses, subject)
+  var cited = List<Objection>(), next: Int = subject.days.first
+  while next <= subject.days.last {
+    objection = best_objection(raised, subject, next, none) else return :possible(next)
+    cited.push(objection)
+    next = objection.days.last + 1
+  }
+
+  :impossible(cited)
+}
+
+// Returns objections from two different stops for each of the subject's days, if there are such.
+// Then no single mistake elsewhere could clear it.
+pub fn corroborate(speeds: Speeds, witnesses: [Entry], subject: Entry) -> List<Objection>? {
+  claim if result is not none {
+    every day in subject.days.first..=subject.days.last {
+      is_ruled_out_twice(speeds, witnesses, subject, day)
+    }
+  }
+
+  raised = objections(speeds, witnesses, subject)
+  var cited = List<Objection>(), next: Int = subject.days.first
+  while next <= subject.days.last {
+    one = try best_objection(raised, subject, next, none)
+    another = try best_objection(raised, subject, next, one.witness)
+    cited.push_unique(one)
+    cited.push_unique(another)
+    next = min(one.days.last, another.days.last) + 1
+  }
+
+  cited
+}
+
+pub spec fn is_ruled_out_twice(
+  speeds: Speeds,
+  witnesses: [Entry],
+  subject: Entry,
+  day: Day,
+) -> Bool {
+  any a in witnesses {
+    any b in witnesses {
+      not is_same_stop(a, b)
+        and rules_out(speeds, a, subject, day)
+        and rules_out(speeds, b, subject, day)
+    }
+  }
+}
+
+// Of the objections to `day`, takes the one that lasts longest, and then the nearest in date, since
+// a few close neighbors are the easiest evidence for a person to check.
+fn best_objection(raised: [Objection], subject: Entry, day: Day, other_than: Entry?) -> Objection? {
+  raised
+    .filter(objection => {
+      objection.days.has(day)
+        and not (other_than is some(heard) and is_same_stop(heard, objection.witness))
+    })
+    .min_by(objection => (-objection.days.last, objection.witness.days.days_from(subject.days)))
+}
