@@ -67,11 +67,7 @@ pub fn examine(speeds: Speeds, witnesses: [Entry], subject: Entry) -> Outcome {
 // Returns objections from two different stops for each of the subject's days, if there are such.
 // Then no single mistake elsewhere could clear it.
 pub fn corroborate(speeds: Speeds, witnesses: [Entry], subject: Entry) -> List<Objection>? {
-  claim if result is not none {
-    every day in subject.days.first..=subject.days.last {
-      is_ruled_out_twice(speeds, witnesses, subject, day)
-    }
-  }
+  claim if result is not none { is_corroborated(speeds, witnesses, subject) }
 
   raised = objections(speeds, witnesses, subject)
   var cited = List<Objection>(), next: Int = subject.days.first
@@ -86,12 +82,24 @@ pub fn corroborate(speeds: Speeds, witnesses: [Entry], subject: Entry) -> List<O
   cited
 }
 
-pub spec fn is_ruled_out_twice(
+pub spec fn is_corroborated(speeds: Speeds, witnesses: [Entry], subject: Entry) -> Bool {
+  every day in subject.days.first..=subject.days.last {
+    is_ruled_out_twice(speeds, witnesses, subject, day)
+  }
+}
+
+pub proof fn more_witnesses_still_corroborate(
   speeds: Speeds,
-  witnesses: [Entry],
+  few: [Entry],
+  many: [Entry],
   subject: Entry,
-  day: Day,
-) -> Bool {
+) {
+  require every witness in few { many.has(witness) }
+  require is_corroborated(speeds, few, subject)
+  claim is_corroborated(speeds, many, subject)
+}
+
+spec fn is_ruled_out_twice(speeds: Speeds, witnesses: [Entry], subject: Entry, day: Day) -> Bool {
   any a in witnesses {
     any b in witnesses {
       not is_same_stop(a, b)
