@@ -1,0 +1,16 @@
+test "a name is found whatever its case, periods and spaces" {
+  known = read("alias,collector\nBates,H. W. Bates\nHWB,h.w. bates\nH. W. Bates,H. W. Bates\n")
+  expect known.collector(each("BATES", "H.W.  Bates")) == "H. W. Bates"
+  expect known.collector("hwb").map(name => key(name)) == "h w bates"
+  expect known.collector("F. Bates") == "F. Bates"
+}
+
+test "a placeholder is nobody, and an alias can make one" {
+  known = read("alias,collector\nnative collector,unknown\n")
+  expect known.collector(each("", "Anon.", "UNKNOWN", "?", "Native collector")) is none
+}
+
+test "a name can't stand for two collectors" {
+  row = each("Bates,F. Bates", "H. W. Bates,Henry", "Henry,Bates", "Henry,", ",Henry")
+  expect read("alias,collector\nBates,H. W. Bates\n{row}\n") fails Mistake { line: 3, .. }
+}

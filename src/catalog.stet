@@ -1,0 +1,123 @@
+// The specimen records, as typed and as understood.
+import unicode
+import ./aliases { Aliases }
+import ./conflicts { Entry, Number }
+import ./dates { TypedDate }
+import ./field_numbers { TypedNumber }
+import ./places { TypedPlace }
+import ./sheet { Column }
+
+// The second headings are Darwin Core's, which most collection databases export.
+const columns: List<Column> = [
+  Column { headings: ["catalog_number", "id"] },
+  Column { headings: ["collector", "recordedBy"] },
+  Column { headings: ["date", "eventDate"] },
+  Column { headings: ["latitude", "decimalLatitude"] },
+  Column { headings: ["longitude", "decimalLongitude"] },
+  Column { headings: ["recordNumber", "field_number"] },
+  Column { headings: ["series"], is_optional: true },
+  Column { headings: ["locality"], is_optional: true },
+]
+
+pub table Field | title: Str {
+  date          | "date"
+  place         | "coordinates"
+  number        | "field number"
+}
+
+// Each part is none if its cell is blank or can't be read.
+pub data Label { date: TypedDate?, place: TypedPlace?, number: TypedNumber? }
+
+pub data Record {
+  position: Size,
+  line: Size,
+  id: Text,
+  locality: Text,
+  date: Text,  // This and the next two are as they were typed.
+  place: Text,
+  number: Text,
+  label: Label,
+  series: Int,  // The same for all field numbers that belong to one run
+}
+
+pub data Collector { name: Text, records: List<Size> }
+
+// A record that names no collector is in nobody's list.
+pub data Catalog { records: List<Record>, collectors: List<Collector> }
+
+pub fn read(text: Str, known: Aliases) -> Catalog {
+  var records = List<Record>(), collectors = Map<Text, Collector>()
+  var series_ids = Map<(Text, Text?), Int>()
+  for position, row in sheet.read(text, columns) {
+    [id, name, date, latitude, longitude, number, notebook, locality] =
+      row.cells else panic("there's a cell for each column")
+    label = Label {
+      date: dates.parse(date),
+      place: places.parse(latitude, longitude),
+      number: field_numbers.parse(number),
+    }
+
+    place: Text = if latitude.is_empty() and longitude.is_empty() {
+      ""
+    } else {
+      "{latitude}, {longitude}"
+    }
+
+    series =
+      series_ids.get_or_insert((unicode.name_key(notebook), label.number?.series()), position)
+    records.push(Record {
+      position,
+      line: row.line,
+      id,
+      locality,
+      date,
+      place,
+      number,
+      label,
+      series,
+    })
+
+    usual = known.collector(name) else continue
+    collectors.get_or_insert(aliases.key(usual), Collector { name: usual, records: [] }).records
+      .push(position)
+  }
+
+  Catalog { records, collectors: collectors.values() }
+}
+
+// What the record would say if this were its label. Without a date, it says nothing.
+pub fn Record.entry_with(self, label: Label) -> Entry? {
+  Entry {
+    record: @position,
+    days: try label.date?.days(),
+    place: label.place?.place(),
+    number: label.number?.value().map(value => Number { series: @series, value }),
+  }
+}
+
+pub fn Record.entry(self) -> Entry? { @entry_with(@label) }
+
+pub fn Label.is_usable(self, field: Field) -> Bool {
+  match field {
+    :date => @date?.days() is not none
+    :place => @place?.place() is not none
+    :number => @number?.value() is not none
+  }
+}
+
+// Says what's wrong with a field that's filled in, but can't be used.
+pub fn Record.flaw(self, field: Field) -> Str? {
+  if @label.is_usable(field) { return none }
+  match field {
+    :date if @date.is_empty() => none
+    :date if @label.date is none => "The date can't be read."
+    :date => "The date isn't on the calendar."
+    :place if @place.is_empty() => none
+    :place if @label.place is none => "The coordinates can't be read."
+    :place => "The coordinates aren't on the globe."
+
+    // "s.n." is the usual way to write that there's no number.
+    :number if aliases.key(@number) is "" | "s n" | "sn" => none
+    :number => "The field number can't be read."
+  }
+}
