@@ -1,0 +1,118 @@
+// These tests run the real main on a simulated machine.
+import server/scenarios { CommandResult, run_command, write_file }
+
+const header = "id,collector,date,latitude,longitude,field_number\n"
+
+fn with_files(scene: fn()) {
+  scenarios.run(
+    main,
+    autostart: false,
+    files: [
+      ("speeds", "from,to,km_per_day\n1800,1999,100\n"),
+      ("aliases", "alias,collector\nA.O.,Ada Orr\n"),
+    ],
+    scene,
+  )
+}
+
+fn run_on(rows: [Str]) -> CommandResult {
+  write_file("catalog", "{header}{rows.join("\n")}")
+  run_command("catalog --speeds speeds --aliases aliases")
+}
+
+test "a plausible catalog passes, whatever other collectors were doing" with scenarios {
+  with_files(() => {
+    expect run_on([
+      "a,Ada Orr,1923-05-03,0,0,2",
+      "b,Bo Li,1923-05-03,0,90,1",
+      "c,Ada Orr,1923-05,0,9,3",
+    ])
+      == CommandResult {
+        stdout: "3 records by 2 collectors: 0 probably wrong, 0 in doubt, 0 with unusable cells.\n",
+      }
+  })
+}
+
+test "two continents in a day, under two names" with scenarios {
+  with_files(() => {
+    result = run_on(["a,Ada Orr,1923,0,0,", "b,A.O.,1923-05-03,0,0,", "c,Ada Orr,1923-05-03,0,90,"])
+    expect result.exit_code == 1
+    expect result.stdout.starts_with("""
+      == Ada Orr ==
+
+      Either could be wrong: b or c
+        | b  line 3  1923-05-03  0, 0
+        | c  line 4  1923-05-03  0, 90
+        b is 10,007 km from c, but their dates allow only 100 km.
+      """)
+    expect run_command("catalog --speeds speeds").stdout.contains("Either") == false
+  })
+}
+
+test "a partial date that's squeezed out is shown with the records that squeeze it" with scenarios {
+  with_files(() => {
+    result = run_on(["a,X,1923-05-03,0,0,1", "b,X,1923-05,0,10,2", "c,X,1923-05-20,0,0,3"])
+    expect result.stdout.contains("""
+      Any of these could be wrong: b, a or c
+        | b  line 3  1923-05     0, 10  2
+        | a  line 2  1923-05-03  0, 0   1
+        | c  line 4  1923-05-20  0, 0   3
+        If it's from 1923-05-01 to 1923-05-13, b is 1,111 km from a, but their dates allow only 1,100 km.
+        If it's from 1923-05-10 to 1923-05-31, b is 1,111 km from c, but their dates and field numbers allow only 1,100 km.
+      """)
+  })
+}
+
+test "specimens with the same trouble are blamed together" with scenarios {
+  with_files(() => {
+    result = run_on([
+      "a,X,1923-05-03,,,10", "b,X,1923-05-04,,,20", "c,X,1923-05-04,,,20", "d,X,1923-05-05,,,12",
+      "e,X,1923-05-06,,,13",
+    ])
+    expect result.stdout.contains("""
+      Probably wrong: b and c
+        | b  line 3  1923-05-04    20
+        | c  line 4  1923-05-04    20
+        | d  line 5  1923-05-05    12
+        | e  line 6  1923-05-06    13
+        b has a higher field number than d, but an earlier date.
+        b has a higher field number than e, but an earlier date.
+      """)
+  })
+}
+
+test "what couldn't be checked is said" with scenarios {
+  with_files(() => {
+    result = run_on(["a,anon,1923,0,0,", "\u{1b}b,X,spring,0,0,", ",X,1923,,,", "d,X,1293,0,0,"])
+    expect result == CommandResult {
+      exit_code: 1,
+      stdout: """
+        == Cells that couldn't be used ==
+
+        Needs a look: \u{fffd}b
+          | \u{fffd}b  line 3  spring  0, 0
+          The date can't be read.
+
+        4 records by 1 collector: 0 probably wrong, 0 in doubt, 1 with unusable cells.
+        Not checked, with no collector: a.
+        Not checked, with no date: \u{fffd}b.
+        Travel not checked, with no coordinates: line 4.
+        Travel not fully checked, with no speed for the date: d.
+
+        """,
+    }
+  })
+}
+
+test "a file that can't be used stops the check" with scenarios {
+  with_files(() => {
+    expect run_command("nowhere --speeds speeds")
+      == CommandResult { exit_code: 2, stderr: "labelcheck: nowhere: no such file or folder\n" }
+    expect run_command("aliases --speeds aliases") == CommandResult {
+      exit_code: 2,
+      stderr: "labelcheck: aliases: line 1: no column is named from\n",
+    }
+
+    expect run_command("catalog").exit_code == 2
+  })
+}

@@ -1,0 +1,137 @@
+// Checks a whole catalog, and lays out what was found for a person to read.
+import printf
+import unicode
+import ./catalog { Catalog, Field, Record }
+import ./findings { Finding, Suspect, group_alike }
+import ./speeds { Speeds }
+import ./wording { name, names }
+
+// It counts records, and not findings.
+pub type Report {
+  pub readonly text: Text = "",
+  blamed: Int = 0,
+  in_doubt: Int = 0,
+  flawed: Int = 0,
+}
+
+pub fn Report.is_clean(self) -> Bool { @blamed == 0 and @in_doubt == 0 and @flawed == 0 }
+
+pub fn check(speeds: Speeds, specimens: Catalog) -> Report {
+  var report = Report {}
+  for collector in specimens.collectors.sorted_by(collector => unicode.name_key(collector.name)) {
+    found = findings.find(speeds, specimens.records, collector)
+    if not found.is_empty() { report.add_heading(collector.name) }
+    for finding in found { report.add_finding(speeds, specimens.records, finding) }
+  }
+
+  report.add_flaws(specimens.records)
+  report.add_summary(speeds, specimens)
+  report
+}
+
+// The catalog's text may have control characters, which mustn't reach the terminal.
+fn Report.add(edit self, line: Str) { @text.add("{printf.replace_control_chars(line)}\n") }
+
+fn Report.add_heading(edit self, title: Str) {
+  @add("== {title} ==")
+  @add("")
+}
+
+fn Report.add_finding(edit self, speeds: Speeds, records: [Record], finding: Finding) {
+  suspects = finding.suspects()
+  var shown = Set.of(suspects.map(suspect => suspect.entry.record))
+  for suspect in suspects {
+    shown.extend(suspect.cited.map(objection => objection.witness.record))
+  }
+
+  match finding {
+    :blame(_) => {
+      @blamed += suspects.size
+      @add("Probably wrong: {names(records, suspects.map(suspect => suspect.entry.record))}")
+    }
+    :doubt(_) => {
+      @in_doubt += shown.size
+      which = if shown.size == 2 { "Either" } else { "Any of these" }
+      @add("{which} could be wrong: {names(records, shown.keys(), "or")}")
+    }
+  }
+
+  @add_table(records, shown.keys())
+  @add_reasons(speeds, records, suspects)
+  @add("")
+}
+
+fn Report.add_table(edit self, records: [Record], positions: [Size]) {
+  rows = positions.map(position => {
+    record = records[position]
+    row: List<Text> = [
+      record.id,
+      "line {record.line}",
+      record.date,
+      record.place,
+      record.number,
+      record.locality,
+    ]
+    row
+  })
+
+  for line in unicode.format_table(rows, []).lines() { @add("  | {line.trim_end()}") }
+}
+
+// When two records rule each other out altogether, it's only said once.
+fn Report.add_reasons(edit self, speeds: Speeds, records: [Record], suspects: [Suspect]) {
+  var explained = Set<(Size, Size)>()
+  for group in group_alike(suspects) {
+    subject = group[0].entry
+    for objection in group[0].cited {
+      if explained.has((objection.witness.record, subject.record)) { continue }
+      if objection.days == subject.days {
+        explained.add((subject.record, objection.witness.record))
+      }
+
+      @add("  {wording.reason(speeds, records, subject, objection)}")
+    }
+  }
+}
+
+fn Report.add_flaws(edit self, records: [Record]) {
+  for record in records {
+    if Field.all.all(field => record.flaw(field) is none) { continue }
+    if @flawed == 0 { @add_heading("Cells that couldn't be used") }
+    @flawed += 1
+    @add("Needs a look: {name(record)}")
+    @add_table(records, [record.position])
+    for field in Field.all {
+      if record.flaw(field) is some(flaw) { @add("  {flaw}") }
+    }
+
+    @add("")
+  }
+}
+
+fn Report.add_summary(edit self, speeds: Speeds, specimens: Catalog) {
+  records = specimens.records
+  credited = Set.of(specimens.collectors.flat_map(collector => collector.records))
+  var no_collector = List<Size>(), no_date = List<Size>(), no_place = List<Size>()
+  var no_speed = List<Size>()
+  for record in records {
+    match record.entry() {
+      _ if not credited.has(record.position) => no_collector.push(record.position)
+      none => no_date.push(record.position)
+      some(entry) if entry.place is none => no_place.push(record.position)
+      some(entry) if not speeds.covers(entry.days) => no_speed.push(record.position)
+      some(_) => {}
+    }
+  }
+
+  size = "{records.size.with_noun("record", "records")} by {specimens.collectors.size.with_noun("collector", "collectors")}"
+  @add("{size}: {@blamed} probably wrong, {@in_doubt} in doubt, {@flawed} with unusable cells.")
+  @add_note(records, "Not checked, with no collector", no_collector)
+  @add_note(records, "Not checked, with no date", no_date)
+  @add_note(records, "Travel not checked, with no coordinates", no_place)
+  @add_note(records, "Travel not fully checked, with no speed for the date", no_speed)
+}
+
+fn Report.add_note(edit self, records: [Record], note: Str, positions: [Size]) {
+  if not positions.is_empty() { @add("{note}: {names(records, positions)}.") }
+}

@@ -1,0 +1,57 @@
+// The sentences that explain a finding.
+import time
+import ./catalog { Record }
+import ./conflicts { Entry, is_numbered_before, km_between }
+import ./dates { Span }
+import ./evidence { Objection }
+import ./speeds { Speeds }
+
+const most_names = 5
+
+pub fn name(record: Record) -> Text {
+  if record.id.is_empty() { "line {record.line}" } else { record.id }
+}
+
+// Lists records as "A, B and C", and cuts a long list short.
+pub fn names(records: [Record], positions: [Size], conjunction: Str = "and") -> Text {
+  var parts = positions.first_items(most_names).map(position => name(records[position]))
+  if positions.size > most_names {
+    parts.push("{(positions.size - most_names).with_commas()} more")
+  }
+
+  last = parts.pop() else panic("there's a record to name")
+  if parts.is_empty() { last } else { "{parts.join(", ")} {conjunction} {last}" }
+}
+
+pub fn reason(speeds: Speeds, records: [Record], subject: Entry, objection: Objection) -> Text {
+  (days, witness) = (objection.days, objection.witness)
+  (this, that) = (name(records[subject.record]), name(records[witness.record]))
+  opening = if days == subject.days { this } else { "If it's from {days_text(days)}, {this}" }
+  must_lead = is_numbered_before(subject, witness)
+  must_follow = is_numbered_before(witness, subject)
+  if must_lead and days.first > witness.days.last {
+    return "{opening} has a lower field number than {that}, but a later date."
+  }
+
+  if must_follow and days.last < witness.days.first {
+    return "{opening} has a higher field number than {that}, but an earlier date."
+  }
+
+  leading = speeds.reach(days.first, witness.days.last)
+  following = speeds.reach(witness.days.first, days.last)
+  by_dates = max(leading, following)
+  allowed = if must_lead { leading } else if must_follow { following } else { by_dates }
+  km = km_between(subject, witness)
+  cause = if by_dates < km {
+    "their dates allow only {by_dates.with_commas()}"
+  } else {
+    "their dates and field numbers allow only {allowed.with_commas()}"
+  }
+
+  "{opening} is {km.with_commas()} km from {that}, but {cause} km."
+}
+
+fn days_text(days: Span) -> Text {
+  (first, last) = (time.Date.from_day_number(days.first), time.Date.from_day_number(days.last))
+  if first == last { "{first}" } else { "{first} to {last}" }
+}
