@@ -2,12 +2,13 @@
 import graph { UnionFind }
 import ./catalog { Collector, Record }
 import ./conflicts { Entry }
-import ./evidence { Objection }
+import ./corrections { Context, Correction }
+import ./evidence { Objection, is_same_stop }
 import ./speeds { Speeds }
-import ./verdicts { Verdict }
+import ./verdicts { Judgment }
 
-// A record that's impossible, and the evidence against it.
-pub data Suspect { entry: Entry, cited: List<Objection> }
+// A record that's impossible, the evidence against it, and what would put it right.
+pub data Suspect { entry: Entry, cited: List<Objection>, corrections: List<Correction> }
 
 // In a doubt, nobody is blamed. It has all of the suspects that cite each other.
 pub type Finding = blame(List<Suspect>) | doubt(List<Suspect>)
@@ -27,11 +28,16 @@ pub fn find(speeds: Speeds, records: [Record], collector: Collector) -> List<Fin
 
   var blamed = List<Suspect>(), doubted = List<Suspect>()
   for at, entry in entries {
-    match judgment.verdicts[at] {
-      :fits(_) => {}
-      :in_doubt(cited) => doubted.push(Suspect { entry, cited })
-      :blamed(cited) => blamed.push(Suspect { entry, cited })
+    verdict = judgment.verdicts[at]
+    (:in_doubt(cited) | :blamed(cited)) = verdict else continue
+    context = context_for(entries, judgment, entry)
+    suspect = Suspect {
+      entry,
+      cited,
+      corrections: corrections.find(speeds, context, records[entry.record]),
     }
+
+    if verdict is :blamed(_) { blamed.push(suspect) } else { doubted.push(suspect) }
   }
 
   blames = group_alike(blamed).map(group => Finding.blame(group))
@@ -39,9 +45,40 @@ pub fn find(speeds: Speeds, records: [Record], collector: Collector) -> List<Fin
   (blames + doubts).sorted_by(finding => finding.suspects()[0].entry.days.first)
 }
 
+// Leaves out blamed records, and those in doubt at the suspect's own stop, which may share its
+// slip.
+fn context_for(entries: [Entry], judgment: Judgment, suspect: Entry) -> Context {
+  require judgment.verdicts.size == entries.size
+  claim every at, entry in entries {
+    if judgment.verdicts[at] is :fits(_)
+        or (judgment.verdicts[at] is :in_doubt(_) and not is_same_stop(entry, suspect)) {
+      result.witnesses.has(entry)
+    }
+  }
+
+  var context = Context { witnesses: [], settled: [] }
+  for at, entry in entries {
+    match judgment.verdicts[at] {
+      :fits(day) => {
+        context.witnesses.push(entry)
+        if entry.days.first < entry.days.last { context.settled.push((entry, day)) }
+      }
+      :in_doubt(_) => if not is_same_stop(entry, suspect) { context.witnesses.push(entry) }
+      :blamed(_) => {}
+    }
+  }
+
+  context
+}
+
 // Specimens from one stop are shown together, if there's the same to say about each of them.
 pub fn group_alike(suspects: [Suspect]) -> List<List<Suspect>> {
-  suspects.group_by(suspect => (suspect.entry.days, suspect.entry.place, suspect.cited)).values()
+  groups = suspects.group_by(suspect => {
+    advice = suspect.corrections.map(correction => correction.candidate.text())
+    (suspect.entry.days, suspect.entry.place, suspect.cited, advice)
+  })
+
+  groups.values()
 }
 
 fn group_linked(suspects: [Suspect]) -> List<List<Suspect>> {

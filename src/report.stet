@@ -2,6 +2,7 @@
 import printf
 import unicode
 import ./catalog { Catalog, Field, Record }
+import ./corrections { Correction }
 import ./findings { Finding, Suspect, group_alike }
 import ./speeds { Speeds }
 import ./wording { name, names }
@@ -58,6 +59,11 @@ fn Report.add_finding(edit self, speeds: Speeds, records: [Record], finding: Fin
 
   @add_table(records, shown.keys())
   @add_reasons(speeds, records, suspects)
+  for group in group_alike(suspects) {
+    who = names(records, group.map(suspect => suspect.entry.record))
+    @add_corrections(records, who, group[0].corrections)
+  }
+
   @add("")
 }
 
@@ -90,6 +96,19 @@ fn Report.add_reasons(edit self, speeds: Speeds, records: [Record], suspects: [S
       }
 
       @add("  {wording.reason(speeds, records, subject, objection)}")
+    }
+  }
+}
+
+fn Report.add_corrections(edit self, records: [Record], who: Str, found: [Correction]) {
+  if found.is_empty() { @add("  No common slip would make {who} fit.") }
+  for correction in found {
+    if correction.is_borne_out() {
+      @add("  {who} would fit with {wording.change(correction)}.")
+      @add("      before: {wording.neighbor(records, correction.entry, correction.before)}")
+      @add("      after:  {wording.neighbor(records, correction.entry, correction.after)}")
+    } else {
+      @add("  Nothing rules out {wording.change(correction)} for {who}, but no record is near it.")
     }
   }
 }

@@ -2,6 +2,7 @@
 import time
 import ./catalog { Record }
 import ./conflicts { Entry, is_numbered_before, km_between }
+import ./corrections { Correction }
 import ./dates { Span }
 import ./evidence { Objection }
 import ./speeds { Speeds }
@@ -54,4 +55,22 @@ pub fn reason(speeds: Speeds, records: [Record], subject: Entry, objection: Obje
 fn days_text(days: Span) -> Text {
   (first, last) = (time.Date.from_day_number(days.first), time.Date.from_day_number(days.last))
   if first == last { "{first}" } else { "{first} to {last}" }
+}
+
+pub fn change(correction: Correction) -> Text {
+  candidate = correction.candidate
+  "{candidate.field.title} {candidate.text()} ({candidate.slip.description})"
+}
+
+// Describes the record on one side of a correction, so that a person can see that it fits.
+pub fn neighbor(records: [Record], corrected: Entry, side: Entry?) -> Text {
+  entry = side else return "no record"
+  record = records[entry.record]
+  var text = "{name(record)}, {record.date}"
+  if entry.number is not none { text.add(", field number {record.number}") }
+  if entry.place is not none and corrected.place is not none {
+    text.add(", {km_between(corrected, entry).with_commas()} km away")
+  }
+
+  text
 }

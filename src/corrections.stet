@@ -1,0 +1,106 @@
+// Tries each slip on a record, and keeps those that would make it fit its collector's others.
+import ./catalog { Record }
+import ./conflicts { Entry, is_numbered_before, km_between, ruled_out_days }
+import ./dates { Day }
+import ./evidence { examine, fits_on }
+import ./slips { Candidate }
+import ./speeds { Speeds }
+
+// Almost any date fits while the collector is unheard of, so a new one is only borne out by field
+// numbers on both sides, or by a neighbor this close.
+const near_days = 31
+const near_km = 500
+
+// A date this far beyond all of the collector's others only fits by leaving them behind.
+const beyond_days = 183
+
+// What a correction has to fit. `settled` has a possible day for each witness with a partial date.
+pub data Context { witnesses: List<Entry>, settled: List<(Entry, Day)> }
+
+// The record as corrected, a day that it could then be from, and its neighbors on that day.
+pub data Correction { candidate: Candidate, entry: Entry, day: Day, before: Entry?, after: Entry? }
+
+pub spec fn is_sound(speeds: Speeds, witnesses: [Entry], correction: Correction) -> Bool {
+  fits_on(speeds, witnesses, correction.entry, correction.day)
+}
+
+// The likeliest comes first.
+pub fn find(speeds: Speeds, context: Context, record: Record) -> List<Correction> {
+  claim every correction in result { is_sound(speeds, context.witnesses, correction) }
+
+  slips.candidates(record.label)
+    .filter_map(candidate => try_candidate(speeds, context, record, candidate))
+    .sorted_by(correction => (not correction.is_borne_out(), correction.mean_km()))
+}
+
+fn try_candidate(
+  speeds: Speeds,
+  context: Context,
+  record: Record,
+  candidate: Candidate,
+) -> Correction? {
+  claim if result is some(correction) {
+    is_sound(speeds, context.witnesses, correction)
+      and correction.candidate == candidate
+      and record.entry_with(candidate.label) == correction.entry
+  }
+
+  // A value that can't be used would fit only because it says nothing.
+  if not candidate.label.is_usable(candidate.field) { return none }
+  entry = try record.entry_with(candidate.label)
+  :possible(day) = examine(speeds, context.witnesses, entry) else return none
+  if crowds_out_another(speeds, context, entry) { return none }
+  (before, after) = neighbors(context.witnesses, entry, day)
+  correction = Correction { candidate, entry, day, before, after }
+  if correction.is_stranded() { none } else { correction }
+}
+
+// The corrected record might rule out the last days that a partial date had left.
+fn crowds_out_another(speeds: Speeds, context: Context, entry: Entry) -> Bool {
+  context.settled.any(((other, day)) => {
+    ruled_out_days(speeds, entry, other) is some(days)
+      and days.has(day)
+      and examine(speeds, (copy context.witnesses) + [entry], other) is :impossible(_)
+  })
+}
+
+fn neighbors(witnesses: [Entry], entry: Entry, day: Day) -> (Entry?, Entry?) {
+  before: Entry? = witnesses
+    .filter(other => other.days.last <= day and not is_numbered_before(entry, other))
+    .max_by(other => (other.days.last, other.number?.value else 0))
+  after: Entry? = witnesses
+    .filter(
+      other => other.days.first >= day and not is_numbered_before(other, entry) and before != other
+    )
+    .min_by(other => (other.days.first, other.number?.value else 0))
+  (before, after)
+}
+
+fn Correction.sides(self) -> List<Entry> { [@before, @after].filter_map(side => side) }
+
+// A new place or number is tested by the very records that caught the old one.
+pub fn Correction.is_borne_out(self) -> Bool {
+  if @candidate.field != :date { return true }
+  if @before is some(before)
+      and @after is some(after)
+      and is_numbered_before(before, @entry)
+      and is_numbered_before(@entry, after) {
+    return true
+  }
+
+  @sides().any(
+    side => side.days.days_from(@entry.days) <= near_days and km_between(side, @entry) <= near_km
+  )
+}
+
+fn Correction.is_stranded(self) -> Bool {
+  sides = @sides()
+  @candidate.field == :date
+    and sides.size < 2
+    and sides.all(side => side.days.days_from(@entry.days) > beyond_days)
+}
+
+fn Correction.mean_km(self) -> Int {
+  sides = @sides()
+  if sides.is_empty() { 0 } else { sides.sum(side => km_between(side, @entry)) / sides.size }
+}
