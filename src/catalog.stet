@@ -121,3 +121,5 @@ pub fn Record.flaw(self, field: Field) -> Str? {
     :number => "The field number can't be read."
   }
 }
+
+pub fn Record.is_flawed(self) -> Bool { Field.all.any(field => @flaw(field) is not none) }

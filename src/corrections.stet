@@ -65,10 +65,11 @@ fn crowds_out_another(speeds: Speeds, context: Context, entry: Entry) -> Bool {
 }
 
 fn neighbors(witnesses: [Entry], entry: Entry, day: Day) -> (Entry?, Entry?) {
-  before: Entry? = witnesses
+  others = witnesses.filter(other => other.record != entry.record)
+  before: Entry? = others
     .filter(other => other.days.last <= day and not is_numbered_before(entry, other))
     .max_by(other => (other.days.last, other.number?.value else 0))
-  after: Entry? = witnesses
+  after: Entry? = others
     .filter(
       other => other.days.first >= day and not is_numbered_before(other, entry) and before != other
     )

@@ -19,8 +19,11 @@ pub fn Finding.suspects(self) -> [Suspect] {
   }
 }
 
-// The findings are in order of date.
-pub fn find(speeds: Speeds, records: [Record], collector: Collector) -> List<Finding> {
+// The findings are in order of date. `repairs` has the corrections for cells that can't be used,
+// such as a 25th month, by the position of their record.
+pub data Review { findings: List<Finding>, repairs: Map<Size, List<Correction>> }
+
+pub fn review(speeds: Speeds, records: [Record], collector: Collector) -> Review {
   entries = collector.records
     .filter_map(position => records[position].entry())
     .sorted_by(entry => (entry.days.first, entry.days.last, entry.number?.value else 0))
@@ -42,16 +45,26 @@ pub fn find(speeds: Speeds, records: [Record], collector: Collector) -> List<Fin
 
   blames = group_alike(blamed).map(group => Finding.blame(group))
   doubts = group_linked(doubted).map(group => Finding.doubt(group))
-  (blames + doubts).sorted_by(finding => finding.suspects()[0].entry.days.first)
+  findings = (blames + doubts).sorted_by(finding => finding.suspects()[0].entry.days.first)
+
+  var repairs = Map<Size, List<Correction>>()
+  for position in collector.records {
+    record = records[position]
+    if not record.is_flawed() { continue }
+    repairs[position] = corrections.find(speeds, context_for(entries, judgment, none), record)
+      .filter(correction => record.flaw(correction.candidate.field) is not none)
+  }
+
+  Review { findings, repairs }
 }
 
 // Leaves out blamed records, and those in doubt at the suspect's own stop, which may share its
 // slip.
-fn context_for(entries: [Entry], judgment: Judgment, suspect: Entry) -> Context {
+fn context_for(entries: [Entry], judgment: Judgment, suspect: Entry?) -> Context {
   require judgment.verdicts.size == entries.size
   claim every at, entry in entries {
     if judgment.verdicts[at] is :fits(_)
-        or (judgment.verdicts[at] is :in_doubt(_) and not is_same_stop(entry, suspect)) {
+        or (judgment.verdicts[at] is :in_doubt(_) and not is_at_stop(entry, suspect)) {
       result.witnesses.has(entry)
     }
   }
@@ -63,12 +76,16 @@ fn context_for(entries: [Entry], judgment: Judgment, suspect: Entry) -> Context 
         context.witnesses.push(entry)
         if entry.days.first < entry.days.last { context.settled.push((entry, day)) }
       }
-      :in_doubt(_) => if not is_same_stop(entry, suspect) { context.witnesses.push(entry) }
+      :in_doubt(_) => if not is_at_stop(entry, suspect) { context.witnesses.push(entry) }
       :blamed(_) => {}
     }
   }
 
   context
+}
+
+fn is_at_stop(entry: Entry, stop: Entry?) -> Bool {
+  stop is some(other) and is_same_stop(entry, other)
 }
 
 // Specimens from one stop are shown together, if there's the same to say about each of them.

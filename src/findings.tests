@@ -6,7 +6,7 @@ fn advice(rows: [Str], position: Size) -> Text {
   lines = rows.map(row => "id,X,{row}\n").join("")
   specimens =
     catalog.read("id,collector,date,latitude,longitude,field_number\n{lines}", Aliases.empty())
-  suspects = find(steady(100), specimens.records, specimens.collectors[0])
+  suspects = review(steady(100), specimens.records, specimens.collectors[0]).findings
     .flat_map(finding => copy finding.suspects())
   suspect =
     suspects.first_where(suspect => suspect.entry.record == position) else return "not a suspect"

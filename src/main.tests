@@ -81,6 +81,29 @@ test "specimens with the same trouble are blamed together" with scenarios {
   })
 }
 
+test "a slip is also tried on a date or a place that can't exist" with scenarios {
+  with_files(() => {
+    result =
+      run_on(["a,X,1923-03-24,5,120,1", "b,X,1923-25-03,5,120,2", "c,X,1923-03-26,120.5,5,3"])
+    expect result.stdout.contains("""
+      Needs a look: b
+        | b  line 3  1923-25-03  5, 120  2
+        The date isn't on the calendar.
+        b would fit with date 1923-03-25 (day and month swapped).
+            before: a, 1923-03-24, field number 1, 0 km away
+            after:  c, 1923-03-26, field number 3
+
+      Needs a look: c
+        | c  line 4  1923-03-26  120.5, 5  3
+        The coordinates aren't on the globe.
+        c would fit with coordinates 5, 120.5 (latitude and longitude swapped).
+            before: a, 1923-03-24, field number 1, 55 km away
+            after:  no record
+
+      """)
+  })
+}
+
 test "what couldn't be checked is said" with scenarios {
   with_files(() => {
     result = run_on(["a,anon,1923,0,0,", "\u{1b}b,X,spring,0,0,", ",X,1923,,,", "d,X,1293,0,0,"])

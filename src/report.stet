@@ -18,14 +18,15 @@ pub type Report {
 pub fn Report.is_clean(self) -> Bool { @blamed == 0 and @in_doubt == 0 and @flawed == 0 }
 
 pub fn check(speeds: Speeds, specimens: Catalog) -> Report {
-  var report = Report {}
+  var report = Report {}, repairs = Map<Size, List<Correction>>()
   for collector in specimens.collectors.sorted_by(collector => unicode.name_key(collector.name)) {
-    found = findings.find(speeds, specimens.records, collector)
-    if not found.is_empty() { report.add_heading(collector.name) }
-    for finding in found { report.add_finding(speeds, specimens.records, finding) }
+    review = findings.review(speeds, specimens.records, collector)
+    if not review.findings.is_empty() { report.add_heading(collector.name) }
+    for finding in review.findings { report.add_finding(speeds, specimens.records, finding) }
+    for position, found in review.repairs { repairs[position] = found }
   }
 
-  report.add_flaws(specimens.records)
+  report.add_flaws(specimens.records, repairs)
   report.add_summary(speeds, specimens)
   report
 }
@@ -113,15 +114,19 @@ fn Report.add_corrections(edit self, records: [Record], who: Str, found: [Correc
   }
 }
 
-fn Report.add_flaws(edit self, records: [Record]) {
+fn Report.add_flaws(edit self, records: [Record], repairs: Map<Size, List<Correction>>) {
   for record in records {
-    if Field.all.all(field => record.flaw(field) is none) { continue }
+    if not record.is_flawed() { continue }
     if @flawed == 0 { @add_heading("Cells that couldn't be used") }
     @flawed += 1
     @add("Needs a look: {name(record)}")
     @add_table(records, [record.position])
     for field in Field.all {
       if record.flaw(field) is some(flaw) { @add("  {flaw}") }
+    }
+
+    if repairs.get(record.position) is some(found) and not found.is_empty() {
+      @add_corrections(records, name(record), found)
     }
 
     @add("")
