@@ -6,10 +6,11 @@ import ./evidence { examine, fits_on }
 import ./slips { Candidate }
 import ./speeds { Speeds }
 
-// Almost any date fits while the collector is unheard of, so a new one is only borne out by field
-// numbers on both sides, or by a neighbor this close.
+// Almost any date fits while the collector is unheard of, and any number fits after the last one.
+// So a new one is only borne out by field numbers on both sides, or by a neighbor this close.
 const near_days = 31
 const near_km = 500
+const near_numbers = 10
 
 // A date this far beyond all of the collector's others only fits by leaving them behind.
 const beyond_days = 183
@@ -64,34 +65,42 @@ fn crowds_out_another(speeds: Speeds, context: Context, entry: Entry) -> Bool {
   })
 }
 
+// Goes by the far end of each date, so that an exact one is preferred to a vague one.
 fn neighbors(witnesses: [Entry], entry: Entry, day: Day) -> (Entry?, Entry?) {
   others = witnesses.filter(other => other.record != entry.record)
   before: Entry? = others
     .filter(other => other.days.last <= day and not is_numbered_before(entry, other))
-    .max_by(other => (other.days.last, other.number?.value else 0))
+    .max_by(other => (other.days.first, other.number?.value else 0))
   after: Entry? = others
     .filter(
       other => other.days.first >= day and not is_numbered_before(other, entry) and before != other
     )
-    .min_by(other => (other.days.first, other.number?.value else 0))
+    .min_by(other => (other.days.last, other.number?.value else 0))
   (before, after)
 }
 
 fn Correction.sides(self) -> List<Entry> { [@before, @after].filter_map(side => side) }
 
-// A new place or number is tested by the very records that caught the old one.
 pub fn Correction.is_borne_out(self) -> Bool {
-  if @candidate.field != :date { return true }
-  if @before is some(before)
-      and @after is some(after)
-      and is_numbered_before(before, @entry)
-      and is_numbered_before(@entry, after) {
-    return true
+  match @candidate.field {
+    :place => true  // It's tested by the very records that caught the old one.
+    :date => @is_between_numbers() or @sides().any(side => is_near(side, @entry))
+    :number => @is_between_numbers() or @sides().any(side => is_near_in_number(side, @entry))
   }
+}
 
-  @sides().any(
-    side => side.days.days_from(@entry.days) <= near_days and km_between(side, @entry) <= near_km
-  )
+fn Correction.is_between_numbers(self) -> Bool {
+  (some(before), some(after)) = (@before, @after) else return false
+  is_numbered_before(before, @entry) and is_numbered_before(@entry, after)
+}
+
+fn is_near(a: Entry, b: Entry) -> Bool {
+  a.days.days_from(b.days) <= near_days and km_between(a, b) <= near_km
+}
+
+fn is_near_in_number(a: Entry, b: Entry) -> Bool {
+  (some(x), some(y)) = (a.number, b.number) else return false
+  x.series == y.series and (x.value - y.value).abs() <= near_numbers
 }
 
 fn Correction.is_stranded(self) -> Bool {

@@ -109,13 +109,16 @@ spec fn is_ruled_out_twice(speeds: Speeds, witnesses: [Entry], subject: Entry, d
   }
 }
 
-// Of the objections to `day`, takes the one that lasts longest, and then the nearest in date, since
-// a few close neighbors are the easiest evidence for a person to check.
+// Of the objections to `day`, takes the one that lasts longest, and then the nearest and most exact
+// in date, since a few close neighbors are the easiest evidence for a person to check.
 fn best_objection(raised: [Objection], subject: Entry, day: Day, other_than: Entry?) -> Objection? {
   raised
     .filter(objection => {
       objection.days.has(day)
         and not (other_than is some(heard) and is_same_stop(heard, objection.witness))
     })
-    .min_by(objection => (-objection.days.last, objection.witness.days.days_from(subject.days)))
+    .min_by(objection => {
+      dated = objection.witness.days
+      (-objection.days.last, dated.days_from(subject.days) + (dated.last - dated.first))
+    })
 }

@@ -4,6 +4,7 @@ import ./catalog { Collector, Record }
 import ./conflicts { Entry }
 import ./corrections { Context, Correction }
 import ./evidence { Objection, is_same_stop }
+import ./restarts
 import ./speeds { Speeds }
 import ./verdicts { Judgment }
 
@@ -20,14 +21,19 @@ pub fn Finding.suspects(self) -> [Suspect] {
 }
 
 // The findings are in order of date. `repairs` has the corrections for cells that can't be used,
-// such as a 25th month, by the position of their record.
-pub data Review { findings: List<Finding>, repairs: Map<Size, List<Correction>> }
+// such as a 25th month, by the position of their record. If `restart` has any records, they show
+// that the collector started numbering again, and the field numbers were ignored.
+pub data Review {
+  findings: List<Finding>,
+  repairs: Map<Size, List<Correction>>,
+  restart: List<Size>,
+}
 
 pub fn review(speeds: Speeds, records: [Record], collector: Collector) -> Review {
-  entries = collector.records
+  dated = collector.records
     .filter_map(position => records[position].entry())
     .sorted_by(entry => (entry.days.first, entry.days.last, entry.number?.value else 0))
-  judgment = verdicts.judge(speeds, entries)
+  restarts.Judged { entries, judgment, restart } = restarts.judge(speeds, dated)
 
   var blamed = List<Suspect>(), doubted = List<Suspect>()
   for at, entry in entries {
@@ -55,7 +61,7 @@ pub fn review(speeds: Speeds, records: [Record], collector: Collector) -> Review
       .filter(correction => record.flaw(correction.candidate.field) is not none)
   }
 
-  Review { findings, repairs }
+  Review { findings, repairs, restart }
 }
 
 // Leaves out blamed records, and those in doubt at the suspect's own stop, which may share its

@@ -60,3 +60,19 @@ test "a date that fits only because nothing is near it is marked, or else left o
   rows = ["1923-02-20,0,0,", "1923-02-21,0,10,", "1923-02-22,0,0,", "1924-06-01,0,0,"]
   expect advice(rows, 1) == "0, 1 | 1924-02-21? | 1923-11-21? | 1923-01-21? | 1923-03-21?"
 }
+
+test "a number that fits only because it's past all the others is marked" {
+  rows = ["1923-05-20,,,108", "1923-05-21,,,109", "1923-05-22,,,101"]
+  expect advice(rows, 2) == "1923-04-22 | 110 | 701?"
+}
+
+test "a long unbroken run of wrong numbers is a restart, and a short one is slips" {
+  restarted = each(10, 11)
+  var text = "id,collector,date,latitude,longitude,field_number\n"
+  for year in 1801..=1900 { text.add("id,X,{year}-05-01,,,{year - 1800}\n") }
+  for day in 1..=restarted { text.add("id,X,1901-05-{day},,,{day}\n") }
+  specimens = catalog.read(text, Aliases.empty())
+  reviewed = review(steady(100), specimens.records, specimens.collectors[0])
+  expect (reviewed.restart.size, reviewed.findings.size)
+    == if restarted == 11 { (11, 0) } else { (0, 10) }
+}

@@ -104,6 +104,30 @@ test "a slip is also tried on a date or a place that can't exist" with scenarios
   })
 }
 
+test "a collector who restarts the numbers isn't blamed for it" with scenarios {
+  var rows = List<(Int, Text)>()
+  for year in 1921..=1923 {
+    for day in 1..=20 {
+      rows.push((year, "r{year}_{day},X,{year}-05-{day},0,0,{day}"))
+    }
+  }
+
+  rows.push((1922, "far,X,1922-05-10,0,90,10"))
+  with_files(() => {
+    result = run_on(rows.map(row => row.1[..]))
+    expect result.exit_code == 1
+    expect result.stdout.contains("probably started them again")
+    expect result.stdout.contains("Probably wrong: far\n")
+    expect result.stdout.ends_with(
+      "1 probably wrong, 0 in doubt, 0 with unusable cells.\nField numbers not checked: X.\n"
+    )
+
+    with_series = rows[..60].map(((year, row)) => "{row},{year}\n").join("")
+    write_file("catalog", "{header.trim()},series\n{with_series}")
+    expect run_command("catalog --speeds speeds").exit_code == 0
+  })
+}
+
 test "what couldn't be checked is said" with scenarios {
   with_files(() => {
     result = run_on(["a,anon,1923,0,0,", "\u{1b}b,X,spring,0,0,", ",X,1923,,,", "d,X,1293,0,0,"])

@@ -13,15 +13,25 @@ pub type Report {
   blamed: Int = 0,
   in_doubt: Int = 0,
   flawed: Int = 0,
+  restarts: List<Text> = [],  // The collectors whose field numbers were ignored
 }
 
-pub fn Report.is_clean(self) -> Bool { @blamed == 0 and @in_doubt == 0 and @flawed == 0 }
+pub fn Report.is_clean(self) -> Bool {
+  @blamed == 0 and @in_doubt == 0 and @flawed == 0 and @restarts.is_empty()
+}
 
 pub fn check(speeds: Speeds, specimens: Catalog) -> Report {
   var report = Report {}, repairs = Map<Size, List<Correction>>()
   for collector in specimens.collectors.sorted_by(collector => unicode.name_key(collector.name)) {
     review = findings.review(speeds, specimens.records, collector)
-    if not review.findings.is_empty() { report.add_heading(collector.name) }
+    if not review.restart.is_empty() or not review.findings.is_empty() {
+      report.add_heading(collector.name)
+    }
+
+    if not review.restart.is_empty() {
+      report.add_restart(collector.name, names(specimens.records, review.restart))
+    }
+
     for finding in review.findings { report.add_finding(speeds, specimens.records, finding) }
     for position, found in review.repairs { repairs[position] = found }
   }
@@ -36,6 +46,14 @@ fn Report.add(edit self, line: Str) { @text.add("{printf.replace_control_chars(l
 
 fn Report.add_heading(edit self, title: Str) {
   @add("== {title} ==")
+  @add("")
+}
+
+fn Report.add_restart(edit self, collector: Str, examples: Str) {
+  @restarts.push(collector)
+  @add("So many field numbers are out of order that this collector probably started them again.")
+  @add("See {examples}.")
+  @add("Only travel was checked. To check the numbers, name each run of them in a series column.")
   @add("")
 }
 
@@ -148,12 +166,15 @@ fn Report.add_summary(edit self, speeds: Speeds, specimens: Catalog) {
     }
   }
 
-  size = "{records.size.with_noun("record", "records")} by {specimens.collectors.size.with_noun("collector", "collectors")}"
-  @add("{size}: {@blamed} probably wrong, {@in_doubt} in doubt, {@flawed} with unusable cells.")
+  size = records.size.with_noun("record", "records")
+  people = specimens.collectors.size.with_noun("collector", "collectors")
+  counts = "{@blamed.with_commas()} probably wrong, {@in_doubt.with_commas()} in doubt"
+  @add("{size} by {people}: {counts}, {@flawed.with_commas()} with unusable cells.")
   @add_note(records, "Not checked, with no collector", no_collector)
   @add_note(records, "Not checked, with no date", no_date)
   @add_note(records, "Travel not checked, with no coordinates", no_place)
   @add_note(records, "Travel not fully checked, with no speed for the date", no_speed)
+  if not @restarts.is_empty() { @add("Field numbers not checked: {@restarts.join("; ")}.") }
 }
 
 fn Report.add_note(edit self, records: [Record], note: Str, positions: [Size]) {
