@@ -21,17 +21,37 @@ pub data Context { witnesses: List<Entry>, settled: List<(Entry, Day)> }
 // The record as corrected, a day that it could then be from, and its neighbors on that day.
 pub data Correction { candidate: Candidate, entry: Entry, day: Day, before: Entry?, after: Entry? }
 
-pub spec fn is_sound(speeds: Speeds, witnesses: [Entry], correction: Correction) -> Bool {
-  fits_on(speeds, witnesses, correction.entry, correction.day)
+// The record, with the label that's suggested, has a day that none of the witnesses rules out.
+pub spec fn is_sound(
+  speeds: Speeds,
+  witnesses: [Entry],
+  record: Record,
+  correction: Correction,
+) -> Bool {
+  record.entry_with(correction.candidate.label) == correction.entry
+    and fits_on(speeds, witnesses, correction.entry, correction.day)
 }
 
 // The likeliest comes first.
 pub fn find(speeds: Speeds, context: Context, record: Record) -> List<Correction> {
-  claim every correction in result { is_sound(speeds, context.witnesses, correction) }
+  claim every correction in result { is_sound(speeds, context.witnesses, record, correction) }
 
-  slips.candidates(record.label)
-    .filter_map(candidate => try_candidate(speeds, context, record, candidate))
-    .sorted_by(correction => (not correction.is_borne_out(), correction.mean_km()))
+  var found = List<Correction>()
+  for candidate in slips.candidates(record.label) {
+    invariant every correction in found { is_sound(speeds, context.witnesses, record, correction) }
+
+    if try_candidate(speeds, context, record, candidate) is some(correction) {
+      found.push(correction)
+    }
+  }
+
+  ranked(found)
+}
+
+fn ranked(found: [Correction]) -> List<Correction> {
+  claim every correction in result { found.has(correction) }
+
+  found.sorted_by(correction => (not correction.is_borne_out(), correction.mean_km()))
 }
 
 fn try_candidate(
@@ -40,11 +60,7 @@ fn try_candidate(
   record: Record,
   candidate: Candidate,
 ) -> Correction? {
-  claim if result is some(correction) {
-    is_sound(speeds, context.witnesses, correction)
-      and correction.candidate == candidate
-      and record.entry_with(candidate.label) == correction.entry
-  }
+  claim if result is some(correction) { is_sound(speeds, context.witnesses, record, correction) }
 
   // A value that can't be used would fit only because it says nothing.
   if not candidate.label.is_usable(candidate.field) { return none }
