@@ -76,3 +76,15 @@ test "a long unbroken run of wrong numbers is a restart, and a short one is slip
   expect (reviewed.restart.size, reviewed.findings.size)
     == if restarted == 11 { (11, 0) } else { (0, 10) }
 }
+
+test "the order of two rows with one date and number doesn't decide whether there's a restart" {
+  var text = "id,collector,date,latitude,longitude,field_number\n"
+  for year in 1801..=1900 { text.add("id,X,{year}-05-01,,,{year - 1800}\n") }
+  other_series = "id,X,1901-05-01,,,B1\n"
+  is_first = each(true, false)
+  if is_first { text.add(other_series) }
+  for day in 1..=11 { text.add("id,X,1901-05-{day},0,0,{day}\n") }
+  if not is_first { text.add(other_series) }
+  specimens = catalog.read(text, Aliases.empty())
+  expect review(steady(100), specimens.records, specimens.collectors[0]).restart.size == 11
+}

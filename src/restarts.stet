@@ -10,7 +10,6 @@ const few_stops = 10
 // If `restart` names some records, the entries have lost their numbers, and were judged by travel.
 pub data Judged { entries: List<Entry>, judgment: Judgment, restart: List<Size> }
 
-// The entries have to be in order of date.
 pub fn judge(speeds: Speeds, entries: [Entry]) -> Judged {
   judgment = verdicts.judge(speeds, entries)
   stops = count_stops(entries)
@@ -35,8 +34,14 @@ pub fn judge(speeds: Speeds, entries: [Entry]) -> Judged {
 
 // Only a numbered record with an exact date ends a run, since a vague one may belong outside it.
 fn longest_blamed_run(entries: [Entry], judgment: Judgment) -> List<Entry> {
+  // Within a date, the blamed come last, so that the order of the catalog's rows has no effect.
+  by_date = List.filled_by(entries.size, at => at).sorted_by(at => {
+    (entries[at].days.first, entries[at].days.last, judgment.verdicts[at] is :blamed(_))
+  })
+
   var runs: List<List<Entry>> = [[]]
-  for at, entry in entries {
+  for at in by_date {
+    entry = entries[at]
     match judgment.verdicts[at] {
       :blamed(_) => runs[runs.size - 1].push(entry)
       :fits(_) if entry.number is not none and entry.days.first == entry.days.last => runs.push([])
