@@ -1,3 +1,62 @@
 # labelcheck
 
-Finds museum specimen records that were probably copied wrongly from their labels, by comparing each with its collector's other dates, places and field numbers.
+Finds museum specimen records that were probably copied wrongly from their labels. It compares each record with its collector's other dates, places and field numbers, and tries common slips on those that can't be right. It never changes a file.
+
+Build it with `stet build`, and try it on the made-up sample:
+
+    tmp/main examples/catalog.csv --speeds examples/speeds.csv --aliases examples/aliases.csv
+
+The report begins:
+
+    == Edith Marlow ==
+
+    Probably wrong: C103
+      | C103  line 4  1893-05-03  -3.28, 60.19   103  Iranduba
+      | C102  line 3  1893-05-02  -3.12, -60.02  102  Manaus
+      | C104  line 5  4.v.1893    -3.3, -60.62   104  Manacapuru
+      C103 is 13,332 km from C102, but their dates allow only 1,200 km.
+      C103 is 13,396 km from C104, but their dates allow only 1,200 km.
+      C103 would fit with coordinates -3.28, -60.19 (minus sign lost).
+          before: C102, 1893-05-02, field number 102, 25 km away
+          after:  C104, 4.v.1893, field number 104, 47 km away
+
+Where the evidence doesn't single out one record, it says "Either could be wrong", and shows both. It ends with what it couldn't check. It exits with 0 if it found nothing, 1 if there's something to look at, 2 for a wrong option or a file that can't be used, and 3 if the report couldn't be written.
+
+## The files
+All are UTF-8 CSV with a header row. Other columns are ignored, and so are case, spaces and underscores in a heading.
+
+**The catalog.** Darwin Core's headings, in parentheses, work too. Any cell may be blank.
+
+| Column | Holds |
+|-|-|
+| `id` (`catalogNumber`) | The name that the report uses |
+| `collector` (`recordedBy`) | A name or an alias |
+| `date` (`eventDate`) | `1893-05-04`, `1893-05`, `1893`, `4.v.1893`, `v.1893`, or a range such as `1893-05-04/1893-05-09` |
+| `latitude`, `longitude` (`decimalLatitude`, `decimalLongitude`) | Decimal degrees, with a minus sign for south and west |
+| `field_number` (`recordNumber`) | Such as `105`, `105a` or `HB-105`. Numbers are compared only if they have the same prefix |
+| `series`, optional | A name for each run of numbers, such as its year, if a collector started again at 1 |
+| `locality`, optional | Only shown in the report |
+
+**The speeds** have `from`, `to` and `km_per_day`. The years are inclusive, and a blank one leaves that end open. Give the fastest that anyone could plausibly go, since only a faster journey is reported. The sample's figures are only an illustration.
+
+**The aliases** are optional, and have `alias` and `collector`.
+
+## The slips that it tries
+- **Dates:** day and month swapped, a year off by one, the wrong century, a Roman month misread (as IV for VI), two digits swapped, or a digit misread (1 and 7, 3 and 8, 5 and 6, 4 and 9).
+- **Coordinates:** a minus sign lost or added, both signs wrong, latitude and longitude swapped, or a decimal point off by one place.
+- **Field numbers:** two digits swapped, a digit misread, or a digit typed twice.
+
+## What's proved
+These hold for one collector's records once they've been read. They take as given the distance between two places, how far the speeds let one go, and which of two field numbers comes first.
+- A record is called impossible only if every day in its date is ruled out by a record that isn't blamed, whichever of its own days that one is from. Otherwise it passes, and has a day that none of them rules out.
+- If the collector could have made the whole journey, every record passes.
+- If two records can't both be right, they don't both pass.
+- A record is blamed only if each of its days is ruled out by two unblamed records that differ in date or place. So one that a single other record's mistake could explain is never blamed.
+- A suggested correction has a day that none of the records it's checked against rules out, and those include every record that passed.
+
+## What's only tested
+- Reading the files, grouping by collector and alias, distances, speeds and the order of field numbers.
+- That an outvoted record does get blamed, that a slip which fits does get suggested, and that a correction leaves other partial dates possible.
+- That the order of the rows doesn't change who's blamed, and noticing restarted numbers. After a restart, the rules above hold for travel alone.
+- The printed report, which is compared with a slow model on small generated catalogs.
+- Size. A test runs 20,000 records. By hand, 100,000 records by 100 collectors, with a slip in one of 50, took 7 seconds, and 20,000 by one collector took 14. The time grows with the square of one collector's records, and with the clashes: 3,000 wholly random ones took 43 seconds.

@@ -163,3 +163,23 @@ test "a file that can't be used stops the check" with scenarios {
     expect run_command("catalog").exit_code == 2
   })
 }
+
+const sample_catalog: [u8] = embed "../examples/catalog.csv"
+const sample_speeds: [u8] = embed "../examples/speeds.csv"
+const sample_aliases: [u8] = embed "../examples/aliases.csv"
+const readme: [u8] = embed "../README.md"
+
+test "the sample's report begins as README.md says" with scenarios {
+  with_files(() => {
+    write_file("catalog", sample_catalog)
+    write_file("speeds", sample_speeds)
+    write_file("aliases", sample_aliases)
+    lines = run_command("catalog --speeds speeds --aliases aliases").stdout
+      .lines()
+      .map(line => Text(line))
+    expect readme.contains(lines[2..11].map(line => "    {line}\n").join(""))
+    expect lines.has(
+      "13 records by 2 collectors: 2 probably wrong, 2 in doubt, 1 with unusable cells."
+    )
+  })
+}
