@@ -58,5 +58,5 @@ These hold for one collector's records once they've been read. They take as give
 - Reading the files, grouping by collector and alias, distances, speeds and the order of field numbers.
 - That an outvoted record does get blamed, that a slip which fits does get suggested, and that a correction leaves other partial dates possible.
 - That the order of the rows doesn't change who's blamed, and noticing restarted numbers. After a restart, the rules above hold for travel alone.
-- The printed report, which is compared with a slow model on small generated catalogs.
+- The code that joins the proved steps and prints the report, which is compared with a slow model on small generated catalogs.
 - Size. A test runs 20,000 records. By hand, 100,000 records by 100 collectors, with a slip in one of 50, took 7 seconds, and 20,000 by one collector took 14. The time grows with the square of one collector's records, and with the clashes: 3,000 wholly random ones took 43 seconds.

@@ -81,7 +81,10 @@ fn first_too_late(speeds: Speeds, km: Km, days: Span, deadline: Day) -> Int {
 
   var low: Int = days.first, high: Int = days.last + 1
   while low < high {
+    // The days before `low` are early enough.
     invariant every day in days.first..low { in_reach(speeds, km, day, deadline) }
+
+    // Those from `high` on are too late.
     invariant every day in high..=days.last { not in_reach(speeds, km, day, deadline) }
 
     middle = low + (high - low) / 2
@@ -98,7 +101,10 @@ fn last_too_early(speeds: Speeds, km: Km, days: Span, start: Day) -> Int {
 
   var low: Int = days.first, high: Int = days.last + 1
   while low < high {
+    // The days before `low` are too early.
     invariant every day in days.first..low { not in_reach(speeds, km, start, day) }
+
+    // Those from `high` on are late enough.
     invariant every day in high..=days.last { in_reach(speeds, km, start, day) }
 
     middle = low + (high - low) / 2
