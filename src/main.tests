@@ -183,3 +183,131 @@ test "the sample's report begins as README.md says" with scenarios {
     )
   })
 }
+
+// Runs at 600 km a day, on a catalog in which there's something to find.
+fn expect_report(rows: [Str], stdout: Str) {
+  with_files(() => {
+    write_file("speeds", "from,to,km_per_day\n1850,1899,600\n1900,1929,900\n")
+    expect run_on(rows) == CommandResult { exit_code: 1, stdout }
+  })
+}
+
+test "a range's true value comes first, and none lasts for centuries" with scenarios {
+  expect_report(
+    [
+      "T1,Marlow,1893-05-01,-3,-60,1",
+      "T2,Marlow,1893-05-02,-3,-60,2",
+      "T3,Marlow,1893-06-02/1893-06-04,-3,-60,3",
+      "T4,Marlow,1893-05-05,-3,-60,4",
+      "T5,Marlow,1893-05-06,-3,-60,5",
+    ],
+    """
+      == Marlow ==
+
+      Probably wrong: T3
+        | T3  line 4  1893-06-02/1893-06-04  -3, -60  3
+        | T5  line 6  1893-05-06             -3, -60  5
+        | T4  line 5  1893-05-05             -3, -60  4
+        T3 has a lower field number than T5, but a later date.
+        T3 has a lower field number than T4, but a later date.
+        T3 would fit with date 1893-05-02/1893-05-04 (Roman month misread).
+            before: T2, 1893-05-02, field number 2, 0 km away
+            after:  T4, 1893-05-05, field number 4, 0 km away
+        T3 would fit with field number 8 (digit misread).
+            before: T5, 1893-05-06, field number 5, 0 km away
+            after:  no record
+        T3 would fit with date 1893-05-02/1893-06-04 (Roman month misread).
+            before: T2, 1893-05-02, field number 2, 0 km away
+            after:  T4, 1893-05-05, field number 4, 0 km away
+
+      5 records by 1 collector: 1 probably wrong, 0 in doubt, 0 with unusable cells.
+
+      """,
+  )
+}
+
+test "a range is only moved as a whole, or stretched by up to 31 days" with scenarios {
+  expect_report(
+    [
+      "T1,Marlow,1893-05-01,-3,-60,",
+      "T2,Marlow,1893-05-02/1893-05-04,-3,60,",
+      "T3,Marlow,1893-05-05,-3,-60,",
+      "T4,Marlow,1893-05-06,-3,-60,",
+    ],
+    """
+      == Marlow ==
+
+      Probably wrong: T2
+        | T2  line 3  1893-05-02/1893-05-04  -3, 60
+        | T1  line 2  1893-05-01             -3, -60
+        | T3  line 4  1893-05-05             -3, -60
+        T2 is 13,313 km from T1, but their dates allow only 2,400 km.
+        T2 is 13,313 km from T3, but their dates allow only 2,400 km.
+        T2 would fit with coordinates -3, -60 (minus sign lost).
+            before: T1, 1893-05-01, 0 km away
+            after:  T3, 1893-05-05, 0 km away
+        T2 would fit with coordinates 3, -60 (both signs wrong).
+            before: T1, 1893-05-01, 667 km away
+            after:  T3, 1893-05-05, 667 km away
+        Nothing rules out date 1893-04-02/1893-04-04 (Roman month misread) for T2, but no record is near it.
+        Nothing rules out date 1893-06-02/1893-06-04 (Roman month misread) for T2, but no record is near it.
+        Nothing rules out date 1893-04-02/1893-05-04 (Roman month misread) for T2, but no record is near it.
+        Nothing rules out date 1893-05-02/1893-06-04 (Roman month misread) for T2, but no record is near it.
+
+      4 records by 1 collector: 1 probably wrong, 0 in doubt, 0 with unusable cells.
+
+      """,
+  )
+}
+
+test "a range that runs backward gets a short correction" with scenarios {
+  expect_report(
+    [
+      "T1,Marlow,1893-12-27,-3,-60,1",
+      "T2,Marlow,1893-12-28/1893-01-03,-3,-60,2",
+      "T3,Marlow,1894-01-04,-3,-60,3",
+    ],
+    """
+      == Cells that couldn't be used ==
+
+      Needs a look: T2
+        | T2  line 3  1893-12-28/1893-01-03  -3, -60  2
+        The date isn't on the calendar.
+        T2 would fit with date 1893-12-28/1894-01-03 (year off by one).
+            before: T1, 1893-12-27, field number 1, 0 km away
+            after:  T3, 1894-01-04, field number 3, 0 km away
+
+      3 records by 1 collector: 0 probably wrong, 0 in doubt, 1 with unusable cells.
+      Not checked, with no date: T2.
+
+      """,
+  )
+}
+
+test "both years of a range move together" with scenarios {
+  expect_report(
+    [
+      "T1,Marlow,1893-12-26,-3,-60,20",
+      "T2,Marlow,1893-12-27,-3,-60,21",
+      "T3,Marlow,1894-12-28/1895-01-03,-3,-60,22",
+      "T4,Marlow,1894-01-04,-3,-60,23",
+      "T5,Marlow,1894-01-06,-3,-60,24",
+    ],
+    """
+      == Marlow ==
+
+      Probably wrong: T3
+        | T3  line 4  1894-12-28/1895-01-03  -3, -60  22
+        | T5  line 6  1894-01-06             -3, -60  24
+        | T4  line 5  1894-01-04             -3, -60  23
+        T3 has a lower field number than T5, but a later date.
+        T3 has a lower field number than T4, but a later date.
+        T3 would fit with date 1893-12-28/1894-01-03 (year off by one).
+            before: T2, 1893-12-27, field number 21, 0 km away
+            after:  T4, 1894-01-04, field number 23, 0 km away
+
+      5 records by 1 collector: 1 probably wrong, 0 in doubt, 0 with unusable cells.
+
+      """,
+  )
+}
