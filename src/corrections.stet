@@ -1,7 +1,7 @@
 // Tries each slip on a record, and keeps those that would make it fit its collector's others.
-import ./catalog { Record }
+import ./catalog { Label, Record }
 import ./conflicts { Entry, is_numbered_before, km_between, ruled_out_days }
-import ./dates { Day }
+import ./dates { Day, Span }
 import ./evidence { examine, fits_on }
 import ./slips { Candidate }
 import ./speeds { Speeds }
@@ -32,13 +32,25 @@ pub spec fn is_sound(
     and fits_on(speeds, witnesses, correction.entry, correction.day)
 }
 
+// A range never gains more than 31 days, and one that couldn't be used gets at most 183 in all.
+spec fn keeps_range_short(typed: Label, corrected: Span) -> Bool {
+  some(date) = typed.date else return true
+  if date.end is none { return true }
+  match date.days() {
+    some(days) => corrected.last - corrected.first <= days.last - days.first + 31
+    none => corrected.last < corrected.first + 183
+  }
+}
+
 // The likeliest comes first.
 pub fn find(speeds: Speeds, context: Context, record: Record) -> List<Correction> {
   claim every correction in result { is_sound(speeds, context.witnesses, record, correction) }
+  claim every correction in result { keeps_range_short(record.label, correction.entry.days) }
 
   var found = List<Correction>()
   for candidate in slips.candidates(record.label) {
     invariant every correction in found { is_sound(speeds, context.witnesses, record, correction) }
+    invariant every correction in found { keeps_range_short(record.label, correction.entry.days) }
 
     if try_candidate(speeds, context, record, candidate) is some(correction) {
       found.push(correction)

@@ -1,6 +1,6 @@
 // Entries and speeds for the other tests, and a slow model of the rule to compare the code with.
 import ./conflicts { Entry, Number }
-import ./dates { Span }
+import ./dates { Parts, Span, TypedDate }
 import ./places
 import ./speeds { Speeds }
 
@@ -66,4 +66,23 @@ pub fn model_rules_out(other: Entry, subject: Entry, day: Int) -> Bool {
   }
 
   true
+}
+
+// A typed date near the turn of a century. It may be partial, backward or off the calendar.
+pub data DateSketch { start: PartsSketch, end: PartsSketch, shape: Shape }
+pub data PartsSketch { year: Small, month: Month, day: DayOfMonth }
+pub type Month = Int where 0 <= it <= 13
+pub type DayOfMonth = Int where 0 <= it <= 31
+pub type Shape = one_date | whole_month | within_a_month | within_a_year | any_range
+
+pub fn DateSketch.typed(self) -> TypedDate {
+  start = Parts { year: 1893 + @start.year, month: @start.month, day: @start.day }
+  end = Parts { year: 1893 + @end.year, month: @end.month, day: @end.day }
+  match @shape {
+    :one_date => TypedDate { start }
+    :whole_month => TypedDate { start: Parts { ..start, day: 0 } }
+    :within_a_month => TypedDate { start, end: Parts { ..start, day: end.day } }
+    :within_a_year => TypedDate { start, end: Parts { ..end, year: start.year } }
+    :any_range => TypedDate { start, end }
+  }
 }

@@ -1,3 +1,5 @@
+import ./samples { DateSketch }
+
 fn tried(slip: Slip, date: Str = "", place: (Str, Str) = ("", ""), number: Str = "") -> Text {
   label = Label {
     date: dates.parse(date),
@@ -26,6 +28,37 @@ test "slips in a date" {
 test "a range may have the same slip in both ends" {
   expect tried(:day_and_month, "1923-03-05/1923-04-05").contains("1923-05-03/1923-05-04")
   expect tried(:century, "1923/1924") == "1823/1924 | 1823/1824 | 1923/2024 | 2023/2024"
+}
+
+fn dates_tried(date: TypedDate) -> List<TypedDate> {
+  candidates(Label { date, place: none, number: none })
+    .filter_map(candidate => candidate.label.date)
+}
+
+// The ways in which one slip can explain a change in both ends of a range.
+fn is_one_slip(was: (Parts, Parts), now: (Parts, Parts)) -> Bool {
+  years = now.0.year - was.0.year
+  ends = [(was.0, now.0), (was.1, now.1)]
+  ends.all(((a, b)) => (b.year, b.month, b.day) == (a.year, a.day, a.month))
+    or ends.all(((a, b)) => (b.year - years, b.month, b.day) == (a.year, a.month, a.day))
+    or ends.all(((a, b)) => {
+      a.month == was.0.month and (b.year, b.month, b.day) == (a.year, now.0.month, a.day)
+    })
+}
+
+test "a range has a slip in one end, or one that explains both" (sketch: DateSketch) {
+  TypedDate { start, end: some(end) } = sketch.typed() else return
+  starts = dates_tried(TypedDate { start }).map(date => date.start)
+  ends = dates_tried(TypedDate { start: end }).map(date => date.start)
+  var expected = Set.of(starts.map(first => TypedDate { start: first, end }))
+  for last in ends {
+    expected.add(TypedDate { start, end: last })
+    for first in starts.filter(first => is_one_slip((start, end), (first, last))) {
+      expected.add(TypedDate { start: first, end: last })
+    }
+  }
+
+  expect Set.of(dates_tried(TypedDate { start, end })) == expected
 }
 
 test "slips in coordinates" {
