@@ -16,6 +16,7 @@ The spec is silent on these. Each says what the program does until the owner dec
 5. One collector's records are never held against another's, and all of a collector's aliases count as one person.
 6. The order of the catalog's rows never changes who is blamed.
 7. Nothing is skipped silently: a cell that can't be read is reported, and the files are never changed.
+8. A suggested correction undoes one slip in one field. A corrected range covers at most 31 days more than the typed one, or at most 183 days if the typed one runs backward or is off the calendar. Both ends count.
 
 ## Other rules
 - Travel is by the great circle. Both days of a journey count in full, each at its own era's speed, so two records on one day may be a day's travel apart.
@@ -25,7 +26,9 @@ The spec is silent on these. Each says what the program does until the owner dec
 - A month or a day of 00 is unknown. A date such as 3.5.1923 or 14.v.23 isn't guessed at, and is reported as unreadable.
 - Records with the same date and place are one stop, and a stop has one vote. A record is outvoted if, on each of its days, at least two stops rule it out by records that each have at most half as many stops against them. The worst are set aside first, and the rest counted again.
 - When several records rule out a partial date between them, they're all shown as in doubt, but slips are tried only on the partial one.
-- A correction undoes one slip in one field. It's dropped if it would leave another record's partial date with no possible day. Those closest to their neighbors come first.
+- A correction is dropped if it would leave another record's partial date with no possible day.
+- Both ends of a range change only if day and month are swapped in both, both years move by the same amount, or a month that they share becomes the same other month. They share it if its number is the same, whatever their years.
+- "Would fit" comes before "Nothing rules out". Within each, a range's corrections go by the days that they cover, fewest first, and a corrected place or number counts the days as typed. After that, and for any other date, those closest to their neighbors come first. A month or a year alone isn't a range.
 - A corrected date or number is marked "no record is near it", unless it has field numbers on both sides or a neighbor within 31 days and 500 km (for a number, within 10 numbers). A date more than 183 days beyond all of the collector's others isn't suggested.
 - Numbers are taken to have restarted if more than ten stops are blamed, either in an unbroken run or as over a quarter of all stops, and ignoring the numbers clears more than ten. Then only that collector's travel is checked, the report says so, and the exit code is 1.
 - Names match whatever their case, periods and spacing. A blank name, "?", "-", "unknown", "anon", "anonymous", "illegible" and "n/a" are nobody, and their records aren't compared. A name that would stand for two collectors is refused, as is an alias of an alias.

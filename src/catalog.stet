@@ -97,6 +97,11 @@ pub fn Record.entry_with(self, label: Label) -> Entry? {
 
 pub fn Record.entry(self) -> Entry? { @entry_with(@label) }
 
+// The date, if it's typed with two ends. A month or a year alone isn't a range.
+pub fn Label.range(self) -> TypedDate? {
+  if @date?.end is none { none } else { @date }
+}
+
 pub fn Label.is_usable(self, field: Field) -> Bool {
   match field {
     :date => @date?.days() is not none

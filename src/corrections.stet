@@ -15,6 +15,11 @@ const near_numbers = 10
 // A date this far beyond all of the collector's others only fits by leaving them behind.
 const beyond_days = 183
 
+// A longer range fits more easily, so a slip may only add so much to one. If the typed range can't
+// be used, there's a limit on the whole of the corrected one.
+const most_added_days = 31
+const most_repaired_days = 183
+
 // What a correction has to fit. `settled` has a possible day for each witness with a partial date.
 pub data Context { witnesses: List<Entry>, settled: List<(Entry, Day)> }
 
@@ -57,13 +62,16 @@ pub fn find(speeds: Speeds, context: Context, record: Record) -> List<Correction
     }
   }
 
-  ranked(found)
+  ranked(found, record.label)
 }
 
-fn ranked(found: [Correction]) -> List<Correction> {
+fn ranked(found: [Correction], typed: Label) -> List<Correction> {
   claim every correction in result { found.has(correction) }
 
-  found.sorted_by(correction => (not correction.is_borne_out(), correction.mean_km()))
+  found.sorted_by(correction => {
+    days = if typed.range() is none { 0 } else { correction.entry.days.size() }
+    (not correction.is_borne_out(), days, correction.mean_km())
+  })
 }
 
 fn try_candidate(
@@ -77,11 +85,18 @@ fn try_candidate(
   // A value that can't be used would fit only because it says nothing.
   if not candidate.label.is_usable(candidate.field) { return none }
   entry = try record.entry_with(candidate.label)
+  if is_stretched(record.label, entry.days) { return none }
   :possible(day) = examine(speeds, context.witnesses, entry) else return none
   if crowds_out_another(speeds, context, entry) { return none }
   (before, after) = neighbors(context.witnesses, entry, day)
   correction = Correction { candidate, entry, day, before, after }
   if correction.is_stranded() { none } else { correction }
+}
+
+fn is_stretched(typed: Label, corrected: Span) -> Bool {
+  range = typed.range() else return false
+  days = range.days() else return corrected.size() > most_repaired_days
+  corrected.size() > days.size() + most_added_days
 }
 
 // The corrected record might rule out the last days that a partial date had left.

@@ -8,6 +8,8 @@ pub data Span { first: Day, last: Day } where first <= last
 
 pub fn Span.has(self, day: Int) -> Bool { @first <= day <= @last }
 
+pub fn Span.size(self) -> Int { @last - @first + 1 }
+
 // How far apart the nearest days of two spans are, which is 0 if they overlap.
 pub fn Span.days_from(self, other: Span) -> Int {
   max(max(other.first - @last, @first - other.last), 0)

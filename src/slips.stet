@@ -75,13 +75,23 @@ fn date_slips(date: TypedDate) -> List<(Slip, TypedDate)> {
   for (slip, end) in parts_slips(typed_end) {
     found.push((slip, TypedDate { ..date, end }))
     for (other, start) in starts {
-      if other == slip and start.year - date.start.year == end.year - typed_end.year {
+      if other == slip and is_shared(slip, (date.start, typed_end), (start, end)) {
         found.push((slip, TypedDate { start, end }))
       }
     }
   }
 
   found
+}
+
+// Whether one slip explains both ends of a range, when each has a slip of this kind. Any but a swap
+// of day and month changes just one part of an end.
+fn is_shared(slip: Slip, typed: (Parts, Parts), corrected: (Parts, Parts)) -> Bool {
+  if slip == :day_and_month { return true }
+  years = corrected.0.year - typed.0.year
+  if years != 0 { return corrected.1.year - typed.1.year == years }
+  month = corrected.0.month
+  typed.0.month == typed.1.month and month != typed.0.month and month == corrected.1.month
 }
 
 // A part that the label leaves out stays out, and one that it gives is never blanked.
