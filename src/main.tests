@@ -311,3 +311,92 @@ test "both years of a range move together" with scenarios {
       """,
   )
 }
+
+test "a month-only neighbor keeps a date from being left out as too far off" with scenarios {
+  expect_report(
+    [
+      "M1,Marlow,1899-12,-21,-44,49",
+      "M2,Marlow,1899-04-12,-22,-43,51",
+    ],
+    """
+      == Marlow ==
+
+      Either could be wrong: M2 or M1
+        | M2  line 3  1899-04-12  -22, -43  51
+        | M1  line 2  1899-12     -21, -44  49
+        M2 has a higher field number than M1, but an earlier date.
+        M2 would fit with date 1899-12-04 (day and month swapped).
+            before: M1, 1899-12, field number 49, 151 km away
+            after:  no record
+        Nothing rules out date 1900-04-12 (year off by one) for M2, but no record is near it.
+        Nothing rules out field number 15 (two digits swapped) for M2, but no record is near it.
+        Nothing rules out date 1898-12 (year off by one) for M1, but no record is near it.
+        Nothing rules out field number 94 (two digits swapped) for M1, but no record is near it.
+        Nothing rules out field number 99 (digit misread) for M1, but no record is near it.
+
+      2 records by 1 collector: 0 probably wrong, 2 in doubt, 0 with unusable cells.
+
+      """,
+  )
+}
+
+test "month-only records are shown on both sides of a correction" with scenarios {
+  expect_report(
+    [
+      "M1,Marlow,1893-05,-33,-70,20",
+      "M2,Marlow,1893-05-16,-33,70,21",
+      "M3,Marlow,1893-05,-34,-71,22",
+    ],
+    """
+      == Marlow ==
+
+      Probably wrong: M2
+        | M2  line 3  1893-05-16  -33, 70   21
+        | M1  line 2  1893-05     -33, -70  20
+        | M3  line 4  1893-05     -34, -71  22
+        M2 is 11,565 km from M1, but their dates allow only 9,600 km.
+        M2 is 11,523 km from M3, but their dates allow only 9,600 km.
+        M2 would fit with coordinates -33, -70 (minus sign lost).
+            before: M1, 1893-05, field number 20, 0 km away
+            after:  M3, 1893-05, field number 22, 144 km away
+        M2 would fit with coordinates -33, 7 (decimal point misplaced).
+            before: M1, 1893-05, field number 20, 6,999 km away
+            after:  M3, 1893-05, field number 22, 7,040 km away
+        M2 would fit with coordinates 33, -70 (both signs wrong).
+            before: M1, 1893-05, field number 20, 7,338 km away
+            after:  M3, 1893-05, field number 22, 7,450 km away
+
+      3 records by 1 collector: 1 probably wrong, 0 in doubt, 0 with unusable cells.
+
+      """,
+  )
+}
+
+test "an exact neighbor is shown ahead of a month that began before it" with scenarios {
+  expect_report(
+    [
+      "M1,Marlow,1893-05,-33,-70,",
+      "M2,Marlow,1893-05-14,-33,-71,",
+      "M3,Marlow,1893-05-16,33,-71,",
+      "M4,Marlow,1893-05-17,-34,-71,",
+    ],
+    """
+      == Marlow ==
+
+      Probably wrong: M3
+        | M3  line 4  1893-05-16  33, -71
+        | M4  line 5  1893-05-17  -34, -71
+        | M2  line 3  1893-05-14  -33, -71
+        M3 is 7,450 km from M4, but their dates allow only 1,200 km.
+        M3 is 7,338 km from M2, but their dates allow only 1,800 km.
+        M3 would fit with coordinates -33, -71 (minus sign lost).
+            before: M2, 1893-05-14, 0 km away
+            after:  M4, 1893-05-17, 111 km away
+        Nothing rules out date 1893-04-16 (Roman month misread) for M3, but no record is near it.
+        Nothing rules out date 1893-06-16 (Roman month misread) for M3, but no record is near it.
+
+      4 records by 1 collector: 1 probably wrong, 0 in doubt, 0 with unusable cells.
+
+      """,
+  )
+}
