@@ -47,15 +47,39 @@ spec fn keeps_range_short(typed: Label, corrected: Span) -> Bool {
   }
 }
 
+// A side shows a witness that could stand there. It's only empty if none could, other than the one
+// that's shown on the other side.
+spec fn overlooks_nobody(witnesses: [Entry], correction: Correction) -> Bool {
+  Correction { entry, day, before, after, .. } = correction
+  (if before is some(side) { witnesses.has(side) and could_precede(side, entry, day) })
+    and (if after is some(side) { witnesses.has(side) and could_follow(side, entry, day) })
+    and every other in witnesses {
+      if other.record != entry.record and before != other and after != other {
+        (before is not none or not could_precede(other, entry, day))
+          and (after is not none or not could_follow(other, entry, day))
+      }
+    }
+}
+
+spec fn could_precede(other: Entry, entry: Entry, day: Day) -> Bool {
+  other.days.first <= day and not is_numbered_before(entry, other)
+}
+
+spec fn could_follow(other: Entry, entry: Entry, day: Day) -> Bool {
+  other.days.last >= day and not is_numbered_before(other, entry)
+}
+
 // The likeliest comes first.
 pub fn find(speeds: Speeds, context: Context, record: Record) -> List<Correction> {
   claim every correction in result { is_sound(speeds, context.witnesses, record, correction) }
   claim every correction in result { keeps_range_short(record.label, correction.entry.days) }
+  claim every correction in result { overlooks_nobody(context.witnesses, correction) }
 
   var found = List<Correction>()
   for candidate in slips.candidates(record.label) {
     invariant every correction in found { is_sound(speeds, context.witnesses, record, correction) }
     invariant every correction in found { keeps_range_short(record.label, correction.entry.days) }
+    invariant every correction in found { overlooks_nobody(context.witnesses, correction) }
 
     if try_candidate(speeds, context, record, candidate) is some(correction) {
       found.push(correction)

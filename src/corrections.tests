@@ -1,6 +1,6 @@
 import ./aliases { Aliases }
 import ./catalog { Label }
-import ./samples { DateSketch, steady }
+import ./samples { DateSketch, Sketch, catalog_of, small_world_speeds, steady }
 
 // The collector also has records from the first and last days that there are, and from `others`.
 // They're all at one place and have no numbers, so every date fits.
@@ -64,4 +64,52 @@ test "only a range's corrections are ordered by their days" (
   })
 
   expect ranks.is_sorted()
+}
+
+// Written from the rule's words. Of two that are alike in date and number, the first is taken.
+fn model_neighbors(speeds: Speeds, witnesses: [Entry], entry: Entry) -> (Entry?, Entry?) {
+  day = List.filled_by(entry.days.size(), at => entry.days.first + at).first_where(day => {
+    witnesses.all(
+      other => not (ruled_out_days(speeds, other, entry) is some(days) and days.has(day))
+    )
+  }) else panic("a correction fits on some day")
+
+  var before: Entry? = none, after: Entry? = none
+  for other in witnesses {
+    if other.days.first > day or number_lead(other, entry) > 0 { continue }
+    if before is some(best)
+        and (best.days.first, number_of(best)) >= (other.days.first, number_of(other)) {
+      continue
+    }
+
+    before = other
+  }
+
+  for other in witnesses {
+    if other.days.last < day or number_lead(other, entry) < 0 or before == other { continue }
+    if after is some(best)
+        and (best.days.last, number_of(best)) <= (other.days.last, number_of(other)) {
+      continue
+    }
+
+    after = other
+  }
+
+  (before, after)
+}
+
+fn number_of(entry: Entry) -> Int { entry.number?.value else 0 }
+
+// How much higher a's field number is than b's, which is 0 unless they're in one series.
+fn number_lead(a: Entry, b: Entry) -> Int {
+  if a.number?.series == b.number?.series { number_of(a) - number_of(b) } else { 0 }
+}
+
+test "a record is a neighbor however exact its date is" (subject: Sketch, others: List<Sketch>) {
+  records = catalog_of([subject] + others).records
+  witnesses = records[1..].filter_map(record => record.entry())
+  for correction in find(small_world_speeds(), Context { witnesses, settled: [] }, records[0]) {
+    expect (correction.before, correction.after)
+      == model_neighbors(small_world_speeds(), witnesses, correction.entry)
+  }
 }

@@ -1,28 +1,8 @@
-import time
 import ./aliases { Aliases }
 import ./conflicts { Entry }
-import ./samples { Sketch, model_rules_out, small_world_speeds }
+import ./samples { Sketch, catalog_of, model_rules_out, small_world_speeds }
 
 const sample: [u8] = embed "../examples/catalog.csv"
-
-// The record at position N has the id rN.
-fn catalog_of(sketches: [Sketch]) -> Catalog {
-  var text = "id,collector,date,latitude,longitude,field_number\n"
-  for at, sketch in sketches.first_items(9) {
-    days = sketch.entry().days
-    date = "{time.Date.from_day_number(days.first)}/{time.Date.from_day_number(days.last)}"
-    place: Text = if sketch.longitude is some(east) { "0,{east}" } else { "," }
-    number: Text = if sketch.number is some(value) {
-      "{if sketch.is_series_b { "B" } else { "" }}{value}"
-    } else {
-      ""
-    }
-
-    text.add("r{at},X,{date},{place},{number}\n")
-  }
-
-  catalog.read(text, Aliases.empty())
-}
 
 fn model_is_possible(others: [Entry], subject: Entry) -> Bool {
   for day in subject.days.first..=subject.days.last {

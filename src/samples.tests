@@ -1,4 +1,7 @@
 // Entries and speeds for the other tests, and a slow model of the rule to compare the code with.
+import time
+import ./aliases { Aliases }
+import ./catalog { Catalog }
 import ./conflicts { Entry, Number }
 import ./dates { Parts, Span, TypedDate }
 import ./places
@@ -43,6 +46,25 @@ pub fn Sketch.entry(self) -> Entry {
   var sketched = entry(@start - 6, @start - 6 + @length.days, @longitude, @number)
   if @is_series_b and edit sketched.number is some(number) { number.series = 1 }
   sketched
+}
+
+// The record at position N has the id rN.
+pub fn catalog_of(sketches: [Sketch]) -> Catalog {
+  var text = "id,collector,date,latitude,longitude,field_number\n"
+  for at, sketch in sketches.first_items(9) {
+    days = sketch.entry().days
+    date = "{time.Date.from_day_number(days.first)}/{time.Date.from_day_number(days.last)}"
+    place: Text = if sketch.longitude is some(east) { "0,{east}" } else { "," }
+    number: Text = if sketch.number is some(value) {
+      "{if sketch.is_series_b { "B" } else { "" }}{value}"
+    } else {
+      ""
+    }
+
+    text.add("r{at},X,{date},{place},{number}\n")
+  }
+
+  catalog.read(text, Aliases.empty())
 }
 
 // Written from the rule's words, with a day at a time.
