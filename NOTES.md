@@ -17,6 +17,7 @@ The spec is silent on these. Each says what the program does until the owner dec
 6. The order of the catalog's rows never changes who is blamed.
 7. Nothing is skipped silently: a cell that can't be read is reported, and the files are never changed.
 8. A suggested correction undoes one slip in one field. A corrected range covers at most 31 days more than the typed one, or at most 183 days if the typed one runs backward or is off the calendar. Both ends count.
+9. A side of a correction says "no record" only when no record that it's checked against could stand there, other than the one shown on the other side.
 
 ## Other rules
 - Travel is by the great circle. Both days of a journey count in full, each at its own era's speed, so two records on one day may be a day's travel apart.
@@ -29,7 +30,8 @@ The spec is silent on these. Each says what the program does until the owner dec
 - A correction is dropped if it would leave another record's partial date with no possible day.
 - Both ends of a range change only if day and month are swapped in both, both years move by the same amount, or a month that they share becomes the same other month. They share it if its number is the same, whatever their years.
 - "Would fit" comes before "Nothing rules out". Within each, a range's corrections go by the days that they cover, fewest first, and a corrected place or number counts the days as typed. After that, and for any other date, those closest to their neighbors come first. A month or a year alone isn't a range.
-- A corrected date or number is marked "no record is near it", unless it has field numbers on both sides or a neighbor within 31 days and 500 km (for a number, within 10 numbers). A date more than 183 days beyond all of the collector's others isn't suggested.
+- A correction's neighbors are chosen on the first day that it fits, among the records that it's checked against, whether their dates are exact or partial. "Before" could be from that day or earlier, and has no higher number in the same series. It's the one that begins latest, and then has the highest number. "After" is another, which could be from that day or later and has no lower number in the same series. It's the one that ends soonest, and then has the lowest number. In those ties, no number counts as 0.
+- A corrected date or number is marked "no record is near it", unless it has field numbers on both sides or a neighbor within 31 days and 500 km (for a number, within 10 numbers). A date isn't suggested if it has no neighbor, or only one that's more than 183 days away.
 - Numbers are taken to have restarted if more than ten stops are blamed, either in an unbroken run or as over a quarter of all stops, and ignoring the numbers clears more than ten. Then only that collector's travel is checked, the report says so, and the exit code is 1.
 - Names match whatever their case, periods and spacing. A blank name, "?", "-", "unknown", "anon", "anonymous", "illegible" and "n/a" are nobody, and their records aren't compared. A name that would stand for two collectors is refused, as is an alias of an alias.
 - A record is checked by whatever it has: by numbers alone without coordinates, and by travel alone without a number. A blank cell or a missing speed is noted at the end, and doesn't change the exit code.

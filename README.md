@@ -55,11 +55,12 @@ These hold for one collector's records once they've been read. They take as give
 - A record is blamed only if each of its days is ruled out by two unblamed records that differ in date or place. So one that a single other record's mistake could explain is never blamed.
 - A suggested correction has a day that none of the records it's checked against rules out, and those include every record that passed.
 - A corrected range keeps to the limits of 31 and 183 days above.
+- A correction's "before" and "after" are records that it's checked against, and that could stand on that side of a day on which it fits. A side is empty only if none could, other than the one on the other side.
 
 ## What's only tested
 - Reading the files, grouping by collector and alias, distances, speeds and the order of field numbers.
 - That an outvoted record does get blamed, that a slip which fits does get suggested, and that a correction leaves other partial dates possible.
-- That a correction undoes just one slip, and the order in which corrections are listed.
+- That a correction undoes just one slip, which of several records is shown as its neighbor, and the order in which corrections are listed.
 - That the order of the rows doesn't change who's blamed, and noticing restarted numbers. After a restart, the rules above hold for travel alone.
 - The code that joins the proved steps and prints the report, which is compared with a slow model on small generated catalogs.
 - Size. A test runs 20,000 records. By hand, 100,000 records by 100 collectors, with a slip in one of 50, took 7 seconds, and 20,000 by one collector took 14. The time grows with the square of one collector's records, and with the clashes: 3,000 wholly random ones took 43 seconds.

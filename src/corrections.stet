@@ -132,15 +132,16 @@ fn crowds_out_another(speeds: Speeds, context: Context, entry: Entry) -> Bool {
   })
 }
 
-// Goes by the far end of each date, so that an exact one is preferred to a vague one.
+// A partial date that includes `day` could stand on either side. The choice goes by the far end of
+// each date, so that an exact one is preferred to a vague one.
 fn neighbors(witnesses: [Entry], entry: Entry, day: Day) -> (Entry?, Entry?) {
   others = witnesses.filter(other => other.record != entry.record)
   before: Entry? = others
-    .filter(other => other.days.last <= day and not is_numbered_before(entry, other))
+    .filter(other => other.days.first <= day and not is_numbered_before(entry, other))
     .max_by(other => (other.days.first, other.number?.value else 0))
   after: Entry? = others
     .filter(
-      other => other.days.first >= day and not is_numbered_before(other, entry) and before != other
+      other => other.days.last >= day and not is_numbered_before(other, entry) and before != other
     )
     .min_by(other => (other.days.last, other.number?.value else 0))
   (before, after)
