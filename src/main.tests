@@ -400,3 +400,37 @@ test "an exact neighbor is shown ahead of a month that began before it" with sce
       """,
   )
 }
+
+test "specimens that are blamed together don't share a side that's empty for only one"
+    with scenarios {
+  expect_report(
+    [
+      "a,X,1893-01-16,-33,70,20",
+      "b,X,1893-01,-33,-70,21",
+      "c,X,1893-01,-34,-71,22",
+      "d,X,1893-01-16,-33,70,23",
+      "e,X,1893-01-17,-34,-71,24",
+      "f,X,1893-01-18,-34,-71,25",
+    ],
+    """
+      == X ==
+
+      Probably wrong: a and d
+        | a  line 2  1893-01-16  -33, 70   20
+        | d  line 5  1893-01-16  -33, 70   23
+        | e  line 6  1893-01-17  -34, -71  24
+        | f  line 7  1893-01-18  -34, -71  25
+        a is 11,523 km from e, but their dates allow only 1,200 km.
+        a is 11,523 km from f, but their dates allow only 1,800 km.
+        a would fit with coordinates -33, -70 (minus sign lost).
+            before: no record
+            after:  e, 1893-01-17, field number 24, 144 km away
+        d would fit with coordinates -33, -70 (minus sign lost).
+            before: c, 1893-01, field number 22, 144 km away
+            after:  e, 1893-01-17, field number 24, 144 km away
+
+      6 records by 1 collector: 2 probably wrong, 0 in doubt, 0 with unusable cells.
+
+      """,
+  )
+}
