@@ -1,6 +1,6 @@
 import ./aliases { Aliases }
 import ./conflicts { Entry }
-import ./samples { Sketch, catalog_of, model_rules_out, small_world_speeds }
+import ./samples { Sketch, Small, catalog_of, model_rules_out, small_world_speeds }
 
 const sample: [u8] = embed "../examples/catalog.csv"
 
@@ -52,6 +52,29 @@ fn is_named(finding: Str, entry: Entry) -> Bool {
 fn stop_of(row: Str) -> Text {
   words = row.words().list()
   if row.contains("0, ") { words[4..7].join(" ") } else { words[4] }
+}
+
+test "a printed side is only empty if it is for each record that's named" (
+  stop: Sketch,
+  number: Small?,
+  others: List<Sketch>,
+) {
+  specimens = catalog_of([stop, Sketch { ..stop, number }] + others)
+  records = specimens.records
+  lines = check(small_world_speeds(), specimens).text.lines().map(line => Text(line))
+  suspects = findings.review(small_world_speeds(), records, specimens.collectors[0]).findings
+    .flat_map(finding => copy finding.suspects())
+  for at, line in lines {
+    (who, some(change)) = line.cut_text(" would fit with ") else continue
+    printed = lines[at + 1..at + 3].join("\n")
+    if not printed.contains("no record") { continue }
+    for suspect in suspects.filter(suspect => who.contains("r{suspect.entry.record}")) {
+      own = suspect.corrections.first_where(correction => change == "{wording.change(correction)}.")
+        else panic("the advice is the suspect's own")
+      expect printed.contains("before: {wording.neighbor(records, own.entry, own.before)}")
+      expect printed.contains("after:  {wording.neighbor(records, own.entry, own.after)}")
+    }
+  }
 }
 
 test "damaged input is reported or refused, and nothing worse" (position: u16, new_byte: u8?) {
