@@ -104,6 +104,20 @@ pub fn group_alike(suspects: [Suspect]) -> List<List<Suspect>> {
   groups.values()
 }
 
+// A group's advice is shown with its first suspect's neighbors. If that leaves a side empty, it may
+// not be empty for another field number, so only those with the same gaps share the advice.
+pub fn split_by_gaps(group: [Suspect]) -> List<List<Suspect>> {
+  if group[0].gaps().is_empty() { return [copy group] }
+  group.group_by(suspect => suspect.gaps()).values()
+}
+
+// The corrections that are shown with an empty side, and their neighbors.
+fn Suspect.gaps(self) -> List<(Text, Entry?, Entry?)> {
+  @corrections
+    .filter(found => found.is_borne_out() and (found.before is none or found.after is none))
+    .map(found => (found.candidate.text(), found.before, found.after))
+}
+
 fn group_linked(suspects: [Suspect]) -> List<List<Suspect>> {
   var links = UnionFind.new()
   for suspect in suspects {

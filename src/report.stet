@@ -3,7 +3,7 @@ import printf
 import unicode
 import ./catalog { Catalog, Field, Record }
 import ./corrections { Correction }
-import ./findings { Finding, Suspect, group_alike }
+import ./findings { Finding, Suspect, group_alike, split_by_gaps }
 import ./speeds { Speeds }
 import ./wording { name, names }
 
@@ -78,7 +78,7 @@ fn Report.add_finding(edit self, speeds: Speeds, records: [Record], finding: Fin
 
   @add_table(records, shown.keys())
   @add_reasons(speeds, records, suspects)
-  for group in group_alike(suspects) {
+  for group in group_alike(suspects).flat_map(alike => split_by_gaps(alike)) {
     who = names(records, group.map(suspect => suspect.entry.record))
     @add_corrections(records, who, group[0].corrections)
   }
