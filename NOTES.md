@@ -1,12 +1,7 @@
 # Notes
 
 ## Open questions
-The spec is silent on these. Each says what the program does until the owner decides.
-
-- **Did any collector start numbering again?** Field numbers are taken to run forward for life, within one series. An unmarked restart is guessed at (see below), but one of ten stops or fewer is reported as slips, and a long run of dates with the same wrong year can pass for a restart.
-- **How much evidence is enough for blame?** A record is blamed only when it's outvoted two to one (see below). That a slip fits one of two records doesn't make it the wrong one.
-- **What if a correction has no record on one side,** as for a collector's first specimen? It's still suggested if it fits all the records that there are, and the report says that the side is empty or that no record is near.
-- **Should a party count for each of its members?** "Bates & Wallace" is a collector of its own, unless an alias says whose it is.
+None.
 
 ## Rules that must always hold
 1. A record is never called impossible while there's a day in its date that no other record rules out. Another record's partial date gets the same benefit of the doubt.
@@ -22,12 +17,13 @@ The spec is silent on these. Each says what the program does until the owner dec
 ## Other rules
 - Travel is by the great circle. Both days of a journey count in full, each at its own era's speed, so two records on one day may be a day's travel apart.
 - Any journey is allowed if it touches a year that has no speed. Eras that overlap are refused.
-- A higher field number can't have an earlier date. Equal numbers say nothing about the order, and neither do the letters after a number. "s.n." means no number.
+- Field numbers run forward for life, within one series, so a higher one can't have an earlier date. Equal numbers say nothing about the order, and neither do the letters after a number. "s.n." means no number.
 - Each record is compared with all of its collector's others, but with each of them separately. Several partial dates that are only impossible in combination aren't reported, and nor is a lone date that clashes with nothing, however far off it is.
 - A month or a day of 00 is unknown. A date such as 3.5.1923 or 14.v.23 isn't guessed at, and is reported as unreadable.
-- Records with the same date and place are one stop, and a stop has one vote. A record is outvoted if, on each of its days, at least two stops rule it out by records that each have at most half as many stops against them. The worst are set aside first, and the rest counted again.
+- Records with the same date and place are one stop, and a stop has one vote. A record is outvoted if, on each of its days, at least two stops rule it out by records that each have at most half as many stops against them. The worst are set aside first, and the rest counted again. Only an outvoted record is blamed: that a slip fits one of two records doesn't make it the wrong one.
 - When several records rule out a partial date between them, they're all shown as in doubt, but slips are tried only on the partial one.
 - A correction is dropped if it would leave another record's partial date with no possible day.
+- A correction with no record on one side, as for a collector's first specimen, is still suggested if it fits all the records that there are. The report says that the side is empty, or that no record is near.
 - Both ends of a range change only if day and month are swapped in both, both years move by the same amount, or a month that they share becomes the same other month. They share it if its number is the same, whatever their years.
 - "Would fit" comes before "Nothing rules out". Within each, a range's corrections go by the days that they cover, fewest first, and a corrected place or number counts the days as typed. After that, and for any other date, those closest to their neighbors come first. A month or a year alone isn't a range.
 - A correction's neighbors are chosen on the first day that it fits, among the records that it's checked against, whether their dates are exact or partial. "Before" could be from that day or earlier, and has no higher number in the same series. It's the one that begins latest, and then has the highest number. "After" is another, which could be from that day or later and has no lower number in the same series. It's the one that ends soonest, and then has the lowest number. In those ties, no number counts as 0.
@@ -35,4 +31,5 @@ The spec is silent on these. Each says what the program does until the owner dec
 - A corrected date or number is marked "no record is near it", unless it has field numbers on both sides or a neighbor within 31 days and 500 km (for a number, within 10 numbers). A date isn't suggested if it has no neighbor, or only one that's more than 183 days away.
 - Numbers are taken to have restarted if more than ten stops are blamed, either in an unbroken run or as over a quarter of all stops, and ignoring the numbers clears more than ten. Then only that collector's travel is checked, the report says so, and the exit code is 1.
 - Names match whatever their case, periods and spacing. A blank name, "?", "-", "unknown", "anon", "anonymous", "illegible" and "n/a" are nobody, and their records aren't compared. A name that would stand for two collectors is refused, as is an alias of an alias.
+- A party such as "Bates & Wallace" is a collector of its own, unless an alias says whose it is.
 - A record is checked by whatever it has: by numbers alone without coordinates, and by travel alone without a number. A blank cell or a missing speed is noted at the end, and doesn't change the exit code.

@@ -41,9 +41,12 @@ All are UTF-8 CSV with a header row. Other columns are ignored, and so are case,
 
 **The aliases** are optional, and have `alias` and `collector`.
 
+## Restarted field numbers
+If a collector began numbering again and the `series` column doesn't say so, the program guesses it from how many numbers are out of order. It then checks only that collector's travel, and says so. The guess has limits: a restart of ten stops or fewer is reported as slips, and a long run of dates with the same wrong year can pass for a restart. A stop is all the records with one date and place.
+
 ## The slips that it tries
 - **Dates:** day and month swapped, a year off by one, the wrong century, a Roman month misread (as IV for VI), two digits swapped, or a digit misread (1 and 7, 3 and 8, 5 and 6, 4 and 9).
-- **Ranges:** any of those in one end, or one that explains both ends. A range may gain at most 31 days, and one that runs backward or is off the calendar may become at most 183 days long. The shortest comes first.
+- **Ranges:** any of those in one end, or one that explains both ends. A range may gain at most 31 days, and one that runs backward or is off the calendar may become at most 183 days long. Among the "would fit" lines, and again among the rest, the shortest comes first.
 - **Coordinates:** a minus sign lost or added, both signs wrong, latitude and longitude swapped, or a decimal point off by one place.
 - **Field numbers:** two digits swapped, a digit misread, or a digit typed twice.
 
@@ -60,7 +63,7 @@ These hold for one collector's records once they've been read. They take as give
 ## What's only tested
 - Reading the files, grouping by collector and alias, distances, speeds and the order of field numbers.
 - That an outvoted record does get blamed, that a slip which fits does get suggested, and that a correction leaves other partial dates possible.
-- That a correction undoes just one slip, which of several records is shown as its neighbor, and the order in which corrections are listed.
+- That a correction undoes just one slip, which of several records is shown as its neighbor, the sides that are printed for specimens that share their advice, and the order in which corrections are listed.
 - That the order of the rows doesn't change who's blamed, and noticing restarted numbers. After a restart, the rules above hold for travel alone.
 - The code that joins the proved steps and prints the report, which is compared with a slow model on small generated catalogs.
 - Size. A test runs 20,000 records. By hand, 100,000 records by 100 collectors, with a slip in one of 50, took 7 seconds, and 20,000 by one collector took 14. The time grows with the square of one collector's records, and with the clashes: 3,000 wholly random ones took 43 seconds.
