@@ -1,7 +1,7 @@
 # Notes
 
 ## Open questions
-None.
+- **Should the rule about 183 days look past a correction's neighbors?** It only looks at them. So with number 48 from 1899 and number 49 from 1899-05-01, the date 1899-12-04 isn't suggested for number 51: its only neighbor is 49, though 48 could be from that very day.
 
 ## Rules that must always hold
 1. A record is never called impossible while there's a day in its date that no other record rules out. Another record's partial date gets the same benefit of the doubt.
