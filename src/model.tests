@@ -1,0 +1,134 @@
+// Specimens as the tests of whole catalogs know them, and the rules worked out again from their
+// words. It borrows the program's types, but none of its calendar, geometry or search.
+import time
+import ./dates { Parts, Span, TypedDate }
+import ./places { TypedPlace }
+
+pub const speeds_csv = "from,to,km_per_day\n,1899,300\n1900,,600\n"
+const new_year_1900 = -25_567
+
+pub data Specimen {
+  id: Text,
+  collector: Int?,  // Who it really was, or none if `name` doesn't say
+  name: Text,
+  date: TypedDate?,
+  is_roman: Bool,
+  place: TypedPlace?,
+  prefix: Text,
+  digits: Text,  // These are empty if there's no field number.
+  series: Text,
+}
+
+pub fn csv_of(specimens: [Specimen]) -> Text {
+  var text = "id,collector,date,latitude,longitude,field_number,series\n"
+  for specimen in specimens {
+    Specimen { id, name, series, .. } = specimen
+    place: Text = specimen.place?.text() else ","
+    text.add("{id},\"{name}\",{specimen.date_cell()},{place},{specimen.number_cell()},{series}\n")
+  }
+
+  text
+}
+
+pub fn Specimen.number_cell(self) -> Text {
+  if @digits.is_empty() { "" } else { "{@prefix}{@digits}" }
+}
+
+fn Specimen.date_cell(self) -> Text {
+  date = @date else return ""
+  if not @is_roman { return date.text() }
+  [some(date.start), date.end].filter_map(end => end).map(end => roman_text(end)).join("/")
+}
+
+fn roman_text(parts: Parts) -> Text {
+  numerals = ["i", "ii", "iii", "iv", "v", "vi", "vii", "viii", "ix", "x", "xi", "xii"]
+  month = numerals.get(parts.month - 1) else return TypedDate { start: parts }.text()
+  year = parts.year.zero_pad(4)
+  if parts.day == 0 { "{month}.{year}" } else { "{parts.day}.{month}.{year}" }
+}
+
+// What a specimen with a usable date says about its collector.
+pub data Sighting {
+  id: Text,
+  collector: Int,
+  days: Span,
+  place: TypedPlace?,
+  run: (Text, Text),
+  number: Int?,
+}
+
+// Returns none for a specimen that can't be compared with any other.
+pub fn Specimen.sighting(self) -> Sighting? {
+  Sighting {
+    id: @id,
+    collector: try @collector,
+    days: try @days(),
+    place: if @is_on_globe() { @place } else { none },
+    run: (@series, @prefix),
+    number: @digits.to_int(),
+  }
+}
+
+pub fn Specimen.is_on_globe(self) -> Bool {
+  @place is some(place) and place.latitude.abs() <= 90 and place.longitude.abs() <= 180
+}
+
+pub fn Specimen.days(self) -> Span? {
+  date = try @date
+  (first, last) = ((try days_of(date.start)).first, (try days_of(date.end else date.start)).last)
+  if first <= last { Span { first, last } } else { none }
+}
+
+fn days_of(parts: Parts) -> Span? {
+  Parts { year, month, day } = parts
+  if month == 0 and day != 0 { return none }
+  first = (try time.Date.of(year, max(month, 1), max(day, 1))).day_number()
+  if day != 0 { return Span { first, last: first } }
+  if month != 0 {
+    return Span { first, last: first + time.days_in_month(year, month) - 1 }
+  }
+
+  Span { first, last: (try time.Date.of(year, 12, 31)).day_number() }
+}
+
+// By the straight line through the Earth, where the program uses the haversine.
+fn km_apart(a: Sighting, b: Sighting) -> Int {
+  (some(here), some(there)) = (a.place, b.place) else return 0
+  (p, q) = (point(here), point(there))
+  chord = ((p.0 - q.0).powi(2) + (p.1 - q.1).powi(2) + (p.2 - q.2).powi(2)).sqrt()
+  (12_742.0 * min(chord / 2.0, 1.0).asin()).floor().to_int() else panic("it's a distance")
+}
+
+fn point(place: TypedPlace) -> (F64, F64, F64) {
+  north = (F64(place.latitude.units) / 1e6).to_radians()
+  east = (F64(place.longitude.units) / 1e6).to_radians()
+  (north.cos() * east.cos(), north.cos() * east.sin(), north.sin())
+}
+
+fn can_travel(km: Int, start: Int, end: Int) -> Bool {
+  fast_days = max(end + 1 - max(start, new_year_1900), 0)
+  start <= end and km <= 300 * (end - start + 1) + 300 * fast_days
+}
+
+fn has_lower_number(a: Sighting, b: Sighting) -> Bool {
+  a.run == b.run and a.number is some(mine) and b.number is some(theirs) and mine < theirs
+}
+
+// The subject's days that the other leaves it, by coming as late or as early as it can.
+fn days_left(other: Sighting, subject: Sighting, days: [Int]) -> List<Int> {
+  if other.collector != subject.collector { return copy days }
+  km = km_apart(subject, other)
+  may_lead = not has_lower_number(other, subject)
+  may_follow = not has_lower_number(subject, other)
+  days.filter(day => {
+    (may_lead and can_travel(km, day, other.days.last))
+      or (may_follow and can_travel(km, other.days.first, day))
+  })
+}
+
+// Whether the subject has a day that none of the others rules out.
+pub fn is_possible(others: [Sighting], subject: Sighting) -> Bool {
+  var days = List.filled_by(subject.days.size(), at => subject.days.first + at)
+  for other in others { days = days_left(other, subject, days) }
+  not days.is_empty()
+}
