@@ -69,6 +69,10 @@ pub fn Specimen.sighting(self) -> Sighting? {
   }
 }
 
+pub fn Specimen.has_unusable_cell(self) -> Bool {
+  (@date is not none and @days() is none) or (@place is not none and not @is_on_globe())
+}
+
 pub fn Specimen.is_on_globe(self) -> Bool {
   @place is some(place) and place.latitude.abs() <= 90 and place.longitude.abs() <= 180
 }
@@ -128,7 +132,24 @@ fn days_left(other: Sighting, subject: Sighting, days: [Int]) -> List<Int> {
 
 // Whether the subject has a day that none of the others rules out.
 pub fn is_possible(others: [Sighting], subject: Sighting) -> Bool {
-  var days = List.filled_by(subject.days.size(), at => subject.days.first + at)
+  var days = subject.day_list()
   for other in others { days = days_left(other, subject, days) }
   not days.is_empty()
 }
+
+// Whether the subject would still be impossible if any one stop of the others were wrong, even a
+// different one for each of its days.
+pub fn is_outnumbered(others: [Sighting], subject: Sighting) -> Bool {
+  days = subject.day_list()
+  var stops_against = Map<Int, Set<(Span, TypedPlace?)>>()
+  for other in others {
+    left = Set.of(days_left(other, subject, days))
+    for day in days.filter(day => not left.has(day)) {
+      stops_against.get_or_insert(day, Set()).add((other.days, other.place))
+    }
+  }
+
+  days.all(day => stops_against.get(day) is some(stops) and stops.size >= 2)
+}
+
+fn Sighting.day_list(self) -> List<Int> { List.filled_by(@days.size(), at => @days.first + at) }
