@@ -17,10 +17,14 @@ pub const aliases_csv = """
   alias,collector
   Bates,H. W. Bates
   fred,F. Bates
-  hwb,h w bates
+  hwb,h.w.  bates
   "Bates, H.W.",H. W. Bates
   native collector,unknown
   """
+
+pub fn collector_named(name: Str) -> Int {
+  names.find_where(known => known.any(one => one == name)) else panic("nobody is called {name}")
+}
 
 const nobody = ["", "?", "Anon.", "unknown", "Native collector"]
 
@@ -72,6 +76,25 @@ pub fn draw_journey(edit rng: Rng, collector: Int, stops: Int) -> List<Specimen>
         series: "",
       })
     }
+  }
+
+  specimens
+}
+
+// A long journey, on which the numbers begin again at 1 a few times. Its runs are about as long as
+// it takes for that to be noticed, so some are and some aren't.
+pub fn draw_restarts(edit rng: Rng, collector: Int, names_series: Bool) -> List<Specimen> {
+  var specimens = draw_journey(edit rng, collector, rng.between(40, 65))
+  var start = 0, run = 0, length = rng.between(40, 60)
+  for at, edit specimen in specimens {
+    if at == start + length {
+      start = at
+      run += 1
+      length = rng.between(15, 40)
+    }
+
+    if not specimen.digits.is_empty() { specimen.digits = "{at - start + 1}" }
+    if names_series { specimen.series = "book {run}" }
   }
 
   specimens

@@ -137,6 +137,11 @@ pub fn is_possible(others: [Sighting], subject: Sighting) -> Bool {
   not days.is_empty()
 }
 
+// Whether the other rules out any of the subject's days.
+pub fn objects_to(other: Sighting, subject: Sighting) -> Bool {
+  days_left(other, subject, subject.day_list()).size < subject.days.size()
+}
+
 // Whether the subject would still be impossible if any one stop of the others were wrong, even a
 // different one for each of its days.
 pub fn is_outnumbered(others: [Sighting], subject: Sighting) -> Bool {

@@ -8,6 +8,7 @@ pub data Printed {
   doubted: Set<Text> = Set(),
   flawed: Set<Text> = Set(),
   advice: List<Advice> = [],
+  restarted: List<Text> = [],  // The collectors whose field numbers weren't checked
 }
 
 pub fn read(report: Str) -> Printed {
@@ -25,6 +26,10 @@ pub fn read(report: Str) -> Printed {
     }
 
     for line in lines { printed.advice.append(advice_in(line.trim())) }
+  }
+
+  if report.cut_text("\nField numbers not checked: ").1 is some(list) {
+    printed.restarted = list.trim_suffix(".\n").split_text("; ").map(name => Text(name))
   }
 
   printed

@@ -2,13 +2,45 @@
 // opposite way from the program.
 import random { Rng }
 import ./dates { Parts, TypedDate }
-import ./journeys { pick }
+import ./journeys { Stops, draw_catalog, draw_restarts, pick }
 import ./model { Specimen }
 import ./places { TypedPlace }
 import ./printed { Advice }
 
 // The specimen as it was typed, and the advice that would put it right.
 pub data Miscopy { typed: Specimen, cure: Advice }
+
+// A catalog with anything from a few slips to very many. One collector may restart the numbers.
+pub fn draw_typed_catalog(edit rng: Rng, stops: Stops) -> List<Specimen> {
+  var specimens = draw_catalog(edit rng, stops)
+  for _ in 0..rng.between(1, specimens.size) { add_slip(edit rng, edit specimens) }
+  if rng.chance(0.25) {
+    names_series = rng.chance(0.2)
+    var restarted = draw_restarts(edit rng, 0, names_series)
+    for _ in 0..rng.below(4) { add_slip(edit rng, edit restarted) }
+    specimens.retain(specimen => specimen.collector != 0)
+    specimens.append(restarted)
+    rng.shuffle(edit specimens)
+  }
+
+  specimens
+}
+
+// A wrong date or place is often copied down to the other specimens of its stop.
+fn add_slip(edit rng: Rng, edit specimens: [Specimen]) {
+  at = rng.below(specimens.size)
+  label = specimens[at]
+  typed = miscopy(edit rng, label)?.typed else return
+  if rng.chance(0.5) {
+    for edit other in specimens {
+      if (other.collector, other.date, other.place) == (label.collector, label.date, label.place) {
+        other = Specimen { ..other, date: typed.date, place: typed.place }
+      }
+    }
+  }
+
+  specimens[at] = typed
+}
 
 // Returns none if the slip that's drawn would make no difference to this specimen.
 pub fn miscopy(edit rng: Rng, label: Specimen) -> Miscopy? {

@@ -2,12 +2,12 @@
 import random
 import ./aliases
 import ./catalog
-import ./journeys { Stops, aliases_csv, draw_catalog }
-import ./model { Specimen, csv_of, is_outnumbered, is_possible, speeds_csv }
-import ./printed
+import ./journeys { Stops, aliases_csv, collector_named, draw_catalog, draw_restarts }
+import ./model { Sighting, Specimen, csv_of, is_outnumbered, is_possible, speeds_csv }
+import ./printed { Printed }
 import ./report { Report }
 import ./speeds
-import ./typist { miscopy }
+import ./typist { draw_typed_catalog, miscopy }
 
 fn check(specimens: [Specimen]) -> Report {
   report.check(speeds.read(speeds_csv), catalog.read(csv_of(specimens), aliases.read(aliases_csv)))
@@ -57,4 +57,61 @@ test "a slip in a sound journey is caught, and its true value is suggested" (
       expect shown.advice.has(slip.cure)
     }
   }
+}
+
+// What the report says that it compared, which leaves out the numbers of one who restarted them.
+fn compared(specimens: [Specimen], shown: Printed) -> List<Sighting> {
+  restarted = shown.restarted.map(name => collector_named(name))
+  specimens.filter_map(specimen => specimen.sighting()).map(sighting => {
+    if restarted.has(sighting.collector) { Sighting { ..sighting, number: none } } else { sighting }
+  })
+}
+
+test "among many slips, only the outnumbered are blamed, and no clash goes unshown" (
+  seed: u64,
+  stops: Stops,
+) {
+  var rng = random.new(seed)
+  specimens = draw_typed_catalog(edit rng, stops)
+  checked = check(specimens)
+  shown = printed.read(checked.text)
+  sightings = compared(specimens, shown)
+  trusted = sightings.filter(sighting => not shown.blamed.has(sighting.id))
+  doubted = trusted.filter(sighting => shown.doubted.has(sighting.id))
+  impossible = trusted.filter(sighting => not is_possible(trusted, sighting))
+  expect shown.blamed.size == sightings.size - trusted.size and shown.doubted.size == doubted.size
+  expect checked.text.contains(": {shown.blamed.size} probably wrong, {doubted.size} in doubt, ")
+  for sighting in sightings.filter(sighting => shown.blamed.has(sighting.id)) {
+    expect is_outnumbered(trusted, sighting)
+  }
+
+  // A record in doubt is shown with enough others to rule it out, and with no bystanders.
+  for sighting in impossible {
+    expect doubted.has(sighting) and not is_possible(doubted, sighting)
+  }
+
+  for sighting in doubted.filter(sighting => not impossible.has(sighting)) {
+    expect impossible.any(other => model.objects_to(sighting, other))
+  }
+
+  expect checked.is_clean()
+    == (shown.blamed.is_empty()
+      and impossible.is_empty()
+      and shown.restarted.is_empty()
+      and not specimens.any(specimen => specimen.has_unusable_cell()))
+}
+
+test "restarted numbers pass if the series column names their runs" (seed: u64) {
+  var rng = random.new(seed)
+  expect check(draw_restarts(edit rng, 0, true)).is_clean()
+}
+
+test "the drawn catalogs fall on both sides of the guess at restarts" {
+  var noticed = 0
+  for seed in 0..20 {
+    var rng = random.new(seed)
+    noticed += printed.read(check(draw_restarts(edit rng, 0, false)).text).restarted.size
+  }
+
+  expect 5 <= noticed <= 15
 }
