@@ -22,7 +22,7 @@
 - A month or a day of 00 is unknown. A date such as 3.5.1923 or 14.v.23 isn't guessed at, and is reported as unreadable.
 - Records with the same date and place are one stop, and a stop has one vote. A record is outvoted if, on each of its days, at least two stops rule it out by records that each have at most half as many stops against them. The worst are set aside first, and the rest counted again. Only an outvoted record is blamed: that a slip fits one of two records doesn't make it the wrong one.
 - When several records rule out a partial date between them, they're all shown as in doubt, but slips are tried only on the partial one.
-- A correction is dropped if it would leave another record's partial date with no possible day.
+- A correction is dropped if it would leave another record's partial date with no possible day. That goes for a partial date in doubt too, unless it has no day even without the records in doubt at the suspect's stop. The repair of an unusable cell is only dropped for a date that passed.
 - A correction with no record on one side, as for a collector's first specimen, is still suggested if it fits all the records that there are. The report says that the side is empty, or that no record is near.
 - Both ends of a range change only if day and month are swapped in both, both years move by the same amount, or a month that they share becomes the same other month. They share it if its number is the same, whatever their years.
 - "Would fit" comes before "Nothing rules out". Within each, a range's corrections go by the days that they cover, fewest first, and a corrected place or number counts the days as typed. After that, and for any other date, those closest to their neighbors come first. A month or a year alone isn't a range.

@@ -20,7 +20,8 @@ const beyond_days = 183
 const most_added_days = 31
 const most_repaired_days = 183
 
-// What a correction has to fit. `settled` has a possible day for each witness with a partial date.
+// What a correction has to fit. `settled` has a day for each partial date that the witnesses
+// leave possible.
 pub data Context { witnesses: List<Entry>, settled: List<(Entry, Day)> }
 
 // The record as corrected, a day that it could then be from, and its neighbors on that day.

@@ -3,7 +3,7 @@ import graph { UnionFind }
 import ./catalog { Collector, Record }
 import ./conflicts { Entry }
 import ./corrections { Context, Correction }
-import ./evidence { Objection, is_same_stop }
+import ./evidence { Objection, examine, is_same_stop }
 import ./restarts
 import ./speeds { Speeds }
 import ./verdicts { Judgment }
@@ -39,7 +39,7 @@ pub fn review(speeds: Speeds, records: [Record], collector: Collector) -> Review
   for at, entry in entries {
     verdict = judgment.verdicts[at]
     (:in_doubt(cited) | :blamed(cited)) = verdict else continue
-    context = context_for(entries, judgment, entry)
+    context = context_for(speeds, entries, judgment, entry)
     suspect = Suspect {
       entry,
       cited,
@@ -57,8 +57,11 @@ pub fn review(speeds: Speeds, records: [Record], collector: Collector) -> Review
   for position in collector.records {
     record = records[position]
     if not record.is_flawed() { continue }
-    repairs[position] = corrections.find(speeds, context_for(entries, judgment, none), record)
-      .filter(correction => record.flaw(correction.candidate.field) is not none)
+    repairs[position] = corrections.find(
+      speeds,
+      context_for(speeds, entries, judgment, none),
+      record,
+    ).filter(correction => record.flaw(correction.candidate.field) is not none)
   }
 
   Review { findings, repairs, restart }
@@ -66,7 +69,7 @@ pub fn review(speeds: Speeds, records: [Record], collector: Collector) -> Review
 
 // Leaves out blamed records, and those in doubt at the suspect's own stop, which may share its
 // slip.
-fn context_for(entries: [Entry], judgment: Judgment, suspect: Entry?) -> Context {
+fn context_for(speeds: Speeds, entries: [Entry], judgment: Judgment, suspect: Entry?) -> Context {
   require judgment.verdicts.size == entries.size
   claim every at, entry in entries {
     if judgment.verdicts[at] is :fits(_)
@@ -84,6 +87,16 @@ fn context_for(entries: [Entry], judgment: Judgment, suspect: Entry?) -> Context
       }
       :in_doubt(_) => if not is_at_stop(entry, suspect) { context.witnesses.push(entry) }
       :blamed(_) => {}
+    }
+  }
+
+  // A partial date that's in doubt may have a day again, now that the suspect's stop is left out.
+  for at, entry in entries {
+    if judgment.verdicts[at] is :in_doubt(cited)
+        and entry.days.first < entry.days.last
+        and cited.any(objection => is_at_stop(objection.witness, suspect))
+        and examine(speeds, context.witnesses, entry) is :possible(day) {
+      context.settled.push((entry, day))
     }
   }
 

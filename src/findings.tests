@@ -56,6 +56,16 @@ test "a correction can't take the last days of another record's partial date" {
   expect advice(rows + ["1923-04-20/1923-05-13,-5,10,"], 2) == "1923-06-03? | 1923-05-30?"
 }
 
+test "nor those of a partial date that's in doubt because of the record that it corrects" {
+  // At longitude 5, the first record would leave the second just the days from May 8 on.
+  rows: List<Str> = ["1923-05-03,0,50,", "1923-05-01/1923-05-10,0,0,2"]
+  expect advice(rows + ["1923-05-08,,,3"], 0).contains("0, 5")
+  expect not advice(rows + ["1923-05-07,,,3"], 0).contains("0, 5")
+
+  // Here the second record is impossible whatever becomes of the first.
+  expect advice(rows + ["1923-04-30,,,3", "1923-05-03,0,5,"], 0).contains("0, 5")
+}
+
 test "a date that fits only because nothing is near it is marked, or else left out" {
   rows = ["1923-02-20,0,0,", "1923-02-21,0,10,", "1923-02-22,0,0,", "1924-06-01,0,0,"]
   expect advice(rows, 1) == "0, 1 | 1924-02-21? | 1923-11-21? | 1923-01-21? | 1923-03-21?"

@@ -132,20 +132,21 @@ fn days_left(other: Sighting, subject: Sighting, days: [Int]) -> List<Int> {
 
 // Whether the subject has a day that none of the others rules out.
 pub fn is_possible(others: [Sighting], subject: Sighting) -> Bool {
-  var days = subject.day_list()
+  var days = days_to_try(others, subject)
   for other in others { days = days_left(other, subject, days) }
   not days.is_empty()
 }
 
 // Whether the other rules out any of the subject's days.
 pub fn objects_to(other: Sighting, subject: Sighting) -> Bool {
-  days_left(other, subject, subject.day_list()).size < subject.days.size()
+  days = days_to_try([other], subject)
+  days_left(other, subject, days).size < days.size
 }
 
 // Whether the subject would still be impossible if any one stop of the others were wrong, even a
 // different one for each of its days.
 pub fn is_outnumbered(others: [Sighting], subject: Sighting) -> Bool {
-  days = subject.day_list()
+  days = days_to_try(others, subject)
   var stops_against = Map<Int, Set<(Span, TypedPlace?)>>()
   for other in others {
     left = Set.of(days_left(other, subject, days))
@@ -157,4 +158,15 @@ pub fn is_outnumbered(others: [Sighting], subject: Sighting) -> Bool {
   days.all(day => stops_against.get(day) is some(stops) and stops.size >= 2)
 }
 
-fn Sighting.day_list(self) -> List<Int> { List.filled_by(@days.size(), at => @days.first + at) }
+// A slip can make a range last for centuries. Any journey takes under 70 days, so nothing changes
+// from one day to the next farther than that from the ends of the others' dates.
+fn days_to_try(others: [Sighting], subject: Sighting) -> List<Int> {
+  Span { first, last } = subject.days
+  if last - first < 366 { return List.filled_by(last - first + 1, at => first + at) }
+  var days = Set.of([Int(first)])
+  for end in others.flat_map(other => [other.days.first, other.days.last]) {
+    for day in max(end - 70, first)..=min(end + 70, last) { days.add(day) }
+  }
+
+  days.keys()
+}

@@ -2,9 +2,11 @@
 import random
 import ./aliases
 import ./catalog
+import ./dates
 import ./journeys { Stops, aliases_csv, collector_named, draw_catalog, draw_restarts }
 import ./model { Sighting, Specimen, csv_of, is_outnumbered, is_possible, speeds_csv }
-import ./printed { Printed }
+import ./places
+import ./printed { Advice, Printed }
 import ./report { Report }
 import ./speeds
 import ./typist { draw_typed_catalog, miscopy }
@@ -114,4 +116,46 @@ test "the drawn catalogs fall on both sides of the guess at restarts" {
   }
 
   expect 5 <= noticed <= 15
+}
+
+fn corrected(specimen: Specimen, advice: Advice) -> Specimen {
+  match advice.field {
+    "date" => Specimen { ..specimen, date: dates.parse(advice.value) else panic("it's a date") }
+    "coordinates" => {
+      (latitude, some(longitude)) = advice.value.cut_text(", ") else panic("there are two")
+      Specimen { ..specimen, place: places.parse(latitude, longitude) else panic("it's a place") }
+    }
+    else => {
+      digits = advice.value.strip_prefix(specimen.prefix) else panic("the prefix stays")
+      Specimen { ..specimen, digits }
+    }
+  }
+}
+
+test "a printed correction fits when it's put back, for each specimen that it names" (
+  seed: u64,
+  stops: Stops,
+) {
+  var rng = random.new(seed)
+  specimens = draw_typed_catalog(edit rng, stops)
+  shown = printed.read(check(specimens).text)
+  trusted = compared(specimens, shown).filter(sighting => not shown.blamed.has(sighting.id))
+  impossible = Set.of(trusted.filter(sighting => not is_possible(trusted, sighting)))
+  for advice in shown.advice {
+    typed = specimens.first_where(specimen => specimen.id == advice.id) else panic("it has a row")
+    [fixed] = compared([corrected(typed, advice)], shown) else panic("it has a usable date")
+
+    // The repair of a cell takes nothing back, so it has to fit the record's own stop as well.
+    is_repair = typed.days() is none or (advice.field == "coordinates" and not typed.is_on_globe())
+    stop = typed.sighting().map(sighting => (sighting.days, sighting.place))
+    others = trusted.filter(other => {
+      other.collector == fixed.collector
+        and (is_repair or not (impossible.has(other) and stop == (other.days, other.place)))
+    })
+
+    expect is_possible(others, fixed)
+    for other in others.filter(other => model.objects_to(fixed, other)) {
+      expect is_possible(others + [fixed], other) == is_possible(others, other)
+    }
+  }
 }
