@@ -1,4 +1,5 @@
 // Reads a printed report back, so that tests judge what a person would see.
+import ./journeys { collector_named }
 
 // One "would fit" or "Nothing rules out" line, for one of the records that it names.
 pub data Advice { id: Text, field: Text, value: Text }
@@ -9,6 +10,10 @@ pub data Printed {
   flawed: Set<Text> = Set(),
   advice: List<Advice> = [],
   restarted: List<Text> = [],  // The collectors whose field numbers weren't checked
+}
+
+pub fn Printed.restarters(self) -> Set<Int> {
+  Set.of(@restarted.map(name => collector_named(name)))
 }
 
 pub fn read(report: Str) -> Printed {

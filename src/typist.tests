@@ -1,6 +1,7 @@
 // Makes the slips that README.md lists. It goes from the label to the catalog, which is the
 // opposite way from the program.
 import random { Rng }
+import time
 import ./dates { Parts, TypedDate }
 import ./journeys { Stops, draw_catalog, draw_restarts, pick }
 import ./model { Specimen }
@@ -73,7 +74,7 @@ fn miscopy_date(edit rng: Rng, date: TypedDate) -> TypedDate {
   years = start.year - date.start.year
   match rng.below(4) {
     0 => TypedDate { start: swapped(date.start), end: swapped(end) }
-    1 if years != 0 => TypedDate { start, end: Parts { ..end, year: end.year + years } }
+    1 if years != 0 => TypedDate { start, end: years_later(end, years) }
     1 if start.day == date.start.day and end.month == date.start.month => {
       TypedDate { start, end: Parts { ..end, month: start.month } }
     }
@@ -85,12 +86,17 @@ fn miscopy_date(edit rng: Rng, date: TypedDate) -> TypedDate {
 fn miscopy_parts(edit rng: Rng, parts: Parts) -> Parts {
   match rng.below(6) {
     0 => swapped(parts)
-    1 => Parts { ..parts, year: parts.year + pick(edit rng, [-1, 1, -100, 100]) }
+    1 => years_later(parts, pick(edit rng, [-1, 1, -100, 100]))
     2 => Parts { ..parts, month: pick(edit rng, misread_months(parts.month)) }
     3 => Parts { ..parts, year: miscopy_value(edit rng, parts.year, 4) }
     4 => Parts { ..parts, month: miscopy_value(edit rng, parts.month, 2) }
     else => Parts { ..parts, day: miscopy_value(edit rng, parts.day, 2) }
   }
+}
+
+// After an earlier slip, the year may be too near 0000 or 9999 for this one.
+fn years_later(parts: Parts, years: Int) -> Parts {
+  Parts { ..parts, year: time.Year.of(parts.year + years) else parts.year }
 }
 
 fn swapped(parts: Parts) -> Parts {

@@ -3,7 +3,7 @@ import random
 import ./aliases
 import ./catalog
 import ./dates
-import ./journeys { Stops, aliases_csv, collector_named, draw_catalog, draw_restarts }
+import ./journeys { Stops, aliases_csv, draw_catalog, draw_restarts }
 import ./model { Sighting, Specimen, csv_of, is_outnumbered, is_possible, speeds_csv }
 import ./places
 import ./printed { Advice, Printed }
@@ -63,7 +63,7 @@ test "a slip in a sound journey is caught, and its true value is suggested" (
 
 // What the report says that it compared, which leaves out the numbers of one who restarted them.
 fn compared(specimens: [Specimen], shown: Printed) -> List<Sighting> {
-  restarted = shown.restarted.map(name => collector_named(name))
+  restarted = shown.restarters()
   specimens.filter_map(specimen => specimen.sighting()).map(sighting => {
     if restarted.has(sighting.collector) { Sighting { ..sighting, number: none } } else { sighting }
   })
@@ -158,4 +158,39 @@ test "a printed correction fits when it's put back, for each specimen that it na
       expect is_possible(others + [fixed], other) == is_possible(others, other)
     }
   }
+}
+
+test "a catalog's report is the sum of its collectors', each under one name" (
+  seed: u64,
+  stops: Stops,
+) {
+  var rng = random.new(seed)
+  specimens = draw_typed_catalog(edit rng, stops)
+  var apart = Printed {}
+  for collector, theirs in specimens.group_by(specimen => specimen.collector) {
+    // A specimen with no collector is checked all by itself.
+    for group in theirs.chunks(if collector is none { 1 } else { theirs.size }) {
+      alone = printed.read(check(group.map(one => Specimen { ..one, name: "Somebody" })).text)
+      apart.blamed.add_all(alone.blamed)
+      apart.doubted.add_all(alone.doubted)
+      apart.flawed.add_all(alone.flawed)
+      if collector is not none { apart.advice.append(alone.advice) }
+      if not alone.restarted.is_empty() { apart.restarted.push(theirs[0].name) }
+    }
+  }
+
+  together = printed.read(check(specimens).text)
+  expect (together.blamed, together.doubted, together.flawed)
+    == (apart.blamed, apart.doubted, apart.flawed)
+  expect Set.of(together.advice) == Set.of(apart.advice)
+  expect together.restarters() == apart.restarters()
+}
+
+test "the order of the rows never changes who is blamed" (seed: u64, stops: Stops) {
+  var rng = random.new(seed)
+  var specimens = draw_typed_catalog(edit rng, stops)
+  before = printed.read(check(specimens).text)
+  if rng.chance(0.5) { specimens.reverse() } else { rng.shuffle(edit specimens) }
+  after = printed.read(check(specimens).text)
+  expect (after.blamed, after.restarters()) == (before.blamed, before.restarters())
 }
