@@ -2,6 +2,7 @@
 
 ## Open questions
 - **Should the rule about 183 days look past a correction's neighbors?** It only looks at them. So with number 48 from 1899 and number 49 from 1899-05-01, the date 1899-12-04 isn't suggested for number 51: its only neighbor is 49, though 48 could be from that very day.
+- **Should a collector's only dated record be named as not checked?** There's nothing to compare it with, and today it passes without a note. So a misspelled name that has no alias shows only in the count of collectors.
 
 ## Rules that must always hold
 1. A record is never called impossible while there's a day in its date that no other record rules out. Another record's partial date gets the same benefit of the doubt.
@@ -32,4 +33,5 @@
 - Numbers are taken to have restarted if more than ten stops are blamed, either in an unbroken run or as over a quarter of all stops, and ignoring the numbers clears more than ten. Then only that collector's travel is checked, the report says so, and the exit code is 1.
 - Names match whatever their case, periods and spacing. A blank name, "?", "-", "unknown", "anon", "anonymous", "illegible" and "n/a" are nobody, and their records aren't compared. A name that would stand for two collectors is refused, as is an alias of an alias.
 - A party such as "Bates & Wallace" is a collector of its own, unless an alias says whose it is.
-- A record is checked by whatever it has: by numbers alone without coordinates, and by travel alone without a number. A blank cell or a missing speed is noted at the end, and doesn't change the exit code.
+- A record is checked by whatever it has: by numbers alone without coordinates, and by travel alone without a number. A missing collector, date, place or speed is noted at the end, and doesn't change the exit code. A record gets only the first of those notes that applies, each note names five records and counts the rest, and a blank field number isn't noted.
+- A row of the catalog is a record if any of its cells is filled in, even in a column that's otherwise ignored. In the speeds and the aliases, a row with only such cells is skipped.

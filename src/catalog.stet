@@ -48,7 +48,7 @@ pub data Catalog { records: List<Record>, collectors: List<Collector> }
 pub fn read(text: Str, known: Aliases) -> Catalog {
   var records = List<Record>(), collectors = Map<Text, Collector>()
   var series_ids = Map<(Text, Text?), Int>()
-  for position, row in sheet.read(text, columns) {
+  for position, row in sheet.read_all(text, columns) {
     [id, name, date, latitude, longitude, number, notebook, locality] =
       row.cells else panic("there's a cell for each column")
     label = Label {

@@ -1,3 +1,4 @@
+import printf
 import ./aliases { Aliases }
 import ./conflicts { Entry }
 import ./samples { Sketch, Small, catalog_of, model_rules_out, small_world_speeds }
@@ -82,5 +83,114 @@ test "damaged input is reported or refused, and nothing worse" (position: u16, n
   at = Int(position) % input.size
   if new_byte is some(byte) { input[at] = byte } else { input.truncate(at) }
   specimens = catalog.read(input.utf8_lossy(), Aliases.empty()) catch _ { return }
-  expect check(samples.steady(600), specimens).text.contains(" with unusable cells.")
+  text = check(samples.steady(600), specimens).text
+  expect text.contains(" with unusable cells.")
+
+  // Each row has six commas between its cells, and the few others are inside quotes.
+  rows = input.count(byte => byte == ',') / 6 - 1
+  expect text.lines().any(line => line.starts_with("{rows} record"))
+  unchecked = text.lines().filter(line => line.starts_with("Not checked")).join("")
+  for record in specimens.records {
+    lists = specimens.collectors.count(collector => collector.records.has(record.position))
+    name = printf.replace_control_chars(wording.name(record))
+    expect (lists == 1 and record.entry() is not none) or unchecked.contains(name)
+  }
+}
+
+// A cell of a row is as it should be, or blank, or of no use.
+type Cell = good | blank | unreadable | unreal
+data Damage { is_named: Bool, collector: Cell, date: Cell, place: Cell, number: Cell }
+type Damages = List<Damage> where it.size <= 16
+
+table cells(cell: Cell) -> (Str, Str, Str) {
+  :good       => ("1923-05-03", "10,20", "7")
+  :blank      => ("", " , ", "")
+  :unreadable => ("3.5.1923", "10,", "lost")
+  :unreal     => ("1923-02-30", "100,20", "99999999999999999999")
+}
+
+// Each row has a collector of its own, and a rival that clashes with it by travel and by number.
+// So a row that's really compared shows up in doubt.
+fn with_rivals(rows: [Damage]) -> Text {
+  var text = "id,collector,date,latitude,longitude,field_number,species\n"
+  for at, row in rows {
+    id: Text = if row.is_named { "r{at}" } else { "" }
+    collector: Text = match row.collector {
+      :good => "C{at}"
+      :blank => ""
+      :unreadable => "illegible"
+      :unreal => "Anon."
+    }
+
+    text.add("{id},{collector},{cells(row.date).0},{cells(row.place).1},{cells(row.number).2},x\n")
+    text.add("rival{at},C{at},1923-05-04,-10,-160,6,x\n")
+  }
+
+  text
+}
+
+fn model_note(title: Str, names: [Text]) -> List<Text> {
+  var parts = copy names.first_items(5)
+  if names.size > 5 { parts.push("{names.size - 5} more") }
+  last = parts.pop() else return []
+  ["{title}: {parts.join(", ")}{if parts.is_empty() { "" } else { " and " }}{last}."]
+}
+
+fn expect_every_row_accounted_for(rows: [Damage]) {
+  text = check(samples.steady(600), catalog.read(with_rivals(rows), Aliases.empty())).text
+  var no_collector = List<Text>(), no_date = List<Text>(), no_place = List<Text>()
+  var doubts = 0, flawed = 0
+  for at, row in rows {
+    name: Text = if row.is_named { "r{at}" } else { "line {2 * at + 2}" }
+    is_placed_in_time = row.collector == :good and row.date == :good
+    is_compared = is_placed_in_time and (row.place == :good or row.number == :good)
+    expect text.contains("Either could be wrong: {name} or rival{at}\n") == is_compared
+    if is_compared { doubts += 2 }
+
+    flaws = [("date", row.date), ("coordinates", row.place), ("field number", row.number)].filter(
+      ((_, cell)) => cell is :unreadable | :unreal
+    )
+    notice = text.cut_text("Needs a look: {name}\n").1.map(rest => rest.cut_text("\n\n").0)
+    expect (notice is none) == flaws.is_empty()
+    for (field, _) in flaws {
+      expect notice is some(said) and said.contains("\n  The {field} ")
+    }
+
+    if not flaws.is_empty() { flawed += 1 }
+
+    if row.collector != :good {
+      no_collector.push(name)
+    } else if row.date != :good {
+      no_date.push(name)
+    } else if row.place != :good {
+      no_place.push(name)
+    }
+  }
+
+  totals = "{2 * rows.size} records by {rows.size.with_noun("collector", "collectors")}"
+  summary = ["{totals}: 0 probably wrong, {doubts} in doubt, {flawed} with unusable cells."]
+    + model_note("Not checked, with no collector", no_collector)
+    + model_note("Not checked, with no date", no_date)
+    + model_note("Travel not checked, with no coordinates", no_place)
+  expect text.split_text("\n\n").last() == "{summary.join("\n")}\n"
+}
+
+test "each row is compared or named as not checked" (rows: Damages) {
+  expect_every_row_accounted_for(rows)
+}
+
+test "so is a row with any mix of cells" {
+  var rows = List<Damage>()
+  for date in Cell.all {
+    for place in Cell.all {
+      for number in Cell.all {
+        rows.push(Damage { is_named: true, collector: :good, date, place, number })
+      }
+    }
+  }
+
+  (is_named, collector) = (each(true, false), each(Cell.all))
+  for row in rows {
+    expect_every_row_accounted_for([Damage { ..row, is_named, collector }])
+  }
 }

@@ -11,8 +11,13 @@ pub data Column { headings: List<Text>, is_optional: Bool = false }
 // The cells are trimmed, and in the order that their columns were asked for.
 pub data Row { line: Size, cells: List<Text> }
 
-// Leaves out blank rows. An optional column that the file lacks has empty cells.
+// Leaves out the rows that have nothing in these columns, such as a remark beside a table.
 pub fn read(text: Str, columns: [Column]) -> List<Row> {
+  read_all(text, columns).filter(row => row.cells.any(cell => not cell.is_empty()))
+}
+
+// Leaves out only wholly blank rows. An optional column that the file lacks has empty cells.
+pub fn read_all(text: Str, columns: [Column]) -> List<Row> {
   read_rows(text, columns) catch csv.ParseError(e) {
     fail Mistake { line: e.line, message: "{e.kind.message()}" }
   }
@@ -23,11 +28,12 @@ fn read_rows(text: Str, columns: [Column]) -> List<Row> {
   positions = columns.map(column => find_column(reader.names, column))
   var rows = List<Row>()
   while reader.next() {
+    if reader.row.all(cell => unicode.trim(cell).is_empty()) { continue }
     cells: List<Text> = positions.map(position => {
       if position is some(at) { Text(unicode.trim(reader.row[at])) } else { "" }
     })
 
-    if cells.any(cell => not cell.is_empty()) { rows.push(Row { line: reader.line, cells }) }
+    rows.push(Row { line: reader.line, cells })
   }
 
   rows

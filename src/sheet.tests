@@ -9,6 +9,12 @@ test "columns are found however their headings are typed" {
   expect read("\u{feff}recordNumber,x\n7,y\n", columns) == [Row { line: 2, cells: ["7", ""] }]
 }
 
+test "a row with only other columns filled in isn't blank" {
+  text = "field_number,species\n,Carabus\n , \n7,\n"
+  expect read_all(text, columns).map(row => row.line) == [2, 4]
+  expect read(text, columns).map(row => row.line) == [4]
+}
+
 test "a file that can't be read says where" {
   expect read(each("", "note\na\n"), columns) fails Mistake {
     line: 1,
