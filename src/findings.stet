@@ -110,7 +110,11 @@ fn is_at_stop(entry: Entry, stop: Entry?) -> Bool {
 // Specimens from one stop are shown together, if there's the same to say about each of them.
 pub fn group_alike(suspects: [Suspect]) -> List<List<Suspect>> {
   groups = suspects.group_by(suspect => {
-    advice = suspect.corrections.map(correction => correction.candidate.text())
+    advice = suspect.corrections.map(correction => {
+      candidate = correction.candidate
+      (candidate.field, candidate.text(), candidate.slip)
+    })
+
     (suspect.entry.days, suspect.entry.place, suspect.cited, advice)
   })
 

@@ -81,6 +81,14 @@ test "specimens with the same trouble are blamed together" with scenarios {
   })
 }
 
+test "specimens that need one value for different slips are each told their own" with scenarios {
+  with_files(() => {
+    stdout = run_on(["a,X,1923-05-25,,,11", "b,X,1923-05-25,,,7", "c,X,1923-05-26,,,1"]).stdout
+    expect stdout.contains("\n  a would fit with field number 1 (digit typed twice).\n")
+    expect stdout.contains("\n  b would fit with field number 1 (digit misread).\n")
+  })
+}
+
 test "a slip is also tried on a date or a place that can't exist" with scenarios {
   with_files(() => {
     result =

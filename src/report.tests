@@ -87,7 +87,7 @@ test "damaged input is reported or refused, and nothing worse" (position: u16, n
   expect text.contains(" with unusable cells.")
 
   // Each row has six commas between its cells, and the few others are inside quotes.
-  rows = input.count(byte => byte == ',') / 6 - 1
+  rows = max(input.count(byte => byte == ',') / 6 - 1, 0)  // The header may be cut short.
   expect text.lines().any(line => line.starts_with("{rows} record"))
   unchecked = text.lines().filter(line => line.starts_with("Not checked")).join("")
   for record in specimens.records {
