@@ -17,16 +17,22 @@ pub fn is_numbered_before(a: Entry, b: Entry) -> Bool {
 
 // A record with no place could be anywhere, so it may be right beside the other.
 pub fn km_between(a: Entry, b: Entry) -> Km {
+  claim result == km_apart(a, b)
+
   if a.place is some(here) and b.place is some(there) { places.distance(here, there) } else { 0 }
+}
+
+spec fn km_apart(a: Entry, b: Entry) -> Km {
+  if a.place is some(here) and b.place is some(there) { places.arc_km(here, there) } else { 0 }
 }
 
 // The rule itself: on these two days, the numbers run forward and the journey can be made.
 pub spec fn can_both_be_right(speeds: Speeds, a: Entry, a_day: Day, b: Entry, b_day: Day) -> Bool {
   if a_day <= b_day {
-    in_reach(speeds, km_between(a, b), a_day, b_day)
+    in_reach(speeds, km_apart(a, b), a_day, b_day)
       and (a_day == b_day or not is_numbered_before(b, a))
   } else {
-    in_reach(speeds, km_between(a, b), b_day, a_day) and not is_numbered_before(a, b)
+    in_reach(speeds, km_apart(a, b), b_day, a_day) and not is_numbered_before(a, b)
   }
 }
 

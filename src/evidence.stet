@@ -19,17 +19,37 @@ pub spec fn fits_on(speeds: Speeds, witnesses: [Entry], subject: Entry, day: Day
     and every witness in witnesses { not rules_out(speeds, witness, subject, day) }
 }
 
-pub fn objections(speeds: Speeds, witnesses: [Entry], subject: Entry) -> List<Objection> {
-  claim every objection in result {
-    witnesses.has(objection.witness) and every day in objection.days.first..=objection.days.last {
-      rules_out(speeds, objection.witness, subject, day)
+// Each objection that's cited is true, and comes from a witness. Between them they cover every day.
+pub spec fn is_shown_impossible(
+  speeds: Speeds,
+  witnesses: [Entry],
+  subject: Entry,
+  cited: [Objection],
+) -> Bool {
+  opaque
+  (every objection in cited { is_upheld(speeds, witnesses, subject, objection) })
+    and every day in subject.days.first..=subject.days.last {
+      any objection in cited { objection.days.has(day) }
     }
-  }
+}
 
+spec fn is_upheld(
+  speeds: Speeds,
+  witnesses: [Entry],
+  subject: Entry,
+  objection: Objection,
+) -> Bool {
+  witnesses.has(objection.witness) and every day in objection.days.first..=objection.days.last {
+    rules_out(speeds, objection.witness, subject, day)
+  }
+}
+
+pub fn objections(speeds: Speeds, witnesses: [Entry], subject: Entry) -> List<Objection> {
+  claim every objection in result { is_upheld(speeds, witnesses, subject, objection) }
   claim every witness in witnesses {
     every day in subject.days.first..=subject.days.last {
       if rules_out(speeds, witness, subject, day) {
-        any objection in result { objection.days.has(day) }
+        any objection in result { objection.witness == witness and objection.days.has(day) }
       }
     }
   }
@@ -53,9 +73,16 @@ pub fn examine(speeds: Speeds, witnesses: [Entry], subject: Entry) -> Outcome {
     }
   }
 
+  claim if result is :impossible(cited) { is_shown_impossible(speeds, witnesses, subject, cited) }
+
   raised = objections(speeds, witnesses, subject)
   var cited = List<Objection>(), next: Int = subject.days.first
   while next <= subject.days.last {
+    invariant every objection in cited { is_upheld(speeds, witnesses, subject, objection) }
+    invariant every day in subject.days.first..next {
+      any objection in cited { objection.days.has(day) }
+    }
+
     objection = best_objection(raised, subject, next, none) else return :possible(next)
     cited.push(objection)
     next = objection.days.last + 1
@@ -67,11 +94,22 @@ pub fn examine(speeds: Speeds, witnesses: [Entry], subject: Entry) -> Outcome {
 // Returns objections from two different stops for each of the subject's days, if there are such.
 // Then no single mistake elsewhere could clear it.
 pub fn corroborate(speeds: Speeds, witnesses: [Entry], subject: Entry) -> List<Objection>? {
-  claim if result is not none { is_corroborated(speeds, witnesses, subject) }
+  claim (result is not none) == is_corroborated(speeds, witnesses, subject)
+  claim if result is some(cited) { is_shown_impossible(speeds, witnesses, subject, cited) }
 
   raised = objections(speeds, witnesses, subject)
   var cited = List<Objection>(), next: Int = subject.days.first
   while next <= subject.days.last {
+    invariant next >= subject.days.first
+    invariant every day in subject.days.first..next {
+      is_ruled_out_twice(speeds, witnesses, subject, day)
+    }
+
+    invariant every objection in cited { is_upheld(speeds, witnesses, subject, objection) }
+    invariant every day in subject.days.first..next {
+      any objection in cited { objection.days.has(day) }
+    }
+
     one = try best_objection(raised, subject, next, none)
     another = try best_objection(raised, subject, next, one.witness)
     cited.push_unique(one)
@@ -83,6 +121,7 @@ pub fn corroborate(speeds: Speeds, witnesses: [Entry], subject: Entry) -> List<O
 }
 
 pub spec fn is_corroborated(speeds: Speeds, witnesses: [Entry], subject: Entry) -> Bool {
+  opaque
   every day in subject.days.first..=subject.days.last {
     is_ruled_out_twice(speeds, witnesses, subject, day)
   }
@@ -99,6 +138,18 @@ pub proof fn more_witnesses_still_corroborate(
   claim is_corroborated(speeds, many, subject)
 }
 
+pub proof fn more_witnesses_still_show(
+  speeds: Speeds,
+  few: [Entry],
+  many: [Entry],
+  subject: Entry,
+  cited: [Objection],
+) {
+  require every witness in few { many.has(witness) }
+  require is_shown_impossible(speeds, few, subject, cited)
+  claim is_shown_impossible(speeds, many, subject, cited)
+}
+
 spec fn is_ruled_out_twice(speeds: Speeds, witnesses: [Entry], subject: Entry, day: Day) -> Bool {
   any a in witnesses {
     any b in witnesses {
@@ -112,6 +163,11 @@ spec fn is_ruled_out_twice(speeds: Speeds, witnesses: [Entry], subject: Entry, d
 // Of the objections to `day`, takes the one that lasts longest, and then the nearest and most exact
 // in date, since a few close neighbors are the easiest evidence for a person to check.
 fn best_objection(raised: [Objection], subject: Entry, day: Day, other_than: Entry?) -> Objection? {
+  claim if result is some(best) { raised.has(best) and is_new(best, day, other_than) }
+  claim if result is none {
+    every objection in raised { not is_new(objection, day, other_than) }
+  }
+
   raised
     .filter(objection => {
       objection.days.has(day)
@@ -121,4 +177,8 @@ fn best_objection(raised: [Objection], subject: Entry, day: Day, other_than: Ent
       dated = objection.witness.days
       (-objection.days.last, dated.days_from(subject.days) + (dated.last - dated.first))
     })
+}
+
+spec fn is_new(objection: Objection, day: Day, heard: Entry?) -> Bool {
+  objection.days.has(day) and not (heard is some(other) and is_same_stop(other, objection.witness))
 }

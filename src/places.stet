@@ -36,6 +36,20 @@ fn radians(angle: Degrees) -> F64 { (F64(angle.units) / 1e6).to_radians() }
 
 // The great-circle distance, rounded down so that rounding never counts against a record.
 pub fn distance(a: Place, b: Place) -> Km {
+  claim result == arc_km(a, b)
+
+  measure(a, b) else panic("an arc is at most half of a circle")
+}
+
+// The distance, for claims, which need one that has a value for any two places.
+pub spec fn arc_km(a: Place, b: Place) -> Km {
+  opaque
+  measure(a, b) else 0
+}
+
+fn measure(a: Place, b: Place) -> Km? {
+  claim never panics
+
   if a == b { return 0 }
   north = (radians((a.latitude - b.latitude).abs()) / 2.0).sin()
   east = (radians((a.longitude - b.longitude).abs()) / 2.0).sin()
@@ -43,5 +57,5 @@ pub fn distance(a: Place, b: Place) -> Km {
 
   // Rounding can take the haversine just past 1 for opposite points.
   km = 2.0 * earth_radius_km * min(haversine, 1.0).sqrt().asin()
-  km.floor().to_int(0, farthest_km) else panic("an arc is at most half of a circle")
+  km.floor().to_int(0, farthest_km)
 }

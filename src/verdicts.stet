@@ -2,8 +2,8 @@
 import ./conflicts { Entry, can_both_be_right, rules_out }
 import ./dates { Day }
 import ./evidence {
-  Objection, corroborate, examine, fits_on, is_corroborated, is_same_stop,
-  more_witnesses_still_corroborate,
+  Objection, corroborate, examine, fits_on, is_corroborated, is_same_stop, is_shown_impossible,
+  more_witnesses_still_corroborate, more_witnesses_still_show,
 }
 import ./speeds { Speeds }
 import ./votes
@@ -27,13 +27,10 @@ pub fn judge(speeds: Speeds, entries: [Entry]) -> Judgment {
   losers = votes.outvoted(speeds, entries)
   charges = confirmed_charges(speeds, entries, losers)
   trusted = entries.filter(entry => not charges.has(entry))
-  prove every entry, _ in charges { is_corroborated(speeds, trusted, entry) } by {
-    more_witnesses_still_corroborate(
-      speeds,
-      entries.filter(other => not losers.has(other)),
-      trusted,
-      entry,
-    )
+  spec winners = entries.filter(other => not losers.has(other))
+  prove every entry, cited in charges { is_proved_against(speeds, trusted, entry, cited) } by {
+    more_witnesses_still_corroborate(speeds, winners, trusted, entry)
+    more_witnesses_still_show(speeds, winners, trusted, entry, cited)
   }
 
   verdicts = entries.map(entry => verdict_on(speeds, trusted, entry, charges.get(entry)))
@@ -46,19 +43,22 @@ fn confirmed_charges(
   entries: [Entry],
   losers: Set<Entry>,
 ) -> Map<Entry, List<Objection>> {
-  claim every entry, _ in result {
+  claim every entry, cited in result {
     losers.has(entry)
-      and is_corroborated(speeds, entries.filter(other => not losers.has(other)), entry)
+      and is_proved_against(speeds, entries.filter(other => not losers.has(other)), entry, cited)
   }
 
   winners = entries.filter(other => not losers.has(other))
   var charges = Map<Entry, List<Objection>>()
   for loser in losers {
-    invariant every entry, _ in charges {
-      losers.has(entry) and is_corroborated(speeds, winners, entry)
+    invariant every entry, cited in charges {
+      losers.has(entry) and is_proved_against(speeds, winners, entry, cited)
     }
 
-    if corroborate(speeds, winners, loser) is some(cited) { charges[loser] = cited }
+    if corroborate(speeds, winners, loser) is some(cited) {
+      prove is_proved_against(speeds, winners, loser, cited)
+      charges[loser] = cited
+    }
   }
 
   charges
@@ -66,7 +66,10 @@ fn confirmed_charges(
 
 fn verdict_on(speeds: Speeds, trusted: [Entry], entry: Entry, charge: List<Objection>?) -> Verdict {
   claim (result is :blamed(_)) == (charge is not none)
-  claim if charge is none { is_justified(speeds, trusted, entry, result) }
+  claim if charge is none
+      or (charge is some(cited) and is_proved_against(speeds, trusted, entry, cited)) {
+    is_justified(speeds, trusted, entry, result)
+  }
 
   if charge is some(cited) { return :blamed(cited) }
   match examine(speeds, trusted, entry) {
@@ -78,11 +81,33 @@ fn verdict_on(speeds: Speeds, trusted: [Entry], entry: Entry, charge: List<Objec
 pub spec fn is_justified(speeds: Speeds, trusted: [Entry], entry: Entry, verdict: Verdict) -> Bool {
   match verdict {
     :fits(day) => fits_on(speeds, trusted, entry, day)
-    :in_doubt(_) => every day in entry.days.first..=entry.days.last {
-      any witness in trusted { rules_out(speeds, witness, entry, day) }
-    }
-    :blamed(_) => is_corroborated(speeds, trusted, entry)
+    :in_doubt(cited) => is_shown_impossible(speeds, trusted, entry, cited)
+    :blamed(cited) => is_proved_against(speeds, trusted, entry, cited)
   }
+}
+
+spec fn is_proved_against(
+  speeds: Speeds,
+  trusted: [Entry],
+  entry: Entry,
+  cited: [Objection],
+) -> Bool {
+  opaque
+  is_corroborated(speeds, trusted, entry) and is_shown_impossible(speeds, trusted, entry, cited)
+}
+
+// A record is only called impossible if each of its days is ruled out by a trusted record.
+pub proof fn no_day_is_left(
+  speeds: Speeds,
+  trusted: [Entry],
+  entry: Entry,
+  verdict: Verdict,
+  day: Day,
+) {
+  require is_justified(speeds, trusted, entry, verdict),
+    verdict is not :fits(_),
+    entry.days.has(day)
+  claim any witness in trusted { rules_out(speeds, witness, entry, day) }
 }
 
 // If the collector could have made the journey, on the days in `diary`, nothing is reported.
@@ -94,6 +119,10 @@ pub proof fn a_possible_journey_passes(speeds: Speeds, entries: [Entry], diary: 
   }
 
   claim if judge(speeds, entries) returns judged { judged.verdicts[at] is :fits(_) }
+
+  if judge(speeds, entries) returns judged and judged.verdicts[at] is not :fits(_) {
+    no_day_is_left(speeds, judged.trusted, entries[at], judged.verdicts[at], diary[at])
+  }
 }
 
 // If a mistake in just one other record could explain the trouble, this one isn't blamed.
