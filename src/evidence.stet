@@ -1,5 +1,5 @@
 // Weighs one record against many. A partial date may be ruled out piece by piece, by several.
-import ./conflicts { Entry, ruled_out_days, rules_out }
+import ./conflicts { Entry, agrees_with_itself, ruled_out_days, rules_out }
 import ./dates { Day, Span }
 import ./speeds { Speeds }
 
@@ -33,7 +33,7 @@ pub spec fn is_shown_impossible(
     }
 }
 
-spec fn is_upheld(
+pub spec fn is_upheld(
   speeds: Speeds,
   witnesses: [Entry],
   subject: Entry,
@@ -46,6 +46,7 @@ spec fn is_upheld(
 
 pub fn objections(speeds: Speeds, witnesses: [Entry], subject: Entry) -> List<Objection> {
   claim every objection in result { is_upheld(speeds, witnesses, subject, objection) }
+  claim every objection in result { subject.days.has(objection.days.first) }
   claim every witness in witnesses {
     every day in subject.days.first..=subject.days.last {
       if rules_out(speeds, witness, subject, day) {
@@ -138,6 +139,20 @@ pub proof fn more_witnesses_still_corroborate(
   claim is_corroborated(speeds, many, subject)
 }
 
+// A record is no witness against itself, so leaving it out loses nothing.
+pub proof fn others_still_corroborate(
+  speeds: Speeds,
+  all: [Entry],
+  others: [Entry],
+  subject: Entry,
+) {
+  require every witness in all { witness == subject or others.has(witness) }
+  require is_corroborated(speeds, all, subject)
+  claim is_corroborated(speeds, others, subject)
+
+  agrees_with_itself(speeds, subject)
+}
+
 pub proof fn more_witnesses_still_show(
   speeds: Speeds,
   few: [Entry],
@@ -150,7 +165,12 @@ pub proof fn more_witnesses_still_show(
   claim is_shown_impossible(speeds, many, subject, cited)
 }
 
-spec fn is_ruled_out_twice(speeds: Speeds, witnesses: [Entry], subject: Entry, day: Day) -> Bool {
+pub spec fn is_ruled_out_twice(
+  speeds: Speeds,
+  witnesses: [Entry],
+  subject: Entry,
+  day: Day,
+) -> Bool {
   any a in witnesses {
     any b in witnesses {
       not is_same_stop(a, b)

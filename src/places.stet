@@ -44,6 +44,9 @@ pub fn distance(a: Place, b: Place) -> Km {
 // The distance, for claims, which need one that has a value for any two places.
 pub spec fn arc_km(a: Place, b: Place) -> Km {
   opaque
+
+  claim if a == b { result == 0 }
+
   measure(a, b) else 0
 }
 

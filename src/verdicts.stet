@@ -3,10 +3,10 @@ import ./conflicts { Entry, can_both_be_right, rules_out }
 import ./dates { Day }
 import ./evidence {
   Objection, corroborate, examine, fits_on, is_corroborated, is_same_stop, is_shown_impossible,
-  more_witnesses_still_corroborate, more_witnesses_still_show,
+  more_witnesses_still_corroborate, more_witnesses_still_show, others_still_corroborate,
 }
 import ./speeds { Speeds }
-import ./votes
+import ./votes { is_lone_outlier }
 
 pub type Verdict =
   | fits(Day)                  // It could be from this day.
@@ -24,6 +24,10 @@ pub fn judge(speeds: Speeds, entries: [Entry]) -> Judgment {
       and is_justified(speeds, result.trusted, entry, result.verdicts[at])
   }
 
+  claim every at, entry in entries {
+    if is_lone_outlier(speeds, entries, entry) { result.verdicts[at] is :blamed(_) }
+  }
+
   losers = votes.outvoted(speeds, entries)
   charges = confirmed_charges(speeds, entries, losers)
   trusted = entries.filter(entry => not charges.has(entry))
@@ -31,6 +35,12 @@ pub fn judge(speeds: Speeds, entries: [Entry]) -> Judgment {
   prove every entry, cited in charges { is_proved_against(speeds, trusted, entry, cited) } by {
     more_witnesses_still_corroborate(speeds, winners, trusted, entry)
     more_witnesses_still_show(speeds, winners, trusted, entry, cited)
+  }
+
+  prove every entry in entries {
+    if is_lone_outlier(speeds, entries, entry) { charges.has(entry) }
+  } by {
+    others_still_corroborate(speeds, entries, winners, entry)
   }
 
   verdicts = entries.map(entry => verdict_on(speeds, trusted, entry, charges.get(entry)))
@@ -48,11 +58,21 @@ fn confirmed_charges(
       and is_proved_against(speeds, entries.filter(other => not losers.has(other)), entry, cited)
   }
 
+  claim every loser in losers {
+    if is_corroborated(speeds, entries.filter(other => not losers.has(other)), loser) {
+      result.has(loser)
+    }
+  }
+
   winners = entries.filter(other => not losers.has(other))
   var charges = Map<Entry, List<Objection>>()
   for loser in losers {
     invariant every entry, cited in charges {
       losers.has(entry) and is_proved_against(speeds, winners, entry, cited)
+    }
+
+    invariant every entry in losers {
+      if not _rest.has(entry) and is_corroborated(speeds, winners, entry) { charges.has(entry) }
     }
 
     if corroborate(speeds, winners, loser) is some(cited) {
@@ -121,6 +141,47 @@ pub proof fn a_possible_journey_passes(speeds: Speeds, entries: [Entry], diary: 
   claim if judge(speeds, entries) returns judged { judged.verdicts[at] is :fits(_) }
 
   if judge(speeds, entries) returns judged and judged.verdicts[at] is not :fits(_) {
+    no_day_is_left(speeds, judged.trusted, entries[at], judged.verdicts[at], diary[at])
+  }
+}
+
+// If the journey is possible but for one record, and two stops rule out each of that one's days,
+// then it's blamed and all of the others pass.
+pub proof fn a_lone_slip_is_blamed(
+  speeds: Speeds,
+  entries: [Entry],
+  diary: [Day],
+  slipped: Size,
+  at: Size,
+) {
+  require diary.size == entries.size, slipped < entries.size, at < entries.size
+  require is_corroborated(speeds, entries, entries[slipped])
+  require every i, a in entries {
+    a.days.has(diary[i]) and every j, b in entries {
+      i == slipped or j == slipped or can_both_be_right(speeds, a, diary[i], b, diary[j])
+    }
+  }
+
+  claim if judge(speeds, entries) returns judged {
+    if at == slipped { judged.verdicts[at] is :blamed(_) } else { judged.verdicts[at] is :fits(_) }
+  }
+
+  prove every i, a in entries {
+    i == slipped or every b in entries {
+      b == entries[slipped] or not rules_out(speeds, b, a, diary[i])
+    }
+  }
+
+  prove every i, a in entries { i == slipped or not is_corroborated(speeds, entries, a) } by {
+    prove i == slipped or not evidence.is_ruled_out_twice(speeds, entries, a, diary[i])
+  }
+
+  prove is_lone_outlier(speeds, entries, entries[slipped])
+
+  if judge(speeds, entries) returns judged
+      and at != slipped
+      and judged.verdicts[at] is not :fits(_) {
+    prove not judged.trusted.has(entries[slipped])
     no_day_is_left(speeds, judged.trusted, entries[at], judged.verdicts[at], diary[at])
   }
 }
