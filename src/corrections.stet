@@ -1,8 +1,8 @@
 // Tries each slip on a record, and keeps those that would make it fit its collector's others.
 import ./catalog { Label, Record }
-import ./conflicts { Entry, is_numbered_before, km_between, ruled_out_days }
+import ./conflicts { Entry, is_numbered_before, km_between, ruled_out_days, rules_out }
 import ./dates { Day, Span }
-import ./evidence { examine, fits_on }
+import ./evidence { examine, fits_on, has_a_day }
 import ./slips { Candidate }
 import ./speeds { Speeds }
 
@@ -23,6 +23,20 @@ const most_repaired_days = 183
 // What a correction has to fit. `settled` has a day for each partial date that the witnesses
 // leave possible.
 pub data Context { witnesses: List<Entry>, settled: List<(Entry, Day)> }
+
+pub spec fn is_settled(speeds: Speeds, context: Context) -> Bool {
+  Context { witnesses, settled } = context
+  (every pair in settled {
+    witnesses.has(pair.0) and is_partial(pair.0) and fits_on(speeds, witnesses, pair.0, pair.1)
+  })
+    and every other in witnesses {
+      if is_partial(other) and has_a_day(speeds, witnesses, other) {
+        any pair in settled { pair.0 == other }
+      }
+    }
+}
+
+pub spec fn is_partial(entry: Entry) -> Bool { entry.days.first < entry.days.last }
 
 // The record as corrected, a day that it could then be from, and its neighbors on that day.
 pub data Correction { candidate: Candidate, entry: Entry, day: Day, before: Entry?, after: Entry? }
@@ -70,17 +84,93 @@ spec fn could_follow(other: Entry, entry: Entry, day: Day) -> Bool {
   other.days.last >= day and not is_numbered_before(other, entry)
 }
 
+// The corrected entry rules out all of the days that the witnesses had left to `other`.
+spec fn crowds_out(speeds: Speeds, witnesses: [Entry], entry: Entry, other: Entry) -> Bool {
+  has_a_day(speeds, witnesses, other) and every day in other.days.first..=other.days.last {
+    if fits_on(speeds, witnesses, other, day) { rules_out(speeds, entry, other, day) }
+  }
+}
+
+spec fn spares_partial_dates(speeds: Speeds, witnesses: [Entry], entry: Entry) -> Bool {
+  opaque
+  every other in witnesses {
+    not (is_partial(other) and crowds_out(speeds, witnesses, entry, other))
+  }
+}
+
+// Nothing speaks against the candidate. A date at either end of the collector's records is left
+// out of this, since whether it's suggested depends on how far off its neighbor is.
+spec fn must_be_suggested(
+  speeds: Speeds,
+  witnesses: [Entry],
+  record: Record,
+  candidate: Candidate,
+) -> Bool {
+  opaque
+  some(entry) = record.entry_with(candidate.label) else return false
+  candidate.label.is_usable(candidate.field)
+    and keeps_range_short(record.label, entry.days)
+    and has_a_day(speeds, witnesses, entry)
+    and spares_partial_dates(speeds, witnesses, entry)
+    and (candidate.field != :date or has_records_around(witnesses, entry))
+}
+
+spec fn has_records_around(witnesses: [Entry], entry: Entry) -> Bool {
+  (any other in witnesses {
+    other.record != entry.record and other.days.last < entry.days.first
+  })
+    and any other in witnesses {
+      other.record != entry.record and other.days.first > entry.days.last
+    }
+}
+
+pub spec fn misses_no_slip(
+  speeds: Speeds,
+  witnesses: [Entry],
+  record: Record,
+  found: [Correction],
+) -> Bool {
+  opaque
+  if slips.candidates(record.label) returns tried {
+    every candidate in tried {
+      if must_be_suggested(speeds, witnesses, record, candidate) {
+        any correction in found { correction.candidate == candidate }
+      }
+    }
+  }
+}
+
 // The likeliest comes first.
 pub fn find(speeds: Speeds, context: Context, record: Record) -> List<Correction> {
   claim every correction in result { is_sound(speeds, context.witnesses, record, correction) }
   claim every correction in result { keeps_range_short(record.label, correction.entry.days) }
   claim every correction in result { overlooks_nobody(context.witnesses, correction) }
+  claim if is_settled(speeds, context) {
+    every correction in result {
+      spares_partial_dates(speeds, context.witnesses, correction.entry)
+    }
+  }
+
+  claim if is_settled(speeds, context) { misses_no_slip(speeds, context.witnesses, record, result) }
 
   var found = List<Correction>()
-  for candidate in slips.candidates(record.label) {
+  tried = slips.candidates(record.label)
+  for done, candidate in tried {
     invariant every correction in found { is_sound(speeds, context.witnesses, record, correction) }
     invariant every correction in found { keeps_range_short(record.label, correction.entry.days) }
     invariant every correction in found { overlooks_nobody(context.witnesses, correction) }
+    invariant if is_settled(speeds, context) {
+      every correction in found {
+        spares_partial_dates(speeds, context.witnesses, correction.entry)
+      }
+    }
+
+    invariant every earlier in tried[..done] {
+      if is_settled(speeds, context)
+          and must_be_suggested(speeds, context.witnesses, record, earlier) {
+        any correction in found { correction.candidate == earlier }
+      }
+    }
 
     if try_candidate(speeds, context, record, candidate) is some(correction) {
       found.push(correction)
@@ -92,6 +182,7 @@ pub fn find(speeds: Speeds, context: Context, record: Record) -> List<Correction
 
 fn ranked(found: [Correction], typed: Label) -> List<Correction> {
   claim every correction in result { found.has(correction) }
+  claim every correction in found { result.has(correction) }
 
   found.sorted_by(correction => {
     days = if typed.range() is none { 0 } else { correction.entry.days.size() }
@@ -106,6 +197,20 @@ fn try_candidate(
   candidate: Candidate,
 ) -> Correction? {
   claim if result is some(correction) { is_sound(speeds, context.witnesses, record, correction) }
+  claim if result is some(correction) {
+    correction.candidate == candidate
+      and keeps_range_short(record.label, correction.entry.days)
+      and overlooks_nobody(context.witnesses, correction)
+  }
+
+  claim if is_settled(speeds, context) and result is some(correction) {
+    spares_partial_dates(speeds, context.witnesses, correction.entry)
+  }
+
+  claim if is_settled(speeds, context)
+      and must_be_suggested(speeds, context.witnesses, record, candidate) {
+    result is not none
+  }
 
   // A value that can't be used would fit only because it says nothing.
   if not candidate.label.is_usable(candidate.field) { return none }
@@ -114,6 +219,18 @@ fn try_candidate(
   :possible(day) = examine(speeds, context.witnesses, entry) else return none
   if crowds_out_another(speeds, context, entry) { return none }
   (before, after) = neighbors(context.witnesses, entry, day)
+  prove if has_records_around(context.witnesses, entry) {
+    before is not none and after is not none
+  } by {
+    prove every other in context.witnesses {
+      if other.days.last < entry.days.first { could_precede(other, entry, day) }
+    }
+
+    prove every other in context.witnesses {
+      if other.days.first > entry.days.last { could_follow(other, entry, day) }
+    }
+  }
+
   correction = Correction { candidate, entry, day, before, after }
   if correction.is_stranded() { none } else { correction }
 }
@@ -126,11 +243,36 @@ fn is_stretched(typed: Label, corrected: Span) -> Bool {
 
 // The corrected record might rule out the last days that a partial date had left.
 fn crowds_out_another(speeds: Speeds, context: Context, entry: Entry) -> Bool {
-  context.settled.any(((other, day)) => {
-    ruled_out_days(speeds, entry, other) is some(days)
-      and days.has(day)
-      and examine(speeds, (copy context.witnesses) + [entry], other) is :impossible(_)
-  })
+  claim if is_settled(speeds, context) {
+    result != spares_partial_dates(speeds, context.witnesses, entry)
+  }
+
+  context.settled.any(
+    ((other, day)) => takes_last_days(speeds, context.witnesses, entry, other, day)
+  )
+}
+
+// There's only a need to search if the entry rules out `day`, which was known to be free.
+fn takes_last_days(
+  speeds: Speeds,
+  witnesses: [Entry],
+  entry: Entry,
+  other: Entry,
+  day: Day,
+) -> Bool {
+  claim if fits_on(speeds, witnesses, other, day) {
+    result == crowds_out(speeds, witnesses, entry, other)
+  }
+
+  if not (ruled_out_days(speeds, entry, other) is some(days) and days.has(day)) { return false }
+  all = (copy witnesses) + [entry]
+  prove every any_day in other.days.first..=other.days.last {
+    fits_on(speeds, all, other, any_day)
+      == (fits_on(speeds, witnesses, other, any_day)
+        and not rules_out(speeds, entry, other, any_day))
+  }
+
+  examine(speeds, all, other) is :impossible(_)
 }
 
 // A partial date that includes `day` could stand on either side. The choice goes by the far end of

@@ -19,6 +19,10 @@ pub spec fn fits_on(speeds: Speeds, witnesses: [Entry], subject: Entry, day: Day
     and every witness in witnesses { not rules_out(speeds, witness, subject, day) }
 }
 
+pub spec fn has_a_day(speeds: Speeds, witnesses: [Entry], subject: Entry) -> Bool {
+  any day in subject.days.first..=subject.days.last { fits_on(speeds, witnesses, subject, day) }
+}
+
 // Each objection that's cited is true, and comes from a witness. Between them they cover every day.
 pub spec fn is_shown_impossible(
   speeds: Speeds,
@@ -74,6 +78,7 @@ pub fn examine(speeds: Speeds, witnesses: [Entry], subject: Entry) -> Outcome {
     }
   }
 
+  claim (result is :possible(_)) == has_a_day(speeds, witnesses, subject)
   claim if result is :impossible(cited) { is_shown_impossible(speeds, witnesses, subject, cited) }
 
   raised = objections(speeds, witnesses, subject)
