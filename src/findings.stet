@@ -21,12 +21,12 @@ pub fn Finding.suspects(self) -> [Suspect] {
 }
 
 // The findings are in order of date. `repairs` has the corrections for cells that can't be used,
-// such as a 25th month, by the position of their record. If `restart` has any records, they show
+// such as a 25th month, by the position of their record. If there's a `restart`, its records show
 // that the collector started numbering again, and the field numbers were ignored.
 pub data Review {
   findings: List<Finding>,
   repairs: Map<Size, List<Correction>>,
-  restart: List<Size>,
+  restart: List<Size>?,
 }
 
 pub fn review(speeds: Speeds, records: [Record], collector: Collector) -> Review {

@@ -24,12 +24,12 @@ pub fn check(speeds: Speeds, specimens: Catalog) -> Report {
   var report = Report {}, repairs = Map<Size, List<Correction>>()
   for collector in specimens.collectors.sorted_by(collector => unicode.name_key(collector.name)) {
     review = findings.review(speeds, specimens.records, collector)
-    if not review.restart.is_empty() or not review.findings.is_empty() {
+    if review.restart is not none or not review.findings.is_empty() {
       report.add_heading(collector.name)
     }
 
-    if not review.restart.is_empty() {
-      report.add_restart(collector.name, names(specimens.records, review.restart))
+    if review.restart is some(examples) {
+      report.add_restart(collector.name, names(specimens.records, examples))
     }
 
     for finding in review.findings { report.add_finding(speeds, specimens.records, finding) }

@@ -16,14 +16,18 @@ pub type Verdict =
 // There's a verdict for each entry. The trusted entries are the ones that aren't blamed.
 pub data Judgment { verdicts: List<Verdict>, trusted: List<Entry> }
 
-pub fn judge(speeds: Speeds, entries: [Entry]) -> Judgment {
-  claim result.verdicts.size == entries.size
-  claim every witness in result.trusted { entries.has(witness) }
-  claim every at, entry in entries {
-    result.trusted.has(entry) == (result.verdicts[at] is not :blamed(_))
-      and is_justified(speeds, result.trusted, entry, result.verdicts[at])
-  }
+pub spec fn is_fair(speeds: Speeds, entries: [Entry], judgment: Judgment) -> Bool {
+  Judgment { verdicts, trusted } = judgment
+  verdicts.size == entries.size
+    and (every witness in trusted { entries.has(witness) })
+    and every at, entry in entries {
+      trusted.has(entry) == (verdicts[at] is not :blamed(_))
+        and is_justified(speeds, trusted, entry, verdicts[at])
+    }
+}
 
+pub fn judge(speeds: Speeds, entries: [Entry]) -> Judgment {
+  claim is_fair(speeds, entries, result)
   claim every at, entry in entries {
     if is_lone_outlier(speeds, entries, entry) { result.verdicts[at] is :blamed(_) }
   }
@@ -200,6 +204,11 @@ pub proof fn one_witness_is_not_enough(
   }
 
   claim if judge(speeds, entries) returns judged { judged.verdicts[at] is not :blamed(_) }
+
+  if judge(speeds, entries) returns judged {
+    // Without this step, the proof takes a long search.
+    prove not evidence.is_ruled_out_twice(speeds, judged.trusted, entries[at], day)
+  }
 }
 
 // A record that can't be squared with another is reported, unless that other one is blamed.
