@@ -43,12 +43,15 @@ pub data Record {
 pub data Collector { name: Text, records: List<Size> }
 
 // A record that names no collector is in nobody's list.
-pub data Catalog { records: List<Record>, collectors: List<Collector> }
+pub type Catalog { pub readonly records: List<Record>, pub readonly collectors: List<Collector> }
+  claim every at, record in @records { record.position == at }
 
 pub fn read(text: Str, known: Aliases) -> Catalog {
   var records = List<Record>(), collectors = Map<Text, Collector>()
   var series_ids = Map<(Text, Text?), Int>()
   for position, row in sheet.read_all(text, columns) {
+    invariant records.size == position and every at, record in records { record.position == at }
+
     [id, name, date, latitude, longitude, number, notebook, locality] =
       row.cells else panic("there's a cell for each column")
     label = Label {

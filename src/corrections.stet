@@ -25,6 +25,7 @@ const most_repaired_days = 183
 pub data Context { witnesses: List<Entry>, settled: List<(Entry, Day)> }
 
 pub spec fn is_settled(speeds: Speeds, context: Context) -> Bool {
+  opaque
   Context { witnesses, settled } = context
   (every pair in settled {
     witnesses.has(pair.0) and is_partial(pair.0) and fits_on(speeds, witnesses, pair.0, pair.1)
@@ -96,6 +97,20 @@ spec fn spares_partial_dates(speeds: Speeds, witnesses: [Entry], entry: Entry) -
   every other in witnesses {
     not (is_partial(other) and crowds_out(speeds, witnesses, entry, other))
   }
+}
+
+// All that's promised of one correction.
+pub spec fn is_good(
+  speeds: Speeds,
+  witnesses: [Entry],
+  record: Record,
+  correction: Correction,
+) -> Bool {
+  opaque
+  is_sound(speeds, witnesses, record, correction)
+    and keeps_range_short(record.label, correction.entry.days)
+    and overlooks_nobody(witnesses, correction)
+    and spares_partial_dates(speeds, witnesses, correction.entry)
 }
 
 // Nothing speaks against the candidate. A date at either end of the collector's records is left

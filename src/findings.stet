@@ -2,11 +2,12 @@
 import graph { UnionFind }
 import ./catalog { Collector, Record }
 import ./conflicts { Entry }
-import ./corrections { Context, Correction }
-import ./evidence { Objection, examine, is_same_stop }
-import ./restarts
+import ./corrections { Correction, is_good, misses_no_slip }
+import ./evidence { Objection }
+import ./restarts { Judged, as_compared }
 import ./speeds { Speeds }
-import ./verdicts { Judgment }
+import ./verdicts { is_fair }
+import ./witnesses { context_for, witnesses_for }
 
 // A record that's impossible, the evidence against it, and what would put it right.
 pub data Suspect { entry: Entry, cited: List<Objection>, corrections: List<Correction> }
@@ -21,94 +22,196 @@ pub fn Finding.suspects(self) -> [Suspect] {
 }
 
 // The findings are in order of date. `repairs` has the corrections for cells that can't be used,
-// such as a 25th month, by the position of their record. If there's a `restart`, its records show
-// that the collector started numbering again, and the field numbers were ignored.
-pub data Review {
-  findings: List<Finding>,
-  repairs: Map<Size, List<Correction>>,
-  restart: List<Size>?,
+// such as a 25th month, by the position of their record.
+pub data Review { judged: Judged, findings: List<Finding>, repairs: Map<Size, List<Correction>> }
+
+// The entries are just the collector's own records that have a date.
+spec fn is_about(records: [Record], collector: Collector, judged: Judged) -> Bool {
+  (every position in collector.records {
+    if records.get(position)?.entry() is some(own) {
+      judged.entries.has(as_compared(own, judged.restart))
+    }
+  })
+    and every entry in judged.entries {
+      collector.records.has(entry.record)
+        and records.get(entry.record)?.entry() is some(own)
+        and entry == as_compared(own, judged.restart)
+    }
+}
+
+// The suspect has the verdict that it's reported with, and all of its corrections and no others.
+spec fn is_due(
+  speeds: Speeds,
+  records: [Record],
+  judged: Judged,
+  suspect: Suspect,
+  is_blamed: Bool,
+) -> Bool {
+  opaque
+  some(record) = records.get(suspect.entry.record) else return false
+  others = witnesses_for(judged, suspect.entry)
+  (any at, entry in judged.entries {
+    entry == suspect.entry and match judged.judgment.verdicts.get(at) {
+      some(:blamed(cited)) => is_blamed and cited == suspect.cited
+      some(:in_doubt(cited)) => not is_blamed and cited == suspect.cited
+      else => false
+    }
+  })
+    and (every correction in suspect.corrections { is_good(speeds, others, record, correction) })
+    and misses_no_slip(speeds, others, record, suspect.corrections)
+}
+
+spec fn are_good_repairs(
+  speeds: Speeds,
+  records: [Record],
+  judged: Judged,
+  position: Size,
+  found: [Correction],
+) -> Bool {
+  opaque
+  records.get(position) is some(record) and every correction in found {
+    is_good(speeds, witnesses_for(judged, none), record, correction)
+  }
 }
 
 pub fn review(speeds: Speeds, records: [Record], collector: Collector) -> Review {
-  dated = collector.records
+  proved require every at, record in records { record.position == at }
+  claim is_about(records, collector, result.judged)
+  claim is_fair(speeds, result.judged.entries, result.judged.judgment)
+  claim result.judged.judgment == verdicts.judge(speeds, result.judged.entries)
+
+  // Whoever is reported should be, and whoever doesn't fit is reported.
+  claim every finding in result.findings {
+    every suspect in finding.suspects() {
+      is_due(speeds, records, result.judged, suspect, finding is :blame(_))
+    }
+  }
+
+  claim every at, entry in result.judged.entries {
+    result.judged.judgment.verdicts[at] is :fits(_) or any finding in result.findings {
+      any suspect in finding.suspects() { suspect.entry == entry }
+    }
+  }
+
+  claim every position, found in result.repairs {
+    are_good_repairs(speeds, records, result.judged, position, found)
+  }
+
+  judged = restarts.judge(speeds, dated_entries(records, collector))
+  (blamed, doubted) = suspects_in(speeds, records, judged)
+  findings = findings_of(blamed, doubted)
+  repairs = repairs_for(speeds, records, collector, judged)
+  Review { judged, findings, repairs }
+}
+
+fn dated_entries(records: [Record], collector: Collector) -> List<Entry> {
+  proved require every at, record in records { record.position == at }
+  claim every position in collector.records {
+    if records.get(position)?.entry() is some(own) { result.has(own) }
+  }
+
+  claim every entry in result {
+    collector.records.has(entry.record) and records.get(entry.record)?.entry() == entry
+  }
+
+  collector.records
     .filter_map(position => records[position].entry())
     .sorted_by(entry => (entry.days.first, entry.days.last, entry.number?.value else 0))
-  restarts.Judged { entries, judgment, restart } = restarts.judge(speeds, dated)
+}
+
+// Returns those that are blamed, and those in doubt.
+fn suspects_in(
+  speeds: Speeds,
+  records: [Record],
+  judged: Judged,
+) -> (List<Suspect>, List<Suspect>) {
+  proved require is_fair(speeds, judged.entries, judged.judgment)
+  claim every suspect in result.0 { is_due(speeds, records, judged, suspect, true) }
+  claim every suspect in result.1 { is_due(speeds, records, judged, suspect, false) }
+  claim every at, entry in judged.entries {
+    judged.judgment.verdicts[at] is :fits(_)
+      or has_entry(result.0, entry)
+      or has_entry(result.1, entry)
+  }
 
   var blamed = List<Suspect>(), doubted = List<Suspect>()
-  for at, entry in entries {
-    verdict = judgment.verdicts[at]
+  for at, entry in judged.entries {
+    invariant every suspect in blamed { is_due(speeds, records, judged, suspect, true) }
+    invariant every suspect in doubted { is_due(speeds, records, judged, suspect, false) }
+    invariant every done in 0..at {
+      judged.judgment.verdicts[done] is :fits(_)
+        or has_entry(blamed, judged.entries[done])
+        or has_entry(doubted, judged.entries[done])
+    }
+
+    verdict = judged.judgment.verdicts[at]
     (:in_doubt(cited) | :blamed(cited)) = verdict else continue
-    context = context_for(speeds, entries, judgment, entry)
+    context = context_for(speeds, judged, entry)
     suspect = Suspect {
       entry,
       cited,
       corrections: corrections.find(speeds, context, records[entry.record]),
     }
 
+    prove is_due(speeds, records, judged, suspect, verdict is :blamed(_))
     if verdict is :blamed(_) { blamed.push(suspect) } else { doubted.push(suspect) }
+  }
+
+  (blamed, doubted)
+}
+
+fn findings_of(blamed: [Suspect], doubted: [Suspect]) -> List<Finding> {
+  claim every finding in result {
+    every suspect in finding.suspects() {
+      if finding is :blame(_) { is_among(suspect, blamed) } else { is_among(suspect, doubted) }
+    }
+  }
+
+  claim every suspect in blamed {
+    any finding in result { has_entry(finding.suspects(), suspect.entry) }
+  }
+
+  claim every suspect in doubted {
+    any finding in result { has_entry(finding.suspects(), suspect.entry) }
   }
 
   blames = group_alike(blamed).map(group => Finding.blame(group))
   doubts = group_linked(doubted).map(group => Finding.doubt(group))
-  findings = (blames + doubts).sorted_by(finding => finding.suspects()[0].entry.days.first)
+  (blames + doubts).sorted_by(finding => finding.suspects()[0].entry.days.first)
+}
+
+fn repairs_for(
+  speeds: Speeds,
+  records: [Record],
+  collector: Collector,
+  judged: Judged,
+) -> Map<Size, List<Correction>> {
+  proved require is_fair(speeds, judged.entries, judged.judgment)
+  claim every position, found in result {
+    are_good_repairs(speeds, records, judged, position, found)
+  }
 
   var repairs = Map<Size, List<Correction>>()
   for position in collector.records {
+    invariant every repaired, found in repairs {
+      are_good_repairs(speeds, records, judged, repaired, found)
+    }
+
     record = records[position]
     if not record.is_flawed() { continue }
-    repairs[position] = corrections.find(
-      speeds,
-      context_for(speeds, entries, judgment, none),
-      record,
-    ).filter(correction => record.flaw(correction.candidate.field) is not none)
+    found = corrections.find(speeds, context_for(speeds, judged, none), record)
+      .filter(correction => record.flaw(correction.candidate.field) is not none)
+    prove are_good_repairs(speeds, records, judged, position, found)
+    repairs[position] = found
   }
 
-  Review { findings, repairs, restart }
-}
-
-// Leaves out blamed records, and those in doubt at the suspect's own stop, which may share its
-// slip.
-fn context_for(speeds: Speeds, entries: [Entry], judgment: Judgment, suspect: Entry?) -> Context {
-  require judgment.verdicts.size == entries.size
-  claim every at, entry in entries {
-    if judgment.verdicts[at] is :fits(_)
-        or (judgment.verdicts[at] is :in_doubt(_) and not is_at_stop(entry, suspect)) {
-      result.witnesses.has(entry)
-    }
-  }
-
-  var context = Context { witnesses: [], settled: [] }
-  for at, entry in entries {
-    match judgment.verdicts[at] {
-      :fits(day) => {
-        context.witnesses.push(entry)
-        if entry.days.first < entry.days.last { context.settled.push((entry, day)) }
-      }
-      :in_doubt(_) => if not is_at_stop(entry, suspect) { context.witnesses.push(entry) }
-      :blamed(_) => {}
-    }
-  }
-
-  // A partial date that's in doubt may have a day again, now that the suspect's stop is left out.
-  for at, entry in entries {
-    if judgment.verdicts[at] is :in_doubt(cited)
-        and entry.days.first < entry.days.last
-        and cited.any(objection => is_at_stop(objection.witness, suspect))
-        and examine(speeds, context.witnesses, entry) is :possible(day) {
-      context.settled.push((entry, day))
-    }
-  }
-
-  context
-}
-
-fn is_at_stop(entry: Entry, stop: Entry?) -> Bool {
-  stop is some(other) and is_same_stop(entry, other)
+  repairs
 }
 
 // Specimens from one stop are shown together, if there's the same to say about each of them.
 pub fn group_alike(suspects: [Suspect]) -> List<List<Suspect>> {
+  claim is_grouping(result, suspects)
+
   groups = suspects.group_by(suspect => {
     advice = suspect.corrections.map(correction => {
       candidate = correction.candidate
@@ -136,6 +239,8 @@ fn Suspect.gaps(self) -> List<(Text, Entry?, Entry?)> {
 }
 
 fn group_linked(suspects: [Suspect]) -> List<List<Suspect>> {
+  claim is_grouping(result, suspects)
+
   var links = UnionFind.new()
   for suspect in suspects {
     for objection in suspect.cited {
@@ -143,5 +248,28 @@ fn group_linked(suspects: [Suspect]) -> List<List<Suspect>> {
     }
   }
 
-  suspects.group_by(suspect => links.find(suspect.entry.record)).values()
+  var roots = Map<Size, Size>()
+  for suspect in suspects {
+    roots[suspect.entry.record] = links.find(suspect.entry.record)
+  }
+
+  suspects.group_by(suspect => roots[suspect.entry.record]).values()
+}
+
+spec fn has_entry(suspects: [Suspect], entry: Entry) -> Bool {
+  any suspect in suspects { suspect.entry == entry }
+}
+
+spec fn is_among(suspect: Suspect, suspects: [Suspect]) -> Bool {
+  any other in suspects { identical(other, suspect) }
+}
+
+// Nobody is added to the groups, and nobody is lost.
+spec fn is_grouping(groups: [List<Suspect>], suspects: [Suspect]) -> Bool {
+  (every group in groups {
+    every suspect in group { is_among(suspect, suspects) }
+  })
+    and every suspect in suspects {
+      any group in groups { has_entry(group, suspect.entry) }
+    }
 }

@@ -83,7 +83,7 @@ test "a long unbroken run of wrong numbers is a restart, and a short one is slip
   for day in 1..=restarted { text.add("id,X,1901-05-{day},,,{day}\n") }
   specimens = catalog.read(text, Aliases.empty())
   reviewed = review(steady(100), specimens.records, specimens.collectors[0])
-  expect (reviewed.restart?.size else 0, reviewed.findings.size)
+  expect (reviewed.judged.restart?.size else 0, reviewed.findings.size)
     == if restarted == 11 { (11, 0) } else { (0, 10) }
 }
 
@@ -96,5 +96,5 @@ test "the order of two rows with one date and number doesn't decide whether ther
   for day in 1..=11 { text.add("id,X,1901-05-{day},0,0,{day}\n") }
   if not is_first { text.add(other_series) }
   specimens = catalog.read(text, Aliases.empty())
-  expect review(steady(100), specimens.records, specimens.collectors[0]).restart?.size == 11
+  expect review(steady(100), specimens.records, specimens.collectors[0]).judged.restart?.size == 11
 }

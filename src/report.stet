@@ -24,11 +24,11 @@ pub fn check(speeds: Speeds, specimens: Catalog) -> Report {
   var report = Report {}, repairs = Map<Size, List<Correction>>()
   for collector in specimens.collectors.sorted_by(collector => unicode.name_key(collector.name)) {
     review = findings.review(speeds, specimens.records, collector)
-    if review.restart is not none or not review.findings.is_empty() {
+    if review.judged.restart is not none or not review.findings.is_empty() {
       report.add_heading(collector.name)
     }
 
-    if review.restart is some(examples) {
+    if review.judged.restart is some(examples) {
       report.add_restart(collector.name, names(specimens.records, examples))
     }
 

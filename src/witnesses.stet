@@ -1,0 +1,99 @@
+// Chooses the records that a correction has to fit.
+import ./conflicts { Entry }
+import ./corrections { Context, is_partial, is_settled }
+import ./dates { Day }
+import ./evidence { examine, fits_on, has_a_day, is_same_stop, is_shown_impossible }
+import ./restarts { Judged }
+import ./speeds { Speeds }
+import ./verdicts { is_fair }
+
+// A correction is checked against every record but the blamed, and those in doubt at the suspect's
+// own stop, which may share its slip.
+pub spec fn witnesses_for(judged: Judged, suspect: Entry?) -> [Entry] {
+  witnesses_among(judged, suspect, judged.entries.size)
+}
+
+spec fn witnesses_among(judged: Judged, suspect: Entry?, count: Int) -> [Entry] {
+  claim every entry in result {
+    any at in 0..count {
+      judged.entries.get(at) == entry and is_witness(judged, suspect, at)
+    }
+  }
+
+  claim every at in 0..count {
+    if is_witness(judged, suspect, at) { result.has(judged.entries[at]) }
+  }
+
+  if count <= 0 { return [] }
+  earlier = witnesses_among(judged, suspect, count - 1)
+  if is_witness(judged, suspect, count - 1) {
+    earlier + [judged.entries[count - 1]]
+  } else {
+    earlier
+  }
+}
+
+spec fn is_witness(judged: Judged, suspect: Entry?, at: Int) -> Bool {
+  some(entry) = judged.entries.get(at) else return false
+  verdict = judged.judgment.verdicts.get(at)
+  verdict is some(:fits(_)) or (verdict is some(:in_doubt(_)) and not is_at_stop(entry, suspect))
+}
+
+pub fn context_for(speeds: Speeds, judged: Judged, suspect: Entry?) -> Context {
+  proved require is_fair(speeds, judged.entries, judged.judgment)
+  claim result.witnesses == witnesses_for(judged, suspect)
+  claim is_settled(speeds, result)
+
+  var witnesses = List<Entry>()
+  for at, entry in judged.entries {
+    invariant witnesses == witnesses_among(judged, suspect, at)
+
+    match judged.judgment.verdicts[at] {
+      :fits(_) => witnesses.push(entry)
+      :in_doubt(_) => if not is_at_stop(entry, suspect) { witnesses.push(entry) }
+      :blamed(_) => {}
+    }
+  }
+
+  prove every witness in witnesses { judged.judgment.trusted.has(witness) }
+  prove every witness in judged.judgment.trusted {
+    witnesses.has(witness) or is_at_stop(witness, suspect)
+  }
+
+  var settled = List<(Entry, Day)>()
+  for at, entry in judged.entries {
+    invariant every pair in settled {
+      witnesses.has(pair.0) and is_partial(pair.0) and fits_on(speeds, witnesses, pair.0, pair.1)
+    }
+
+    invariant every done in 0..at {
+      if is_witness(judged, suspect, done)
+          and is_partial(judged.entries[done])
+          and has_a_day(speeds, witnesses, judged.entries[done]) {
+        any pair in settled { pair.0 == judged.entries[done] }
+      }
+    }
+
+    if entry.days.first == entry.days.last { continue }
+    match judged.judgment.verdicts[at] {
+      :fits(day) => settled.push((entry, day))
+
+      // It may have a day again, now that the suspect's stop is left out.
+      :in_doubt(cited) => if cited.any(objection => is_at_stop(objection.witness, suspect)) {
+        if not is_at_stop(entry, suspect) and examine(speeds, witnesses, entry) is :possible(day) {
+          settled.push((entry, day))
+        }
+      } else {
+        prove is_shown_impossible(speeds, witnesses, entry, cited)
+        prove not has_a_day(speeds, witnesses, entry)
+      }
+      :blamed(_) => {}
+    }
+  }
+
+  Context { witnesses, settled }
+}
+
+fn is_at_stop(entry: Entry, stop: Entry?) -> Bool {
+  stop is some(other) and is_same_stop(entry, other)
+}
