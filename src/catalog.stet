@@ -47,7 +47,7 @@ pub type Catalog { pub readonly records: List<Record>, pub readonly collectors: 
   claim every at, record in @records { record.position == at }
 
 pub fn read(text: Str, known: Aliases) -> Catalog {
-  var records = List<Record>(), collectors = Map<Text, Collector>()
+  var records = List<Record>(), names = List<Text?>()
   var series_ids = Map<(Text, Text?), Int>()
   for position, row in sheet.read_all(text, columns) {
     invariant records.size == position and every at, record in records { record.position == at }
@@ -80,12 +80,47 @@ pub fn read(text: Str, known: Aliases) -> Catalog {
       series,
     })
 
-    usual = known.collector(name) else continue
+    names.push(known.collector(name))
+  }
+
+  Catalog { records, collectors: group_by_collector(names).values() }
+}
+
+// Takes each record's collector by their usual name. A record is listed under that name's key, and
+// under no other.
+fn group_by_collector(names: [Text?]) -> Map<Text, Collector> {
+  claim every key, collector in result {
+    every position in collector.records {
+      names.get(position) is some(some(name)) and aliases.key(name) == key
+    }
+  }
+
+  claim every position, name in names {
+    if name is some(usual) {
+      result.get(aliases.key(usual)) is some(collector) and collector.records.has(position)
+    }
+  }
+
+  var collectors = Map<Text, Collector>()
+  for position, name in names {
+    invariant every key, collector in collectors {
+      every at in collector.records {
+        names.get(at) is some(some(usual)) and aliases.key(usual) == key
+      }
+    }
+
+    invariant every at in 0..position {
+      if names[at] is some(usual) {
+        collectors.get(aliases.key(usual)) is some(collector) and collector.records.has(at)
+      }
+    }
+
+    usual = name else continue
     collectors.get_or_insert(aliases.key(usual), Collector { name: usual, records: [] }).records
       .push(position)
   }
 
-  Catalog { records, collectors: collectors.values() }
+  collectors
 }
 
 // What the record would say if this were its label. Without a date, it says nothing.

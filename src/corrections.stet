@@ -3,7 +3,7 @@ import ./catalog { Label, Record }
 import ./conflicts { Entry, is_numbered_before, km_between, ruled_out_days, rules_out }
 import ./dates { Day, Span }
 import ./evidence { examine, fits_on, has_a_day }
-import ./slips { Candidate }
+import ./slips { Candidate, changes_one_field }
 import ./speeds { Speeds }
 
 // Almost any date fits while the collector is unheard of, and any number fits after the last one.
@@ -108,6 +108,7 @@ pub spec fn is_good(
 ) -> Bool {
   opaque
   is_sound(speeds, witnesses, record, correction)
+    and changes_one_field(record.label, correction.candidate)
     and keeps_range_short(record.label, correction.entry.days)
     and overlooks_nobody(witnesses, correction)
     and spares_partial_dates(speeds, witnesses, correction.entry)
@@ -171,6 +172,7 @@ pub fn find(speeds: Speeds, context: Context, record: Record) -> List<Correction
   var found = List<Correction>()
   tried = slips.candidates(record.label)
   for done, candidate in tried {
+    invariant every correction in found { changes_one_field(record.label, correction.candidate) }
     invariant every correction in found { is_sound(speeds, context.witnesses, record, correction) }
     invariant every correction in found { keeps_range_short(record.label, correction.entry.days) }
     invariant every correction in found { overlooks_nobody(context.witnesses, correction) }

@@ -201,6 +201,10 @@ fn repairs_for(
     if not record.is_flawed() { continue }
     found = corrections.find(speeds, context_for(speeds, judged, none), record)
       .filter(correction => record.flaw(correction.candidate.field) is not none)
+    prove every correction in found {
+      is_good(speeds, witnesses_for(judged, none), record, correction)
+    }
+
     prove are_good_repairs(speeds, records, judged, position, found)
     repairs[position] = found
   }

@@ -42,8 +42,19 @@ const similar_months: List<(TwoDigits, TwoDigits)> = [
   (11, 12),
 ]
 
+// The other two fields are as they were typed.
+pub spec fn changes_one_field(typed: Label, candidate: Candidate) -> Bool {
+  opaque
+  Candidate { field, label, .. } = candidate
+  (field == :date or label.date == typed.date)
+    and (field == :place or label.place == typed.place)
+    and (field == :number or label.number == typed.number)
+}
+
 // If two slips lead to the same label, the commoner one is named.
 pub fn candidates(label: Label) -> List<Candidate> {
+  claim every candidate in result { changes_one_field(label, candidate) }
+
   var all = List<Candidate>()
   if label.date is some(typed) {
     for (slip, date) in date_slips(typed) {
