@@ -1,3 +1,5 @@
+import random
+
 fn day(text: Str) -> Day {
   (time.Date.parse(text) else panic("not a date")).day_number()
 }
@@ -30,6 +32,33 @@ test "agrees with adding up the days one at a time" (km: Km, offset: u8, length:
   }
 
   expect sample().allows(km, start, start + length) == (km <= total)
+}
+
+// The claims take the speeds as given, and that includes the shortcut by the slowest era.
+test "agrees with the rows of any table, in any order and with gaps" (seed: u64) {
+  var rng = random.new(seed), rows = List<Text>(), by_year = Map<Int, Int>(), year = 1898
+  while year <= 1903 {
+    (last, speed) = (year + rng.below(2), rng.between(1, 900))
+    if rows.is_empty() or rng.chance(0.7) {
+      rows.push("{year},{last},{speed}\n")
+      for given in year..=last { by_year[given] = speed }
+    }
+
+    year = last + 1
+  }
+
+  rng.shuffle(edit rows)
+  speeds = read("from,to,km_per_day\n{rows.join("")}")
+  start = day("{rng.between(1897, 1904)}-12-31") - rng.below(20)
+  end = start + rng.below(30)
+  daily = List.filled_by(end - start + 1, at => {
+    by_year.get(time.Date.from_day_number(start + at).year)
+  })
+
+  total = daily.sum(speed => speed else farthest_km)
+  expect speeds.allows(min(total, farthest_km), start, end)
+  expect total >= farthest_km or not speeds.allows(total + 1, start, end)
+  expect speeds.covers(Span { first: start, last: end }) == not daily.has(none)
 }
 
 test "a wrong table is refused" {
