@@ -103,12 +103,6 @@ fn group_by_collector(names: [Text?]) -> Map<Text, Collector> {
 
   var collectors = Map<Text, Collector>()
   for position, name in names {
-    invariant every key, collector in collectors {
-      every at in collector.records {
-        names.get(at) is some(some(usual)) and aliases.key(usual) == key
-      }
-    }
-
     invariant every at in 0..position {
       if names[at] is some(usual) {
         collectors.get(aliases.key(usual)) is some(collector) and collector.records.has(at)

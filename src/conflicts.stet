@@ -45,11 +45,6 @@ pub spec fn rules_out(speeds: Speeds, other: Entry, subject: Entry, day: Day) ->
 
 pub proof fn agrees_with_itself(speeds: Speeds, entry: Entry) {
   claim every day in entry.days.first..=entry.days.last { not rules_out(speeds, entry, entry, day) }
-
-  prove km_apart(entry, entry) == 0
-  prove every day in entry.days.first..=entry.days.last {
-    can_both_be_right(speeds, entry, day, entry, day)
-  }
 }
 
 // The subject's days that are too late for it to come first and too early for it to come second.

@@ -140,6 +140,7 @@ spec fn has_records_around(witnesses: [Entry], entry: Entry) -> Bool {
     }
 }
 
+// Of the slips that are tried, each one that has to be suggested is.
 pub spec fn misses_no_slip(
   speeds: Speeds,
   witnesses: [Entry],
@@ -236,6 +237,8 @@ fn try_candidate(
   :possible(day) = examine(speeds, context.witnesses, entry) else return none
   if crowds_out_another(speeds, context, entry) { return none }
   (before, after) = neighbors(context.witnesses, entry, day)
+
+  // The entry fits, so no number keeps a wholly earlier or later record from being its neighbor.
   prove if has_records_around(context.witnesses, entry) {
     before is not none and after is not none
   } by {
@@ -283,12 +286,6 @@ fn takes_last_days(
 
   if not (ruled_out_days(speeds, entry, other) is some(days) and days.has(day)) { return false }
   all = (copy witnesses) + [entry]
-  prove every any_day in other.days.first..=other.days.last {
-    fits_on(speeds, all, other, any_day)
-      == (fits_on(speeds, witnesses, other, any_day)
-        and not rules_out(speeds, entry, other, any_day))
-  }
-
   examine(speeds, all, other) is :impossible(_)
 }
 

@@ -1,5 +1,5 @@
 // Weighs one record against many. A partial date may be ruled out piece by piece, by several.
-import ./conflicts { Entry, agrees_with_itself, ruled_out_days, rules_out }
+import ./conflicts { Entry, ruled_out_days, rules_out }
 import ./dates { Day, Span }
 import ./speeds { Speeds }
 
@@ -37,7 +37,7 @@ pub spec fn is_shown_impossible(
     }
 }
 
-pub spec fn is_upheld(
+spec fn is_upheld(
   speeds: Speeds,
   witnesses: [Entry],
   subject: Entry,
@@ -84,7 +84,6 @@ pub fn examine(speeds: Speeds, witnesses: [Entry], subject: Entry) -> Outcome {
   raised = objections(speeds, witnesses, subject)
   var cited = List<Objection>(), next: Int = subject.days.first
   while next <= subject.days.last {
-    invariant every objection in cited { is_upheld(speeds, witnesses, subject, objection) }
     invariant every day in subject.days.first..next {
       any objection in cited { objection.days.has(day) }
     }
@@ -106,14 +105,8 @@ pub fn corroborate(speeds: Speeds, witnesses: [Entry], subject: Entry) -> List<O
   raised = objections(speeds, witnesses, subject)
   var cited = List<Objection>(), next: Int = subject.days.first
   while next <= subject.days.last {
-    invariant next >= subject.days.first
     invariant every day in subject.days.first..next {
       is_ruled_out_twice(speeds, witnesses, subject, day)
-    }
-
-    invariant every objection in cited { is_upheld(speeds, witnesses, subject, objection) }
-    invariant every day in subject.days.first..next {
-      any objection in cited { objection.days.has(day) }
     }
 
     one = try best_objection(raised, subject, next, none)
@@ -154,8 +147,6 @@ pub proof fn others_still_corroborate(
   require every witness in all { witness == subject or others.has(witness) }
   require is_corroborated(speeds, all, subject)
   claim is_corroborated(speeds, others, subject)
-
-  agrees_with_itself(speeds, subject)
 }
 
 pub proof fn more_witnesses_still_show(
@@ -204,6 +195,7 @@ fn best_objection(raised: [Objection], subject: Entry, day: Day, other_than: Ent
     })
 }
 
+// It's an objection to `day`, from a stop other than the one that's been heard.
 spec fn is_new(objection: Objection, day: Day, heard: Entry?) -> Bool {
   objection.days.has(day) and not (heard is some(other) and is_same_stop(other, objection.witness))
 }

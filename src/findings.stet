@@ -77,6 +77,7 @@ spec fn are_good_repairs(
 pub fn review(speeds: Speeds, records: [Record], collector: Collector) -> Review {
   proved require every at, record in records { record.position == at }
   claim is_about(records, collector, result.judged)
+  claim result.judged == restarts.judge(speeds, dated_entries(records, collector))
   claim is_fair(speeds, result.judged.entries, result.judged.judgment)
   claim result.judged.judgment == verdicts.judge(speeds, result.judged.entries)
 
@@ -136,14 +137,6 @@ fn suspects_in(
 
   var blamed = List<Suspect>(), doubted = List<Suspect>()
   for at, entry in judged.entries {
-    invariant every suspect in blamed { is_due(speeds, records, judged, suspect, true) }
-    invariant every suspect in doubted { is_due(speeds, records, judged, suspect, false) }
-    invariant every done in 0..at {
-      judged.judgment.verdicts[done] is :fits(_)
-        or has_entry(blamed, judged.entries[done])
-        or has_entry(doubted, judged.entries[done])
-    }
-
     verdict = judged.judgment.verdicts[at]
     (:in_doubt(cited) | :blamed(cited)) = verdict else continue
     context = context_for(speeds, judged, entry)
@@ -153,7 +146,6 @@ fn suspects_in(
       corrections: corrections.find(speeds, context, records[entry.record]),
     }
 
-    prove is_due(speeds, records, judged, suspect, verdict is :blamed(_))
     if verdict is :blamed(_) { blamed.push(suspect) } else { doubted.push(suspect) }
   }
 
@@ -205,7 +197,6 @@ fn repairs_for(
       is_good(speeds, witnesses_for(judged, none), record, correction)
     }
 
-    prove are_good_repairs(speeds, records, judged, position, found)
     repairs[position] = found
   }
 

@@ -42,10 +42,6 @@ pub fn judge(speeds: Speeds, entries: [Entry]) -> Judged {
         count_stops(by_travel.trusted) <= count_stops(judgment.trusted) + 1
       }
     } by {
-      prove every entry in by_travel.trusted {
-        any own in entries { is_same_stop(entry, own) }
-      }
-
       at_most_one_more_stop(by_travel.trusted, judgment.trusted, slip)
     }
 

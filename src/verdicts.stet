@@ -3,7 +3,7 @@ import ./conflicts { Entry, can_both_be_right, rules_out }
 import ./dates { Day }
 import ./evidence {
   Objection, corroborate, examine, fits_on, is_corroborated, is_same_stop, is_shown_impossible,
-  more_witnesses_still_corroborate, more_witnesses_still_show, others_still_corroborate,
+  more_witnesses_still_show, others_still_corroborate,
 }
 import ./speeds { Speeds }
 import ./votes { is_lone_outlier }
@@ -16,6 +16,7 @@ pub type Verdict =
 // There's a verdict for each entry. The trusted entries are the ones that aren't blamed.
 pub data Judgment { verdicts: List<Verdict>, trusted: List<Entry> }
 
+// Each verdict is justified by the records that aren't blamed.
 pub spec fn is_fair(speeds: Speeds, entries: [Entry], judgment: Judgment) -> Bool {
   Judgment { verdicts, trusted } = judgment
   verdicts.size == entries.size
@@ -37,7 +38,6 @@ pub fn judge(speeds: Speeds, entries: [Entry]) -> Judgment {
   trusted = entries.filter(entry => not charges.has(entry))
   spec winners = entries.filter(other => not losers.has(other))
   prove every entry, cited in charges { is_proved_against(speeds, trusted, entry, cited) } by {
-    more_witnesses_still_corroborate(speeds, winners, trusted, entry)
     more_witnesses_still_show(speeds, winners, trusted, entry, cited)
   }
 
@@ -170,22 +170,12 @@ pub proof fn a_lone_slip_is_blamed(
     if at == slipped { judged.verdicts[at] is :blamed(_) } else { judged.verdicts[at] is :fits(_) }
   }
 
-  prove every i, a in entries {
-    i == slipped or every b in entries {
-      b == entries[slipped] or not rules_out(speeds, b, a, diary[i])
-    }
-  }
-
-  prove every i, a in entries { i == slipped or not is_corroborated(speeds, entries, a) } by {
-    prove i == slipped or not evidence.is_ruled_out_twice(speeds, entries, a, diary[i])
-  }
-
-  prove is_lone_outlier(speeds, entries, entries[slipped])
+  // On its true day, any other record has at most the slipped one against it.
+  prove every i, a in entries { i == slipped or not is_corroborated(speeds, entries, a) }
 
   if judge(speeds, entries) returns judged
       and at != slipped
       and judged.verdicts[at] is not :fits(_) {
-    prove not judged.trusted.has(entries[slipped])
     no_day_is_left(speeds, judged.trusted, entries[at], judged.verdicts[at], diary[at])
   }
 }

@@ -5,8 +5,7 @@ part proofs/votes
 import ./conflicts { Entry, agrees_with_itself }
 import ./dates { Span }
 import ./evidence {
-  Objection, is_corroborated, is_ruled_out_twice, is_same_stop, more_witnesses_still_corroborate,
-  objections,
+  Objection, is_corroborated, is_same_stop, more_witnesses_still_corroborate, objections,
 }
 import ./places { Place }
 import ./speeds { Speeds }
@@ -38,6 +37,7 @@ pub fn outvoted(speeds: Speeds, entries: [Entry]) -> Set<Entry> {
       entries.has(loser) and is_corroborated(speeds, entries, loser)
     }
 
+    // A lone outlier loses in the first round.
     invariant every entry in entries {
       if is_lone_outlier(speeds, entries, entry) {
         losers.has(entry) or (losers.is_empty() and suspects.has(entry))
@@ -89,10 +89,6 @@ fn stops_against(speeds: Speeds, witnesses: [Entry], suspect: Entry) -> Int {
   claim (result >= 2) == is_corroborated(speeds, witnesses, suspect)
 
   raised = objections(speeds, witnesses, suspect)
-  prove every day in suspect.days.first..=suspect.days.last {
-    is_contested(raised, day) == is_ruled_out_twice(speeds, witnesses, suspect, day)
-  }
-
   fewest_stops(raised, suspect.days)
 }
 
@@ -117,7 +113,6 @@ fn worst_outvoted(speeds: Speeds, witnesses: [Entry], votes: Map<Entry, Int>) ->
   }
 
   for done, suspect in ranking {
-    invariant every taken in worst { votes.get(taken) is some(against) and against >= 2 }
     invariant if done == 0 { most == 0 }
     invariant if done > 0
         and stands_alone(votes, ranking[0])
@@ -145,10 +140,6 @@ fn is_outvoted(speeds: Speeds, witnesses: [Entry], votes: Map<Entry, Int>, suspe
   credible = raised.filter(objection => (votes.get(objection.witness) else 0) * margin <= against)
   proof agrees_with_itself(speeds, suspect)
   prove every objection in raised { objection.witness != suspect }
-  prove if stands_alone(votes, suspect) { credible == raised }
-  prove every day in suspect.days.first..=suspect.days.last {
-    is_contested(raised, day) == is_ruled_out_twice(speeds, witnesses, suspect, day)
-  }
 
   fewest_stops(credible, suspect.days) >= margin
 }
@@ -183,10 +174,13 @@ fn fewest_stops(raised: [Objection], days: Span) -> Int {
     }
 
     invariant tallies(active, raised, changes[..done])
+
+    // `fewest` accounts for the days before today.
     invariant (fewest >= 2)
       == (raised.size >= 2 and every past in days.first..today { is_contested(raised, past) })
 
     if day > today {
+      // Nothing changes between today and `day`, so one count serves for all of those days.
       prove every open in today..day { (active.size >= 2) == is_contested(raised, open) } by {
         size_shows_contest(active, raised, days, changes, done, open)
       }
@@ -219,7 +213,6 @@ fn changes_in(raised: [Objection], days: Span) -> List<Change> {
 
   var changes = List<Change>()
   for at, objection in raised {
-    invariant every change in changes { days.has(change.0) and 0 <= change.1 < raised.size }
     invariant every stop: Stop, day: Int {
       if days.has(day) {
         net_by(raised, changes, stop, day) == open_on(raised[..at], stop, day)

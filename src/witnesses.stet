@@ -55,7 +55,6 @@ pub fn context_for(speeds: Speeds, judged: Judged, suspect: Entry?) -> Context {
     }
   }
 
-  prove every witness in witnesses { judged.judgment.trusted.has(witness) }
   prove every witness in judged.judgment.trusted {
     witnesses.has(witness) or is_at_stop(witness, suspect)
   }
@@ -84,8 +83,8 @@ pub fn context_for(speeds: Speeds, judged: Judged, suspect: Entry?) -> Context {
           settled.push((entry, day))
         }
       } else {
+        // All of the records that ruled it out are still witnesses.
         prove is_shown_impossible(speeds, witnesses, entry, cited)
-        prove not has_a_day(speeds, witnesses, entry)
       }
       :blamed(_) => {}
     }

@@ -52,12 +52,7 @@ proof fn size_shows_contest(
     prefix_is_net(raised, changes, done, stop, day)
   }
 
-  if active.size >= 2 {
-    keys = active.keys()
-    prove keys[0] != keys[1] and active.has(keys[0]) and active.has(keys[1])
-    prove any a in raised { stop_of(a) == keys[0] and a.days.has(day) }
-    prove any b in raised { stop_of(b) == keys[1] and b.days.has(day) }
-  } else {
+  if active.size < 2 {
     prove every a in raised {
       if a.days.has(day) { active.has(stop_of(a)) }
     }
@@ -68,7 +63,4 @@ proof fn prefix_is_net(raised: [Objection], changes: [Change], done: Int, stop: 
   require 0 <= done <= changes.size
   require every i, change in changes { (i < done) == (change.0 <= day) }
   claim net(raised, changes[..done], stop) == net_by(raised, changes, stop, day)
-
-  prove net_by(raised, changes[done..], stop, day) == 0
-  prove net_by(raised, changes[..done], stop, day) == net(raised, changes[..done], stop)
 }
