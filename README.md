@@ -51,19 +51,36 @@ If a collector began numbering again and the `series` column doesn't say so, the
 - **Field numbers:** two digits swapped, a digit misread, or a digit typed twice.
 
 ## What's proved
-These hold for one collector's records once they've been read. They take as given the distance between two places, how far the speeds let one go, and which of two field numbers comes first.
-- A record is called impossible only if every day in its date is ruled out by a record that isn't blamed, whichever of its own days that one is from. Otherwise it passes, and has a day that none of them rules out.
+The proofs begin with the records once they've been read, and end with each collector's findings before they're printed. They take as given the days that a date stands for, the distance between two places, how far the speeds let one go, which of two field numbers comes first, and which records are one stop. They cover a run that finishes, and don't rule out a crash.
+
+**Which records are compared**
+- A record that has a collector is listed under that collector's name, and under no other. Looking up the alias and matching the spelling are only tested.
+- A collector's findings rest on all of the records in that list that have a usable date, and on no others.
+- Field numbers are ignored only when the findings say that they restarted, and then the rules below hold for travel alone. That never happens when one record or none would be blamed.
+
+**Who is reported**
+- A record is called impossible only if every day in its date is ruled out by a record that isn't blamed, whichever of its own days that one is from. The records cited against it do rule out all of its days between them.
+- Every other record has a day that no unblamed record rules out. So if two records can't both be right, at least one is in a finding.
 - If the collector could have made the whole journey, every record passes.
-- If two records can't both be right, they don't both pass.
 - A record is blamed only if each of its days is ruled out by two unblamed records that differ in date or place. So one that a single other record's mistake could explain is never blamed.
-- A suggested correction has a day that none of the records it's checked against rules out, and those include every record that passed.
-- A corrected range keeps to the limits of 31 and 183 days above.
+- If the journey is possible but for one record, and two stops rule out each of that one's days, then it's blamed and all of the others pass.
+
+**What's suggested**
+- A correction is checked against all of the collector's records but the blamed, and those in doubt at the suspect's own stop. It has a day that none of them rules out, and it doesn't take the last days that they left to another's partial date.
+- It changes only one field, and a corrected range keeps to the limits of 31 and 183 days above.
+- Each slip that's tried on an impossible record is suggested, if it gives a usable value and meets those conditions. For a date, that's proved only when some of those records are wholly before it and some wholly after.
 - A correction's "before" and "after" are records that it's checked against, and that could stand on that side of a day on which it fits. A side is empty only if none could, other than the one on the other side.
 
 ## What's only tested
-- Reading the files, grouping by collector and alias, distances, speeds and the order of field numbers.
-- That an outvoted record does get blamed, that a slip which fits does get suggested, and that a correction leaves other partial dates possible.
-- That a correction undoes just one slip, which of several records is shown as its neighbor, the sides that are printed for specimens that share their advice, and the order in which corrections are listed.
-- That the order of the rows doesn't change who's blamed, and noticing restarted numbers. After a restart, the rules above hold for travel alone.
-- The code that joins the proved steps and prints the report, which is compared with a slow model on small generated catalogs.
+Much of this is tested on drawn catalogs of up to three collectors, with aliases, places all over the globe, every form of date and restarted numbers. Those tests read the printed report, and judge it by a separate model of the rules.
+- Reading the files, aliases, dates, distances, speeds and the order of field numbers.
+- That the slips listed above are the ones that get tried, and that a correction undoes just one. A slip is planted in a sound journey, and if that makes its record impossible or its cell unusable, the true value has to be suggested.
+- That a date is suggested at either end of a collector's records, and that an unusable cell gets the repairs that fit.
+- Who is blamed when several records are wrong, beyond the limits above, and whether a restart is noticed.
+- That the order of the rows doesn't change who's blamed, and that each collector gets the same verdicts and advice alone, under one name, as in the whole catalog.
+- That each row is either compared with its collector's others or counted as not checked, and that each unusable cell is reported. A collector's only dated record has nothing to be compared with, and gets no note.
+- The printed report and the exit code. Each printed correction is put back into the catalog, for each specimen that it names, and has to fit.
+- Which of several records is shown as a neighbor, the sides that are printed for specimens that share their advice, and the order in which corrections are listed.
 - Size. A test runs 20,000 records. By hand, 100,000 records by 100 collectors, with a slip in one of 50, took 7 seconds, and 20,000 by one collector took 14. The time grows with the square of one collector's records, and with the clashes: 3,000 wholly random ones took 43 seconds.
+
+That it never changes a file is enforced by the limits in package.stet, which only let it read the files named on its command line.
