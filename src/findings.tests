@@ -98,3 +98,16 @@ test "the order of two rows with one date and number doesn't decide whether ther
   specimens = catalog.read(text, Aliases.empty())
   expect review(steady(100), specimens.records, specimens.collectors[0]).judged.restart?.size == 11
 }
+
+test "scattered dates in the wrong century are slips, and not a restart" {
+  var text = "id,collector,date,latitude,longitude,field_number\n"
+  for at in 0..120 {
+    century = if at % 11 == 0 { 1900 } else { 1800 }
+    text.add("id,X,{century + 80 + at / 12}-{at % 12 + 1}-15,,,{at + 1}\n")
+  }
+
+  specimens = catalog.read(text, Aliases.empty())
+  reviewed = review(steady(100), specimens.records, specimens.collectors[0])
+  expect reviewed.judged.restart is none
+  expect reviewed.findings.size == 11 and reviewed.findings.all(finding => finding is :blame(_))
+}
