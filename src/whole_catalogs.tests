@@ -3,7 +3,7 @@ import random
 import ./aliases
 import ./catalog
 import ./dates
-import ./journeys { Stops, aliases_csv, draw_catalog, draw_restarts }
+import ./journeys { Stops, aliases_csv, draw_catalog, draw_journey, draw_restarts, pick }
 import ./model { Sighting, Specimen, csv_of, is_outnumbered, is_possible, speeds_csv }
 import ./places
 import ./printed { Advice, Printed }
@@ -116,6 +116,22 @@ test "the drawn catalogs fall on both sides of the guess at restarts" {
   }
 
   expect 5 <= noticed <= 15
+}
+
+test "years that are a lifetime off are never taken for a restart" (seed: u64) {
+  var rng = random.new(seed)
+  var specimens = draw_journey(edit rng, 0, 70)
+  for edit specimen in specimens {
+    if edit specimen.date is some(date) and date.end is none and rng.chance(0.25) {
+      date.start.year += pick(edit rng, [-500, -100, 90, 100, 100, 6000])
+    }
+  }
+
+  shown = printed.read(check(specimens).text)
+  expect shown.restarted.is_empty()
+  sightings = specimens.filter_map(specimen => specimen.sighting())
+  passed = sightings.filter(one => not shown.blamed.has(one.id) and not shown.doubted.has(one.id))
+  expect passed.all(sighting => is_possible(passed, sighting))
 }
 
 fn corrected(specimen: Specimen, advice: Advice) -> Specimen {
