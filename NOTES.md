@@ -30,7 +30,7 @@
 - A correction's neighbors are chosen on the first day that it fits, among the records that it's checked against, whether their dates are exact or partial. "Before" could be from that day or earlier, and has no higher number in the same series. It's the one that begins latest, and then has the highest number. "After" is another, which could be from that day or later and has no lower number in the same series. It's the one that ends soonest, and then has the lowest number. In those ties, no number counts as 0.
 - Specimens from one stop with the same trouble and the same corrections, for the same slips, share their advice. It shows the first one's neighbors, and those decide whether it says "no record is near it". If it has an empty side, those with other neighbors get their own lines.
 - A corrected date or number is marked "no record is near it", unless it has field numbers on both sides or a neighbor within 31 days and 500 km (for a number, within 10 numbers). A date isn't suggested if it has no neighbor, or only one that's more than 183 days away.
-- Numbers are taken to have restarted if more than ten stops are blamed, either in an unbroken run or as over a quarter of all stops, and ignoring the numbers clears more than ten. Then only that collector's travel is checked, the report says so, and the exit code is 1.
+- Numbers are taken to have restarted if more than ten stops are blamed, either in an unbroken run or as over a quarter of all stops, and ignoring the numbers clears more than ten. Then only that collector's travel is checked, the report says so, and the exit code is 1. Those counts leave out any date that's over 60 years from the middle one of the collector's unblamed records.
 - Names match whatever their case, periods and spacing. A blank name, "?", "-", "unknown", "anon", "anonymous", "illegible" and "n/a" are nobody, and their records aren't compared, unless an alias says whose they are. A name that would stand for two collectors is refused, as is an alias of an alias.
 - A party such as "Bates & Wallace" is a collector of its own, unless an alias says whose it is.
 - A record is checked by whatever it has: by numbers alone without coordinates, and by travel alone without a number. A missing collector, date, place or speed is noted at the end, and doesn't change the exit code. A record gets only the first of those notes that applies, each note names five records and counts the rest, and a blank field number isn't noted.

@@ -8,6 +8,9 @@ import ./verdicts { Judgment, is_fair }
 // This many stops with wrong numbers may be plain slips, however they're arranged.
 const few_stops = 10
 
+// Nobody collects for longer than this before or after the middle of their records.
+const half_career_days = 60 * 365
+
 // After a restart, the entries have lost their numbers and were judged by travel, and `restart` has
 // the records that show it.
 pub data Judged { entries: List<Entry>, judgment: Judgment, restart: List<Size>? }
@@ -29,23 +32,30 @@ pub fn judge(speeds: Speeds, entries: [Entry]) -> Judged {
   }
 
   judgment = verdicts.judge(speeds, entries)
-  stops = count_stops(entries)
-  lost = stops - count_stops(judgment.trusted)
-  run = longest_blamed_run(entries, judgment)
+  career = career_of(judgment.trusted) else return Judged { entries, judgment, restart: none }
+  stops = count_stops(during(career, entries))
+  kept = during(career, judgment.trusted)
+  lost = stops - count_stops(kept)
+  run = longest_blamed_run(entries, judgment, career)
 
   // Slips are few and scattered. A restart gives one long run, or many short ones.
   if count_stops(run) > few_stops or (lost > few_stops and lost * 4 > stops) {
     unnumbered = entries.map(entry => Entry { ..entry, number: none })
     by_travel = verdicts.judge(speeds, unnumbered)
+    kept_by_travel = during(career, by_travel.trusted)
     prove every slip: Entry {
       if trusts_all_but(entries, judgment, slip) {
-        count_stops(by_travel.trusted) <= count_stops(judgment.trusted) + 1
+        count_stops(kept_by_travel) <= count_stops(kept) + 1
       }
     } by {
-      at_most_one_more_stop(by_travel.trusted, judgment.trusted, slip)
+      prove every entry in kept_by_travel {
+        any other in entries { is_same_stop(entry, other) and career.has(other) }
+      }
+
+      at_most_one_more_stop(kept_by_travel, kept, slip)
     }
 
-    if count_stops(by_travel.trusted) - count_stops(judgment.trusted) > few_stops {
+    if count_stops(kept_by_travel) - count_stops(kept) > few_stops {
       return Judged {
         entries: unnumbered,
         judgment: by_travel,
@@ -61,8 +71,29 @@ spec fn trusts_all_but(entries: [Entry], judgment: Judgment, slip: Entry) -> Boo
   every entry in entries { entry == slip or judgment.trusted.has(entry) }
 }
 
+// The days on which the collector could have been at work. Dates beyond them, such as those in the
+// wrong century, gather in a run of their own, but are no sign of a restart.
+data Career { first: Int, last: Int }
+
+fn career_of(trusted: [Entry]) -> Career? {
+  starts = trusted.map(entry => entry.days.first).sorted()
+  middle = try starts.get(starts.size / 2)
+  Career { first: middle - half_career_days, last: middle + half_career_days }
+}
+
+fn Career.has(self, entry: Entry) -> Bool { @first <= entry.days.first <= @last }
+
+fn during(career: Career, entries: [Entry]) -> List<Entry> {
+  claim every entry in result { entries.has(entry) and career.has(entry) }
+  claim every entry in entries {
+    if career.has(entry) { result.has(entry) }
+  }
+
+  entries.filter(entry => career.has(entry))
+}
+
 // Only a numbered record with an exact date ends a run, since a vague one may belong outside it.
-fn longest_blamed_run(entries: [Entry], judgment: Judgment) -> List<Entry> {
+fn longest_blamed_run(entries: [Entry], judgment: Judgment, career: Career) -> List<Entry> {
   // Within a date, the blamed come last, so that the order of the catalog's rows has no effect.
   by_date = List.filled_by(entries.size, at => at).sorted_by(at => {
     (entries[at].days.first, entries[at].days.last, judgment.verdicts[at] is :blamed(_))
@@ -71,6 +102,7 @@ fn longest_blamed_run(entries: [Entry], judgment: Judgment) -> List<Entry> {
   var runs: List<List<Entry>> = [[]]
   for at in by_date {
     entry = entries[at]
+    if not career.has(entry) { continue }
     match judgment.verdicts[at] {
       :blamed(_) => runs[runs.size - 1].push(entry)
       :fits(_) if entry.number is not none and entry.days.first == entry.days.last => runs.push([])
