@@ -442,3 +442,11 @@ test "specimens that are blamed together don't share a side that's empty for onl
       """,
   )
 }
+
+test "a name is one collector's, with or without its periods and spaces" with scenarios {
+  (one, other) = each(("H.W. Bates", "HW Bates"), ("Le Conte", "LeConte"), ("Ada Orr", "AO"))
+  with_files(() => {
+    result = run_on(["a,{one},1923-05-03,0,0,", "b,{other},1923-05-03,0,90,"])
+    expect result.stdout.contains("Either could be wrong: a or b\n")
+  })
+}
