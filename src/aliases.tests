@@ -14,3 +14,12 @@ test "a name can't stand for two collectors" {
   row = each("Bates,F. Bates", "H. W. Bates,Henry", "Henry,Bates", "Henry,", ",Henry")
   expect read("alias,collector\nBates,H. W. Bates\n{row}\n") fails Mistake { line: 3, .. }
 }
+
+test "a name is the same wherever periods and spaces are put in it" (pieces: List<Text>) {
+  gap = each(".", " ", ". ", "\t", "\u{a0}", "\u{202f}")
+  expect key(pieces.join(gap)) == key(pieces.join(""))
+}
+
+test "but not if a letter is added" (before: Text, after: Text) {
+  expect key("{before}x{after}") != key("{before}{after}")
+}

@@ -14,3 +14,13 @@ test "the last digits are the running number, and what's before them is the seri
 test "a number prints as it was typed" (text: Text) {
   if parse(text) is some(typed) { expect typed.text() == text }
 }
+
+test "a prefix is the same wherever its letters are punctuated" (gaps: [u8; 3]) {
+  marks = ["", ".", " ", ". ", "-", "_", "/", ":", "#", "\u{a0}"]
+  [a, b, c] = gaps.map(gap => marks[Int(gap) % marks.size]) else panic("there are three")
+  expect series_and_value("H{a}W{b}B{c}105") == series_and_value("HWB105")
+}
+
+test "the numbers in a prefix aren't run together" {
+  expect series_and_value("1893.1.12.5") != series_and_value("1893.11.2.5")
+}

@@ -28,3 +28,9 @@ test "a file that can't be read says where" {
 
   expect read("field_number,note\n1,a\n2,b,c\n", columns) fails Mistake { line: 3, .. }
 }
+
+test "a heading is the same wherever spaces and underscores are put in it" {
+  (at, gap) = (each(0..=4), each(" ", "_", "\n", "\u{a0}", "\u{202f}"))
+  heading = "{"note"[..at]}{gap}{"note"[at..]}"
+  expect read("field_number,\"{heading}\"\n7,a\n", columns).map(row => row.cells) == [["7", "a"]]
+}
