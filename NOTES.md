@@ -3,6 +3,7 @@
 ## Open questions
 - **Should the rule about 183 days look past a correction's neighbors?** It only looks at them. So with number 48 from 1899 and number 49 from 1899-05-01, the date 1899-12-04 isn't suggested for number 51: its only neighbor is 49, though 48 could be from that very day.
 - **Should a collector's only dated record be named as not checked?** There's nothing to compare it with, and today it passes without a note. So a misspelled name that has no alias shows only in the count of collectors.
+- **Should "O. Berg" and "Oberg" be one collector?** Names match whatever their periods and spacing, so that "HW Bates" and "LeConte" need no alias. That joins those two as well, and the aliases can't part them.
 
 ## Rules that must always hold
 1. A record is never called impossible while there's a day in its date that no other record rules out. Another record's partial date gets the same benefit of the doubt.
@@ -18,7 +19,7 @@
 ## Other rules
 - Travel is by the great circle. Both days of a journey count in full, each at its own era's speed, so two records on one day may be a day's travel apart.
 - Any journey is allowed if it touches a year that has no speed. Eras that overlap are refused.
-- Field numbers run forward for life, within one series, so a higher one can't have an earlier date. Equal numbers say nothing about the order, and neither do the letters after a number. "s.n." means no number.
+- Field numbers run forward for life, within one series, so a higher one can't have an earlier date. Equal numbers say nothing about the order, and neither do the letters after a number. "s.n." means no number. Prefixes match whatever their case, spacing and punctuation, and a "No." doesn't count.
 - Each record is compared with all of its collector's others, but with each of them separately. Several partial dates that are only impossible in combination aren't reported, and nor is a lone date that clashes with nothing, however far off it is.
 - A month or a day of 00 is unknown. A date such as 3.5.1923 or 14.v.23 isn't guessed at, and is reported as unreadable.
 - Records with the same date and place are one stop, and a stop has one vote. A record is outvoted if, on each of its days, at least two stops rule it out by records that each have at most half as many stops against them. The worst are set aside first, and the rest counted again. Only an outvoted record is blamed: that a slip fits one of two records doesn't make it the wrong one.

@@ -41,7 +41,7 @@ pub fn Aliases.collector(self, name: Str) -> Text? {
   if placeholders.has(key(usual)) { none } else { usual }
 }
 
-// Makes "H.W. Bates" and "h w  bates" the same.
+// Makes "H.W. Bates", "HW Bates" and "h w  bates" the same.
 pub fn key(name: Str) -> Text {
-  unicode.name_key(name).replace(".", " ").replace("\u{a0}", " ").words().list().join(" ")
+  unicode.name_key(unicode.words(name).join("").replace(".", ""))
 }

@@ -1,7 +1,7 @@
 test "a name is found whatever its case, periods and spaces" {
   known = read("alias,collector\nBates,H. W. Bates\nHWB,h.w. bates\nH. W. Bates,H. W. Bates\n")
   expect known.collector(each("BATES", "H.W.  Bates")) == "H. W. Bates"
-  expect known.collector("hwb").map(name => key(name)) == "h w bates"
+  expect known.collector("hwb").map(name => key(name)) == key("H. W. Bates")
   expect known.collector("F. Bates") == "F. Bates"
 }
 

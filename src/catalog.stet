@@ -154,7 +154,7 @@ pub fn Record.flaw(self, field: Field) -> Str? {
     :place => "The coordinates aren't on the globe."
 
     // "s.n." is the usual way to write that there's no number.
-    :number if aliases.key(@number) is "" | "s n" | "sn" => none
+    :number if aliases.key(@number) is "" | "sn" => none
     :number => "The field number can't be read."
   }
 }

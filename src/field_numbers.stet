@@ -18,12 +18,19 @@ pub fn TypedNumber.value(self) -> Int? { @digits.parse_digits(10) }
 // Numbers are only compared within a series. Case, punctuation and a "No." don't make a new one.
 pub fn TypedNumber.series(self) -> Text {
   key = unicode.name_key(@prefix)
-  words = key.split_in(ascii_set(" .-_/:#")).filter(word => not word.is_empty())
-  if words.last() is some("no" | "nr") {
-    words[..words.size - 1].join(" ")
-  } else {
-    words.join(" ")
+  var words = unicode
+    .split_where(key, c => c.is_space() or c is '.' | '-' | '_' | '/' | ':' | '#')
+    .filter(word => not word.is_empty())
+  if words.last() is some("no" | "nr") { _ = words.pop() }
+
+  // Only numbers are kept apart, since 1.12 isn't 11.2.
+  var series = ""
+  for word in words {
+    if series.bytes.last() is some('0'..='9') and word[0].is_digit() { series.add(" ") }
+    series.add(word)
   }
+
+  series
 }
 
 pub fn TypedNumber.text(self) -> Text { "{@prefix}{@digits}{@suffix}" }

@@ -55,4 +55,6 @@ fn find_column(header: [Text], column: Column) -> Int? {
 }
 
 // Makes "Field number", "field_number" and "fieldNumber" the same.
-fn heading_key(heading: Str) -> Text { heading.lower_ascii().replace("_", "").replace(" ", "") }
+fn heading_key(heading: Str) -> Text {
+  unicode.words(heading).join("").lower_ascii().replace("_", "")
+}
