@@ -450,3 +450,17 @@ test "a name is one collector's, with or without its periods and spaces" with sc
     expect result.stdout.contains("Either could be wrong: a or b\n")
   })
 }
+
+test "a field number that's read with a prefix of its own is named" with scenarios {
+  number = each("702.0", "702-1", "\"7,102\"", "N° 702")
+  with_files(() => {
+    rows = ["a,X,1923-05-03,0,0,101", "b,X,1923-05-04,0,0,{number}", "c,X,1923-05-05,0,0,103"]
+    expect run_on(rows) == CommandResult {
+      stdout: """
+        3 records by 1 collector: 0 probably wrong, 0 in doubt, 0 with unusable cells.
+        Field number only compared with those that have its prefix: b.
+
+        """,
+    }
+  })
+}
