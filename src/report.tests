@@ -194,3 +194,22 @@ test "so is a row with any mix of cells" {
     expect_every_row_accounted_for([Damage { ..row, is_named, collector }])
   }
 }
+
+const number_forms: List<Text> = ["N", "no. N", "Na", "N.0", "N-1", "N/2", "1,N", "B-N", "1923/N"]
+
+test "of two numbers that are out of order, one is shown or named as not fully compared" (
+  forms: [u8; 5],
+) {
+  var text = "id,collector,date,latitude,longitude,field_number\n"
+  for at, form in forms {
+    number = number_forms[Int(form) % number_forms.size]
+    text.add("r{at},X,1923-05-0{at + 1},0,0,\"{number.replace("N", "{900 - at}")}\"\n")
+  }
+
+  report = check(samples.steady(600), catalog.read(text, Aliases.empty())).text
+  note = report.cut_text("\nField number only compared").1 else ""
+  silent = List
+    .filled_by(forms.size, at => "r{at}")
+    .filter(id => not report.contains("  | {id} ") and not note.contains(id))
+  expect silent.size <= 1
+}
