@@ -4,6 +4,7 @@
 - **Should the rule about 183 days look past a correction's neighbors?** It only looks at them. So with number 48 from 1899 and number 49 from 1899-05-01, the date 1899-12-04 isn't suggested for number 51: its only neighbor is 49, though 48 could be from that very day.
 - **Should a collector's only dated record be named as not checked?** There's nothing to compare it with, and today it passes without a note. So a misspelled name that has no alias shows only in the count of collectors.
 - **Should "O. Berg" and "Oberg" be one collector?** Names match whatever their periods and spacing, so that "HW Bates" and "LeConte" need no alias. That joins those two as well, and the aliases can't part them.
+- **Should `105.0`, `105-2` and `1,205` be read as 105, 105 and 1205?** They look like `1923/105`, where the first part names a series, so that's how they're read. They're noted, but not compared with plain numbers.
 
 ## Rules that must always hold
 1. A record is never called impossible while there's a day in its date that no other record rules out. Another record's partial date gets the same benefit of the doubt.
@@ -35,4 +36,5 @@
 - Names match whatever their case, periods and spacing. A blank name, "?", "-", "unknown", "anon", "anonymous", "illegible" and "n/a" are nobody, and their records aren't compared, unless an alias says whose they are. A name that would stand for two collectors is refused, as is an alias of an alias.
 - A party such as "Bates & Wallace" is a collector of its own, unless an alias says whose it is.
 - A record is checked by whatever it has: by numbers alone without coordinates, and by travel alone without a number. A missing collector, date, place or speed is noted at the end, and doesn't change the exit code. A record gets only the first of those notes that applies, each note names five records and counts the rest, and a blank field number isn't noted.
+- A dated record whose field number lacks its collector's commonest prefix gets a note of its own, which doesn't change the exit code either. In a tie, the earliest prefix counts as the commonest.
 - A row of the catalog is a record if any of its cells is filled in, even in a column that's otherwise ignored. In the speeds and the aliases, a row with only such cells is skipped.

@@ -2,6 +2,7 @@
 import printf
 import unicode
 import ./catalog { Catalog, Field, Record }
+import ./conflicts { Entry }
 import ./corrections { Correction }
 import ./findings { Finding, Suspect, group_alike, split_by_gaps }
 import ./speeds { Speeds }
@@ -13,7 +14,8 @@ pub type Report {
   blamed: Int = 0,
   in_doubt: Int = 0,
   flawed: Int = 0,
-  restarts: List<Text> = [],  // The collectors whose field numbers were ignored
+  restarts: List<Text> = [],     // The collectors whose field numbers were ignored
+  odd_numbers: List<Size> = [],  // The records without their collector's usual prefix
 }
 
 pub fn Report.is_clean(self) -> Bool {
@@ -34,11 +36,21 @@ pub fn check(speeds: Speeds, specimens: Catalog) -> Report {
 
     for finding in review.findings { report.add_finding(speeds, specimens.records, finding) }
     for position, found in review.repairs { repairs[position] = found }
+    report.odd_numbers.append(without_usual_prefix(specimens.records, review.judged.entries))
   }
 
   report.add_flaws(specimens.records, repairs)
   report.add_summary(speeds, specimens)
   report
+}
+
+// Numbers are only compared within a prefix, and one such as 105.0 or 105-2 has its own by
+// accident.
+fn without_usual_prefix(records: [Record], entries: [Entry]) -> List<Size> {
+  numbered = entries.filter(entry => entry.number is not none).map(entry => entry.record)
+  groups = numbered.group_by(position => records[position].label.number?.series()).values()
+  if groups.is_empty() { return [] }
+  groups.sorted_by(group => -group.size)[1..].join([])
 }
 
 // The catalog's text may have control characters, which mustn't reach the terminal.
@@ -174,6 +186,11 @@ fn Report.add_summary(edit self, speeds: Speeds, specimens: Catalog) {
   @add_note(records, "Not checked, with no date", no_date)
   @add_note(records, "Travel not checked, with no coordinates", no_place)
   @add_note(records, "Travel not fully checked, with no speed for the date", no_speed)
+  @add_note(
+    records,
+    "Field number only compared with those that have its prefix",
+    @odd_numbers.sorted(),
+  )
   if not @restarts.is_empty() { @add("Field numbers not checked: {@restarts.join("; ")}.") }
 }
 
