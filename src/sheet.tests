@@ -34,3 +34,7 @@ test "a heading is the same wherever spaces and underscores are put in it" {
   heading = "{"note"[..at]}{gap}{"note"[at..]}"
   expect read("field_number,\"{heading}\"\n7,a\n", columns).map(row => row.cells) == [["7", "a"]]
 }
+
+test "two other columns may have the same heading" {
+  expect read("remarks,field_number,remarks\na,7,b\n", columns).map(row => row.cells) == [["7", ""]]
+}
