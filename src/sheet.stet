@@ -24,10 +24,16 @@ pub fn read_all(text: Str, columns: [Column]) -> List<Row> {
 }
 
 fn read_rows(text: Str, columns: [Column]) -> List<Row> {
-  var reader = csv.named_reader(text, csv.guess_separator(text))
-  positions = columns.map(column => find_column(reader.names, column))
+  // A `named_reader` would refuse a repeated heading, even in columns that we ignore.
+  var reader = csv.reader(text, csv.guess_separator(text))
+  header: List<Text> = if reader.next() { reader.row } else { [] }
+  positions = columns.map(column => find_column(header, column))
   var rows = List<Row>()
   while reader.next() {
+    if reader.row.size != header.size {
+      fail csv.ParseError { line: reader.line, kind: :wrong_cell_count }
+    }
+
     if reader.row.all(cell => unicode.trim(cell).is_empty()) { continue }
     cells: List<Text> = positions.map(position => {
       if position is some(at) { Text(unicode.trim(reader.row[at])) } else { "" }

@@ -27,6 +27,7 @@ test "a file that can't be read says where" {
   }
 
   expect read("field_number,note\n1,a\n2,b,c\n", columns) fails Mistake { line: 3, .. }
+  expect read("field_number,note\n1,a\n2\n", columns) fails Mistake { line: 3, .. }
 }
 
 test "a heading is the same wherever spaces and underscores are put in it" {
