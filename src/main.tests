@@ -464,3 +464,12 @@ test "a field number that's read with a prefix of its own is named" with scenari
     }
   })
 }
+
+test "an empty recordNumber column doesn't hide the field numbers" with scenarios {
+  with_files(() => {
+    rows = "a,X,1923-05-03,0,0,9,\nb,X,1923-05-04,0,0,2,\n"
+    write_file("catalog", "{header.trim()},recordNumber\n{rows}")
+    result = run_command("catalog --speeds speeds")
+    expect result.stdout.contains("a has a higher field number than b, but an earlier date.")
+  })
+}
