@@ -213,3 +213,28 @@ test "of two numbers that are out of order, one is shown or named as not fully c
     .filter(id => not report.contains("  | {id} ") and not note.contains(id))
   expect silent.size <= 1
 }
+
+test "under either of a column's headings, what's filled in is read or named as not read" {
+  plain = ["id", "collector", "date", "latitude", "longitude", "field_number"]
+  darwin = [
+    "catalogNumber", "recordedBy", "eventDate", "decimalLatitude", "decimalLongitude",
+    "recordNumber",
+  ]
+  rows = [["a", "X", "1923-05-03", "1", "2", "9"], ["b", "X", "1923-05-04", "3", "90", "2"]]
+  usual = report_of(plain.join(","), rows.map(row => row.join(",")))
+
+  at = each(0..plain.size)
+  both = "{plain.join(",")},{darwin[at]}"
+  expect report_of(both, rows.map(row => "{row.join(",")},")) == usual
+  moved = rows.map(row => "{(row[..at] + [""] + row[at + 1..]).join(",")},{row[at]}")
+  expect report_of(both, moved) == usual
+
+  twice = report_of(both, rows.map(row => "{row.join(",")},{row[at]}"))
+  expect twice.strip_prefix(usual) is some(note)
+    and note.contains(plain[at])
+    and note.contains(darwin[at])
+}
+
+fn report_of(header: Str, rows: [Text]) -> Text {
+  check(samples.steady(600), catalog.read("{header}\n{rows.join("\n")}", Aliases.empty())).text
+}
