@@ -37,4 +37,5 @@
 - A party such as "Bates & Wallace" is a collector of its own, unless an alias says whose it is.
 - A record is checked by whatever it has: by numbers alone without coordinates, and by travel alone without a number. A missing collector, date, place or speed is noted at the end, and doesn't change the exit code. A record gets only the first of those notes that applies, each note names five records and counts the rest, and a blank field number isn't noted.
 - A dated record whose field number lacks its collector's commonest prefix gets a note of its own, which doesn't change the exit code either. In a tie, the earliest prefix counts as the commonest.
+- A heading with nothing under it gives way to the column's other heading. If both are filled in, `catalogNumber` and `recordNumber` are read, as Darwin Core's `id` and `fieldNumber` mean something else, and for the other columns the plain heading is. That's noted, and doesn't change the exit code.
 - A row of the catalog is a record if any of its cells is filled in, even in a column that's otherwise ignored. In the speeds and the aliases, a row with only such cells is skipped.

@@ -25,7 +25,7 @@ Where the evidence doesn't single out one record, it says "Either could be wrong
 ## The files
 All are UTF-8 CSV with a header row. Other columns are ignored, and so are case, spaces and underscores in a heading.
 
-**The catalog.** Darwin Core's headings, in parentheses, work too. Any cell may be blank.
+**The catalog.** Darwin Core's headings, in parentheses, work too. Any cell may be blank. If a column is filled in under both of its headings, the report says which one it read.
 
 | Column | Holds |
 |-|-|

@@ -43,13 +43,18 @@ pub data Record {
 pub data Collector { name: Text, records: List<Size> }
 
 // A record that names no collector is in nobody's list.
-pub type Catalog { pub readonly records: List<Record>, pub readonly collectors: List<Collector> }
+pub type Catalog {
+  pub readonly records: List<Record>,
+  pub readonly collectors: List<Collector>,
+  pub readonly passed_over: List<(Text, Text)>,  // A column that wasn't read, and the one that was
+}
   claim every at, record in @records { record.position == at }
 
 pub fn read(text: Str, known: Aliases) -> Catalog {
+  typed = sheet.read_all(text, columns)
   var records = List<Record>(), names = List<Text?>()
   var series_ids = Map<(Text, Text?), Int>()
-  for position, row in sheet.read_all(text, columns) {
+  for position, row in typed.rows {
     invariant records.size == position and every at, record in records { record.position == at }
 
     [id, name, date, latitude, longitude, number, notebook, locality] =
@@ -83,7 +88,11 @@ pub fn read(text: Str, known: Aliases) -> Catalog {
     names.push(known.collector(name))
   }
 
-  Catalog { records, collectors: group_by_collector(names).values() }
+  Catalog {
+    records,
+    collectors: group_by_collector(names).values(),
+    passed_over: typed.passed_over,
+  }
 }
 
 // Takes each record's collector by their usual name. A record is listed under that name's key, and

@@ -191,6 +191,10 @@ fn Report.add_summary(edit self, speeds: Speeds, specimens: Catalog) {
     "Field number only compared with those that have its prefix",
     @odd_numbers.sorted(),
   )
+  for (unread, used) in specimens.passed_over {
+    @add("Column not read: {unread}, since {used} was read in its place.")
+  }
+
   if not @restarts.is_empty() { @add("Field numbers not checked: {@restarts.join("; ")}.") }
 }
 

@@ -5,29 +5,35 @@ import unicode
 // Something that's wrong with a whole file, so that no check can be made.
 pub data Mistake { line: Size, message: Text }
 
-// A column may go by several headings. The first of them that the file has is used.
+// A column may go by several headings. The first of them that has anything under it is used.
 pub data Column { headings: List<Text>, is_optional: Bool = false }
 
 // The cells are trimmed, and in the order that their columns were asked for.
 pub data Row { line: Size, cells: List<Text> }
 
+// `passed_over` has each heading that wasn't read though it's filled in, and the one that was.
+pub data Sheet { rows: List<Row>, passed_over: List<(Text, Text)> }
+
 // Leaves out the rows that have nothing in these columns, such as a remark beside a table.
 pub fn read(text: Str, columns: [Column]) -> List<Row> {
-  read_all(text, columns).filter(row => row.cells.any(cell => not cell.is_empty()))
+  read_all(text, columns).rows.filter(row => row.cells.any(cell => not cell.is_empty()))
 }
 
 // Leaves out only wholly blank rows. An optional column that the file lacks has empty cells.
-pub fn read_all(text: Str, columns: [Column]) -> List<Row> {
-  read_rows(text, columns) catch csv.ParseError(e) {
+pub fn read_all(text: Str, columns: [Column]) -> Sheet {
+  read_sheet(text, columns) catch csv.ParseError(e) {
     fail Mistake { line: e.line, message: "{e.kind.message()}" }
   }
 }
 
-fn read_rows(text: Str, columns: [Column]) -> List<Row> {
+// One of the file's columns, and its cells so far.
+data Source { heading: Text, at: Int, cells: List<Text> = [] }
+
+fn read_sheet(text: Str, columns: [Column]) -> Sheet {
   // A `named_reader` would refuse a repeated heading, even in columns that we ignore.
   var reader = csv.reader(text, csv.guess_separator(text))
   header: List<Text> = if reader.next() { reader.row } else { [] }
-  positions = columns.map(column => find_column(header, column))
+  var choices = columns.map(column => find_sources(header, column))
   var rows = List<Row>()
   while reader.next() {
     if reader.row.size != header.size {
@@ -35,29 +41,44 @@ fn read_rows(text: Str, columns: [Column]) -> List<Row> {
     }
 
     if reader.row.all(cell => unicode.trim(cell).is_empty()) { continue }
-    cells: List<Text> = positions.map(position => {
-      if position is some(at) { Text(unicode.trim(reader.row[at])) } else { "" }
-    })
-
-    rows.push(Row { line: reader.line, cells })
+    rows.push(Row { line: reader.line, cells: [] })
+    for edit sources in choices {
+      for edit source in sources { source.cells.push(unicode.trim(reader.row[source.at])) }
+    }
   }
 
-  rows
+  var passed_over = List<(Text, Text)>()
+  for edit sources in choices {
+    sources.retain(source => source.cells.any(cell => not cell.is_empty()))
+    for at, edit row in rows {
+      row.cells.push(sources.first().map(used => used.cells[at]) else "")
+    }
+
+    for at in 1..sources.size { passed_over.push((sources[at].heading, sources[0].heading)) }
+  }
+
+  Sheet { rows, passed_over }
 }
 
-fn find_column(header: [Text], column: Column) -> Int? {
+// The file's columns that have one of these headings, in the order of the headings.
+fn find_sources(header: [Text], column: Column) -> List<Source> {
+  var sources = List<Source>()
   for heading in column.headings {
     key = heading_key(heading)
-    at = header.find_where(name => heading_key(name) == key) else continue
-    if header.count(name => heading_key(name) == key) > 1 {
+    if sources.is_empty() and header.count(name => heading_key(name) == key) > 1 {
       fail Mistake { line: 1, message: "two columns are named {heading}" }
     }
 
-    return at
+    for at, name in header {
+      if heading_key(name) == key { sources.push(Source { heading: unicode.trim(name), at }) }
+    }
   }
 
-  if column.is_optional { return none }
-  fail Mistake { line: 1, message: "no column is named {column.headings.join(" or ")}" }
+  if sources.is_empty() and not column.is_optional {
+    fail Mistake { line: 1, message: "no column is named {column.headings.join(" or ")}" }
+  }
+
+  sources
 }
 
 // Makes "Field number", "field_number" and "fieldNumber" the same.

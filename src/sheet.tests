@@ -11,7 +11,7 @@ test "columns are found however their headings are typed" {
 
 test "a row with only other columns filled in isn't blank" {
   text = "field_number,species\n,Carabus\n , \n7,\n"
-  expect read_all(text, columns).map(row => row.line) == [2, 4]
+  expect read_all(text, columns).rows.map(row => row.line) == [2, 4]
   expect read(text, columns).map(row => row.line) == [4]
 }
 
@@ -38,4 +38,10 @@ test "a heading is the same wherever spaces and underscores are put in it" {
 
 test "two other columns may have the same heading" {
   expect read("remarks,field_number,remarks\na,7,b\n", columns).map(row => row.cells) == [["7", ""]]
+}
+
+test "so may two that are passed over" {
+  sheet = read_all("field_number,recordNumber,Record number\n7,8,9\n", columns)
+  expect sheet.rows.map(row => row.cells) == [["7", ""]]
+  expect sheet.passed_over == [("recordNumber", "field_number"), ("Record number", "field_number")]
 }
