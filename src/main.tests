@@ -473,3 +473,12 @@ test "an empty recordNumber column doesn't hide the field numbers" with scenario
     expect result.stdout.contains("a has a higher field number than b, but an earlier date.")
   })
 }
+
+test "a sound record isn't blamed for being later than 0000-00-00" with scenarios {
+  with_files(() => {
+    rows: List<Str> = ["a,X,1923-05-03,0,0,1", "b,X,0000-00-00,0,1,2", "c,X,0000-00-00,0,2,3"]
+    expect run_on(rows).stdout.ends_with(
+      "0 probably wrong, 0 in doubt, 2 with unusable cells.\nNot checked, with no date: b and c.\n"
+    )
+  })
+}
