@@ -31,3 +31,13 @@ test "a date that's off the calendar is read, but has no days" {
 }
 
 test "a date reads back as it's printed" (typed: TypedDate) { expect parse(typed.text()) == typed }
+
+test "a date with no year at either end has no days" (known: Parts, other: Parts) {
+  unknown = Parts { ..other, year: 0 }
+  typed = each(
+    TypedDate { start: unknown },
+    TypedDate { start: unknown, end: known },
+    TypedDate { start: known, end: unknown },
+  )
+  expect typed.days() is none
+}

@@ -66,3 +66,7 @@ test "a wrong table is refused" {
   row = each("1900,1950,100", "1990,1980,100", "90,,100", "1990-05,,100", "1990,,0", "1990,,fast")
   expect read("from,to,km_per_day\n1800,1900,100\n{row}\n") fails Mistake { line: 3, .. }
 }
+
+test "an era may begin in 0000" {
+  expect read("from,to,km_per_day\n0000,1899,300\n") == read("from,to,km_per_day\n,1899,300\n")
+}
