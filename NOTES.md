@@ -22,7 +22,7 @@
 - Any journey is allowed if it touches a year that has no speed. Eras that overlap are refused.
 - Field numbers run forward for life, within one series, so a higher one can't have an earlier date. Equal numbers say nothing about the order, and neither do the letters after a number. "s.n." means no number. Prefixes match whatever their case, spacing and punctuation, and a "No." doesn't count.
 - Each record is compared with all of its collector's others, but with each of them separately. Several partial dates that are only impossible in combination aren't reported, and nor is a lone date that clashes with nothing, however far off it is.
-- A month or a day of 00 is unknown. A date such as 3.5.1923 or 14.v.23 isn't guessed at, and is reported as unreadable.
+- A month or a day of 00 is unknown, and a date in the year 0000 is reported as off the calendar. A date such as 3.5.1923 or 14.v.23 isn't guessed at, and is reported as unreadable.
 - Records with the same date and place are one stop, and a stop has one vote. A record is outvoted if, on each of its days, at least two stops rule it out by records that each have at most half as many stops against them. The worst are set aside first, and the rest counted again. Only an outvoted record is blamed: that a slip fits one of two records doesn't make it the wrong one.
 - When several records rule out a partial date between them, they're all shown as in doubt, but slips are tried only on the partial one.
 - A correction is dropped if it would leave another record's partial date with no possible day. That goes for a partial date in doubt too, unless it has no day even without the records in doubt at the suspect's stop. The repair of an unusable cell is only dropped for a date that passed.

@@ -5,7 +5,7 @@ import ./samples { DateSketch, Sketch, catalog_of, small_world_speeds, steady }
 // The collector also has records from the first and last days that there are, and from `others`.
 // They're all at one place and have no numbers, so every date fits.
 fn corrections_for(date: Str, others: [Str] = []) -> (Record, List<Correction>) {
-  var lines = "id,X,{date},1,2,13\nid,X,0000-01-01,1,2,\nid,X,9999-12-31,1,2,\n"
+  var lines = "id,X,{date},1,2,13\nid,X,0001-01-01,1,2,\nid,X,9999-12-31,1,2,\n"
   for other in others { lines.add("id,X,{other},1,2,\n") }
   records = catalog.read(
     "id,collector,date,latitude,longitude,field_number\n{lines}",

@@ -70,6 +70,8 @@ pub fn Parts.days(self) -> Span? {
 
 // Returns none if either end isn't on the calendar, or if the range runs backward.
 pub fn TypedDate.days(self) -> Span? {
+  // There was no year 0000, which is how a database writes one that isn't known.
+  if @start.year == 0 or @end?.year == 0 { return none }
   start = try @start.days()
   end = try (@end else @start).days()
   if end.last < start.first { return none }

@@ -12,7 +12,7 @@ test "a partial date stands for its whole range" {
   expect range_of("1900-02") == "1900-02-01 to 1900-02-28"
   expect range_of("1904-02") == "1904-02-01 to 1904-02-29"
   expect range_of("1923-05-14 / 1923-07") == "1923-05-14 to 1923-07-31"
-  expect range_of("0000/9999") == "0000-01-01 to 9999-12-31"
+  expect range_of("0001/9999") == "0001-01-01 to 9999-12-31"
 }
 
 test "a month may be a Roman numeral" {

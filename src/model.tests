@@ -85,7 +85,7 @@ pub fn Specimen.days(self) -> Span? {
 
 fn days_of(parts: Parts) -> Span? {
   Parts { year, month, day } = parts
-  if month == 0 and day != 0 { return none }
+  if year == 0 or (month == 0 and day != 0) { return none }
   first = (try time.Date.of(year, max(month, 1), max(day, 1))).day_number()
   if day != 0 { return Span { first, last: first } }
   if month != 0 {

@@ -66,7 +66,10 @@ fn bad_speed(line: Size) -> Mistake {
 // A blank cell leaves that end of the era open.
 fn read_years(cell: Str, line: Size) -> Span {
   if cell.is_empty() { return all_time }
-  if cell.parse_digits(10) is not none and dates.parse(cell)?.days() is some(days) { return days }
+  if cell.parse_digits(10) is not none and dates.parse(cell)?.start.days() is some(days) {
+    return days
+  }
+
   fail Mistake { line, message: "from and to have to be four-digit years, or blank" }
 }
 

@@ -18,7 +18,7 @@ test "a journey goes at each day's own speed, and both of its ends count" {
 
 test "any journey is allowed in a year that has no speed" {
   expect sample().allows(farthest_km, day("1901-06-01"), day("1901-06-01"))
-  expect sample().covers(Span { first: day("0000-01-01"), last: day("1900-12-31") })
+  expect sample().covers(Span { first: all_time.first, last: day("1900-12-31") })
   expect not sample().covers(Span { first: day("1900-12-31"), last: day("1901-01-01") })
   expect sample().covers(Span { first: day("1902-01-01"), last: day("9999-12-31") })
 }
