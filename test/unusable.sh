@@ -20,7 +20,7 @@ seconds_for() {
 }
 
 sound=$(seconds_for '-6.5,106.8,%d' 0)
-for cells in '6.5S,106.8E,%d'; do
+for cells in '6.5S,106.8E,%d' '106.8,-6.5,%d' '-6.5,106.8,lost'; do
   taken=$(seconds_for "$cells" 6,000)
   [ "$taken" -le $((4 * (sound + 1))) ] || { echo "$cells took $taken s, and not $sound"; exit 1; }
 done
