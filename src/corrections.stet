@@ -198,6 +198,18 @@ pub fn find(speeds: Speeds, context: Context, record: Record) -> List<Correction
   ranked(found, record.label)
 }
 
+// The corrections for just the record's cells that can't be used. The likeliest comes first.
+pub fn find_repairs(speeds: Speeds, context: Context, record: Record) -> List<Correction> {
+  claim if is_settled(speeds, context) {
+    every correction in result { is_good(speeds, context.witnesses, record, correction) }
+  }
+
+  found = slips.candidates(record.label)
+    .filter(candidate => record.flaw(candidate.field) is not none)
+    .filter_map(candidate => try_candidate(speeds, context, record, candidate))
+  ranked(found, record.label)
+}
+
 fn ranked(found: [Correction], typed: Label) -> List<Correction> {
   claim every correction in result { found.has(correction) }
   claim every correction in found { result.has(correction) }

@@ -183,6 +183,7 @@ fn repairs_for(
     are_good_repairs(speeds, records, judged, position, found)
   }
 
+  context = context_for(speeds, judged, none)
   var repairs = Map<Size, List<Correction>>()
   for position in collector.records {
     invariant every repaired, found in repairs {
@@ -190,14 +191,9 @@ fn repairs_for(
     }
 
     record = records[position]
-    if not record.is_flawed() { continue }
-    found = corrections.find(speeds, context_for(speeds, judged, none), record)
-      .filter(correction => record.flaw(correction.candidate.field) is not none)
-    prove every correction in found {
-      is_good(speeds, witnesses_for(judged, none), record, correction)
+    if record.is_flawed() {
+      repairs[position] = corrections.find_repairs(speeds, context, record)
     }
-
-    repairs[position] = found
   }
 
   repairs
