@@ -84,6 +84,7 @@ pub fn examine(speeds: Speeds, witnesses: [Entry], subject: Entry) -> Outcome {
   raised = objections(speeds, witnesses, subject)
   var cited = List<Objection>(), next: Int = subject.days.first
   while next <= subject.days.last {
+    // The objections cited so far cover the days before `next`.
     invariant every day in subject.days.first..next {
       any objection in cited { objection.days.has(day) }
     }

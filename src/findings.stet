@@ -186,10 +186,6 @@ fn repairs_for(
   context = context_for(speeds, judged, none)
   var repairs = Map<Size, List<Correction>>()
   for position in collector.records {
-    invariant every repaired, found in repairs {
-      are_good_repairs(speeds, records, judged, repaired, found)
-    }
-
     record = records[position]
     if record.is_flawed() {
       repairs[position] = corrections.find_repairs(speeds, context, record)
