@@ -5,6 +5,11 @@
 - **Should a collector's only dated record be named as not checked?** There's nothing to compare it with, and today it passes without a note. So a misspelled name that has no alias shows only in the count of collectors.
 - **Should "O. Berg" and "Oberg" be one collector?** Names match whatever their periods and spacing, so that "HW Bates" and "LeConte" need no alias. That joins those two as well, and the aliases can't part them.
 - **Should `105.0`, `105-2` and `1,205` be read as 105, 105 and 1205?** They look like `1923/105`, where the first part names a series, so that's how they're read. They're noted, but not compared with plain numbers.
+- **Should scattered wrong years be able to pass for a restart?** If 11 of a collector's 300 dates from 1893 are typed as 1898, they form a run, and the report says that the numbers restarted. It names five of them, suggests nothing, and checks none of that collector's numbers. Trying the slips on such a run first would catch them, but could mistake a real yearly restart for years off by one.
+- **Should a date that's a lifetime from all of its collector's others be reported?** Without field numbers, 1993-05-02 between 1893-05-01 and 1893-05-03 clashes with nothing, and passes.
+- **Should partial dates be checked in combination?** Say numbers 1 to 5 are all from May, only the first and last have a day, and each journey between them would take over a week. Every pair is possible, so they pass, though the whole trip isn't.
+- **Should records that share an id be told apart?** The tables give their lines, but the advice only says that "a would fit".
+- **Should more names count as nobody?** "NA" and "[unknown]" are each taken for one collector, whose records then clash, unless an alias makes them "unknown".
 
 ## Rules that must always hold
 1. A record is never called impossible while there's a day in its date that no other record rules out. Another record's partial date gets the same benefit of the doubt.

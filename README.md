@@ -56,13 +56,13 @@ The proofs begin with the records once they've been read, and end with each coll
 **Which records are compared**
 - A record that has a collector is listed under that collector's name, and under no other. Looking up the alias and matching the spelling are only tested.
 - A collector's findings rest on all of the records in that list that have a usable date, and on no others.
-- Field numbers are ignored only when the findings say that they restarted, and then the rules below hold for travel alone. That never happens when one record or none would be blamed.
+- Field numbers with the same prefix and series are compared, unless the findings say that they restarted, and then the rules below hold for travel alone. That never happens when one record or none would be blamed.
 
 **Who is reported**
 - A record is called impossible only if every day in its date is ruled out by a record that isn't blamed, whichever of its own days that one is from. The records cited against it do rule out all of its days between them.
-- Every other record has a day that no unblamed record rules out. So if two records can't both be right, at least one is in a finding.
+- Every other record has a day that no unblamed record rules out. So if two records can't both be right, at least one is in a finding. That doesn't show that the whole journey is possible: partial dates that only clash in combination pass.
 - If the collector could have made the whole journey, every record passes.
-- A record is blamed only if each of its days is ruled out by two unblamed records that differ in date or place. So one that a single other record's mistake could explain is never blamed.
+- A record is blamed only if each of its days is ruled out by two unblamed records that differ in date or place. So one that a single other record's mistake could explain is never blamed. But two wrong records can get a right one blamed.
 - If the journey is possible but for one record, and two stops rule out each of that one's days, then it's blamed and all of the others pass.
 
 **What's suggested**
@@ -76,11 +76,11 @@ Much of this is tested on drawn catalogs of up to three collectors, with aliases
 - Reading the files, aliases, dates, distances, speeds and the order of field numbers.
 - That the slips listed above are the ones that get tried, and that a correction undoes just one. A slip is planted in a sound journey, and if that makes its record impossible or its cell unusable, the true value has to be suggested.
 - That a date is suggested at either end of a collector's records, and that an unusable cell gets the repairs that fit.
-- Who is blamed when several records are wrong, beyond the limits above, and whether a restart is noticed.
+- Who is blamed when several records are wrong, beyond the limits above, whether a restart is noticed, and that dates a lifetime off aren't taken for one.
 - That the order of the rows doesn't change who's blamed, and that each collector gets the same verdicts and advice alone, under one name, as in the whole catalog.
-- That each row is either compared with its collector's others or counted as not checked, and that each unusable cell is reported. A collector's only dated record has nothing to be compared with, and gets no note.
+- That each row is either compared with its collector's others or counted as not checked, and that each unusable cell is reported, as is a number with an unusual prefix or a column that's passed over. A collector's only dated record has nothing to be compared with, and gets no note.
 - The printed report and the exit code. Each printed correction is put back into the catalog, for each specimen that it names, and has to fit.
 - Which of several records is shown as a neighbor, the sides that are printed for specimens that share their advice, and the order in which corrections are listed.
-- Size. A test runs 20,000 records. By hand, 100,000 records by 100 collectors, with a slip in one of 50, took 7 seconds, and 20,000 by one collector took 14. The time grows with the square of one collector's records, and with the clashes: 3,000 wholly random ones took 43 seconds.
+- Size. A test runs 20,000 records, and another checks that unusable cells don't slow it much. By hand, 100,000 records by 100 collectors, with a slip in one of 50, took 7 seconds, and 20,000 by one collector took 14. The time grows with the square of one collector's records, and with the clashes: 3,000 wholly random ones took 43 seconds, and 20,000 whose numbers restart each year, with no `series` column, took 95.
 
 That it never changes a file is enforced by the limits in package.stet, which only let it read the files named on its command line.
