@@ -1,13 +1,10 @@
 # Notes
 
 ## Open questions
-- **Should the rule about 183 days look past a correction's neighbors?** It only looks at them. So with number 48 from 1899 and number 49 from 1899-05-01, the date 1899-12-04 isn't suggested for number 51: its only neighbor is 49, though 48 could be from that very day.
 - **Should a collector's only dated record be named as not checked?** There's nothing to compare it with, and today it passes without a note. So a misspelled name that has no alias shows only in the count of collectors.
 - **Should "O. Berg" and "Oberg" be one collector?** Names match whatever their periods and spacing, so that "HW Bates" and "LeConte" need no alias. That joins those two as well, and the aliases can't part them.
 - **Should `105.0`, `105-2` and `1,205` be read as 105, 105 and 1205?** They look like `1923/105`, where the first part names a series, so that's how they're read. They're noted, but not compared with plain numbers.
 - **Should scattered wrong years be able to pass for a restart?** If 11 of a collector's 300 dates from 1893 are typed as 1898, they form a run, and the report says that the numbers restarted. It names five of them, suggests nothing, and checks none of that collector's numbers. Trying the slips on such a run first would catch them, but could mistake a real yearly restart for years off by one.
-- **Should a date that's a lifetime from all of its collector's others be reported?** Without field numbers, 1993-05-02 between 1893-05-01 and 1893-05-03 clashes with nothing, and passes.
-- **Should partial dates be checked in combination?** Say numbers 1 to 5 are all from May, only the first and last have a day, and each journey between them would take over a week. Every pair is possible, so they pass, though the whole trip isn't.
 - **Should records that share an id be told apart?** The tables give their lines, but the advice only says that "a would fit".
 - **Should more names count as nobody?** "NA" and "[unknown]" are each taken for one collector, whose records then clash, unless an alias makes them "unknown".
 
@@ -36,7 +33,7 @@
 - "Would fit" comes before "Nothing rules out". Within each, a range's corrections go by the days that they cover, fewest first, and a corrected place or number counts the days as typed. After that, and for any other date, those closest to their neighbors come first. A month or a year alone isn't a range.
 - A correction's neighbors are chosen on the first day that it fits, among the records that it's checked against, whether their dates are exact or partial. "Before" could be from that day or earlier, and has no higher number in the same series. It's the one that begins latest, and then has the highest number. "After" is another, which could be from that day or later and has no lower number in the same series. It's the one that ends soonest, and then has the lowest number. In those ties, no number counts as 0.
 - Specimens from one stop with the same trouble and the same corrections, for the same slips, share their advice. It shows the first one's neighbors, and those decide whether it says "no record is near it". If it has an empty side, those with other neighbors get their own lines.
-- A corrected date or number is marked "no record is near it", unless it has field numbers on both sides or a neighbor within 31 days and 500 km (for a number, within 10 numbers). A date isn't suggested if it has no neighbor, or only one that's more than 183 days away.
+- A corrected date or number is marked "no record is near it", unless it has field numbers on both sides or a neighbor within 31 days and 500 km (for a number, within 10 numbers). A date isn't suggested if it has no neighbor, or only one that's more than 183 days away, even if a record beyond that neighbor could be nearer.
 - Numbers are taken to have restarted if more than ten stops are blamed, either in an unbroken run or as over a quarter of all stops, and ignoring the numbers clears more than ten. Then only that collector's travel is checked, the report says so, and the exit code is 1. Those counts leave out any date that's over 60 years from the middle one of the collector's unblamed records.
 - Names match whatever their case, periods and spacing. A blank name, "?", "-", "unknown", "anon", "anonymous", "illegible" and "n/a" are nobody, and their records aren't compared, unless an alias says whose they are. A name that would stand for two collectors is refused, as is an alias of an alias.
 - A party such as "Bates & Wallace" is a collector of its own, unless an alias says whose it is.
