@@ -482,3 +482,83 @@ test "a sound record isn't blamed for being later than 0000-00-00" with scenario
     )
   })
 }
+
+// Runs at 600 km a day, on a whole catalog and the rows of an alias file.
+fn expect_run(typed: Str, expected: CommandResult, alias_rows: Str = "") {
+  with_files(() => {
+    write_file("speeds", "from,to,km_per_day\n1850,1899,600\n1900,1929,900\n")
+    write_file("aliases", "alias,collector\n{alias_rows}")
+    write_file("catalog", typed)
+    expect run_command("catalog --speeds speeds --aliases aliases") == expected
+  })
+}
+
+// Numbers 1 to 48, a day apart and all but the last in series A. Eleven are typed as 1898.
+fn with_wrong_years(last_series: Str) -> Text {
+  var text = "{header.trim()},series\n"
+  for number in 1..=48 {
+    year = if number % 2 == 0 and number <= 22 { 1898 } else { 1893 }
+    day: Text = if number <= 31 {
+      "05-{number.zero_pad(2)}"
+    } else {
+      "06-{(number - 31).zero_pad(2)}"
+    }
+
+    series = if number == 48 { last_series } else { "A" }
+    text.add("R{number},Marlow,{year}-{day},-3,-60,{number},{series}\n")
+  }
+
+  text
+}
+
+table far_numbers(number: Int) -> List<Text> {
+  10   => ["70 (digit misread)"]
+  12   => ["72 (digit misread)"]
+  14   => ["74 (digit misread)"]
+  16   => ["61 (two digits swapped)", "76 (digit misread)"]
+  18   => ["81 (two digits swapped)", "78 (digit misread)"]
+  else => []
+}
+
+test "wrong years aren't taken for a restart if every number has a series" with scenarios {
+  var stdout = "== Marlow ==\n\n"
+  for n in 2..=22 by 2 {
+    stdout.add("""
+      Probably wrong: R{n}
+        | {"R{n}".pad_end(3)}  {"line {n + 1}".pad_end(7)}  1898-05-{n.zero_pad(2)}  -3, -60  {n}
+        | R48  line 49  1893-06-17  -3, -60  48
+        | R47  line 48  1893-06-16  -3, -60  47
+        R{n} has a lower field number than R48, but a later date.
+        R{n} has a lower field number than R47, but a later date.
+        R{n} would fit with date 1893-05-{n.zero_pad(2)} (digit misread).
+            before: R{n - 1}, 1893-05-{(n - 1).zero_pad(2)}, field number {n - 1}, 0 km away
+            after:  R{n + 1}, 1893-05-{(n + 1).zero_pad(2)}, field number {n + 1}, 0 km away
+
+      """)
+    for change in far_numbers(n) {
+      stdout.add("  Nothing rules out field number {change} for R{n}, but no record is near it.\n")
+    }
+
+    stdout.add("\n")
+  }
+
+  stdout.add("48 records by 1 collector: 11 probably wrong, 0 in doubt, 0 with unusable cells.\n")
+  expect_run(with_wrong_years("A"), CommandResult { exit_code: 1, stdout })
+}
+
+test "they still are if one number has none" with scenarios {
+  expect_run(with_wrong_years(""), CommandResult {
+    exit_code: 1,
+    stdout: """
+      == Marlow ==
+
+      So many field numbers are out of order that this collector probably started them again.
+      See R2, R4, R6, R8, R10 and 6 more.
+      Only travel was checked. To check the numbers, name each run of them in a series column.
+
+      48 records by 1 collector: 0 probably wrong, 0 in doubt, 0 with unusable cells.
+      Field numbers not checked: Marlow.
+
+      """,
+  })
+}
