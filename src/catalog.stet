@@ -37,7 +37,8 @@ pub data Record {
   place: Text,
   number: Text,
   label: Label,
-  series: Int,  // The same for all field numbers that belong to one run
+  series: Int,       // The same for all field numbers that belong to one run
+  has_series: Bool,  // Whether its cell in the series column is filled in
 }
 
 pub data Collector { name: Text, records: List<Size> }
@@ -83,6 +84,7 @@ pub fn read(text: Str, known: Aliases) -> Catalog {
       number,
       label,
       series,
+      has_series: not notebook.is_empty(),
     })
 
     names.push(known.collector(name))

@@ -81,6 +81,13 @@ pub fn review(speeds: Speeds, records: [Record], collector: Collector) -> Review
   claim is_fair(speeds, result.judged.entries, result.judged.judgment)
   claim result.judged.judgment == verdicts.judge(speeds, result.judged.entries)
 
+  // If all of the numbers have a series, they're checked, however many are wrong.
+  claim result.judged.restart is none or any position in collector.records {
+    records.get(position) is some(record)
+      and record.entry()?.number is not none
+      and not record.has_series
+  }
+
   // Whoever is reported should be, and whoever doesn't fit is reported.
   claim every finding in result.findings {
     every suspect in finding.suspects() {

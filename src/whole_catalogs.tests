@@ -108,6 +108,24 @@ test "restarted numbers pass if the series column names their runs" (seed: u64) 
   expect check(draw_restarts(edit rng, 0, true)).is_clean()
 }
 
+test "numbers that all have a series are checked, however many are wrong" (seed: u64) {
+  var rng = random.new(seed)
+  var specimens = draw_restarts(edit rng, 0, false)
+  (share, runs) = (pick(edit rng, [0.0, 0.2, 0.5]), pick(edit rng, [1, 1, 2]))
+  for edit specimen in specimens {
+    if edit specimen.date is some(date) and rng.chance(share) { date.start.year += 5 }
+    if rng.chance(0.05) { specimen.digits = "lost" }
+
+    // Without a usable date and number, a record needs no series. Nor does another collector's.
+    if specimen.sighting()?.number is not none { specimen.series = "book {rng.below(runs)}" }
+  }
+
+  specimens.append(draw_journey(edit rng, 1, 3))
+  shown = printed.read(check(specimens).text)
+  expect shown.restarted.is_empty()
+  expect_no_clash_to_pass(specimens, shown)
+}
+
 test "the drawn catalogs fall on both sides of the guess at restarts" {
   var noticed = 0
   for seed in 0..20 {
@@ -129,6 +147,10 @@ test "years that are a lifetime off are never taken for a restart" (seed: u64) {
 
   shown = printed.read(check(specimens).text)
   expect shown.restarted.is_empty()
+  expect_no_clash_to_pass(specimens, shown)
+}
+
+fn expect_no_clash_to_pass(specimens: [Specimen], shown: Printed) {
   sightings = specimens.filter_map(specimen => specimen.sighting())
   passed = sightings.filter(one => not shown.blamed.has(one.id) and not shown.doubted.has(one.id))
   expect passed.all(sighting => is_possible(passed, sighting))
