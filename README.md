@@ -44,6 +44,8 @@ All are UTF-8 CSV with a header row. Other columns are ignored, and so are case,
 ## Restarted field numbers
 If a collector began numbering again and the `series` column doesn't say so, the program guesses it from how many numbers are out of order. It then checks only that collector's travel, and says so. The guess has limits: a restart of ten stops or fewer is reported as slips, and a long run of dates with the same wrong year can pass for a restart. So can more than ten scattered dates whose wrong years put them all before or all after the collector's others, unless they're a lifetime off, as in the wrong century. A stop is all the records with one date and place.
 
+To turn the guess off, fill in `series` for all of that collector's records that have a usable date and field number. If the numbers never restarted, give them all the same one, such as `A`. They're then checked, however many are wrong.
+
 ## The slips that it tries
 - **Dates:** day and month swapped, a year off by one, the wrong century, a Roman month misread (as IV for VI), two digits swapped, or a digit misread (1 and 7, 3 and 8, 5 and 6, 4 and 9).
 - **Ranges:** any of those in one end, or one that explains both ends. A range may gain at most 31 days, and one that runs backward or is off the calendar may become at most 183 days long. Among the "would fit" lines, and again among the rest, the shortest comes first.
@@ -56,7 +58,7 @@ The proofs begin with the records once they've been read, and end with each coll
 **Which records are compared**
 - A record that has a collector is listed under that collector's name, and under no other. Looking up the alias and matching the spelling are only tested.
 - A collector's findings rest on all of the records in that list that have a usable date, and on no others.
-- Field numbers with the same prefix and series are compared, unless the findings say that they restarted, and then the rules below hold for travel alone. That never happens when one record or none would be blamed.
+- Field numbers with the same prefix and series are compared, unless the findings say that they restarted, and then the rules below hold for travel alone. That never happens when one record or none would be blamed, or when all of the collector's records with a usable date and number have a series. Reading the `series` cell is only tested.
 
 **Who is reported**
 - A record is called impossible only if every day in its date is ruled out by a record that isn't blamed, whichever of its own days that one is from. The records cited against it do rule out all of its days between them.

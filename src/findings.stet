@@ -77,7 +77,8 @@ spec fn are_good_repairs(
 pub fn review(speeds: Speeds, records: [Record], collector: Collector) -> Review {
   proved require every at, record in records { record.position == at }
   claim is_about(records, collector, result.judged)
-  claim result.judged == restarts.judge(speeds, dated_entries(records, collector))
+  claim result.judged
+    == restarts.judge(speeds, dated_entries(records, collector), lacks_a_series(records, collector))
   claim is_fair(speeds, result.judged.entries, result.judged.judgment)
   claim result.judged.judgment == verdicts.judge(speeds, result.judged.entries)
 
@@ -105,7 +106,8 @@ pub fn review(speeds: Speeds, records: [Record], collector: Collector) -> Review
     are_good_repairs(speeds, records, result.judged, position, found)
   }
 
-  judged = restarts.judge(speeds, dated_entries(records, collector))
+  judged =
+    restarts.judge(speeds, dated_entries(records, collector), lacks_a_series(records, collector))
   (blamed, doubted) = suspects_in(speeds, records, judged)
   findings = findings_of(blamed, doubted)
   repairs = repairs_for(speeds, records, collector, judged)
@@ -125,6 +127,14 @@ fn dated_entries(records: [Record], collector: Collector) -> List<Entry> {
   collector.records
     .filter_map(position => records[position].entry())
     .sorted_by(entry => (entry.days.first, entry.days.last, entry.number?.value else 0))
+}
+
+// Only then could the numbers have restarted without the catalog saying so.
+fn lacks_a_series(records: [Record], collector: Collector) -> Bool {
+  collector.records.any(position => {
+    record = records[position]
+    not record.has_series and record.entry()?.number is not none
+  })
 }
 
 // Returns those that are blamed, and those in doubt.

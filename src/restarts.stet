@@ -20,11 +20,12 @@ pub spec fn as_compared(entry: Entry, restart: List<Size>?) -> Entry {
   if restart is none { entry } else { Entry { ..entry, number: none } }
 }
 
-pub fn judge(speeds: Speeds, entries: [Entry]) -> Judged {
+pub fn judge(speeds: Speeds, entries: [Entry], may_guess: Bool) -> Judged {
   claim result.entries.size == entries.size
   claim every at, entry in entries { result.entries[at] == as_compared(entry, result.restart) }
   claim result.judgment == verdicts.judge(speeds, result.entries)
   claim is_fair(speeds, result.entries, result.judgment)
+  claim may_guess or result.restart is none
 
   // A sound journey isn't taken for a restart, and nor is one with a single record blamed.
   claim every slip: Entry {
@@ -32,6 +33,7 @@ pub fn judge(speeds: Speeds, entries: [Entry]) -> Judged {
   }
 
   judgment = verdicts.judge(speeds, entries)
+  if not may_guess { return Judged { entries, judgment, restart: none } }
   career = career_of(judgment.trusted) else return Judged { entries, judgment, restart: none }
   stops = count_stops(during(career, entries))
   kept = during(career, judgment.trusted)
