@@ -562,3 +562,25 @@ test "they still are if one number has none" with scenarios {
       """,
   })
 }
+
+test "the aliases can part two names that differ only in their words" with scenarios {
+  expect_run(
+    """
+      {header.trim()}
+      A1,O. Berg,1893-05-01,59,18,
+      A2,o.berg,1893-05-02,59,17,
+      A3,Otto Berg,1893-05-03,59,16,
+      B1,Oberg,1893-05-02,-34,18,
+      B2,OBERG,1893-05-03,-34,19,
+      C1,Ob Erg,1893-05-02,10,-60,
+      """,
+    CommandResult {
+      stdout: """
+        6 records by 2 collectors: 0 probably wrong, 0 in doubt, 0 with unusable cells.
+        Not checked, with no collector: C1.
+
+        """,
+    },
+    "O. Berg,Otto Berg\nOberg,Nils Oberg\n",
+  )
+}
