@@ -38,3 +38,54 @@ test "a cell that can't be used is a flaw, unless it's blank" {
     == "The date can't be read. The coordinates can't be read. The field number can't be read."
   expect flaws[2] == "The date isn't on the calendar. The coordinates aren't on the globe."
 }
+
+// A name is one of three words, whole or cut in two, and typed in one of three styles.
+data Spelling { letters: Choice, cut: Choice, style: Choice }
+type Choice = Int where 0 <= it <= 2
+type AliasRows = List<(Spelling, Spelling)> where it.size <= 4
+
+fn Spelling.typed(self) -> Text {
+  letters = ["Oberg", "Leconte", "Dahl"][@letters]
+  parts: List<Str> = if @cut == 0 { [letters] } else { [letters[..@cut], letters[@cut..]] }
+  match @style {
+    0 => parts.join(" ")
+    1 => "{parts.join(".").lower_ascii()}."
+    else => parts.join(" .\u{a0}").upper_ascii()
+  }
+}
+
+// The letters of the collector whom a name stands for, given what each name in the file does.
+fn model_owner(meanings: [(Spelling, Choice)], name: Spelling) -> Choice? {
+  alike = meanings.filter(((other, _)) => other.letters == name.letters)
+  match Set.of(alike.map(((_, owner)) => owner)).keys() {
+    [] => name.letters
+    [owner] => owner
+    else => alike.first_where(((other, _)) => other.cut == name.cut).map(((_, owner)) => owner)
+  }
+}
+
+test "two names share their records just if the aliases leave them one person" (rows: AliasRows) {
+  var file = "alias,collector\n", meanings = List<(Spelling, Choice)>()
+  for (alias, collector) in rows {
+    file.add("{alias.typed()},{collector.typed()}\n")
+    meanings.append([(alias, collector.letters), (collector, collector.letters)])
+  }
+
+  is_unclear = meanings.any(((a, one)) => {
+    meanings.any(((b, other)) => (a.letters, a.cut) == (b.letters, b.cut) and one != other)
+  })
+
+  if is_unclear {
+    expect aliases.read(file) fails sheet.Mistake { .. }
+    return
+  }
+
+  names = List.filled_by(27, at => Spelling { letters: at / 9, cut: at / 3 % 3, style: at % 3 })
+  typed = names.map(name => ",{name.typed()},,,,\n").join("")
+  found = read("id,collector,date,latitude,longitude,field_number\n{typed}", aliases.read(file))
+  expected = List
+    .filled_by(names.size, at => Size(at))
+    .filter(at => model_owner(meanings, names[at]) is not none)
+    .group_by(at => model_owner(meanings, names[at]))
+  expect found.collectors.map(collector => collector.records) == expected.values()
+}
