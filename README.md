@@ -39,7 +39,7 @@ All are UTF-8 CSV with a header row. Other columns are ignored, and so are case,
 
 **The speeds** have `from`, `to` and `km_per_day`. The years are inclusive, and a blank one leaves that end open. Give the fastest that anyone could plausibly go, since only a faster journey is reported. The sample's figures are only an illustration.
 
-**The aliases** are optional, and have `alias` and `collector`.
+**The aliases** are optional, and have `alias` and `collector`. Names match whatever their case, periods and spacing, so "O. Berg" and "Oberg" are one person. To part them, give them to different collectors, such as Otto Berg and Nils Oberg. Such a name then goes to the one with the same words, split at periods and spaces, and "Ob Erg" is nobody's.
 
 ## Restarted field numbers
 If a collector began numbering again and the `series` column doesn't say so, the program guesses it from how many numbers are out of order. It then checks only that collector's travel, and says so. The guess has limits: a restart of ten stops or fewer is reported as slips, and a long run of dates with the same wrong year can pass for a restart. So can more than ten scattered dates whose wrong years put them all before or all after the collector's others, unless they're a lifetime off, as in the wrong century. A stop is all the records with one date and place.
@@ -76,6 +76,7 @@ The proofs begin with the records once they've been read, and end with each coll
 ## What's only tested
 Much of this is tested on drawn catalogs of up to three collectors, with aliases, places all over the globe, every form of date and restarted numbers. Those tests read the printed report, and judge it by a separate model of the rules.
 - Reading the files, aliases, dates, distances, speeds and the order of field numbers.
+- That names which the aliases part stay apart, and that all others stay one, on drawn alias files.
 - That the slips listed above are the ones that get tried, and that a correction undoes just one. A slip is planted in a sound journey, and if that makes its record impossible or its cell unusable, the true value has to be suggested.
 - That a date is suggested at either end of a collector's records, and that an unusable cell gets the repairs that fit.
 - Who is blamed when several records are wrong, beyond the limits above, whether a restart is noticed, and that dates a lifetime off aren't taken for one.

@@ -2,8 +2,9 @@
 import unicode
 import ./sheet { Column, Mistake }
 
-// Maps the key of each name in the alias file to its collector.
-pub type Aliases { collectors: Map<Text, Text> }
+// Has the collector for each name in the alias file, by the name's key and then by its words.
+pub type Aliases { collectors: Map<Text, Spellings> }
+type Spellings = Map<List<Text>, Text>
 
 const columns: List<Column> = [Column { headings: ["alias"] }, Column { headings: ["collector"] }]
 
@@ -13,7 +14,7 @@ const placeholders = ["", "?", "-", "unknown", "anon", "anonymous", "illegible",
 pub fn Aliases.empty() -> Aliases { Aliases { collectors: Map() } }
 
 pub fn read(text: Str) -> Aliases {
-  var collectors = Map<Text, Text>()
+  var collectors = Map<Text, Spellings>()
   for row in sheet.read(text, columns) {
     [alias, collector] = row.cells else panic("there's a cell for each column")
     if alias.is_empty() or collector.is_empty() {
@@ -22,7 +23,7 @@ pub fn read(text: Str) -> Aliases {
 
     // A collector's own name stands for that collector, so it can't also be someone else's alias.
     for name in [collector, alias] {
-      known = collectors.get_or_insert(key(name), collector)
+      known = collectors.get_or_insert(key(name), Map()).get_or_insert(words(name), collector)
       if key(known) != key(collector) {
         fail Mistake {
           line: row.line,
@@ -37,11 +38,24 @@ pub fn read(text: Str) -> Aliases {
 
 // Returns the collector's usual name, or none if the name doesn't say who it was.
 pub fn Aliases.collector(self, name: Str) -> Text? {
-  usual: Text = if @collectors.get(key(name)) is some(known) { known } else { name }
+  usual = try @look_up(name)
   if placeholders.has(key(usual)) { none } else { usual }
+}
+
+// A name's words only matter if the aliases give its key to several collectors.
+fn Aliases.look_up(self, name: Str) -> Text? {
+  spellings = @collectors.get(key(name)) else return name
+  people = spellings.values()
+  if people.all(other => key(other) == key(people[0])) { return people[0] }
+  spellings.get(words(name))
 }
 
 // Makes "H.W. Bates", "HW Bates" and "h w  bates" the same.
 pub fn key(name: Str) -> Text {
   unicode.name_key(unicode.words(name).join("").replace(".", ""))
+}
+
+// Keeps "O. Berg" apart from "Oberg", but not from "o.berg".
+fn words(name: Str) -> List<Text> {
+  unicode.words(name.replace(".", " ")).map(word => unicode.name_key(word))
 }

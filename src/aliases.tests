@@ -15,6 +15,15 @@ test "a name can't stand for two collectors" {
   expect read("alias,collector\nBates,H. W. Bates\n{row}\n") fails Mistake { line: 3, .. }
 }
 
+test "nor can one with the same words" {
+  expect read("alias,collector\nO. Berg,Otto Berg\no.berg,Ola Berg\n") fails Mistake { line: 3, .. }
+}
+
+test "two spellings in the collector column are one person" {
+  known = read("alias,collector\nOtto,O. Berg\nNils,Oberg\n")
+  expect known.collector(each("Otto", "Nils", "Oberg", "Ob Erg")).map(name => key(name)) == "oberg"
+}
+
 test "a name is the same wherever periods and spaces are put in it" (pieces: List<Text>) {
   gap = each(".", " ", ". ", "\t", "\u{a0}", "\u{202f}")
   expect key(pieces.join(gap)) == key(pieces.join(""))
