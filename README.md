@@ -53,10 +53,10 @@ To turn the guess off, fill in `series` for all of that collector's records that
 - **Field numbers:** two digits swapped, a digit misread, or a digit typed twice.
 
 ## What's proved
-The proofs begin with the records once they've been read, and end with each collector's findings before they're printed. They take as given the days that a date stands for, the distance between two places, how far the speeds let one go, which of two field numbers comes first, and which records are one stop. They cover a run that finishes, and don't rule out a crash.
+The proofs begin with the records and aliases once they've been read, and end with each collector's findings before they're printed. They take as given the days that a date stands for, the distance between two places, how far the speeds let one go, which of two field numbers comes first, and which records are one stop. They cover a run that finishes, and don't rule out a crash.
 
 **Which records are compared**
-- A record that has a collector is listed under that collector's name, and under no other. Looking up the alias and matching the spelling are only tested.
+- A record that has a collector is listed under that collector's name, and under no other. Each name in the alias file, as it's written there, is looked up as the collector in its own row, whatever the other rows say. Matching other spellings, and telling which names are nobody, are only tested.
 - A collector's findings rest on all of the records in that list that have a usable date, and on no others.
 - Field numbers with the same prefix and series are compared, unless the findings say that they restarted, and then the rules below hold for travel alone. That never happens when one record or none would be blamed, or when all of the collector's records with a usable date and number have a series. Reading the `series` cell is only tested.
 

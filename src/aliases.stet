@@ -1,6 +1,6 @@
 // The names that one collector goes by.
 import unicode
-import ./sheet { Column, Mistake }
+import ./sheet { Column, Mistake, Row }
 
 // Has the collector for each name in the alias file, by the name's key and then by its words.
 pub type Aliases { collectors: Map<Text, Spellings> }
@@ -13,9 +13,26 @@ const placeholders = ["", "?", "-", "unknown", "anon", "anonymous", "illegible",
 
 pub fn Aliases.empty() -> Aliases { Aliases { collectors: Map() } }
 
-pub fn read(text: Str) -> Aliases {
+pub fn read(text: Str) -> Aliases { from_rows(sheet.read(text, columns)) }
+
+fn from_rows(rows: [Row]) -> Aliases {
+  // Both of a row's names go to that row's collector, whatever the other rows say.
+  claim if succeeds {
+    every row in rows {
+      every name in row.cells {
+        if result.look_up(name) returns found {
+          found is some(usual) and key(usual) == key(row.cells[1])
+        }
+      }
+    }
+  }
+
   var collectors = Map<Text, Spellings>()
-  for row in sheet.read(text, columns) {
+  for at, row in rows {
+    invariant every done in rows[..at] {
+      done.cells.size == 2 and every name in done.cells { lists(collectors, name, done.cells[1]) }
+    }
+
     [alias, collector] = row.cells else panic("there's a cell for each column")
     if alias.is_empty() or collector.is_empty() {
       fail Mistake { line: row.line, message: "a row needs both an alias and a collector" }
@@ -36,6 +53,12 @@ pub fn read(text: Str) -> Aliases {
   Aliases { collectors }
 }
 
+spec fn lists(collectors: Map<Text, Spellings>, name: Str, collector: Str) -> Bool {
+  collectors.get(key(name)) is some(spellings)
+    and spellings.get(words(name)) is some(known)
+    and key(known) == key(collector)
+}
+
 // Returns the collector's usual name, or none if the name doesn't say who it was.
 pub fn Aliases.collector(self, name: Str) -> Text? {
   usual = try @look_up(name)
@@ -44,6 +67,10 @@ pub fn Aliases.collector(self, name: Str) -> Text? {
 
 // A name's words only matter if the aliases give its key to several collectors.
 fn Aliases.look_up(self, name: Str) -> Text? {
+  claim if @collectors.get(key(name)) is some(listed) and listed.get(words(name)) is some(known) {
+    result is some(usual) and key(usual) == key(known)
+  }
+
   spellings = @collectors.get(key(name)) else return name
   people = spellings.values()
   if people.all(other => key(other) == key(people[0])) { return people[0] }
