@@ -584,3 +584,28 @@ test "the aliases can part two names that differ only in their words" with scena
     "O. Berg,Otto Berg\nOberg,Nils Oberg\n",
   )
 }
+
+test "\"NA\" and \"[unknown]\" are nobody, unless an alias says whose they are" with scenarios {
+  expect_run(
+    """
+      {header.trim()}
+      N1,NA,1893-05-01,59,18,
+      N2,NA,1893-05-01,-34,18,
+      N3,[unknown],1893-05-01,59,18,
+      N4,[Unknown],1893-05-01,-34,18,
+      N5,(s. coll.),1893-05-01,59,18,
+      N6,no data,1893-05-01,59,18,
+      N7,NULL,1893-05-01,59,18,
+      M1,Marlow,1893-05-01,-3,-60,
+      M2,[illegible],1893-05-02,-3,-60,
+      """,
+    CommandResult {
+      stdout: """
+        9 records by 1 collector: 0 probably wrong, 0 in doubt, 0 with unusable cells.
+        Not checked, with no collector: N1, N2, N3, N4, N5 and 2 more.
+
+        """,
+    },
+    "[illegible],Marlow\n",
+  )
+}
