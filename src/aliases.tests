@@ -10,6 +10,25 @@ test "a placeholder is nobody, and an alias can make one" {
   expect known.collector(each("", "Anon.", "UNKNOWN", "?", "Native collector")) is none
 }
 
+const nobody = [
+  "", "?", "-", "unknown", "anon", "anonymous", "illegible", "n/a", "NA", "NULL", "no data",
+  "s. coll.",
+]
+
+test "each name for nobody is nobody however it's typed, until an alias says whose it is" {
+  (plain, form) = (each(nobody), each("_.", "[_]", "(_)", "[ _ ]", "(_.)."))
+  typed = form.replace("_", each(Text(plain), plain.upper_ascii(), plain.replace(" ", "")))
+  expect Aliases.empty().collector(typed) is none
+  expect read("alias,collector\nnative,{typed}\n").collector("native") is none
+  expect read("alias,collector\n{typed},Marlow\n").collector(typed) == "Marlow"
+}
+
+test "anything else in or around it makes it somebody" {
+  form = each("[[_]]", "([_])", "[_)", "(_]", "[_", "_)", "[_x]", "x[_]", "[_]x", "[]_[]", "é_é")
+  typed = form.replace("_", each(nobody))
+  expect Aliases.empty().collector(typed) == typed
+}
+
 test "a name can't stand for two collectors" {
   row = each("Bates,F. Bates", "H. W. Bates,Henry", "Henry,Bates", "Henry,", ",Henry")
   expect read("alias,collector\nBates,H. W. Bates\n{row}\n") fails Mistake { line: 3, .. }

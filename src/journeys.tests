@@ -26,7 +26,7 @@ pub fn collector_named(name: Str) -> Int {
   names.find_where(known => known.any(one => one == name)) else panic("nobody is called {name}")
 }
 
-const nobody = ["", "?", "Anon.", "unknown", "Native collector"]
+const nobody = ["", "?", "Anon.", "unknown", "Native collector", "NA", "[no data]", "(s. coll.)"]
 
 pub type Stops = Int where 2 <= it <= 12
 
