@@ -4,7 +4,6 @@
 - **Should a collector's only dated record be named as not checked?** There's nothing to compare it with, and today it passes without a note. So a misspelled name that has no alias shows only in the count of collectors.
 - **Should `105.0`, `105-2` and `1,205` be read as 105, 105 and 1205?** They look like `1923/105`, where the first part names a series, so that's how they're read. They're noted, but not compared with plain numbers.
 - **Should records that share an id be told apart?** The tables give their lines, but the advice only says that "a would fit".
-- **Should more names count as nobody?** "NA" and "[unknown]" are each taken for one collector, whose records then clash, unless an alias makes them "unknown".
 
 ## Rules that must always hold
 1. A record is never called impossible while there's a day in its date that no other record rules out. Another record's partial date gets the same benefit of the doubt.
@@ -36,7 +35,8 @@
 - A corrected date or number is marked "no record is near it", unless it has field numbers on both sides or a neighbor within 31 days and 500 km (for a number, within 10 numbers). A date isn't suggested if it has no neighbor, or only one that's more than 183 days away, even if a record beyond that neighbor could be nearer.
 - Where a record with a usable date and number has no series, its collector's numbers are taken to have restarted if more than ten stops are blamed, either in an unbroken run or as over a quarter of all stops, and ignoring the numbers clears more than ten. Then only that collector's travel is checked, the report says so, and the exit code is 1. Those counts leave out any date that's over 60 years from the middle one of the collector's unblamed records.
 - Names match whatever their case, periods and spacing, unless the aliases part them. Either column can: "Oberg" as a collector is parted from an alias "O. Berg" of someone else. But two such spellings in the collector column are always one person.
-- A blank name, "?", "-", "unknown", "anon", "anonymous", "illegible" and "n/a" are nobody, and their records aren't compared, unless an alias says whose they are. A name that would stand for two collectors with the same words is refused, as is an alias of an alias.
+- A blank name, "?", "-", "unknown", "anon", "anonymous", "illegible", "n/a", "NA", "NULL", "no data" and "s. coll." are nobody, and so is any of those inside one pair of square or round brackets. They match as other names do, so the initials "N. A." are nobody too. Their records aren't compared, unless an alias says whose they are. An alias for "illegible" says nothing about "[illegible]".
+- A name that would stand for two collectors with the same words is refused, as is an alias of an alias.
 - A party such as "Bates & Wallace" is a collector of its own, unless an alias says whose it is.
 - A record is checked by whatever it has: by numbers alone without coordinates, and by travel alone without a number. A missing collector, date, place or speed is noted at the end, and doesn't change the exit code. A record gets only the first of those notes that applies, each note names five records and counts the rest, and a blank field number isn't noted.
 - A dated record whose field number lacks its collector's commonest prefix gets a note of its own, which doesn't change the exit code either. In a tie, the earliest prefix counts as the commonest.

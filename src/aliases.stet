@@ -8,8 +8,10 @@ type Spellings = Map<List<Text>, Text>
 
 const columns: List<Column> = [Column { headings: ["alias"] }, Column { headings: ["collector"] }]
 
-// Many people are behind each of these, so their records can't be held against each other.
-const placeholders = ["", "?", "-", "unknown", "anon", "anonymous", "illegible", "n/a"]
+// Many people are behind each of these keys, so their records can't be held against each other.
+const placeholders = [
+  "", "?", "-", "unknown", "anon", "anonymous", "illegible", "n/a", "na", "null", "nodata", "scoll",
+]
 
 pub fn Aliases.empty() -> Aliases { Aliases { collectors: Map() } }
 
@@ -62,7 +64,14 @@ spec fn lists(collectors: Map<Text, Spellings>, name: Str, collector: Str) -> Bo
 // Returns the collector's usual name, or none if the name doesn't say who it was.
 pub fn Aliases.collector(self, name: Str) -> Text? {
   usual = try @look_up(name)
-  if placeholders.has(key(usual)) { none } else { usual }
+  if is_nobody(usual) { none } else { usual }
+}
+
+fn is_nobody(name: Str) -> Bool {
+  whole = key(name)
+  inside =
+    whole.strip_prefix("[")?.strip_suffix("]") else whole.strip_prefix("(")?.strip_suffix(")")
+  placeholders.has(inside else whole)
 }
 
 // A name's words only matter if the aliases give its key to several collectors.
