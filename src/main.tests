@@ -609,3 +609,42 @@ test "\"NA\" and \"[unknown]\" are nobody, unless an alias says whose they are" 
     "[illegible],Marlow\n",
   )
 }
+
+test "a number that ends in .0 is compared, and its correction keeps the ending" with scenarios {
+  expect_report(
+    [
+      "F1,Marlow,1893-05-01,-3,-60,101.0",
+      "F2,Marlow,1893-05-02,-3,-60,102",
+      "F3,Marlow,1893-05-03,-3,-60,130.0",
+      "F4,Marlow,1893-05-04,-3,-60,104.0",
+      "F5,Marlow,1893-05-05,-3,-60,105.0",
+      "F6,Marlow,1893-05-06,-3,-60,105-2",
+    ],
+    """
+      == Marlow ==
+
+      Probably wrong: F3
+        | F3  line 4  1893-05-03  -3, -60  130.0
+        | F4  line 5  1893-05-04  -3, -60  104.0
+        | F5  line 6  1893-05-05  -3, -60  105.0
+        F3 has a higher field number than F4, but an earlier date.
+        F3 has a higher field number than F5, but an earlier date.
+        F3 would fit with date 1893-06-03 (Roman month misread).
+            before: F6, 1893-05-06, field number 105-2, 0 km away
+            after:  no record
+        F3 would fit with date 1893-05-30 (two digits swapped).
+            before: F6, 1893-05-06, field number 105-2, 0 km away
+            after:  no record
+        F3 would fit with date 1893-05-08 (digit misread).
+            before: F6, 1893-05-06, field number 105-2, 0 km away
+            after:  no record
+        F3 would fit with field number 103.0 (two digits swapped).
+            before: F2, 1893-05-02, field number 102, 0 km away
+            after:  F4, 1893-05-04, field number 104.0, 0 km away
+
+      6 records by 1 collector: 1 probably wrong, 0 in doubt, 0 with unusable cells.
+      Field number only compared with those that have its prefix: F6.
+
+      """,
+  )
+}
