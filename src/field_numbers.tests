@@ -11,6 +11,19 @@ test "the last digits are the running number, and what's before them is the seri
   expect series_and_value(each("", "lost", "99999999999999999999")) is none
 }
 
+test "a .0 after a digit has no bearing, just like a letter" (prefix: Text, number: u32) {
+  plain = "{prefix}{number}"
+  if plain.ends_with(".0") { return }  // It has its ending already.
+  expect series_and_value("{plain}{each(".0", "a")}") == series_and_value(plain)
+}
+
+test "no other digits are an ending" {
+  expect series_and_value(each("105.00", "105.0a", "105-0", "105. 0")) == ("105", 0)
+  expect series_and_value(each("105-2", "105.2", "105.2.0")) == ("105", 2)
+  expect series_and_value("1,205") == ("1,", 205)
+  expect series_and_value(each(".0", "No.0")) == ("", 0)
+}
+
 test "a number prints as it was typed" (text: Text) {
   if parse(text) is some(typed) { expect typed.text() == text }
 }

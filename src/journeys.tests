@@ -73,6 +73,7 @@ pub fn draw_journey(edit rng: Rng, collector: Int, stops: Int) -> List<Specimen>
         place: if has_place { place } else { none },
         prefix: if rng.chance(0.1) { "B-" } else { "" },
         digits: if rng.chance(0.8) { "{number}" } else { "" },
+        ending: pick(edit rng, ["", "", "a", ".0"]),
         series: "",
       })
     }

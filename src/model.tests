@@ -16,6 +16,7 @@ pub data Specimen {
   place: TypedPlace?,
   prefix: Text,
   digits: Text,  // These are empty if there's no field number.
+  ending: Text,
   series: Text,
 }
 
@@ -31,7 +32,7 @@ pub fn csv_of(specimens: [Specimen]) -> Text {
 }
 
 pub fn Specimen.number_cell(self) -> Text {
-  if @digits.is_empty() { "" } else { "{@prefix}{@digits}" }
+  if @digits.is_empty() { "" } else { "{@prefix}{@digits}{@ending}" }
 }
 
 fn Specimen.date_cell(self) -> Text {

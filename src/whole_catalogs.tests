@@ -114,7 +114,9 @@ test "numbers that all have a series are checked, however many are wrong" (seed:
   (share, runs) = (pick(edit rng, [0.0, 0.2, 0.5]), pick(edit rng, [1, 1, 2]))
   for edit specimen in specimens {
     if edit specimen.date is some(date) and rng.chance(share) { date.start.year += 5 }
-    if rng.chance(0.05) { specimen.digits = "lost" }
+    if rng.chance(0.05) {
+      specimen = Specimen { ..specimen, digits: "lost", ending: "" }
+    }
 
     // Without a usable date and number, a record needs no series. Nor does another collector's.
     if specimen.sighting()?.number is not none { specimen.series = "book {rng.below(runs)}" }
@@ -164,7 +166,8 @@ fn corrected(specimen: Specimen, advice: Advice) -> Specimen {
       Specimen { ..specimen, place: places.parse(latitude, longitude) else panic("it's a place") }
     }
     else => {
-      digits = advice.value.strip_prefix(specimen.prefix) else panic("the prefix stays")
+      digits = advice.value.strip_prefix(specimen.prefix)?.strip_suffix(specimen.ending)
+        else panic("the prefix and the ending stay")
       Specimen { ..specimen, digits }
     }
   }
