@@ -2,7 +2,6 @@
 
 ## Open questions
 - **Should a collector's only dated record be named as not checked?** There's nothing to compare it with, and today it passes without a note. So a misspelled name that has no alias shows only in the count of collectors.
-- **Should `105.0`, `105-2` and `1,205` be read as 105, 105 and 1205?** They look like `1923/105`, where the first part names a series, so that's how they're read. They're noted, but not compared with plain numbers.
 - **Should records that share an id be told apart?** The tables give their lines, but the advice only says that "a would fit".
 
 ## Rules that must always hold
@@ -21,7 +20,7 @@
 ## Other rules
 - Travel is by the great circle. Both days of a journey count in full, each at its own era's speed, so two records on one day may be a day's travel apart.
 - Any journey is allowed if it touches a year that has no speed. Eras that overlap are refused.
-- Field numbers run forward for life, within one series, so a higher one can't have an earlier date. Equal numbers say nothing about the order, and neither do the letters after a number. "s.n." means no number. Prefixes match whatever their case, spacing and punctuation, and a "No." doesn't count.
+- Field numbers run forward for life, within one series, so a higher one can't have an earlier date. Equal numbers say nothing about the order, and neither do the letters after a number. A corrected number keeps those letters, or its final ".0". "s.n." means no number. Prefixes match whatever their case, spacing and punctuation, and a "No." doesn't count.
 - Each record is compared with all of its collector's others, but with each of them separately. Several partial dates that are only impossible in combination aren't reported, and nor is a lone date that clashes with nothing, however far off it is.
 - A month or a day of 00 is unknown, and a date in the year 0000 is reported as off the calendar. A date such as 3.5.1923 or 14.v.23 isn't guessed at, and is reported as unreadable.
 - Records with the same date and place are one stop, and a stop has one vote. A record is outvoted if, on each of its days, at least two stops rule it out by records that each have at most half as many stops against them. The worst are set aside first, and the rest counted again. Only an outvoted record is blamed: that a slip fits one of two records doesn't make it the wrong one.

@@ -6,10 +6,16 @@ import unicode
 pub data TypedNumber { prefix: Text, digits: Text, suffix: Text }
 
 pub fn parse(text: Str) -> TypedNumber? {
-  end = (try text.bytes.find_last_where(byte => byte.is_digit())) + 1
+  end = (try without_point_zero(text).bytes.find_last_where(byte => byte.is_digit())) + 1
   before = text.bytes[..end].find_last_where(byte => not byte.is_digit())
   start = if before is some(at) { at + 1 } else { 0 }
   TypedNumber { prefix: text[..start], digits: text[start..end], suffix: text[end..] }
+}
+
+// A spreadsheet may export 105 as 105.0, and that 0 isn't the running number.
+fn without_point_zero(text: Str) -> Str {
+  whole = text.trim_suffix(".0")
+  if whole.bytes.last() is some('0'..='9') { whole } else { text }
 }
 
 // Returns none if there are too many digits for a number.

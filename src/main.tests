@@ -452,7 +452,7 @@ test "a name is one collector's, with or without its periods and spaces" with sc
 }
 
 test "a field number that's read with a prefix of its own is named" with scenarios {
-  number = each("702.0", "702-1", "\"7,102\"", "N° 702")
+  number = each("702.5", "702.00", "702-1", "\"7,102\"", "N° 702")
   with_files(() => {
     rows = ["a,X,1923-05-03,0,0,101", "b,X,1923-05-04,0,0,{number}", "c,X,1923-05-05,0,0,103"]
     expect run_on(rows) == CommandResult {

@@ -44,7 +44,7 @@ pub fn check(speeds: Speeds, specimens: Catalog) -> Report {
   report
 }
 
-// Numbers are only compared within a prefix, and one such as 105.0 or 105-2 has its own by
+// Numbers are only compared within a prefix, and one such as 105-2 or 1,205 has its own by
 // accident.
 fn without_usual_prefix(records: [Record], entries: [Entry]) -> List<Size> {
   numbered = entries.filter(entry => entry.number is not none).map(entry => entry.record)
