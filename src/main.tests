@@ -648,3 +648,37 @@ test "a number that ends in .0 is compared, and its correction keeps the ending"
       """,
   )
 }
+
+test "a record that shares its id is named with its line" with scenarios {
+  expect_report(
+    [
+      "D1,Marlow,1893-05-13,-3,-60,",
+      "D2,Marlow,1893-05-14,-3,60,",
+      "D2,Marlow,1893-05-15,-3,-60,",
+      "D3,Marlow,1893-05-16,-3,-60,",
+      "D3,,1893-05-16,-3,-60,",
+    ],
+    """
+      == Marlow ==
+
+      Probably wrong: D2 (line 3)
+        | D2  line 3  1893-05-14  -3, 60
+        | D1  line 2  1893-05-13  -3, -60
+        | D2  line 4  1893-05-15  -3, -60
+        D2 (line 3) is 13,313 km from D1, but their dates allow only 1,200 km.
+        D2 (line 3) is 13,313 km from D2 (line 4), but their dates allow only 1,200 km.
+        D2 (line 3) would fit with coordinates -3, -60 (minus sign lost).
+            before: D1, 1893-05-13, 0 km away
+            after:  D2 (line 4), 1893-05-15, 0 km away
+        D2 (line 3) would fit with coordinates 3, -60 (both signs wrong).
+            before: D1, 1893-05-13, 667 km away
+            after:  D2 (line 4), 1893-05-15, 667 km away
+        Nothing rules out date 1893-04-14 (Roman month misread) for D2 (line 3), but no record is near it.
+        Nothing rules out date 1893-06-14 (Roman month misread) for D2 (line 3), but no record is near it.
+
+      5 records by 1 collector: 1 probably wrong, 0 in doubt, 0 with unusable cells.
+      Not checked, with no collector: D3 (line 6).
+
+      """,
+  )
+}
