@@ -235,3 +235,40 @@ test "the order of the rows never changes who is blamed" (seed: u64, stops: Stop
   after = printed.read(check(specimens).text)
   expect (after.blamed, after.restarters()) == (before.blamed, before.restarters())
 }
+
+test "wherever the report names a record, the name leads to just its row" (
+  seed: u64,
+  stops: Stops,
+) {
+  var rng = random.new(seed)
+  var marked = draw_typed_catalog(edit rng, stops), specimens = List<Specimen>()
+  for at, edit specimen in marked {
+    specimen.id = "<{at}>"
+    ids: List<Text> = ["A{at}", "A{rng.below(9)}", "a{rng.below(9)}", ""]
+
+    // With neither an id nor a name, a row could be wholly blank, and so no record.
+    id = if specimen.name.is_empty() { ids[0] } else { pick(edit rng, ids) }
+    specimens.push(Specimen { ..specimen, id })
+  }
+
+  lines = check(specimens).text.lines().map(line => Text(line))
+  marked_lines = check(marked).text.lines().map(line => Text(line))
+  expect lines.size == marked_lines.size
+  for at, line in marked_lines {
+    is_table = line.starts_with("  | ")
+    parts = line.split_in(ascii_set("<>")).list()
+    expected = List.filled_by(parts.size, part => {
+      if part % 2 == 0 { return Text(parts[part]) }
+      position = parts[part].to_int() else panic("it's a mark")
+      if is_table { specimens[position].id } else { model_name(specimens, position) }
+    })
+
+    expect lines[at].words().list() == expected.join("").words().list()
+  }
+}
+
+fn model_name(specimens: [Specimen], position: Int) -> Text {
+  id = specimens[position].id
+  if id.is_empty() { return "line {position + 2}" }
+  if specimens.count(other => other.id == id) == 1 { id } else { "{id} (line {position + 2})" }
+}
