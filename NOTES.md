@@ -2,7 +2,6 @@
 
 ## Open questions
 - **Should a collector's only dated record be named as not checked?** There's nothing to compare it with, and today it passes without a note. So a misspelled name that has no alias shows only in the count of collectors.
-- **Should records that share an id be told apart?** The tables give their lines, but the advice only says that "a would fit".
 
 ## Rules that must always hold
 1. A record is never called impossible while there's a day in its date that no other record rules out. Another record's partial date gets the same benefit of the doubt.

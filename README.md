@@ -29,7 +29,7 @@ All are UTF-8 CSV with a header row. Other columns are ignored, and so are case,
 
 | Column | Holds |
 |-|-|
-| `id` (`catalogNumber`) | The name that the report uses |
+| `id` (`catalogNumber`) | The name that the report uses. If another row has exactly the same one, it adds the line, as in `A1 (line 2)` |
 | `collector` (`recordedBy`) | A name or an alias. One such as `unknown`, `NA` or `[illegible]` is nobody, unless an alias says whose it is |
 | `date` (`eventDate`) | `1893-05-04`, `1893-05`, `1893`, `4.v.1893`, `v.1893`, or a range such as `1893-05-04/1893-05-09` |
 | `latitude`, `longitude` (`decimalLatitude`, `decimalLongitude`) | Decimal degrees, with a minus sign for south and west |
@@ -82,7 +82,7 @@ Much of this is tested on drawn catalogs of up to three collectors, with aliases
 - Who is blamed when several records are wrong, beyond the limits above, whether a restart is noticed, and that dates a lifetime off aren't taken for one.
 - That the order of the rows doesn't change who's blamed, and that each collector gets the same verdicts and advice alone, under one name, as in the whole catalog.
 - That each row is either compared with its collector's others or counted as not checked, and that each unusable cell is reported, as is a number with an unusual prefix or a column that's passed over. A collector's only dated record has nothing to be compared with, and gets no note.
-- The printed report and the exit code. Each printed correction is put back into the catalog, for each specimen that it names, and has to fit.
+- The printed report, the names that it gives to records, and the exit code. Each printed correction is put back into the catalog, for each specimen that it names, and has to fit.
 - Which of several records is shown as a neighbor, the sides that are printed for specimens that share their advice, and the order in which corrections are listed.
 - Size. A test runs 20,000 records, and another checks that unusable cells don't slow it much. By hand, 100,000 records by 100 collectors, with a slip in one of 50, took 7 seconds, and 20,000 by one collector took 14. The time grows with the square of one collector's records, and with the clashes: 3,000 wholly random ones took 43 seconds, and 20,000 whose numbers restart each year, with no `series` column, took 95.
 

@@ -32,6 +32,7 @@ pub data Record {
   position: Size,
   line: Size,
   id: Text,
+  shares_id: Bool,  // Whether another row has exactly this id
   locality: Text,
   date: Text,  // This and the next two are as they were typed.
   place: Text,
@@ -53,6 +54,9 @@ pub type Catalog {
 
 pub fn read(text: Str, known: Aliases) -> Catalog {
   typed = sheet.read_all(text, columns)
+  var rows_by_id = Map<Text, Int>()
+  for row in typed.rows { rows_by_id.increment(row.cells[0]) }
+
   var records = List<Record>(), names = List<Text?>()
   var series_ids = Map<(Text, Text?), Int>()
   for position, row in typed.rows {
@@ -78,6 +82,7 @@ pub fn read(text: Str, known: Aliases) -> Catalog {
       position,
       line: row.line,
       id,
+      shares_id: rows_by_id[id] > 1,
       locality,
       date,
       place,

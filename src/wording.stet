@@ -10,7 +10,8 @@ import ./speeds { Speeds }
 const most_names = 5
 
 pub fn name(record: Record) -> Text {
-  if record.id.is_empty() { "line {record.line}" } else { record.id }
+  if record.id.is_empty() { return "line {record.line}" }
+  if record.shares_id { "{record.id} (line {record.line})" } else { record.id }
 }
 
 // Lists records as "A, B and C", and cuts a long list short.
