@@ -682,3 +682,24 @@ test "a record that shares its id is named with its line" with scenarios {
       """,
   )
 }
+
+test "a record that swallowed the next row by a ditto mark is named" with scenarios {
+  expect_run(
+    """
+      {header.trim()},remarks
+      Q1,Marlow,1893-05-01,-3,-60,,at light
+      Q2,Marlow,1893-05-02,,,,"
+      Q3,Marlow,1893-05-02,-3,60,,"
+      Q4,Marlow,1893-05-03,-3,-60,,"under bark, wet"
+
+      """,
+    CommandResult {
+      stdout: """
+        3 records by 1 collector: 0 probably wrong, 0 in doubt, 0 with unusable cells.
+        Travel not checked, with no coordinates: Q2.
+        Read from several lines, so look for a stray quote mark: Q2.
+
+        """,
+    },
+  )
+}
