@@ -238,3 +238,38 @@ test "under either of a column's headings, what's filled in is read or named as 
 fn report_of(header: Str, rows: [Text]) -> Text {
   check(samples.steady(600), catalog.read("{header}\n{rows.join("\n")}", Aliases.empty())).text
 }
+
+const several_lines = "Read from several lines, so look for a stray quote mark"
+
+// The first three have no line break. The last is what two ditto marks leave in a cell.
+const cell_forms: List<Text> = ["_", " _\t", "_, \"\"", "_\n", "\r\n_", "_\r", "_,x\nr,_"]
+
+data OddCell { column: Column, form: Form }
+type Column = Int where 0 <= it <= 7
+type Form = Int where 0 <= it <= 6
+
+test "just the records with a line break in any cell are named for it" (odd_cells: List<OddCell>) {
+  var rows = List<Text>(), expected = List<Text>()
+  for at, odd in odd_cells.first_items(12) {
+    var cells: List<Text> = ["r{at}", "X", "1923", "0", "0", "", "Manaus", ""]
+    cells[odd.column] = cell_forms[odd.form].replace("_", cells[odd.column])
+    rows.push(cells.map(cell => "\"{cell}\"").join(","))
+    if odd.form >= 3 { expected.push(printf.replace_control_chars(cells[0].trim())) }
+  }
+
+  report = report_of("id,collector,date,latitude,longitude,field_number,locality,remarks", rows)
+  notes = report.lines().filter(line => line.starts_with(several_lines)).map(line => Text(line))
+  expect notes == model_note(several_lines, expected)
+}
+
+test "that note comes between those on prefixes and on columns" {
+  header = "id,collector,date,latitude,longitude,field_number,recordNumber"
+  rows: List<Text> = ["a,X,1923,0,0,1,1", "b,X,1923,0,0,\"2\n\",B2"]
+  expect report_of(header, rows) == """
+    2 records by 1 collector: 0 probably wrong, 0 in doubt, 0 with unusable cells.
+    Field number only compared with those that have its prefix: b.
+    {several_lines}: b.
+    Column not read: field_number, since recordNumber was read in its place.
+
+    """
+}
