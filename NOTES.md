@@ -1,6 +1,7 @@
 # Notes
 
 ## Open questions
+- **Should a line break in the aliases or the speeds be noted too?** Two bare ditto marks swallow a row there just as in the catalog, and a lost alias splits a collector in two. Only the catalog's records get the note.
 - **Should a collector's only dated record be named as not checked?** There's nothing to compare it with, and today it passes without a note. So a misspelled name that has no alias shows only in the count of collectors.
 
 ## Rules that must always hold
@@ -38,5 +39,6 @@
 - A party such as "Bates & Wallace" is a collector of its own, unless an alias says whose it is.
 - A record is checked by whatever it has: by numbers alone without coordinates, and by travel alone without a number. A missing collector, date, place or speed is noted at the end, and doesn't change the exit code. A record gets only the first of those notes that applies, each note names five records and counts the rest, and a blank field number isn't noted.
 - A dated record whose field number lacks its collector's commonest prefix gets a note of its own, which doesn't change the exit code either. In a tie, the earliest prefix counts as the commonest.
+- A record with a line break in any cell, even at its edge, gets a note just after that one, whatever other notes it gets. It doesn't change the exit code.
 - A heading with nothing under it gives way to the column's other heading. If both are filled in, `catalogNumber` and `recordNumber` are read, as Darwin Core's `id` and `fieldNumber` mean something else, and for the other columns the plain heading is. That's noted, and doesn't change the exit code.
 - A row of the catalog is a record if any of its cells is filled in, even in a column that's otherwise ignored. In the speeds and the aliases, a row with only such cells is skipped.

@@ -31,6 +31,7 @@ pub data Label { date: TypedDate?, place: TypedPlace?, number: TypedNumber? }
 pub data Record {
   position: Size,
   line: Size,
+  has_line_break: Bool,
   id: Text,
   shares_id: Bool,  // Whether another row has exactly this id
   locality: Text,
@@ -81,6 +82,7 @@ pub fn read(text: Str, known: Aliases) -> Catalog {
     records.push(Record {
       position,
       line: row.line,
+      has_line_break: row.has_line_break,
       id,
       shares_id: rows_by_id[id] > 1,
       locality,

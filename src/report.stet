@@ -191,6 +191,8 @@ fn Report.add_summary(edit self, speeds: Speeds, specimens: Catalog) {
     "Field number only compared with those that have its prefix",
     @odd_numbers.sorted(),
   )
+  broken = records.filter(record => record.has_line_break).map(record => record.position)
+  @add_note(records, "Read from several lines, so look for a stray quote mark", broken)
   for (unread, used) in specimens.passed_over {
     @add("Column not read: {unread}, since {used} was read in its place.")
   }

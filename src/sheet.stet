@@ -8,8 +8,9 @@ pub data Mistake { line: Size, message: Text }
 // A column may go by several headings. The first of them that has anything under it is used.
 pub data Column { headings: List<Text>, is_optional: Bool = false }
 
-// The cells are trimmed, and in the order that their columns were asked for.
-pub data Row { line: Size, cells: List<Text> }
+// The cells are trimmed, and in the order that their columns were asked for. A line break counts
+// wherever it was, even at the edge of a cell or in a column that's ignored.
+pub data Row { line: Size, cells: List<Text>, has_line_break: Bool = false }
 
 // `passed_over` has each heading that wasn't read though it's filled in, and the one that was.
 pub data Sheet { rows: List<Row>, passed_over: List<(Text, Text)> }
@@ -41,7 +42,8 @@ fn read_sheet(text: Str, columns: [Column]) -> Sheet {
     }
 
     if reader.row.all(cell => unicode.trim(cell).is_empty()) { continue }
-    rows.push(Row { line: reader.line, cells: [] })
+    has_line_break = reader.row.any(cell => cell.has('\n') or cell.has('\r'))
+    rows.push(Row { line: reader.line, cells: [], has_line_break })
     for edit sources in choices {
       for edit source in sources { source.cells.push(unicode.trim(reader.row[source.at])) }
     }
