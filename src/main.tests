@@ -703,3 +703,25 @@ test "a record that swallowed the next row by a ditto mark is named" with scenar
     },
   )
 }
+
+test "a collector's only dated record is named as not checked" with scenarios {
+  expect_run(
+    """
+      {header.trim()}
+      L1,Marlow,1893-05-01,-3,-60,
+      L2,Marlowe,1893-05-02,-3,60,
+      L3,Marlow,1893-05-03,,,
+      L4,Hale,,,,
+      L5,Hale,1901-06-01,,,
+      """,
+    CommandResult {
+      stdout: """
+        5 records by 3 collectors: 0 probably wrong, 0 in doubt, 0 with unusable cells.
+        Not checked, with no date: L4.
+        Not checked, with no other dated record by the collector: L2 and L5.
+        Travel not checked, with no coordinates: L3.
+
+        """,
+    },
+  )
+}
