@@ -10,6 +10,7 @@ pub data Printed {
   flawed: Set<Text> = Set(),
   advice: List<Advice> = [],
   restarted: List<Text> = [],  // The collectors whose field numbers weren't checked
+  unchecked: Int = 0,          // How many records the notes count as not checked at all
 }
 
 pub fn Printed.restarters(self) -> Set<Int> {
@@ -30,7 +31,12 @@ pub fn read(report: Str) -> Printed {
       printed.flawed.extend(shown)
     }
 
-    for line in lines { printed.advice.append(advice_in(line.trim())) }
+    for line in lines {
+      printed.advice.append(advice_in(line.trim()))
+      if line.starts_with("Not checked, ") {
+        printed.unchecked += count_in(between(line, ": ", "."))
+      }
+    }
   }
 
   if report.cut_text("\nField numbers not checked: ").1 is some(list) {

@@ -1,6 +1,7 @@
 import printf
 import ./aliases { Aliases }
 import ./conflicts { Entry }
+import ./printed
 import ./samples { Sketch, Small, catalog_of, model_rules_out, small_world_speeds }
 
 const sample: [u8] = embed "../examples/catalog.csv"
@@ -93,7 +94,12 @@ test "damaged input is reported or refused, and nothing worse" (position: u16, n
   for record in specimens.records {
     lists = specimens.collectors.count(collector => collector.records.has(record.position))
     name = printf.replace_control_chars(wording.name(record))
-    expect (lists == 1 and record.entry() is not none) or unchecked.contains(name)
+    has_company = specimens.collectors.any(collector => {
+      collector.records.has(record.position)
+        and collector.records.count(other => specimens.records[other].entry() is not none) > 1
+    })
+
+    expect (lists == 1 and record.entry() is not none and has_company) or unchecked.contains(name)
   }
 }
 
@@ -129,6 +135,8 @@ fn with_rivals(rows: [Damage]) -> Text {
   text
 }
 
+const no_other = "Not checked, with no other dated record by the collector"
+
 fn model_note(title: Str, names: [Text]) -> List<Text> {
   var parts = copy names.first_items(5)
   if names.size > 5 { parts.push("{names.size - 5} more") }
@@ -139,13 +147,14 @@ fn model_note(title: Str, names: [Text]) -> List<Text> {
 fn expect_every_row_accounted_for(rows: [Damage]) {
   text = check(samples.steady(600), catalog.read(with_rivals(rows), Aliases.empty())).text
   var no_collector = List<Text>(), no_date = List<Text>(), no_place = List<Text>()
-  var doubts = 0, flawed = 0
+  var alone = List<Text>(), doubts = 0, flawed = 0
   for at, row in rows {
     name: Text = if row.is_named { "r{at}" } else { "line {2 * at + 2}" }
     is_placed_in_time = row.collector == :good and row.date == :good
     is_compared = is_placed_in_time and (row.place == :good or row.number == :good)
     expect text.contains("Either could be wrong: {name} or rival{at}\n") == is_compared
     if is_compared { doubts += 2 }
+    if not is_placed_in_time { alone.push("rival{at}") }
 
     flaws = [("date", row.date), ("coordinates", row.place), ("field number", row.number)].filter(
       ((_, cell)) => cell is :unreadable | :unreal
@@ -171,6 +180,7 @@ fn expect_every_row_accounted_for(rows: [Damage]) {
   summary = ["{totals}: 0 probably wrong, {doubts} in doubt, {flawed} with unusable cells."]
     + model_note("Not checked, with no collector", no_collector)
     + model_note("Not checked, with no date", no_date)
+    + model_note(no_other, alone)
     + model_note("Travel not checked, with no coordinates", no_place)
   expect text.split_text("\n\n").last() == "{summary.join("\n")}\n"
 }
@@ -193,6 +203,32 @@ test "so is a row with any mix of cells" {
   for row in rows {
     expect_every_row_accounted_for([Damage { ..row, is_named, collector }])
   }
+}
+
+// It's by one of a few collectors, or by nobody.
+data Stray { collector: Few?, date: Cell }
+type Few = Int where 0 <= it <= 6
+
+test "where any two records would clash, each is in a finding or counted as not checked" (
+  strays: List<Stray>,
+) {
+  var rows = List<Text>()
+  for at, stray in strays.first_items(16) {
+    collector: Text = stray.collector.map(number => "C{number}") else ""
+    rows.push("r{at},{collector},{cells(stray.date).0},0,{at * 10},")
+  }
+
+  report = report_of("id,collector,date,latitude,longitude,field_number", rows)
+  shown = printed.read(report)
+  expect shown.blamed.size + shown.doubted.size + shown.unchecked == rows.size
+}
+
+test "a lone record gets no note about its place or its speed as well" {
+  row = each("a,X,1923,,,", "a,X,1293,0,0,")
+  specimens =
+    catalog.read("id,collector,date,latitude,longitude,field_number\n{row}", Aliases.empty())
+  report = check(speeds.read("from,to,km_per_day\n1800,,100\n"), specimens)
+  expect report.is_clean() and report.text.ends_with("unusable cells.\n{no_other}: a.\n")
 }
 
 const number_forms: List<Text> = ["N", "no. N", "Na", "N.0", "N-1", "N/2", "1,N", "B-N", "1923/N"]
