@@ -2,7 +2,6 @@
 
 ## Open questions
 - **Should a line break in the aliases or the speeds be noted too?** Two bare ditto marks swallow a row there just as in the catalog, and a lost alias splits a collector in two. Only the catalog's records get the note.
-- **Should a collector's only dated record be named as not checked?** There's nothing to compare it with, and today it passes without a note. So a misspelled name that has no alias shows only in the count of collectors.
 
 ## Rules that must always hold
 1. A record is never called impossible while there's a day in its date that no other record rules out. Another record's partial date gets the same benefit of the doubt.
@@ -16,6 +15,7 @@
 9. A side of a correction says "no record" only when no record that it's checked against could stand there, other than the one shown on the other side.
 10. If all of a collector's records with a usable date and number have a series, their numbers are checked, however many are wrong.
 11. Two people whom the aliases tell apart are never held against each other.
+12. Every record is either compared with another or counted as not checked.
 
 ## Other rules
 - Travel is by the great circle. Both days of a journey count in full, each at its own era's speed, so two records on one day may be a day's travel apart.
@@ -37,7 +37,7 @@
 - A blank name, "?", "-", "unknown", "anon", "anonymous", "illegible", "n/a", "NA", "NULL", "no data" and "s. coll." are nobody, and so is any of those inside one pair of square or round brackets. They match as other names do, so the initials "N. A." are nobody too. Their records aren't compared, unless an alias says whose they are. An alias for "illegible" says nothing about "[illegible]".
 - A name that would stand for two collectors with the same words is refused, as is an alias of an alias.
 - A party such as "Bates & Wallace" is a collector of its own, unless an alias says whose it is.
-- A record is checked by whatever it has: by numbers alone without coordinates, and by travel alone without a number. A missing collector, date, place or speed is noted at the end, and doesn't change the exit code. A record gets only the first of those notes that applies, each note names five records and counts the rest, and a blank field number isn't noted.
+- A record is checked by whatever it has: by numbers alone without coordinates, and by travel alone without a number. A missing collector, date, other dated record by the collector, place or speed is noted at the end, in that order, and doesn't change the exit code. A record gets only the first of those notes that applies, each note names five records and counts the rest, and a blank field number isn't noted.
 - A dated record whose field number lacks its collector's commonest prefix gets a note of its own, which doesn't change the exit code either. In a tie, the earliest prefix counts as the commonest.
 - A record with a line break in any cell, even at its edge, gets a note just after that one, whatever other notes it gets. It doesn't change the exit code.
 - A heading with nothing under it gives way to the column's other heading. If both are filled in, `catalogNumber` and `recordNumber` are read, as Darwin Core's `id` and `fieldNumber` mean something else, and for the other columns the plain heading is. That's noted, and doesn't change the exit code.

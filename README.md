@@ -83,7 +83,7 @@ Much of this is tested on drawn catalogs of up to three collectors, with aliases
 - That a date is suggested at either end of a collector's records, and that an unusable cell gets the repairs that fit.
 - Who is blamed when several records are wrong, beyond the limits above, whether a restart is noticed, and that dates a lifetime off aren't taken for one.
 - That the order of the rows doesn't change who's blamed, and that each collector gets the same verdicts and advice alone, under one name, as in the whole catalog.
-- That each row is either compared with its collector's others or counted as not checked, and that each unusable cell is reported, as is a number with an unusual prefix, a record with a line break or a column that's passed over. A collector's only dated record has nothing to be compared with, and gets no note.
+- That each row is either compared with its collector's others or counted as not checked, and that each unusable cell is reported, as is a number with an unusual prefix, a record with a line break or a column that's passed over. A collector's only record with a usable date counts as not checked, which is how a misspelled name shows.
 - The printed report, the names that it gives to records, and the exit code. Each printed correction is put back into the catalog, for each specimen that it names, and has to fit.
 - Which of several records is shown as a neighbor, the sides that are printed for specimens that share their advice, and the order in which corrections are listed.
 - Size. A test runs 20,000 records, and another checks that unusable cells don't slow it much. By hand, 100,000 records by 100 collectors, with a slip in one of 50, took 7 seconds, and 20,000 by one collector took 14. The time grows with the square of one collector's records, and with the clashes: 3,000 wholly random ones took 43 seconds, and 20,000 whose numbers restart each year, with no `series` column, took 95.

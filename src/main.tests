@@ -28,7 +28,11 @@ test "a plausible catalog passes, whatever other collectors were doing" with sce
       "c,Ada Orr,1923-05,0,9,3",
     ])
       == CommandResult {
-        stdout: "3 records by 2 collectors: 0 probably wrong, 0 in doubt, 0 with unusable cells.\n",
+        stdout: """
+          3 records by 2 collectors: 0 probably wrong, 0 in doubt, 0 with unusable cells.
+          Not checked, with no other dated record by the collector: b.
+
+          """,
       }
   })
 }
@@ -477,9 +481,12 @@ test "an empty recordNumber column doesn't hide the field numbers" with scenario
 test "a sound record isn't blamed for being later than 0000-00-00" with scenarios {
   with_files(() => {
     rows: List<Str> = ["a,X,1923-05-03,0,0,1", "b,X,0000-00-00,0,1,2", "c,X,0000-00-00,0,2,3"]
-    expect run_on(rows).stdout.ends_with(
-      "0 probably wrong, 0 in doubt, 2 with unusable cells.\nNot checked, with no date: b and c.\n"
-    )
+    expect run_on(rows).stdout.ends_with("""
+      0 probably wrong, 0 in doubt, 2 with unusable cells.
+      Not checked, with no date: b and c.
+      Not checked, with no other dated record by the collector: a.
+
+      """)
   })
 }
 

@@ -16,6 +16,7 @@ pub type Report {
   flawed: Int = 0,
   restarts: List<Text> = [],     // The collectors whose field numbers were ignored
   odd_numbers: List<Size> = [],  // The records without their collector's usual prefix
+  alone: Set<Size> = Set(),      // The records that are their collector's only dated one
 }
 
 pub fn Report.is_clean(self) -> Bool {
@@ -37,6 +38,7 @@ pub fn check(speeds: Speeds, specimens: Catalog) -> Report {
     for finding in review.findings { report.add_finding(speeds, specimens.records, finding) }
     for position, found in review.repairs { repairs[position] = found }
     report.odd_numbers.append(without_usual_prefix(specimens.records, review.judged.entries))
+    if review.judged.entries is [only] { report.alone.add(only.record) }
   }
 
   report.add_flaws(specimens.records, repairs)
@@ -167,11 +169,12 @@ fn Report.add_summary(edit self, speeds: Speeds, specimens: Catalog) {
   records = specimens.records
   credited = Set.of(specimens.collectors.flat_map(collector => collector.records))
   var no_collector = List<Size>(), no_date = List<Size>(), no_place = List<Size>()
-  var no_speed = List<Size>()
+  var no_other = List<Size>(), no_speed = List<Size>()
   for record in records {
     match record.entry() {
       _ if not credited.has(record.position) => no_collector.push(record.position)
       none => no_date.push(record.position)
+      some(_) if @alone.has(record.position) => no_other.push(record.position)
       some(entry) if entry.place is none => no_place.push(record.position)
       some(entry) if not speeds.covers(entry.days) => no_speed.push(record.position)
       some(_) => {}
@@ -184,6 +187,7 @@ fn Report.add_summary(edit self, speeds: Speeds, specimens: Catalog) {
   @add("{size} by {people}: {counts}, {@flawed.with_commas()} with unusable cells.")
   @add_note(records, "Not checked, with no collector", no_collector)
   @add_note(records, "Not checked, with no date", no_date)
+  @add_note(records, "Not checked, with no other dated record by the collector", no_other)
   @add_note(records, "Travel not checked, with no coordinates", no_place)
   @add_note(records, "Travel not fully checked, with no speed for the date", no_speed)
   @add_note(
