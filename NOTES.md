@@ -2,6 +2,7 @@
 
 ## Open questions
 - **Should a line break in the aliases or the speeds be noted too?** Two bare ditto marks swallow a row there just as in the catalog, and a lost alias splits a collector in two. Only the catalog's records get the note.
+- **Should brackets also count around a name that only an alias makes nobody?** If the aliases give "native collector" to "unknown", then "[native collector]" is still taken for a person until it has its own row.
 
 ## Rules that must always hold
 1. A record is never called impossible while there's a day in its date that no other record rules out. Another record's partial date gets the same benefit of the doubt.
@@ -33,7 +34,7 @@
 - Specimens from one stop with the same trouble and the same corrections, for the same slips, share their advice. It shows the first one's neighbors, and those decide whether it says "no record is near it". If it has an empty side, those with other neighbors get their own lines.
 - A corrected date or number is marked "no record is near it", unless it has field numbers on both sides or a neighbor within 31 days and 500 km (for a number, within 10 numbers). A date isn't suggested if it has no neighbor, or only one that's more than 183 days away, even if a record beyond that neighbor could be nearer.
 - Where a record with a usable date and number has no series, its collector's numbers are taken to have restarted if more than ten stops are blamed, either in an unbroken run or as over a quarter of all stops, and ignoring the numbers clears more than ten. Then only that collector's travel is checked, the report says so, and the exit code is 1. Those counts leave out any date that's over 60 years from the middle one of the collector's unblamed records.
-- Names match whatever their case, periods and spacing, unless the aliases part them. Either column can: "Oberg" as a collector is parted from an alias "O. Berg" of someone else. But two such spellings in the collector column are always one person.
+- Names match whatever their case, periods and spacing, unless the aliases part them. A collector called "Oberg" is parted from an "O. Berg" that's someone else's alias. But if both are in the collector column, they're one person.
 - A blank name, "?", "-", "unknown", "anon", "anonymous", "illegible", "n/a", "NA", "NULL", "no data" and "s. coll." are nobody, and so is any of those inside one pair of square or round brackets. They match as other names do, so the initials "N. A." are nobody too. Their records aren't compared, unless an alias says whose they are. An alias for "illegible" says nothing about "[illegible]".
 - A name that would stand for two collectors with the same words is refused, as is an alias of an alias.
 - A party such as "Bates & Wallace" is a collector of its own, unless an alias says whose it is.

@@ -58,7 +58,7 @@ To turn the guess off, fill in `series` for all of that collector's records that
 The proofs begin with the records and aliases once they've been read, and end with each collector's findings before they're printed. They take as given the days that a date stands for, the distance between two places, how far the speeds let one go, which of two field numbers comes first, and which records are one stop. They cover a run that finishes, and don't rule out a crash.
 
 **Which records are compared**
-- A record that has a collector is listed under that collector's name, and under no other. Each name in the alias file, as it's written there, is looked up as the collector in its own row, whatever the other rows say. Matching other spellings, and telling which names are nobody, are only tested.
+- A record that has a collector is listed under that collector's name, and under no other. In an alias file that's accepted, looking up a name as it's written there gives the collector in its own row, whatever the other rows say. Which files are refused, matching spellings, telling which names are nobody, and giving each record the name that was looked up are only tested.
 - A collector's findings rest on all of the records in that list that have a usable date, and on no others.
 - Field numbers with the same prefix and series are compared, unless the findings say that they restarted, and then the rules below hold for travel alone. That never happens when one record or none would be blamed, or when all of the collector's records with a usable date and number have a series. Reading the `series` cell is only tested.
 
@@ -86,6 +86,6 @@ Much of this is tested on drawn catalogs of up to three collectors, with aliases
 - That each row is either compared with its collector's others or counted as not checked, and that each unusable cell is reported, as is a number with an unusual prefix, a record with a line break or a column that's passed over. A collector's only record with a usable date counts as not checked, which is how a misspelled name shows.
 - The printed report, the names that it gives to records, and the exit code. Each printed correction is put back into the catalog, for each specimen that it names, and has to fit.
 - Which of several records is shown as a neighbor, the sides that are printed for specimens that share their advice, and the order in which corrections are listed.
-- Size. A test runs 20,000 records, and another checks that unusable cells don't slow it much. By hand, 100,000 records by 100 collectors, with a slip in one of 50, took 7 seconds, and 20,000 by one collector took 14. The time grows with the square of one collector's records, and with the clashes: 3,000 wholly random ones took 43 seconds, and 20,000 whose numbers restart each year, with no `series` column, took 95.
+- Size. A test runs 20,000 records, and another checks that unusable cells don't slow it much. By hand, 100,000 records by 100 collectors, with a slip in one of 50, took 7 seconds, and 20,000 by one collector took 14. The time grows with the square of one collector's records, and with the clashes: 3,000 wholly random ones took 43 seconds, and 20,000 whose numbers restart each year, with no `series` column, took 95. With 1,000 wrong years among 20,000 in one series, it took 11.
 
 That it never changes a file is enforced by the limits in package.stet, which only let it read the files named on its command line.
