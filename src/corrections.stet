@@ -254,10 +254,12 @@ fn try_candidate(
   prove if has_records_around(context.witnesses, entry) {
     before is not none and after is not none
   } by {
+    // An earlier record with a higher number would have ruled out the day.
     prove every other in context.witnesses {
       if other.days.last < entry.days.first { could_precede(other, entry, day) }
     }
 
+    // So would a later one with a lower number.
     prove every other in context.witnesses {
       if other.days.first > entry.days.last { could_follow(other, entry, day) }
     }
