@@ -1,9 +1,10 @@
-// labelcheck CATALOG --speeds FILE [--aliases FILE]
+// labelcheck CATALOG --speeds FILE [--aliases FILE] [--periods FILE]
 import cli
 import io
 import system
 import ./aliases { Aliases }
 import ./catalog
+import ./periods { Periods }
 import ./report { Report }
 import ./sheet { Mistake }
 import ./speeds
@@ -14,6 +15,7 @@ data Options {
   catalog: cli.File,
   speeds: cli.File,    // travel speeds by era, in the columns from, to and km_per_day
   aliases: cli.File?,  // collectors' other names, in the columns alias and collector
+  periods: cli.File?,  // when collectors worked, in the columns collector, from and to
 }
 
 Options is cli.Cli { catalog as "CATALOG" }
@@ -35,7 +37,13 @@ fn check(options: Options) -> Report {
     Aliases.empty()
   }
 
-  report.check(eras, load(options.catalog, text => catalog.read(text, known)))
+  worked: Periods? = if options.periods is some(file) {
+    load(file, text => periods.read(text, known))
+  } else {
+    none
+  }
+
+  report.check(eras, load(options.catalog, text => catalog.read(text, known)), worked)
 }
 
 fn main() -> u8 {

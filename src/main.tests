@@ -732,3 +732,62 @@ test "a collector's only dated record is named as not checked" with scenarios {
     },
   )
 }
+
+// Runs at 600 km a day until 1899, and at 900 after that.
+fn run_with_periods(rows: [Str], periods_csv: Str, alias_rows: Str = "") -> CommandResult {
+  write_file("catalog", "{header}{rows.join("\n")}")
+  write_file("speeds", "from,to,km_per_day\n,1899,600\n1900,,900\n")
+  write_file("aliases", "alias,collector\n{alias_rows}")
+  write_file("periods", periods_csv)
+  run_command("catalog --speeds speeds --periods periods --aliases aliases")
+}
+
+fn expect_with_periods(
+  rows: [Str],
+  periods_csv: Str,
+  expected: CommandResult,
+  alias_rows: Str = "",
+) {
+  with_files(() => {
+    expect run_with_periods(rows, periods_csv, alias_rows) == expected
+  })
+}
+
+test "part of an area stops the check" with scenarios {
+  expect_with_periods(
+    [
+      "G1,Marlow,1893-04-20,-3.12,-60.02,",
+      "G2,Marlow,1893-06-20,-3.12,-60.02,",
+      "G3,Marlow,1893-08-20,-3.12,-60.02,",
+    ],
+    """
+      collector,from,to,latitude,longitude,within_km
+      Marlow,1880,1931,,,
+      Marlow,1893-04,1893-08,-3.1,-60.0,
+      """,
+    CommandResult {
+      exit_code: 2,
+      stderr: "labelcheck: periods: line 3: an area needs all of latitude, longitude and within_km\n",
+    },
+  )
+}
+
+test "the notes on periods name five and count the rest" with scenarios {
+  expect_with_periods(
+    [
+      "a,X,1901,0,0,", "b,Y,1901,0,0,", "c,X,1902,,,", "d,Y,1902,0,0,", "e,X,,0,0,",
+      "f,X,1903,0,0,", "g,Y,1903,0,0,", "h,Z,,0,0,",
+    ],
+    "collector,from,to\nZ,1900,1910\n{"W,1900,1910\n".repeat(7)}",
+    CommandResult {
+      stdout: """
+        8 records by 3 collectors: 0 probably wrong, 0 in doubt, 0 with unusable cells.
+        Not checked, with no date: e and h.
+        Travel not checked, with no coordinates: c.
+        No periods for the collector: a, b, c, d, f and 1 more.
+        Periods for nobody in the catalog: line 3, line 4, line 5, line 6, line 7 and 2 more.
+
+        """,
+    },
+  )
+}

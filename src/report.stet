@@ -5,6 +5,7 @@ import ./catalog { Catalog, Field, Record }
 import ./conflicts { Entry }
 import ./corrections { Correction }
 import ./findings { Finding, Suspect, group_alike, split_by_gaps }
+import ./periods { Periods }
 import ./speeds { Speeds }
 import ./wording { name, names }
 
@@ -23,7 +24,7 @@ pub fn Report.is_clean(self) -> Bool {
   @blamed == 0 and @in_doubt == 0 and @flawed == 0 and @restarts.is_empty()
 }
 
-pub fn check(speeds: Speeds, specimens: Catalog) -> Report {
+pub fn check(speeds: Speeds, specimens: Catalog, worked: Periods? = none) -> Report {
   var report = Report {}, repairs = Map<Size, List<Correction>>()
   for collector in specimens.collectors.sorted_by(collector => unicode.name_key(collector.name)) {
     review = findings.review(speeds, specimens.records, collector)
@@ -42,7 +43,7 @@ pub fn check(speeds: Speeds, specimens: Catalog) -> Report {
   }
 
   report.add_flaws(specimens.records, repairs)
-  report.add_summary(speeds, specimens)
+  report.add_summary(speeds, specimens, worked)
   report
 }
 
@@ -165,7 +166,7 @@ fn Report.add_flaws(edit self, records: [Record], repairs: Map<Size, List<Correc
   }
 }
 
-fn Report.add_summary(edit self, speeds: Speeds, specimens: Catalog) {
+fn Report.add_summary(edit self, speeds: Speeds, specimens: Catalog, worked: Periods?) {
   records = specimens.records
   credited = Set.of(specimens.collectors.flat_map(collector => collector.records))
   var no_collector = List<Size>(), no_date = List<Size>(), no_place = List<Size>()
@@ -190,6 +191,7 @@ fn Report.add_summary(edit self, speeds: Speeds, specimens: Catalog) {
   @add_note(records, "Not checked, with no other dated record by the collector", no_other)
   @add_note(records, "Travel not checked, with no coordinates", no_place)
   @add_note(records, "Travel not fully checked, with no speed for the date", no_speed)
+  if worked is some(given) { @add_period_notes(specimens, given) }
   @add_note(
     records,
     "Field number only compared with those that have its prefix",
@@ -202,6 +204,18 @@ fn Report.add_summary(edit self, speeds: Speeds, specimens: Catalog) {
   }
 
   if not @restarts.is_empty() { @add("Field numbers not checked: {@restarts.join("; ")}.") }
+}
+
+fn Report.add_period_notes(edit self, specimens: Catalog, worked: Periods) {
+  no_periods = specimens.collectors
+    .filter(collector => worked.of(collector).is_empty())
+    .flat_map(collector => collector.records)
+    .filter(position => specimens.records[position].entry() is not none)
+  @add_note(specimens.records, "No periods for the collector", no_periods.sorted())
+  strays = worked.stray_lines(specimens.collectors)
+  if not strays.is_empty() {
+    @add("Periods for nobody in the catalog: {wording.lines(strays)}.")
+  }
 }
 
 fn Report.add_note(edit self, records: [Record], note: Str, positions: [Size]) {

@@ -14,14 +14,18 @@ pub fn name(record: Record) -> Text {
   if record.shares_id { "{record.id} (line {record.line})" } else { record.id }
 }
 
-// Lists records as "A, B and C", and cuts a long list short.
 pub fn names(records: [Record], positions: [Size], conjunction: Str = "and") -> Text {
-  var parts = positions.first_items(most_names).map(position => name(records[position]))
-  if positions.size > most_names {
-    parts.push("{(positions.size - most_names).with_commas()} more")
-  }
+  list(positions, conjunction, position => name(records[position]))
+}
 
-  last = parts.pop() else panic("there's a record to name")
+pub fn lines(numbers: [Size]) -> Text { list(numbers, "and", number => "line {number}") }
+
+// Lists the items as "A, B and C", and cuts a long list short.
+fn list(items: [Size], conjunction: Str, name_of: fn(Size) -> Text) -> Text {
+  var parts = items.first_items(most_names).map(item => name_of(item))
+  if items.size > most_names { parts.push("{(items.size - most_names).with_commas()} more") }
+
+  last = parts.pop() else panic("there's something to name")
   if parts.is_empty() { last } else { "{parts.join(", ")} {conjunction} {last}" }
 }
 
