@@ -9,6 +9,9 @@ import ./sheet { Column, Mistake, Row }
 pub data Period { days: Span, days_text: Text, area: Area? }
 pub data Area { point: Place, point_text: Text, within_km: Km, within_text: Text }
 
+// How far outside the area a place is. That's 0 or less for one that's in it.
+pub fn Area.km_beyond(self, place: Place) -> Int { places.distance(place, @point) - @within_km }
+
 // `by_collector` has each collector's periods in the file's order, by the key of their usual name.
 // `owners` has each row's line and that key, which is none if the row's name is nobody's.
 pub type Periods { by_collector: Map<Text, List<Period>>, owners: List<(Size, Text?)> }
