@@ -1,8 +1,10 @@
 // Tries each slip on a record, and keeps those that would make it fit its collector's others.
 import ./catalog { Label, Record }
 import ./conflicts { Entry, is_numbered_before, km_between, ruled_out_days, rules_out }
+import ./coverage { has_covered_day, is_narrowed, narrow }
 import ./dates { Day, Span }
 import ./evidence { examine, fits_on, has_a_day }
+import ./periods { Period }
 import ./slips { Candidate, changes_one_field }
 import ./speeds { Speeds }
 
@@ -39,22 +41,29 @@ pub spec fn is_settled(speeds: Speeds, context: Context) -> Bool {
 
 pub spec fn is_partial(entry: Entry) -> Bool { entry.days.first < entry.days.last }
 
-// The record as corrected, a day that it could then be from, and its neighbors on that day.
+// The record as corrected and narrowed to its covered days, a day that it could then be from, and
+// its neighbors on that day.
 pub data Correction { candidate: Candidate, entry: Entry, day: Day, before: Entry?, after: Entry? }
 
-// The record, with the label that's suggested, has a day that none of the witnesses rules out.
+// The record, with the label that's suggested, has a covered day. From the first of those to the
+// last, it has a day that none of the witnesses rules out.
 pub spec fn is_sound(
   speeds: Speeds,
+  periods: [Period],
   witnesses: [Entry],
   record: Record,
   correction: Correction,
 ) -> Bool {
-  record.entry_with(correction.candidate.label) == correction.entry
+  record.entry_with(correction.candidate.label) is some(written)
+    and has_covered_day(periods, written)
+    and is_narrowed(periods, written, correction.entry)
     and fits_on(speeds, witnesses, correction.entry, correction.day)
 }
 
 // A range never gains more than 31 days, and one that couldn't be used gets at most 183 in all.
-spec fn keeps_range_short(typed: Label, corrected: Span) -> Bool {
+// That goes by the days as they're written.
+spec fn keeps_range_short(typed: Label, label: Label) -> Bool {
+  some(corrected) = label.date?.days() else return false
   some(date) = typed.date else return true
   if date.end is none { return true }
   match date.days() {
@@ -102,14 +111,15 @@ spec fn spares_partial_dates(speeds: Speeds, witnesses: [Entry], entry: Entry) -
 // All that's promised of one correction.
 pub spec fn is_good(
   speeds: Speeds,
+  periods: [Period],
   witnesses: [Entry],
   record: Record,
   correction: Correction,
 ) -> Bool {
   opaque
-  is_sound(speeds, witnesses, record, correction)
+  is_sound(speeds, periods, witnesses, record, correction)
     and changes_one_field(record.label, correction.candidate)
-    and keeps_range_short(record.label, correction.entry.days)
+    and keeps_range_short(record.label, correction.candidate.label)
     and overlooks_nobody(witnesses, correction)
     and spares_partial_dates(speeds, witnesses, correction.entry)
 }
@@ -118,17 +128,23 @@ pub spec fn is_good(
 // out of this, since whether it's suggested depends on how far off its neighbor is.
 spec fn must_be_suggested(
   speeds: Speeds,
+  periods: [Period],
   witnesses: [Entry],
   record: Record,
   candidate: Candidate,
 ) -> Bool {
   opaque
-  some(entry) = record.entry_with(candidate.label) else return false
+  some(written) = record.entry_with(candidate.label) else return false
   candidate.label.is_usable(candidate.field)
-    and keeps_range_short(record.label, entry.days)
-    and has_a_day(speeds, witnesses, entry)
-    and spares_partial_dates(speeds, witnesses, entry)
-    and (candidate.field != :date or has_records_around(witnesses, entry))
+    and keeps_range_short(record.label, candidate.label)
+    and has_covered_day(periods, written)
+    and every entry: Entry {
+      if is_narrowed(periods, written, entry) {
+        has_a_day(speeds, witnesses, entry)
+          and spares_partial_dates(speeds, witnesses, entry)
+          and (candidate.field != :date or has_records_around(witnesses, entry))
+      }
+    }
 }
 
 spec fn has_records_around(witnesses: [Entry], entry: Entry) -> Bool {
@@ -143,6 +159,7 @@ spec fn has_records_around(witnesses: [Entry], entry: Entry) -> Bool {
 // Of the slips that are tried, each one that has to be suggested is.
 pub spec fn misses_no_slip(
   speeds: Speeds,
+  periods: [Period],
   witnesses: [Entry],
   record: Record,
   found: [Correction],
@@ -150,7 +167,7 @@ pub spec fn misses_no_slip(
   opaque
   if slips.candidates(record.label) returns tried {
     every candidate in tried {
-      if must_be_suggested(speeds, witnesses, record, candidate) {
+      if must_be_suggested(speeds, periods, witnesses, record, candidate) {
         any correction in found { correction.candidate == candidate }
       }
     }
@@ -158,9 +175,17 @@ pub spec fn misses_no_slip(
 }
 
 // The likeliest comes first.
-pub fn find(speeds: Speeds, context: Context, record: Record) -> List<Correction> {
-  claim every correction in result { is_sound(speeds, context.witnesses, record, correction) }
-  claim every correction in result { keeps_range_short(record.label, correction.entry.days) }
+pub fn find(
+  speeds: Speeds,
+  periods: [Period],
+  context: Context,
+  record: Record,
+) -> List<Correction> {
+  claim every correction in result {
+    is_sound(speeds, periods, context.witnesses, record, correction)
+  }
+
+  claim every correction in result { keeps_range_short(record.label, correction.candidate.label) }
   claim every correction in result { overlooks_nobody(context.witnesses, correction) }
   claim if is_settled(speeds, context) {
     every correction in result {
@@ -168,14 +193,22 @@ pub fn find(speeds: Speeds, context: Context, record: Record) -> List<Correction
     }
   }
 
-  claim if is_settled(speeds, context) { misses_no_slip(speeds, context.witnesses, record, result) }
+  claim if is_settled(speeds, context) {
+    misses_no_slip(speeds, periods, context.witnesses, record, result)
+  }
 
   var found = List<Correction>()
   tried = slips.candidates(record.label)
   for done, candidate in tried {
     invariant every correction in found { changes_one_field(record.label, correction.candidate) }
-    invariant every correction in found { is_sound(speeds, context.witnesses, record, correction) }
-    invariant every correction in found { keeps_range_short(record.label, correction.entry.days) }
+    invariant every correction in found {
+      is_sound(speeds, periods, context.witnesses, record, correction)
+    }
+
+    invariant every correction in found {
+      keeps_range_short(record.label, correction.candidate.label)
+    }
+
     invariant every correction in found { overlooks_nobody(context.witnesses, correction) }
     invariant if is_settled(speeds, context) {
       every correction in found {
@@ -185,12 +218,12 @@ pub fn find(speeds: Speeds, context: Context, record: Record) -> List<Correction
 
     invariant every earlier in tried[..done] {
       if is_settled(speeds, context)
-          and must_be_suggested(speeds, context.witnesses, record, earlier) {
+          and must_be_suggested(speeds, periods, context.witnesses, record, earlier) {
         any correction in found { correction.candidate == earlier }
       }
     }
 
-    if try_candidate(speeds, context, record, candidate) is some(correction) {
+    if try_candidate(speeds, periods, context, record, candidate) is some(correction) {
       found.push(correction)
     }
   }
@@ -199,14 +232,21 @@ pub fn find(speeds: Speeds, context: Context, record: Record) -> List<Correction
 }
 
 // The corrections for just the record's cells that can't be used. The likeliest comes first.
-pub fn find_repairs(speeds: Speeds, context: Context, record: Record) -> List<Correction> {
+pub fn find_repairs(
+  speeds: Speeds,
+  periods: [Period],
+  context: Context,
+  record: Record,
+) -> List<Correction> {
   claim if is_settled(speeds, context) {
-    every correction in result { is_good(speeds, context.witnesses, record, correction) }
+    every correction in result {
+      is_good(speeds, periods, context.witnesses, record, correction)
+    }
   }
 
   found = slips.candidates(record.label)
     .filter(candidate => record.flaw(candidate.field) is not none)
-    .filter_map(candidate => try_candidate(speeds, context, record, candidate))
+    .filter_map(candidate => try_candidate(speeds, periods, context, record, candidate))
   ranked(found, record.label)
 }
 
@@ -215,21 +255,25 @@ fn ranked(found: [Correction], typed: Label) -> List<Correction> {
   claim every correction in found { result.has(correction) }
 
   found.sorted_by(correction => {
-    days = if typed.range() is none { 0 } else { correction.entry.days.size() }
+    days = if typed.range() is none { 0 } else { correction.written_days().size() }
     (not correction.is_borne_out(), days, correction.mean_km())
   })
 }
 
 fn try_candidate(
   speeds: Speeds,
+  periods: [Period],
   context: Context,
   record: Record,
   candidate: Candidate,
 ) -> Correction? {
-  claim if result is some(correction) { is_sound(speeds, context.witnesses, record, correction) }
+  claim if result is some(correction) {
+    is_sound(speeds, periods, context.witnesses, record, correction)
+  }
+
   claim if result is some(correction) {
     correction.candidate == candidate
-      and keeps_range_short(record.label, correction.entry.days)
+      and keeps_range_short(record.label, correction.candidate.label)
       and overlooks_nobody(context.witnesses, correction)
   }
 
@@ -238,14 +282,15 @@ fn try_candidate(
   }
 
   claim if is_settled(speeds, context)
-      and must_be_suggested(speeds, context.witnesses, record, candidate) {
+      and must_be_suggested(speeds, periods, context.witnesses, record, candidate) {
     result is not none
   }
 
   // A value that can't be used would fit only because it says nothing.
   if not candidate.label.is_usable(candidate.field) { return none }
-  entry = try record.entry_with(candidate.label)
-  if is_stretched(record.label, entry.days) { return none }
+  written = try record.entry_with(candidate.label)
+  if is_stretched(record.label, written.days) { return none }
+  entry = try narrow(periods, written)
   :possible(day) = examine(speeds, context.witnesses, entry) else return none
   if crowds_out_another(speeds, context, entry) { return none }
   (before, after) = neighbors(context.witnesses, entry, day)
@@ -316,6 +361,10 @@ fn neighbors(witnesses: [Entry], entry: Entry, day: Day) -> (Entry?, Entry?) {
     )
     .min_by(other => (other.days.last, other.number?.value else 0))
   (before, after)
+}
+
+fn Correction.written_days(self) -> Span {
+  @candidate.label.date?.days() else panic("a correction has a usable date")
 }
 
 fn Correction.sides(self) -> List<Entry> { [@before, @after].filter_map(side => side) }

@@ -4,7 +4,11 @@ import ./samples { DateSketch, Sketch, catalog_of, small_world_speeds, steady }
 
 // The collector also has records from the first and last days that there are, and from `others`.
 // They're all at one place and have no numbers, so every date fits.
-fn corrections_for(date: Str, others: [Str] = []) -> (Record, List<Correction>) {
+fn corrections_for(
+  date: Str,
+  others: [Str] = [],
+  periods: [Period] = [],
+) -> (Record, List<Correction>) {
   var lines = "id,X,{date},1,2,13\nid,X,0001-01-01,1,2,\nid,X,9999-12-31,1,2,\n"
   for other in others { lines.add("id,X,{other},1,2,\n") }
   records = catalog.read(
@@ -12,7 +16,7 @@ fn corrections_for(date: Str, others: [Str] = []) -> (Record, List<Correction>) 
     Aliases.empty(),
   ).records
   context = Context { witnesses: records[1..].filter_map(record => record.entry()), settled: [] }
-  (records[0], find(steady(5000), context, records[0]))
+  (records[0], find(steady(5000), periods, context, records[0]))
 }
 
 fn is_offered(typed: Str, corrected: Str) -> Bool {
@@ -66,6 +70,26 @@ test "only a range's corrections are ordered by their days" (
   expect ranks.is_sorted()
 }
 
+test "periods only take corrections away, since a range is measured as it's written" (
+  sketch: DateSketch,
+) {
+  // One day of each month is covered, so that every range would be short if only those counted.
+  var periods = List<Period>()
+  for year in 1892..=1905 {
+    for month in 1..=12 {
+      days = dates.parse("{year}-{month}-15")?.days() else panic("it's a date")
+      periods.push(Period { days, days_text: "", area: none })
+    }
+  }
+
+  typed = sketch.typed().text()
+  expected = corrections_for(typed).1.map(correction => correction.candidate).filter(candidate => {
+    candidate.label.date?.days() is some(days) and periods.any(one => days.has(one.days.first))
+  })
+
+  expect corrections_for(typed, [], periods).1.map(correction => correction.candidate) == expected
+}
+
 // Written from the rule's words. Of two that are alike in date and number, the first is taken.
 fn model_neighbors(speeds: Speeds, witnesses: [Entry], entry: Entry) -> (Entry?, Entry?) {
   day = List.filled_by(entry.days.size(), at => entry.days.first + at).first_where(day => {
@@ -108,7 +132,7 @@ fn number_lead(a: Entry, b: Entry) -> Int {
 test "a record is a neighbor however exact its date is" (subject: Sketch, others: List<Sketch>) {
   records = catalog_of([subject] + others).records
   witnesses = records[1..].filter_map(record => record.entry())
-  for correction in find(small_world_speeds(), Context { witnesses, settled: [] }, records[0]) {
+  for correction in find(small_world_speeds(), [], Context { witnesses, settled: [] }, records[0]) {
     expect (correction.before, correction.after)
       == model_neighbors(small_world_speeds(), witnesses, correction.entry)
   }

@@ -4,6 +4,7 @@ import ./catalog { Collector, Record }
 import ./conflicts { Entry }
 import ./corrections { Correction, is_good, misses_no_slip }
 import ./evidence { Objection }
+import ./periods { Period }
 import ./restarts { Judged, as_compared }
 import ./speeds { Speeds }
 import ./verdicts { is_fair }
@@ -42,6 +43,7 @@ spec fn is_about(records: [Record], collector: Collector, judged: Judged) -> Boo
 // The suspect has the verdict that it's reported with, and all of its corrections and no others.
 spec fn is_due(
   speeds: Speeds,
+  periods: [Period],
   records: [Record],
   judged: Judged,
   suspect: Suspect,
@@ -57,12 +59,15 @@ spec fn is_due(
       else => false
     }
   })
-    and (every correction in suspect.corrections { is_good(speeds, others, record, correction) })
-    and misses_no_slip(speeds, others, record, suspect.corrections)
+    and (every correction in suspect.corrections {
+      is_good(speeds, periods, others, record, correction)
+    })
+    and misses_no_slip(speeds, periods, others, record, suspect.corrections)
 }
 
 spec fn are_good_repairs(
   speeds: Speeds,
+  periods: [Period],
   records: [Record],
   judged: Judged,
   position: Size,
@@ -70,11 +75,16 @@ spec fn are_good_repairs(
 ) -> Bool {
   opaque
   records.get(position) is some(record) and every correction in found {
-    is_good(speeds, witnesses_for(judged, none), record, correction)
+    is_good(speeds, periods, witnesses_for(judged, none), record, correction)
   }
 }
 
-pub fn review(speeds: Speeds, records: [Record], collector: Collector) -> Review {
+pub fn review(
+  speeds: Speeds,
+  periods: [Period],
+  records: [Record],
+  collector: Collector,
+) -> Review {
   proved require every at, record in records { record.position == at }
   claim is_about(records, collector, result.judged)
   claim result.judged
@@ -92,7 +102,7 @@ pub fn review(speeds: Speeds, records: [Record], collector: Collector) -> Review
   // Whoever is reported should be, and whoever doesn't fit is reported.
   claim every finding in result.findings {
     every suspect in finding.suspects() {
-      is_due(speeds, records, result.judged, suspect, finding is :blame(_))
+      is_due(speeds, periods, records, result.judged, suspect, finding is :blame(_))
     }
   }
 
@@ -103,14 +113,14 @@ pub fn review(speeds: Speeds, records: [Record], collector: Collector) -> Review
   }
 
   claim every position, found in result.repairs {
-    are_good_repairs(speeds, records, result.judged, position, found)
+    are_good_repairs(speeds, periods, records, result.judged, position, found)
   }
 
   judged =
     restarts.judge(speeds, dated_entries(records, collector), lacks_a_series(records, collector))
-  (blamed, doubted) = suspects_in(speeds, records, judged)
+  (blamed, doubted) = suspects_in(speeds, periods, records, judged)
   findings = findings_of(blamed, doubted)
-  repairs = repairs_for(speeds, records, collector, judged)
+  repairs = repairs_for(speeds, periods, records, collector, judged)
   Review { judged, findings, repairs }
 }
 
@@ -140,12 +150,13 @@ fn lacks_a_series(records: [Record], collector: Collector) -> Bool {
 // Returns those that are blamed, and those in doubt.
 fn suspects_in(
   speeds: Speeds,
+  periods: [Period],
   records: [Record],
   judged: Judged,
 ) -> (List<Suspect>, List<Suspect>) {
   proved require is_fair(speeds, judged.entries, judged.judgment)
-  claim every suspect in result.0 { is_due(speeds, records, judged, suspect, true) }
-  claim every suspect in result.1 { is_due(speeds, records, judged, suspect, false) }
+  claim every suspect in result.0 { is_due(speeds, periods, records, judged, suspect, true) }
+  claim every suspect in result.1 { is_due(speeds, periods, records, judged, suspect, false) }
   claim every at, entry in judged.entries {
     judged.judgment.verdicts[at] is :fits(_)
       or has_entry(result.0, entry)
@@ -160,7 +171,7 @@ fn suspects_in(
     suspect = Suspect {
       entry,
       cited,
-      corrections: corrections.find(speeds, context, records[entry.record]),
+      corrections: corrections.find(speeds, periods, context, records[entry.record]),
     }
 
     if verdict is :blamed(_) { blamed.push(suspect) } else { doubted.push(suspect) }
@@ -191,13 +202,14 @@ fn findings_of(blamed: [Suspect], doubted: [Suspect]) -> List<Finding> {
 
 fn repairs_for(
   speeds: Speeds,
+  periods: [Period],
   records: [Record],
   collector: Collector,
   judged: Judged,
 ) -> Map<Size, List<Correction>> {
   proved require is_fair(speeds, judged.entries, judged.judgment)
   claim every position, found in result {
-    are_good_repairs(speeds, records, judged, position, found)
+    are_good_repairs(speeds, periods, records, judged, position, found)
   }
 
   context = context_for(speeds, judged, none)
@@ -205,7 +217,7 @@ fn repairs_for(
   for position in collector.records {
     record = records[position]
     if record.is_flawed() {
-      repairs[position] = corrections.find_repairs(speeds, context, record)
+      repairs[position] = corrections.find_repairs(speeds, periods, context, record)
     }
   }
 

@@ -6,7 +6,7 @@ fn advice(rows: [Str], position: Size) -> Text {
   lines = rows.map(row => "id,X,{row}\n").join("")
   specimens =
     catalog.read("id,collector,date,latitude,longitude,field_number\n{lines}", Aliases.empty())
-  suspects = review(steady(100), specimens.records, specimens.collectors[0]).findings
+  suspects = review(steady(100), [], specimens.records, specimens.collectors[0]).findings
     .flat_map(finding => copy finding.suspects())
   suspect =
     suspects.first_where(suspect => suspect.entry.record == position) else return "not a suspect"
@@ -82,7 +82,7 @@ test "a long unbroken run of wrong numbers is a restart, and a short one is slip
   for year in 1801..=1900 { text.add("id,X,{year}-05-01,,,{year - 1800}\n") }
   for day in 1..=restarted { text.add("id,X,1901-05-{day},,,{day}\n") }
   specimens = catalog.read(text, Aliases.empty())
-  reviewed = review(steady(100), specimens.records, specimens.collectors[0])
+  reviewed = review(steady(100), [], specimens.records, specimens.collectors[0])
   expect (reviewed.judged.restart?.size else 0, reviewed.findings.size)
     == if restarted == 11 { (11, 0) } else { (0, 10) }
 }
@@ -96,7 +96,8 @@ test "the order of two rows with one date and number doesn't decide whether ther
   for day in 1..=11 { text.add("id,X,1901-05-{day},0,0,{day}\n") }
   if not is_first { text.add(other_series) }
   specimens = catalog.read(text, Aliases.empty())
-  expect review(steady(100), specimens.records, specimens.collectors[0]).judged.restart?.size == 11
+  expect review(steady(100), [], specimens.records, specimens.collectors[0]).judged.restart?.size
+    == 11
 }
 
 test "scattered dates in the wrong century are slips, and not a restart" {
@@ -107,7 +108,7 @@ test "scattered dates in the wrong century are slips, and not a restart" {
   }
 
   specimens = catalog.read(text, Aliases.empty())
-  reviewed = review(steady(100), specimens.records, specimens.collectors[0])
+  reviewed = review(steady(100), [], specimens.records, specimens.collectors[0])
   expect reviewed.judged.restart is none
   expect reviewed.findings.size == 11 and reviewed.findings.all(finding => finding is :blame(_))
 }

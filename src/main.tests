@@ -791,3 +791,48 @@ test "the notes on periods name five and count the rest" with scenarios {
     },
   )
 }
+
+test "corrections and repairs stay within the periods" with scenarios {
+  expect_with_periods(
+    [
+      "K1,Lindqvist,1911-08-14,59.86,17.64,",
+      "K2,Lindqvist,1911-08-14,-1.29,36.82,",
+      "K3,Lindqvist,1911-25-07,59.86,17.64,",
+      "K4,Lindqvist,1911-25-03,59.86,17.64,",
+    ],
+    """
+      collector,from,to
+      Lindqvist,1911-07,1911-12
+      """,
+    CommandResult {
+      exit_code: 1,
+      stdout: """
+        == Lindqvist ==
+
+        Either could be wrong: K1 or K2
+          | K1  line 2  1911-08-14  59.86, 17.64
+          | K2  line 3  1911-08-14  -1.29, 36.82
+          K1 is 7,000 km from K2, but their dates allow only 900 km.
+          Nothing rules out date 1911-07-14 (Roman month misread) for K1, but no record is near it.
+          Nothing rules out date 1911-07-14 (Roman month misread) for K2, but no record is near it.
+
+        == Cells that couldn't be used ==
+
+        Needs a look: K3
+          | K3  line 4  1911-25-07  59.86, 17.64
+          The date isn't on the calendar.
+          K3 would fit with date 1911-07-25 (day and month swapped).
+              before: no record
+              after:  K1, 1911-08-14, 0 km away
+
+        Needs a look: K4
+          | K4  line 5  1911-25-03  59.86, 17.64
+          The date isn't on the calendar.
+
+        4 records by 1 collector: 0 probably wrong, 2 in doubt, 2 with unusable cells.
+        Not checked, with no date: K3 and K4.
+
+        """,
+    },
+  )
+}

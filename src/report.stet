@@ -27,7 +27,8 @@ pub fn Report.is_clean(self) -> Bool {
 pub fn check(speeds: Speeds, specimens: Catalog, worked: Periods? = none) -> Report {
   var report = Report {}, repairs = Map<Size, List<Correction>>()
   for collector in specimens.collectors.sorted_by(collector => unicode.name_key(collector.name)) {
-    review = findings.review(speeds, specimens.records, collector)
+    periods = worked?.of(collector) else []
+    review = findings.review(speeds, periods, specimens.records, collector)
     if review.judged.restart is not none or not review.findings.is_empty() {
       report.add_heading(collector.name)
     }
