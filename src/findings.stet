@@ -3,6 +3,8 @@ import graph { UnionFind }
 import ./catalog { Collector, Record }
 import ./conflicts { Entry }
 import ./corrections { Correction, is_good, misses_no_slip }
+import ./coverage { has_covered_day, is_narrowed, narrow }
+import ./dates { Day }
 import ./evidence { Objection }
 import ./periods { Period }
 import ./restarts { Judged, as_compared }
@@ -13,12 +15,14 @@ import ./witnesses { context_for, witnesses_for }
 // A record that's impossible, the evidence against it, and what would put it right.
 pub data Suspect { entry: Entry, cited: List<Objection>, corrections: List<Correction> }
 
-// In a doubt, nobody is blamed. It has all of the suspects that cite each other.
-pub type Finding = blame(List<Suspect>) | doubt(List<Suspect>)
+pub type Finding =
+  | uncovered(List<Suspect>)  // They have no covered day, and are blamed with nothing cited.
+  | blame(List<Suspect>)
+  | doubt(List<Suspect>)  // Nobody is blamed. It has all of the suspects that cite each other.
 
 pub fn Finding.suspects(self) -> [Suspect] {
   match self {
-    :blame(suspects) | :doubt(suspects) => suspects
+    :uncovered(suspects) | :blame(suspects) | :doubt(suspects) => suspects
   }
 }
 
@@ -26,18 +30,46 @@ pub fn Finding.suspects(self) -> [Suspect] {
 // such as a 25th month, by the position of their record.
 pub data Review { judged: Judged, findings: List<Finding>, repairs: Map<Size, List<Correction>> }
 
-// The entries are just the collector's own records that have a date.
-spec fn is_about(records: [Record], collector: Collector, judged: Judged) -> Bool {
+// The entries are just the collector's own records that have a covered day, each from its first
+// such day to its last.
+spec fn is_about(
+  periods: [Period],
+  records: [Record],
+  collector: Collector,
+  judged: Judged,
+) -> Bool {
   (every position in collector.records {
-    if records.get(position)?.entry() is some(own) {
-      judged.entries.has(as_compared(own, judged.restart))
+    if records.get(position)?.entry() is some(own) and has_covered_day(periods, own) {
+      any entry in judged.entries {
+        is_narrowed(periods, as_compared(own, judged.restart), entry)
+      }
     }
   })
     and every entry in judged.entries {
       collector.records.has(entry.record)
         and records.get(entry.record)?.entry() is some(own)
-        and entry == as_compared(own, judged.restart)
+        and has_covered_day(periods, own)
+        and is_narrowed(periods, as_compared(own, judged.restart), entry)
     }
+}
+
+// The suspect has no covered day, and has all of its corrections and no others.
+spec fn is_due_as_uncovered(
+  speeds: Speeds,
+  periods: [Period],
+  records: [Record],
+  judged: Judged,
+  suspect: Suspect,
+) -> Bool {
+  opaque
+  some(record) = records.get(suspect.entry.record) else return false
+  others = witnesses_for(judged, none)
+  record.entry() == suspect.entry
+    and not has_covered_day(periods, suspect.entry)
+    and (every correction in suspect.corrections {
+      is_good(speeds, periods, others, record, correction)
+    })
+    and misses_no_slip(speeds, periods, others, record, suspect.corrections)
 }
 
 // The suspect has the verdict that it's reported with, and all of its corrections and no others.
@@ -86,23 +118,36 @@ pub fn review(
   collector: Collector,
 ) -> Review {
   proved require every at, record in records { record.position == at }
-  claim is_about(records, collector, result.judged)
-  claim result.judged
-    == restarts.judge(speeds, dated_entries(records, collector), lacks_a_series(records, collector))
+  claim is_about(periods, records, collector, result.judged)
+  claim result.judged == judge(speeds, periods, records, covered(periods, records, collector))
   claim is_fair(speeds, result.judged.entries, result.judged.judgment)
   claim result.judged.judgment == verdicts.judge(speeds, result.judged.entries)
 
   // If all of the numbers have a series, they're checked, however many are wrong.
   claim result.judged.restart is none or any position in collector.records {
     records.get(position) is some(record)
-      and record.entry()?.number is not none
+      and record.entry() is some(own)
+      and own.number is not none
+      and has_covered_day(periods, own)
       and not record.has_series
   }
 
   // Whoever is reported should be, and whoever doesn't fit is reported.
   claim every finding in result.findings {
     every suspect in finding.suspects() {
-      is_due(speeds, periods, records, result.judged, suspect, finding is :blame(_))
+      if finding is :uncovered(_) {
+        is_due_as_uncovered(speeds, periods, records, result.judged, suspect)
+      } else {
+        is_due(speeds, periods, records, result.judged, suspect, finding is :blame(_))
+      }
+    }
+  }
+
+  claim every position in collector.records {
+    if records.get(position)?.entry() is some(own) and not has_covered_day(periods, own) {
+      any finding in result.findings {
+        finding is :uncovered(_) and has_entry(finding.suspects(), own)
+      }
     }
   }
 
@@ -116,35 +161,93 @@ pub fn review(
     are_good_repairs(speeds, periods, records, result.judged, position, found)
   }
 
-  judged =
-    restarts.judge(speeds, dated_entries(records, collector), lacks_a_series(records, collector))
+  judged = judge(speeds, periods, records, covered(periods, records, collector))
+  uncovered = uncovered_suspects(speeds, periods, records, collector, judged)
   (blamed, doubted) = suspects_in(speeds, periods, records, judged)
-  findings = findings_of(blamed, doubted)
+  findings = findings_of(uncovered, blamed, doubted)
   repairs = repairs_for(speeds, periods, records, collector, judged)
   Review { judged, findings, repairs }
 }
 
-fn dated_entries(records: [Record], collector: Collector) -> List<Entry> {
+// The positions of the collector's records that have a covered day. No other has a say in who is
+// blamed.
+fn covered(periods: [Period], records: [Record], collector: Collector) -> List<Size> {
+  collector.records.filter(position => {
+    records[position].entry() is some(own) and narrow(periods, own) is not none
+  })
+}
+
+fn judge(speeds: Speeds, periods: [Period], records: [Record], positions: [Size]) -> Judged {
   proved require every at, record in records { record.position == at }
-  claim every position in collector.records {
-    if records.get(position)?.entry() is some(own) { result.has(own) }
+
+  entries = dated_entries(periods, records, positions)
+  restarts.judge(speeds, entries, lacks_a_series(records, positions))
+}
+
+// They're in order of date, and each is narrowed to its covered days.
+pub fn dated_entries(periods: [Period], records: [Record], positions: [Size]) -> List<Entry> {
+  proved require every at, record in records { record.position == at }
+  claim every position in positions {
+    if records.get(position)?.entry() is some(own) and has_covered_day(periods, own) {
+      any entry in result { is_narrowed(periods, own, entry) }
+    }
   }
 
   claim every entry in result {
-    collector.records.has(entry.record) and records.get(entry.record)?.entry() == entry
+    positions.has(entry.record)
+      and records.get(entry.record)?.entry() is some(own)
+      and has_covered_day(periods, own)
+      and is_narrowed(periods, own, entry)
   }
 
-  collector.records
-    .filter_map(position => records[position].entry())
-    .sorted_by(entry => (entry.days.first, entry.days.last, entry.number?.value else 0))
+  positions
+    .filter_map(position => narrow(periods, try records[position].entry()))
+    .sorted_by(entry => date_order(entry))
+}
+
+fn date_order(entry: Entry) -> (Day, Day, Int) {
+  (entry.days.first, entry.days.last, entry.number?.value else 0)
 }
 
 // Only then could the numbers have restarted without the catalog saying so.
-fn lacks_a_series(records: [Record], collector: Collector) -> Bool {
-  collector.records.any(position => {
+fn lacks_a_series(records: [Record], positions: [Size]) -> Bool {
+  positions.any(position => {
     record = records[position]
     not record.has_series and record.entry()?.number is not none
   })
+}
+
+fn uncovered_suspects(
+  speeds: Speeds,
+  periods: [Period],
+  records: [Record],
+  collector: Collector,
+  judged: Judged,
+) -> List<Suspect> {
+  proved require every at, record in records { record.position == at }
+  proved require is_fair(speeds, judged.entries, judged.judgment)
+  claim every suspect in result {
+    is_due_as_uncovered(speeds, periods, records, judged, suspect)
+  }
+
+  claim every position in collector.records {
+    if records.get(position)?.entry() is some(own) and not has_covered_day(periods, own) {
+      has_entry(result, own)
+    }
+  }
+
+  // No record in doubt is at their stops, since it has a covered day. So none is left out.
+  context = context_for(speeds, judged, none)
+  var suspects = List<Suspect>()
+  for position in collector.records {
+    record = records[position]
+    entry = record.entry() else continue
+    if narrow(periods, entry) is not none { continue }
+    found = corrections.find(speeds, periods, context, record)
+    suspects.push(Suspect { entry, cited: [], corrections: found })
+  }
+
+  suspects.sorted_by(suspect => date_order(suspect.entry))
 }
 
 // Returns those that are blamed, and those in doubt.
@@ -180,10 +283,20 @@ fn suspects_in(
   (blamed, doubted)
 }
 
-fn findings_of(blamed: [Suspect], doubted: [Suspect]) -> List<Finding> {
+fn findings_of(uncovered: [Suspect], blamed: [Suspect], doubted: [Suspect]) -> List<Finding> {
   claim every finding in result {
     every suspect in finding.suspects() {
-      if finding is :blame(_) { is_among(suspect, blamed) } else { is_among(suspect, doubted) }
+      match finding {
+        :uncovered(_) => is_among(suspect, uncovered)
+        :blame(_) => is_among(suspect, blamed)
+        :doubt(_) => is_among(suspect, doubted)
+      }
+    }
+  }
+
+  claim every suspect in uncovered {
+    any finding in result {
+      finding is :uncovered(_) and has_entry(finding.suspects(), suspect.entry)
     }
   }
 
@@ -195,9 +308,10 @@ fn findings_of(blamed: [Suspect], doubted: [Suspect]) -> List<Finding> {
     any finding in result { has_entry(finding.suspects(), suspect.entry) }
   }
 
+  set_aside = group_alike(uncovered).map(group => Finding.uncovered(group))
   blames = group_alike(blamed).map(group => Finding.blame(group))
   doubts = group_linked(doubted).map(group => Finding.doubt(group))
-  (blames + doubts).sorted_by(finding => finding.suspects()[0].entry.days.first)
+  (set_aside + blames + doubts).sorted_by(finding => finding.suspects()[0].entry.days.first)
 }
 
 fn repairs_for(

@@ -836,3 +836,136 @@ test "corrections and repairs stay within the periods" with scenarios {
     },
   )
 }
+
+test "records after their collector's death are blamed, under any alias" with scenarios {
+  expect_with_periods(
+    [
+      "C1,E. Marlow,1893-05-01,-3.12,-60.02,",
+      "C2,E. Marlow,1893-05-02,-3.12,-60.02,",
+      "C3,E. Marlow,1993-05-03,-3.28,-60.19,",
+      "C4,E. Marlow,1993-05-03,-3.28,-60.19,",
+      "C5,E. Marlow,1893-05-04,-3.3,-60.62,",
+    ],
+    """
+      collector,from,to
+      "Marlow, E.",1880,1931
+      """,
+    CommandResult {
+      exit_code: 1,
+      stdout: """
+        == Edith Marlow ==
+
+        Probably wrong: C3 and C4
+          | C3  line 4  1993-05-03  -3.28, -60.19
+          | C4  line 5  1993-05-03  -3.28, -60.19
+          C3 is outside its collector's periods. The nearest is 1880 to 1931.
+          C3 and C4 would fit with date 1893-05-03 (wrong century).
+              before: C2, 1893-05-02, 25 km away
+              after:  C5, 1893-05-04, 47 km away
+
+        5 records by 1 collector: 2 probably wrong, 0 in doubt, 0 with unusable cells.
+
+        """,
+    },
+    "E. Marlow,Edith Marlow\n\"Marlow, E.\",Edith Marlow\n",
+  )
+}
+
+test "of two periods that are as near, the first row's is named" with scenarios {
+  expect_with_periods(
+    [
+      "G1,Marlow,1893-04-20,-3.12,-60.02,",
+      "G2,Marlow,1893-06-20,-3.12,-60.02,",
+      "G3,Marlow,1893-08-20,-3.12,-60.02,",
+    ],
+    """
+      collector,from,to
+      Marlow,11.viii.1893,1893-09
+      Marlow,1893-03,1893-04-29
+      """,
+    CommandResult {
+      exit_code: 1,
+      stdout: """
+        == Marlow ==
+
+        Probably wrong: G2
+          | G2  line 3  1893-06-20  -3.12, -60.02
+          G2 is outside its collector's periods. The nearest is 11.viii.1893 to 1893-09.
+          G2 would fit with date 1893-04-20 (Roman month misread).
+              before: G1, 1893-04-20, 0 km away
+              after:  G3, 1893-08-20, 0 km away
+
+        3 records by 1 collector: 1 probably wrong, 0 in doubt, 0 with unusable cells.
+
+        """,
+    },
+  )
+}
+
+test "a lone record counts as checked if its collector has periods" with scenarios {
+  expect_with_periods(
+    [
+      "P1,Marlow,1880-01-01,51.5,-0.1,1",
+      "P2,Marlow,1899-12-31,51.5,-0.1,2",
+      "P3,Okafor,1895,6.45,3.39,",
+      "P4,Lindqvist,1911-08-14,59.86,17.64,",
+      "P5,unknown,1902,48.21,16.37,",
+      "P6,Marlow,1899-12-31/1900-01-05,51.5,-0.1,X-3",
+    ],
+    """
+      Collector,From,To,source
+      marlow,1880,1899,obituary
+      Okafor,1885,1895-01-01,
+      Lindquist,1900,1905,
+      unknown,1800,1801,
+      """,
+    CommandResult {
+      stdout: """
+        6 records by 3 collectors: 0 probably wrong, 0 in doubt, 0 with unusable cells.
+        Not checked, with no collector: P5.
+        Not checked, with no other dated record by the collector: P4.
+        No periods for the collector: P4.
+        Periods for nobody in the catalog: line 4 and line 5.
+        Field number only compared with those that have its prefix: P6.
+
+        """,
+    },
+  )
+}
+
+test "of the areas for a record's days, the one that it misses by least is named" with scenarios {
+  with_files(() => {
+    // The second area's point is the nearest, and the last two are each missed by 111 km.
+    result = run_with_periods(["a,X,1893-05,0,0,"], """
+      collector,from,to,latitude,longitude,within_km
+      X,1893-06,1893-06,0,0,5
+      X,1893,1893,0,5,100
+      X,1893-04,1.v.1893,0.0,10.0,1000
+      X,1893-05,1893-05,0,-10,1000
+      """)
+    expect result.stdout.contains(
+      "\n  a is 1,111 km from 0.0, 10.0, but the period 1893-04 to 1.v.1893 allows only 1000 km.\n"
+    )
+  })
+}
+
+test "a record with no covered day doesn't turn on the guess at restarts" with scenarios {
+  with_files(() => {
+    _ = run_with_periods([], "collector,from,to\nMarlow,1880,1931\n")
+    write_file("catalog", "{with_wrong_years("A")}late,Marlow,1993-06-18,-3,-60,49,\n")
+    result = run_command("catalog --speeds speeds --periods periods")
+    expect result.stdout.ends_with("12 probably wrong, 0 in doubt, 0 with unusable cells.\n")
+  })
+}
+
+test "a record with no covered day still gets the notes on its cells" with scenarios {
+  with_files(() => {
+    rows = ["a,X,1893,0,0,1", "b,X,1894,0,0,2", "c,X,1993,,,B3"]
+    expect run_with_periods(rows, "collector,from,to\nX,1880,1931\n").stdout.ends_with("""
+      1 probably wrong, 0 in doubt, 0 with unusable cells.
+      Travel not checked, with no coordinates: c.
+      Field number only compared with those that have its prefix: c.
+
+      """)
+  })
+}

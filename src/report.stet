@@ -5,7 +5,7 @@ import ./catalog { Catalog, Field, Record }
 import ./conflicts { Entry }
 import ./corrections { Correction }
 import ./findings { Finding, Suspect, group_alike, split_by_gaps }
-import ./periods { Periods }
+import ./periods { Period, Periods }
 import ./speeds { Speeds }
 import ./wording { name, names }
 
@@ -17,7 +17,7 @@ pub type Report {
   flawed: Int = 0,
   restarts: List<Text> = [],     // The collectors whose field numbers were ignored
   odd_numbers: List<Size> = [],  // The records without their collector's usual prefix
-  alone: Set<Size> = Set(),      // The records that are their collector's only dated one
+  alone: Set<Size> = Set(),      // The records with no other dated one or period to go by
 }
 
 pub fn Report.is_clean(self) -> Bool {
@@ -37,10 +37,17 @@ pub fn check(speeds: Speeds, specimens: Catalog, worked: Periods? = none) -> Rep
       report.add_restart(collector.name, names(specimens.records, examples))
     }
 
-    for finding in review.findings { report.add_finding(speeds, specimens.records, finding) }
+    for finding in review.findings {
+      report.add_finding(speeds, periods, specimens.records, finding)
+    }
+
     for position, found in review.repairs { repairs[position] = found }
-    report.odd_numbers.append(without_usual_prefix(specimens.records, review.judged.entries))
-    if review.judged.entries is [only] { report.alone.add(only.record) }
+    if review.judged.restart is none {
+      as_typed = findings.dated_entries([], specimens.records, collector.records)
+      report.odd_numbers.append(without_usual_prefix(specimens.records, as_typed))
+    }
+
+    if periods.is_empty() and review.judged.entries is [only] { report.alone.add(only.record) }
   }
 
   report.add_flaws(specimens.records, repairs)
@@ -73,7 +80,13 @@ fn Report.add_restart(edit self, collector: Str, examples: Str) {
   @add("")
 }
 
-fn Report.add_finding(edit self, speeds: Speeds, records: [Record], finding: Finding) {
+fn Report.add_finding(
+  edit self,
+  speeds: Speeds,
+  periods: [Period],
+  records: [Record],
+  finding: Finding,
+) {
   suspects = finding.suspects()
   var shown = Set.of(suspects.map(suspect => suspect.entry.record))
   for suspect in suspects {
@@ -81,7 +94,7 @@ fn Report.add_finding(edit self, speeds: Speeds, records: [Record], finding: Fin
   }
 
   match finding {
-    :blame(_) => {
+    :uncovered(_) | :blame(_) => {
       @blamed += suspects.size
       @add("Probably wrong: {names(records, suspects.map(suspect => suspect.entry.record))}")
     }
@@ -93,6 +106,10 @@ fn Report.add_finding(edit self, speeds: Speeds, records: [Record], finding: Fin
   }
 
   @add_table(records, shown.keys())
+  if finding is :uncovered(_) {
+    @add("  {wording.uncovered(periods, records, suspects[0].entry)}")
+  }
+
   @add_reasons(speeds, records, suspects)
   for group in group_alike(suspects).flat_map(alike => split_by_gaps(alike)) {
     who = names(records, group.map(suspect => suspect.entry.record))

@@ -5,6 +5,8 @@ import ./conflicts { Entry, is_numbered_before, km_between }
 import ./corrections { Correction }
 import ./dates { Span }
 import ./evidence { Objection }
+import ./periods { Period }
+import ./places
 import ./speeds { Speeds }
 
 const most_names = 5
@@ -55,6 +57,25 @@ pub fn reason(speeds: Speeds, records: [Record], subject: Entry, objection: Obje
   }
 
   "{opening} is {km.with_commas()} km from {that}, but {cause} km."
+}
+
+// Says why a record has no covered day. Of two periods that it misses by as much, the first is
+// named.
+pub fn uncovered(periods: [Period], records: [Record], subject: Entry) -> Text {
+  this = name(records[subject.record])
+  areas = periods
+    .filter(period => period.days.days_from(subject.days) == 0)
+    .filter_map(period => period.area.map(area => (period.days_text, area)))
+  if subject.place is some(here)
+      and areas.min_by(((_, area)) => area.km_beyond(here)) is some((period, area)) {
+    km = places.distance(here, area.point).with_commas()
+    allowed = "the period {period} allows only {area.within_text} km"
+    return "{this} is {km} km from {area.point_text}, but {allowed}."
+  }
+
+  nearest = periods.min_by(period => period.days.days_from(subject.days))
+    else panic("without periods, every day is covered")
+  "{this} is outside its collector's periods. The nearest is {nearest.days_text}."
 }
 
 fn days_text(days: Span) -> Text {
