@@ -125,7 +125,8 @@ pub spec fn is_good(
 }
 
 // Nothing speaks against the candidate. A date at either end of the collector's records is left
-// out of this, since whether it's suggested depends on how far off its neighbor is.
+// out of this, since whether it's suggested depends on how far off its neighbor is. That doesn't
+// matter for a record with no covered day.
 spec fn must_be_suggested(
   speeds: Speeds,
   periods: [Period],
@@ -142,7 +143,9 @@ spec fn must_be_suggested(
       if is_narrowed(periods, written, entry) {
         has_a_day(speeds, witnesses, entry)
           and spares_partial_dates(speeds, witnesses, entry)
-          and (candidate.field != :date or has_records_around(witnesses, entry))
+          and (candidate.field != :date
+            or has_records_around(witnesses, entry)
+            or (record.entry() is some(own) and not has_covered_day(periods, own)))
       }
     }
 }
@@ -311,7 +314,12 @@ fn try_candidate(
   }
 
   correction = Correction { candidate, entry, day, before, after }
-  if correction.is_stranded() { none } else { correction }
+  if correction.is_stranded() and not is_uncovered(periods, record) { none } else { correction }
+}
+
+// Then the periods speak for a date, however far it is from the collector's other records.
+fn is_uncovered(periods: [Period], record: Record) -> Bool {
+  record.entry() is some(own) and narrow(periods, own) is none
 }
 
 fn is_stretched(typed: Label, corrected: Span) -> Bool {

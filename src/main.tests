@@ -969,3 +969,98 @@ test "a record with no covered day still gets the notes on its cells" with scena
       """)
   })
 }
+
+test "two records outside the periods don't outvote the one inside, and get their dates"
+    with scenarios {
+  expect_with_periods(
+    [
+      "B1,Marlow,1923-08-20,-3.12,-60.02,20",
+      "B2,Marlow,1823-08-22,-3.12,-60.02,21",
+      "B3,Marlow,1823-08-24,-3.28,-60.19,22",
+      "L1,Okafor,1990-12,6.45,3.39,",
+    ],
+    """
+      collector,from,to
+      Marlow,1920,1925
+      Okafor,1885,1895
+      """,
+    CommandResult {
+      exit_code: 1,
+      stdout: """
+        == Marlow ==
+
+        Probably wrong: B2
+          | B2  line 3  1823-08-22  -3.12, -60.02  21
+          B2 is outside its collector's periods. The nearest is 1920 to 1925.
+          B2 would fit with date 1923-08-22 (wrong century).
+              before: B1, 1923-08-20, field number 20, 0 km away
+              after:  no record
+
+        Probably wrong: B3
+          | B3  line 4  1823-08-24  -3.28, -60.19  22
+          B3 is outside its collector's periods. The nearest is 1920 to 1925.
+          B3 would fit with date 1923-08-24 (wrong century).
+              before: B1, 1923-08-20, field number 20, 25 km away
+              after:  no record
+
+        == Okafor ==
+
+        Probably wrong: L1
+          | L1  line 5  1990-12  6.45, 3.39
+          L1 is outside its collector's periods. The nearest is 1885 to 1895.
+          Nothing rules out date 1890-12 (wrong century) for L1, but no record is near it.
+
+        4 records by 2 collectors: 3 probably wrong, 0 in doubt, 0 with unusable cells.
+
+        """,
+    },
+  )
+}
+
+test "a record far from its expedition is blamed, whatever a lifetime covers" with scenarios {
+  expect_with_periods(
+    [
+      "A1,Marlow,1893-05-01,-3.12,-60.02,",
+      "A2,Marlow,1893-07,-3.35,64.71,",
+      "A3,Marlow,1893-08-20,-3.35,-64.71,",
+      "A4,Marlow,1893-08-25,,,",
+      "A5,Marlow,1893,51.5,-0.1,",
+    ],
+    """
+      collector,from,to,latitude,longitude,within_km
+      Marlow,1880,1931,,,
+      Marlow,1893-04,1893-08,-3.1,-60.0,523
+      """,
+    CommandResult {
+      exit_code: 1,
+      stdout: """
+        == Marlow ==
+
+        Probably wrong: A2
+          | A2  line 3  1893-07  -3.35, 64.71
+          A2 is 13,828 km from -3.1, -60.0, but the period 1893-04 to 1893-08 allows only 523 km.
+          A2 would fit with coordinates -3.35, -64.71 (minus sign lost).
+              before: A1, 1893-05-01, 521 km away
+              after:  A3, 1893-08-20, 0 km away
+          Nothing rules out date 1894-07 (year off by one) for A2, but no record is near it.
+          Nothing rules out date 1898-07 (digit misread) for A2, but no record is near it.
+          Nothing rules out date 1893-01 (digit misread) for A2, but no record is near it.
+          Nothing rules out date 1892-07 (year off by one) for A2, but no record is near it.
+
+        5 records by 1 collector: 1 probably wrong, 0 in doubt, 0 with unusable cells.
+        Travel not checked, with no coordinates: A4.
+
+        """,
+    },
+  )
+}
+
+test "a date far from all others isn't suggested for a covered record, or as a repair"
+    with scenarios {
+  with_files(() => {
+    rows = ["a,X,1893-05-03,0,0,", "b,X,1893-05-03,0,90,", "c,X,1899-25-03,0,0,"]
+    stdout = run_with_periods(rows, "collector,from,to\nX,1880,1931\n").stdout
+    expect stdout.contains("date 1893-06-03")
+    expect not stdout.contains("date 1898-05-03") and not stdout.contains("date 1899-03-25")
+  })
+}
