@@ -1064,3 +1064,64 @@ test "a date far from all others isn't suggested for a covered record, or as a r
     expect not stdout.contains("date 1898-05-03") and not stdout.contains("date 1899-03-25")
   })
 }
+
+test "a partly covered date is compared by its covered days, and the finding says so"
+    with scenarios {
+  expect_with_periods(
+    [
+      "N1,Marlow,1893-05-09,-3.12,-60.02,30",
+      "N2,Marlow,1893-05,-3.28,-60.19,20",
+    ],
+    """
+      collector,from,to,latitude,longitude,within_km
+      Marlow,1893-05-01,1893-05-09,-3.12,-60.02,10
+      Marlow,1893-05-10,1893-06,,,
+      """,
+    CommandResult {
+      exit_code: 1,
+      stdout: """
+        == Marlow ==
+
+        Either could be wrong: N1 or N2
+          | N1  line 2  1893-05-09  -3.12, -60.02  30
+          | N2  line 3  1893-05     -3.28, -60.19  20
+          By the periods, N2 can only be from 1893-05-10 to 1893-05-31.
+          N1 has a higher field number than N2, but an earlier date.
+          N1 would fit with date 1893-06-09 (Roman month misread).
+              before: N2, 1893-05, field number 20, 25 km away
+              after:  no record
+          Nothing rules out field number 03 (two digits swapped) for N1, but no record is near it.
+          No common slip would make N2 fit.
+
+        2 records by 1 collector: 0 probably wrong, 2 in doubt, 0 with unusable cells.
+
+        """,
+    },
+  )
+}
+
+test "shortened witnesses are named in the table's order, and a single day once" with scenarios {
+  with_files(() => {
+    rows = ["a,X,1893,0,0,", "b,X,1893-04/1893-05-01,0,1,", "c,X,1893-05-02,0,90,"]
+    result = run_with_periods(rows, "collector,from,to\nX,1893-05-01,1893-05-03\n")
+    expect result.stdout.contains("""
+      Probably wrong: c
+        | c  line 4  1893-05-02          0, 90
+        | b  line 3  1893-04/1893-05-01  0, 1
+        | a  line 2  1893                0, 0
+        By the periods, b can only be from 1893-05-01.
+        By the periods, a can only be from 1893-05-01 to 1893-05-03.
+        c is 9,896 km from b, but their dates allow only 1,200 km.
+        c is 10,007 km from a, but their dates allow only 1,200 km.
+      """)
+  })
+}
+
+test "a shortened date only needs a speed for the days that are left" with scenarios {
+  with_files(() => {
+    write_file("periods", "collector,from,to\nX,1990,1999\nY,1990,2000\n")
+    write_file("catalog", "{header}a,X,1999/2000,0,0,\nb,Y,1999/2000,0,0,\n")
+    expect run_command("catalog --speeds speeds --periods periods").stdout
+      .ends_with("cells.\nTravel not fully checked, with no speed for the date: b.\n")
+  })
+}

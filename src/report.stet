@@ -4,6 +4,7 @@ import unicode
 import ./catalog { Catalog, Field, Record }
 import ./conflicts { Entry }
 import ./corrections { Correction }
+import ./dates { Span }
 import ./findings { Finding, Suspect, group_alike, split_by_gaps }
 import ./periods { Period, Periods }
 import ./speeds { Speeds }
@@ -15,9 +16,10 @@ pub type Report {
   blamed: Int = 0,
   in_doubt: Int = 0,
   flawed: Int = 0,
-  restarts: List<Text> = [],     // The collectors whose field numbers were ignored
-  odd_numbers: List<Size> = [],  // The records without their collector's usual prefix
-  alone: Set<Size> = Set(),      // The records with no other dated one or period to go by
+  restarts: List<Text> = [],           // The collectors whose field numbers were ignored
+  odd_numbers: List<Size> = [],        // The records without their collector's usual prefix
+  alone: Set<Size> = Set(),            // The records with no other dated one or period to go by
+  shortened: Map<Size, Span> = Map(),  // The days left to each date that the periods shorten
 }
 
 pub fn Report.is_clean(self) -> Bool {
@@ -29,6 +31,12 @@ pub fn check(speeds: Speeds, specimens: Catalog, worked: Periods? = none) -> Rep
   for collector in specimens.collectors.sorted_by(collector => unicode.name_key(collector.name)) {
     periods = worked?.of(collector) else []
     review = findings.review(speeds, periods, specimens.records, collector)
+    for entry in review.judged.entries {
+      if specimens.records[entry.record].entry()?.days != entry.days {
+        report.shortened[entry.record] = entry.days
+      }
+    }
+
     if review.judged.restart is not none or not review.findings.is_empty() {
       report.add_heading(collector.name)
     }
@@ -106,6 +114,12 @@ fn Report.add_finding(
   }
 
   @add_table(records, shown.keys())
+  for position in shown {
+    if @shortened.get(position) is some(days) {
+      @add("  {wording.shortened(records[position], days)}")
+    }
+  }
+
   if finding is :uncovered(_) {
     @add("  {wording.uncovered(periods, records, suspects[0].entry)}")
   }
@@ -195,7 +209,8 @@ fn Report.add_summary(edit self, speeds: Speeds, specimens: Catalog, worked: Per
       none => no_date.push(record.position)
       some(_) if @alone.has(record.position) => no_other.push(record.position)
       some(entry) if entry.place is none => no_place.push(record.position)
-      some(entry) if not speeds.covers(entry.days) => no_speed.push(record.position)
+      some(entry) if not speeds.covers(@shortened.get(record.position) else entry.days) =>
+        no_speed.push(record.position)
       some(_) => {}
     }
   }

@@ -78,6 +78,10 @@ pub fn uncovered(periods: [Period], records: [Record], subject: Entry) -> Text {
   "{this} is outside its collector's periods. The nearest is {nearest.days_text}."
 }
 
+pub fn shortened(record: Record, days: Span) -> Text {
+  "By the periods, {name(record)} can only be from {days_text(days)}."
+}
+
 fn days_text(days: Span) -> Text {
   (first, last) = (time.Date.from_day_number(days.first), time.Date.from_day_number(days.last))
   if first == last { "{first}" } else { "{first} to {last}" }
