@@ -3,7 +3,7 @@
 import random { Rng }
 import time
 import ./dates { Parts, TypedDate }
-import ./model { Specimen }
+import ./model { Specimen, Stint }
 import ./places { Degrees, TypedPlace }
 
 // The names that each collector goes by. Some differ only a little from another collector's.
@@ -101,6 +101,38 @@ pub fn draw_restarts(edit rng: Rng, collector: Int, names_series: Bool) -> List<
   specimens
 }
 
+// Periods that begin and end around the specimens' own dates, so that they cut through some of
+// them and leave others out. Some collectors also have a lifetime, and some have no rows.
+pub fn draw_periods(edit rng: Rng, specimens: [Specimen]) -> List<Stint> {
+  var stints = List<Stint>()
+  sightings = specimens.filter_map(specimen => specimen.sighting())
+  for collector, theirs in sightings.group_by(sighting => sighting.collector) {
+    if rng.chance(0.15) { continue }
+    if rng.chance(0.6) {
+      (from, to) = (Parts { year: 1898 }, Parts { year: 1902 })
+      stints.push(Stint { collector, name: pick(edit rng, names[collector]), from, to, area: none })
+    }
+
+    for _ in 0..rng.between(1, 4) {
+      around = pick(edit rng, theirs)
+      if not -30_000 < around.days.first < -20_000 { continue }
+      first = around.days.first + rng.between(-20, 5)
+      (from, to) = (parts_of(first), parts_of(first + pick(edit rng, [0, 3, 20, 60, 400])))
+      km = pick(edit rng, [1, 150, 600, 3000])
+      stints.push(Stint {
+        collector,
+        name: pick(edit rng, names[collector]),
+        from: if rng.chance(0.2) { Parts { ..from, day: 0 } } else { from },
+        to: if rng.chance(0.2) { Parts { ..to, day: 0 } } else { to },
+        area: if rng.chance(0.6) { around.place.map(center => (center, km)) } else { none },
+      })
+    }
+  }
+
+  rng.shuffle(edit stints)
+  stints
+}
+
 // One of the ways to write a date that includes `day`.
 fn draw_date(edit rng: Rng, day: Int) -> TypedDate? {
   exact = parts_of(day)
@@ -116,7 +148,7 @@ fn draw_date(edit rng: Rng, day: Int) -> TypedDate? {
   }
 }
 
-fn parts_of(day: Int) -> Parts {
+pub fn parts_of(day: Int) -> Parts {
   date = time.Date.from_day_number(day)
   Parts { year: date.year, month: date.month, day: date.day }
 }

@@ -96,9 +96,48 @@ fn days_of(parts: Parts) -> Span? {
   Span { first, last: (try time.Date.of(year, 12, 31)).day_number() }
 }
 
+// A row of the periods. An area is a point and a number of km.
+pub data Stint { collector: Int, name: Text, from: Parts, to: Parts, area: (TypedPlace, Int)? }
+
+pub fn periods_csv(stints: [Stint]) -> Text {
+  var text = "collector,from,to,latitude,longitude,within_km\n"
+  for stint in stints {
+    area: Text = stint.area.map(((center, km)) => "{center.text()},{km}") else ",,"
+    text.add(
+      "\"{stint.name}\",{roman_text(stint.from)},{TypedDate { start: stint.to }.text()},{area}\n"
+    )
+  }
+
+  text
+}
+
+fn Stint.days(self) -> Span {
+  (some(from), some(to)) = (days_of(@from), days_of(@to)) else panic("they're on the calendar")
+  Span { first: from.first, last: to.last }
+}
+
+// The sighting from its first covered day to its last, or none if it has no covered day.
+pub fn held_to(stints: [Stint], sighting: Sighting) -> Sighting? {
+  own = stints.filter(stint => stint.collector == sighting.collector)
+  if own.is_empty() { return sighting }
+  var included = Set<Int>(), on_expedition = Set<Int>(), in_area = Set<Int>()
+  for stint in own {
+    days = stint.days()
+    is_inside = stint.area.map(((center, km)) => km_between(center, sighting.place) <= km)
+    for day in max(days.first, sighting.days.first)..=min(days.last, sighting.days.last) {
+      included.add(day)
+      if is_inside is not none { on_expedition.add(day) }
+      if is_inside == true { in_area.add(day) }
+    }
+  }
+
+  covered = included.keys().filter(day => in_area.has(day) or not on_expedition.has(day))
+  Sighting { ..sighting, days: Span { first: try covered.min(), last: try covered.max() } }
+}
+
 // By the straight line through the Earth, where the program uses the haversine.
-fn km_apart(a: Sighting, b: Sighting) -> Int {
-  (some(here), some(there)) = (a.place, b.place) else return 0
+pub fn km_between(a: TypedPlace?, b: TypedPlace?) -> Int {
+  (some(here), some(there)) = (a, b) else return 0
   (p, q) = (point(here), point(there))
   chord = ((p.0 - q.0).powi(2) + (p.1 - q.1).powi(2) + (p.2 - q.2).powi(2)).sqrt()
   (12_742.0 * min(chord / 2.0, 1.0).asin()).floor().to_int() else panic("it's a distance")
@@ -122,7 +161,7 @@ fn has_lower_number(a: Sighting, b: Sighting) -> Bool {
 // The subject's days that the other leaves it, by coming as late or as early as it can.
 fn days_left(other: Sighting, subject: Sighting, days: [Int]) -> List<Int> {
   if other.collector != subject.collector { return copy days }
-  km = km_apart(subject, other)
+  km = km_between(subject.place, other.place)
   may_lead = not has_lower_number(other, subject)
   may_follow = not has_lower_number(subject, other)
   days.filter(day => {

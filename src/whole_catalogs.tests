@@ -1,10 +1,16 @@
 // These tests draw whole catalogs, and judge the printed report by the rules in NOTES.md.
 import random
+import time
 import ./aliases
 import ./catalog
-import ./dates
-import ./journeys { Stops, aliases_csv, draw_catalog, draw_journey, draw_restarts, pick }
-import ./model { Sighting, Specimen, csv_of, is_outnumbered, is_possible, speeds_csv }
+import ./dates { TypedDate }
+import ./journeys {
+  Stops, aliases_csv, draw_catalog, draw_journey, draw_periods, draw_restarts, parts_of, pick,
+}
+import ./model {
+  Sighting, Specimen, Stint, csv_of, held_to, is_outnumbered, is_possible, periods_csv, speeds_csv,
+}
+import ./periods
 import ./places
 import ./printed { Advice, Printed }
 import ./report { Report }
@@ -13,6 +19,12 @@ import ./typist { draw_typed_catalog, miscopy }
 
 fn check(specimens: [Specimen]) -> Report {
   report.check(speeds.read(speeds_csv), catalog.read(csv_of(specimens), aliases.read(aliases_csv)))
+}
+
+fn check_with(stints: [Stint], specimens: [Specimen]) -> Report {
+  known = aliases.read(aliases_csv)
+  worked = periods.read(periods_csv(stints), known)
+  report.check(speeds.read(speeds_csv), catalog.read(csv_of(specimens), known), worked)
 }
 
 test "journeys that could be made pass, however they're written" (seed: u64, stops: Stops) {
@@ -179,16 +191,33 @@ test "a printed correction fits when it's put back, for each specimen that it na
 ) {
   var rng = random.new(seed)
   specimens = draw_typed_catalog(edit rng, stops)
-  shown = printed.read(check(specimens).text)
-  trusted = compared(specimens, shown).filter(sighting => not shown.blamed.has(sighting.id))
+  expect_advice_to_fit([], specimens, printed.read(check(specimens).text))
+}
+
+test "with periods, it has a covered day too, and fits by the days that they leave" (
+  seed: u64,
+  stops: Stops,
+) {
+  var rng = random.new(seed)
+  specimens = draw_typed_catalog(edit rng, stops)
+  stints = draw_periods(edit rng, specimens)
+  expect_advice_to_fit(stints, specimens, printed.read(check_with(stints, specimens).text))
+}
+
+fn expect_advice_to_fit(stints: [Stint], specimens: [Specimen], shown: Printed) {
+  trusted = compared(specimens, shown)
+    .filter(sighting => not shown.blamed.has(sighting.id))
+    .map(sighting => held_to(stints, sighting) else panic("it would have been blamed"))
   impossible = Set.of(trusted.filter(sighting => not is_possible(trusted, sighting)))
   for advice in shown.advice {
     typed = specimens.first_where(specimen => specimen.id == advice.id) else panic("it has a row")
-    [fixed] = compared([corrected(typed, advice)], shown) else panic("it has a usable date")
+    [written] = compared([corrected(typed, advice)], shown) else panic("it has a usable date")
+    fixed = held_to(stints, written) else panic("a correction leaves a covered day")
 
     // The repair of a cell takes nothing back, so it has to fit the record's own stop as well.
     is_repair = typed.days() is none or (advice.field == "coordinates" and not typed.is_on_globe())
-    stop = typed.sighting().map(sighting => (sighting.days, sighting.place))
+    held = if typed.sighting() is some(sighting) { held_to(stints, sighting) } else { none }
+    stop = held.map(sighting => (sighting.days, sighting.place))
     others = trusted.filter(other => {
       other.collector == fixed.collector
         and (is_repair or not (impossible.has(other) and stop == (other.days, other.place)))
@@ -271,4 +300,87 @@ fn model_name(specimens: [Specimen], position: Int) -> Text {
   id = specimens[position].id
   if id.is_empty() { return "line {position + 2}" }
   if specimens.count(other => other.id == id) == 1 { id } else { "{id} (line {position + 2})" }
+}
+
+test "periods blame the uncovered, and judge the rest as if only their covered days were typed" (
+  seed: u64,
+  stops: Stops,
+) {
+  var rng = random.new(seed)
+  specimens = draw_typed_catalog(edit rng, stops)
+  stints = draw_periods(edit rng, specimens)
+  var uncovered = Set<Text>(), retyped = List<Specimen>(), remarks = Map<Text, Text>()
+  for specimen in specimens {
+    typed = specimen.sighting() else continue
+    days = held_to(stints, typed)?.days else {
+      uncovered.add(specimen.id)
+      continue
+    }
+
+    date = TypedDate { start: parts_of(days.first), end: parts_of(days.last) }
+    retyped.push(Specimen { ..specimen, date })
+    if days != typed.days {
+      ends = Set.of([days.first, days.last]).map(day => "{time.Date.from_day_number(day)}")
+      remarks[specimen.id] = "  By the periods, {specimen.id} can only be from {ends.join(" to ")}."
+    }
+  }
+
+  text = check_with(stints, specimens).text
+  (shown, plain) = (printed.read(text), printed.read(check(retyped).text))
+  expect shown.blamed == plain.blamed.union(uncovered)
+  expect (shown.doubted, shown.restarters()) == (plain.doubted, plain.restarters())
+  expect text.contains(": {shown.blamed.size} probably wrong, {shown.doubted.size} in doubt, ")
+
+  for finding in text.split_text("\n\n") {
+    lines = finding.lines().map(line => Text(line))
+    ids = lines.filter_map(line => line.strip_prefix("  | ").map(row => Text(row.cut(' ').0)))
+    if ids.is_empty() or finding.starts_with("Needs a look") { continue }
+    expected = ids.filter_map(id => remarks.get(id).map(remark => Text(remark)))
+    expect lines[1 + ids.size..].first_items(expected.size) == expected
+    expect finding.count("By the periods") == expected.size
+
+    // A record with no covered day has no witnesses, and is no witness.
+    expect ids.all(id => uncovered.has(id) == uncovered.has(ids[0]))
+  }
+}
+
+test "a slip that takes a record out of true periods is blamed alone, and undone" (
+  seed: u64,
+  stops: Stops,
+) {
+  var rng = random.new(seed)
+  labels = draw_journey(edit rng, 0, stops)
+  truth = labels.filter_map(label => label.sighting())
+  days = truth.flat_map(sighting => [sighting.days.first, sighting.days.last]).sorted()
+  area = truth.filter_map(sighting => sighting.place).first().map(center => {
+    (center, (truth.map(one => model.km_between(center, one.place)).max() else 0) + 1)
+  })
+
+  (from, to) = (parts_of(days[0]), parts_of(days[days.size - 1]))
+  stints = [Stint { collector: 0, name: "Bates", from, to, area }]
+  expect check_with(stints, labels).is_clean()
+  for _ in 0..8 {
+    at = rng.below(labels.size)
+    slip = miscopy(edit rng, labels[at]) else continue
+    if not (slip.typed.sighting() is some(wrong) and held_to(stints, wrong) is none) { continue }
+    var specimens = copy labels
+    specimens[at] = slip.typed
+    shown = printed.read(check_with(stints, specimens).text)
+    expect shown.blamed.keys() == [slip.typed.id] and shown.doubted.is_empty()
+    expect shown.advice.has(slip.cure)
+  }
+}
+
+test "the drawn periods leave records out, shorten dates and fall on both sides of a restart" {
+  var reports = List<Text>()
+  for seed in 0..40 {
+    var rng = random.new(seed)
+    specimens = draw_typed_catalog(edit rng, 8)
+    reports.push(check_with(draw_periods(edit rng, specimens), specimens).text)
+  }
+
+  for words in ["The nearest is", "but the period", "By the periods", "No periods", "them again"] {
+    expect reports.any(text => text.contains(words))
+    expect not reports.all(text => text.contains(words))
+  }
 }
