@@ -48,10 +48,13 @@ pub fn narrow(periods: [Period], entry: Entry) -> Entry? {
   claim if result is some(narrowed) { is_narrowed(periods, entry, narrowed) }
 
   if periods.is_empty() { return entry }
+
+  // An itinerary may have a row for each day of a life, and few of those touch any one date.
+  during = periods.filter(period => period.days.days_from(entry.days) == 0)
   var covered: Span? = none, next: Int = entry.days.first
   while next <= entry.days.last {
-    last = last_alike(periods, Span { first: next, last: entry.days.last })
-    if covers(periods, entry.place, next) {
+    last = last_alike(during, Span { first: next, last: entry.days.last })
+    if covers(during, entry.place, next) {
       covered = Span { first: covered?.first else next, last }
     }
 
