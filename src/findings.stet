@@ -169,16 +169,53 @@ pub fn review(
   Review { judged, findings, repairs }
 }
 
+// Taking a record with no covered day out of the collector's list changes no verdict on the others,
+// and nor does it change whether their numbers are taken to have restarted.
+pub proof fn an_uncovered_record_has_no_say(
+  speeds: Speeds,
+  periods: [Period],
+  records: [Record],
+  whole: Collector,
+  rest: Collector,
+  at: Size,
+) {
+  require every position, record in records { record.position == position }
+  require at < whole.records.size
+  require rest.records == whole.records[..at] + whole.records[at + 1..]
+  require records.get(whole.records[at])?.entry() is some(own) and not has_covered_day(periods, own)
+  claim if review(speeds, periods, records, whole) returns with_it {
+    if review(speeds, periods, records, rest) returns without_it {
+      with_it.judged == without_it.judged
+    }
+  }
+
+  (earlier, later) = (whole.records[..at], whole.records[at + 1..])
+  prove whole.records == earlier + [whole.records[at]] + later
+  prove whole.records.filter(position => is_in_play(periods, records, position))
+    == rest.records.filter(position => is_in_play(periods, records, position))
+}
+
 // The positions of the collector's records that have a covered day. No other has a say in who is
 // blamed.
 fn covered(periods: [Period], records: [Record], collector: Collector) -> List<Size> {
+  claim result == collector.records.filter(position => is_in_play(periods, records, position))
+
   collector.records.filter(position => {
     records[position].entry() is some(own) and narrow(periods, own) is not none
   })
 }
 
+spec fn is_in_play(periods: [Period], records: [Record], position: Size) -> Bool {
+  records.get(position)?.entry() is some(own) and has_covered_day(periods, own)
+}
+
 fn judge(speeds: Speeds, periods: [Period], records: [Record], positions: [Size]) -> Judged {
   proved require every at, record in records { record.position == at }
+  claim result.restart is none or any position in positions {
+    records.get(position) is some(record)
+      and record.entry()?.number is not none
+      and not record.has_series
+  }
 
   entries = dated_entries(periods, records, positions)
   restarts.judge(speeds, entries, lacks_a_series(records, positions))
