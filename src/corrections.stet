@@ -212,7 +212,6 @@ pub fn find(
       keeps_range_short(record.label, correction.candidate.label)
     }
 
-    invariant every correction in found { overlooks_nobody(context.witnesses, correction) }
     invariant if is_settled(speeds, context) {
       every correction in found {
         spares_partial_dates(speeds, context.witnesses, correction.entry)

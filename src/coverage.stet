@@ -53,7 +53,20 @@ pub fn narrow(periods: [Period], entry: Entry) -> Entry? {
   during = periods.filter(period => period.days.days_from(entry.days) == 0)
   var covered: Span? = none, next: Int = entry.days.first
   while next <= entry.days.last {
+    // `covered` runs from the first covered day before `next` to the last.
+    invariant if covered is some(span) {
+      entry.days.first <= span.first
+        and span.last < next <= entry.days.last + 1
+        and is_covered(periods, entry.place, span.first)
+        and is_covered(periods, entry.place, span.last)
+    }
+
+    invariant every day in entry.days.first..next {
+      if is_covered(periods, entry.place, day) { covered is some(span) and span.has(day) }
+    }
+
     last = last_alike(during, Span { first: next, last: entry.days.last })
+
     if covers(during, entry.place, next) {
       covered = Span { first: covered?.first else next, last }
     }

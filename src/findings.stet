@@ -136,7 +136,8 @@ pub fn review(
   claim every finding in result.findings {
     every suspect in finding.suspects() {
       if finding is :uncovered(_) {
-        is_due_as_uncovered(speeds, periods, records, result.judged, suspect)
+        collector.records.has(suspect.entry.record)
+          and is_due_as_uncovered(speeds, periods, records, result.judged, suspect)
       } else {
         is_due(speeds, periods, records, result.judged, suspect, finding is :blame(_))
       }
@@ -189,8 +190,6 @@ pub proof fn an_uncovered_record_has_no_say(
     }
   }
 
-  (earlier, later) = (whole.records[..at], whole.records[at + 1..])
-  prove whole.records == earlier + [whole.records[at]] + later
   prove whole.records.filter(position => is_in_play(periods, records, position))
     == rest.records.filter(position => is_in_play(periods, records, position))
 }
@@ -263,6 +262,7 @@ fn uncovered_suspects(
 ) -> List<Suspect> {
   proved require every at, record in records { record.position == at }
   proved require is_fair(speeds, judged.entries, judged.judgment)
+  claim every suspect in result { collector.records.has(suspect.entry.record) }
   claim every suspect in result {
     is_due_as_uncovered(speeds, periods, records, judged, suspect)
   }
@@ -277,6 +277,11 @@ fn uncovered_suspects(
   context = context_for(speeds, judged, none)
   var suspects = List<Suspect>()
   for position in collector.records {
+    // Without this, the proof takes a long search.
+    invariant every suspect in suspects {
+      is_due_as_uncovered(speeds, periods, records, judged, suspect)
+    }
+
     record = records[position]
     entry = record.entry() else continue
     if narrow(periods, entry) is not none { continue }
