@@ -1,6 +1,6 @@
 # labelcheck
 
-Finds museum specimen records that were probably copied wrongly from their labels. It compares each record with its collector's other dates, places and field numbers, and tries common slips on those that can't be right. It never changes a file.
+Finds museum specimen records that were probably copied wrongly from their labels. It compares each record with its collector's other dates, places and field numbers, and with any periods in which they're known to have worked. It tries common slips on those that can't be right. It never changes a file.
 
 Build it with `stet build`, and try it on the made-up sample:
 
@@ -25,7 +25,7 @@ Where the evidence doesn't single out one record, it says "Either could be wrong
 ## The files
 All are UTF-8 CSV with a header row. Other columns are ignored, and so are case, spaces and underscores in a heading.
 
-Don't use a bare `"` as a ditto mark. Two of them are valid CSV for one long cell, which swallows the rows after the first, up to the second mark. The program can't tell that from a remark with a line break, so those rows aren't checked or counted. It only names each record of the catalog that has a line break in any cell, in a note at the end. There's no such note for the speeds or the aliases.
+Don't use a bare `"` as a ditto mark. Two of them are valid CSV for one long cell, which swallows the rows after the first, up to the second mark. The program can't tell that from a remark with a line break, so those rows aren't checked or counted. It only names each record of the catalog that has a line break in any cell, in a note at the end. There's no such note for the other files.
 
 **The catalog.** Darwin Core's headings, in parentheses, work too. Any cell may be blank. If a column is filled in under both of its headings, the report says which one it read.
 
@@ -43,6 +43,22 @@ Don't use a bare `"` as a ditto mark. Two of them are valid CSV for one long cel
 
 **The aliases** are optional, and have `alias` and `collector`. Names match whatever their case, periods and spacing, so "O. Berg" and "Oberg" are one person. To part them, give them to different collectors, such as Otto Berg and Nils Oberg. Such a name then goes to the one with the same words, split at periods and spaces, and "Ob Erg" is nobody's.
 
+**The periods** are optional, and are given by `--periods FILE`. They have `collector`, `from` and `to`, and a row runs from the first day of `from` to the last of `to`. Each is any date that the catalog takes, except a range. Names match as in the catalog, and a collector's rows may overlap. To give a row an area, fill in all of `latitude`, `longitude` and `within_km`, which is a whole number above 0. So one row can give a lifetime, and another an expedition:
+
+    collector,from,to,latitude,longitude,within_km
+    Edith Marlow,1880,1931,,,
+    Edith Marlow,1893-04,1893-08,-3.1,-60.0,600
+
+## Known periods
+**Periods are taken as true, and as complete for each collector who has any.** If you list only one expedition, all of that collector's records from other times are blamed, however well they agree. So are the records that a mistyped period leaves out. Collectors with no rows are checked only against their own records.
+
+A record's day is covered if one of its collector's periods includes it. But if any that include it have an area, a record with usable coordinates must also be in one of those areas.
+- A record with no covered day is "Probably wrong", with no witnesses. It's set aside first, so it has no say about the others. A corrected date is suggested for it however far off they are.
+- A partly covered date is compared as if it ran from its first covered day to its last, and a finding says so. Uncovered days between those two still count as possible.
+- Corrections and repairs are held to the periods in the same way.
+
+The report ends by naming the dated records whose collector has no rows, and the rows that belong to nobody in the catalog. A misspelled name shows up there.
+
 ## Restarted field numbers
 If a collector began numbering again and the `series` column doesn't say so, the program guesses it from how many numbers are out of order. It then checks only that collector's travel, and says so. The guess has limits: a restart of ten stops or fewer is reported as slips, and a long run of dates with the same wrong year can pass for a restart. So can more than ten scattered dates whose wrong years put them all before or all after the collector's others, unless they're a lifetime off, as in the wrong century. A stop is all the records with one date and place.
 
@@ -55,14 +71,20 @@ To turn the guess off, fill in `series` for all of that collector's records that
 - **Field numbers:** two digits swapped, a digit misread, or a digit typed twice.
 
 ## What's proved
-The proofs begin with the records and aliases once they've been read, and end with each collector's findings before they're printed. They take as given the days that a date stands for, the distance between two places, how far the speeds let one go, which of two field numbers comes first, and which records are one stop. They cover a run that finishes, and don't rule out a crash.
+The proofs begin with the records, aliases and each collector's periods once they've been read, and end with each collector's findings before they're printed. They take as given the days that a date stands for, the distance between two places, how far the speeds let one go, which of two field numbers comes first, and which records are one stop. They cover a run that finishes, and don't rule out a crash.
 
 **Which records are compared**
 - A record that has a collector is listed under that collector's name, and under no other. In an alias file that's accepted, looking up a name as it's written there gives the collector in its own row, whatever the other rows say. Which files are refused, matching spellings, telling which names are nobody, and giving each record the name that was looked up are only tested.
 - A collector's findings rest on all of the records in that list that have a usable date, and on no others.
 - Field numbers with the same prefix and series are compared, unless the findings say that they restarted, and then the rules below hold for travel alone. That never happens when one record or none would be blamed, or when all of the collector's records with a usable date and number have a series. Reading the `series` cell is only tested.
 
-**Who is reported**
+**What the periods do**
+- A record with no covered day is always blamed, and no other record is blamed by the periods alone. If a collector has no periods, every day is covered and every date stays as it was typed.
+- Taking such a record out of its collector's list changes no verdict on the others, and nor does it change the guess at a restart.
+- Every other dated record is compared by just the days from its first covered one to its last. Below, those are its date.
+- Each correction and repair leaves its record a covered day, and is compared in the same way.
+
+**Who is reported,** of the records that have a covered day
 - A record is called impossible only if every day in its date is ruled out by a record that isn't blamed, whichever of its own days that one is from. The records cited against it do rule out all of its days between them.
 - Every other record has a day that no unblamed record rules out. So if two records can't both be right, at least one is in a finding. That doesn't show that the whole journey is possible: partial dates that only clash in combination pass.
 - If the collector could have made the whole journey, every record passes.
@@ -71,21 +93,23 @@ The proofs begin with the records and aliases once they've been read, and end wi
 
 **What's suggested**
 - A correction is checked against all of the collector's records but the blamed, and those in doubt at the suspect's own stop. It has a day that none of them rules out, and it doesn't take the last days that they left to another's partial date.
-- It changes only one field, and a corrected range keeps to the limits of 31 and 183 days above.
-- Each slip that's tried on an impossible record is suggested, if it gives a usable value and meets those conditions. For a date, that's proved only when some of those records are wholly before it and some wholly after.
+- It changes only one field, and a corrected range, as it's written, keeps to the limits of 31 and 183 days above.
+- Each slip that's tried on an impossible record is suggested, if it gives a usable value, leaves a covered day and meets those conditions. For a date, that's proved only when the record has no covered day, or when some of those records are wholly before it and some wholly after.
 - A correction's "before" and "after" are records that it's checked against, and that could stand on that side of a day on which it fits. A side is empty only if none could, other than the one on the other side.
 
 ## What's only tested
-Much of this is tested on drawn catalogs of up to three collectors, with aliases, places all over the globe, every form of date and restarted numbers. Those tests read the printed report, and judge it by a separate model of the rules.
+Much of this is tested on drawn catalogs of up to three collectors, with aliases, periods, places all over the globe, every form of date and restarted numbers. Those tests read the printed report, and judge it by a separate model of the rules.
 - Reading the files, aliases, dates, distances, speeds and the order of field numbers.
+- Reading the periods, which files of them are refused, and giving each collector their own. Also the period or area that a reason names, the lines on shortened dates, and the two notes on periods.
+- That without `--periods` the whole report is as it was before there were any, by the older tests' exact reports.
 - That names which the aliases part stay apart, and that all others stay one, on drawn alias files.
 - That the slips listed above are the ones that get tried, and that a correction undoes just one. A slip is planted in a sound journey, and if that makes its record impossible or its cell unusable, the true value has to be suggested.
 - That a date is suggested at either end of a collector's records, and that an unusable cell gets the repairs that fit.
 - Who is blamed when several records are wrong, beyond the limits above, whether a restart is noticed, and that dates a lifetime off aren't taken for one.
 - That the order of the rows doesn't change who's blamed, and that each collector gets the same verdicts and advice alone, under one name, as in the whole catalog.
-- That each row is either compared with its collector's others or counted as not checked, and that each unusable cell is reported, as is a number with an unusual prefix, a record with a line break or a column that's passed over. A collector's only record with a usable date counts as not checked, which is how a misspelled name shows.
+- That each row is either compared with its collector's others or periods, or counted as not checked, and that each unusable cell is reported, as is a number with an unusual prefix, a record with a line break or a column that's passed over. A collector's only record with a usable date counts as not checked unless they have periods, which is how a misspelled name shows.
 - The printed report, the names that it gives to records, and the exit code. Each printed correction is put back into the catalog, for each specimen that it names, and has to fit.
 - Which of several records is shown as a neighbor, the sides that are printed for specimens that share their advice, and the order in which corrections are listed.
-- Size. A test runs 20,000 records, and another checks that unusable cells don't slow it much. By hand, 100,000 records by 100 collectors, with a slip in one of 50, took 7 seconds, and 20,000 by one collector took 14. The time grows with the square of one collector's records, and with the clashes: 3,000 wholly random ones took 43 seconds, and 20,000 whose numbers restart each year, with no `series` column, took 95. With 1,000 wrong years among 20,000 in one series, it took 11.
+- Size. Two tests run 20,000 records, one of them with as many periods, and another checks that unusable cells don't slow it much. By hand, 100,000 records by 100 collectors, with a slip in one of 50, took 7 seconds, and 20,000 by one collector took 14. The time grows with the square of one collector's records, and with the clashes: 3,000 wholly random ones took 43 seconds, and 20,000 whose numbers restart each year, with no `series` column, took 95. With 1,000 wrong years among 20,000 in one series, it took 11. With a period for each day in the field and one date in 20 given as a year, 100,000 records by 100 collectors took 9 seconds, and 20,000 by one took 7.
 
 That it never changes a file is enforced by the limits in package.stet, which only let it read the files named on its command line.
