@@ -1,13 +1,13 @@
 # Notes
 
 ## Open questions
-- **Should `within_km` get a thousands comma in a reason?** Cells are shown as typed, so it reads "is 13,828 km from …, but the period … allows only 1500 km".
-- **Should "Needs a look" also say that the periods shorten a date?** It isn't taken for a finding, so only "Probably wrong" and "could be wrong" have that line.
+- **Should two ticked records that can't both be right leave the report?** The ticket on ticks says that a finding with none left goes. But rule 3 and SPEC.md say that both are shown, and the ticket doesn't lift that. So "Either could be wrong" stays, with just its table. It isn't counted, and doesn't make the exit code 1.
+- **Should a ticked partial date keep its reasons when it puts unticked records in doubt?** A tick can't clear those others, so they're still shown with it. But the reasons are the ticked record's, so the finding has none.
 
 ## Rules that must always hold
 1. A record with a covered day is never called impossible while there's a day, from its first covered one to its last, that no other record rules out. Another record's partial date gets the same benefit of the doubt. If a collector has no periods, every day counts as covered.
 2. Two records of one collector that can't both be right are never passed over in silence.
-3. When either of two records could be wrong, neither is blamed, and both are shown.
+3. When either of two records could be wrong, neither is blamed, and both are shown, even if they're ticked.
 4. A suggested correction fits the collector's records on both sides, by travel and by field number, on one and the same day. Only records that are themselves blamed, or in doubt with the same date and place, are left out of that check.
 5. One collector's records are never held against another's, and all of a collector's aliases count as one person.
 6. The order of the catalog's rows never changes who is blamed.
@@ -17,9 +17,12 @@
 10. If all of a collector's records with a usable date and number have a series, their numbers are checked, however many are wrong.
 11. Two people whom the aliases tell apart are never held against each other.
 12. Every record is compared with another or with its collector's periods, or else counted as not checked.
-13. A record with no covered day is always blamed, and never changes who else is blamed or in doubt.
+13. A record with no covered day is always blamed, and never changes who else is blamed or in doubt. If it's ticked, it's left out like any other that's blamed.
 14. No suggested correction leaves a record with no covered day.
 15. Without `--periods`, no rule about periods has any effect, and neither of their notes is given.
+16. No correction or repair is suggested for a ticked record.
+17. A tick never changes the verdict on an unticked record, or which corrections it gets.
+18. Without ticks, the `label_checked` column has no effect on any answer.
 
 ## Other rules
 - Travel is by the great circle. Both days of a journey count in full, each at its own era's speed, so two records on one day may be a day's travel apart.
@@ -27,8 +30,8 @@
 - Field numbers run forward for life, within one series, so a higher one can't have an earlier date. Equal numbers say nothing about the order, and neither do the letters after a number. A corrected number keeps those letters, or its final ".0". "s.n." means no number. Prefixes match whatever their case, spacing and punctuation, and a "No." doesn't count.
 - Each record is compared with all of its collector's others, but with each of them separately. Several partial dates that are only impossible in combination aren't reported, and nor is a lone date that clashes with nothing, however far off it is, unless the periods rule it out.
 - A day is covered if one of the collector's periods includes it. If any that include it have an area, a record with usable coordinates must also be in one of those areas, by the distance in whole km, rounded down.
-- A record with no covered day is blamed with no witnesses, and has no vote and no part in the guess at a restart. Its reason gives the nearest period if none includes any of its days, and otherwise the area for any of its days that it misses by the fewest km. Ties go to the first row. Among findings that begin on one day, it comes first.
-- A partly covered date is compared as if it ran from its first covered day to its last, gaps included. Those days also decide its stop, its place among the findings and whether it lacks a speed. A finding whose table shows a shortened date says so, just below the table and in its order.
+- A record with no covered day is blamed with no witnesses, and has no vote and no part in the guess at a restart. Its reason gives the nearest period if none includes any of its days, and otherwise the area for any of its days that it misses by the fewest km. Ties go to the first row, and `within_km` is shown as typed. Among findings that begin on one day, it comes first.
+- A partly covered date is compared as if it ran from its first covered day to its last, gaps included. Those days also decide its stop, its place among the findings and whether it lacks a speed. A finding whose table shows a shortened date says so, just below the table and in its order. "Needs a look" isn't a finding, and doesn't.
 - A periods file with no rows is accepted, and then no collector has periods. A row for a name that's nobody, such as "unknown", is noted and not refused.
 - A month or a day of 00 is unknown, and a date in the year 0000 is reported as off the calendar. A date such as 3.5.1923 or 14.v.23 isn't guessed at, and is reported as unreadable.
 - Records with the same date and place are one stop, and a stop has one vote. A record is outvoted if, on each of its days, at least two stops rule it out by records that each have at most half as many stops against them. The worst are set aside first, and the rest counted again. Of those with a covered day, only an outvoted record is blamed: that a slip fits one of two records doesn't make it the wrong one.
@@ -42,6 +45,10 @@
 - Specimens from one stop with the same trouble and the same corrections, for the same slips, share their advice. It shows the first one's neighbors, and those decide whether it says "no record is near it". If it has an empty side, those with other neighbors get their own lines.
 - A corrected date or number is marked "no record is near it", unless it has field numbers on both sides or a neighbor within 31 days and 500 km (for a number, within 10 numbers). A date isn't suggested if it has no neighbor, or only one that's more than 183 days away, even if a record beyond that neighbor could be nearer. That limit is lifted for a record with no covered day, but not for the repair of a date that can't be used.
 - Where a record with a covered day and a usable number has no series, its collector's numbers are taken to have restarted if more than ten stops are blamed, either in an unbroken run or as over a quarter of all stops, and ignoring the numbers clears more than ten. Then only that collector's travel is checked, the report says so, and the exit code is 1. Those counts leave out any date that's over 60 years from the middle one of the collector's unblamed records.
+- `yes` in `label_checked` ticks a record, and `no` or a blank doesn't, in any case. Anything else refuses the catalog, with its line.
+- A ticked record is judged like any other, and can be a witness, a neighbor or an example of a restart. But it gets no reasons or advice, isn't counted as probably wrong or in doubt, and makes the exit code 1 only by an unusable cell. A finding is written for the suspects that are left, and goes if it shows nobody, as does a collector's heading with nothing under it.
+- A ticked record in doubt stays in its finding's heading and table in three cases: one other record rules it out altogether, it's cited against a record that stays, or an unticked record would otherwise drop out of doubt. The unticked suspects come first, and the finding keeps its place.
+- The note on ticks comes just after the summary line. It has each ticked record that would have been counted as probably wrong or in doubt, even if a table still shows it, in the catalog's order. It names five and counts the rest.
 - Names match whatever their case, periods and spacing, unless the aliases part them. A collector called "Oberg" is parted from an "O. Berg" that's someone else's alias. But if both are in the collector column, they're one person.
 - A blank name, "?", "-", "unknown", "anon", "anonymous", "illegible", "n/a", "NA", "NULL", "no data" and "s. coll." are nobody, and so is any of those inside one pair of square or round brackets. They match as other names do, so the initials "N. A." are nobody too. Their records aren't compared, unless an alias says whose they are. An alias for "illegible" says nothing about "[illegible]". Brackets don't count around a name that only an alias makes nobody.
 - A name that would stand for two collectors with the same words is refused, as is an alias of an alias.
