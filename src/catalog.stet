@@ -5,7 +5,7 @@ import ./conflicts { Entry, Number }
 import ./dates { TypedDate }
 import ./field_numbers { TypedNumber }
 import ./places { TypedPlace }
-import ./sheet { Column }
+import ./sheet { Column, Mistake }
 
 // The second headings are Darwin Core's, which most collection databases export.
 const columns: List<Column> = [
@@ -17,6 +17,7 @@ const columns: List<Column> = [
   Column { headings: ["recordNumber", "field_number"] },
   Column { headings: ["series"], is_optional: true },
   Column { headings: ["locality"], is_optional: true },
+  Column { headings: ["label_checked"], is_optional: true },
 ]
 
 pub table Field | title: Str {
@@ -45,10 +46,12 @@ pub data Record {
 
 pub data Collector { name: Text, records: List<Size> }
 
-// A record that names no collector is in nobody's list.
+// A record that names no collector is in nobody's list. The ticks are kept apart from the records,
+// so that the code which judges those can't see them.
 pub type Catalog {
   pub readonly records: List<Record>,
   pub readonly collectors: List<Collector>,
+  pub readonly ticked: Set<Size>,  // The records that were checked against their labels
   pub readonly passed_over: List<(Text, Text)>,  // A column that wasn't read, and the one that was
 }
   claim every at, record in @records { record.position == at }
@@ -58,12 +61,12 @@ pub fn read(text: Str, known: Aliases) -> Catalog {
   var rows_by_id = Map<Text, Int>()
   for row in typed.rows { rows_by_id.increment(row.cells[0]) }
 
-  var records = List<Record>(), names = List<Text?>()
+  var records = List<Record>(), names = List<Text?>(), ticked = Set<Size>()
   var series_ids = Map<(Text, Text?), Int>()
   for position, row in typed.rows {
     invariant records.size == position and every at, record in records { record.position == at }
 
-    [id, name, date, latitude, longitude, number, notebook, locality] =
+    [id, name, date, latitude, longitude, number, notebook, locality, checked] =
       row.cells else panic("there's a cell for each column")
     label = Label {
       date: dates.parse(date),
@@ -95,12 +98,22 @@ pub fn read(text: Str, known: Aliases) -> Catalog {
     })
 
     names.push(known.collector(name))
+    if is_tick(checked, row.line) { ticked.add(position) }
   }
 
   Catalog {
     records,
     collectors: group_by_collector(names).values(),
+    ticked,
     passed_over: typed.passed_over,
+  }
+}
+
+fn is_tick(cell: Str, line: Size) -> Bool {
+  match cell.lower_ascii() {
+    "yes" => true
+    "no" | "" => false
+    else => fail Mistake { line, message: "label_checked has to be yes, no or blank" }
   }
 }
 

@@ -39,6 +39,22 @@ test "a cell that can't be used is a flaw, unless it's blank" {
   expect flaws[2] == "The date isn't on the calendar. The coordinates aren't on the globe."
 }
 
+fn read_ticks(cells: [Str]) -> List<Size> {
+  rows = cells.map(cell => "a,X,,,,,{cell}\n").join("")
+  header = "id,collector,date,latitude,longitude,field_number,Label checked"
+  read("{header}\n{rows}", Aliases.empty()).ticked.keys()
+}
+
+test "yes ticks a record, and no or a blank doesn't, whatever their case" {
+  expect read_ticks(["yes", "no", "", "YES", "No", " ", " Yes "]) == [0, 3, 6]
+  expect read_rows(["a,X,,,,,"]).ticked.is_empty()
+}
+
+test "anything else there is refused" {
+  cell = each("y", "true", "1", "yes?", "yes no", "-")
+  expect read_ticks(["yes", cell, "no"]) fails Mistake { line: 3, .. }
+}
+
 // A name is one of three words, whole or cut in two, and typed in one of three styles.
 data Spelling { letters: Choice, cut: Choice, style: Choice }
 type Choice = Int where 0 <= it <= 2

@@ -1125,3 +1125,33 @@ test "a shortened date only needs a speed for the days that are left" with scena
       .ends_with("cells.\nTravel not fully checked, with no speed for the date: b.\n")
   })
 }
+
+const tick_header = "id,collector,date,latitude,longitude,field_number,label_checked"
+
+fn expect_with_ticks(
+  rows: [Str],
+  expected: CommandResult,
+  periods_csv: Str? = none,
+  headings: Str = tick_header,
+) {
+  with_files(() => {
+    write_file("catalog", "{headings}\n{rows.join("\n")}\n")
+    write_file("speeds", "from,to,km_per_day\n,1899,600\n1900,,900\n")
+    if periods_csv is some(text) { write_file("periods", text) }
+    option = if periods_csv is none { "" } else { " --periods periods" }
+    expect run_command("catalog --speeds speeds{option}") == expected
+  })
+}
+
+test "a label_checked cell that isn't yes, no or blank stops the check" with scenarios {
+  expect_with_ticks(
+    [
+      "C102,Edith Marlow,1893-05-02,-3.12,-60.02,102,yes",
+      "C103,Edith Marlow,1893-05-03,-3.28,-60.19,103,later",
+    ],
+    CommandResult {
+      exit_code: 2,
+      stderr: "labelcheck: catalog: line 3: label_checked has to be yes, no or blank\n",
+    },
+  )
+}
