@@ -1155,3 +1155,27 @@ test "a label_checked cell that isn't yes, no or blank stops the check" with sce
     },
   )
 }
+
+test "a ticked record's unusable cell is reported and counted, but gets no repairs" with scenarios {
+  expect_with_ticks(
+    [
+      "C1,Edith Marlow,1893-05-24,-3.12,-60.02,1,",
+      "C2,Edith Marlow,1893-25-05,-3.28,-60.19,2,yes",
+      "C3,Edith Marlow,1893-05-26,-3.3,-60.62,3,",
+    ],
+    CommandResult {
+      exit_code: 1,
+      stdout: """
+        == Cells that couldn't be used ==
+
+        Needs a look: C2
+          | C2  line 3  1893-25-05  -3.28, -60.19  2
+          The date isn't on the calendar.
+
+        3 records by 1 collector: 0 probably wrong, 0 in doubt, 1 with unusable cells.
+        Not checked, with no date: C2.
+
+        """,
+    },
+  )
+}

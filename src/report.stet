@@ -8,6 +8,7 @@ import ./dates { Span }
 import ./findings { Finding, Suspect, group_alike, split_by_gaps }
 import ./periods { Period, Periods }
 import ./speeds { Speeds }
+import ./ticks
 import ./wording { name, names }
 
 // It counts records, and not findings.
@@ -49,7 +50,10 @@ pub fn check(speeds: Speeds, specimens: Catalog, worked: Periods? = none) -> Rep
       report.add_finding(speeds, periods, specimens.records, finding)
     }
 
-    for position, found in review.repairs { repairs[position] = found }
+    for position, found in ticks.repairs_left(specimens.ticked, review.repairs) {
+      repairs[position] = found
+    }
+
     if review.judged.restart is none {
       as_typed = findings.dated_entries([], specimens.records, collector.records)
       report.odd_numbers.append(without_usual_prefix(specimens.records, as_typed))
