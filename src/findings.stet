@@ -26,6 +26,24 @@ pub fn Finding.suspects(self) -> [Suspect] {
   }
 }
 
+// The records that it counts as probably wrong or in doubt. A doubt falls on the witnesses too.
+pub fn Finding.counted(self) -> List<Size> {
+  match self {
+    :uncovered(suspects) | :blame(suspects) => suspects.map(suspect => suspect.entry.record)
+    :doubt(suspects) => with_witnesses(suspects).keys()
+  }
+}
+
+// The suspects' records, and then those that are cited against them.
+pub fn with_witnesses(suspects: [Suspect]) -> Set<Size> {
+  var records = Set.of(suspects.map(suspect => suspect.entry.record))
+  for suspect in suspects {
+    records.extend(suspect.cited.map(objection => objection.witness.record))
+  }
+
+  records
+}
+
 // The findings are in order of date. `repairs` has the corrections for cells that can't be used,
 // such as a 25th month, by the position of their record.
 pub data Review { judged: Judged, findings: List<Finding>, repairs: Map<Size, List<Correction>> }

@@ -1179,3 +1179,146 @@ test "a ticked record's unusable cell is reported and counted, but gets no repai
     },
   )
 }
+
+const lifetimes = "collector,from,to\nEdith Marlow,1880,1931\nOtto Berg,1905,1948\n"
+
+test "a ticked record isn't blamed, and its finding and its collector's heading go" with scenarios {
+  expect_with_ticks(
+    [
+      "C102,Edith Marlow,1893-05-02,-3.12,-60.02,102,",
+      "C103,Edith Marlow,1893-05-03,-3.28,60.19,103,yes",
+      "C104,Edith Marlow,1893-05-04,-3.3,-60.62,104,no",
+    ],
+    CommandResult {
+      stdout: """
+        3 records by 1 collector: 0 probably wrong, 0 in doubt, 0 with unusable cells.
+        Checked against the label, so left out: C103.
+
+        """,
+    },
+  )
+}
+
+test "a ticked record is still a witness and a neighbor" with scenarios {
+  expect_with_ticks(
+    [
+      "C102,Edith Marlow,1893-05-02,-3.12,-60.02,102,YES",
+      "C103,Edith Marlow,1893-05-03,-3.28,60.19,103,No",
+      "C104,Edith Marlow,1893-05-04,-3.3,-60.62,104,Yes",
+    ],
+    CommandResult {
+      exit_code: 1,
+      stdout: """
+        == Edith Marlow ==
+
+        Probably wrong: C103
+          | C103  line 3  1893-05-03  -3.28, 60.19   103
+          | C102  line 2  1893-05-02  -3.12, -60.02  102
+          | C104  line 4  1893-05-04  -3.3, -60.62   104
+          C103 is 13,332 km from C102, but their dates allow only 1,200 km.
+          C103 is 13,396 km from C104, but their dates allow only 1,200 km.
+          C103 would fit with coordinates -3.28, -60.19 (minus sign lost).
+              before: C102, 1893-05-02, field number 102, 25 km away
+              after:  C104, 1893-05-04, field number 104, 47 km away
+          C103 would fit with coordinates 3.28, -60.19 (both signs wrong).
+              before: C102, 1893-05-02, field number 102, 711 km away
+              after:  C104, 1893-05-04, field number 104, 733 km away
+
+        3 records by 1 collector: 1 probably wrong, 0 in doubt, 0 with unusable cells.
+
+        """,
+    },
+    headings: "id,collector,date,latitude,longitude,field_number,Label checked",
+  )
+}
+
+test "a shared finding is written for the specimens that are left" with scenarios {
+  expect_with_ticks(
+    [
+      "C102,Edith Marlow,1893-05-02,-3.12,-60.02,102,",
+      "C103,Edith Marlow,1893-05-03,-3.28,60.19,103,yes",
+      "C104,Edith Marlow,1893-05-03,-3.28,60.19,104,",
+      "C105,Edith Marlow,1893-05-03,-3.28,60.19,105,",
+      "C106,Edith Marlow,1893-05-04,-3.3,-60.62,106,",
+    ],
+    CommandResult {
+      exit_code: 1,
+      stdout: """
+        == Edith Marlow ==
+
+        Probably wrong: C104 and C105
+          | C104  line 4  1893-05-03  -3.28, 60.19   104
+          | C105  line 5  1893-05-03  -3.28, 60.19   105
+          | C102  line 2  1893-05-02  -3.12, -60.02  102
+          | C106  line 6  1893-05-04  -3.3, -60.62   106
+          C104 is 13,332 km from C102, but their dates allow only 1,200 km.
+          C104 is 13,396 km from C106, but their dates allow only 1,200 km.
+          C104 and C105 would fit with coordinates -3.28, -60.19 (minus sign lost).
+              before: C102, 1893-05-02, field number 102, 25 km away
+              after:  C106, 1893-05-04, field number 106, 47 km away
+          C104 and C105 would fit with coordinates 3.28, -60.19 (both signs wrong).
+              before: C102, 1893-05-02, field number 102, 711 km away
+              after:  C106, 1893-05-04, field number 106, 733 km away
+
+        5 records by 1 collector: 2 probably wrong, 0 in doubt, 0 with unusable cells.
+        Checked against the label, so left out: C103.
+
+        """,
+    },
+  )
+}
+
+test "a ticked record isn't blamed by the periods either" with scenarios {
+  expect_with_ticks(
+    [
+      "B1,Otto Berg,1921-07-01,59.9,10.7,,",
+      "B2,Otto Berg,1952-07-02,59.9,10.7,,yes",
+      "C1,Edith Marlow,1893-05-02,-3.12,-60.02,,",
+      "C2,Edith Marlow,1993-05-03,-3.28,-60.19,,",
+      "C3,Edith Marlow,1893-05-04,-3.3,-60.62,,",
+    ],
+    CommandResult {
+      exit_code: 1,
+      stdout: """
+        == Edith Marlow ==
+
+        Probably wrong: C2
+          | C2  line 5  1993-05-03  -3.28, -60.19
+          C2 is outside its collector's periods. The nearest is 1880 to 1931.
+          C2 would fit with date 1893-05-03 (wrong century).
+              before: C1, 1893-05-02, 25 km away
+              after:  C3, 1893-05-04, 47 km away
+
+        5 records by 2 collectors: 1 probably wrong, 0 in doubt, 0 with unusable cells.
+        Checked against the label, so left out: B2.
+
+        """,
+    },
+    lifetimes,
+  )
+}
+
+test "the note on ticks comes first, goes by the catalog's order and names five" with scenarios {
+  expect_with_ticks(
+    [
+      "B1,Otto Berg,1952-07-09,59.9,10.7,,yes",
+      "C1,Edith Marlow,1940-05-02,-3.12,-60.02,,yes",
+      "B2,Otto Berg,1921-07-01,59.9,10.7,,yes",
+      "B3,Otto Berg,1952-07-02,59.9,10.7,,yes",
+      "B4,Otto Berg,1952-07-02,59.9,10.7,,yes",
+      "C2,Edith Marlow,1935,-3.12,-60.02,,yes",
+      "B5,Otto Berg,1952-07-03,59.9,10.7,,yes",
+      "B6,Otto Berg,1901,59.9,10.7,,yes",
+      "U1,,1910-06-01,48.2,16.4,,yes",
+    ],
+    CommandResult {
+      stdout: """
+        9 records by 2 collectors: 0 probably wrong, 0 in doubt, 0 with unusable cells.
+        Checked against the label, so left out: B1, C1, B3, B4, C2 and 2 more.
+        Not checked, with no collector: U1.
+
+        """,
+    },
+    lifetimes,
+  )
+}

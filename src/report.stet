@@ -8,7 +8,7 @@ import ./dates { Span }
 import ./findings { Finding, Suspect, group_alike, split_by_gaps }
 import ./periods { Period, Periods }
 import ./speeds { Speeds }
-import ./ticks
+import ./ticks { Notice }
 import ./wording { name, names }
 
 // It counts records, and not findings.
@@ -17,6 +17,7 @@ pub type Report {
   blamed: Int = 0,
   in_doubt: Int = 0,
   flawed: Int = 0,
+  left_out: List<Size> = [],           // The records that would be counted but for their ticks
   restarts: List<Text> = [],           // The collectors whose field numbers were ignored
   odd_numbers: List<Size> = [],        // The records without their collector's usual prefix
   alone: Set<Size> = Set(),            // The records with no other dated one or period to go by
@@ -38,7 +39,9 @@ pub fn check(speeds: Speeds, specimens: Catalog, worked: Periods? = none) -> Rep
       }
     }
 
-    if review.judged.restart is not none or not review.findings.is_empty() {
+    for finding in review.findings { report.count(specimens.ticked, finding) }
+    notices = review.findings.filter_map(finding => ticks.notice_for(specimens.ticked, finding))
+    if review.judged.restart is not none or not notices.is_empty() {
       report.add_heading(collector.name)
     }
 
@@ -46,8 +49,8 @@ pub fn check(speeds: Speeds, specimens: Catalog, worked: Periods? = none) -> Rep
       report.add_restart(collector.name, names(specimens.records, examples))
     }
 
-    for finding in review.findings {
-      report.add_finding(speeds, periods, specimens.records, finding)
+    for notice in notices {
+      report.add_finding(speeds, periods, specimens.records, notice)
     }
 
     for position, found in ticks.repairs_left(specimens.ticked, review.repairs) {
@@ -76,6 +79,18 @@ fn without_usual_prefix(records: [Record], entries: [Entry]) -> List<Size> {
   groups.sorted_by(group => -group.size)[1..].join([])
 }
 
+fn Report.count(edit self, ticked: Set<Size>, finding: Finding) {
+  for position in finding.counted() {
+    if finding is :doubt(_) {
+      @in_doubt += 1
+    } else if ticked.has(position) {
+      @left_out.push(position)
+    } else {
+      @blamed += 1
+    }
+  }
+}
+
 // The catalog's text may have control characters, which mustn't reach the terminal.
 fn Report.add(edit self, line: Str) { @text.add("{printf.replace_control_chars(line)}\n") }
 
@@ -97,21 +112,15 @@ fn Report.add_finding(
   speeds: Speeds,
   periods: [Period],
   records: [Record],
-  finding: Finding,
+  notice: Notice,
 ) {
+  Notice { finding, shown } = notice
   suspects = finding.suspects()
-  var shown = Set.of(suspects.map(suspect => suspect.entry.record))
-  for suspect in suspects {
-    shown.extend(suspect.cited.map(objection => objection.witness.record))
-  }
-
   match finding {
     :uncovered(_) | :blame(_) => {
-      @blamed += suspects.size
       @add("Probably wrong: {names(records, suspects.map(suspect => suspect.entry.record))}")
     }
     :doubt(_) => {
-      @in_doubt += shown.size
       which = if shown.size == 2 { "Either" } else { "Any of these" }
       @add("{which} could be wrong: {names(records, shown.keys(), "or")}")
     }
@@ -223,6 +232,7 @@ fn Report.add_summary(edit self, speeds: Speeds, specimens: Catalog, worked: Per
   people = specimens.collectors.size.with_noun("collector", "collectors")
   counts = "{@blamed.with_commas()} probably wrong, {@in_doubt.with_commas()} in doubt"
   @add("{size} by {people}: {counts}, {@flawed.with_commas()} with unusable cells.")
+  @add_note(records, "Checked against the label, so left out", @left_out.sorted())
   @add_note(records, "Not checked, with no collector", no_collector)
   @add_note(records, "Not checked, with no date", no_date)
   @add_note(records, "Not checked, with no other dated record by the collector", no_other)
