@@ -1322,3 +1322,128 @@ test "the note on ticks comes first, goes by the catalog's order and names five"
     lifetimes,
   )
 }
+
+test "when one of two in doubt is ticked, both are shown, and the other gets the advice"
+    with scenarios {
+  expect_with_ticks(
+    [
+      "a,X,1893-05-03,0,0,,yes",
+      "b,X,1893-05-03,0,90,,",
+    ],
+    CommandResult {
+      exit_code: 1,
+      stdout: """
+        == X ==
+
+        Either could be wrong: b or a
+          | b  line 3  1893-05-03  0, 90
+          | a  line 2  1893-05-03  0, 0
+          b is 10,007 km from a, but their dates allow only 600 km.
+          Nothing rules out date 1893-03-05 (day and month swapped) for b, but no record is near it.
+          Nothing rules out date 1893-04-03 (Roman month misread) for b, but no record is near it.
+          Nothing rules out date 1893-06-03 (Roman month misread) for b, but no record is near it.
+          Nothing rules out date 1893-05-30 (two digits swapped) for b, but no record is near it.
+
+        2 records by 1 collector: 0 probably wrong, 1 in doubt, 0 with unusable cells.
+        Checked against the label, so left out: a.
+
+        """,
+    },
+  )
+}
+
+test "when both are ticked, they're still shown, but not counted" with scenarios {
+  expect_with_ticks(
+    [
+      "a,X,1893-05-03,0,0,,yes",
+      "b,X,1893-05-03,0,90,,yes",
+    ],
+    CommandResult {
+      stdout: """
+        == X ==
+
+        Either could be wrong: a or b
+          | a  line 2  1893-05-03  0, 0
+          | b  line 3  1893-05-03  0, 90
+
+        2 records by 1 collector: 0 probably wrong, 0 in doubt, 0 with unusable cells.
+        Checked against the label, so left out: a and b.
+
+        """,
+    },
+  )
+}
+
+test "ticking a partial date doesn't clear the records that squeeze it out" with scenarios {
+  expect_with_ticks(
+    [
+      "a,X,1893-05-03,0,0,1,yes",
+      "b,X,1893-05,0,60,2,yes",
+      "c,X,1893-05-20,0,0,3,",
+    ],
+    CommandResult {
+      exit_code: 1,
+      stdout: """
+        == X ==
+
+        Any of these could be wrong: b, a or c
+          | b  line 3  1893-05     0, 60  2
+          | a  line 2  1893-05-03  0, 0   1
+          | c  line 4  1893-05-20  0, 0   3
+
+        3 records by 1 collector: 0 probably wrong, 1 in doubt, 0 with unusable cells.
+        Checked against the label, so left out: a and b.
+
+        """,
+    },
+  )
+}
+
+test "that finding goes when they're all ticked, since any two of them could be right"
+    with scenarios {
+  expect_with_ticks(
+    [
+      "a,X,1893-05-03,0,0,1,yes",
+      "b,X,1893-05,0,60,2,yes",
+      "c,X,1893-05-20,0,0,3,yes",
+    ],
+    CommandResult {
+      stdout: """
+        3 records by 1 collector: 0 probably wrong, 0 in doubt, 0 with unusable cells.
+        Checked against the label, so left out: a, b and c.
+
+        """,
+    },
+  )
+}
+
+test "specimens that are squeezed out together are written for those that are left" with scenarios {
+  expect_with_ticks(
+    [
+      "a,X,1893-05-03,0,0,1,",
+      "b1,X,1893-05,0,60,2,yes",
+      "b2,X,1893-05,0,60,2,",
+      "c,X,1893-05-20,0,0,3,",
+    ],
+    CommandResult {
+      exit_code: 1,
+      stdout: """
+        == X ==
+
+        Any of these could be wrong: b2, a or c
+          | b2  line 4  1893-05     0, 60  2
+          | a   line 2  1893-05-03  0, 0   1
+          | c   line 5  1893-05-20  0, 0   3
+          If it's from 1893-05-01 to 1893-05-13, b2 is 6,671 km from a, but their dates allow only 6,600 km.
+          If it's from 1893-05-10 to 1893-05-31, b2 is 6,671 km from c, but their dates and field numbers allow only 6,600 km.
+          b2 would fit with coordinates 0, 6 (decimal point misplaced).
+              before: a, 1893-05-03, field number 1, 667 km away
+              after:  c, 1893-05-20, field number 3, 667 km away
+
+        4 records by 1 collector: 0 probably wrong, 3 in doubt, 0 with unusable cells.
+        Checked against the label, so left out: b1.
+
+        """,
+    },
+  )
+}

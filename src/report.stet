@@ -81,10 +81,10 @@ fn without_usual_prefix(records: [Record], entries: [Entry]) -> List<Size> {
 
 fn Report.count(edit self, ticked: Set<Size>, finding: Finding) {
   for position in finding.counted() {
-    if finding is :doubt(_) {
-      @in_doubt += 1
-    } else if ticked.has(position) {
+    if ticked.has(position) {
       @left_out.push(position)
+    } else if finding is :doubt(_) {
+      @in_doubt += 1
     } else {
       @blamed += 1
     }
@@ -117,9 +117,7 @@ fn Report.add_finding(
   Notice { finding, shown } = notice
   suspects = finding.suspects()
   match finding {
-    :uncovered(_) | :blame(_) => {
-      @add("Probably wrong: {names(records, suspects.map(suspect => suspect.entry.record))}")
-    }
+    :uncovered(_) | :blame(_) => @add("Probably wrong: {names(records, finding.counted())}")
     :doubt(_) => {
       which = if shown.size == 2 { "Either" } else { "Any of these" }
       @add("{which} could be wrong: {names(records, shown.keys(), "or")}")
