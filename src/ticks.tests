@@ -1,0 +1,150 @@
+// These tests tick records in drawn catalogs, and compare the printed report with the one before.
+import random { Rng }
+import ./aliases
+import ./catalog
+import ./journeys { Stops, aliases_csv, draw_periods, pick }
+import ./model { Specimen, Stint, csv_of, held_to, is_possible, periods_csv, speeds_csv }
+import ./periods
+import ./printed
+import ./report { Report }
+import ./speeds
+import ./typist { draw_typed_catalog }
+
+const note = "Checked against the label, so left out: "
+
+// `ticked` has ids.
+data Trial {
+  specimens: List<Specimen>,
+  stints: List<Stint>,
+  ticked: Set<Text>,
+  before: Report,
+  after: Report,
+}
+
+fn draw_trial(seed: u64, stops: Stops, shares: [F64] = [0.1, 0.5, 0.8, 1.0]) -> Trial {
+  var rng = random.new(seed)
+  specimens = draw_typed_catalog(edit rng, stops)
+  stints = if rng.chance(0.5) { draw_periods(edit rng, specimens) } else { [] }
+  share = pick(edit rng, shares)
+  plain = csv_of(specimens)
+  lines = plain.lines()
+  var ticked = Set<Text>(), typed = "{lines[0]},label_checked\n"
+  for at, specimen in specimens {
+    if rng.chance(share) { ticked.add(specimen.id) }
+    cells = if ticked.has(specimen.id) { ["yes", "YES", "Yes"] } else { ["", "no", "NO"] }
+    typed.add("{lines[at + 1]},{pick(edit rng, cells)}\n")
+  }
+
+  Trial { before: check(plain, stints), after: check(typed, stints), specimens, stints, ticked }
+}
+
+fn check(typed: Str, stints: [Stint]) -> Report {
+  known = aliases.read(aliases_csv)
+  worked = if stints.is_empty() { none } else { some(periods.read(periods_csv(stints), known)) }
+  report.check(speeds.read(speeds_csv), catalog.read(typed, known), worked)
+}
+
+test "a column with no ticks changes nothing" (seed: u64, stops: Stops) {
+  Trial { before, after, .. } = draw_trial(seed, stops, [0.0])
+  expect (after.text, after.is_clean()) == (before.text, before.is_clean())
+}
+
+test "ticks leave the others' verdicts alone, and only those are counted" (
+  seed: u64,
+  stops: Stops,
+) {
+  Trial { specimens, ticked, before, after, .. } = draw_trial(seed, stops)
+  (was, now) = (printed.read(before.text), printed.read(after.text))
+  (blamed, doubted) = (was.blamed.difference(ticked), was.doubted.difference(ticked))
+  expect now.blamed == blamed and now.doubted.difference(ticked) == doubted
+  expect was.doubted.has_all(now.doubted)
+  expect (now.flawed, now.restarted) == (was.flawed, was.restarted)
+  expect after.is_clean()
+    == (blamed.size + doubted.size + was.flawed.size + was.restarted.size == 0)
+
+  var left_out = specimens
+    .map(specimen => specimen.id)
+    .filter(id => ticked.has(id) and (was.blamed.has(id) or was.doubted.has(id)))
+  if left_out.size > 5 { left_out = left_out[..5] + ["{left_out.size - 5} more"] }
+
+  var expected = ending(before)
+  expected[0] = expected[0].replace(
+    ": {was.blamed.size} probably wrong, {was.doubted.size} in doubt",
+    ": {blamed.size} probably wrong, {doubted.size} in doubt",
+  )
+  if left_out.pop() is some(last) {
+    opening: Text = if left_out.is_empty() { "" } else { "{left_out.join(", ")} and " }
+    expected.insert(1, "{note}{opening}{last}.")
+  }
+
+  expect ending(after) == expected
+
+  paragraphs = after.text.split_text("\n\n")
+  for at, paragraph in paragraphs {
+    if paragraph.starts_with("== ") {
+      expect at + 2 < paragraphs.size and not paragraphs[at + 1].starts_with("== ")
+    }
+  }
+}
+
+// The summary line and the notes.
+fn ending(checked: Report) -> List<Text> {
+  paragraphs = checked.text.split_text("\n\n")
+  paragraphs[paragraphs.size - 1].lines().map(line => Text(line))
+}
+
+test "a ticked record gets no reasons or advice, and the others keep their advice" (
+  seed: u64,
+  stops: Stops,
+) {
+  Trial { ticked, before, after, .. } = draw_trial(seed, stops)
+  for id in ticked {
+    for words in ["\n  {id} is ", "\n  {id} has ", ", {id} is ", ", {id} has ", " make {id} "] {
+      expect not after.text.contains(words)
+    }
+  }
+
+  (was, now) = (printed.read(before.text), printed.read(after.text))
+  expect not now.advice.any(advice => ticked.has(advice.id))
+
+  // A line that stops at five names doesn't say who else it's for.
+  texts = before.text + after.text
+  if not texts.contains(" more would fit") and not texts.contains(" more, but") {
+    expect Set.of(now.advice) == Set.of(was.advice.filter(advice => not ticked.has(advice.id)))
+  }
+}
+
+test "two records in doubt that can't both be right are shown, whoever is ticked" (
+  seed: u64,
+  stops: Stops,
+) {
+  Trial { specimens, stints, ticked, before, after } = draw_trial(seed, stops)
+  (was, now) = (printed.read(before.text), printed.read(after.text))
+  doubted = specimens
+    .filter(specimen => was.doubted.has(specimen.id))
+    .filter_map(specimen => held_to(stints, try specimen.sighting()))
+    .map(one => {
+      if was.restarters().has(one.collector) { model.Sighting { ..one, number: none } } else { one }
+    })
+
+  expect doubted.size == was.doubted.size
+
+  for one in doubted {
+    has_rival = doubted.any(other => not is_possible([other], one))
+    if has_rival { expect now.doubted.has(one.id) }
+    if ticked.size == specimens.size { expect now.doubted.has(one.id) == has_rival }
+  }
+}
+
+test "the drawn ticks fall on the blamed, on those in doubt and on repairs" {
+  var blamed = 0, doubted = 0, repaired = 0
+  for seed in 0..40 {
+    Trial { ticked, before, .. } = draw_trial(u64(seed), 8)
+    was = printed.read(before.text)
+    blamed += was.blamed.intersection(ticked).size
+    doubted += was.doubted.intersection(ticked).size
+    repaired += was.advice.count(advice => ticked.has(advice.id) and was.flawed.has(advice.id))
+  }
+
+  expect min(blamed, min(doubted, repaired)) >= 10
+}
