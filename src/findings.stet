@@ -36,12 +36,28 @@ pub fn Finding.counted(self) -> List<Size> {
 
 // The suspects' records, and then those that are cited against them.
 pub fn with_witnesses(suspects: [Suspect]) -> Set<Size> {
+  claim every position: Size {
+    result.has(position) == any suspect in suspects { involves(suspect, position) }
+  }
+
   var records = Set.of(suspects.map(suspect => suspect.entry.record))
-  for suspect in suspects {
+  for done, suspect in suspects {
+    // Without this, the proof takes a long search.
+    invariant every position: Size {
+      records.has(position) == any at, other in suspects {
+        other.entry.record == position or (at < done and involves(other, position))
+      }
+    }
+
     records.extend(suspect.cited.map(objection => objection.witness.record))
   }
 
   records
+}
+
+pub spec fn involves(suspect: Suspect, position: Size) -> Bool {
+  suspect.entry.record == position
+    or any objection in suspect.cited { objection.witness.record == position }
 }
 
 // The findings are in order of date. `repairs` has the corrections for cells that can't be used,
