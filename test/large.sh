@@ -33,3 +33,15 @@ sed -n 's/^  \(r[0-9]* would fit with .*\) (.*/\1/p' report | awk '!seen[$1]++' 
 sort expected | diff - advised
 slips=$(wc -l < expected | tr -d ' ')
 tail -n 1 report | grep -qF "20,000 records by 31 collectors: $slips probably wrong, 0 in doubt, 0 with"
+
+# With the lost minus signs ticked, just the wrong years are left, and they keep their advice.
+awk -F, '{ print $0 "," (NR == 1 ? "label_checked" : $4 > 0 ? "yes" : "no") }' catalog.csv > ticked.csv
+code=0
+"$PROGRAM" ticked.csv --speeds speeds.csv > report || code=$?
+[ "$code" = 1 ] || { echo "expected exit code 1 with ticks, but got $code"; exit 1; }
+
+sed -n 's/^  \(r[0-9]* would fit with .*\) (.*/\1/p' report | awk '!seen[$1]++' | sort > advised
+grep date expected | sort | diff - advised
+left=$(grep -c date expected)
+tail -n 2 report | grep -qF "20,000 records by 31 collectors: $left probably wrong, 0 in doubt, 0 with"
+tail -n 1 report | grep -qF "left out: r50, r250, r450, r650, r850 and $((slips - left - 5)) more."
