@@ -20,7 +20,7 @@ The report begins:
           before: C102, 1893-05-02, field number 102, 25 km away
           after:  C104, 4.v.1893, field number 104, 47 km away
 
-Where the evidence doesn't single out one record, it says "Either could be wrong", and shows both. It ends with what it couldn't check. It exits with 0 if it found nothing, 1 if there's something to look at, 2 for a wrong option or a file that can't be used, and 3 if the report couldn't be written.
+Where the evidence doesn't single out one record, it says "Either could be wrong", and shows both. It ends with what it couldn't check. It exits with 0 if it found nothing that isn't ticked off, 1 if there's something to look at, 2 for a wrong option or a file that can't be used, and 3 if the report couldn't be written.
 
 ## The files
 All are UTF-8 CSV with a header row. Other columns are ignored, and so are case, spaces and underscores in a heading.
@@ -38,6 +38,7 @@ Don't use a bare `"` as a ditto mark. Two of them are valid CSV for one long cel
 | `field_number` (`recordNumber`) | Such as `105`, `105a` or `HB-105`. The last digits are the number, and all before them is its prefix, even in `105-2` or `1,205`. But a final `.0` after a digit has no bearing, so `105.0` is 105. Numbers are compared only if they have the same prefix, and the report names those without their collector's usual one |
 | `series`, optional | A name for each run of numbers, such as its year, if a collector started again at 1 |
 | `locality`, optional | Only shown in the report |
+| `label_checked`, optional | `yes` ticks the record off, and `no` or a blank doesn't, in any case. Anything else refuses the catalog |
 
 **The speeds** have `from`, `to` and `km_per_day`. The years are inclusive, and a blank one leaves that end open. Give the fastest that anyone could plausibly go, since only a faster journey is reported. The sample's figures are only an illustration.
 
@@ -58,6 +59,16 @@ A record's day is covered if one of its collector's periods includes it. But if 
 - Corrections and repairs are held to the periods in the same way.
 
 The report ends by naming the dated records whose collector has no rows, and the rows that belong to nobody in the catalog. A misspelled name shows up there.
+
+## Ticking records off
+If you've pulled a specimen and its label says just what was typed, put `yes` in `label_checked`. The record then gets no reasons or advice, isn't counted as probably wrong or in doubt, and doesn't make the exit code 1. That goes for one outside its collector's periods too. A finding is written for the specimens that are left, and a note under the summary names those that would have been counted:
+
+    Checked against the label, so left out: C103.
+
+A label can itself be wrong, so every record is still judged as before.
+- A ticked record can be shown as a witness or a neighbor.
+- Its unusable cells are still reported and counted, and make the exit code 1, but get no repairs.
+- **A tick settles no doubt.** Two records in doubt that can't both be right are both still shown under "could be wrong", even if both are ticked. So is a ticked partial date that puts an unticked record in doubt. Only the unticked are counted, and get reasons and advice.
 
 ## Restarted field numbers
 If a collector began numbering again and the `series` column doesn't say so, the program guesses it from how many numbers are out of order. It then checks only that collector's travel, and says so. The guess has limits: a restart of ten stops or fewer is reported as slips, and a long run of dates with the same wrong year can pass for a restart. So can more than ten scattered dates whose wrong years put them all before or all after the collector's others, unless they're a lifetime off, as in the wrong century. A stop is all the records with one date and place.
@@ -84,24 +95,31 @@ The proofs begin with the records, aliases and each collector's periods once the
 - Every other dated record is compared by just the days from its first covered one to its last. Below, those are its date.
 - Each correction and repair leaves its record a covered day, and is compared in the same way.
 
-**Who is reported,** of the records that have a covered day
+**Who is reported,** of the records that have a covered day, before any are ticked off
 - A record is called impossible only if every day in its date is ruled out by a record that isn't blamed, whichever of its own days that one is from. The records cited against it do rule out all of its days between them.
 - Every other record has a day that no unblamed record rules out. So if two records can't both be right, at least one is in a finding. That doesn't show that the whole journey is possible: partial dates that only clash in combination pass.
 - If the collector could have made the whole journey, every record passes.
 - A record is blamed only if each of its days is ruled out by two unblamed records that differ in date or place. So one that a single other record's mistake could explain is never blamed. But two wrong records can get a right one blamed.
 - If the journey is possible but for one record, and two stops rule out each of that one's days, then it's blamed and all of the others pass.
 
-**What's suggested**
+**What's suggested,** before any records are ticked off
 - A correction is checked against all of the collector's records but the blamed, and those in doubt at the suspect's own stop. It has a day that none of them rules out, and it doesn't take the last days that they left to another's partial date.
 - It changes only one field, and a corrected range, as it's written, keeps to the limits of 31 and 183 days above.
 - Each slip that's tried on an impossible record is suggested, if it gives a usable value, leaves a covered day and meets those conditions. For a date, that's proved only when the record has no covered day, or when some of those records are wholly before it and some wholly after.
 - A correction's "before" and "after" are records that it's checked against, and that could stand on that side of a day on which it fits. A side is empty only if none could, other than the one on the other side.
+
+**What ticks do** to those findings, which are worked out by code that isn't given the ticks
+- The suspects that are left for reasons and advice are just the unticked ones, each with the verdict, the evidence and the corrections that it had. A ticked record has no repairs, and the others keep theirs.
+- An unticked suspect is still shown with all of its witnesses, an unticked witness in doubt is still shown, and nobody is added to a finding.
+- A finding that blames only ticked records goes.
+- If one record is cited against all of the days of another that's in doubt, both are still shown, whoever is ticked. That this covers every two in doubt that can't both be right is only tested.
 
 ## What's only tested
 Much of this is tested on drawn catalogs of up to three collectors, with aliases, periods, places all over the globe, every form of date and restarted numbers. Those tests read the printed report, and judge it by a separate model of the rules.
 - Reading the files, aliases, dates, distances, speeds and the order of field numbers.
 - Reading the periods, which files of them are refused, and giving each collector their own. Also the period or area that a reason names, the lines on shortened dates, and the two notes on periods.
 - That without `--periods` the whole report is as it was before there were any, by the older tests' exact reports.
+- Reading `label_checked`, the note on ticks, what they do to the counts and the exit code, and which other ticked records leave a finding of doubt. Also that the printed report has no advice for a ticked record, and that without ticks it's as it was.
 - That names which the aliases part stay apart, and that all others stay one, on drawn alias files.
 - That the slips listed above are the ones that get tried, and that a correction undoes just one. A slip is planted in a sound journey, and if that makes its record impossible or its cell unusable, the true value has to be suggested.
 - That a date is suggested at either end of a collector's records, and that an unusable cell gets the repairs that fit.
@@ -110,6 +128,6 @@ Much of this is tested on drawn catalogs of up to three collectors, with aliases
 - That each row is either compared with its collector's others or periods, or counted as not checked, and that each unusable cell is reported, as is a number with an unusual prefix, a record with a line break or a column that's passed over. A collector's only record with a usable date counts as not checked unless they have periods, which is how a misspelled name shows.
 - The printed report, the names that it gives to records, and the exit code. Each printed correction is put back into the catalog, for each specimen that it names, and has to fit.
 - Which of several records is shown as a neighbor, the sides that are printed for specimens that share their advice, and the order in which corrections are listed.
-- Size. Two tests run 20,000 records, one of them with as many periods, and another checks that unusable cells don't slow it much. By hand, 100,000 records by 100 collectors, with a slip in one of 50, took 7 seconds, and 20,000 by one collector took 14. The time grows with the square of one collector's records, and with the clashes: 3,000 wholly random ones took 43 seconds, and 20,000 whose numbers restart each year, with no `series` column, took 95. With 1,000 wrong years among 20,000 in one series, it took 11. With a period for each day in the field and one date in 20 given as a year, 100,000 records by 100 collectors took 9 seconds, and 20,000 by one took 7.
+- Size. Two tests run 20,000 records, one of them with as many periods, and another checks that unusable cells don't slow it much. By hand, 100,000 records by 100 collectors, with a slip in one of 50, took 7 seconds, and 20,000 by one collector took 14. The time grows with the square of one collector's records, and with the clashes: 3,000 wholly random ones took 43 seconds, and 20,000 whose numbers restart each year, with no `series` column, took 95. With 1,000 wrong years among 20,000 in one series, it took 11. With a period for each day in the field and one date in 20 given as a year, 100,000 records by 100 collectors took 9 seconds, and 20,000 by one took 7. Ticks make no difference to the time, since every record is still judged.
 
 That it never changes a file is enforced by the limits in package.stet, which only let it read the files named on its command line.
