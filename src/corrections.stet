@@ -204,10 +204,13 @@ pub fn find(
   tried = slips.candidates(record.label)
   for done, candidate in tried {
     invariant every correction in found { changes_one_field(record.label, correction.candidate) }
+
+    // Without this and the next, the proof takes a long search.
     invariant every correction in found {
       is_sound(speeds, periods, context.witnesses, record, correction)
     }
 
+    // Each correction so far keeps to the limits on a range.
     invariant every correction in found {
       keeps_range_short(record.label, correction.candidate.label)
     }
