@@ -82,37 +82,41 @@ To turn the guess off, fill in `series` for all of that collector's records that
 - **Field numbers:** two digits swapped, a digit misread, or a digit typed twice.
 
 ## What's proved
-The proofs begin with the records, aliases and each collector's periods once they've been read, and end with each collector's findings before they're printed. They take as given the days that a date stands for, the distance between two places, how far the speeds let one go, which of two field numbers comes first, and which records are one stop. They cover a run that finishes, and don't rule out a crash.
+The proofs begin with the records, aliases and each collector's periods once they've been read, and end with each collector's findings. Putting those into the report is only tested. They take as given which spellings are one name, the days that a date stands for, the distance between two places, how far the speeds let one go, which of two field numbers comes first, and which records are one stop. They cover a run that finishes, and don't rule out a crash.
+
+Below, a record is *impossible* if other records rule out all of its days, and those that are cited against it are its *witnesses*. It's *blamed* if the report calls it "Probably wrong". An impossible record that isn't blamed is *in doubt*, and is shown with its witnesses under "could be wrong", though the summary counts them all as in doubt. A *suspect* is a record that's blamed or impossible.
 
 **Which records are compared**
-- A record that has a collector is listed under that collector's name, and under no other. In an alias file that's accepted, looking up a name as it's written there gives the collector in its own row, whatever the other rows say. Which files are refused, matching spellings, telling which names are nobody, and giving each record the name that was looked up are only tested.
-- A collector's findings rest on all of the records in that list that have a usable date, and on no others.
-- Field numbers with the same prefix and series are compared, unless the findings say that they restarted, and then the rules below hold for travel alone. That never happens when one record or none would be blamed, or when all of the collector's records with a usable date and number have a series. Reading the `series` cell is only tested.
+- A record that has a collector is listed under that collector's name, and under no other.
+- In an alias file that's accepted, a name as it's written there leads to the collector in its own row. But two collectors whose own names match, such as "O. Berg" and "Oberg", count as one. Which files are refused, which names are nobody, and giving each record its collector are only tested.
+- A collector's findings rest on all of their records that have a usable date, and on no others.
+- Field numbers with the same prefix and series are compared, unless the report says that they restarted. Then the rules below hold for travel alone. Reading the prefix and the `series` cell is only tested.
+- A restart is never guessed when one record or none would be blamed, or when all of the collector's records with a usable date and number have a series.
 
 **What the periods do**
 - A record with no covered day is always blamed, and no other record is blamed by the periods alone. If a collector has no periods, every day is covered and every date stays as it was typed.
-- Taking such a record out of its collector's list changes no verdict on the others, and nor does it change the guess at a restart.
-- Every other dated record is compared by just the days from its first covered one to its last. Below, those are its date.
-- Each correction and repair leaves its record a covered day, and is compared in the same way.
+- Taking out a record with no covered day changes no verdict on the others, and nor does it change the guess at a restart.
+- Each correction and repair leaves its record a covered day.
+- Any other record, correction or repair is compared by the days from its first covered one to its last. Below, "its days" are all of those, even the uncovered ones in between. So the day on which it fits may be one that the periods rule out.
 
 **Who is reported,** of the records that have a covered day, before any are ticked off
-- A record is called impossible only if every day in its date is ruled out by a record that isn't blamed, whichever of its own days that one is from. The records cited against it do rule out all of its days between them.
+- A record is impossible only if its witnesses rule out all of its days between them, whichever of their own days they're from. No witness is itself blamed.
 - Every other record has a day that no unblamed record rules out. So if two records can't both be right, at least one is in a finding. That doesn't show that the whole journey is possible: partial dates that only clash in combination pass.
 - If the collector could have made the whole journey, every record passes.
 - A record is blamed only if each of its days is ruled out by two unblamed records that differ in date or place. So one that a single other record's mistake could explain is never blamed. But two wrong records can get a right one blamed.
 - If the journey is possible but for one record, and two stops rule out each of that one's days, then it's blamed and all of the others pass.
 
 **What's suggested,** before any records are ticked off
-- A correction is checked against all of the collector's records but the blamed, and those in doubt at the suspect's own stop. It has a day that none of them rules out, and it doesn't take the last days that they left to another's partial date.
-- It changes only one field, and a corrected range, as it's written, keeps to the limits of 31 and 183 days above.
-- Each slip that's tried on an impossible record is suggested, if it gives a usable value, leaves a covered day and meets those conditions. For a date, that's proved only when the record has no covered day, or when some of those records are wholly before it and some wholly after.
+- A correction is checked against all of the collector's records but the blamed, and those in doubt at the suspect's own stop. It has a day that none of them rules out. If one of them has a partial date that was still possible, it stays possible.
+- A correction changes only one field, and a corrected range, as it's written, keeps to the limits of 31 and 183 days above.
+- Each slip that's tried on a suspect is suggested, if it gives a usable value, leaves a covered day and meets those conditions. For a date, that's proved only when the suspect has no covered day, or when it's checked against records both wholly before and wholly after the corrected date.
 - A correction's "before" and "after" are records that it's checked against, and that could stand on that side of a day on which it fits. A side is empty only if none could, other than the one on the other side.
 
-**What ticks do** to those findings, which are worked out by code that isn't given the ticks
-- The suspects that are left for reasons and advice are just the unticked ones, each with the verdict, the evidence and the corrections that it had. A ticked record has no repairs, and the others keep theirs.
-- An unticked suspect is still shown with all of its witnesses, an unticked witness in doubt is still shown, and nobody is added to a finding.
-- A finding that blames only ticked records goes.
-- If one record is cited against all of the days of another that's in doubt, both are still shown, whoever is ticked. That this covers every two in doubt that can't both be right is only tested.
+**What ticks do.** The findings are worked out without the ticks, which are applied afterward.
+- Just the unticked suspects get reasons and advice, and each keeps the verdict, the witnesses and the corrections that it had. A ticked record has no repairs, and the others keep theirs.
+- An unticked suspect is still shown with all of its witnesses. An unticked witness under "could be wrong" stays there, and a tick adds nobody to a finding.
+- A finding that blames only ticked records goes. That a ticked record leaves the table of a finding that it shares with unticked ones is only tested.
+- If a single witness rules out all of the days of a record in doubt, both are still shown, even if both are ticked. That this covers every pair in doubt that can't both be right is only tested.
 
 ## What's only tested
 Much of this is tested on drawn catalogs of up to three collectors, with aliases, periods, places all over the globe, every form of date and restarted numbers. Those tests read the printed report, and judge it by a separate model of the rules.
