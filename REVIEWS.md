@@ -44,3 +44,59 @@ README.md or NOTES.md allows each of these, and I saw each one happen.
 - **A restart isn't noticed if neither run outvotes the other.** With 500 to 529 in 1893 and 1 to 30 in 1894, all 60 are in doubt, and the report doesn't mention the `series` column.
 - **Two wrong records get a right one blamed,** and it's told to take on their slip, as when the days on both sides of it lost a minus sign.
 - **Some slips pass with a clean report:** 1993 between two days of 1893, with no numbers or periods; partial dates that only clash in combination; and any journey across a year that has no speed.
+
+## 2027-01-07, at 74ff8b2
+I read all of the code but the tests and src/proofs/, and looked where the review above didn't, again with examples/speeds.csv. I tried collectors who dated by month, wide ranges against a long itinerary, punctuation in prefixes and names, chained aliases, placeholder coordinates, odd dates, stray quotes and repeated options.
+
+I ran 2,700 random catalogs of sound records whose numbers restart, mostly at 1, which found bug 1. 3,000 more had one to three planted slips, among exact, partial and ranged dates. With one slip, no other record was blamed, and each that was blamed got its true value. None of the 5,700 crashed.
+
+### Bugs
+**1. A long restart is reported as slips if the collector took more specimens a day afterward, and sound records are blamed.** Nothing is wrong here. The numbers run from 1 to 30 over 30 days of 1893, and from 1 to 600 over 60 days of 1894.
+
+    awk 'BEGIN { print "id,collector,date,latitude,longitude,field_number"
+      for (n = 1; n <= 30; n++) printf "A%d,M,1893-05-%02d,-3.1,-60,%d\n", n, n, n
+      for (n = 1; n <= 600; n++) { s = int((n - 1) / 10)
+        printf "B%d,M,1894-%02d-%02d,-3.1,-60,%d\n", n, 5 + int(s / 30), 1 + s % 30, n } }' > catalog.csv
+
+- It should say that the numbers restarted, and blame nobody, as it does with one specimen a day in 1894. README.md says that "a restart of ten stops or fewer" is reported as slips, and these runs have 30 and 60.
+- The program calls B1 to B28 "Probably wrong", says "B1 and B2 would fit with date 1893-05-01 (year off by one)", and doesn't mention a restart or the `series` column.
+- With one specimen a day, runs of 14 and 60 stops got 10 blamed. In all, 92 of the 2,700 catalogs had sound records blamed, up to 84 of them, though every run had more than ten stops.
+- That follows the line on restarts in NOTES.md, so the rule is at fault too, or else the limit in README.md is.
+
+**2. If a collector dated by month, eleven scattered slips pass for a restart, and none of them is reported.** This has 600 records from ten years, each from its own place. In 11 of them, nine months apart, the year is one too high.
+
+    awk -v d= 'BEGIN { print "id,collector,date,latitude,longitude,field_number"
+      for (n = 1; n <= 600; n++) { s = int((n - 1) / 5); y = 1890 + int(s / 12)
+        if (n % 45 == 0 && n < 500) y++
+        printf "R%d,M,%d-%02d%s,-3.1,%.2f,%d\n", n, y, 1 + s % 12, d, -60 - n / 100, n } }' > catalog.csv
+
+- The right answer blames R45, R90 and so on to R495. The program does so with `d=-15`, which makes the dates exact, or if every row has the series `A`. NOTES.md asks for "an unbroken run" or over a quarter of all stops. These are 11 stops of 600, with some 40 sound records between each two.
+- The program says that the collector "probably started them again", and ends with "0 probably wrong, 0 in doubt". The exit code is 1.
+- It looks like the first bug in the review above, but that one follows the rule and needs many specimens a stop. This one breaks the rule, and has one specimen a stop.
+
+**3. Records with a wide range of dates take five minutes against a daily itinerary.** This has 5,000 days in the field, with a period and a record for each, and 500 records dated only by the collector's career. All are sound.
+
+    python3 -c 'from datetime import date, timedelta
+    days = [date(1880, 1, 1) + timedelta(2 * n) for n in range(5000)]
+    open("periods.csv", "w").write("collector,from,to,latitude,longitude,within_km\n"
+        + "".join(f"M,{d},{d},-3.1,-60,500\n" for d in days))
+    open("catalog.csv", "w").write("id,collector,date,latitude,longitude,field_number\n"
+        + "".join(f"R{n},M,{d},-3.1,-60,{n + 1}\n" for n, d in enumerate(days))
+        + "".join(f"W{n},M,1880/1907,-3.1,-60,\n" for n in range(500)))'
+
+- It should take seconds. It takes 1.2 without `--periods`, and 0.7 with them if the 500 say `1893`. README.md gives 7 for 20,000 records with a period for each day.
+- With `--periods periods.csv`, the program took 295 seconds to print the same clean report. Nothing clashes, so this isn't the slow case in the review above.
+
+**4. Some punctuation in a prefix takes a field number out of the check.** HB-1 to HB-5 run from 1 to 5 May 1893 at one place, but the third is dated 1894 and is typed `HB–3`, with an en dash.
+
+- It should be blamed, as it is when it's typed `HB-3`. NOTES.md says that prefixes match "whatever their case, spacing and punctuation, and a "No." doesn't count".
+- The program finds nothing wrong, and exits with 0. It does name the record in the note on prefixes. `HB, 3`, `HB (3)`, `[HB-3]` and `No. HB-3` go the same way.
+
+### For the owner to decide
+README.md or NOTES.md allows each of these, or says nothing against it. I saw each one happen.
+- **A second `--aliases` or `--periods` replaces the first, with no warning.** With one file for 1880 to 1893 and another for 1894 to 1900, all of the records from 1893 were blamed as outside their collector's periods.
+- **"No common slip would make D fit" is printed when one would.** Numbers 21 to 23 are from June to August 1893, and 24 says 1893-05-04 for 1894-05-04. The true date fits them all, but it's withheld for being over 183 days from its only neighbor. An ordinary winter between two seasons is enough.
+- **A second spelling that's on two or more dated records splits a collector, with no note.** With two records by `O'Brien` and two by `O’Brien`, a lost minus sign passed and the exit code was 0. The report only counts the collectors, so there's no list in which to see it.
+- **An alias of an alias can split a collector instead of being refused.** After the row `Bates,H.W. Bates`, the row `H. W. Bates,Henry Walter Bates` is refused. But `HW Bates,Henry Walter Bates` is accepted and makes two people, which hid a clash.
+- **`0, 0` is taken as a real place,** though databases often write it for no coordinates. Three such records got the one with true coordinates blamed, and it was told to move its decimal point toward them.
+- **The prefix `NO` counts as no prefix.** A new run that begins at `NO-1`, as for Norway, is held against the plain numbers 101 to 103 of the year before, and is blamed.
