@@ -23,7 +23,7 @@ test "a lost minus sign" {
 }
 
 test "a swapped day and month" {
-  rows = ["1923-05-02,0,0,1", "1923-03-05,0,0,2", "1923-05-04,0,0,3", "1923-05-01,0,0,0"]
+  rows = ["1923-05-02,1,0,1", "1923-03-05,1,0,2", "1923-05-04,1,0,3", "1923-05-01,1,0,0"]
   expect advice(rows, 1) == "1923-05-03"
 }
 
@@ -58,7 +58,7 @@ test "a correction can't take the last days of another record's partial date" {
 
 test "nor those of a partial date that's in doubt because of the record that it corrects" {
   // At longitude 5, the first record would leave the second just the days from May 8 on.
-  rows: List<Str> = ["1923-05-03,0,50,", "1923-05-01/1923-05-10,0,0,2"]
+  rows: List<Str> = ["1923-05-03,0,50,", "1923-05-01/1923-05-10,0.1,0,2"]
   expect advice(rows + ["1923-05-08,,,3"], 0).contains("0, 5")
   expect not advice(rows + ["1923-05-07,,,3"], 0).contains("0, 5")
 
@@ -67,7 +67,7 @@ test "nor those of a partial date that's in doubt because of the record that it 
 }
 
 test "a date that fits only because nothing is near it is marked, or else left out" {
-  rows = ["1923-02-20,0,0,", "1923-02-21,0,10,", "1923-02-22,0,0,", "1924-06-01,0,0,"]
+  rows = ["1923-02-20,0.1,0,", "1923-02-21,0,10,", "1923-02-22,0.1,0,", "1924-06-01,0.1,0,"]
   expect advice(rows, 1) == "0, 1 | 1924-02-21? | 1923-11-21? | 1923-01-21? | 1923-03-21?"
 }
 
@@ -93,7 +93,7 @@ test "the order of two rows with one date and number doesn't decide whether ther
   other_series = "id,X,1901-05-01,,,B1\n"
   is_first = each(true, false)
   if is_first { text.add(other_series) }
-  for day in 1..=11 { text.add("id,X,1901-05-{day},0,0,{day}\n") }
+  for day in 1..=11 { text.add("id,X,1901-05-{day},1,0,{day}\n") }
   if not is_first { text.add(other_series) }
   specimens = catalog.read(text, Aliases.empty())
   expect review(steady(100), [], specimens.records, specimens.collectors[0]).judged.restart?.size

@@ -23,7 +23,7 @@ fn run_on(rows: [Str]) -> CommandResult {
 test "a plausible catalog passes, whatever other collectors were doing" with scenarios {
   with_files(() => {
     expect run_on([
-      "a,Ada Orr,1923-05-03,0,0,2",
+      "a,Ada Orr,1923-05-03,1,0,2",
       "b,Bo Li,1923-05-03,0,90,1",
       "c,Ada Orr,1923-05,0,9,3",
     ])
@@ -39,13 +39,13 @@ test "a plausible catalog passes, whatever other collectors were doing" with sce
 
 test "two continents in a day, under two names" with scenarios {
   with_files(() => {
-    result = run_on(["a,Ada Orr,1923,0,0,", "b,A.O.,1923-05-03,0,0,", "c,Ada Orr,1923-05-03,0,90,"])
+    result = run_on(["a,Ada Orr,1923,1,0,", "b,A.O.,1923-05-03,1,0,", "c,Ada Orr,1923-05-03,0,90,"])
     expect result.exit_code == 1
     expect result.stdout.starts_with("""
       == Ada Orr ==
 
       Either could be wrong: b or c
-        | b  line 3  1923-05-03  0, 0
+        | b  line 3  1923-05-03  1, 0
         | c  line 4  1923-05-03  0, 90
         b is 10,007 km from c, but their dates allow only 100 km.
       """)
@@ -55,12 +55,12 @@ test "two continents in a day, under two names" with scenarios {
 
 test "a partial date that's squeezed out is shown with the records that squeeze it" with scenarios {
   with_files(() => {
-    result = run_on(["a,X,1923-05-03,0,0,1", "b,X,1923-05,0,10,2", "c,X,1923-05-20,0,0,3"])
+    result = run_on(["a,X,1923-05-03,0,1,1", "b,X,1923-05,0,11,2", "c,X,1923-05-20,0,1,3"])
     expect result.stdout.contains("""
       Any of these could be wrong: b, a or c
-        | b  line 3  1923-05     0, 10  2
-        | a  line 2  1923-05-03  0, 0   1
-        | c  line 4  1923-05-20  0, 0   3
+        | b  line 3  1923-05     0, 11  2
+        | a  line 2  1923-05-03  0, 1   1
+        | c  line 4  1923-05-20  0, 1   3
         If it's from 1923-05-01 to 1923-05-13, b is 1,111 km from a, but their dates allow only 1,100 km.
         If it's from 1923-05-10 to 1923-05-31, b is 1,111 km from c, but their dates and field numbers allow only 1,100 km.
       """)
@@ -120,7 +120,7 @@ test "a collector who restarts the numbers isn't blamed for it" with scenarios {
   var rows = List<(Int, Text)>()
   for year in 1921..=1923 {
     for day in 1..=20 {
-      rows.push((year, "r{year}_{day},X,{year}-05-{day},0,0,{day}"))
+      rows.push((year, "r{year}_{day},X,{year}-05-{day},1,0,{day}"))
     }
   }
 
@@ -142,14 +142,14 @@ test "a collector who restarts the numbers isn't blamed for it" with scenarios {
 
 test "what couldn't be checked is said" with scenarios {
   with_files(() => {
-    result = run_on(["a,anon,1923,0,0,", "\u{1b}b,X,spring,0,0,", ",X,1923,,,", "d,X,1293,0,0,"])
+    result = run_on(["a,anon,1923,1,0,", "\u{1b}b,X,spring,1,0,", ",X,1923,,,", "d,X,1293,1,0,"])
     expect result == CommandResult {
       exit_code: 1,
       stdout: """
         == Cells that couldn't be used ==
 
         Needs a look: \u{fffd}b
-          | \u{fffd}b  line 3  spring  0, 0
+          | \u{fffd}b  line 3  spring  1, 0
           The date can't be read.
 
         4 records by 1 collector: 0 probably wrong, 0 in doubt, 1 with unusable cells.
@@ -450,7 +450,7 @@ test "specimens that are blamed together don't share a side that's empty for onl
 test "a name is one collector's, with or without its periods and spaces" with scenarios {
   (one, other) = each(("H.W. Bates", "HW Bates"), ("Le Conte", "LeConte"), ("Ada Orr", "AO"))
   with_files(() => {
-    result = run_on(["a,{one},1923-05-03,0,0,", "b,{other},1923-05-03,0,90,"])
+    result = run_on(["a,{one},1923-05-03,1,0,", "b,{other},1923-05-03,0,90,"])
     expect result.stdout.contains("Either could be wrong: a or b\n")
   })
 }
@@ -458,7 +458,7 @@ test "a name is one collector's, with or without its periods and spaces" with sc
 test "a field number that's read with a prefix of its own is named" with scenarios {
   number = each("702.5", "702.00", "702-1", "\"7,102\"", "N° 702")
   with_files(() => {
-    rows = ["a,X,1923-05-03,0,0,101", "b,X,1923-05-04,0,0,{number}", "c,X,1923-05-05,0,0,103"]
+    rows = ["a,X,1923-05-03,1,0,101", "b,X,1923-05-04,1,0,{number}", "c,X,1923-05-05,1,0,103"]
     expect run_on(rows) == CommandResult {
       stdout: """
         3 records by 1 collector: 0 probably wrong, 0 in doubt, 0 with unusable cells.
@@ -471,7 +471,7 @@ test "a field number that's read with a prefix of its own is named" with scenari
 
 test "an empty recordNumber column doesn't hide the field numbers" with scenarios {
   with_files(() => {
-    rows = "a,X,1923-05-03,0,0,9,\nb,X,1923-05-04,0,0,2,\n"
+    rows = "a,X,1923-05-03,1,0,9,\nb,X,1923-05-04,1,0,2,\n"
     write_file("catalog", "{header.trim()},recordNumber\n{rows}")
     result = run_command("catalog --speeds speeds")
     expect result.stdout.contains("a has a higher field number than b, but an earlier date.")
@@ -480,7 +480,7 @@ test "an empty recordNumber column doesn't hide the field numbers" with scenario
 
 test "a sound record isn't blamed for being later than 0000-00-00" with scenarios {
   with_files(() => {
-    rows: List<Str> = ["a,X,1923-05-03,0,0,1", "b,X,0000-00-00,0,1,2", "c,X,0000-00-00,0,2,3"]
+    rows: List<Str> = ["a,X,1923-05-03,1,0,1", "b,X,0000-00-00,0,1,2", "c,X,0000-00-00,0,2,3"]
     expect run_on(rows).stdout.ends_with("""
       0 probably wrong, 0 in doubt, 2 with unusable cells.
       Not checked, with no date: b and c.
@@ -775,8 +775,8 @@ test "part of an area stops the check" with scenarios {
 test "the notes on periods name five and count the rest" with scenarios {
   expect_with_periods(
     [
-      "a,X,1901,0,0,", "b,Y,1901,0,0,", "c,X,1902,,,", "d,Y,1902,0,0,", "e,X,,0,0,",
-      "f,X,1903,0,0,", "g,Y,1903,0,0,", "h,Z,,0,0,",
+      "a,X,1901,1,0,", "b,Y,1901,1,0,", "c,X,1902,,,", "d,Y,1902,1,0,", "e,X,,1,0,",
+      "f,X,1903,1,0,", "g,Y,1903,1,0,", "h,Z,,1,0,",
     ],
     "collector,from,to\nZ,1900,1910\n{"W,1900,1910\n".repeat(7)}",
     CommandResult {
@@ -936,15 +936,15 @@ test "a lone record counts as checked if its collector has periods" with scenari
 test "of the areas for a record's days, the one that it misses by least is named" with scenarios {
   with_files(() => {
     // The second area's point is the nearest, and the last two are each missed by 111 km.
-    result = run_with_periods(["a,X,1893-05,0,0,"], """
+    result = run_with_periods(["a,X,1893-05,0,20,"], """
       collector,from,to,latitude,longitude,within_km
-      X,1893-06,1893-06,0,0,5
-      X,1893,1893,0,5,100
-      X,1893-04,1.v.1893,0.0,10.0,1000
-      X,1893-05,1893-05,0,-10,1000
+      X,1893-06,1893-06,0,20,5
+      X,1893,1893,0,25,100
+      X,1893-04,1.v.1893,0.0,30.0,1000
+      X,1893-05,1893-05,0,10,1000
       """)
     expect result.stdout.contains(
-      "\n  a is 1,111 km from 0.0, 10.0, but the period 1893-04 to 1.v.1893 allows only 1000 km.\n"
+      "\n  a is 1,111 km from 0.0, 30.0, but the period 1893-04 to 1.v.1893 allows only 1000 km.\n"
     )
   })
 }
@@ -960,7 +960,7 @@ test "a record with no covered day doesn't turn on the guess at restarts" with s
 
 test "a record with no covered day still gets the notes on its cells" with scenarios {
   with_files(() => {
-    rows = ["a,X,1893,0,0,1", "b,X,1894,0,0,2", "c,X,1993,,,B3"]
+    rows = ["a,X,1893,1,0,1", "b,X,1894,1,0,2", "c,X,1993,,,B3"]
     expect run_with_periods(rows, "collector,from,to\nX,1880,1931\n").stdout.ends_with("""
       1 probably wrong, 0 in doubt, 0 with unusable cells.
       Travel not checked, with no coordinates: c.
@@ -1058,7 +1058,7 @@ test "a record far from its expedition is blamed, whatever a lifetime covers" wi
 test "a date far from all others isn't suggested for a covered record, or as a repair"
     with scenarios {
   with_files(() => {
-    rows = ["a,X,1893-05-03,0,0,", "b,X,1893-05-03,0,90,", "c,X,1899-25-03,0,0,"]
+    rows = ["a,X,1893-05-03,1,0,", "b,X,1893-05-03,0,90,", "c,X,1899-25-03,1,0,"]
     stdout = run_with_periods(rows, "collector,from,to\nX,1880,1931\n").stdout
     expect stdout.contains("date 1893-06-03")
     expect not stdout.contains("date 1898-05-03") and not stdout.contains("date 1899-03-25")
@@ -1102,13 +1102,13 @@ test "a partly covered date is compared by its covered days, and the finding say
 
 test "shortened witnesses are named in the table's order, and a single day once" with scenarios {
   with_files(() => {
-    rows = ["a,X,1893,0,0,", "b,X,1893-04/1893-05-01,0,1,", "c,X,1893-05-02,0,90,"]
+    rows = ["a,X,1893,1,0,", "b,X,1893-04/1893-05-01,0,1,", "c,X,1893-05-02,0,90,"]
     result = run_with_periods(rows, "collector,from,to\nX,1893-05-01,1893-05-03\n")
     expect result.stdout.contains("""
       Probably wrong: c
         | c  line 4  1893-05-02          0, 90
         | b  line 3  1893-04/1893-05-01  0, 1
-        | a  line 2  1893                0, 0
+        | a  line 2  1893                1, 0
         By the periods, b can only be from 1893-05-01.
         By the periods, a can only be from 1893-05-01 to 1893-05-03.
         c is 9,896 km from b, but their dates allow only 1,200 km.
@@ -1120,7 +1120,7 @@ test "shortened witnesses are named in the table's order, and a single day once"
 test "a shortened date only needs a speed for the days that are left" with scenarios {
   with_files(() => {
     write_file("periods", "collector,from,to\nX,1990,1999\nY,1990,2000\n")
-    write_file("catalog", "{header}a,X,1999/2000,0,0,\nb,Y,1999/2000,0,0,\n")
+    write_file("catalog", "{header}a,X,1999/2000,1,0,\nb,Y,1999/2000,1,0,\n")
     expect run_command("catalog --speeds speeds --periods periods").stdout
       .ends_with("cells.\nTravel not fully checked, with no speed for the date: b.\n")
   })
@@ -1327,7 +1327,7 @@ test "when one of two in doubt is ticked, both are shown, and the other gets the
     with scenarios {
   expect_with_ticks(
     [
-      "a,X,1893-05-03,0,0,,yes",
+      "a,X,1893-05-03,1,0,,yes",
       "b,X,1893-05-03,0,90,,",
     ],
     CommandResult {
@@ -1337,7 +1337,7 @@ test "when one of two in doubt is ticked, both are shown, and the other gets the
 
         Either could be wrong: b or a
           | b  line 3  1893-05-03  0, 90
-          | a  line 2  1893-05-03  0, 0
+          | a  line 2  1893-05-03  1, 0
           b is 10,007 km from a, but their dates allow only 600 km.
           Nothing rules out date 1893-03-05 (day and month swapped) for b, but no record is near it.
           Nothing rules out date 1893-04-03 (Roman month misread) for b, but no record is near it.
@@ -1355,7 +1355,7 @@ test "when one of two in doubt is ticked, both are shown, and the other gets the
 test "when both are ticked, they're still shown, but not counted" with scenarios {
   expect_with_ticks(
     [
-      "a,X,1893-05-03,0,0,,yes",
+      "a,X,1893-05-03,1,0,,yes",
       "b,X,1893-05-03,0,90,,yes",
     ],
     CommandResult {
@@ -1363,7 +1363,7 @@ test "when both are ticked, they're still shown, but not counted" with scenarios
         == X ==
 
         Either could be wrong: a or b
-          | a  line 2  1893-05-03  0, 0
+          | a  line 2  1893-05-03  1, 0
           | b  line 3  1893-05-03  0, 90
 
         2 records by 1 collector: 0 probably wrong, 0 in doubt, 0 with unusable cells.
@@ -1377,9 +1377,9 @@ test "when both are ticked, they're still shown, but not counted" with scenarios
 test "ticking a partial date doesn't clear the records that squeeze it out" with scenarios {
   expect_with_ticks(
     [
-      "a,X,1893-05-03,0,0,1,yes",
+      "a,X,1893-05-03,1,0,1,yes",
       "b,X,1893-05,0,60,2,yes",
-      "c,X,1893-05-20,0,0,3,",
+      "c,X,1893-05-20,1,0,3,",
     ],
     CommandResult {
       exit_code: 1,
@@ -1388,8 +1388,8 @@ test "ticking a partial date doesn't clear the records that squeeze it out" with
 
         Any of these could be wrong: b, a or c
           | b  line 3  1893-05     0, 60  2
-          | a  line 2  1893-05-03  0, 0   1
-          | c  line 4  1893-05-20  0, 0   3
+          | a  line 2  1893-05-03  1, 0   1
+          | c  line 4  1893-05-20  1, 0   3
 
         3 records by 1 collector: 0 probably wrong, 1 in doubt, 0 with unusable cells.
         Checked against the label, so left out: a and b.
@@ -1403,9 +1403,9 @@ test "that finding goes when they're all ticked, since any two of them could be 
     with scenarios {
   expect_with_ticks(
     [
-      "a,X,1893-05-03,0,0,1,yes",
+      "a,X,1893-05-03,1,0,1,yes",
       "b,X,1893-05,0,60,2,yes",
-      "c,X,1893-05-20,0,0,3,yes",
+      "c,X,1893-05-20,1,0,3,yes",
     ],
     CommandResult {
       stdout: """
@@ -1420,10 +1420,10 @@ test "that finding goes when they're all ticked, since any two of them could be 
 test "specimens that are squeezed out together are written for those that are left" with scenarios {
   expect_with_ticks(
     [
-      "a,X,1893-05-03,0,0,1,",
+      "a,X,1893-05-03,0.1,0,1,",
       "b1,X,1893-05,0,60,2,yes",
       "b2,X,1893-05,0,60,2,",
-      "c,X,1893-05-20,0,0,3,",
+      "c,X,1893-05-20,0.1,0,3,",
     ],
     CommandResult {
       exit_code: 1,
@@ -1431,9 +1431,9 @@ test "specimens that are squeezed out together are written for those that are le
         == X ==
 
         Any of these could be wrong: b2, a or c
-          | b2  line 4  1893-05     0, 60  2
-          | a   line 2  1893-05-03  0, 0   1
-          | c   line 5  1893-05-20  0, 0   3
+          | b2  line 4  1893-05     0, 60   2
+          | a   line 2  1893-05-03  0.1, 0  1
+          | c   line 5  1893-05-20  0.1, 0  3
           If it's from 1893-05-01 to 1893-05-13, b2 is 6,671 km from a, but their dates allow only 6,600 km.
           If it's from 1893-05-10 to 1893-05-31, b2 is 6,671 km from c, but their dates and field numbers allow only 6,600 km.
           b2 would fit with coordinates 0, 6 (decimal point misplaced).

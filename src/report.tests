@@ -215,7 +215,7 @@ test "where any two records would clash, each is in a finding or counted as not 
   var rows = List<Text>()
   for at, stray in strays.first_items(16) {
     collector: Text = stray.collector.map(number => "C{number}") else ""
-    rows.push("r{at},{collector},{cells(stray.date).0},0,{at * 10},")
+    rows.push("r{at},{collector},{cells(stray.date).0},1,{at * 10},")
   }
 
   report = report_of("id,collector,date,latitude,longitude,field_number", rows)
@@ -224,7 +224,7 @@ test "where any two records would clash, each is in a finding or counted as not 
 }
 
 test "a lone record gets no note about its place or its speed as well" {
-  row = each("a,X,1923,,,", "a,X,1293,0,0,")
+  row = each("a,X,1923,,,", "a,X,1293,1,0,")
   specimens =
     catalog.read("id,collector,date,latitude,longitude,field_number\n{row}", Aliases.empty())
   report = check(speeds.read("from,to,km_per_day\n1800,,100\n"), specimens)
@@ -239,7 +239,7 @@ test "of two numbers that are out of order, one is shown or named as not fully c
   var text = "id,collector,date,latitude,longitude,field_number\n"
   for at, form in forms {
     number = number_forms[Int(form) % number_forms.size]
-    text.add("r{at},X,1923-05-0{at + 1},0,0,\"{number.replace("N", "{900 - at}")}\"\n")
+    text.add("r{at},X,1923-05-0{at + 1},1,0,\"{number.replace("N", "{900 - at}")}\"\n")
   }
 
   report = check(samples.steady(600), catalog.read(text, Aliases.empty())).text
@@ -287,7 +287,7 @@ type Form = Int where 0 <= it <= 6
 test "just the records with a line break in any cell are named for it" (odd_cells: List<OddCell>) {
   var rows = List<Text>(), expected = List<Text>()
   for at, odd in odd_cells.first_items(12) {
-    var cells: List<Text> = ["r{at}", "X", "1923", "0", "0", "", "Manaus", ""]
+    var cells: List<Text> = ["r{at}", "X", "1923", "1", "0", "", "Manaus", ""]
     cells[odd.column] = cell_forms[odd.form].replace("_", cells[odd.column])
     rows.push(cells.map(cell => "\"{cell}\"").join(","))
     if odd.form >= 3 { expected.push(printf.replace_control_chars(cells[0].trim())) }
@@ -300,7 +300,7 @@ test "just the records with a line break in any cell are named for it" (odd_cell
 
 test "that note comes between those on prefixes and on columns" {
   header = "id,collector,date,latitude,longitude,field_number,recordNumber"
-  rows: List<Text> = ["a,X,1923,0,0,1,1", "b,X,1923,0,0,\"2\n\",B2"]
+  rows: List<Text> = ["a,X,1923,1,0,1,1", "b,X,1923,1,0,\"2\n\",B2"]
   expect report_of(header, rows) == """
     2 records by 1 collector: 0 probably wrong, 0 in doubt, 0 with unusable cells.
     Field number only compared with those that have its prefix: b.

@@ -48,13 +48,13 @@ pub fn Sketch.entry(self) -> Entry {
   sketched
 }
 
-// The record at position N has the id rN.
+// The record at position N has the id rN. All are a degree further east, so that none is at 0, 0.
 pub fn catalog_of(sketches: [Sketch]) -> Catalog {
   var text = "id,collector,date,latitude,longitude,field_number\n"
   for at, sketch in sketches.first_items(9) {
     days = sketch.entry().days
     date = "{time.Date.from_day_number(days.first)}/{time.Date.from_day_number(days.last)}"
-    place: Text = if sketch.longitude is some(east) { "0,{east}" } else { "," }
+    place: Text = if sketch.longitude is some(east) { "0,{east + 1}" } else { "," }
     number: Text = if sketch.number is some(value) {
       "{if sketch.is_series_b { "B" } else { "" }}{value}"
     } else {
