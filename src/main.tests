@@ -1447,3 +1447,69 @@ test "specimens that are squeezed out together are written for those that are le
     },
   )
 }
+
+test "records at 0, 0 have no coordinates, and get no sound one blamed" with scenarios {
+  expect_run(
+    """
+      {header.trim()}
+      A,Marlow,1893-05-01,0,0,1
+      B,Marlow,1893-05-02,0.0,0.000,2
+      C,Marlow,1893-05-03,-3.1,-60,3
+      D,Marlow,1893-05-04,-0,0,4
+      """,
+    CommandResult {
+      stdout: """
+        4 records by 1 collector: 0 probably wrong, 0 in doubt, 0 with unusable cells.
+        Travel not checked, with no coordinates: A, B and D.
+
+        """,
+    },
+  )
+}
+
+test "they're in any area, and are shown as typed, but one zero is a coordinate" with scenarios {
+  expect_with_periods(
+    [
+      "A,Marlow,1893-05-01,-3.1,-60,11",
+      "B,Marlow,1893-05-02,0,0,12",
+      "C,Marlow,1894-05-03,0,0,13",
+      "D,Marlow,1893-05-04,-3.1,-60,14",
+      "E,Marlow,1893-05-05,-3.1,-60,15",
+      "F,Marlow,1893-05-06,0,-60,16",
+    ],
+    "collector,from,to,latitude,longitude,within_km\nMarlow,1893,1894,-3.1,-60,500\n",
+    CommandResult {
+      exit_code: 1,
+      stdout: """
+        == Marlow ==
+
+        Probably wrong: C
+          | C  line 4  1894-05-03  0, 0       13
+          | F  line 7  1893-05-06  0, -60     16
+          | E  line 6  1893-05-05  -3.1, -60  15
+          C has a lower field number than F, but a later date.
+          C has a lower field number than E, but a later date.
+          C would fit with date 1893-05-03 (year off by one).
+              before: B, 1893-05-02, field number 12
+              after:  D, 1893-05-04, field number 14
+          C would fit with field number 18 (digit misread).
+              before: F, 1893-05-06, field number 16
+              after:  no record
+          Nothing rules out field number 31 (two digits swapped) for C, but no record is near it.
+          Nothing rules out field number 73 (digit misread) for C, but no record is near it.
+
+        6 records by 1 collector: 1 probably wrong, 0 in doubt, 0 with unusable cells.
+        Travel not checked, with no coordinates: B and C.
+
+        """,
+    },
+  )
+}
+
+test "an area can still be around 0, 0" with scenarios {
+  with_files(() => {
+    periods_csv = "collector,from,to,latitude,longitude,within_km\nX,1893,1893,0,0,500\n"
+    result = run_with_periods(["a,X,1893,0,10,"], periods_csv)
+    expect result.stdout.contains("\n  a is 1,111 km from 0, 0, but the period 1893 to 1893 allows")
+  })
+}
