@@ -150,6 +150,9 @@ fn group_by_collector(names: [Text?]) -> Map<Text, Collector> {
 
 // What the record would say if this were its label. Without a date, it says nothing.
 pub fn Record.entry_with(self, label: Label) -> Entry? {
+  // No record is compared as if it were at 0, 0, as it's typed or as it's corrected.
+  claim if result?.place is some(place) { place.latitude != 0 or place.longitude != 0 }
+
   Entry {
     record: @position,
     days: try label.date?.days(),

@@ -39,6 +39,20 @@ test "a cell that can't be used is a flaw, unless it's blank" {
   expect flaws[2] == "The date isn't on the calendar. The coordinates aren't on the globe."
 }
 
+fn read_place(latitude: Str, longitude: Str) -> Record {
+  read_rows(["a,X,1893,\"{latitude}\",\"{longitude}\",,"]).records[0]
+}
+
+test "two zeros are no place and no flaw, however they're written, and one is a coordinate" {
+  zeros: List<Str> = ["0", "00", "0.000", "0,0", "-0", "+0", "−0.0", "0e0"]
+  (one, other) = (each(zeros), each(zeros))
+  expect read_place(one, other).entry() == read_place("", "").entry()
+  expect not read_place(one, other).is_flawed()
+  expect read_place(one, "0.000001").entry()?.place is not none
+  expect read_place("-0.000001", other).entry()?.place is not none
+  expect read_place(one, "").is_flawed()
+}
+
 fn read_ticks(cells: [Str]) -> List<Size> {
   rows = cells.map(cell => "a,X,,,,,{cell}\n").join("")
   header = "id,collector,date,latitude,longitude,field_number,Label checked"

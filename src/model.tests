@@ -6,6 +6,7 @@ import ./places { TypedPlace }
 
 pub const speeds_csv = "from,to,km_per_day\n,1899,300\n1900,,600\n"
 const new_year_1900 = -25_567
+pub const zeros = TypedPlace { latitude: 0, longitude: 0 }
 
 pub data Specimen {
   id: Text,
@@ -64,7 +65,7 @@ pub fn Specimen.sighting(self) -> Sighting? {
     id: @id,
     collector: try @collector,
     days: try @days(),
-    place: if @is_on_globe() { @place } else { none },
+    place: if @is_on_globe() and @place != zeros { @place } else { none },
     run: (@series, @prefix),
     number: @digits.to_int(),
   }

@@ -256,6 +256,26 @@ test "a catalog's report is the sum of its collectors', each under one name" (
   expect together.restarters() == apart.restarters()
 }
 
+test "with 0, 0 for each blank place, only the tables change" (seed: u64, stops: Stops) {
+  var rng = random.new(seed)
+  var blank = draw_typed_catalog(edit rng, stops)
+  stints = draw_periods(edit rng, blank)
+  for edit specimen in blank {
+    if rng.chance(0.3) { specimen.place = none }
+  }
+
+  filled = blank.map(specimen => Specimen { ..specimen, place: specimen.place else model.zeros })
+  (was, now) = (check_with(stints, blank), check_with(stints, filled))
+  expect now.is_clean() == was.is_clean()
+  expect now.text.lines().map(line => without_zeros(line))
+    == was.text.lines().map(line => without_zeros(line))
+}
+
+fn without_zeros(line: Str) -> Text {
+  if not line.starts_with("  | ") { return line }
+  "{line} ".replace(" 0, 0 ", " ").words().list().join(" ")
+}
+
 test "the order of the rows never changes who is blamed" (seed: u64, stops: Stops) {
   var rng = random.new(seed)
   var specimens = draw_typed_catalog(edit rng, stops)
