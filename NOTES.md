@@ -3,6 +3,7 @@
 ## Open questions
 - **Should two ticked records that can't both be right leave the report?** The ticket on ticks says that a finding with none left goes. But rule 3 and SPEC.md say that both are shown, and the ticket doesn't lift that. So "Either could be wrong" stays, with just its table. It isn't counted, and doesn't make the exit code 1.
 - **Should a ticked partial date keep its reasons when it puts unticked records in doubt?** A tick can't clear those others, so they're still shown with it. But the reasons are the ticked record's, so the finding has none.
+- **Should zeros also count as blank when the file's rows and columns are chosen?** They don't now. A row with nothing but 0, 0 is still a record, and `latitude` and `longitude` columns that hold only zeros don't give way to Darwin Core's. The report names both the row and the column that wasn't read.
 
 ## Rules that must always hold
 1. A record with a covered day is never called impossible while there's a day, from its first covered one to its last, that no other record rules out. Another record's partial date gets the same benefit of the doubt. If a collector has no periods, every day counts as covered.
@@ -23,9 +24,11 @@
 16. No correction or repair is suggested for a ticked record.
 17. A tick never changes the verdict on an unticked record, or which corrections it gets.
 18. Without ticks, the `label_checked` column has no effect on any answer.
+19. A record at 0, 0 is judged just as it would be with blank coordinates.
 
 ## Other rules
 - Travel is by the great circle. Both days of a journey count in full, each at its own era's speed, so two records on one day may be a day's travel apart.
+- Coordinates are rounded to six decimals before they're tested for 0, 0, and 0, 0 is never suggested as a correction.
 - Any journey is allowed if it touches a year that has no speed. Eras that overlap are refused.
 - Field numbers run forward for life, within one series, so a higher one can't have an earlier date. Equal numbers say nothing about the order, and neither do the letters after a number. A corrected number keeps those letters, or its final ".0". "s.n." means no number. Prefixes match whatever their case, spacing and punctuation, and a "No." doesn't count.
 - Each record is compared with all of its collector's others, but with each of them separately. Several partial dates that are only impossible in combination aren't reported, and nor is a lone date that clashes with nothing, however far off it is, unless the periods rule it out.

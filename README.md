@@ -34,7 +34,7 @@ Don't use a bare `"` as a ditto mark. Two of them are valid CSV for one long cel
 | `id` (`catalogNumber`) | The name that the report uses. If another row has exactly the same one, it adds the line, as in `A1 (line 2)` |
 | `collector` (`recordedBy`) | A name or an alias. One such as `unknown`, `NA` or `[illegible]` is nobody, unless an alias says whose it is |
 | `date` (`eventDate`) | `1893-05-04`, `1893-05`, `1893`, `4.v.1893`, `v.1893`, or a range such as `1893-05-04/1893-05-09` |
-| `latitude`, `longitude` (`decimalLatitude`, `decimalLongitude`) | Decimal degrees, with a minus sign for south and west |
+| `latitude`, `longitude` (`decimalLatitude`, `decimalLongitude`) | Decimal degrees, with a minus sign for south and west. Two zeros, however they're written, count as two blank cells, but one alone is a coordinate. In the periods, 0, 0 is a real point |
 | `field_number` (`recordNumber`) | Such as `105`, `105a` or `HB-105`. The last digits are the number, and all before them is its prefix, even in `105-2` or `1,205`. But a final `.0` after a digit has no bearing, so `105.0` is 105. Numbers are compared only if they have the same prefix, and the report names those without their collector's usual one |
 | `series`, optional | A name for each run of numbers, such as its year, if a collector started again at 1 |
 | `locality`, optional | Only shown in the report |

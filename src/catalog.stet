@@ -4,7 +4,7 @@ import ./aliases { Aliases }
 import ./conflicts { Entry, Number }
 import ./dates { TypedDate }
 import ./field_numbers { TypedNumber }
-import ./places { TypedPlace }
+import ./places { Place, TypedPlace }
 import ./sheet { Column, Mistake }
 
 // The second headings are Darwin Core's, which most collection databases export.
@@ -156,7 +156,7 @@ pub fn Record.entry_with(self, label: Label) -> Entry? {
   Entry {
     record: @position,
     days: try label.date?.days(),
-    place: label.place?.place(),
+    place: label.location(),
     number: label.number?.value().map(value => Number { series: @series, value }),
   }
 }
@@ -168,10 +168,17 @@ pub fn Label.range(self) -> TypedDate? {
   if @date?.end is none { none } else { @date }
 }
 
+// Databases export 0, 0 for "no coordinates", so in the catalog that counts as two blank cells.
+fn Label.has_zeros(self) -> Bool { @place == TypedPlace { latitude: 0, longitude: 0 } }
+
+fn Label.location(self) -> Place? {
+  if @has_zeros() { none } else { @place?.place() }
+}
+
 pub fn Label.is_usable(self, field: Field) -> Bool {
   match field {
     :date => @date?.days() is not none
-    :place => @place?.place() is not none
+    :place => @location() is not none
     :number => @number?.value() is not none
   }
 }
@@ -183,7 +190,7 @@ pub fn Record.flaw(self, field: Field) -> Str? {
     :date if @date.is_empty() => none
     :date if @label.date is none => "The date can't be read."
     :date => "The date isn't on the calendar."
-    :place if @place.is_empty() => none
+    :place if @place.is_empty() or @label.has_zeros() => none
     :place if @label.place is none => "The coordinates can't be read."
     :place => "The coordinates aren't on the globe."
 
