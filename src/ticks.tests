@@ -2,7 +2,7 @@
 import random { Rng }
 import ./aliases
 import ./catalog
-import ./journeys { Stops, aliases_csv, draw_periods, pick }
+import ./journeys { Stops, aliases_csv, collector_named, draw_periods, pick }
 import ./model { Specimen, Stint, csv_of, held_to, is_possible, periods_csv, speeds_csv }
 import ./periods
 import ./printed
@@ -147,4 +147,54 @@ test "the drawn ticks fall on the blamed, on those in doubt and on repairs" {
   }
 
   expect min(blamed, min(doubted, repaired)) >= 10
+}
+
+const hint =
+  "If this collector started the field numbers again, name each run of them in a series column."
+
+// For each collector's part of the report, expects the hint just if all of its conditions hold.
+// Returns which of them did.
+fn expect_hints(trial: Trial) -> List<[Bool; 4]> {
+  var found = List<[Bool; 4]>()
+  Trial { specimens, stints, ticked, after, .. } = trial
+  for part in "\n{after.text}".split_text("\n== ").list()[1..] {
+    (name, some(body)) = part.cut_text(" ==\n\n") else panic("a heading is closed")
+    if name.starts_with("Cells") { continue }
+    shown = printed.read(body)
+    is_guess_on = specimens.any(specimen => {
+      specimen.series.is_empty()
+        and specimen.sighting() is some(one)
+        and one.collector == collector_named(name)
+        and one.number is not none
+        and held_to(stints, one) is not none
+    })
+
+    conditions = [
+      is_guess_on,
+      not body.contains("probably started them again"),
+      shown.blamed.union(shown.doubted).difference(ticked).size > 10,
+      body.contains(" field number than ") or body.contains(" and field numbers allow "),
+    ]
+    is_due = conditions.all(holds => holds)
+    expect body.starts_with("{hint}\n\n") == is_due and body.count(hint) <= Int(is_due)
+    found.push(conditions)
+  }
+
+  found
+}
+
+test "the hint about a restart is given just when it's due" (seed: u64, stops: Stops) {
+  _ = expect_hints(draw_trial(seed, stops, [0.0, 0.1, 0.5]))
+}
+
+test "the drawn catalogs get that hint, and miss it for want of each condition" {
+  var found = Set<[Bool; 4]>()
+  for seed in 0..150 {
+    found.extend(expect_hints(draw_trial(u64(seed), 12, [0.0, 0.1, 0.5])))
+  }
+
+  expect found.has([true, true, true, true])
+  expect found.has([false, true, true, true])
+  expect found.has([true, true, false, true])
+  expect found.has([true, true, true, false])
 }
