@@ -71,9 +71,15 @@ A label can itself be wrong, so every record is still judged as before.
 - **A tick settles no doubt.** Two records in doubt that can't both be right are both still shown under "could be wrong", even if both are ticked. So is a ticked partial date that puts an unticked record in doubt. Only the unticked are counted, and get reasons and advice.
 
 ## Restarted field numbers
-If a collector began numbering again and the `series` column doesn't say so, the program guesses it from how many numbers are out of order. It then checks only that collector's travel, and says so. The guess has limits: a restart of ten stops or fewer is reported as slips, and a long run of dates with the same wrong year can pass for a restart. So can more than ten scattered dates whose wrong years put them all before or all after the collector's others, unless they're a lifetime off, as in the wrong century. A stop is all the records with one date and place.
+If a collector began numbering again and the `series` column doesn't say so, the program guesses it from how many numbers are out of order. It then checks only that collector's travel, and says so. A catalog can't always settle this, so the guess can be wrong either way. A stop is all the records with one date and place.
+- **A restart of any length can be missed,** and one of ten stops or fewer always is. Sound records are then blamed or put in doubt.
+- **Slips can pass for a restart,** and then aren't reported. Scattered ones can when a collector has many specimens to a stop. So can a long run of dates with the same wrong year, slips in over a quarter of the stops, or more than ten scattered dates whose wrong years put them all before or all after the collector's others. Dates that are a lifetime off, as in the wrong century, don't count.
 
-To turn the guess off, fill in `series` for all of that collector's records that have a usable date and field number. If the numbers never restarted, give them all the same one, such as `A`. They're then checked, however many are wrong.
+If the guess finds no restart, but more than ten of a collector's records are counted as probably wrong or in doubt, and a reason under their heading is about field numbers, their findings begin with:
+
+    If this collector started the field numbers again, name each run of them in a series column.
+
+To turn the guess and that hint off, fill in `series` for all of that collector's records that have a usable date and field number. If the numbers never restarted, give them all the same one, such as `A`. They're then checked, however many are wrong.
 
 ## The slips that it tries
 - **Dates:** day and month swapped, a year off by one, the wrong century, a Roman month misread (as IV for VI), two digits swapped, or a digit misread (1 and 7, 3 and 8, 5 and 6, 4 and 9).
@@ -127,7 +133,7 @@ Much of this is tested on drawn catalogs of up to three collectors, with aliases
 - That names which the aliases part stay apart, and that all others stay one, on drawn alias files.
 - That the slips listed above are the ones that get tried, and that a correction undoes just one. A slip is planted in a sound journey, and if that makes its record impossible or its cell unusable, the true value has to be suggested.
 - That a date is suggested at either end of a collector's records, and that an unusable cell gets the repairs that fit.
-- Who is blamed when several records are wrong, beyond the limits above, whether a restart is noticed, and that dates a lifetime off aren't taken for one.
+- Who is blamed when several records are wrong, beyond the limits above, whether a restart is noticed, when the hint about one is given, and that dates a lifetime off aren't taken for one.
 - That the order of the rows doesn't change who's blamed, and that each collector gets the same verdicts and advice alone, under one name, as in the whole catalog.
 - That each row is either compared with its collector's others or periods, or counted as not checked, and that each unusable cell is reported, as is a number with an unusual prefix, a record with a line break or a column that's passed over. A collector's only record with a usable date counts as not checked unless they have periods, which is how a misspelled name shows.
 - The printed report, the names that it gives to records, and the exit code. Each printed correction is put back into the catalog, for each specimen that it names, and has to fit.

@@ -280,7 +280,7 @@ fn date_order(entry: Entry) -> (Day, Day, Int) {
 }
 
 // Only then could the numbers have restarted without the catalog saying so.
-fn lacks_a_series(records: [Record], positions: [Size]) -> Bool {
+pub fn lacks_a_series(records: [Record], positions: [Size]) -> Bool {
   positions.any(position => {
     record = records[position]
     not record.has_series and record.entry()?.number is not none

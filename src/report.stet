@@ -5,11 +5,14 @@ import ./catalog { Catalog, Field, Record }
 import ./conflicts { Entry }
 import ./corrections { Correction }
 import ./dates { Span }
-import ./findings { Finding, Suspect, group_alike, split_by_gaps }
+import ./findings { Finding, Review, Suspect, group_alike, split_by_gaps }
 import ./periods { Period, Periods }
 import ./speeds { Speeds }
 import ./ticks { Notice }
-import ./wording { name, names }
+import ./wording { Reason, name, names }
+
+// More of one collector's records than this may be the work of a restart that the guess missed.
+const few_records = 10
 
 // It counts records, and not findings.
 pub type Report {
@@ -47,6 +50,11 @@ pub fn check(speeds: Speeds, specimens: Catalog, worked: Periods? = none) -> Rep
 
     if review.judged.restart is some(examples) {
       report.add_restart(collector.name, names(specimens.records, examples))
+    } else if may_hide_restart(speeds, specimens, review, notices) {
+      report.add(
+        "If this collector started the field numbers again, name each run of them in a series column."
+      )
+      report.add("")
     }
 
     for notice in notices {
@@ -68,6 +76,17 @@ pub fn check(speeds: Speeds, specimens: Catalog, worked: Periods? = none) -> Rep
   report.add_flaws(specimens.records, repairs)
   report.add_summary(speeds, specimens, worked)
   report
+}
+
+// Whether findings that the guess took for slips could come from a restart after all.
+fn may_hide_restart(speeds: Speeds, specimens: Catalog, review: Review, notices: [Notice]) -> Bool {
+  records = specimens.records
+  counted = review.findings.flat_map(finding => finding.counted())
+  counted.count(position => not specimens.ticked.has(position)) > few_records
+    and findings.lacks_a_series(records, review.judged.entries.map(entry => entry.record))
+    and notices.any(notice => {
+      reasons(speeds, records, notice.finding.suspects()).any(reason => reason.is_about_numbers)
+    })
 }
 
 // Numbers are only compared within a prefix, and one such as 105-2 or 1,205 has its own by
@@ -135,7 +154,7 @@ fn Report.add_finding(
     @add("  {wording.uncovered(periods, records, suspects[0].entry)}")
   }
 
-  @add_reasons(speeds, records, suspects)
+  for reason in reasons(speeds, records, suspects) { @add("  {reason.text}") }
   for group in group_alike(suspects).flat_map(alike => split_by_gaps(alike)) {
     who = names(records, group.map(suspect => suspect.entry.record))
     @add_corrections(records, who, group[0].corrections)
@@ -162,8 +181,8 @@ fn Report.add_table(edit self, records: [Record], positions: [Size]) {
 }
 
 // When two records rule each other out altogether, it's only said once.
-fn Report.add_reasons(edit self, speeds: Speeds, records: [Record], suspects: [Suspect]) {
-  var explained = Set<(Size, Size)>()
+fn reasons(speeds: Speeds, records: [Record], suspects: [Suspect]) -> List<Reason> {
+  var given = List<Reason>(), explained = Set<(Size, Size)>()
   for group in group_alike(suspects) {
     subject = group[0].entry
     for objection in group[0].cited {
@@ -172,9 +191,11 @@ fn Report.add_reasons(edit self, speeds: Speeds, records: [Record], suspects: [S
         explained.add((subject.record, objection.witness.record))
       }
 
-      @add("  {wording.reason(speeds, records, subject, objection)}")
+      given.push(wording.reason(speeds, records, subject, objection))
     }
   }
+
+  given
 }
 
 fn Report.add_corrections(edit self, records: [Record], who: Str, found: [Correction]) {

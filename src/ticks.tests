@@ -2,7 +2,7 @@
 import random { Rng }
 import ./aliases
 import ./catalog
-import ./journeys { Stops, aliases_csv, collector_named, draw_periods, pick }
+import ./journeys { Stops, aliases_csv, collector_named, draw_periods, draw_restarts, pick }
 import ./model { Specimen, Stint, csv_of, held_to, is_possible, periods_csv, speeds_csv }
 import ./periods
 import ./printed
@@ -24,6 +24,10 @@ data Trial {
 fn draw_trial(seed: u64, stops: Stops, shares: [F64] = [0.1, 0.5, 0.8, 1.0]) -> Trial {
   var rng = random.new(seed)
   specimens = draw_typed_catalog(edit rng, stops)
+  trial_on(edit rng, specimens, shares)
+}
+
+fn trial_on(edit rng: Rng, specimens: List<Specimen>, shares: [F64]) -> Trial {
   stints = if rng.chance(0.5) { draw_periods(edit rng, specimens) } else { [] }
   share = pick(edit rng, shares)
   plain = csv_of(specimens)
@@ -183,15 +187,26 @@ fn expect_hints(trial: Trial) -> List<[Bool; 4]> {
   found
 }
 
-test "the hint about a restart is given just when it's due" (seed: u64, stops: Stops) {
-  _ = expect_hints(draw_trial(seed, stops, [0.0, 0.1, 0.5]))
+// Half of these have restarts, which a series for all or nearly all of the records doesn't name.
+fn draw_hint_trial(seed: u64) -> Trial {
+  var rng = random.new(seed)
+  if rng.chance(0.5) { return draw_trial(seed, 12, [0.0, 0.1, 0.5]) }
+  var specimens = draw_restarts(edit rng, 0, false)
+  share = pick(edit rng, [0.0, 0.98, 1.0])
+  for edit specimen in specimens {
+    if rng.chance(share) { specimen.series = "A" }
+  }
+
+  trial_on(edit rng, specimens, [0.0, 0.1, 0.5])
+}
+
+test "the hint about a restart is given just when it's due" (seed: u64) {
+  _ = expect_hints(draw_hint_trial(seed))
 }
 
 test "the drawn catalogs get that hint, and miss it for want of each condition" {
   var found = Set<[Bool; 4]>()
-  for seed in 0..150 {
-    found.extend(expect_hints(draw_trial(u64(seed), 12, [0.0, 0.1, 0.5])))
-  }
+  for seed in 0..150 { found.extend(expect_hints(draw_hint_trial(u64(seed)))) }
 
   expect found.has([true, true, true, true])
   expect found.has([false, true, true, true])

@@ -31,18 +31,22 @@ fn list(items: [Size], conjunction: Str, name_of: fn(Size) -> Text) -> Text {
   if parts.is_empty() { last } else { "{parts.join(", ")} {conjunction} {last}" }
 }
 
-pub fn reason(speeds: Speeds, records: [Record], subject: Entry, objection: Objection) -> Text {
+pub data Reason { text: Text, is_about_numbers: Bool }
+
+pub fn reason(speeds: Speeds, records: [Record], subject: Entry, objection: Objection) -> Reason {
   (days, witness) = (objection.days, objection.witness)
   (this, that) = (name(records[subject.record]), name(records[witness.record]))
   opening = if days == subject.days { this } else { "If it's from {days_text(days)}, {this}" }
   must_lead = is_numbered_before(subject, witness)
   must_follow = is_numbered_before(witness, subject)
   if must_lead and days.first > witness.days.last {
-    return "{opening} has a lower field number than {that}, but a later date."
+    text = "{opening} has a lower field number than {that}, but a later date."
+    return Reason { text, is_about_numbers: true }
   }
 
   if must_follow and days.last < witness.days.first {
-    return "{opening} has a higher field number than {that}, but an earlier date."
+    text = "{opening} has a higher field number than {that}, but an earlier date."
+    return Reason { text, is_about_numbers: true }
   }
 
   leading = speeds.reach(days.first, witness.days.last)
@@ -50,13 +54,17 @@ pub fn reason(speeds: Speeds, records: [Record], subject: Entry, objection: Obje
   by_dates = max(leading, following)
   allowed = if must_lead { leading } else if must_follow { following } else { by_dates }
   km = km_between(subject, witness)
-  cause = if by_dates < km {
-    "their dates allow only {by_dates.with_commas()}"
-  } else {
+  is_about_numbers = km <= by_dates
+  cause = if is_about_numbers {
     "their dates and field numbers allow only {allowed.with_commas()}"
+  } else {
+    "their dates allow only {by_dates.with_commas()}"
   }
 
-  "{opening} is {km.with_commas()} km from {that}, but {cause} km."
+  Reason {
+    text: "{opening} is {km.with_commas()} km from {that}, but {cause} km.",
+    is_about_numbers,
+  }
 }
 
 // Says why a record has no covered day. Of two periods that it misses by as much, the first is
