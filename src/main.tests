@@ -1702,3 +1702,46 @@ test "ten records get no hint, and nor do eleven whose reasons are about travel"
       """,
   })
 }
+
+fn month_of(number: Int, years_off: Int = 0) -> Text {
+  "{1880 + (number - 1) / 12 + years_off}-{((number - 1) % 12 + 1).zero_pad(2)}"
+}
+
+fn longitude_of(number: Int) -> Text { "-{60 + number / 100}.{(number % 100).zero_pad(2)}" }
+
+test "scattered wrong years aren't taken for a restart if the dates are months" with scenarios {
+  var typed = Text(header)
+  for n in 1..=120 {
+    typed.add("R{n},Marlow,{month_of(n, Int(n % 9 == 0 and n < 100))},-3.1,{longitude_of(n)},{n}\n")
+  }
+
+  var stdout = """
+    == Marlow ==
+
+    If this collector started the field numbers again, name each run of them in a series column.
+
+
+    """
+  for n in 9..=99 by 9 {
+    stdout.add("Probably wrong: R{n}\n")
+    width = "{n + 11}".size
+    for row in [n, n + 11, n + 10] {
+      (id, line) = ("R{row}".pad_end(width + 1), "{row + 1}".pad_end("{n + 12}".size))
+      date = month_of(row, Int(row == n))
+      stdout.add("  | {id}  line {line}  {date}  -3.1, {longitude_of(row)}  {row}\n")
+    }
+
+    stdout.add("""
+        R{n} has a lower field number than R{n + 11}, but a later date.
+        R{n} has a lower field number than R{n + 10}, but a later date.
+        R{n} would fit with date {month_of(n)} (year off by one).
+            before: R{n - 1}, {month_of(n - 1)}, field number {n - 1}, 1 km away
+            after:  R{n + 1}, {month_of(n + 1)}, field number {n + 1}, 1 km away
+
+
+      """)
+  }
+
+  stdout.add("120 records by 1 collector: 11 probably wrong, 0 in doubt, 0 with unusable cells.\n")
+  expect_run(typed, CommandResult { exit_code: 1, stdout })
+}
