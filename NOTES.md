@@ -48,6 +48,7 @@
 - Specimens from one stop with the same trouble and the same corrections, for the same slips, share their advice. It shows the first one's neighbors, and those decide whether it says "no record is near it". If it has an empty side, those with other neighbors get their own lines.
 - A corrected date or number is marked "no record is near it", unless it has field numbers on both sides or a neighbor within 31 days and 500 km (for a number, within 10 numbers). A date isn't suggested if it has no neighbor, or only one that's more than 183 days away, even if a record beyond that neighbor could be nearer. That limit is lifted for a record with no covered day, but not for the repair of a date that can't be used.
 - Where a record with a covered day and a usable number has no series, its collector's numbers are taken to have restarted if more than ten stops are blamed, either in an unbroken run or as over a quarter of all stops, and ignoring the numbers clears more than ten. Then only that collector's travel is checked, the report says so, and the exit code is 1. Those counts leave out any date that's over 60 years from the middle one of the collector's unblamed records.
+- A numbered record that fits breaks a run between any two blamed ones that it's dated wholly between, even if its date is partial. An exact date also parts the blamed of its own day from earlier ones.
 - For the hint about a missed restart, a reason is about field numbers if it's printed and mentions them, as "their dates and field numbers allow only" does. The count includes records with no covered day, and leaves out the ticked.
 - `yes` in `label_checked` ticks a record, and `no` or a blank doesn't, in any case. Anything else refuses the catalog, with its line.
 - A ticked record is judged like any other, and can be a witness, a neighbor or an example of a restart. But it gets no reasons or advice, isn't counted as probably wrong or in doubt, and makes the exit code 1 only by an unusable cell. A finding is written for the suspects that are left, and goes if it shows nobody, as does a collector's heading with nothing under it.

@@ -1,6 +1,7 @@
 // Notices a collector who began numbering again, say each year. Their records then look out of
 // order by the hundred, through no slip of the typist's.
 import ./conflicts { Entry }
+import ./dates { Span }
 import ./evidence { is_same_stop }
 import ./speeds { Speeds }
 import ./verdicts { Judgment, is_fair }
@@ -94,25 +95,48 @@ fn during(career: Career, entries: [Entry]) -> List<Entry> {
   entries.filter(entry => career.has(entry))
 }
 
-// Only a numbered record with an exact date ends a run, since a vague one may belong outside it.
+// A numbered record that fits breaks a run. If its date is partial, it may belong outside the run,
+// so it only parts the blamed records that it lies wholly between.
 fn longest_blamed_run(entries: [Entry], judgment: Judgment, career: Career) -> List<Entry> {
   // Within a date, the blamed come last, so that the order of the catalog's rows has no effect.
   by_date = List.filled_by(entries.size, at => at).sorted_by(at => {
     (entries[at].days.first, entries[at].days.last, judgment.verdicts[at] is :blamed(_))
   })
 
-  var runs: List<List<Entry>> = [[]]
+  // A run is a start and an end in `blamed`. The one that's still growing begins at `start`.
+  var blamed = List<Entry>(), partial = List<Span>(), runs = List<(Size, Size)>(), start: Size = 0
   for at in by_date {
     entry = entries[at]
     if not career.has(entry) { continue }
     match judgment.verdicts[at] {
-      :blamed(_) => runs[runs.size - 1].push(entry)
-      :fits(_) if entry.number is not none and entry.days.first == entry.days.last => runs.push([])
+      :blamed(_) => {
+        if last_parted(blamed[start..], partial, entry) is some(parted) {
+          runs.push((start, blamed.size))
+          start += parted + 1
+        }
+
+        blamed.push(entry)
+      }
+      :fits(_) if entry.number is not none => if entry.days.size() == 1 {
+        runs.push((start, blamed.size))
+        start = blamed.size
+      } else {
+        partial.push(entry.days)
+      }
       :fits(_) | :in_doubt(_) => {}
     }
   }
 
-  runs.max_by(run => count_stops(run)) else panic("there's always a run")
+  runs.push((start, blamed.size))
+  (first, end) =
+    runs.max_by(run => count_stops(blamed[run.0..run.1])) else panic("there's always a run")
+  copy blamed[first..end]
+}
+
+// The last in the run that has one of the partial dates wholly between it and `next`.
+fn last_parted(run: [Entry], partial: [Span], next: Entry) -> Size? {
+  latest = try partial.filter(days => days.last < next.days.first).max_by(days => days.first)
+  run.find_last_where(earlier => earlier.days.last < latest.first)
 }
 
 fn count_stops(entries: [Entry]) -> Int {
