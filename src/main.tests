@@ -1745,3 +1745,73 @@ test "scattered wrong years aren't taken for a restart if the dates are months" 
   stdout.add("120 records by 1 collector: 11 probably wrong, 0 in doubt, 0 with unusable cells.\n")
   expect_run(typed, CommandResult { exit_code: 1, stdout })
 }
+
+test "a ticked range that puts others in doubt gives its reasons" with scenarios {
+  expect_with_ticks(
+    [
+      "A,Marlow,1893-05-02,0,10,,",
+      "B,Marlow,1893-05-09,0,10,,",
+      "M,Marlow,1893-05-01/1893-05-10,0,40,,yes",
+    ],
+    CommandResult {
+      exit_code: 1,
+      stdout: """
+        == Marlow ==
+
+        Any of these could be wrong: M, A or B
+          | M  line 4  1893-05-01/1893-05-10  0, 40
+          | A  line 2  1893-05-02             0, 10
+          | B  line 3  1893-05-09             0, 10
+          If it's from 1893-05-01 to 1893-05-06, M is 3,335 km from A, but their dates allow only 3,000 km.
+          If it's from 1893-05-05 to 1893-05-10, M is 3,335 km from B, but their dates allow only 3,000 km.
+
+        3 records by 1 collector: 0 probably wrong, 2 in doubt, 0 with unusable cells.
+        Checked against the label, so left out: M.
+
+        """,
+    },
+  )
+}
+
+test "two ticked records that clash get one reason, and no advice" with scenarios {
+  expect_with_ticks(
+    ["A,Otto Berg,1911-08-14,59.9,17.6,,yes", "B,Otto Berg,1911-08-14,-1.3,36.8,,yes"],
+    CommandResult {
+      stdout: """
+        == Otto Berg ==
+
+        Either could be wrong: A or B
+          | A  line 2  1911-08-14  59.9, 17.6
+          | B  line 3  1911-08-14  -1.3, 36.8
+          A is 7,006 km from B, but their dates allow only 900 km.
+
+        2 records by 1 collector: 0 probably wrong, 0 in doubt, 0 with unusable cells.
+        Checked against the label, so left out: A and B.
+
+        """,
+    },
+  )
+}
+
+test "a ticked record gives no reason if the other's explains them both" with scenarios {
+  expect_with_ticks(
+    ["A,Otto Berg,1911-08-14,59.9,17.6,,yes", "B,Otto Berg,1911-08-14,-1.3,36.8,,"],
+    CommandResult {
+      exit_code: 1,
+      stdout: """
+        == Otto Berg ==
+
+        Either could be wrong: B or A
+          | B  line 3  1911-08-14  -1.3, 36.8
+          | A  line 2  1911-08-14  59.9, 17.6
+          B is 7,006 km from A, but their dates allow only 900 km.
+          Nothing rules out date 1911-07-14 (Roman month misread) for B, but no record is near it.
+          Nothing rules out date 1911-03-14 (digit misread) for B, but no record is near it.
+
+        2 records by 1 collector: 0 probably wrong, 1 in doubt, 0 with unusable cells.
+        Checked against the label, so left out: A.
+
+        """,
+    },
+  )
+}
