@@ -97,16 +97,51 @@ fn ending(checked: Report) -> List<Text> {
   paragraphs[paragraphs.size - 1].lines().map(line => Text(line))
 }
 
-test "a ticked record gets no reasons or advice, and the others keep their advice" (
+// The record that a reason is about, and any that's cited against it. Other lines have none.
+fn named_in_reason(line: Str, ids: [Text]) -> List<Text> {
+  if not [" field number than ", " km from ", " is outside "].any(words => line.contains(words)) {
+    return []
+  }
+
+  line.replace(",", "").words().map(word => Text(word)).filter(word => ids.has(word))
+}
+
+test "every finding gives reasons, and a ticked record's come last, where they're needed" (
   seed: u64,
   stops: Stops,
 ) {
-  Trial { ticked, before, after, .. } = draw_trial(seed, stops)
-  for id in ticked {
-    for words in ["\n  {id} is ", "\n  {id} has ", ", {id} is ", ", {id} has ", " make {id} "] {
-      expect not after.text.contains(words)
+  Trial { specimens, stints, ticked, after, .. } = draw_trial(seed, stops)
+  stop_of = Map.of(specimens, specimen => {
+    held = if specimen.sighting() is some(sighting) { held_to(stints, sighting) } else { none }
+    (specimen.id, held.map(one => (one.days, one.place)))
+  })
+
+  for finding in after.text.split_text("\n\n") {
+    lines = finding.lines()
+    is_doubt = finding.contains(" could be wrong: ")
+    if not is_doubt and not finding.starts_with("Probably wrong: ") { continue }
+    ids = lines.filter_map(line => line.strip_prefix("  | ").map(row => Text(row.cut(' ').0)))
+    reasons = lines.map(line => named_in_reason(line, ids)).filter(named => not named.is_empty())
+    expect not reasons.is_empty()
+
+    // Specimens from one stop may share the first one's reasons.
+    for id in ids {
+      expect reasons.any(named => named.has(id) or stop_of[named[0]] == stop_of[id])
+    }
+
+    expect reasons.map(named => ticked.has(named[0])).is_sorted()
+    var explained = Set<Text>()
+    for subject, theirs in reasons.group_by(named => named[0]) {
+      named = theirs.join([])
+      if ticked.has(subject) { expect is_doubt and not named.all(id => explained.has(id)) }
+      explained.extend(named)
     }
   }
+}
+
+test "a ticked record gets no advice, and the others keep theirs" (seed: u64, stops: Stops) {
+  Trial { ticked, before, after, .. } = draw_trial(seed, stops)
+  for id in ticked { expect not after.text.contains(" make {id} ") }
 
   (was, now) = (printed.read(before.text), printed.read(after.text))
   expect not now.advice.any(advice => ticked.has(advice.id))
