@@ -1,8 +1,7 @@
 # Notes
 
 ## Open questions
-- **Should two ticked records that can't both be right leave the report?** The ticket on ticks says that a finding with none left goes. But rule 3 and SPEC.md say that both are shown, and the ticket doesn't lift that. So "Either could be wrong" stays, with just its table. It isn't counted, and doesn't make the exit code 1.
-- **Should a ticked partial date keep its reasons when it puts unticked records in doubt?** A tick can't clear those others, so they're still shown with it. But the reasons are the ticked record's, so the finding has none.
+- **Should two ticked records that can't both be right leave the report?** The ticket on ticks says that a finding with none left goes. But rule 3 and SPEC.md say that both are shown, and the ticket doesn't lift that. So "Either could be wrong" stays, with its table and reasons, and the note names them. It isn't counted, and doesn't make the exit code 1.
 - **Should zeros also count as blank when the file's rows and columns are chosen?** They don't now. A row with nothing but 0, 0 is still a record, and `latitude` and `longitude` columns that hold only zeros don't give way to Darwin Core's. The report names both the row and the column that wasn't read.
 
 ## Rules that must always hold
@@ -25,6 +24,7 @@
 17. A tick never changes the verdict on an unticked record, or which corrections it gets.
 18. Without ticks, the `label_checked` column has no effect on any answer.
 19. A record at 0, 0 is judged just as it would be with blank coordinates.
+20. Every finding gives reasons, whatever is ticked.
 
 ## Other rules
 - Travel is by the great circle. Both days of a journey count in full, each at its own era's speed, so two records on one day may be a day's travel apart.
@@ -51,8 +51,9 @@
 - A numbered record that fits breaks a run between any two blamed ones that it's dated wholly between, even if its date is partial. An exact date also parts the blamed of its own day from earlier ones.
 - For the hint about a missed restart, a reason is about field numbers if it's printed and mentions them, as "their dates and field numbers allow only" does. The count includes records with no covered day, and leaves out the ticked.
 - `yes` in `label_checked` ticks a record, and `no` or a blank doesn't, in any case. Anything else refuses the catalog, with its line.
-- A ticked record is judged like any other, and can be a witness, a neighbor or an example of a restart. But it gets no reasons or advice, isn't counted as probably wrong or in doubt, and makes the exit code 1 only by an unusable cell. A finding is written for the suspects that are left, and goes if it shows nobody, as does a collector's heading with nothing under it.
+- A ticked record is judged like any other, and can be a witness, a neighbor or an example of a restart. But it gets no advice, isn't counted as probably wrong or in doubt, and makes the exit code 1 only by an unusable cell. A finding is written for the suspects that are left, and goes if it shows nobody, as does a collector's heading with nothing under it.
 - A ticked record in doubt stays in its finding's heading and table in three cases: one other record rules it out altogether, it's cited against a record that stays, or an unticked record would otherwise drop out of doubt. The unticked suspects come first, and the finding keeps its place.
+- A ticked record's reasons are given only in a finding of doubt, after the unticked records'. The ticked suspects that stay are taken in order, and each gives all of its reasons if it or one of its witnesses is neither a suspect nor a witness in those so far. Specimens from one stop with the same trouble share the first one's reasons, ticked or not.
 - The note on ticks comes just after the summary line. It has each ticked record that would have been counted as probably wrong or in doubt, even if a table still shows it, in the catalog's order. It names five and counts the rest.
 - Names match whatever their case, periods and spacing, unless the aliases part them. A collector called "Oberg" is parted from an "O. Berg" that's someone else's alias. But if both are in the collector column, they're one person.
 - A blank name, "?", "-", "unknown", "anon", "anonymous", "illegible", "n/a", "NA", "NULL", "no data" and "s. coll." are nobody, and so is any of those inside one pair of square or round brackets. They match as other names do, so the initials "N. A." are nobody too. Their records aren't compared, unless an alias says whose they are. An alias for "illegible" says nothing about "[illegible]". Brackets don't count around a name that only an alias makes nobody.

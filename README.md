@@ -61,14 +61,15 @@ A record's day is covered if one of its collector's periods includes it. But if 
 The report ends by naming the dated records whose collector has no rows, and the rows that belong to nobody in the catalog. A misspelled name shows up there.
 
 ## Ticking records off
-If you've pulled a specimen and its label says just what was typed, put `yes` in `label_checked`. The record then gets no reasons or advice, isn't counted as probably wrong or in doubt, and doesn't make the exit code 1. That goes for one outside its collector's periods too. A finding is written for the specimens that are left, and a note under the summary names those that would have been counted:
+If you've pulled a specimen and its label says just what was typed, put `yes` in `label_checked`. The record then gets no advice, isn't counted as probably wrong or in doubt, and doesn't make the exit code 1. That goes for one outside its collector's periods too. A finding is written for the specimens that are left, and a note under the summary names those that would have been counted:
 
     Checked against the label, so left out: C103.
 
 A label can itself be wrong, so every record is still judged as before.
 - A ticked record can be shown as a witness or a neighbor.
 - Its unusable cells are still reported and counted, and make the exit code 1, but get no repairs.
-- **A tick settles no doubt.** Two records in doubt that can't both be right are both still shown under "could be wrong", even if both are ticked. So is a ticked partial date that puts an unticked record in doubt. Only the unticked are counted, and get reasons and advice.
+- **A tick settles no doubt.** Two records in doubt that can't both be right are both still shown under "could be wrong", even if both are ticked. So is a ticked partial date that puts an unticked record in doubt. Only the unticked are counted, and get advice.
+- Every finding gives reasons. A ticked record's are given only under "could be wrong", after any others, where nothing else explains why a record is shown.
 
 ## Restarted field numbers
 If a collector began numbering again and the `series` column doesn't say so, the program guesses it from how many numbers are out of order. It then checks only that collector's travel, and says so. A catalog can't always settle this, so the guess can be wrong either way. A stop is all the records with one date and place.
@@ -119,8 +120,9 @@ Below, a record is *impossible* if other records rule out all of its days, and t
 - A correction's "before" and "after" are records that it's checked against, and that could stand on that side of a day on which it fits. A side is empty only if none could, other than the one on the other side.
 
 **What ticks do.** The findings are worked out without the ticks, which are applied afterward.
-- Just the unticked suspects get reasons and advice, and each keeps the verdict, the witnesses and the corrections that it had. A ticked record has no repairs, and the others keep theirs.
+- Just the unticked suspects get advice, and each keeps the verdict, the witnesses and the corrections that it had. A ticked record has no repairs, and the others keep theirs.
 - An unticked suspect is still shown with all of its witnesses. An unticked witness under "could be wrong" stays there, and a tick adds nobody to a finding.
+- Each finding has suspects whose reasons are to be given, and they and their witnesses are just the records in its table. That the reasons are then printed, and that a ticked record's come last and only where they're needed, is only tested.
 - A finding that blames only ticked records goes. That a ticked record leaves the table of a finding that it shares with unticked ones is only tested.
 - If a single witness rules out all of the days of a record in doubt, both are still shown, even if both are ticked. That this covers every pair in doubt that can't both be right is only tested.
 

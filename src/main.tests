@@ -1365,6 +1365,7 @@ test "when both are ticked, they're still shown, but not counted" with scenarios
         Either could be wrong: a or b
           | a  line 2  1893-05-03  1, 0
           | b  line 3  1893-05-03  0, 90
+          a is 10,007 km from b, but their dates allow only 600 km.
 
         2 records by 1 collector: 0 probably wrong, 0 in doubt, 0 with unusable cells.
         Checked against the label, so left out: a and b.
@@ -1390,6 +1391,8 @@ test "ticking a partial date doesn't clear the records that squeeze it out" with
           | b  line 3  1893-05     0, 60  2
           | a  line 2  1893-05-03  1, 0   1
           | c  line 4  1893-05-20  1, 0   3
+          If it's from 1893-05-01 to 1893-05-13, b is 6,672 km from a, but their dates allow only 6,600 km.
+          If it's from 1893-05-10 to 1893-05-31, b is 6,672 km from c, but their dates and field numbers allow only 6,600 km.
 
         3 records by 1 collector: 0 probably wrong, 1 in doubt, 0 with unusable cells.
         Checked against the label, so left out: a and b.
@@ -1810,6 +1813,39 @@ test "a ticked record gives no reason if the other's explains them both" with sc
 
         2 records by 1 collector: 0 probably wrong, 1 in doubt, 0 with unusable cells.
         Checked against the label, so left out: A.
+
+        """,
+    },
+  )
+}
+
+test "a ticked record's reasons come last, and a lot shares them" with scenarios {
+  expect_with_ticks(
+    [
+      "a1,X,1893-05-03,1,0,,yes",
+      "a2,X,1893-05-03,1,0,,yes",
+      "a3,X,1893-05-03,1,0,,yes",
+      "b,X,1893-05-03,0,90,,",
+    ],
+    CommandResult {
+      exit_code: 1,
+      stdout: """
+        == X ==
+
+        Any of these could be wrong: b, a1, a2 or a3
+          | b   line 5  1893-05-03  0, 90
+          | a1  line 2  1893-05-03  1, 0
+          | a2  line 3  1893-05-03  1, 0
+          | a3  line 4  1893-05-03  1, 0
+          b is 10,007 km from a1, but their dates allow only 600 km.
+          a2 is 10,007 km from b, but their dates allow only 600 km.
+          Nothing rules out date 1893-03-05 (day and month swapped) for b, but no record is near it.
+          Nothing rules out date 1893-04-03 (Roman month misread) for b, but no record is near it.
+          Nothing rules out date 1893-06-03 (Roman month misread) for b, but no record is near it.
+          Nothing rules out date 1893-05-30 (two digits swapped) for b, but no record is near it.
+
+        4 records by 1 collector: 0 probably wrong, 1 in doubt, 0 with unusable cells.
+        Checked against the label, so left out: a1, a2 and a3.
 
         """,
     },

@@ -85,7 +85,7 @@ fn may_hide_restart(speeds: Speeds, specimens: Catalog, review: Review, notices:
   counted.count(position => not specimens.ticked.has(position)) > few_records
     and findings.lacks_a_series(records, review.judged.entries.map(entry => entry.record))
     and notices.any(notice => {
-      reasons(speeds, records, notice.finding.suspects()).any(reason => reason.is_about_numbers)
+      reasons(speeds, records, notice.with_reasons).any(reason => reason.is_about_numbers)
     })
 }
 
@@ -133,7 +133,7 @@ fn Report.add_finding(
   records: [Record],
   notice: Notice,
 ) {
-  Notice { finding, shown } = notice
+  Notice { finding, shown, with_reasons } = notice
   suspects = finding.suspects()
   match finding {
     :uncovered(_) | :blame(_) => @add("Probably wrong: {names(records, finding.counted())}")
@@ -154,7 +154,7 @@ fn Report.add_finding(
     @add("  {wording.uncovered(periods, records, suspects[0].entry)}")
   }
 
-  for reason in reasons(speeds, records, suspects) { @add("  {reason.text}") }
+  for reason in reasons(speeds, records, with_reasons) { @add("  {reason.text}") }
   for group in group_alike(suspects).flat_map(alike => split_by_gaps(alike)) {
     who = names(records, group.map(suspect => suspect.entry.record))
     @add_corrections(records, who, group[0].corrections)

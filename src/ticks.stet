@@ -3,13 +3,14 @@
 import ./corrections { Correction }
 import ./findings { Finding, Suspect, involves, with_witnesses }
 
-// A finding as it's printed. Its suspects get reasons and advice, and `shown` is its table.
-pub data Notice { finding: Finding, shown: Set<Size> }
+// A finding as it's printed. Its suspects get advice, and `shown` is its table. `with_reasons` has
+// those suspects, and then any ticked ones that it takes to explain the table.
+pub data Notice { finding: Finding, shown: Set<Size>, with_reasons: List<Suspect> }
 
 // Returns none if the finding has nobody left to show.
 pub fn notice_for(ticked: Set<Size>, whole: Finding) -> Notice? {
-  // Reasons and advice are for just the unticked suspects, each with the verdict, the evidence and
-  // the corrections that it had.
+  // Advice is for just the unticked suspects, each with the verdict, the evidence and the
+  // corrections that it had.
   claim if result is some(notice) {
     (notice.finding is :doubt(_)) == (whole is :doubt(_))
       and (notice.finding is :blame(_)) == (whole is :blame(_))
@@ -45,22 +46,29 @@ pub fn notice_for(ticked: Set<Size>, whole: Finding) -> Notice? {
     }
   }
 
+  // There are always reasons to give. They're about all of the records in the table, and no others.
+  claim if result is some(notice) {
+    not notice.with_reasons.is_empty() and every position: Size {
+      notice.shown.has(position)
+        == any suspect in notice.with_reasons { involves(suspect, position) }
+    }
+  }
+
   // A finding that blames only ticked records goes.
   claim if whole is not :doubt(_) {
     (result is none) == every suspect in whole.suspects() { ticked.has(suspect.entry.record) }
   }
 
   left = whole.suspects().filter(suspect => not ticked.has(suspect.entry.record))
-  notice = match whole {
-    :uncovered(_) => Notice { shown: with_witnesses(left), finding: :uncovered(left) }
-    :blame(_) => Notice { shown: with_witnesses(left), finding: :blame(left) }
-    :doubt(suspects) => Notice {
-      shown: still_in_doubt(ticked, suspects, left),
-      finding: :doubt(left),
-    }
+  (finding, staying): (Finding, List<Suspect>) = match whole {
+    :uncovered(_) => (:uncovered(left), [])
+    :blame(_) => (:blame(left), [])
+    :doubt(suspects) => (:doubt(left), still_in_doubt(ticked, suspects, left))
   }
 
-  if notice.shown.is_empty() { none } else { notice }
+  shown = with_witnesses(left + staying)
+  if shown.is_empty() { return none }
+  Notice { finding, shown, with_reasons: enough_to_explain(left, staying) }
 }
 
 spec fn shows_case(shown: Set<Size>, suspect: Suspect) -> Bool {
@@ -70,14 +78,26 @@ spec fn shows_case(shown: Set<Size>, suspect: Suspect) -> Bool {
 
 // A label can itself be wrong, so a tick settles no doubt. Two records that can't both be right are
 // both shown, and so is whatever puts an unticked one in doubt.
-fn still_in_doubt(ticked: Set<Size>, suspects: [Suspect], left: [Suspect]) -> Set<Size> {
+fn still_in_doubt(ticked: Set<Size>, suspects: [Suspect], left: [Suspect]) -> List<Suspect> {
   explained = with_witnesses(left)
-  staying = suspects.filter(suspect => suspect.cited.any(objection => {
+  suspects.filter(suspect => suspect.cited.any(objection => {
     witness = objection.witness.record
     objection.days == suspect.entry.days or not (ticked.has(witness) or explained.has(witness))
   }))
+}
 
-  with_witnesses((copy left) + staying)
+// All of `left`, and then each of the others whose reasons name a record that's still unexplained.
+fn enough_to_explain(left: [Suspect], staying: [Suspect]) -> List<Suspect> {
+  var chosen = copy left, explained = with_witnesses(left)
+  for suspect in staying {
+    named = with_witnesses([suspect])
+    if not explained.has_all(named) {
+      chosen.push(suspect)
+      explained.add_all(named)
+    }
+  }
+
+  chosen
 }
 
 pub fn repairs_left(
