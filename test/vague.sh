@@ -56,3 +56,24 @@ itinerary() {
 
 itinerary '$1 "," $1 ",-3.1,-60,500"' > periods.csv
 compare career 1893-05-01 1878/1907 "0 probably wrong, 0 in doubt" --periods periods.csv
+
+# The wide range is covered at neither end, and then nowhere, and then by periods that all overlap.
+itinerary '$1 "," $1 ",-3.1," (NR == 2577 ? -60 : -64) ",300"' > periods.csv
+wanderer() { career "$1" | sed '/^R/s/,-60,/,-62,/'; }
+compare wanderer 1893-05-01 1878/1907 "0 probably wrong, 0 in doubt" --periods periods.csv
+itinerary '$1 "," $1 ",-3.1,-64,300"' > periods.csv
+compare wanderer 1893-05-01 1878/1907 "500 probably wrong, 0 in doubt" --periods periods.csv
+itinerary '$1 ",1907,-3.1," (NR == 2577 ? -60 : -64) ",300"' > periods.csv
+compare wanderer 1893-05-01 1878/1907 "0 probably wrong, 0 in doubt" --periods periods.csv
+
+# Two large lots are out of order, so each gets its days back while the other is corrected.
+two_lots() {
+  echo $header
+  awk -v given="$1" 'BEGIN { split(given, lots, ","); for (n = 1; n <= 5000; n++) {
+    if (n <= 3000) date = sprintf("1892-%02d-%02d", 1 + int(n / 500), 1 + int(n % 500 / 20))
+    else date = "1893-" lots[n <= 4000 ? 1 : 2]
+    print "R" n ",M," date ",-3.1,-60," n
+  } }'
+}
+
+compare two_lots 06-15,05-15 06,05 "0 probably wrong, 2,000 in doubt"
