@@ -49,60 +49,75 @@ pub fn narrow(periods: [Period], entry: Entry) -> Entry? {
 
   if periods.is_empty() { return entry }
 
-  // An itinerary may have a row for each day of a life, and few of those touch any one date.
-  during = periods.filter(period => period.days.days_from(entry.days) == 0)
-  var covered: Span? = none, next: Int = entry.days.first
-  while next <= entry.days.last {
-    // `covered` runs from the first covered day before `next` to the last.
-    invariant if covered is some(span) {
-      entry.days.first <= span.first
-        and span.last < next <= entry.days.last + 1
-        and is_covered(periods, entry.place, span.first)
-        and is_covered(periods, entry.place, span.last)
-    }
-
-    invariant every day in entry.days.first..next {
-      if is_covered(periods, entry.place, day) { covered is some(span) and span.has(day) }
-    }
-
-    last = last_alike(during, Span { first: next, last: entry.days.last })
-
-    if covers(during, entry.place, next) {
-      covered = Span { first: covered?.first else next, last }
-    }
-
-    next = last + 1
-  }
-
-  Entry { ..entry, days: try covered }
+  Entry { ..entry, days: try covered_span(rulings_on(periods, entry)) }
 }
 
-// The last of `days` before any period begins or ends. One look serves for all of the days so far.
-fn last_alike(periods: [Period], days: Span) -> Day {
-  claim days.has(result)
-  claim every period in periods {
-    every day in days.first..=result { period.days.has(day) == period.days.has(days.first) }
-  }
+// What one period says about a record, on the days that they share.
+data Ruling { days: Span, kind: Kind }
+type Kind = no_area | in_area | out_of_area
 
-  var last = days.last
-  for period in periods {
-    if period.days.first > days.first {
-      last = min(last, period.days.first - 1)
-    } else if period.days.last >= days.first {
-      last = min(last, period.days.last)
-    }
-  }
-
-  last
+spec fn has_ruling(rulings: [Ruling], kind: Kind, day: Int) -> Bool {
+  any ruling in rulings { ruling.kind == kind and ruling.days.has(day) }
 }
 
-fn covers(periods: [Period], place: Place?, day: Day) -> Bool {
-  claim result == is_covered(periods, place, day)
+spec fn is_allowed(rulings: [Ruling], day: Int) -> Bool {
+  has_ruling(rulings, :in_area, day)
+    or (has_ruling(rulings, :no_area, day) and not has_ruling(rulings, :out_of_area, day))
+}
 
-  if not periods.any(period => period.days.has(day)) { return false }
-  here = place else return true
-  not periods.any(period => period.days.has(day) and period.area is not none)
-    or periods.any(period => {
-      period.days.has(day) and period.area is some(area) and area.km_beyond(here) <= 0
-    })
+fn rulings_on(periods: [Period], entry: Entry) -> List<Ruling> {
+  claim every day: Int {
+    is_allowed(result, day) == (entry.days.has(day) and is_covered(periods, entry.place, day))
+  }
+
+  periods.filter_map(period => ruling_on(period, entry))
+}
+
+fn ruling_on(period: Period, entry: Entry) -> Ruling? {
+  first = max(period.days.first, entry.days.first)
+  last = min(period.days.last, entry.days.last)
+  if first > last { return none }
+  days = Span { first, last }
+  (some(area), some(here)) = (period.area, entry.place) else return Ruling { days, kind: :no_area }
+  Ruling { days, kind: if area.km_beyond(here) <= 0 { :in_area } else { :out_of_area } }
+}
+
+// From the first day that the rulings allow to the last. An itinerary may have a row for each day
+// of a life, and a vague date may touch them all, so this takes just one pass.
+fn covered_span(rulings: [Ruling]) -> Span? {
+  claim if result is some(span) {
+    is_allowed(rulings, span.first) and is_allowed(rulings, span.last)
+  }
+
+  claim every day: Int {
+    if is_allowed(rulings, day) { result is some(span) and span.has(day) }
+  }
+
+  sorted = rulings.sorted_by(ruling => ruling.days.first)
+
+  // For each kind, the last day of any ruling so far
+  var no_area = Int.min_value(), in_area = Int.min_value(), out_of_area = Int.min_value()
+  var covered: Span? = none
+  for at, ruling in sorted {
+    match ruling.kind {
+      :no_area => no_area = max(no_area, ruling.days.last)
+      :in_area => in_area = max(in_area, ruling.days.last)
+      :out_of_area => out_of_area = max(out_of_area, ruling.days.last)
+    }
+
+    // Until the next ruling begins, only those so far have a say.
+    first = ruling.days.first
+    last = if sorted.get(at + 1) is some(next) { next.days.first - 1 } else { Int.max_value() }
+    covered = widened(covered, first, min(last, in_area))
+    covered = widened(covered, max(first, out_of_area + 1), min(last, no_area))
+  }
+
+  covered
+}
+
+// The shortest span that also has the days from `first` to `last`, if there are any.
+fn widened(span: Span?, first: Int, last: Int) -> Span? {
+  if first > last { return span }
+  so_far = span else return Span { first, last }
+  Span { first: min(so_far.first, first), last: max(so_far.last, last) }
 }
