@@ -3,7 +3,7 @@ import ./catalog { Label, Record }
 import ./conflicts { Entry, is_numbered_before, km_between, ruled_out_days, rules_out }
 import ./coverage { has_covered_day, is_narrowed, narrow }
 import ./dates { Day, Span }
-import ./evidence { examine, fits_on, has_a_day }
+import ./evidence { examine, fits_on, fits_on_both_ends, has_a_day }
 import ./periods { Period }
 import ./slips { Candidate, changes_one_field }
 import ./speeds { Speeds }
@@ -22,15 +22,17 @@ const beyond_days = 183
 const most_added_days = 31
 const most_repaired_days = 183
 
-// What a correction has to fit. `settled` has a day for each partial date that the witnesses
-// leave possible.
-pub data Context { witnesses: List<Entry>, settled: List<(Entry, Day)> }
+// What a correction has to fit. `settled` has each partial date that the witnesses leave
+// possible, with an early day and a late day that they leave it.
+pub data Context { witnesses: List<Entry>, settled: List<(Entry, Span)> }
 
 pub spec fn is_settled(speeds: Speeds, context: Context) -> Bool {
   opaque
   Context { witnesses, settled } = context
   (every pair in settled {
-    witnesses.has(pair.0) and is_partial(pair.0) and fits_on(speeds, witnesses, pair.0, pair.1)
+    witnesses.has(pair.0)
+      and is_partial(pair.0)
+      and fits_on_both_ends(speeds, witnesses, pair.0, pair.1)
   })
     and every other in witnesses {
       if is_partial(other) and has_a_day(speeds, witnesses, other) {
@@ -296,7 +298,7 @@ fn try_candidate(
   written = try record.entry_with(candidate.label)
   if is_stretched(record.label, written.days) { return none }
   entry = try narrow(periods, written)
-  :possible(day) = examine(speeds, context.witnesses, entry) else return none
+  :possible(Span { first: day, .. }) = examine(speeds, context.witnesses, entry) else return none
   if crowds_out_another(speeds, context, entry) { return none }
   (before, after) = neighbors(context.witnesses, entry, day)
 
@@ -337,23 +339,25 @@ fn crowds_out_another(speeds: Speeds, context: Context, entry: Entry) -> Bool {
   }
 
   context.settled.any(
-    ((other, day)) => takes_last_days(speeds, context.witnesses, entry, other, day)
+    ((other, free)) => takes_last_days(speeds, context.witnesses, entry, other, free)
   )
 }
 
-// There's only a need to search if the entry rules out `day`, which was known to be free.
+// There's only a need to search if the entry rules out both ends of `free`, which were known to be
+// possible. Then it rules out all that's between them too, so the search is seldom in vain.
 fn takes_last_days(
   speeds: Speeds,
   witnesses: [Entry],
   entry: Entry,
   other: Entry,
-  day: Day,
+  free: Span,
 ) -> Bool {
-  claim if fits_on(speeds, witnesses, other, day) {
+  claim if fits_on_both_ends(speeds, witnesses, other, free) {
     result == crowds_out(speeds, witnesses, entry, other)
   }
 
-  if not (ruled_out_days(speeds, entry, other) is some(days) and days.has(day)) { return false }
+  lost = ruled_out_days(speeds, entry, other) else return false
+  if not (lost.has(free.first) and lost.has(free.last)) { return false }
   all = (copy witnesses) + [entry]
   examine(speeds, all, other) is :impossible(_)
 }

@@ -6,8 +6,9 @@ import ./speeds { Speeds }
 // The days of a record that `witness` rules out.
 pub data Objection { witness: Entry, days: Span }
 
-// An impossible record comes with a few objections that between them cover its date.
-pub type Outcome = possible(Day) | impossible(List<Objection>)
+// A possible record comes with the first and last days that it could be from, and an impossible one
+// with a few objections that between them cover its date.
+pub type Outcome = possible(Span) | impossible(List<Objection>)
 
 // Specimens with one date and place are one stop on the journey. They're often typed once and
 // copied down, so they count as a single witness.
@@ -17,6 +18,15 @@ pub fn is_same_stop(a: Entry, b: Entry) -> Bool { a.days == b.days and a.place =
 pub spec fn fits_on(speeds: Speeds, witnesses: [Entry], subject: Entry, day: Day) -> Bool {
   subject.days.has(day)
     and every witness in witnesses { not rules_out(speeds, witness, subject, day) }
+}
+
+pub spec fn fits_on_both_ends(
+  speeds: Speeds,
+  witnesses: [Entry],
+  subject: Entry,
+  days: Span,
+) -> Bool {
+  fits_on(speeds, witnesses, subject, days.first) and fits_on(speeds, witnesses, subject, days.last)
 }
 
 pub spec fn has_a_day(speeds: Speeds, witnesses: [Entry], subject: Entry) -> Bool {
@@ -69,9 +79,8 @@ pub fn objections(speeds: Speeds, witnesses: [Entry], subject: Entry) -> List<Ob
   found
 }
 
-// Finds the first day that the subject could be from.
 pub fn examine(speeds: Speeds, witnesses: [Entry], subject: Entry) -> Outcome {
-  claim if result is :possible(day) { fits_on(speeds, witnesses, subject, day) }
+  claim if result is :possible(days) { fits_on_both_ends(speeds, witnesses, subject, days) }
   claim if result is :impossible(_) {
     every day in subject.days.first..=subject.days.last {
       any witness in witnesses { rules_out(speeds, witness, subject, day) }
@@ -89,12 +98,32 @@ pub fn examine(speeds: Speeds, witnesses: [Entry], subject: Entry) -> Outcome {
       any objection in cited { objection.days.has(day) }
     }
 
-    objection = best_objection(raised, subject, next, none) else return :possible(next)
+    objection = best_objection(raised, subject, next, none)
+      else return :possible(Span { first: next, last: last_free_day(raised, subject.days, next) })
+
     cited.push(objection)
     next = objection.days.last + 1
   }
 
   :impossible(cited)
+}
+
+// The last of `days` with no objection to it. `free` is one that has none.
+fn last_free_day(raised: [Objection], days: Span, free: Day) -> Day {
+  proved require free <= days.last and every objection in raised { not objection.days.has(free) }
+  claim free <= result <= days.last
+  claim every objection in raised { not objection.days.has(result) }
+
+  later = raised
+    .filter(objection => objection.days.first > free)
+    .map(objection => objection.days)
+    .sorted_by(span => -span.last)
+  var last = days.last
+  for span in later {
+    if span.has(last) { last = span.first - 1 }
+  }
+
+  last
 }
 
 // Returns objections from two different stops for each of the subject's days, if there are such.

@@ -8,13 +8,13 @@ fn cited_days(outcome: Outcome) -> List<Int>? {
 test "a partial date is possible while one of its days is" {
   // Each witness rules out two days on either side of its own.
   witnesses = [on(3, 10), on(9, 10)]
-  expect examine(steady(300), witnesses, entry(1, 11, 0)) == :possible(6)
+  expect examine(steady(300), witnesses, entry(1, 11, 0)) == :possible(Span { first: 6, last: 6 })
 }
 
 test "several records can rule out a partial date between them" {
   witnesses = [on(3, 10), on(4, 10), on(8, 10)]
   expect cited_days(examine(steady(300), witnesses, entry(1, 10, 0))) == [3, 8]
-  expect examine(steady(300), witnesses, entry(1, 11, 0)) == :possible(11)
+  expect examine(steady(300), witnesses, entry(1, 11, 0)) == :possible(Span { first: 11, last: 11 })
 }
 
 test "travel and field numbers have to agree on the same day" {
@@ -31,17 +31,21 @@ test "specimens from one stop don't corroborate each other" {
 
 test "agrees with trying every day" (others: List<Sketch>, sketch: Sketch) {
   (witnesses, subject) = (others.first_items(5).map(other => other.entry()), sketch.entry())
-  var first_free: Int? = none, is_corroborated = true
+  var first_free: Int? = none, last_free: Int? = none, is_corroborated = true
   for day in reverse subject.days.first..=subject.days.last {
     against = witnesses.filter(witness => samples.model_rules_out(witness, subject, day))
-    if against.is_empty() { first_free = day }
+    if against.is_empty() {
+      first_free = day
+      last_free = last_free else day
+    }
+
     if against.all(a => a.days == against[0].days and a.place == against[0].place) {
       is_corroborated = false
     }
   }
 
   match examine(samples.small_world_speeds(), witnesses, subject) {
-    :possible(day) => expect first_free == day
+    :possible(days) => expect first_free == days.first and last_free == days.last
     :impossible(_) => expect first_free is none
   }
 

@@ -12,7 +12,7 @@ fn draw_judged(edit rng: Rng) -> List<(Entry, Verdict)> {
     drawn = Entry { ..entry(first, first + pick(edit rng, lengths), rng.below(2), number), record }
     verdict: Verdict = match rng.below(7) {
       0 => :in_doubt([])
-      1 | 2 => :fits(first)
+      1 | 2 => :fits(drawn.days)
       else => :blamed([])
     }
 

@@ -1,8 +1,8 @@
 // Chooses the records that a correction has to fit.
 import ./conflicts { Entry }
 import ./corrections { Context, is_partial, is_settled }
-import ./dates { Day }
-import ./evidence { examine, fits_on, has_a_day, is_same_stop, is_shown_impossible }
+import ./dates { Span }
+import ./evidence { examine, fits_on_both_ends, has_a_day, is_same_stop, is_shown_impossible }
 import ./restarts { Judged }
 import ./speeds { Speeds }
 import ./verdicts { is_fair }
@@ -59,10 +59,12 @@ pub fn context_for(speeds: Speeds, judged: Judged, suspect: Entry?) -> Context {
     witnesses.has(witness) or is_at_stop(witness, suspect)
   }
 
-  var settled = List<(Entry, Day)>()
+  var settled = List<(Entry, Span)>()
   for at, entry in judged.entries {
     invariant every pair in settled {
-      witnesses.has(pair.0) and is_partial(pair.0) and fits_on(speeds, witnesses, pair.0, pair.1)
+      witnesses.has(pair.0)
+        and is_partial(pair.0)
+        and fits_on_both_ends(speeds, witnesses, pair.0, pair.1)
     }
 
     invariant every done in 0..at {
@@ -75,12 +77,12 @@ pub fn context_for(speeds: Speeds, judged: Judged, suspect: Entry?) -> Context {
 
     if entry.days.first == entry.days.last { continue }
     match judged.judgment.verdicts[at] {
-      :fits(day) => settled.push((entry, day))
+      :fits(days) => settled.push((entry, days))
 
       // It may have a day again, now that the suspect's stop is left out.
       :in_doubt(cited) => if cited.any(objection => is_at_stop(objection.witness, suspect)) {
-        if not is_at_stop(entry, suspect) and examine(speeds, witnesses, entry) is :possible(day) {
-          settled.push((entry, day))
+        if not is_at_stop(entry, suspect) and examine(speeds, witnesses, entry) is :possible(days) {
+          settled.push((entry, days))
         }
       } else {
         // All of the records that ruled it out are still witnesses.
