@@ -116,19 +116,28 @@ spec fn is_due(
   is_blamed: Bool,
 ) -> Bool {
   opaque
-  some(record) = records.get(suspect.entry.record) else return false
-  others = witnesses_for(judged, suspect.entry)
   (any at, entry in judged.entries {
     entry == suspect.entry and match judged.judgment.verdicts.get(at) {
       some(:blamed(cited)) => is_blamed and cited == suspect.cited
       some(:in_doubt(cited)) => not is_blamed and cited == suspect.cited
       else => false
     }
-  })
-    and (every correction in suspect.corrections {
-      is_good(speeds, periods, others, record, correction)
-    })
-    and misses_no_slip(speeds, periods, others, record, suspect.corrections)
+  }) and are_its_corrections(speeds, periods, records, judged, suspect.entry, suspect.corrections)
+}
+
+spec fn are_its_corrections(
+  speeds: Speeds,
+  periods: [Period],
+  records: [Record],
+  judged: Judged,
+  entry: Entry,
+  found: [Correction],
+) -> Bool {
+  opaque
+  some(record) = records.get(entry.record) else return false
+  others = witnesses_for(judged, entry)
+  (every correction in found { is_good(speeds, periods, others, record, correction) })
+    and misses_no_slip(speeds, periods, others, record, found)
 }
 
 spec fn are_good_repairs(
@@ -342,21 +351,45 @@ fn suspects_in(
       or has_entry(result.1, entry)
   }
 
+  advice = corrections_by_stop(speeds, periods, records, judged)
   var blamed = List<Suspect>(), doubted = List<Suspect>()
   for at, entry in judged.entries {
     verdict = judged.judgment.verdicts[at]
     (:in_doubt(cited) | :blamed(cited)) = verdict else continue
-    context = context_for(speeds, judged, entry)
-    suspect = Suspect {
-      entry,
-      cited,
-      corrections: corrections.find(speeds, periods, context, records[entry.record]),
-    }
-
+    suspect = Suspect { entry, cited, corrections: advice[entry] }
     if verdict is :blamed(_) { blamed.push(suspect) } else { doubted.push(suspect) }
   }
 
   (blamed, doubted)
+}
+
+// The corrections for each entry that doesn't fit. Those from one stop share a context, which can
+// take a search for each of the collector's partial dates.
+fn corrections_by_stop(
+  speeds: Speeds,
+  periods: [Period],
+  records: [Record],
+  judged: Judged,
+) -> Map<Entry, List<Correction>> {
+  proved require is_fair(speeds, judged.entries, judged.judgment)
+  claim every entry, found in result {
+    are_its_corrections(speeds, periods, records, judged, entry, found)
+  }
+
+  var suspects = List<Entry>()
+  for at, entry in judged.entries {
+    if judged.judgment.verdicts[at] is not :fits(_) { suspects.push(entry) }
+  }
+
+  var advice = Map<Entry, List<Correction>>()
+  for _, lot in suspects.group_by(entry => (entry.days, entry.place)) {
+    context = context_for(speeds, judged, lot[0])
+    for entry in lot {
+      advice[entry] = corrections.find(speeds, periods, context, records[entry.record])
+    }
+  }
+
+  advice
 }
 
 fn findings_of(uncovered: [Suspect], blamed: [Suspect], doubted: [Suspect]) -> List<Finding> {
