@@ -298,7 +298,8 @@ fn try_candidate(
   written = try record.entry_with(candidate.label)
   if is_stretched(record.label, written.days) { return none }
   entry = try narrow(periods, written)
-  :possible(Span { first: day, .. }) = examine(speeds, context.witnesses, entry) else return none
+  :possible(leeway) = examine(speeds, context.witnesses, entry) else return none
+  day = leeway.days.first
   if crowds_out_another(speeds, context, entry) { return none }
   (before, after) = neighbors(context.witnesses, entry, day)
 

@@ -6,9 +6,12 @@ import ./speeds { Speeds }
 // The days of a record that `witness` rules out.
 pub data Objection { witness: Entry, days: Span }
 
-// A possible record comes with the first and last days that it could be from, and an impossible one
-// with a few objections that between them cover its date.
-pub type Outcome = possible(Span) | impossible(List<Objection>)
+// The first and last days that a record could be from. Where those aren't the ends of its date,
+// `limits` has a witness that rules out the day before the first, or the day after the last.
+pub data Leeway { days: Span, limits: List<Entry> }
+
+// An impossible record comes with a few objections that between them cover its date.
+pub type Outcome = possible(Leeway) | impossible(List<Objection>)
 
 // Specimens with one date and place are one stop on the journey. They're often typed once and
 // copied down, so they count as a single witness.
@@ -80,7 +83,10 @@ pub fn objections(speeds: Speeds, witnesses: [Entry], subject: Entry) -> List<Ob
 }
 
 pub fn examine(speeds: Speeds, witnesses: [Entry], subject: Entry) -> Outcome {
-  claim if result is :possible(days) { fits_on_both_ends(speeds, witnesses, subject, days) }
+  claim if result is :possible(leeway) {
+    fits_on_both_ends(speeds, witnesses, subject, leeway.days)
+  }
+
   claim if result is :impossible(_) {
     every day in subject.days.first..=subject.days.last {
       any witness in witnesses { rules_out(speeds, witness, subject, day) }
@@ -99,8 +105,7 @@ pub fn examine(speeds: Speeds, witnesses: [Entry], subject: Entry) -> Outcome {
     }
 
     objection = best_objection(raised, subject, next, none)
-      else return :possible(Span { first: next, last: last_free_day(raised, subject.days, next) })
-
+      else return :possible(leeway_from(raised, subject.days, next))
     cited.push(objection)
     next = objection.days.last + 1
   }
@@ -108,14 +113,14 @@ pub fn examine(speeds: Speeds, witnesses: [Entry], subject: Entry) -> Outcome {
   :impossible(cited)
 }
 
-// The last of `days` with no objection to it. `free` is one that has none.
-fn last_free_day(raised: [Objection], days: Span, free: Day) -> Day {
-  proved require free <= days.last and every objection in raised { not objection.days.has(free) }
-  claim free <= result <= days.last
-  claim every objection in raised { not objection.days.has(result) }
+// `first` is the first of `days` that has no objection to it.
+fn leeway_from(raised: [Objection], days: Span, first: Day) -> Leeway {
+  proved require first <= days.last and every objection in raised { not objection.days.has(first) }
+  claim result.days.first == first and result.days.last <= days.last
+  claim every objection in raised { not objection.days.has(result.days.last) }
 
   later = raised
-    .filter(objection => objection.days.first > free)
+    .filter(objection => objection.days.first > first)
     .map(objection => objection.days)
     .sorted_by(span => -span.last)
   var last = days.last
@@ -123,7 +128,11 @@ fn last_free_day(raised: [Objection], days: Span, free: Day) -> Day {
     if span.has(last) { last = span.first - 1 }
   }
 
-  last
+  limits = [first - 1, last + 1].filter_map(day => {
+    raised.first_where(objection => objection.days.has(day))?.witness
+  })
+
+  Leeway { days: Span { first, last }, limits }
 }
 
 // Returns objections from two different stops for each of the subject's days, if there are such.

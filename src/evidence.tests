@@ -8,13 +8,15 @@ fn cited_days(outcome: Outcome) -> List<Int>? {
 test "a partial date is possible while one of its days is" {
   // Each witness rules out two days on either side of its own.
   witnesses = [on(3, 10), on(9, 10)]
-  expect examine(steady(300), witnesses, entry(1, 11, 0)) == :possible(Span { first: 6, last: 6 })
+  expect examine(steady(300), witnesses, entry(1, 11, 0))
+    == :possible(Leeway { days: Span { first: 6, last: 6 }, limits: witnesses })
 }
 
 test "several records can rule out a partial date between them" {
   witnesses = [on(3, 10), on(4, 10), on(8, 10)]
   expect cited_days(examine(steady(300), witnesses, entry(1, 10, 0))) == [3, 8]
-  expect examine(steady(300), witnesses, entry(1, 11, 0)) == :possible(Span { first: 11, last: 11 })
+  expect examine(steady(300), witnesses, entry(1, 11, 0))
+    == :possible(Leeway { days: Span { first: 11, last: 11 }, limits: [on(8, 10)] })
 }
 
 test "travel and field numbers have to agree on the same day" {
@@ -45,7 +47,7 @@ test "agrees with trying every day" (others: List<Sketch>, sketch: Sketch) {
   }
 
   match examine(samples.small_world_speeds(), witnesses, subject) {
-    :possible(days) => expect first_free == days.first and last_free == days.last
+    :possible(Leeway { days, .. }) => expect first_free == days.first and last_free == days.last
     :impossible(_) => expect first_free is none
   }
 

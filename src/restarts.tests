@@ -1,4 +1,5 @@
 import random { Rng }
+import ./evidence { Leeway }
 import ./journeys { pick }
 import ./samples { entry }
 import ./verdicts { Verdict }
@@ -12,7 +13,7 @@ fn draw_judged(edit rng: Rng) -> List<(Entry, Verdict)> {
     drawn = Entry { ..entry(first, first + pick(edit rng, lengths), rng.below(2), number), record }
     verdict: Verdict = match rng.below(7) {
       0 => :in_doubt([])
-      1 | 2 => :fits(drawn.days)
+      1 | 2 => :fits(Leeway { days: drawn.days, limits: [] })
       else => :blamed([])
     }
 

@@ -1,15 +1,15 @@
 // Decides which of one collector's records fit, which are in doubt and which are blamed.
 import ./conflicts { Entry, can_both_be_right, rules_out }
-import ./dates { Day, Span }
+import ./dates { Day }
 import ./evidence {
-  Objection, corroborate, examine, fits_on_both_ends, is_corroborated, is_same_stop,
+  Leeway, Objection, corroborate, examine, fits_on_both_ends, is_corroborated, is_same_stop,
   is_shown_impossible, more_witnesses_still_show, others_still_corroborate,
 }
 import ./speeds { Speeds }
 import ./votes { is_lone_outlier }
 
 pub type Verdict =
-  | fits(Span)                 // These are the first and last days that it could be from.
+  | fits(Leeway)
   | in_doubt(List<Objection>)  // It's impossible, but the mistake may be in the other records.
   | blamed(List<Objection>)
 
@@ -97,14 +97,14 @@ fn verdict_on(speeds: Speeds, trusted: [Entry], entry: Entry, charge: List<Objec
 
   if charge is some(cited) { return :blamed(cited) }
   match examine(speeds, trusted, entry) {
-    :possible(days) => :fits(days)
+    :possible(leeway) => :fits(leeway)
     :impossible(cited) => :in_doubt(cited)
   }
 }
 
 pub spec fn is_justified(speeds: Speeds, trusted: [Entry], entry: Entry, verdict: Verdict) -> Bool {
   match verdict {
-    :fits(days) => fits_on_both_ends(speeds, trusted, entry, days)
+    :fits(leeway) => fits_on_both_ends(speeds, trusted, entry, leeway.days)
     :in_doubt(cited) => is_shown_impossible(speeds, trusted, entry, cited)
     :blamed(cited) => is_proved_against(speeds, trusted, entry, cited)
   }

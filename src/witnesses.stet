@@ -77,12 +77,19 @@ pub fn context_for(speeds: Speeds, judged: Judged, suspect: Entry?) -> Context {
 
     if entry.days.first == entry.days.last { continue }
     match judged.judgment.verdicts[at] {
-      :fits(days) => settled.push((entry, days))
+      // It may have more days, and finding them now spares each correction a search.
+      :fits(leeway) => if leeway.limits.any(limit => is_at_stop(limit, suspect))
+          and examine(speeds, witnesses, entry) is :possible(wider) {
+        settled.push((entry, wider.days))
+      } else {
+        settled.push((entry, leeway.days))
+      }
 
       // It may have a day again, now that the suspect's stop is left out.
       :in_doubt(cited) => if cited.any(objection => is_at_stop(objection.witness, suspect)) {
-        if not is_at_stop(entry, suspect) and examine(speeds, witnesses, entry) is :possible(days) {
-          settled.push((entry, days))
+        if not is_at_stop(entry, suspect)
+            and examine(speeds, witnesses, entry) is :possible(leeway) {
+          settled.push((entry, leeway.days))
         }
       } else {
         // All of the records that ruled it out are still witnesses.
