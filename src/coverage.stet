@@ -61,6 +61,7 @@ spec fn has_ruling(rulings: [Ruling], kind: Kind, day: Int) -> Bool {
 }
 
 spec fn is_allowed(rulings: [Ruling], day: Int) -> Bool {
+  opaque
   has_ruling(rulings, :in_area, day)
     or (has_ruling(rulings, :no_area, day) and not has_ruling(rulings, :out_of_area, day))
 }
@@ -99,6 +100,19 @@ fn covered_span(rulings: [Ruling]) -> Span? {
   var no_area = Int.min_value(), in_area = Int.min_value(), out_of_area = Int.min_value()
   var covered: Span? = none
   for at, ruling in sorted {
+    invariant is_last_day(sorted[..at], :no_area, no_area)
+    invariant is_last_day(sorted[..at], :in_area, in_area)
+    invariant is_last_day(sorted[..at], :out_of_area, out_of_area)
+    invariant if covered is some(span) {
+      is_allowed(sorted, span.first) and is_allowed(sorted, span.last)
+    }
+
+    invariant every day: Int {
+      if is_allowed(sorted, day) and (at == sorted.size or day < sorted[at].days.first) {
+        covered is some(span) and span.has(day)
+      }
+    }
+
     match ruling.kind {
       :no_area => no_area = max(no_area, ruling.days.last)
       :in_area => in_area = max(in_area, ruling.days.last)
@@ -108,11 +122,34 @@ fn covered_span(rulings: [Ruling]) -> Span? {
     // Until the next ruling begins, only those so far have a say.
     first = ruling.days.first
     last = if sorted.get(at + 1) is some(next) { next.days.first - 1 } else { Int.max_value() }
+    prove every day in first..=last {
+      is_allowed(sorted, day) == (day <= in_area or out_of_area < day <= no_area)
+    } by {
+      last_day_decides(sorted, at + 1, :no_area, no_area, day)
+      last_day_decides(sorted, at + 1, :in_area, in_area, day)
+      last_day_decides(sorted, at + 1, :out_of_area, out_of_area, day)
+    }
+
     covered = widened(covered, first, min(last, in_area))
     covered = widened(covered, max(first, out_of_area + 1), min(last, no_area))
   }
 
+  prove every day: Int { is_allowed(sorted, day) == is_allowed(rulings, day) }
+
   covered
+}
+
+// No ruling of this kind goes past `last`, and one ends on it, unless it's before all days.
+spec fn is_last_day(rulings: [Ruling], kind: Kind, last: Int) -> Bool {
+  (every ruling in rulings { ruling.kind != kind or ruling.days.last <= last })
+    and (last == Int.min_value()
+      or any ruling in rulings { ruling.kind == kind and ruling.days.last == last })
+}
+
+proof fn last_day_decides(rulings: [Ruling], begun: Int, kind: Kind, last: Int, day: Int) {
+  require 0 < begun <= rulings.size, is_last_day(rulings[..begun], kind, last)
+  require every at, ruling in rulings { (at < begun) == (ruling.days.first <= day) }
+  claim has_ruling(rulings, kind, day) == (day <= last)
 }
 
 // The shortest span that also has the days from `first` to `last`, if there are any.

@@ -124,7 +124,10 @@ fn leeway_from(raised: [Objection], days: Span, first: Day) -> Leeway {
     .map(objection => objection.days)
     .sorted_by(span => -span.last)
   var last = days.last
-  for span in later {
+  for done, span in later {
+    // Once a span ends before `last`, so do all of the rest, and `last` stays where it is.
+    invariant every passed in later[..done] { not passed.has(last) }
+
     if span.has(last) { last = span.first - 1 }
   }
 

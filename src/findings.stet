@@ -279,9 +279,13 @@ pub fn dated_entries(periods: [Period], records: [Record], positions: [Size]) ->
       and is_narrowed(periods, own, entry)
   }
 
-  positions
-    .filter_map(position => narrow(periods, try records[position].entry()))
-    .sorted_by(entry => date_order(entry))
+  var entries = List<Entry>()
+  for position in positions {
+    own = records[position].entry() else continue
+    if narrow(periods, own) is some(entry) { entries.push(entry) }
+  }
+
+  entries.sorted_by(entry => date_order(entry))
 }
 
 fn date_order(entry: Entry) -> (Day, Day, Int) {
@@ -383,9 +387,21 @@ fn corrections_by_stop(
 
   var advice = Map<Entry, List<Correction>>()
   for _, lot in suspects.group_by(entry => (entry.days, entry.place)) {
+    invariant every entry, found in advice {
+      are_its_corrections(speeds, periods, records, judged, entry, found)
+    }
+
     context = context_for(speeds, judged, lot[0])
     for entry in lot {
-      advice[entry] = corrections.find(speeds, periods, context, records[entry.record])
+      invariant every other, found in advice {
+        are_its_corrections(speeds, periods, records, judged, other, found)
+      }
+
+      proof witnesses.one_stop_has_one_set(judged, lot[0], entry, judged.entries.size)
+      prove context.witnesses == witnesses_for(judged, entry)
+      fitting = corrections.find(speeds, periods, context, records[entry.record])
+      prove are_its_corrections(speeds, periods, records, judged, entry, fitting)
+      advice[entry] = fitting
     }
   }
 

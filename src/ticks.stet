@@ -49,8 +49,7 @@ pub fn notice_for(ticked: Set<Size>, whole: Finding) -> Notice? {
   // There are always reasons to give. They're about all of the records in the table, and no others.
   claim if result is some(notice) {
     not notice.with_reasons.is_empty() and every position: Size {
-      notice.shown.has(position)
-        == any suspect in notice.with_reasons { involves(suspect, position) }
+      notice.shown.has(position) == is_named(notice.with_reasons, position)
     }
   }
 
@@ -71,6 +70,10 @@ pub fn notice_for(ticked: Set<Size>, whole: Finding) -> Notice? {
   Notice { finding, shown, with_reasons: enough_to_explain(left, staying) }
 }
 
+spec fn is_named(suspects: [Suspect], position: Size) -> Bool {
+  any suspect in suspects { involves(suspect, position) }
+}
+
 spec fn shows_case(shown: Set<Size>, suspect: Suspect) -> Bool {
   shown.has(suspect.entry.record)
     and every objection in suspect.cited { shown.has(objection.witness.record) }
@@ -88,8 +91,17 @@ fn still_in_doubt(ticked: Set<Size>, suspects: [Suspect], left: [Suspect]) -> Li
 
 // All of `left`, and then each of the others whose reasons name a record that's still unexplained.
 fn enough_to_explain(left: [Suspect], staying: [Suspect]) -> List<Suspect> {
+  claim every position: Size {
+    is_named(result, position) == (is_named(left, position) or is_named(staying, position))
+  }
+
   var chosen = copy left, explained = with_witnesses(left)
-  for suspect in staying {
+  for done, suspect in staying {
+    invariant every position: Size { explained.has(position) == is_named(chosen, position) }
+    invariant every position: Size {
+      explained.has(position) == (is_named(left, position) or is_named(staying[..done], position))
+    }
+
     named = with_witnesses([suspect])
     if not explained.has_all(named) {
       chosen.push(suspect)

@@ -39,6 +39,13 @@ spec fn is_witness(judged: Judged, suspect: Entry?, at: Int) -> Bool {
   verdict is some(:fits(_)) or (verdict is some(:in_doubt(_)) and not is_at_stop(entry, suspect))
 }
 
+pub proof fn one_stop_has_one_set(judged: Judged, a: Entry, b: Entry, count: Int) {
+  require is_same_stop(a, b)
+  claim witnesses_among(judged, a, count) == witnesses_among(judged, b, count)
+
+  if count > 0 { one_stop_has_one_set(judged, a, b, count - 1) }
+}
+
 pub fn context_for(speeds: Speeds, judged: Judged, suspect: Entry?) -> Context {
   proved require is_fair(speeds, judged.entries, judged.judgment)
   claim result.witnesses == witnesses_for(judged, suspect)
