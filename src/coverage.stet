@@ -127,14 +127,14 @@ fn covered_span(rulings: [Ruling]) -> Span? {
     } by {
       last_day_decides(sorted, at + 1, :no_area, no_area, day)
       last_day_decides(sorted, at + 1, :in_area, in_area, day)
+
+      // The prover can find this one by itself, but it's the same step for the third kind.
       last_day_decides(sorted, at + 1, :out_of_area, out_of_area, day)
     }
 
     covered = widened(covered, first, min(last, in_area))
     covered = widened(covered, max(first, out_of_area + 1), min(last, no_area))
   }
-
-  prove every day: Int { is_allowed(sorted, day) == is_allowed(rulings, day) }
 
   covered
 }

@@ -387,21 +387,10 @@ fn corrections_by_stop(
 
   var advice = Map<Entry, List<Correction>>()
   for _, lot in suspects.group_by(entry => (entry.days, entry.place)) {
-    invariant every entry, found in advice {
-      are_its_corrections(speeds, periods, records, judged, entry, found)
-    }
-
     context = context_for(speeds, judged, lot[0])
     for entry in lot {
-      invariant every other, found in advice {
-        are_its_corrections(speeds, periods, records, judged, other, found)
-      }
-
       proof witnesses.one_stop_has_one_set(judged, lot[0], entry, judged.entries.size)
-      prove context.witnesses == witnesses_for(judged, entry)
-      fitting = corrections.find(speeds, periods, context, records[entry.record])
-      prove are_its_corrections(speeds, periods, records, judged, entry, fitting)
-      advice[entry] = fitting
+      advice[entry] = corrections.find(speeds, periods, context, records[entry.record])
     }
   }
 

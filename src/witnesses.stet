@@ -39,6 +39,7 @@ spec fn is_witness(judged: Judged, suspect: Entry?, at: Int) -> Bool {
   verdict is some(:fits(_)) or (verdict is some(:in_doubt(_)) and not is_at_stop(entry, suspect))
 }
 
+// Two suspects from one stop have the same witnesses.
 pub proof fn one_stop_has_one_set(judged: Judged, a: Entry, b: Entry, count: Int) {
   require is_same_stop(a, b)
   claim witnesses_among(judged, a, count) == witnesses_among(judged, b, count)
