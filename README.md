@@ -73,7 +73,7 @@ A label can itself be wrong, so every record is still judged as before.
 
 ## Restarted field numbers
 If a collector began numbering again and the `series` column doesn't say so, the program guesses it from how many numbers are out of order. It then checks only that collector's travel, and says so. A catalog can't always settle this, so the guess can be wrong either way. A stop is all the records with one date and place.
-- **A restart of any length can be missed,** and one of ten stops or fewer always is. Sound records are then blamed or put in doubt.
+- **A restart of any length can be missed,** and a lone one of ten stops or fewer usually is. Sound records are then blamed or put in doubt.
 - **Slips can pass for a restart,** and then aren't reported. Scattered ones can when a collector has many specimens to a stop. So can a long run of dates with the same wrong year, slips in over a quarter of the stops, or more than ten scattered dates whose wrong years put them all before or all after the collector's others. Dates that are a lifetime off, as in the wrong century, don't count.
 
 If the guess finds no restart, but more than ten of a collector's records are counted as probably wrong or in doubt, and a reason under their heading is about field numbers, their findings begin with:
@@ -96,6 +96,7 @@ Below, a record is *impossible* if other records rule out all of its days, and t
 **Which records are compared**
 - A record that has a collector is listed under that collector's name, and under no other.
 - In an alias file that's accepted, a name as it's written there leads to the collector in its own row. But two collectors whose own names match, such as "O. Berg" and "Oberg", count as one. Which files are refused, which names are nobody, and giving each record its collector are only tested.
+- No record, correction or repair is compared as if it were at 0, 0.
 - A collector's findings rest on all of their records that have a usable date, and on no others.
 - Field numbers with the same prefix and series are compared, unless the report says that they restarted. Then the rules below hold for travel alone. Reading the prefix and the `series` cell is only tested.
 - A restart is never guessed when one record or none would be blamed, or when all of the collector's records with a usable date and number have a series.
@@ -129,17 +130,18 @@ Below, a record is *impossible* if other records rule out all of its days, and t
 ## What's only tested
 Much of this is tested on drawn catalogs of up to three collectors, with aliases, periods, places all over the globe, every form of date and restarted numbers. Those tests read the printed report, and judge it by a separate model of the rules.
 - Reading the files, aliases, dates, distances, speeds and the order of field numbers.
+- That a record at 0, 0 gets the same verdict, advice and note as one with blank coordinates, however the zeros are written.
 - Reading the periods, which files of them are refused, and giving each collector their own. Also the period or area that a reason names, the lines on shortened dates, and the two notes on periods.
 - That without `--periods` the whole report is as it was before there were any, by the older tests' exact reports.
 - Reading `label_checked`, the note on ticks, what they do to the counts and the exit code, and which other ticked records leave a finding of doubt. Also that the printed report has no advice for a ticked record, and that without ticks it's as it was.
 - That names which the aliases part stay apart, and that all others stay one, on drawn alias files.
 - That the slips listed above are the ones that get tried, and that a correction undoes just one. A slip is planted in a sound journey, and if that makes its record impossible or its cell unusable, the true value has to be suggested.
 - That a date is suggested at either end of a collector's records, and that an unusable cell gets the repairs that fit.
-- Who is blamed when several records are wrong, beyond the limits above, whether a restart is noticed, when the hint about one is given, and that dates a lifetime off aren't taken for one.
+- Who is blamed when several records are wrong, beyond the limits above, whether a restart is noticed, what breaks a run of blamed records, when the hint about one is given, and that dates a lifetime off aren't taken for one.
 - That the order of the rows doesn't change who's blamed, and that each collector gets the same verdicts and advice alone, under one name, as in the whole catalog.
 - That each row is either compared with its collector's others or periods, or counted as not checked, and that each unusable cell is reported, as is a number with an unusual prefix, a record with a line break or a column that's passed over. A collector's only record with a usable date counts as not checked unless they have periods, which is how a misspelled name shows.
 - The printed report, the names that it gives to records, and the exit code. Each printed correction is put back into the catalog, for each specimen that it names, and has to fit.
 - Which of several records is shown as a neighbor, the sides that are printed for specimens that share their advice, and the order in which corrections are listed.
-- Size. Two tests run 20,000 records, one of them with as many periods, and another checks that unusable cells don't slow it much. By hand, 100,000 records by 100 collectors, with a slip in one of 50, took 7 seconds, and 20,000 by one collector took 14. The time grows with the square of one collector's records, and with the clashes: 3,000 wholly random ones took 43 seconds, and 20,000 whose numbers restart each year, with no `series` column, took 95. With 1,000 wrong years among 20,000 in one series, it took 11. With a period for each day in the field and one date in 20 given as a year, 100,000 records by 100 collectors took 9 seconds, and 20,000 by one took 7. Ticks make no difference to the time, since every record is still judged.
+- Size. Two tests run 20,000 records, one of them with as many periods, and others check that unusable cells and vague dates don't slow it much. By hand, 100,000 records by 100 collectors, with a slip in one of 50, took 7 seconds, and 20,000 by one collector took 14. The time grows with the square of one collector's records, and with the clashes: 3,000 wholly random ones took 43 seconds, and 20,000 whose numbers restart each year, with no `series` column, took 95. With 1,000 wrong years among 20,000 in one series, it took 11. With a period for each day in the field and one date in 20 given as a year, 100,000 records by 100 collectors took 9 seconds, and 20,000 by one took 7. With 300 wrong years among 10,000 records, 4,600 of them dated by year alone, it took 15, and 500 ranges of 28 years against 5,000 daily periods took 1. Ticks make no difference to the time, since every record is still judged.
 
 That it never changes a file is enforced by the limits in package.stet, which only let it read the files named on its command line.
