@@ -53,7 +53,7 @@
 - `yes` in `label_checked` ticks a record, and `no` or a blank doesn't, in any case. Anything else refuses the catalog, with its line.
 - A ticked record is judged like any other, and can be a witness, a neighbor or an example of a restart. But it gets no advice, isn't counted as probably wrong or in doubt, and makes the exit code 1 only by an unusable cell. A finding is written for the suspects that are left, and goes if it shows nobody, as does a collector's heading with nothing under it.
 - A ticked record in doubt stays in its finding's heading and table in three cases: one other record rules it out altogether, it's cited against a record that stays, or an unticked record would otherwise drop out of doubt. The unticked suspects come first, and the finding keeps its place.
-- A ticked record's reasons are given only in a finding of doubt, after the unticked records'. The ticked suspects that stay are taken in order, and each gives all of its reasons if it or one of its witnesses is neither a suspect nor a witness in those so far. Specimens from one stop with the same trouble share the first one's reasons, ticked or not.
+- A ticked record's reasons are given only in a finding of doubt, after the unticked records'. The ticked suspects that stay are taken in order, and each gives all of its reasons if it or one of its witnesses is neither a suspect nor a witness in those so far. Ticked specimens from one stop with the same trouble share the first one's reasons, but never an unticked one's.
 - The note on ticks comes just after the summary line. It has each ticked record that would have been counted as probably wrong or in doubt, even if a table still shows it, in the catalog's order. It names five and counts the rest.
 - Names match whatever their case, periods and spacing, unless the aliases part them. A collector called "Oberg" is parted from an "O. Berg" that's someone else's alias. But if both are in the collector column, they're one person.
 - A blank name, "?", "-", "unknown", "anon", "anonymous", "illegible", "n/a", "NA", "NULL", "no data" and "s. coll." are nobody, and so is any of those inside one pair of square or round brackets. They match as other names do, so the initials "N. A." are nobody too. Their records aren't compared, unless an alias says whose they are. An alias for "illegible" says nothing about "[illegible]". Brackets don't count around a name that only an alias makes nobody.

@@ -1851,3 +1851,16 @@ test "a ticked record's reasons come last, and a lot shares them" with scenarios
     },
   )
 }
+
+test "a ticked specimen is named in a reason even if the rest of its lot is unticked"
+    with scenarios {
+  with_files(() => {
+    rows = "a,X,1893-05-03,1,0,,\nb1,X,1893-05-03,0,90,,\nb2,X,1893-05-03,0,90,,yes\n"
+    write_file("catalog", "{tick_header}\n{rows}")
+    expect run_command("catalog --speeds speeds").stdout.contains("""
+        | b2  line 4  1893-05-03  0, 90
+        a is 10,007 km from b1, but their dates allow only 100 km.
+        b2 is 10,007 km from a, but their dates allow only 100 km.
+      """)
+  })
+}

@@ -5,7 +5,7 @@ import ./catalog { Catalog, Field, Record }
 import ./conflicts { Entry }
 import ./corrections { Correction }
 import ./dates { Span }
-import ./findings { Finding, Review, Suspect, group_alike, split_by_gaps }
+import ./findings { Finding, Review, group_alike, split_by_gaps }
 import ./periods { Period, Periods }
 import ./speeds { Speeds }
 import ./ticks { Notice }
@@ -85,7 +85,7 @@ fn may_hide_restart(speeds: Speeds, specimens: Catalog, review: Review, notices:
   counted.count(position => not specimens.ticked.has(position)) > few_records
     and findings.lacks_a_series(records, review.judged.entries.map(entry => entry.record))
     and notices.any(notice => {
-      reasons(speeds, records, notice.with_reasons).any(reason => reason.is_about_numbers)
+      reasons(speeds, records, notice).any(reason => reason.is_about_numbers)
     })
 }
 
@@ -133,7 +133,7 @@ fn Report.add_finding(
   records: [Record],
   notice: Notice,
 ) {
-  Notice { finding, shown, with_reasons } = notice
+  Notice { finding, shown, .. } = notice
   suspects = finding.suspects()
   match finding {
     :uncovered(_) | :blame(_) => @add("Probably wrong: {names(records, finding.counted())}")
@@ -154,7 +154,7 @@ fn Report.add_finding(
     @add("  {wording.uncovered(periods, records, suspects[0].entry)}")
   }
 
-  for reason in reasons(speeds, records, with_reasons) { @add("  {reason.text}") }
+  for reason in reasons(speeds, records, notice) { @add("  {reason.text}") }
   for group in group_alike(suspects).flat_map(alike => split_by_gaps(alike)) {
     who = names(records, group.map(suspect => suspect.entry.record))
     @add_corrections(records, who, group[0].corrections)
@@ -181,9 +181,9 @@ fn Report.add_table(edit self, records: [Record], positions: [Size]) {
 }
 
 // When two records rule each other out altogether, it's only said once.
-fn reasons(speeds: Speeds, records: [Record], suspects: [Suspect]) -> List<Reason> {
+fn reasons(speeds: Speeds, records: [Record], notice: Notice) -> List<Reason> {
   var given = List<Reason>(), explained = Set<(Size, Size)>()
-  for group in group_alike(suspects) {
+  for group in group_alike(notice.finding.suspects()) + group_alike(notice.explaining) {
     subject = group[0].entry
     for objection in group[0].cited {
       if explained.has((objection.witness.record, subject.record)) { continue }

@@ -3,9 +3,9 @@
 import ./corrections { Correction }
 import ./findings { Finding, Suspect, involves, with_witnesses }
 
-// A finding as it's printed. Its suspects get advice, and `shown` is its table. `with_reasons` has
-// those suspects, and then any ticked ones that it takes to explain the table.
-pub data Notice { finding: Finding, shown: Set<Size>, with_reasons: List<Suspect> }
+// A finding as it's printed. Its suspects get reasons and advice, and `shown` is its table.
+// `explaining` has the ticked suspects whose reasons it also takes to explain that table.
+pub data Notice { finding: Finding, shown: Set<Size>, explaining: List<Suspect> }
 
 // Returns none if the finding has nobody left to show.
 pub fn notice_for(ticked: Set<Size>, whole: Finding) -> Notice? {
@@ -48,8 +48,9 @@ pub fn notice_for(ticked: Set<Size>, whole: Finding) -> Notice? {
 
   // There are always reasons to give. They're about all of the records in the table, and no others.
   claim if result is some(notice) {
-    not notice.with_reasons.is_empty() and every position: Size {
-      notice.shown.has(position) == is_named(notice.with_reasons, position)
+    notice.finding.suspects().size + notice.explaining.size > 0 and every position: Size {
+      notice.shown.has(position)
+        == (is_named(notice.finding.suspects(), position) or is_named(notice.explaining, position))
     }
   }
 
@@ -67,7 +68,7 @@ pub fn notice_for(ticked: Set<Size>, whole: Finding) -> Notice? {
 
   shown = with_witnesses(left + staying)
   if shown.is_empty() { return none }
-  Notice { finding, shown, with_reasons: enough_to_explain(left, staying) }
+  Notice { finding, shown, explaining: enough_to_explain(left, staying) }
 }
 
 spec fn is_named(suspects: [Suspect], position: Size) -> Bool {
@@ -89,15 +90,19 @@ fn still_in_doubt(ticked: Set<Size>, suspects: [Suspect], left: [Suspect]) -> Li
   }))
 }
 
-// All of `left`, and then each of the others whose reasons name a record that's still unexplained.
+// Each of `staying` whose reasons name a record that those of `left`, and those before it, don't.
 fn enough_to_explain(left: [Suspect], staying: [Suspect]) -> List<Suspect> {
   claim every position: Size {
-    is_named(result, position) == (is_named(left, position) or is_named(staying, position))
+    (is_named(left, position) or is_named(result, position))
+      == (is_named(left, position) or is_named(staying, position))
   }
 
-  var chosen = copy left, explained = with_witnesses(left)
+  var chosen = List<Suspect>(), explained = with_witnesses(left)
   for done, suspect in staying {
-    invariant every position: Size { explained.has(position) == is_named(chosen, position) }
+    invariant every position: Size {
+      explained.has(position) == (is_named(left, position) or is_named(chosen, position))
+    }
+
     invariant every position: Size {
       explained.has(position) == (is_named(left, position) or is_named(staying[..done], position))
     }

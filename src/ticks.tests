@@ -124,9 +124,14 @@ test "every finding gives reasons, and a ticked record's come last, where they'r
     reasons = lines.map(line => named_in_reason(line, ids)).filter(named => not named.is_empty())
     expect not reasons.is_empty()
 
-    // Specimens from one stop may share the first one's reasons.
+    // Specimens from one stop may share the first one's reasons, if they're ticked alike. An
+    // unticked lot's may already have been given from the other side.
     for id in ids {
-      expect reasons.any(named => named.has(id) or stop_of[named[0]] == stop_of[id])
+      expect reasons.any(named => {
+        sharers = if ticked.has(id) { named[..1] } else { named[..] }
+        named.has(id)
+          or sharers.any(one => stop_of[one] == stop_of[id] and ticked.has(one) == ticked.has(id))
+      })
     }
 
     expect reasons.map(named => ticked.has(named[0])).is_sorted()
