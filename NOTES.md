@@ -1,67 +1,78 @@
 # Notes
 
-## Open questions
-- **Should two ticked records that can't both be right leave the report?** The ticket on ticks says that a finding with none left goes. But rule 3 and SPEC.md say that both are shown, and the ticket doesn't lift that. So "Either could be wrong" stays, with its table and reasons, and the note names them. It isn't counted, and doesn't make the exit code 1.
-- **Should zeros also count as blank when the file's rows and columns are chosen?** They don't now. A row with nothing but 0, 0 is still a record, and `latitude` and `longitude` columns that hold only zeros don't give way to Darwin Core's. The report names both the row and the column that wasn't read.
-
 ## Rules that must always hold
 1. A record with a covered day is never called impossible while there's a day, from its first covered one to its last, that no other record rules out. Another record's partial date gets the same benefit of the doubt. If a collector has no periods, every day counts as covered.
-2. Two records of one collector that can't both be right are never passed over in silence.
-3. When either of two records could be wrong, neither is blamed, and both are shown, even if they're ticked.
-4. A suggested correction fits the collector's records on both sides, by travel and by field number, on one and the same day. Only records that are themselves blamed, or in doubt with the same date and place, are left out of that check.
-5. One collector's records are never held against another's, and all of a collector's aliases count as one person.
-6. The order of the catalog's rows never changes who is blamed.
-7. Nothing is skipped silently: a cell that can't be read is reported, and the files are never changed.
-8. A suggested correction undoes one slip in one field. A corrected range covers at most 31 days more than the typed one, or at most 183 days if the typed one runs backward or is off the calendar. Both ends count, and the days are as written, whatever the periods cover.
-9. A side of a correction says "no record" only when no record that it's checked against could stand there, other than the one shown on the other side.
-10. If all of a collector's records with a usable date and number have a series, their numbers are checked, however many are wrong.
-11. Two people whom the aliases tell apart are never held against each other.
-12. Every record is compared with another or with its collector's periods, or else counted as not checked.
-13. A record with no covered day is always blamed, and never changes who else is blamed or in doubt. If it's ticked, it's left out like any other that's blamed.
-14. No suggested correction leaves a record with no covered day.
-15. Without `--periods`, no rule about periods has any effect, and neither of their notes is given.
-16. No correction or repair is suggested for a ticked record.
-17. A tick never changes the verdict on an unticked record, or which corrections it gets.
-18. Without ticks, the `label_checked` column has no effect on any answer.
-19. A record at 0, 0 is judged just as it would be with blank coordinates.
-20. Every finding gives reasons, whatever is ticked.
+2. Two records of one collector that can't both be right are never passed over in silence. When either could be wrong, neither is blamed and both are shown, even if both are ticked.
+3. A record with no covered day is always blamed, and never changes who else is blamed or in doubt. If it's ticked, it's left out like any other that's blamed.
+4. One collector's records are never held against another's. All of a collector's aliases count as one person, and two people whom the aliases tell apart count as two.
+5. The order of the catalog's rows never changes who is blamed.
+6. If all of a collector's records with a usable date and number have a series, their numbers are checked, however many are wrong.
+7. A record whose coordinates are read as 0, 0 is judged just as it would be with blank ones.
+8. A suggested correction leaves its record a covered day. It fits the collector's records on both sides, by travel and by field number, on one and the same day. Only records that are themselves blamed, or in doubt with the same date and place, are left out of that check.
+9. A suggested correction undoes one slip in one field. A corrected range covers at most 31 days more than the typed one, or at most 183 days if the typed one runs backward or is off the calendar. Both ends count, and the days are as written, whatever the periods cover.
+10. A side of a correction says "no record" only when no record that it's checked against could stand there, other than the one shown on the other side.
+11. A ticked record gets no correction or repair. A tick never changes the verdict on an unticked record, or which corrections it gets.
+12. Every finding gives reasons, whatever is ticked.
+13. Nothing is skipped silently. A cell that can't be read is reported, and every record is compared with another or with its collector's periods, or else counted as not checked.
+14. The files are never changed.
 
 ## Other rules
-- Travel is by the great circle. Both days of a journey count in full, each at its own era's speed, so two records on one day may be a day's travel apart.
-- Coordinates are rounded to six decimals before they're tested for 0, 0, and 0, 0 is never suggested as a correction.
-- Any journey is allowed if it touches a year that has no speed. Eras that overlap are refused.
-- Field numbers run forward for life, within one series, so a higher one can't have an earlier date. Equal numbers say nothing about the order, and neither do the letters after a number. A corrected number keeps those letters, or its final ".0". "s.n." means no number. Prefixes match whatever their case, spacing and punctuation, and a "No." doesn't count.
-- Each record is compared with all of its collector's others, but with each of them separately. Several partial dates that are only impossible in combination aren't reported, and nor is a lone date that clashes with nothing, however far off it is, unless the periods rule it out.
-- A day is covered if one of the collector's periods includes it. If any that include it have an area, a record with usable coordinates must also be in one of those areas, by the distance in whole km, rounded down.
-- A record with no covered day is blamed with no witnesses, and has no vote and no part in the guess at a restart. Its reason gives the nearest period if none includes any of its days, and otherwise the area for any of its days that it misses by the fewest km. Ties go to the first row, and `within_km` is shown as typed. Among findings that begin on one day, it comes first.
-- A partly covered date is compared as if it ran from its first covered day to its last, gaps included. Those days also decide its stop, its place among the findings and whether it lacks a speed. A finding whose table shows a shortened date says so, just below the table and in its order. "Needs a look" isn't a finding, and doesn't.
-- A periods file with no rows is accepted, and then no collector has periods. A row for a name that's nobody, such as "unknown", is noted and not refused.
+
+### Reading the files
+- A row of the catalog is a record if any of its cells is filled in, even in a column that's otherwise ignored. In the speeds, the aliases and the periods, a row with only such cells is skipped.
+- A heading with nothing under it gives way to the column's other heading. If both are filled in, `catalogNumber` and `recordNumber` are read, as Darwin Core's `id` and `fieldNumber` mean something else, and for the other columns the plain heading is.
+- A zero fills a cell when the rows and columns are chosen. So a row with nothing but 0, 0 is a record, and `latitude` and `longitude` columns that hold only zeros don't give way to Darwin Core's.
+- Coordinates are rounded to six decimals before they're tested for 0, 0.
 - A month or a day of 00 is unknown, and a date in the year 0000 is reported as off the calendar. A date such as 3.5.1923 or 14.v.23 isn't guessed at, and is reported as unreadable.
-- Records with the same date and place are one stop, and a stop has one vote. A record is outvoted if, on each of its days, at least two stops rule it out by records that each have at most half as many stops against them. The worst are set aside first, and the rest counted again. Of those with a covered day, only an outvoted record is blamed: that a slip fits one of two records doesn't make it the wrong one.
+- "s.n." means no field number.
+- Eras that overlap are refused.
+- A periods file with no rows is accepted, and then no collector has periods. A row for a name that's nobody, such as "unknown", is noted and not refused.
+
+### Names
+- A collector called "Oberg" is parted from an "O. Berg" that's someone else's alias. But if both are in the aliases' collector column, they're one person.
+- A blank name, "?", "-", "unknown", "anon", "anonymous", "illegible", "n/a", "NA", "NULL", "no data" and "s. coll." are nobody, and so is any of those inside one pair of square or round brackets. They match as other names do, so the initials "N. A." are nobody too. An alias for "illegible" says nothing about "[illegible]". Brackets don't count around a name that only an alias makes nobody.
+- A name that would stand for two collectors with the same words is refused, as is an alias of an alias that has the same words in both rows.
+- A party such as "Bates & Wallace" is a collector of its own, unless an alias says whose it is.
+
+### Comparing records
+- A record is checked by whatever it has: by numbers alone without coordinates, and by travel alone without a number.
+- Travel is by the great circle, in whole km, rounded down. That's also the distance to a period's area. Both days of a journey count in full, each at its own era's speed, so two records on one day may be a day's travel apart. Any journey is allowed if it touches a year that has no speed.
+- Field numbers with one prefix and series run forward for life, so a higher one can't have an earlier date. Equal numbers say nothing about the order, and neither do the letters after a number. A prefix ignores only case, spaces, `. - _ / : #` and a final "No." or "Nr.".
+- Each record is compared with all of its collector's others, but with each of them separately. A lone date that clashes with nothing isn't reported, however far off it is, unless the periods rule it out.
+- A partly covered date's shortened days also decide its stop, its place among the findings and whether it lacks a speed.
+- A stop has one vote. A record is outvoted if, on each of its days, at least two stops rule it out by records that each have at most half as many stops against them. The worst are set aside first, and the rest counted again. Of those with a covered day, only an outvoted record is blamed: that a slip fits one of two records doesn't make it the wrong one.
 - When several records rule out a partial date between them, they're all shown as in doubt, but slips are tried only on the partial one.
-- A correction or a repair is held to the periods like any record: it needs a covered day, and is compared from its first to its last.
-- A correction is dropped if it would leave another record's partial date with no possible day. That goes for a partial date in doubt too, unless it has no day even without the records in doubt at the suspect's stop. The repair of an unusable cell is only dropped for a date that passed.
-- A correction with no record on one side, as for a collector's first specimen, is still suggested if it fits all the records that there are. The report says that the side is empty, or that no record is near.
-- Both ends of a range change only if day and month are swapped in both, both years move by the same amount, or a month that they share becomes the same other month. They share it if its number is the same, whatever their years.
-- "Would fit" comes before "Nothing rules out". Within each, a range's corrections go by their days as written, fewest first, and a corrected place or number counts the days as typed. After that, and for any other date, those closest to their neighbors come first. A month or a year alone isn't a range.
-- A correction's neighbors are chosen on the first day that it fits, among the records that it's checked against, whether their dates are exact or partial. "Before" could be from that day or earlier, and has no higher number in the same series. It's the one that begins latest, and then has the highest number. "After" is another, which could be from that day or later and has no lower number in the same series. It's the one that ends soonest, and then has the lowest number. In those ties, no number counts as 0.
-- Specimens from one stop with the same trouble and the same corrections, for the same slips, share their advice. It shows the first one's neighbors, and those decide whether it says "no record is near it". If it has an empty side, those with other neighbors get their own lines.
-- A corrected date or number is marked "no record is near it", unless it has field numbers on both sides or a neighbor within 31 days and 500 km (for a number, within 10 numbers). A date isn't suggested if it has no neighbor, or only one that's more than 183 days away, even if a record beyond that neighbor could be nearer. That limit is lifted for a record with no covered day, but not for the repair of a date that can't be used.
-- Where a record with a covered day and a usable number has no series, its collector's numbers are taken to have restarted if more than ten stops are blamed, either in an unbroken run or as over a quarter of all stops, and ignoring the numbers clears more than ten. Then only that collector's travel is checked, the report says so, and the exit code is 1. Those counts leave out any date that's over 60 years from the middle one of the collector's unblamed records.
+
+### Restarts
+- Where a record with a covered day and a usable number has no series, its collector's numbers are taken to have restarted if more than ten stops are blamed, either in an unbroken run or as over a quarter of all stops, and ignoring the numbers clears more than ten. The exit code is then 1. Those counts leave out any date that's over 60 years from the middle one of the collector's unblamed records.
 - A numbered record that fits breaks a run between any two blamed ones that it's dated wholly between, even if its date is partial. An exact date also parts the blamed of its own day from earlier ones.
 - For the hint about a missed restart, a reason is about field numbers if it's printed and mentions them, as "their dates and field numbers allow only" does. The count includes records with no covered day, and leaves out the ticked.
-- `yes` in `label_checked` ticks a record, and `no` or a blank doesn't, in any case. Anything else refuses the catalog, with its line.
-- A ticked record is judged like any other, and can be a witness, a neighbor or an example of a restart. But it gets no advice, isn't counted as probably wrong or in doubt, and makes the exit code 1 only by an unusable cell. A finding is written for the suspects that are left, and goes if it shows nobody, as does a collector's heading with nothing under it.
+
+### Corrections
+- A correction is dropped if it would leave another record's partial date with no possible day. That goes for a partial date in doubt too, unless it has no day even without the records in doubt at the suspect's stop. The repair of an unusable cell is only dropped for a date that passed.
+- 0, 0 is never suggested. A corrected number keeps the letters after it, or its final ".0".
+- Both ends of a range change only if day and month are swapped in both, both years move by the same amount, or a month that they share becomes the same other month. They share it if its number is the same, whatever their years.
+- A correction's neighbors are chosen on the first day that it fits, among the records that it's checked against, whether their dates are exact or partial. "Before" could be from that day or earlier, and has no higher number with the same prefix and series. It's the one that begins latest, and then has the highest number. "After" is another, which could be from that day or later and has no such lower number. It's the one that ends soonest, and then has the lowest number. In those ties, no number counts as 0.
+- A correction with no record on one side, as for a collector's first specimen, is still suggested if it fits all the records that there are. But a date isn't suggested if it has no neighbor, or only one that's more than 183 days away, even if a record beyond that neighbor could be nearer. That limit is lifted for a record with no covered day, but not for the repair of a date that can't be used.
+- A corrected date or number is marked "no record is near it", unless it has field numbers on both sides or a neighbor within 31 days and 500 km (for a number, within 10 numbers).
+- "Would fit" comes before "Nothing rules out". Within each, a range's corrections go by their days as written, fewest first, and a corrected place or number counts the days as typed. After that, and for any other date, those closest to their neighbors come first. A month or a year alone isn't a range.
+
+### Findings
+- Specimens from one stop with the same trouble and the same corrections, for the same slips, share their advice. It shows the first one's neighbors, and those decide whether it says "no record is near it". If it has an empty side, those with other neighbors get their own lines.
+- For a record with no covered day, the reason gives the nearest period if none includes any of its days, and otherwise the area for any of its days that it misses by the fewest km. Ties go to the first row, and `within_km` is shown as typed. Among findings that begin on one day, it comes first.
+- The lines on shortened dates come just below a finding's table, and in its order. "Needs a look" isn't a finding, and has none.
+
+### Ticks
+- A ticked record can be an example of a restart.
+- A finding goes if it shows nobody, as does a collector's heading with nothing under it.
 - A ticked record in doubt stays in its finding's heading and table in three cases: one other record rules it out altogether, it's cited against a record that stays, or an unticked record would otherwise drop out of doubt. The unticked suspects come first, and the finding keeps its place.
-- A ticked record's reasons are given only in a finding of doubt, after the unticked records'. The ticked suspects that stay are taken in order, and each gives all of its reasons if it or one of its witnesses is neither a suspect nor a witness in those so far. Ticked specimens from one stop with the same trouble share the first one's reasons, but never an unticked one's.
-- The note on ticks comes just after the summary line. It has each ticked record that would have been counted as probably wrong or in doubt, even if a table still shows it, in the catalog's order. It names five and counts the rest.
-- Names match whatever their case, periods and spacing, unless the aliases part them. A collector called "Oberg" is parted from an "O. Berg" that's someone else's alias. But if both are in the collector column, they're one person.
-- A blank name, "?", "-", "unknown", "anon", "anonymous", "illegible", "n/a", "NA", "NULL", "no data" and "s. coll." are nobody, and so is any of those inside one pair of square or round brackets. They match as other names do, so the initials "N. A." are nobody too. Their records aren't compared, unless an alias says whose they are. An alias for "illegible" says nothing about "[illegible]". Brackets don't count around a name that only an alias makes nobody.
-- A name that would stand for two collectors with the same words is refused, as is an alias of an alias.
-- A party such as "Bates & Wallace" is a collector of its own, unless an alias says whose it is.
-- A record is checked by whatever it has: by numbers alone without coordinates, and by travel alone without a number. A missing collector, date, other dated record by the collector, place or speed is noted at the end, in that order, and doesn't change the exit code. A record gets only the first of those notes that applies, each note names five records and counts the rest, and a blank field number isn't noted. A collector's only dated record counts as checked if they have periods.
-- With `--periods`, two more notes follow those, and don't change the exit code. One names each record with a usable date whose collector has no rows, whatever other notes it gets. The other names each row that belongs to none of the catalog's collectors.
-- A dated record whose field number lacks its collector's commonest prefix gets a note of its own, which doesn't change the exit code either. In a tie, the earliest prefix counts as the commonest. That goes by the dates as typed, and includes records with no covered day.
-- A record with a line break in any cell, even at its edge, gets a note just after that one, whatever other notes it gets. It doesn't change the exit code.
-- A heading with nothing under it gives way to the column's other heading. If both are filled in, `catalogNumber` and `recordNumber` are read, as Darwin Core's `id` and `fieldNumber` mean something else, and for the other columns the plain heading is. That's noted, and doesn't change the exit code.
-- A row of the catalog is a record if any of its cells is filled in, even in a column that's otherwise ignored. In the speeds, the aliases and the periods, a row with only such cells is skipped.
+- The ticked suspects that stay are taken in order, and each gives all of its reasons if it or one of its witnesses is neither a suspect nor a witness in those so far. Ticked specimens from one stop with the same trouble share the first one's reasons, but never an unticked one's.
+
+### The notes under the summary
+They come in this order. A list of records or lines names five and counts the rest. No note changes the exit code.
+- The note on ticks has each ticked record that would have been counted as probably wrong or in doubt, even if a table still shows it, in the catalog's order.
+- A missing collector, date, other dated record by the collector, place or speed is noted, in that order. A record gets only the first of those notes that applies, and a blank field number isn't noted. A collector's only dated record counts as checked if they have periods.
+- Only with `--periods`, one note names each record with a usable date whose collector has no rows, whatever other notes it gets. Another names each row that belongs to none of the catalog's collectors.
+- A dated record is noted if its field number lacks its collector's commonest prefix, unless their numbers are taken to have restarted. In a tie, the earliest prefix counts as the commonest. That goes by the dates as typed, and includes records with no covered day.
+- A record with a line break in any cell, even at its edge, is noted whatever other notes it gets.
+- Last come the columns that weren't read, and the collectors whose field numbers weren't checked.
