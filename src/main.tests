@@ -1,119 +1,100 @@
 // These tests run the real main on a simulated machine.
-import server/scenarios { CommandResult, run_command, write_file }
-
-const header = "id,collector,date,latitude,longitude,field_number\n"
-
-fn with_files(scene: fn()) {
-  scenarios.run(
-    main,
-    autostart: false,
-    files: [
-      ("speeds", "from,to,km_per_day\n1800,1999,100\n"),
-      ("aliases", "alias,collector\nA.O.,Ada Orr\n"),
-    ],
-    scene,
-  )
-}
-
-fn run_on(rows: [Str]) -> CommandResult {
-  write_file("catalog", "{header}{rows.join("\n")}")
-  run_command("catalog --speeds speeds --aliases aliases")
+import server/scenarios { CommandResult }
+import ./command/runner {
+  at_100_km, at_600_then_900_km, catalog_with, from_1850_to_1929, headings, run, run_line,
 }
 
 test "a plausible catalog passes, whatever other collectors were doing" with scenarios {
-  with_files(() => {
-    expect run_on([
-      "a,Ada Orr,1923-05-03,1,0,2",
-      "b,Bo Li,1923-05-03,0,90,1",
-      "c,Ada Orr,1923-05,0,9,3",
-    ])
-      == CommandResult {
-        stdout: """
-          3 records by 2 collectors: 0 probably wrong, 0 in doubt, 0 with unusable cells.
-          Not checked, with no other dated record by the collector: b.
+  typed = catalog_with([
+    "a,Ada Orr,1923-05-03,1,0,2",
+    "b,Bo Li,1923-05-03,0,90,1",
+    "c,Ada Orr,1923-05,0,9,3",
+  ])
+  expect run(typed, at_100_km) == CommandResult {
+    stdout: """
+      3 records by 2 collectors: 0 probably wrong, 0 in doubt, 0 with unusable cells.
+      Not checked, with no other dated record by the collector: b.
 
-          """,
-      }
-  })
+      """,
+  }
 }
 
-test "two continents in a day, under two names" with scenarios {
-  with_files(() => {
-    result = run_on(["a,Ada Orr,1923,1,0,", "b,A.O.,1923-05-03,1,0,", "c,Ada Orr,1923-05-03,0,90,"])
-    expect result.exit_code == 1
-    expect result.stdout.starts_with("""
-      == Ada Orr ==
+const ada_orr = "alias,collector\nA.O.,Ada Orr\n"
 
-      Either could be wrong: b or c
-        | b  line 3  1923-05-03  1, 0
-        | c  line 4  1923-05-03  0, 90
-        b is 10,007 km from c, but their dates allow only 100 km.
-      """)
-    expect run_command("catalog --speeds speeds").stdout.contains("Either") == false
-  })
+test "two continents in a day, under two names" with scenarios {
+  typed =
+    catalog_with(["a,Ada Orr,1923,1,0,", "b,A.O.,1923-05-03,1,0,", "c,Ada Orr,1923-05-03,0,90,"])
+  result = run(typed, at_100_km, ada_orr)
+  expect result.exit_code == 1
+  expect result.stdout.starts_with("""
+    == Ada Orr ==
+
+    Either could be wrong: b or c
+      | b  line 3  1923-05-03  1, 0
+      | c  line 4  1923-05-03  0, 90
+      b is 10,007 km from c, but their dates allow only 100 km.
+    """)
+  expect not run(typed, at_100_km).stdout.contains("Either")
+  expect not run(typed, at_100_km, "alias,collector\n").stdout.contains("Either")
 }
 
 test "a partial date that's squeezed out is shown with the records that squeeze it" with scenarios {
-  with_files(() => {
-    result = run_on(["a,X,1923-05-03,0,1,1", "b,X,1923-05,0,11,2", "c,X,1923-05-20,0,1,3"])
-    expect result.stdout.contains("""
-      Any of these could be wrong: b, a or c
-        | b  line 3  1923-05     0, 11  2
-        | a  line 2  1923-05-03  0, 1   1
-        | c  line 4  1923-05-20  0, 1   3
-        If it's from 1923-05-01 to 1923-05-13, b is 1,111 km from a, but their dates allow only 1,100 km.
-        If it's from 1923-05-10 to 1923-05-31, b is 1,111 km from c, but their dates and field numbers allow only 1,100 km.
-      """)
-  })
+  typed = catalog_with(["a,X,1923-05-03,0,1,1", "b,X,1923-05,0,11,2", "c,X,1923-05-20,0,1,3"])
+  result = run(typed, at_100_km)
+  expect result.stdout.contains("""
+    Any of these could be wrong: b, a or c
+      | b  line 3  1923-05     0, 11  2
+      | a  line 2  1923-05-03  0, 1   1
+      | c  line 4  1923-05-20  0, 1   3
+      If it's from 1923-05-01 to 1923-05-13, b is 1,111 km from a, but their dates allow only 1,100 km.
+      If it's from 1923-05-10 to 1923-05-31, b is 1,111 km from c, but their dates and field numbers allow only 1,100 km.
+    """)
 }
 
 test "specimens with the same trouble are blamed together" with scenarios {
-  with_files(() => {
-    result = run_on([
-      "a,X,1923-05-03,,,10", "b,X,1923-05-04,,,20", "c,X,1923-05-04,,,20", "d,X,1923-05-05,,,12",
-      "e,X,1923-05-06,,,13",
-    ])
-    expect result.stdout.contains("""
-      Probably wrong: b and c
-        | b  line 3  1923-05-04    20
-        | c  line 4  1923-05-04    20
-        | d  line 5  1923-05-05    12
-        | e  line 6  1923-05-06    13
-        b has a higher field number than d, but an earlier date.
-        b has a higher field number than e, but an earlier date.
-      """)
-  })
+  typed = catalog_with([
+    "a,X,1923-05-03,,,10", "b,X,1923-05-04,,,20", "c,X,1923-05-04,,,20", "d,X,1923-05-05,,,12",
+    "e,X,1923-05-06,,,13",
+  ])
+  result = run(typed, at_100_km)
+  expect result.stdout.contains("""
+    Probably wrong: b and c
+      | b  line 3  1923-05-04    20
+      | c  line 4  1923-05-04    20
+      | d  line 5  1923-05-05    12
+      | e  line 6  1923-05-06    13
+      b has a higher field number than d, but an earlier date.
+      b has a higher field number than e, but an earlier date.
+    """)
 }
 
 test "specimens that need one value for different slips are each told their own" with scenarios {
-  with_files(() => {
-    stdout = run_on(["a,X,1923-05-25,,,11", "b,X,1923-05-25,,,7", "c,X,1923-05-26,,,1"]).stdout
-    expect stdout.contains("\n  a would fit with field number 1 (digit typed twice).\n")
-    expect stdout.contains("\n  b would fit with field number 1 (digit misread).\n")
-  })
+  typed = catalog_with(["a,X,1923-05-25,,,11", "b,X,1923-05-25,,,7", "c,X,1923-05-26,,,1"])
+  stdout = run(typed, at_100_km).stdout
+  expect stdout.contains("\n  a would fit with field number 1 (digit typed twice).\n")
+  expect stdout.contains("\n  b would fit with field number 1 (digit misread).\n")
 }
 
 test "a slip is also tried on a date or a place that can't exist" with scenarios {
-  with_files(() => {
-    result =
-      run_on(["a,X,1923-03-24,5,120,1", "b,X,1923-25-03,5,120,2", "c,X,1923-03-26,120.5,5,3"])
-    expect result.stdout.contains("""
-      Needs a look: b
-        | b  line 3  1923-25-03  5, 120  2
-        The date isn't on the calendar.
-        b would fit with date 1923-03-25 (day and month swapped).
-            before: a, 1923-03-24, field number 1, 0 km away
-            after:  c, 1923-03-26, field number 3
+  typed =
+    catalog_with(["a,X,1923-03-24,5,120,1", "b,X,1923-25-03,5,120,2", "c,X,1923-03-26,120.5,5,3"])
+  result = run(typed, at_100_km)
+  expect result.stdout.contains("""
+    Needs a look: b
+      | b  line 3  1923-25-03  5, 120  2
+      The date isn't on the calendar.
+      b would fit with date 1923-03-25 (day and month swapped).
+          before: a, 1923-03-24, field number 1, 0 km away
+          after:  c, 1923-03-26, field number 3
 
-      Needs a look: c
-        | c  line 4  1923-03-26  120.5, 5  3
-        The coordinates aren't on the globe.
-        c would fit with coordinates 5, 120.5 (latitude and longitude swapped).
-            before: a, 1923-03-24, field number 1, 55 km away
-            after:  no record
+    Needs a look: c
+      | c  line 4  1923-03-26  120.5, 5  3
+      The coordinates aren't on the globe.
+      c would fit with coordinates 5, 120.5 (latitude and longitude swapped).
+          before: a, 1923-03-24, field number 1, 55 km away
+          after:  no record
 
-      """)
-  })
+    """)
 }
 
 test "a collector who restarts the numbers isn't blamed for it" with scenarios {
@@ -125,55 +106,50 @@ test "a collector who restarts the numbers isn't blamed for it" with scenarios {
   }
 
   rows.push((1922, "far,X,1922-05-10,0,90,10"))
-  with_files(() => {
-    result = run_on(rows.map(row => row.1[..]))
-    expect result.exit_code == 1
-    expect result.stdout.contains("probably started them again")
-    expect result.stdout.contains("Probably wrong: far\n")
-    expect result.stdout.ends_with(
-      "1 probably wrong, 0 in doubt, 0 with unusable cells.\nField numbers not checked: X.\n"
-    )
+  result = run(catalog_with(rows.map(row => row.1[..])), at_100_km)
+  expect result.exit_code == 1
+  expect result.stdout.contains("probably started them again")
+  expect result.stdout.contains("Probably wrong: far\n")
+  expect result.stdout.ends_with(
+    "1 probably wrong, 0 in doubt, 0 with unusable cells.\nField numbers not checked: X.\n"
+  )
 
-    with_series = rows[..60].map(((year, row)) => "{row},{year}\n").join("")
-    write_file("catalog", "{header.trim()},series\n{with_series}")
-    expect run_command("catalog --speeds speeds").exit_code == 0
-  })
+  with_series = rows[..60].map(((year, row)) => "{row},{year}\n").join("")
+  expect run("{headings},series\n{with_series}", at_100_km).exit_code == 0
 }
 
 test "what couldn't be checked is said" with scenarios {
-  with_files(() => {
-    result = run_on(["a,anon,1923,1,0,", "\u{1b}b,X,spring,1,0,", ",X,1923,,,", "d,X,1293,1,0,"])
-    expect result == CommandResult {
-      exit_code: 1,
-      stdout: """
-        == Cells that couldn't be used ==
+  typed = catalog_with(["a,anon,1923,1,0,", "\u{1b}b,X,spring,1,0,", ",X,1923,,,", "d,X,1293,1,0,"])
+  result = run(typed, at_100_km)
+  expect result == CommandResult {
+    exit_code: 1,
+    stdout: """
+      == Cells that couldn't be used ==
 
-        Needs a look: \u{fffd}b
-          | \u{fffd}b  line 3  spring  1, 0
-          The date can't be read.
+      Needs a look: \u{fffd}b
+        | \u{fffd}b  line 3  spring  1, 0
+        The date can't be read.
 
-        4 records by 1 collector: 0 probably wrong, 0 in doubt, 1 with unusable cells.
-        Not checked, with no collector: a.
-        Not checked, with no date: \u{fffd}b.
-        Travel not checked, with no coordinates: line 4.
-        Travel not fully checked, with no speed for the date: d.
+      4 records by 1 collector: 0 probably wrong, 0 in doubt, 1 with unusable cells.
+      Not checked, with no collector: a.
+      Not checked, with no date: \u{fffd}b.
+      Travel not checked, with no coordinates: line 4.
+      Travel not fully checked, with no speed for the date: d.
 
-        """,
-    }
-  })
+      """,
+  }
 }
 
 test "a file that can't be used stops the check" with scenarios {
-  with_files(() => {
-    expect run_command("nowhere --speeds speeds")
-      == CommandResult { exit_code: 2, stderr: "labelcheck: nowhere: no such file or folder\n" }
-    expect run_command("aliases --speeds aliases") == CommandResult {
-      exit_code: 2,
-      stderr: "labelcheck: aliases: line 1: no column is named from\n",
-    }
+  files = [("speeds", at_100_km), ("aliases", ada_orr)]
+  expect run_line("nowhere --speeds speeds", files)
+    == CommandResult { exit_code: 2, stderr: "labelcheck: nowhere: no such file or folder\n" }
+  expect run_line("aliases --speeds aliases", files) == CommandResult {
+    exit_code: 2,
+    stderr: "labelcheck: aliases: line 1: no column is named from\n",
+  }
 
-    expect run_command("catalog").exit_code == 2
-  })
+  expect run_line("catalog", files).exit_code == 2
 }
 
 const sample_catalog: [u8] = embed "../examples/catalog.csv"
@@ -182,38 +158,25 @@ const sample_aliases: [u8] = embed "../examples/aliases.csv"
 const readme: [u8] = embed "../README.md"
 
 test "the sample's report begins as README.md says" with scenarios {
-  with_files(() => {
-    write_file("catalog", sample_catalog)
-    write_file("speeds", sample_speeds)
-    write_file("aliases", sample_aliases)
-    lines = run_command("catalog --speeds speeds --aliases aliases").stdout
-      .lines()
-      .map(line => Text(line))
-    expect readme.contains(lines[2..11].map(line => "    {line}\n").join(""))
-    expect lines.has(
-      "13 records by 2 collectors: 2 probably wrong, 2 in doubt, 1 with unusable cells."
-    )
-  })
-}
-
-// Runs at 600 km a day, on a catalog in which there's something to find.
-fn expect_report(rows: [Str], stdout: Str) {
-  with_files(() => {
-    write_file("speeds", "from,to,km_per_day\n1850,1899,600\n1900,1929,900\n")
-    expect run_on(rows) == CommandResult { exit_code: 1, stdout }
-  })
+  result = run(sample_catalog.utf8_lossy(), sample_speeds.utf8_lossy(), sample_aliases.utf8_lossy())
+  lines = result.stdout.lines().map(line => Text(line))
+  expect readme.contains(lines[2..11].map(line => "    {line}\n").join(""))
+  expect lines.has(
+    "13 records by 2 collectors: 2 probably wrong, 2 in doubt, 1 with unusable cells."
+  )
 }
 
 test "a range's true value comes first, and none lasts for centuries" with scenarios {
-  expect_report(
-    [
-      "T1,Marlow,1893-05-01,-3,-60,1",
-      "T2,Marlow,1893-05-02,-3,-60,2",
-      "T3,Marlow,1893-06-02/1893-06-04,-3,-60,3",
-      "T4,Marlow,1893-05-05,-3,-60,4",
-      "T5,Marlow,1893-05-06,-3,-60,5",
-    ],
-    """
+  typed = catalog_with([
+    "T1,Marlow,1893-05-01,-3,-60,1",
+    "T2,Marlow,1893-05-02,-3,-60,2",
+    "T3,Marlow,1893-06-02/1893-06-04,-3,-60,3",
+    "T4,Marlow,1893-05-05,-3,-60,4",
+    "T5,Marlow,1893-05-06,-3,-60,5",
+  ])
+  expect run(typed, from_1850_to_1929) == CommandResult {
+    exit_code: 1,
+    stdout: """
       == Marlow ==
 
       Probably wrong: T3
@@ -235,18 +198,19 @@ test "a range's true value comes first, and none lasts for centuries" with scena
       5 records by 1 collector: 1 probably wrong, 0 in doubt, 0 with unusable cells.
 
       """,
-  )
+  }
 }
 
 test "a range is only moved as a whole, or stretched by up to 31 days" with scenarios {
-  expect_report(
-    [
-      "T1,Marlow,1893-05-01,-3,-60,",
-      "T2,Marlow,1893-05-02/1893-05-04,-3,60,",
-      "T3,Marlow,1893-05-05,-3,-60,",
-      "T4,Marlow,1893-05-06,-3,-60,",
-    ],
-    """
+  typed = catalog_with([
+    "T1,Marlow,1893-05-01,-3,-60,",
+    "T2,Marlow,1893-05-02/1893-05-04,-3,60,",
+    "T3,Marlow,1893-05-05,-3,-60,",
+    "T4,Marlow,1893-05-06,-3,-60,",
+  ])
+  expect run(typed, from_1850_to_1929) == CommandResult {
+    exit_code: 1,
+    stdout: """
       == Marlow ==
 
       Probably wrong: T2
@@ -269,17 +233,18 @@ test "a range is only moved as a whole, or stretched by up to 31 days" with scen
       4 records by 1 collector: 1 probably wrong, 0 in doubt, 0 with unusable cells.
 
       """,
-  )
+  }
 }
 
 test "a range that runs backward gets a short correction" with scenarios {
-  expect_report(
-    [
-      "T1,Marlow,1893-12-27,-3,-60,1",
-      "T2,Marlow,1893-12-28/1893-01-03,-3,-60,2",
-      "T3,Marlow,1894-01-04,-3,-60,3",
-    ],
-    """
+  typed = catalog_with([
+    "T1,Marlow,1893-12-27,-3,-60,1",
+    "T2,Marlow,1893-12-28/1893-01-03,-3,-60,2",
+    "T3,Marlow,1894-01-04,-3,-60,3",
+  ])
+  expect run(typed, from_1850_to_1929) == CommandResult {
+    exit_code: 1,
+    stdout: """
       == Cells that couldn't be used ==
 
       Needs a look: T2
@@ -293,19 +258,20 @@ test "a range that runs backward gets a short correction" with scenarios {
       Not checked, with no date: T2.
 
       """,
-  )
+  }
 }
 
 test "both years of a range move together" with scenarios {
-  expect_report(
-    [
-      "T1,Marlow,1893-12-26,-3,-60,20",
-      "T2,Marlow,1893-12-27,-3,-60,21",
-      "T3,Marlow,1894-12-28/1895-01-03,-3,-60,22",
-      "T4,Marlow,1894-01-04,-3,-60,23",
-      "T5,Marlow,1894-01-06,-3,-60,24",
-    ],
-    """
+  typed = catalog_with([
+    "T1,Marlow,1893-12-26,-3,-60,20",
+    "T2,Marlow,1893-12-27,-3,-60,21",
+    "T3,Marlow,1894-12-28/1895-01-03,-3,-60,22",
+    "T4,Marlow,1894-01-04,-3,-60,23",
+    "T5,Marlow,1894-01-06,-3,-60,24",
+  ])
+  expect run(typed, from_1850_to_1929) == CommandResult {
+    exit_code: 1,
+    stdout: """
       == Marlow ==
 
       Probably wrong: T3
@@ -321,16 +287,17 @@ test "both years of a range move together" with scenarios {
       5 records by 1 collector: 1 probably wrong, 0 in doubt, 0 with unusable cells.
 
       """,
-  )
+  }
 }
 
 test "a month-only neighbor keeps a date from being left out as too far off" with scenarios {
-  expect_report(
-    [
-      "M1,Marlow,1899-12,-21,-44,49",
-      "M2,Marlow,1899-04-12,-22,-43,51",
-    ],
-    """
+  typed = catalog_with([
+    "M1,Marlow,1899-12,-21,-44,49",
+    "M2,Marlow,1899-04-12,-22,-43,51",
+  ])
+  expect run(typed, from_1850_to_1929) == CommandResult {
+    exit_code: 1,
+    stdout: """
       == Marlow ==
 
       Either could be wrong: M2 or M1
@@ -349,17 +316,18 @@ test "a month-only neighbor keeps a date from being left out as too far off" wit
       2 records by 1 collector: 0 probably wrong, 2 in doubt, 0 with unusable cells.
 
       """,
-  )
+  }
 }
 
 test "month-only records are shown on both sides of a correction" with scenarios {
-  expect_report(
-    [
-      "M1,Marlow,1893-05,-33,-70,20",
-      "M2,Marlow,1893-05-16,-33,70,21",
-      "M3,Marlow,1893-05,-34,-71,22",
-    ],
-    """
+  typed = catalog_with([
+    "M1,Marlow,1893-05,-33,-70,20",
+    "M2,Marlow,1893-05-16,-33,70,21",
+    "M3,Marlow,1893-05,-34,-71,22",
+  ])
+  expect run(typed, from_1850_to_1929) == CommandResult {
+    exit_code: 1,
+    stdout: """
       == Marlow ==
 
       Probably wrong: M2
@@ -381,18 +349,19 @@ test "month-only records are shown on both sides of a correction" with scenarios
       3 records by 1 collector: 1 probably wrong, 0 in doubt, 0 with unusable cells.
 
       """,
-  )
+  }
 }
 
 test "an exact neighbor is shown ahead of a month that began before it" with scenarios {
-  expect_report(
-    [
-      "M1,Marlow,1893-05,-33,-70,",
-      "M2,Marlow,1893-05-14,-33,-71,",
-      "M3,Marlow,1893-05-16,33,-71,",
-      "M4,Marlow,1893-05-17,-34,-71,",
-    ],
-    """
+  typed = catalog_with([
+    "M1,Marlow,1893-05,-33,-70,",
+    "M2,Marlow,1893-05-14,-33,-71,",
+    "M3,Marlow,1893-05-16,33,-71,",
+    "M4,Marlow,1893-05-17,-34,-71,",
+  ])
+  expect run(typed, from_1850_to_1929) == CommandResult {
+    exit_code: 1,
+    stdout: """
       == Marlow ==
 
       Probably wrong: M3
@@ -410,21 +379,22 @@ test "an exact neighbor is shown ahead of a month that began before it" with sce
       4 records by 1 collector: 1 probably wrong, 0 in doubt, 0 with unusable cells.
 
       """,
-  )
+  }
 }
 
 test "specimens that are blamed together don't share a side that's empty for only one"
     with scenarios {
-  expect_report(
-    [
-      "a,X,1893-01-16,-33,70,20",
-      "b,X,1893-01,-33,-70,21",
-      "c,X,1893-01,-34,-71,22",
-      "d,X,1893-01-16,-33,70,23",
-      "e,X,1893-01-17,-34,-71,24",
-      "f,X,1893-01-18,-34,-71,25",
-    ],
-    """
+  typed = catalog_with([
+    "a,X,1893-01-16,-33,70,20",
+    "b,X,1893-01,-33,-70,21",
+    "c,X,1893-01,-34,-71,22",
+    "d,X,1893-01-16,-33,70,23",
+    "e,X,1893-01-17,-34,-71,24",
+    "f,X,1893-01-18,-34,-71,25",
+  ])
+  expect run(typed, from_1850_to_1929) == CommandResult {
+    exit_code: 1,
+    stdout: """
       == X ==
 
       Probably wrong: a and d
@@ -444,65 +414,46 @@ test "specimens that are blamed together don't share a side that's empty for onl
       6 records by 1 collector: 2 probably wrong, 0 in doubt, 0 with unusable cells.
 
       """,
-  )
+  }
 }
 
 test "a name is one collector's, with or without its periods and spaces" with scenarios {
   (one, other) = each(("H.W. Bates", "HW Bates"), ("Le Conte", "LeConte"), ("Ada Orr", "AO"))
-  with_files(() => {
-    result = run_on(["a,{one},1923-05-03,1,0,", "b,{other},1923-05-03,0,90,"])
-    expect result.stdout.contains("Either could be wrong: a or b\n")
-  })
+  typed = catalog_with(["a,{one},1923-05-03,1,0,", "b,{other},1923-05-03,0,90,"])
+  expect run(typed, at_100_km, ada_orr).stdout.contains("Either could be wrong: a or b\n")
 }
 
 test "a field number that's read with a prefix of its own is named" with scenarios {
   number = each("702.5", "702.00", "702-1", "\"7,102\"", "N° 702")
-  with_files(() => {
-    rows = ["a,X,1923-05-03,1,0,101", "b,X,1923-05-04,1,0,{number}", "c,X,1923-05-05,1,0,103"]
-    expect run_on(rows) == CommandResult {
-      stdout: """
-        3 records by 1 collector: 0 probably wrong, 0 in doubt, 0 with unusable cells.
-        Field number only compared with those that have its prefix: b.
+  rows = ["a,X,1923-05-03,1,0,101", "b,X,1923-05-04,1,0,{number}", "c,X,1923-05-05,1,0,103"]
+  expect run(catalog_with(rows), at_100_km) == CommandResult {
+    stdout: """
+      3 records by 1 collector: 0 probably wrong, 0 in doubt, 0 with unusable cells.
+      Field number only compared with those that have its prefix: b.
 
-        """,
-    }
-  })
+      """,
+  }
 }
 
 test "an empty recordNumber column doesn't hide the field numbers" with scenarios {
-  with_files(() => {
-    rows = "a,X,1923-05-03,1,0,9,\nb,X,1923-05-04,1,0,2,\n"
-    write_file("catalog", "{header.trim()},recordNumber\n{rows}")
-    result = run_command("catalog --speeds speeds")
-    expect result.stdout.contains("a has a higher field number than b, but an earlier date.")
-  })
+  typed = catalog_with(["a,X,1923-05-03,1,0,9,", "b,X,1923-05-04,1,0,2,"], "recordNumber")
+  result = run(typed, at_100_km)
+  expect result.stdout.contains("a has a higher field number than b, but an earlier date.")
 }
 
 test "a sound record isn't blamed for being later than 0000-00-00" with scenarios {
-  with_files(() => {
-    rows: List<Str> = ["a,X,1923-05-03,1,0,1", "b,X,0000-00-00,0,1,2", "c,X,0000-00-00,0,2,3"]
-    expect run_on(rows).stdout.ends_with("""
-      0 probably wrong, 0 in doubt, 2 with unusable cells.
-      Not checked, with no date: b and c.
-      Not checked, with no other dated record by the collector: a.
+  rows: List<Str> = ["a,X,1923-05-03,1,0,1", "b,X,0000-00-00,0,1,2", "c,X,0000-00-00,0,2,3"]
+  expect run(catalog_with(rows), at_100_km).stdout.ends_with("""
+    0 probably wrong, 0 in doubt, 2 with unusable cells.
+    Not checked, with no date: b and c.
+    Not checked, with no other dated record by the collector: a.
 
-      """)
-  })
-}
-
-// Runs at 600 km a day, on a whole catalog and the rows of an alias file.
-fn expect_run(typed: Str, expected: CommandResult, alias_rows: Str = "") {
-  with_files(() => {
-    write_file("speeds", "from,to,km_per_day\n1850,1899,600\n1900,1929,900\n")
-    write_file("aliases", "alias,collector\n{alias_rows}")
-    write_file("catalog", typed)
-    expect run_command("catalog --speeds speeds --aliases aliases") == expected
-  })
+    """)
 }
 
 // Numbers 1 to 48, a day apart and all but the last in series A. Eleven are typed as 1898.
 fn with_wrong_years(last_series: Str) -> Text {
-  var text = "{header.trim()},series\n"
+  var text = "{headings},series\n"
   for number in 1..=48 {
     year = if number % 2 == 0 and number <= 22 { 1898 } else { 1893 }
     day: Text = if number <= 31 {
@@ -550,11 +501,11 @@ test "wrong years aren't taken for a restart if every number has a series" with 
   }
 
   stdout.add("48 records by 1 collector: 11 probably wrong, 0 in doubt, 0 with unusable cells.\n")
-  expect_run(with_wrong_years("A"), CommandResult { exit_code: 1, stdout })
+  expect run(with_wrong_years("A"), from_1850_to_1929) == CommandResult { exit_code: 1, stdout }
 }
 
 test "they still are if one number has none" with scenarios {
-  expect_run(with_wrong_years(""), CommandResult {
+  expect run(with_wrong_years(""), from_1850_to_1929) == CommandResult {
     exit_code: 1,
     stdout: """
       == Marlow ==
@@ -567,67 +518,64 @@ test "they still are if one number has none" with scenarios {
       Field numbers not checked: Marlow.
 
       """,
-  })
+  }
 }
 
 test "the aliases can part two names that differ only in their words" with scenarios {
-  expect_run(
+  typed = """
+    {headings}
+    A1,O. Berg,1893-05-01,59,18,
+    A2,o.berg,1893-05-02,59,17,
+    A3,Otto Berg,1893-05-03,59,16,
+    B1,Oberg,1893-05-02,-34,18,
+    B2,OBERG,1893-05-03,-34,19,
+    C1,Ob Erg,1893-05-02,10,-60,
     """
-      {header.trim()}
-      A1,O. Berg,1893-05-01,59,18,
-      A2,o.berg,1893-05-02,59,17,
-      A3,Otto Berg,1893-05-03,59,16,
-      B1,Oberg,1893-05-02,-34,18,
-      B2,OBERG,1893-05-03,-34,19,
-      C1,Ob Erg,1893-05-02,10,-60,
-      """,
-    CommandResult {
-      stdout: """
-        6 records by 2 collectors: 0 probably wrong, 0 in doubt, 0 with unusable cells.
-        Not checked, with no collector: C1.
+  aliases = "alias,collector\nO. Berg,Otto Berg\nOberg,Nils Oberg\n"
+  expect run(typed, from_1850_to_1929, aliases) == CommandResult {
+    stdout: """
+      6 records by 2 collectors: 0 probably wrong, 0 in doubt, 0 with unusable cells.
+      Not checked, with no collector: C1.
 
-        """,
-    },
-    "O. Berg,Otto Berg\nOberg,Nils Oberg\n",
-  )
+      """,
+  }
 }
 
 test "\"NA\" and \"[unknown]\" are nobody, unless an alias says whose they are" with scenarios {
-  expect_run(
+  typed = """
+    {headings}
+    N1,NA,1893-05-01,59,18,
+    N2,NA,1893-05-01,-34,18,
+    N3,[unknown],1893-05-01,59,18,
+    N4,[Unknown],1893-05-01,-34,18,
+    N5,(s. coll.),1893-05-01,59,18,
+    N6,no data,1893-05-01,59,18,
+    N7,NULL,1893-05-01,59,18,
+    M1,Marlow,1893-05-01,-3,-60,
+    M2,[illegible],1893-05-02,-3,-60,
     """
-      {header.trim()}
-      N1,NA,1893-05-01,59,18,
-      N2,NA,1893-05-01,-34,18,
-      N3,[unknown],1893-05-01,59,18,
-      N4,[Unknown],1893-05-01,-34,18,
-      N5,(s. coll.),1893-05-01,59,18,
-      N6,no data,1893-05-01,59,18,
-      N7,NULL,1893-05-01,59,18,
-      M1,Marlow,1893-05-01,-3,-60,
-      M2,[illegible],1893-05-02,-3,-60,
-      """,
-    CommandResult {
-      stdout: """
-        9 records by 1 collector: 0 probably wrong, 0 in doubt, 0 with unusable cells.
-        Not checked, with no collector: N1, N2, N3, N4, N5 and 2 more.
+  aliases = "alias,collector\n[illegible],Marlow\n"
+  expect run(typed, from_1850_to_1929, aliases) == CommandResult {
+    stdout: """
+      9 records by 1 collector: 0 probably wrong, 0 in doubt, 0 with unusable cells.
+      Not checked, with no collector: N1, N2, N3, N4, N5 and 2 more.
 
-        """,
-    },
-    "[illegible],Marlow\n",
-  )
+      """,
+  }
 }
 
 test "a number that ends in .0 is compared, and its correction keeps the ending" with scenarios {
-  expect_report(
-    [
-      "F1,Marlow,1893-05-01,-3,-60,101.0",
-      "F2,Marlow,1893-05-02,-3,-60,102",
-      "F3,Marlow,1893-05-03,-3,-60,130.0",
-      "F4,Marlow,1893-05-04,-3,-60,104.0",
-      "F5,Marlow,1893-05-05,-3,-60,105.0",
-      "F6,Marlow,1893-05-06,-3,-60,105-2",
-    ],
-    """
+  typed = catalog_with([
+    "F1,Marlow,1893-05-01,-3,-60,101.0",
+    "F2,Marlow,1893-05-02,-3,-60,102",
+    "F3,Marlow,1893-05-03,-3,-60,130.0",
+    "F4,Marlow,1893-05-04,-3,-60,104.0",
+    "F5,Marlow,1893-05-05,-3,-60,105.0",
+    "F6,Marlow,1893-05-06,-3,-60,105-2",
+  ])
+  expect run(typed, from_1850_to_1929) == CommandResult {
+    exit_code: 1,
+    stdout: """
       == Marlow ==
 
       Probably wrong: F3
@@ -653,19 +601,20 @@ test "a number that ends in .0 is compared, and its correction keeps the ending"
       Field number only compared with those that have its prefix: F6.
 
       """,
-  )
+  }
 }
 
 test "a record that shares its id is named with its line" with scenarios {
-  expect_report(
-    [
-      "D1,Marlow,1893-05-13,-3,-60,",
-      "D2,Marlow,1893-05-14,-3,60,",
-      "D2,Marlow,1893-05-15,-3,-60,",
-      "D3,Marlow,1893-05-16,-3,-60,",
-      "D3,,1893-05-16,-3,-60,",
-    ],
-    """
+  typed = catalog_with([
+    "D1,Marlow,1893-05-13,-3,-60,",
+    "D2,Marlow,1893-05-14,-3,60,",
+    "D2,Marlow,1893-05-15,-3,-60,",
+    "D3,Marlow,1893-05-16,-3,-60,",
+    "D3,,1893-05-16,-3,-60,",
+  ])
+  expect run(typed, from_1850_to_1929) == CommandResult {
+    exit_code: 1,
+    stdout: """
       == Marlow ==
 
       Probably wrong: D2 (line 3)
@@ -687,597 +636,518 @@ test "a record that shares its id is named with its line" with scenarios {
       Not checked, with no collector: D3 (line 6).
 
       """,
-  )
+  }
 }
 
 test "a record that swallowed the next row by a ditto mark is named" with scenarios {
-  expect_run(
+  typed = """
+    {headings},remarks
+    Q1,Marlow,1893-05-01,-3,-60,,at light
+    Q2,Marlow,1893-05-02,,,,"
+    Q3,Marlow,1893-05-02,-3,60,,"
+    Q4,Marlow,1893-05-03,-3,-60,,"under bark, wet"
+
     """
-      {header.trim()},remarks
-      Q1,Marlow,1893-05-01,-3,-60,,at light
-      Q2,Marlow,1893-05-02,,,,"
-      Q3,Marlow,1893-05-02,-3,60,,"
-      Q4,Marlow,1893-05-03,-3,-60,,"under bark, wet"
+  expect run(typed, from_1850_to_1929) == CommandResult {
+    stdout: """
+      3 records by 1 collector: 0 probably wrong, 0 in doubt, 0 with unusable cells.
+      Travel not checked, with no coordinates: Q2.
+      Read from several lines, so look for a stray quote mark: Q2.
 
       """,
-    CommandResult {
-      stdout: """
-        3 records by 1 collector: 0 probably wrong, 0 in doubt, 0 with unusable cells.
-        Travel not checked, with no coordinates: Q2.
-        Read from several lines, so look for a stray quote mark: Q2.
-
-        """,
-    },
-  )
+  }
 }
 
 test "a collector's only dated record is named as not checked" with scenarios {
-  expect_run(
+  typed = """
+    {headings}
+    L1,Marlow,1893-05-01,-3,-60,
+    L2,Marlowe,1893-05-02,-3,60,
+    L3,Marlow,1893-05-03,,,
+    L4,Hale,,,,
+    L5,Hale,1901-06-01,,,
     """
-      {header.trim()}
-      L1,Marlow,1893-05-01,-3,-60,
-      L2,Marlowe,1893-05-02,-3,60,
-      L3,Marlow,1893-05-03,,,
-      L4,Hale,,,,
-      L5,Hale,1901-06-01,,,
+  expect run(typed, from_1850_to_1929) == CommandResult {
+    stdout: """
+      5 records by 3 collectors: 0 probably wrong, 0 in doubt, 0 with unusable cells.
+      Not checked, with no date: L4.
+      Not checked, with no other dated record by the collector: L2 and L5.
+      Travel not checked, with no coordinates: L3.
+
       """,
-    CommandResult {
-      stdout: """
-        5 records by 3 collectors: 0 probably wrong, 0 in doubt, 0 with unusable cells.
-        Not checked, with no date: L4.
-        Not checked, with no other dated record by the collector: L2 and L5.
-        Travel not checked, with no coordinates: L3.
-
-        """,
-    },
-  )
-}
-
-// Runs at 600 km a day until 1899, and at 900 after that.
-fn run_with_periods(rows: [Str], periods_csv: Str, alias_rows: Str = "") -> CommandResult {
-  write_file("catalog", "{header}{rows.join("\n")}")
-  write_file("speeds", "from,to,km_per_day\n,1899,600\n1900,,900\n")
-  write_file("aliases", "alias,collector\n{alias_rows}")
-  write_file("periods", periods_csv)
-  run_command("catalog --speeds speeds --periods periods --aliases aliases")
-}
-
-fn expect_with_periods(
-  rows: [Str],
-  periods_csv: Str,
-  expected: CommandResult,
-  alias_rows: Str = "",
-) {
-  with_files(() => {
-    expect run_with_periods(rows, periods_csv, alias_rows) == expected
-  })
+  }
 }
 
 test "part of an area stops the check" with scenarios {
-  expect_with_periods(
-    [
-      "G1,Marlow,1893-04-20,-3.12,-60.02,",
-      "G2,Marlow,1893-06-20,-3.12,-60.02,",
-      "G3,Marlow,1893-08-20,-3.12,-60.02,",
-    ],
+  typed = catalog_with([
+    "G1,Marlow,1893-04-20,-3.12,-60.02,",
+    "G2,Marlow,1893-06-20,-3.12,-60.02,",
+    "G3,Marlow,1893-08-20,-3.12,-60.02,",
+  ])
+  periods = """
+    collector,from,to,latitude,longitude,within_km
+    Marlow,1880,1931,,,
+    Marlow,1893-04,1893-08,-3.1,-60.0,
     """
-      collector,from,to,latitude,longitude,within_km
-      Marlow,1880,1931,,,
-      Marlow,1893-04,1893-08,-3.1,-60.0,
-      """,
-    CommandResult {
-      exit_code: 2,
-      stderr: "labelcheck: periods: line 3: an area needs all of latitude, longitude and within_km\n",
-    },
-  )
+  expect run(typed, at_600_then_900_km, periods: periods) == CommandResult {
+    exit_code: 2,
+    stderr: "labelcheck: periods: line 3: an area needs all of latitude, longitude and within_km\n",
+  }
 }
 
 test "the notes on periods name five and count the rest" with scenarios {
-  expect_with_periods(
-    [
-      "a,X,1901,1,0,", "b,Y,1901,1,0,", "c,X,1902,,,", "d,Y,1902,1,0,", "e,X,,1,0,",
-      "f,X,1903,1,0,", "g,Y,1903,1,0,", "h,Z,,1,0,",
-    ],
-    "collector,from,to\nZ,1900,1910\n{"W,1900,1910\n".repeat(7)}",
-    CommandResult {
-      stdout: """
-        8 records by 3 collectors: 0 probably wrong, 0 in doubt, 0 with unusable cells.
-        Not checked, with no date: e and h.
-        Travel not checked, with no coordinates: c.
-        No periods for the collector: a, b, c, d, f and 1 more.
-        Periods for nobody in the catalog: line 3, line 4, line 5, line 6, line 7 and 2 more.
+  typed = catalog_with([
+    "a,X,1901,1,0,", "b,Y,1901,1,0,", "c,X,1902,,,", "d,Y,1902,1,0,", "e,X,,1,0,",
+    "f,X,1903,1,0,", "g,Y,1903,1,0,", "h,Z,,1,0,",
+  ])
+  periods = "collector,from,to\nZ,1900,1910\n{"W,1900,1910\n".repeat(7)}"
+  expect run(typed, at_600_then_900_km, periods: periods) == CommandResult {
+    stdout: """
+      8 records by 3 collectors: 0 probably wrong, 0 in doubt, 0 with unusable cells.
+      Not checked, with no date: e and h.
+      Travel not checked, with no coordinates: c.
+      No periods for the collector: a, b, c, d, f and 1 more.
+      Periods for nobody in the catalog: line 3, line 4, line 5, line 6, line 7 and 2 more.
 
-        """,
-    },
-  )
+      """,
+  }
 }
 
 test "corrections and repairs stay within the periods" with scenarios {
-  expect_with_periods(
-    [
-      "K1,Lindqvist,1911-08-14,59.86,17.64,",
-      "K2,Lindqvist,1911-08-14,-1.29,36.82,",
-      "K3,Lindqvist,1911-25-07,59.86,17.64,",
-      "K4,Lindqvist,1911-25-03,59.86,17.64,",
-    ],
+  typed = catalog_with([
+    "K1,Lindqvist,1911-08-14,59.86,17.64,",
+    "K2,Lindqvist,1911-08-14,-1.29,36.82,",
+    "K3,Lindqvist,1911-25-07,59.86,17.64,",
+    "K4,Lindqvist,1911-25-03,59.86,17.64,",
+  ])
+  periods = """
+    collector,from,to
+    Lindqvist,1911-07,1911-12
     """
-      collector,from,to
-      Lindqvist,1911-07,1911-12
+  expect run(typed, at_600_then_900_km, periods: periods) == CommandResult {
+    exit_code: 1,
+    stdout: """
+      == Lindqvist ==
+
+      Either could be wrong: K1 or K2
+        | K1  line 2  1911-08-14  59.86, 17.64
+        | K2  line 3  1911-08-14  -1.29, 36.82
+        K1 is 7,000 km from K2, but their dates allow only 900 km.
+        Nothing rules out date 1911-07-14 (Roman month misread) for K1, but no record is near it.
+        Nothing rules out date 1911-07-14 (Roman month misread) for K2, but no record is near it.
+
+      == Cells that couldn't be used ==
+
+      Needs a look: K3
+        | K3  line 4  1911-25-07  59.86, 17.64
+        The date isn't on the calendar.
+        K3 would fit with date 1911-07-25 (day and month swapped).
+            before: no record
+            after:  K1, 1911-08-14, 0 km away
+
+      Needs a look: K4
+        | K4  line 5  1911-25-03  59.86, 17.64
+        The date isn't on the calendar.
+
+      4 records by 1 collector: 0 probably wrong, 2 in doubt, 2 with unusable cells.
+      Not checked, with no date: K3 and K4.
+
       """,
-    CommandResult {
-      exit_code: 1,
-      stdout: """
-        == Lindqvist ==
-
-        Either could be wrong: K1 or K2
-          | K1  line 2  1911-08-14  59.86, 17.64
-          | K2  line 3  1911-08-14  -1.29, 36.82
-          K1 is 7,000 km from K2, but their dates allow only 900 km.
-          Nothing rules out date 1911-07-14 (Roman month misread) for K1, but no record is near it.
-          Nothing rules out date 1911-07-14 (Roman month misread) for K2, but no record is near it.
-
-        == Cells that couldn't be used ==
-
-        Needs a look: K3
-          | K3  line 4  1911-25-07  59.86, 17.64
-          The date isn't on the calendar.
-          K3 would fit with date 1911-07-25 (day and month swapped).
-              before: no record
-              after:  K1, 1911-08-14, 0 km away
-
-        Needs a look: K4
-          | K4  line 5  1911-25-03  59.86, 17.64
-          The date isn't on the calendar.
-
-        4 records by 1 collector: 0 probably wrong, 2 in doubt, 2 with unusable cells.
-        Not checked, with no date: K3 and K4.
-
-        """,
-    },
-  )
+  }
 }
 
 test "records after their collector's death are blamed, under any alias" with scenarios {
-  expect_with_periods(
-    [
-      "C1,E. Marlow,1893-05-01,-3.12,-60.02,",
-      "C2,E. Marlow,1893-05-02,-3.12,-60.02,",
-      "C3,E. Marlow,1993-05-03,-3.28,-60.19,",
-      "C4,E. Marlow,1993-05-03,-3.28,-60.19,",
-      "C5,E. Marlow,1893-05-04,-3.3,-60.62,",
-    ],
+  typed = catalog_with([
+    "C1,E. Marlow,1893-05-01,-3.12,-60.02,",
+    "C2,E. Marlow,1893-05-02,-3.12,-60.02,",
+    "C3,E. Marlow,1993-05-03,-3.28,-60.19,",
+    "C4,E. Marlow,1993-05-03,-3.28,-60.19,",
+    "C5,E. Marlow,1893-05-04,-3.3,-60.62,",
+  ])
+  periods = """
+    collector,from,to
+    "Marlow, E.",1880,1931
     """
-      collector,from,to
-      "Marlow, E.",1880,1931
+  aliases = "alias,collector\nE. Marlow,Edith Marlow\n\"Marlow, E.\",Edith Marlow\n"
+  expect run(typed, at_600_then_900_km, aliases, periods) == CommandResult {
+    exit_code: 1,
+    stdout: """
+      == Edith Marlow ==
+
+      Probably wrong: C3 and C4
+        | C3  line 4  1993-05-03  -3.28, -60.19
+        | C4  line 5  1993-05-03  -3.28, -60.19
+        C3 is outside its collector's periods. The nearest is 1880 to 1931.
+        C3 and C4 would fit with date 1893-05-03 (wrong century).
+            before: C2, 1893-05-02, 25 km away
+            after:  C5, 1893-05-04, 47 km away
+
+      5 records by 1 collector: 2 probably wrong, 0 in doubt, 0 with unusable cells.
+
       """,
-    CommandResult {
-      exit_code: 1,
-      stdout: """
-        == Edith Marlow ==
-
-        Probably wrong: C3 and C4
-          | C3  line 4  1993-05-03  -3.28, -60.19
-          | C4  line 5  1993-05-03  -3.28, -60.19
-          C3 is outside its collector's periods. The nearest is 1880 to 1931.
-          C3 and C4 would fit with date 1893-05-03 (wrong century).
-              before: C2, 1893-05-02, 25 km away
-              after:  C5, 1893-05-04, 47 km away
-
-        5 records by 1 collector: 2 probably wrong, 0 in doubt, 0 with unusable cells.
-
-        """,
-    },
-    "E. Marlow,Edith Marlow\n\"Marlow, E.\",Edith Marlow\n",
-  )
+  }
 }
 
 test "of two periods that are as near, the first row's is named" with scenarios {
-  expect_with_periods(
-    [
-      "G1,Marlow,1893-04-20,-3.12,-60.02,",
-      "G2,Marlow,1893-06-20,-3.12,-60.02,",
-      "G3,Marlow,1893-08-20,-3.12,-60.02,",
-    ],
+  typed = catalog_with([
+    "G1,Marlow,1893-04-20,-3.12,-60.02,",
+    "G2,Marlow,1893-06-20,-3.12,-60.02,",
+    "G3,Marlow,1893-08-20,-3.12,-60.02,",
+  ])
+  periods = """
+    collector,from,to
+    Marlow,11.viii.1893,1893-09
+    Marlow,1893-03,1893-04-29
     """
-      collector,from,to
-      Marlow,11.viii.1893,1893-09
-      Marlow,1893-03,1893-04-29
+  expect run(typed, at_600_then_900_km, periods: periods) == CommandResult {
+    exit_code: 1,
+    stdout: """
+      == Marlow ==
+
+      Probably wrong: G2
+        | G2  line 3  1893-06-20  -3.12, -60.02
+        G2 is outside its collector's periods. The nearest is 11.viii.1893 to 1893-09.
+        G2 would fit with date 1893-04-20 (Roman month misread).
+            before: G1, 1893-04-20, 0 km away
+            after:  G3, 1893-08-20, 0 km away
+
+      3 records by 1 collector: 1 probably wrong, 0 in doubt, 0 with unusable cells.
+
       """,
-    CommandResult {
-      exit_code: 1,
-      stdout: """
-        == Marlow ==
-
-        Probably wrong: G2
-          | G2  line 3  1893-06-20  -3.12, -60.02
-          G2 is outside its collector's periods. The nearest is 11.viii.1893 to 1893-09.
-          G2 would fit with date 1893-04-20 (Roman month misread).
-              before: G1, 1893-04-20, 0 km away
-              after:  G3, 1893-08-20, 0 km away
-
-        3 records by 1 collector: 1 probably wrong, 0 in doubt, 0 with unusable cells.
-
-        """,
-    },
-  )
+  }
 }
 
 test "a lone record counts as checked if its collector has periods" with scenarios {
-  expect_with_periods(
-    [
-      "P1,Marlow,1880-01-01,51.5,-0.1,1",
-      "P2,Marlow,1899-12-31,51.5,-0.1,2",
-      "P3,Okafor,1895,6.45,3.39,",
-      "P4,Lindqvist,1911-08-14,59.86,17.64,",
-      "P5,unknown,1902,48.21,16.37,",
-      "P6,Marlow,1899-12-31/1900-01-05,51.5,-0.1,X-3",
-    ],
+  typed = catalog_with([
+    "P1,Marlow,1880-01-01,51.5,-0.1,1",
+    "P2,Marlow,1899-12-31,51.5,-0.1,2",
+    "P3,Okafor,1895,6.45,3.39,",
+    "P4,Lindqvist,1911-08-14,59.86,17.64,",
+    "P5,unknown,1902,48.21,16.37,",
+    "P6,Marlow,1899-12-31/1900-01-05,51.5,-0.1,X-3",
+  ])
+  periods = """
+    Collector,From,To,source
+    marlow,1880,1899,obituary
+    Okafor,1885,1895-01-01,
+    Lindquist,1900,1905,
+    unknown,1800,1801,
     """
-      Collector,From,To,source
-      marlow,1880,1899,obituary
-      Okafor,1885,1895-01-01,
-      Lindquist,1900,1905,
-      unknown,1800,1801,
-      """,
-    CommandResult {
-      stdout: """
-        6 records by 3 collectors: 0 probably wrong, 0 in doubt, 0 with unusable cells.
-        Not checked, with no collector: P5.
-        Not checked, with no other dated record by the collector: P4.
-        No periods for the collector: P4.
-        Periods for nobody in the catalog: line 4 and line 5.
-        Field number only compared with those that have its prefix: P6.
+  expect run(typed, at_600_then_900_km, periods: periods) == CommandResult {
+    stdout: """
+      6 records by 3 collectors: 0 probably wrong, 0 in doubt, 0 with unusable cells.
+      Not checked, with no collector: P5.
+      Not checked, with no other dated record by the collector: P4.
+      No periods for the collector: P4.
+      Periods for nobody in the catalog: line 4 and line 5.
+      Field number only compared with those that have its prefix: P6.
 
-        """,
-    },
-  )
+      """,
+  }
 }
 
 test "of the areas for a record's days, the one that it misses by least is named" with scenarios {
-  with_files(() => {
-    // The second area's point is the nearest, and the last two are each missed by 111 km.
-    result = run_with_periods(["a,X,1893-05,0,20,"], """
-      collector,from,to,latitude,longitude,within_km
-      X,1893-06,1893-06,0,20,5
-      X,1893,1893,0,25,100
-      X,1893-04,1.v.1893,0.0,30.0,1000
-      X,1893-05,1893-05,0,10,1000
-      """)
-    expect result.stdout.contains(
-      "\n  a is 1,111 km from 0.0, 30.0, but the period 1893-04 to 1.v.1893 allows only 1000 km.\n"
-    )
-  })
+  // The second area's point is the nearest, and the last two are each missed by 111 km.
+  periods = """
+    collector,from,to,latitude,longitude,within_km
+    X,1893-06,1893-06,0,20,5
+    X,1893,1893,0,25,100
+    X,1893-04,1.v.1893,0.0,30.0,1000
+    X,1893-05,1893-05,0,10,1000
+    """
+  result = run(catalog_with(["a,X,1893-05,0,20,"]), at_600_then_900_km, periods: periods)
+  expect result.stdout.contains(
+    "\n  a is 1,111 km from 0.0, 30.0, but the period 1893-04 to 1.v.1893 allows only 1000 km.\n"
+  )
 }
 
 test "a record with no covered day doesn't turn on the guess at restarts" with scenarios {
-  with_files(() => {
-    _ = run_with_periods([], "collector,from,to\nMarlow,1880,1931\n")
-    write_file("catalog", "{with_wrong_years("A")}late,Marlow,1993-06-18,-3,-60,49,\n")
-    result = run_command("catalog --speeds speeds --periods periods")
-    expect result.stdout.ends_with("12 probably wrong, 0 in doubt, 0 with unusable cells.\n")
-  })
+  typed = "{with_wrong_years("A")}late,Marlow,1993-06-18,-3,-60,49,\n"
+  result = run(typed, at_600_then_900_km, periods: "collector,from,to\nMarlow,1880,1931\n")
+  expect result.stdout.ends_with("12 probably wrong, 0 in doubt, 0 with unusable cells.\n")
 }
 
 test "a record with no covered day still gets the notes on its cells" with scenarios {
-  with_files(() => {
-    rows = ["a,X,1893,1,0,1", "b,X,1894,1,0,2", "c,X,1993,,,B3"]
-    expect run_with_periods(rows, "collector,from,to\nX,1880,1931\n").stdout.ends_with("""
-      1 probably wrong, 0 in doubt, 0 with unusable cells.
-      Travel not checked, with no coordinates: c.
-      Field number only compared with those that have its prefix: c.
+  rows = ["a,X,1893,1,0,1", "b,X,1894,1,0,2", "c,X,1993,,,B3"]
+  periods = "collector,from,to\nX,1880,1931\n"
+  expect run(catalog_with(rows), at_600_then_900_km, periods: periods).stdout.ends_with("""
+    1 probably wrong, 0 in doubt, 0 with unusable cells.
+    Travel not checked, with no coordinates: c.
+    Field number only compared with those that have its prefix: c.
 
-      """)
-  })
+    """)
 }
 
 test "two records outside the periods don't outvote the one inside, and get their dates"
     with scenarios {
-  expect_with_periods(
-    [
-      "B1,Marlow,1923-08-20,-3.12,-60.02,20",
-      "B2,Marlow,1823-08-22,-3.12,-60.02,21",
-      "B3,Marlow,1823-08-24,-3.28,-60.19,22",
-      "L1,Okafor,1990-12,6.45,3.39,",
-    ],
+  typed = catalog_with([
+    "B1,Marlow,1923-08-20,-3.12,-60.02,20",
+    "B2,Marlow,1823-08-22,-3.12,-60.02,21",
+    "B3,Marlow,1823-08-24,-3.28,-60.19,22",
+    "L1,Okafor,1990-12,6.45,3.39,",
+  ])
+  periods = """
+    collector,from,to
+    Marlow,1920,1925
+    Okafor,1885,1895
     """
-      collector,from,to
-      Marlow,1920,1925
-      Okafor,1885,1895
+  expect run(typed, at_600_then_900_km, periods: periods) == CommandResult {
+    exit_code: 1,
+    stdout: """
+      == Marlow ==
+
+      Probably wrong: B2
+        | B2  line 3  1823-08-22  -3.12, -60.02  21
+        B2 is outside its collector's periods. The nearest is 1920 to 1925.
+        B2 would fit with date 1923-08-22 (wrong century).
+            before: B1, 1923-08-20, field number 20, 0 km away
+            after:  no record
+
+      Probably wrong: B3
+        | B3  line 4  1823-08-24  -3.28, -60.19  22
+        B3 is outside its collector's periods. The nearest is 1920 to 1925.
+        B3 would fit with date 1923-08-24 (wrong century).
+            before: B1, 1923-08-20, field number 20, 25 km away
+            after:  no record
+
+      == Okafor ==
+
+      Probably wrong: L1
+        | L1  line 5  1990-12  6.45, 3.39
+        L1 is outside its collector's periods. The nearest is 1885 to 1895.
+        Nothing rules out date 1890-12 (wrong century) for L1, but no record is near it.
+
+      4 records by 2 collectors: 3 probably wrong, 0 in doubt, 0 with unusable cells.
+
       """,
-    CommandResult {
-      exit_code: 1,
-      stdout: """
-        == Marlow ==
-
-        Probably wrong: B2
-          | B2  line 3  1823-08-22  -3.12, -60.02  21
-          B2 is outside its collector's periods. The nearest is 1920 to 1925.
-          B2 would fit with date 1923-08-22 (wrong century).
-              before: B1, 1923-08-20, field number 20, 0 km away
-              after:  no record
-
-        Probably wrong: B3
-          | B3  line 4  1823-08-24  -3.28, -60.19  22
-          B3 is outside its collector's periods. The nearest is 1920 to 1925.
-          B3 would fit with date 1923-08-24 (wrong century).
-              before: B1, 1923-08-20, field number 20, 25 km away
-              after:  no record
-
-        == Okafor ==
-
-        Probably wrong: L1
-          | L1  line 5  1990-12  6.45, 3.39
-          L1 is outside its collector's periods. The nearest is 1885 to 1895.
-          Nothing rules out date 1890-12 (wrong century) for L1, but no record is near it.
-
-        4 records by 2 collectors: 3 probably wrong, 0 in doubt, 0 with unusable cells.
-
-        """,
-    },
-  )
+  }
 }
 
 test "a record far from its expedition is blamed, whatever a lifetime covers" with scenarios {
-  expect_with_periods(
-    [
-      "A1,Marlow,1893-05-01,-3.12,-60.02,",
-      "A2,Marlow,1893-07,-3.35,64.71,",
-      "A3,Marlow,1893-08-20,-3.35,-64.71,",
-      "A4,Marlow,1893-08-25,,,",
-      "A5,Marlow,1893,51.5,-0.1,",
-    ],
+  typed = catalog_with([
+    "A1,Marlow,1893-05-01,-3.12,-60.02,",
+    "A2,Marlow,1893-07,-3.35,64.71,",
+    "A3,Marlow,1893-08-20,-3.35,-64.71,",
+    "A4,Marlow,1893-08-25,,,",
+    "A5,Marlow,1893,51.5,-0.1,",
+  ])
+  periods = """
+    collector,from,to,latitude,longitude,within_km
+    Marlow,1880,1931,,,
+    Marlow,1893-04,1893-08,-3.1,-60.0,523
     """
-      collector,from,to,latitude,longitude,within_km
-      Marlow,1880,1931,,,
-      Marlow,1893-04,1893-08,-3.1,-60.0,523
+  expect run(typed, at_600_then_900_km, periods: periods) == CommandResult {
+    exit_code: 1,
+    stdout: """
+      == Marlow ==
+
+      Probably wrong: A2
+        | A2  line 3  1893-07  -3.35, 64.71
+        A2 is 13,828 km from -3.1, -60.0, but the period 1893-04 to 1893-08 allows only 523 km.
+        A2 would fit with coordinates -3.35, -64.71 (minus sign lost).
+            before: A1, 1893-05-01, 521 km away
+            after:  A3, 1893-08-20, 0 km away
+        Nothing rules out date 1894-07 (year off by one) for A2, but no record is near it.
+        Nothing rules out date 1898-07 (digit misread) for A2, but no record is near it.
+        Nothing rules out date 1893-01 (digit misread) for A2, but no record is near it.
+        Nothing rules out date 1892-07 (year off by one) for A2, but no record is near it.
+
+      5 records by 1 collector: 1 probably wrong, 0 in doubt, 0 with unusable cells.
+      Travel not checked, with no coordinates: A4.
+
       """,
-    CommandResult {
-      exit_code: 1,
-      stdout: """
-        == Marlow ==
-
-        Probably wrong: A2
-          | A2  line 3  1893-07  -3.35, 64.71
-          A2 is 13,828 km from -3.1, -60.0, but the period 1893-04 to 1893-08 allows only 523 km.
-          A2 would fit with coordinates -3.35, -64.71 (minus sign lost).
-              before: A1, 1893-05-01, 521 km away
-              after:  A3, 1893-08-20, 0 km away
-          Nothing rules out date 1894-07 (year off by one) for A2, but no record is near it.
-          Nothing rules out date 1898-07 (digit misread) for A2, but no record is near it.
-          Nothing rules out date 1893-01 (digit misread) for A2, but no record is near it.
-          Nothing rules out date 1892-07 (year off by one) for A2, but no record is near it.
-
-        5 records by 1 collector: 1 probably wrong, 0 in doubt, 0 with unusable cells.
-        Travel not checked, with no coordinates: A4.
-
-        """,
-    },
-  )
+  }
 }
 
 test "a date far from all others isn't suggested for a covered record, or as a repair"
     with scenarios {
-  with_files(() => {
-    rows = ["a,X,1893-05-03,1,0,", "b,X,1893-05-03,0,90,", "c,X,1899-25-03,1,0,"]
-    stdout = run_with_periods(rows, "collector,from,to\nX,1880,1931\n").stdout
-    expect stdout.contains("date 1893-06-03")
-    expect not stdout.contains("date 1898-05-03") and not stdout.contains("date 1899-03-25")
-  })
+  rows = ["a,X,1893-05-03,1,0,", "b,X,1893-05-03,0,90,", "c,X,1899-25-03,1,0,"]
+  periods = "collector,from,to\nX,1880,1931\n"
+  stdout = run(catalog_with(rows), at_600_then_900_km, periods: periods).stdout
+  expect stdout.contains("date 1893-06-03")
+  expect not stdout.contains("date 1898-05-03") and not stdout.contains("date 1899-03-25")
 }
 
 test "a partly covered date is compared by its covered days, and the finding says so"
     with scenarios {
-  expect_with_periods(
-    [
-      "N1,Marlow,1893-05-09,-3.12,-60.02,30",
-      "N2,Marlow,1893-05,-3.28,-60.19,20",
-    ],
+  typed = catalog_with([
+    "N1,Marlow,1893-05-09,-3.12,-60.02,30",
+    "N2,Marlow,1893-05,-3.28,-60.19,20",
+  ])
+  periods = """
+    collector,from,to,latitude,longitude,within_km
+    Marlow,1893-05-01,1893-05-09,-3.12,-60.02,10
+    Marlow,1893-05-10,1893-06,,,
     """
-      collector,from,to,latitude,longitude,within_km
-      Marlow,1893-05-01,1893-05-09,-3.12,-60.02,10
-      Marlow,1893-05-10,1893-06,,,
+  expect run(typed, at_600_then_900_km, periods: periods) == CommandResult {
+    exit_code: 1,
+    stdout: """
+      == Marlow ==
+
+      Either could be wrong: N1 or N2
+        | N1  line 2  1893-05-09  -3.12, -60.02  30
+        | N2  line 3  1893-05     -3.28, -60.19  20
+        By the periods, N2 can only be from 1893-05-10 to 1893-05-31.
+        N1 has a higher field number than N2, but an earlier date.
+        N1 would fit with date 1893-06-09 (Roman month misread).
+            before: N2, 1893-05, field number 20, 25 km away
+            after:  no record
+        Nothing rules out field number 03 (two digits swapped) for N1, but no record is near it.
+        No common slip would make N2 fit.
+
+      2 records by 1 collector: 0 probably wrong, 2 in doubt, 0 with unusable cells.
+
       """,
-    CommandResult {
-      exit_code: 1,
-      stdout: """
-        == Marlow ==
-
-        Either could be wrong: N1 or N2
-          | N1  line 2  1893-05-09  -3.12, -60.02  30
-          | N2  line 3  1893-05     -3.28, -60.19  20
-          By the periods, N2 can only be from 1893-05-10 to 1893-05-31.
-          N1 has a higher field number than N2, but an earlier date.
-          N1 would fit with date 1893-06-09 (Roman month misread).
-              before: N2, 1893-05, field number 20, 25 km away
-              after:  no record
-          Nothing rules out field number 03 (two digits swapped) for N1, but no record is near it.
-          No common slip would make N2 fit.
-
-        2 records by 1 collector: 0 probably wrong, 2 in doubt, 0 with unusable cells.
-
-        """,
-    },
-  )
+  }
 }
 
 test "shortened witnesses are named in the table's order, and a single day once" with scenarios {
-  with_files(() => {
-    rows = ["a,X,1893,1,0,", "b,X,1893-04/1893-05-01,0,1,", "c,X,1893-05-02,0,90,"]
-    result = run_with_periods(rows, "collector,from,to\nX,1893-05-01,1893-05-03\n")
-    expect result.stdout.contains("""
-      Probably wrong: c
-        | c  line 4  1893-05-02          0, 90
-        | b  line 3  1893-04/1893-05-01  0, 1
-        | a  line 2  1893                1, 0
-        By the periods, b can only be from 1893-05-01.
-        By the periods, a can only be from 1893-05-01 to 1893-05-03.
-        c is 9,896 km from b, but their dates allow only 1,200 km.
-        c is 10,007 km from a, but their dates allow only 1,200 km.
-      """)
-  })
+  rows = ["a,X,1893,1,0,", "b,X,1893-04/1893-05-01,0,1,", "c,X,1893-05-02,0,90,"]
+  periods = "collector,from,to\nX,1893-05-01,1893-05-03\n"
+  result = run(catalog_with(rows), at_600_then_900_km, periods: periods)
+  expect result.stdout.contains("""
+    Probably wrong: c
+      | c  line 4  1893-05-02          0, 90
+      | b  line 3  1893-04/1893-05-01  0, 1
+      | a  line 2  1893                1, 0
+      By the periods, b can only be from 1893-05-01.
+      By the periods, a can only be from 1893-05-01 to 1893-05-03.
+      c is 9,896 km from b, but their dates allow only 1,200 km.
+      c is 10,007 km from a, but their dates allow only 1,200 km.
+    """)
 }
 
 test "a shortened date only needs a speed for the days that are left" with scenarios {
-  with_files(() => {
-    write_file("periods", "collector,from,to\nX,1990,1999\nY,1990,2000\n")
-    write_file("catalog", "{header}a,X,1999/2000,1,0,\nb,Y,1999/2000,1,0,\n")
-    expect run_command("catalog --speeds speeds --periods periods").stdout
-      .ends_with("cells.\nTravel not fully checked, with no speed for the date: b.\n")
-  })
-}
-
-const tick_header = "id,collector,date,latitude,longitude,field_number,label_checked"
-
-fn expect_with_ticks(
-  rows: [Str],
-  expected: CommandResult,
-  periods_csv: Str? = none,
-  headings: Str = tick_header,
-) {
-  with_files(() => {
-    write_file("catalog", "{headings}\n{rows.join("\n")}\n")
-    write_file("speeds", "from,to,km_per_day\n,1899,600\n1900,,900\n")
-    if periods_csv is some(text) { write_file("periods", text) }
-    option = if periods_csv is none { "" } else { " --periods periods" }
-    expect run_command("catalog --speeds speeds{option}") == expected
-  })
+  typed = catalog_with(["a,X,1999/2000,1,0,", "b,Y,1999/2000,1,0,"])
+  periods = "collector,from,to\nX,1990,1999\nY,1990,2000\n"
+  expect run(typed, at_100_km, periods: periods).stdout
+    .ends_with("cells.\nTravel not fully checked, with no speed for the date: b.\n")
 }
 
 test "a label_checked cell that isn't yes, no or blank stops the check" with scenarios {
-  expect_with_ticks(
-    [
-      "C102,Edith Marlow,1893-05-02,-3.12,-60.02,102,yes",
-      "C103,Edith Marlow,1893-05-03,-3.28,-60.19,103,later",
-    ],
-    CommandResult {
-      exit_code: 2,
-      stderr: "labelcheck: catalog: line 3: label_checked has to be yes, no or blank\n",
-    },
-  )
+  rows = [
+    "C102,Edith Marlow,1893-05-02,-3.12,-60.02,102,yes",
+    "C103,Edith Marlow,1893-05-03,-3.28,-60.19,103,later",
+  ]
+  expect run(catalog_with(rows, "label_checked"), at_600_then_900_km) == CommandResult {
+    exit_code: 2,
+    stderr: "labelcheck: catalog: line 3: label_checked has to be yes, no or blank\n",
+  }
 }
 
 test "a ticked record's unusable cell is reported and counted, but gets no repairs" with scenarios {
-  expect_with_ticks(
-    [
-      "C1,Edith Marlow,1893-05-24,-3.12,-60.02,1,",
-      "C2,Edith Marlow,1893-25-05,-3.28,-60.19,2,yes",
-      "C3,Edith Marlow,1893-05-26,-3.3,-60.62,3,",
-    ],
-    CommandResult {
-      exit_code: 1,
-      stdout: """
-        == Cells that couldn't be used ==
+  rows = [
+    "C1,Edith Marlow,1893-05-24,-3.12,-60.02,1,",
+    "C2,Edith Marlow,1893-25-05,-3.28,-60.19,2,yes",
+    "C3,Edith Marlow,1893-05-26,-3.3,-60.62,3,",
+  ]
+  expect run(catalog_with(rows, "label_checked"), at_600_then_900_km) == CommandResult {
+    exit_code: 1,
+    stdout: """
+      == Cells that couldn't be used ==
 
-        Needs a look: C2
-          | C2  line 3  1893-25-05  -3.28, -60.19  2
-          The date isn't on the calendar.
+      Needs a look: C2
+        | C2  line 3  1893-25-05  -3.28, -60.19  2
+        The date isn't on the calendar.
 
-        3 records by 1 collector: 0 probably wrong, 0 in doubt, 1 with unusable cells.
-        Not checked, with no date: C2.
+      3 records by 1 collector: 0 probably wrong, 0 in doubt, 1 with unusable cells.
+      Not checked, with no date: C2.
 
-        """,
-    },
-  )
+      """,
+  }
 }
 
 const lifetimes = "collector,from,to\nEdith Marlow,1880,1931\nOtto Berg,1905,1948\n"
 
 test "a ticked record isn't blamed, and its finding and its collector's heading go" with scenarios {
-  expect_with_ticks(
-    [
-      "C102,Edith Marlow,1893-05-02,-3.12,-60.02,102,",
-      "C103,Edith Marlow,1893-05-03,-3.28,60.19,103,yes",
-      "C104,Edith Marlow,1893-05-04,-3.3,-60.62,104,no",
-    ],
-    CommandResult {
-      stdout: """
-        3 records by 1 collector: 0 probably wrong, 0 in doubt, 0 with unusable cells.
-        Checked against the label, so left out: C103.
+  rows = [
+    "C102,Edith Marlow,1893-05-02,-3.12,-60.02,102,",
+    "C103,Edith Marlow,1893-05-03,-3.28,60.19,103,yes",
+    "C104,Edith Marlow,1893-05-04,-3.3,-60.62,104,no",
+  ]
+  expect run(catalog_with(rows, "label_checked"), at_600_then_900_km) == CommandResult {
+    stdout: """
+      3 records by 1 collector: 0 probably wrong, 0 in doubt, 0 with unusable cells.
+      Checked against the label, so left out: C103.
 
-        """,
-    },
-  )
+      """,
+  }
 }
 
 test "a ticked record is still a witness and a neighbor" with scenarios {
-  expect_with_ticks(
-    [
-      "C102,Edith Marlow,1893-05-02,-3.12,-60.02,102,YES",
-      "C103,Edith Marlow,1893-05-03,-3.28,60.19,103,No",
-      "C104,Edith Marlow,1893-05-04,-3.3,-60.62,104,Yes",
-    ],
-    CommandResult {
-      exit_code: 1,
-      stdout: """
-        == Edith Marlow ==
+  rows = [
+    "C102,Edith Marlow,1893-05-02,-3.12,-60.02,102,YES",
+    "C103,Edith Marlow,1893-05-03,-3.28,60.19,103,No",
+    "C104,Edith Marlow,1893-05-04,-3.3,-60.62,104,Yes",
+  ]
+  expect run(catalog_with(rows, "Label checked"), at_600_then_900_km) == CommandResult {
+    exit_code: 1,
+    stdout: """
+      == Edith Marlow ==
 
-        Probably wrong: C103
-          | C103  line 3  1893-05-03  -3.28, 60.19   103
-          | C102  line 2  1893-05-02  -3.12, -60.02  102
-          | C104  line 4  1893-05-04  -3.3, -60.62   104
-          C103 is 13,332 km from C102, but their dates allow only 1,200 km.
-          C103 is 13,396 km from C104, but their dates allow only 1,200 km.
-          C103 would fit with coordinates -3.28, -60.19 (minus sign lost).
-              before: C102, 1893-05-02, field number 102, 25 km away
-              after:  C104, 1893-05-04, field number 104, 47 km away
-          C103 would fit with coordinates 3.28, -60.19 (both signs wrong).
-              before: C102, 1893-05-02, field number 102, 711 km away
-              after:  C104, 1893-05-04, field number 104, 733 km away
+      Probably wrong: C103
+        | C103  line 3  1893-05-03  -3.28, 60.19   103
+        | C102  line 2  1893-05-02  -3.12, -60.02  102
+        | C104  line 4  1893-05-04  -3.3, -60.62   104
+        C103 is 13,332 km from C102, but their dates allow only 1,200 km.
+        C103 is 13,396 km from C104, but their dates allow only 1,200 km.
+        C103 would fit with coordinates -3.28, -60.19 (minus sign lost).
+            before: C102, 1893-05-02, field number 102, 25 km away
+            after:  C104, 1893-05-04, field number 104, 47 km away
+        C103 would fit with coordinates 3.28, -60.19 (both signs wrong).
+            before: C102, 1893-05-02, field number 102, 711 km away
+            after:  C104, 1893-05-04, field number 104, 733 km away
 
-        3 records by 1 collector: 1 probably wrong, 0 in doubt, 0 with unusable cells.
+      3 records by 1 collector: 1 probably wrong, 0 in doubt, 0 with unusable cells.
 
-        """,
-    },
-    headings: "id,collector,date,latitude,longitude,field_number,Label checked",
-  )
+      """,
+  }
 }
 
 test "a shared finding is written for the specimens that are left" with scenarios {
-  expect_with_ticks(
-    [
-      "C102,Edith Marlow,1893-05-02,-3.12,-60.02,102,",
-      "C103,Edith Marlow,1893-05-03,-3.28,60.19,103,yes",
-      "C104,Edith Marlow,1893-05-03,-3.28,60.19,104,",
-      "C105,Edith Marlow,1893-05-03,-3.28,60.19,105,",
-      "C106,Edith Marlow,1893-05-04,-3.3,-60.62,106,",
-    ],
-    CommandResult {
-      exit_code: 1,
-      stdout: """
-        == Edith Marlow ==
+  rows = [
+    "C102,Edith Marlow,1893-05-02,-3.12,-60.02,102,",
+    "C103,Edith Marlow,1893-05-03,-3.28,60.19,103,yes",
+    "C104,Edith Marlow,1893-05-03,-3.28,60.19,104,",
+    "C105,Edith Marlow,1893-05-03,-3.28,60.19,105,",
+    "C106,Edith Marlow,1893-05-04,-3.3,-60.62,106,",
+  ]
+  expect run(catalog_with(rows, "label_checked"), at_600_then_900_km) == CommandResult {
+    exit_code: 1,
+    stdout: """
+      == Edith Marlow ==
 
-        Probably wrong: C104 and C105
-          | C104  line 4  1893-05-03  -3.28, 60.19   104
-          | C105  line 5  1893-05-03  -3.28, 60.19   105
-          | C102  line 2  1893-05-02  -3.12, -60.02  102
-          | C106  line 6  1893-05-04  -3.3, -60.62   106
-          C104 is 13,332 km from C102, but their dates allow only 1,200 km.
-          C104 is 13,396 km from C106, but their dates allow only 1,200 km.
-          C104 and C105 would fit with coordinates -3.28, -60.19 (minus sign lost).
-              before: C102, 1893-05-02, field number 102, 25 km away
-              after:  C106, 1893-05-04, field number 106, 47 km away
-          C104 and C105 would fit with coordinates 3.28, -60.19 (both signs wrong).
-              before: C102, 1893-05-02, field number 102, 711 km away
-              after:  C106, 1893-05-04, field number 106, 733 km away
+      Probably wrong: C104 and C105
+        | C104  line 4  1893-05-03  -3.28, 60.19   104
+        | C105  line 5  1893-05-03  -3.28, 60.19   105
+        | C102  line 2  1893-05-02  -3.12, -60.02  102
+        | C106  line 6  1893-05-04  -3.3, -60.62   106
+        C104 is 13,332 km from C102, but their dates allow only 1,200 km.
+        C104 is 13,396 km from C106, but their dates allow only 1,200 km.
+        C104 and C105 would fit with coordinates -3.28, -60.19 (minus sign lost).
+            before: C102, 1893-05-02, field number 102, 25 km away
+            after:  C106, 1893-05-04, field number 106, 47 km away
+        C104 and C105 would fit with coordinates 3.28, -60.19 (both signs wrong).
+            before: C102, 1893-05-02, field number 102, 711 km away
+            after:  C106, 1893-05-04, field number 106, 733 km away
 
-        5 records by 1 collector: 2 probably wrong, 0 in doubt, 0 with unusable cells.
-        Checked against the label, so left out: C103.
+      5 records by 1 collector: 2 probably wrong, 0 in doubt, 0 with unusable cells.
+      Checked against the label, so left out: C103.
 
-        """,
-    },
-  )
+      """,
+  }
 }
 
 test "a ticked record isn't blamed by the periods either" with scenarios {
-  expect_with_ticks(
-    [
-      "B1,Otto Berg,1921-07-01,59.9,10.7,,",
-      "B2,Otto Berg,1952-07-02,59.9,10.7,,yes",
-      "C1,Edith Marlow,1893-05-02,-3.12,-60.02,,",
-      "C2,Edith Marlow,1993-05-03,-3.28,-60.19,,",
-      "C3,Edith Marlow,1893-05-04,-3.3,-60.62,,",
-    ],
-    CommandResult {
+  rows = [
+    "B1,Otto Berg,1921-07-01,59.9,10.7,,",
+    "B2,Otto Berg,1952-07-02,59.9,10.7,,yes",
+    "C1,Edith Marlow,1893-05-02,-3.12,-60.02,,",
+    "C2,Edith Marlow,1993-05-03,-3.28,-60.19,,",
+    "C3,Edith Marlow,1893-05-04,-3.3,-60.62,,",
+  ]
+  expect run(catalog_with(rows, "label_checked"), at_600_then_900_km, periods: lifetimes)
+    == CommandResult {
       exit_code: 1,
       stdout: """
         == Edith Marlow ==
@@ -1293,232 +1163,212 @@ test "a ticked record isn't blamed by the periods either" with scenarios {
         Checked against the label, so left out: B2.
 
         """,
-    },
-    lifetimes,
-  )
+    }
 }
 
 test "the note on ticks comes first, goes by the catalog's order and names five" with scenarios {
-  expect_with_ticks(
-    [
-      "B1,Otto Berg,1952-07-09,59.9,10.7,,yes",
-      "C1,Edith Marlow,1940-05-02,-3.12,-60.02,,yes",
-      "B2,Otto Berg,1921-07-01,59.9,10.7,,yes",
-      "B3,Otto Berg,1952-07-02,59.9,10.7,,yes",
-      "B4,Otto Berg,1952-07-02,59.9,10.7,,yes",
-      "C2,Edith Marlow,1935,-3.12,-60.02,,yes",
-      "B5,Otto Berg,1952-07-03,59.9,10.7,,yes",
-      "B6,Otto Berg,1901,59.9,10.7,,yes",
-      "U1,,1910-06-01,48.2,16.4,,yes",
-    ],
-    CommandResult {
+  rows = [
+    "B1,Otto Berg,1952-07-09,59.9,10.7,,yes",
+    "C1,Edith Marlow,1940-05-02,-3.12,-60.02,,yes",
+    "B2,Otto Berg,1921-07-01,59.9,10.7,,yes",
+    "B3,Otto Berg,1952-07-02,59.9,10.7,,yes",
+    "B4,Otto Berg,1952-07-02,59.9,10.7,,yes",
+    "C2,Edith Marlow,1935,-3.12,-60.02,,yes",
+    "B5,Otto Berg,1952-07-03,59.9,10.7,,yes",
+    "B6,Otto Berg,1901,59.9,10.7,,yes",
+    "U1,,1910-06-01,48.2,16.4,,yes",
+  ]
+  expect run(catalog_with(rows, "label_checked"), at_600_then_900_km, periods: lifetimes)
+    == CommandResult {
       stdout: """
         9 records by 2 collectors: 0 probably wrong, 0 in doubt, 0 with unusable cells.
         Checked against the label, so left out: B1, C1, B3, B4, C2 and 2 more.
         Not checked, with no collector: U1.
 
         """,
-    },
-    lifetimes,
-  )
+    }
 }
 
 test "when one of two in doubt is ticked, both are shown, and the other gets the advice"
     with scenarios {
-  expect_with_ticks(
-    [
-      "a,X,1893-05-03,1,0,,yes",
-      "b,X,1893-05-03,0,90,,",
-    ],
-    CommandResult {
-      exit_code: 1,
-      stdout: """
-        == X ==
+  rows = [
+    "a,X,1893-05-03,1,0,,yes",
+    "b,X,1893-05-03,0,90,,",
+  ]
+  expect run(catalog_with(rows, "label_checked"), at_600_then_900_km) == CommandResult {
+    exit_code: 1,
+    stdout: """
+      == X ==
 
-        Either could be wrong: b or a
-          | b  line 3  1893-05-03  0, 90
-          | a  line 2  1893-05-03  1, 0
-          b is 10,007 km from a, but their dates allow only 600 km.
-          Nothing rules out date 1893-03-05 (day and month swapped) for b, but no record is near it.
-          Nothing rules out date 1893-04-03 (Roman month misread) for b, but no record is near it.
-          Nothing rules out date 1893-06-03 (Roman month misread) for b, but no record is near it.
-          Nothing rules out date 1893-05-30 (two digits swapped) for b, but no record is near it.
+      Either could be wrong: b or a
+        | b  line 3  1893-05-03  0, 90
+        | a  line 2  1893-05-03  1, 0
+        b is 10,007 km from a, but their dates allow only 600 km.
+        Nothing rules out date 1893-03-05 (day and month swapped) for b, but no record is near it.
+        Nothing rules out date 1893-04-03 (Roman month misread) for b, but no record is near it.
+        Nothing rules out date 1893-06-03 (Roman month misread) for b, but no record is near it.
+        Nothing rules out date 1893-05-30 (two digits swapped) for b, but no record is near it.
 
-        2 records by 1 collector: 0 probably wrong, 1 in doubt, 0 with unusable cells.
-        Checked against the label, so left out: a.
+      2 records by 1 collector: 0 probably wrong, 1 in doubt, 0 with unusable cells.
+      Checked against the label, so left out: a.
 
-        """,
-    },
-  )
+      """,
+  }
 }
 
 test "when both are ticked, they're still shown, but not counted" with scenarios {
-  expect_with_ticks(
-    [
-      "a,X,1893-05-03,1,0,,yes",
-      "b,X,1893-05-03,0,90,,yes",
-    ],
-    CommandResult {
-      stdout: """
-        == X ==
+  rows = [
+    "a,X,1893-05-03,1,0,,yes",
+    "b,X,1893-05-03,0,90,,yes",
+  ]
+  expect run(catalog_with(rows, "label_checked"), at_600_then_900_km) == CommandResult {
+    stdout: """
+      == X ==
 
-        Either could be wrong: a or b
-          | a  line 2  1893-05-03  1, 0
-          | b  line 3  1893-05-03  0, 90
-          a is 10,007 km from b, but their dates allow only 600 km.
+      Either could be wrong: a or b
+        | a  line 2  1893-05-03  1, 0
+        | b  line 3  1893-05-03  0, 90
+        a is 10,007 km from b, but their dates allow only 600 km.
 
-        2 records by 1 collector: 0 probably wrong, 0 in doubt, 0 with unusable cells.
-        Checked against the label, so left out: a and b.
+      2 records by 1 collector: 0 probably wrong, 0 in doubt, 0 with unusable cells.
+      Checked against the label, so left out: a and b.
 
-        """,
-    },
-  )
+      """,
+  }
 }
 
 test "ticking a partial date doesn't clear the records that squeeze it out" with scenarios {
-  expect_with_ticks(
-    [
-      "a,X,1893-05-03,1,0,1,yes",
-      "b,X,1893-05,0,60,2,yes",
-      "c,X,1893-05-20,1,0,3,",
-    ],
-    CommandResult {
-      exit_code: 1,
-      stdout: """
-        == X ==
+  rows = [
+    "a,X,1893-05-03,1,0,1,yes",
+    "b,X,1893-05,0,60,2,yes",
+    "c,X,1893-05-20,1,0,3,",
+  ]
+  expect run(catalog_with(rows, "label_checked"), at_600_then_900_km) == CommandResult {
+    exit_code: 1,
+    stdout: """
+      == X ==
 
-        Any of these could be wrong: b, a or c
-          | b  line 3  1893-05     0, 60  2
-          | a  line 2  1893-05-03  1, 0   1
-          | c  line 4  1893-05-20  1, 0   3
-          If it's from 1893-05-01 to 1893-05-13, b is 6,672 km from a, but their dates allow only 6,600 km.
-          If it's from 1893-05-10 to 1893-05-31, b is 6,672 km from c, but their dates and field numbers allow only 6,600 km.
+      Any of these could be wrong: b, a or c
+        | b  line 3  1893-05     0, 60  2
+        | a  line 2  1893-05-03  1, 0   1
+        | c  line 4  1893-05-20  1, 0   3
+        If it's from 1893-05-01 to 1893-05-13, b is 6,672 km from a, but their dates allow only 6,600 km.
+        If it's from 1893-05-10 to 1893-05-31, b is 6,672 km from c, but their dates and field numbers allow only 6,600 km.
 
-        3 records by 1 collector: 0 probably wrong, 1 in doubt, 0 with unusable cells.
-        Checked against the label, so left out: a and b.
+      3 records by 1 collector: 0 probably wrong, 1 in doubt, 0 with unusable cells.
+      Checked against the label, so left out: a and b.
 
-        """,
-    },
-  )
+      """,
+  }
 }
 
 test "that finding goes when they're all ticked, since any two of them could be right"
     with scenarios {
-  expect_with_ticks(
-    [
-      "a,X,1893-05-03,1,0,1,yes",
-      "b,X,1893-05,0,60,2,yes",
-      "c,X,1893-05-20,1,0,3,yes",
-    ],
-    CommandResult {
-      stdout: """
-        3 records by 1 collector: 0 probably wrong, 0 in doubt, 0 with unusable cells.
-        Checked against the label, so left out: a, b and c.
+  rows = [
+    "a,X,1893-05-03,1,0,1,yes",
+    "b,X,1893-05,0,60,2,yes",
+    "c,X,1893-05-20,1,0,3,yes",
+  ]
+  expect run(catalog_with(rows, "label_checked"), at_600_then_900_km) == CommandResult {
+    stdout: """
+      3 records by 1 collector: 0 probably wrong, 0 in doubt, 0 with unusable cells.
+      Checked against the label, so left out: a, b and c.
 
-        """,
-    },
-  )
+      """,
+  }
 }
 
 test "specimens that are squeezed out together are written for those that are left" with scenarios {
-  expect_with_ticks(
-    [
-      "a,X,1893-05-03,0.1,0,1,",
-      "b1,X,1893-05,0,60,2,yes",
-      "b2,X,1893-05,0,60,2,",
-      "c,X,1893-05-20,0.1,0,3,",
-    ],
-    CommandResult {
-      exit_code: 1,
-      stdout: """
-        == X ==
+  rows = [
+    "a,X,1893-05-03,0.1,0,1,",
+    "b1,X,1893-05,0,60,2,yes",
+    "b2,X,1893-05,0,60,2,",
+    "c,X,1893-05-20,0.1,0,3,",
+  ]
+  expect run(catalog_with(rows, "label_checked"), at_600_then_900_km) == CommandResult {
+    exit_code: 1,
+    stdout: """
+      == X ==
 
-        Any of these could be wrong: b2, a or c
-          | b2  line 4  1893-05     0, 60   2
-          | a   line 2  1893-05-03  0.1, 0  1
-          | c   line 5  1893-05-20  0.1, 0  3
-          If it's from 1893-05-01 to 1893-05-13, b2 is 6,671 km from a, but their dates allow only 6,600 km.
-          If it's from 1893-05-10 to 1893-05-31, b2 is 6,671 km from c, but their dates and field numbers allow only 6,600 km.
-          b2 would fit with coordinates 0, 6 (decimal point misplaced).
-              before: a, 1893-05-03, field number 1, 667 km away
-              after:  c, 1893-05-20, field number 3, 667 km away
+      Any of these could be wrong: b2, a or c
+        | b2  line 4  1893-05     0, 60   2
+        | a   line 2  1893-05-03  0.1, 0  1
+        | c   line 5  1893-05-20  0.1, 0  3
+        If it's from 1893-05-01 to 1893-05-13, b2 is 6,671 km from a, but their dates allow only 6,600 km.
+        If it's from 1893-05-10 to 1893-05-31, b2 is 6,671 km from c, but their dates and field numbers allow only 6,600 km.
+        b2 would fit with coordinates 0, 6 (decimal point misplaced).
+            before: a, 1893-05-03, field number 1, 667 km away
+            after:  c, 1893-05-20, field number 3, 667 km away
 
-        4 records by 1 collector: 0 probably wrong, 3 in doubt, 0 with unusable cells.
-        Checked against the label, so left out: b1.
+      4 records by 1 collector: 0 probably wrong, 3 in doubt, 0 with unusable cells.
+      Checked against the label, so left out: b1.
 
-        """,
-    },
-  )
+      """,
+  }
 }
 
 test "records at 0, 0 have no coordinates, and get no sound one blamed" with scenarios {
-  expect_run(
+  typed = """
+    {headings}
+    A,Marlow,1893-05-01,0,0,1
+    B,Marlow,1893-05-02,0.0,0.000,2
+    C,Marlow,1893-05-03,-3.1,-60,3
+    D,Marlow,1893-05-04,-0,0,4
     """
-      {header.trim()}
-      A,Marlow,1893-05-01,0,0,1
-      B,Marlow,1893-05-02,0.0,0.000,2
-      C,Marlow,1893-05-03,-3.1,-60,3
-      D,Marlow,1893-05-04,-0,0,4
-      """,
-    CommandResult {
-      stdout: """
-        4 records by 1 collector: 0 probably wrong, 0 in doubt, 0 with unusable cells.
-        Travel not checked, with no coordinates: A, B and D.
+  expect run(typed, from_1850_to_1929) == CommandResult {
+    stdout: """
+      4 records by 1 collector: 0 probably wrong, 0 in doubt, 0 with unusable cells.
+      Travel not checked, with no coordinates: A, B and D.
 
-        """,
-    },
-  )
+      """,
+  }
 }
 
 test "they're in any area, and are shown as typed, but one zero is a coordinate" with scenarios {
-  expect_with_periods(
-    [
-      "A,Marlow,1893-05-01,-3.1,-60,11",
-      "B,Marlow,1893-05-02,0,0,12",
-      "C,Marlow,1894-05-03,0,0,13",
-      "D,Marlow,1893-05-04,-3.1,-60,14",
-      "E,Marlow,1893-05-05,-3.1,-60,15",
-      "F,Marlow,1893-05-06,0,-60,16",
-    ],
-    "collector,from,to,latitude,longitude,within_km\nMarlow,1893,1894,-3.1,-60,500\n",
-    CommandResult {
-      exit_code: 1,
-      stdout: """
-        == Marlow ==
+  typed = catalog_with([
+    "A,Marlow,1893-05-01,-3.1,-60,11",
+    "B,Marlow,1893-05-02,0,0,12",
+    "C,Marlow,1894-05-03,0,0,13",
+    "D,Marlow,1893-05-04,-3.1,-60,14",
+    "E,Marlow,1893-05-05,-3.1,-60,15",
+    "F,Marlow,1893-05-06,0,-60,16",
+  ])
+  periods = "collector,from,to,latitude,longitude,within_km\nMarlow,1893,1894,-3.1,-60,500\n"
+  expect run(typed, at_600_then_900_km, periods: periods) == CommandResult {
+    exit_code: 1,
+    stdout: """
+      == Marlow ==
 
-        Probably wrong: C
-          | C  line 4  1894-05-03  0, 0       13
-          | F  line 7  1893-05-06  0, -60     16
-          | E  line 6  1893-05-05  -3.1, -60  15
-          C has a lower field number than F, but a later date.
-          C has a lower field number than E, but a later date.
-          C would fit with date 1893-05-03 (year off by one).
-              before: B, 1893-05-02, field number 12
-              after:  D, 1893-05-04, field number 14
-          C would fit with field number 18 (digit misread).
-              before: F, 1893-05-06, field number 16
-              after:  no record
-          Nothing rules out field number 31 (two digits swapped) for C, but no record is near it.
-          Nothing rules out field number 73 (digit misread) for C, but no record is near it.
+      Probably wrong: C
+        | C  line 4  1894-05-03  0, 0       13
+        | F  line 7  1893-05-06  0, -60     16
+        | E  line 6  1893-05-05  -3.1, -60  15
+        C has a lower field number than F, but a later date.
+        C has a lower field number than E, but a later date.
+        C would fit with date 1893-05-03 (year off by one).
+            before: B, 1893-05-02, field number 12
+            after:  D, 1893-05-04, field number 14
+        C would fit with field number 18 (digit misread).
+            before: F, 1893-05-06, field number 16
+            after:  no record
+        Nothing rules out field number 31 (two digits swapped) for C, but no record is near it.
+        Nothing rules out field number 73 (digit misread) for C, but no record is near it.
 
-        6 records by 1 collector: 1 probably wrong, 0 in doubt, 0 with unusable cells.
-        Travel not checked, with no coordinates: B and C.
+      6 records by 1 collector: 1 probably wrong, 0 in doubt, 0 with unusable cells.
+      Travel not checked, with no coordinates: B and C.
 
-        """,
-    },
-  )
+      """,
+  }
 }
 
 test "an area can still be around 0, 0" with scenarios {
-  with_files(() => {
-    periods_csv = "collector,from,to,latitude,longitude,within_km\nX,1893,1893,0,0,500\n"
-    result = run_with_periods(["a,X,1893,0,10,"], periods_csv)
-    expect result.stdout.contains("\n  a is 1,111 km from 0, 0, but the period 1893 to 1893 allows")
-  })
+  periods = "collector,from,to,latitude,longitude,within_km\nX,1893,1893,0,0,500\n"
+  result = run(catalog_with(["a,X,1893,0,10,"]), at_600_then_900_km, periods: periods)
+  expect result.stdout.contains("\n  a is 1,111 km from 0, 0, but the period 1893 to 1893 allows")
 }
 
 test "a restart that the guess misses gets a hint about the series column" with scenarios {
-  var typed = Text(header)
+  var typed = "{headings}\n"
   for n in 1..=14 {
     typed.add("A{n},Marlow,1893-05-{n.zero_pad(2)},-3.1,-60,{n}\n")
   }
@@ -1527,7 +1377,7 @@ test "a restart that the guess misses gets a hint about the series column" with 
     typed.add("B{n},Marlow,1894-05-{n.ceil_div(6).zero_pad(2)},-3.1,-60,{n}\n")
   }
 
-  expect_run(typed, CommandResult {
+  expect run(typed, from_1850_to_1929) == CommandResult {
     exit_code: 1,
     stdout: """
       == Marlow ==
@@ -1586,11 +1436,11 @@ test "a restart that the guess misses gets a hint about the series column" with 
       134 records by 1 collector: 11 probably wrong, 4 in doubt, 0 with unusable cells.
 
       """,
-  })
+  }
 }
 
 test "ten records get no hint, and nor do eleven whose reasons are about travel" with scenarios {
-  var typed = Text(header)
+  var typed = "{headings}\n"
   for n in 1..=16 {
     date: Text = if n <= 2 {
       "1893-05-01"
@@ -1615,7 +1465,7 @@ test "ten records get no hint, and nor do eleven whose reasons are about travel"
     typed.add("B{n},Otto Berg,1911-08-{day},-1.3,{east},{n}\n")
   }
 
-  expect_run(typed, CommandResult {
+  expect run(typed, from_1850_to_1929) == CommandResult {
     exit_code: 1,
     stdout: """
       == Marlow ==
@@ -1703,7 +1553,7 @@ test "ten records get no hint, and nor do eleven whose reasons are about travel"
       31 records by 2 collectors: 21 probably wrong, 0 in doubt, 0 with unusable cells.
 
       """,
-  })
+  }
 }
 
 fn month_of(number: Int, years_off: Int = 0) -> Text {
@@ -1713,7 +1563,7 @@ fn month_of(number: Int, years_off: Int = 0) -> Text {
 fn longitude_of(number: Int) -> Text { "-{60 + number / 100}.{(number % 100).zero_pad(2)}" }
 
 test "scattered wrong years aren't taken for a restart if the dates are months" with scenarios {
-  var typed = Text(header)
+  var typed = "{headings}\n"
   for n in 1..=120 {
     typed.add("R{n},Marlow,{month_of(n, Int(n % 9 == 0 and n < 100))},-3.1,{longitude_of(n)},{n}\n")
   }
@@ -1746,121 +1596,110 @@ test "scattered wrong years aren't taken for a restart if the dates are months" 
   }
 
   stdout.add("120 records by 1 collector: 11 probably wrong, 0 in doubt, 0 with unusable cells.\n")
-  expect_run(typed, CommandResult { exit_code: 1, stdout })
+  expect run(typed, from_1850_to_1929) == CommandResult { exit_code: 1, stdout }
 }
 
 test "a ticked range that puts others in doubt gives its reasons" with scenarios {
-  expect_with_ticks(
-    [
-      "A,Marlow,1893-05-02,0,10,,",
-      "B,Marlow,1893-05-09,0,10,,",
-      "M,Marlow,1893-05-01/1893-05-10,0,40,,yes",
-    ],
-    CommandResult {
-      exit_code: 1,
-      stdout: """
-        == Marlow ==
+  rows = [
+    "A,Marlow,1893-05-02,0,10,,",
+    "B,Marlow,1893-05-09,0,10,,",
+    "M,Marlow,1893-05-01/1893-05-10,0,40,,yes",
+  ]
+  expect run(catalog_with(rows, "label_checked"), at_600_then_900_km) == CommandResult {
+    exit_code: 1,
+    stdout: """
+      == Marlow ==
 
-        Any of these could be wrong: M, A or B
-          | M  line 4  1893-05-01/1893-05-10  0, 40
-          | A  line 2  1893-05-02             0, 10
-          | B  line 3  1893-05-09             0, 10
-          If it's from 1893-05-01 to 1893-05-06, M is 3,335 km from A, but their dates allow only 3,000 km.
-          If it's from 1893-05-05 to 1893-05-10, M is 3,335 km from B, but their dates allow only 3,000 km.
+      Any of these could be wrong: M, A or B
+        | M  line 4  1893-05-01/1893-05-10  0, 40
+        | A  line 2  1893-05-02             0, 10
+        | B  line 3  1893-05-09             0, 10
+        If it's from 1893-05-01 to 1893-05-06, M is 3,335 km from A, but their dates allow only 3,000 km.
+        If it's from 1893-05-05 to 1893-05-10, M is 3,335 km from B, but their dates allow only 3,000 km.
 
-        3 records by 1 collector: 0 probably wrong, 2 in doubt, 0 with unusable cells.
-        Checked against the label, so left out: M.
+      3 records by 1 collector: 0 probably wrong, 2 in doubt, 0 with unusable cells.
+      Checked against the label, so left out: M.
 
-        """,
-    },
-  )
+      """,
+  }
 }
 
 test "two ticked records that clash get one reason, and no advice" with scenarios {
-  expect_with_ticks(
-    ["A,Otto Berg,1911-08-14,59.9,17.6,,yes", "B,Otto Berg,1911-08-14,-1.3,36.8,,yes"],
-    CommandResult {
-      stdout: """
-        == Otto Berg ==
+  rows = ["A,Otto Berg,1911-08-14,59.9,17.6,,yes", "B,Otto Berg,1911-08-14,-1.3,36.8,,yes"]
+  expect run(catalog_with(rows, "label_checked"), at_600_then_900_km) == CommandResult {
+    stdout: """
+      == Otto Berg ==
 
-        Either could be wrong: A or B
-          | A  line 2  1911-08-14  59.9, 17.6
-          | B  line 3  1911-08-14  -1.3, 36.8
-          A is 7,006 km from B, but their dates allow only 900 km.
+      Either could be wrong: A or B
+        | A  line 2  1911-08-14  59.9, 17.6
+        | B  line 3  1911-08-14  -1.3, 36.8
+        A is 7,006 km from B, but their dates allow only 900 km.
 
-        2 records by 1 collector: 0 probably wrong, 0 in doubt, 0 with unusable cells.
-        Checked against the label, so left out: A and B.
+      2 records by 1 collector: 0 probably wrong, 0 in doubt, 0 with unusable cells.
+      Checked against the label, so left out: A and B.
 
-        """,
-    },
-  )
+      """,
+  }
 }
 
 test "a ticked record gives no reason if the other's explains them both" with scenarios {
-  expect_with_ticks(
-    ["A,Otto Berg,1911-08-14,59.9,17.6,,yes", "B,Otto Berg,1911-08-14,-1.3,36.8,,"],
-    CommandResult {
-      exit_code: 1,
-      stdout: """
-        == Otto Berg ==
+  rows = ["A,Otto Berg,1911-08-14,59.9,17.6,,yes", "B,Otto Berg,1911-08-14,-1.3,36.8,,"]
+  expect run(catalog_with(rows, "label_checked"), at_600_then_900_km) == CommandResult {
+    exit_code: 1,
+    stdout: """
+      == Otto Berg ==
 
-        Either could be wrong: B or A
-          | B  line 3  1911-08-14  -1.3, 36.8
-          | A  line 2  1911-08-14  59.9, 17.6
-          B is 7,006 km from A, but their dates allow only 900 km.
-          Nothing rules out date 1911-07-14 (Roman month misread) for B, but no record is near it.
-          Nothing rules out date 1911-03-14 (digit misread) for B, but no record is near it.
+      Either could be wrong: B or A
+        | B  line 3  1911-08-14  -1.3, 36.8
+        | A  line 2  1911-08-14  59.9, 17.6
+        B is 7,006 km from A, but their dates allow only 900 km.
+        Nothing rules out date 1911-07-14 (Roman month misread) for B, but no record is near it.
+        Nothing rules out date 1911-03-14 (digit misread) for B, but no record is near it.
 
-        2 records by 1 collector: 0 probably wrong, 1 in doubt, 0 with unusable cells.
-        Checked against the label, so left out: A.
+      2 records by 1 collector: 0 probably wrong, 1 in doubt, 0 with unusable cells.
+      Checked against the label, so left out: A.
 
-        """,
-    },
-  )
+      """,
+  }
 }
 
 test "a ticked record's reasons come last, and a lot shares them" with scenarios {
-  expect_with_ticks(
-    [
-      "a1,X,1893-05-03,1,0,,yes",
-      "a2,X,1893-05-03,1,0,,yes",
-      "a3,X,1893-05-03,1,0,,yes",
-      "b,X,1893-05-03,0,90,,",
-    ],
-    CommandResult {
-      exit_code: 1,
-      stdout: """
-        == X ==
+  rows = [
+    "a1,X,1893-05-03,1,0,,yes",
+    "a2,X,1893-05-03,1,0,,yes",
+    "a3,X,1893-05-03,1,0,,yes",
+    "b,X,1893-05-03,0,90,,",
+  ]
+  expect run(catalog_with(rows, "label_checked"), at_600_then_900_km) == CommandResult {
+    exit_code: 1,
+    stdout: """
+      == X ==
 
-        Any of these could be wrong: b, a1, a2 or a3
-          | b   line 5  1893-05-03  0, 90
-          | a1  line 2  1893-05-03  1, 0
-          | a2  line 3  1893-05-03  1, 0
-          | a3  line 4  1893-05-03  1, 0
-          b is 10,007 km from a1, but their dates allow only 600 km.
-          a2 is 10,007 km from b, but their dates allow only 600 km.
-          Nothing rules out date 1893-03-05 (day and month swapped) for b, but no record is near it.
-          Nothing rules out date 1893-04-03 (Roman month misread) for b, but no record is near it.
-          Nothing rules out date 1893-06-03 (Roman month misread) for b, but no record is near it.
-          Nothing rules out date 1893-05-30 (two digits swapped) for b, but no record is near it.
+      Any of these could be wrong: b, a1, a2 or a3
+        | b   line 5  1893-05-03  0, 90
+        | a1  line 2  1893-05-03  1, 0
+        | a2  line 3  1893-05-03  1, 0
+        | a3  line 4  1893-05-03  1, 0
+        b is 10,007 km from a1, but their dates allow only 600 km.
+        a2 is 10,007 km from b, but their dates allow only 600 km.
+        Nothing rules out date 1893-03-05 (day and month swapped) for b, but no record is near it.
+        Nothing rules out date 1893-04-03 (Roman month misread) for b, but no record is near it.
+        Nothing rules out date 1893-06-03 (Roman month misread) for b, but no record is near it.
+        Nothing rules out date 1893-05-30 (two digits swapped) for b, but no record is near it.
 
-        4 records by 1 collector: 0 probably wrong, 1 in doubt, 0 with unusable cells.
-        Checked against the label, so left out: a1, a2 and a3.
+      4 records by 1 collector: 0 probably wrong, 1 in doubt, 0 with unusable cells.
+      Checked against the label, so left out: a1, a2 and a3.
 
-        """,
-    },
-  )
+      """,
+  }
 }
 
 test "a ticked specimen is named in a reason even if the rest of its lot is unticked"
     with scenarios {
-  with_files(() => {
-    rows = "a,X,1893-05-03,1,0,,\nb1,X,1893-05-03,0,90,,\nb2,X,1893-05-03,0,90,,yes\n"
-    write_file("catalog", "{tick_header}\n{rows}")
-    expect run_command("catalog --speeds speeds").stdout.contains("""
-        | b2  line 4  1893-05-03  0, 90
-        a is 10,007 km from b1, but their dates allow only 100 km.
-        b2 is 10,007 km from a, but their dates allow only 100 km.
-      """)
-  })
+  rows = ["a,X,1893-05-03,1,0,,", "b1,X,1893-05-03,0,90,,", "b2,X,1893-05-03,0,90,,yes"]
+  expect run(catalog_with(rows, "label_checked"), at_100_km).stdout.contains("""
+      | b2  line 4  1893-05-03  0, 90
+      a is 10,007 km from b1, but their dates allow only 100 km.
+      b2 is 10,007 km from a, but their dates allow only 100 km.
+    """)
 }
