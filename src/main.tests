@@ -1,6 +1,6 @@
 // The command line and README.md's example. The tests in command/ have the report, by topic.
 import server/scenarios { CommandResult }
-import ./command/runner { at_100_km, run, run_line }
+import ./command/runner { at_100_km, catalog_with, run, run_line }
 
 test "a file that can't be used stops the check" with scenarios {
   files = [("speeds", at_100_km), ("aliases", "alias,collector\nA.O.,Ada Orr\n")]
@@ -12,6 +12,14 @@ test "a file that can't be used stops the check" with scenarios {
   }
 
   expect run_line("catalog", files).exit_code == 2
+}
+
+test "so do eras that overlap" with scenarios {
+  typed = catalog_with(["E1,Marlow,1893-05-01,-3,-60,1"])
+  expect run(typed, "from,to,km_per_day\n,1900,600\n1900,,900\n") == CommandResult {
+    exit_code: 2,
+    stderr: "labelcheck: speeds: line 3: these years overlap another row's\n",
+  }
 }
 
 const sample_catalog: [u8] = embed "../examples/catalog.csv"

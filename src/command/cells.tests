@@ -129,3 +129,90 @@ test "an area can still be around 0, 0" with scenarios {
   result = run(catalog_with(["a,X,1893,0,10,"]), at_600_then_900_km, periods: periods)
   expect result.stdout.contains("\n  a is 1,111 km from 0, 0, but the period 1893 to 1893 allows")
 }
+
+test "a Darwin Core export with semicolons and decimal commas is read" with scenarios {
+  typed = """
+    id;catalogNumber;recordedBy;eventDate;decimalLatitude;decimalLongitude;recordNumber;locality
+    71;B1;Otto Berg;1911-08-13;59,86;17,64;;Uppsala
+    72;B2;Otto Berg;14.viii.1911;17,64;59,86;;Uppsala
+    73;B3;Otto Berg;1911-08-15;59,33;18,07;;Stockholm
+
+    """
+  expect run(typed, at_600_then_900_km) == CommandResult {
+    exit_code: 1,
+    stdout: """
+      == Otto Berg ==
+
+      Probably wrong: B2
+        | B2  line 3  14.viii.1911  17,64, 59,86    Uppsala
+        | B1  line 2  1911-08-13    59,86, 17,64    Uppsala
+        | B3  line 4  1911-08-15    59,33, 18,07    Stockholm
+        B2 is 5,775 km from B1, but their dates allow only 1,800 km.
+        B2 is 5,721 km from B3, but their dates allow only 1,800 km.
+        B2 would fit with coordinates 59.86, 17.64 (latitude and longitude swapped).
+            before: B1, 1911-08-13, 0 km away
+            after:  B3, 1911-08-15, 63 km away
+        Nothing rules out date 1911-07-14 (Roman month misread) for B2, but no record is near it.
+        Nothing rules out date 1911-03-14 (digit misread) for B2, but no record is near it.
+
+      3 records by 1 collector: 1 probably wrong, 0 in doubt, 0 with unusable cells.
+      Column not read: id, since catalogNumber was read in its place.
+
+      """,
+  }
+}
+
+test "each unusable cell is named, and a record with no id goes by its line" with scenarios {
+  typed = """
+    id,collector,date,latitude,longitude,field_number
+    U1,Marlow,1893-05-01,5,120,1
+    ,Marlow,3.5.1893,3.1S,60W,lost
+    U3,Marlow,1893-05-02,120.5,5,s.n.
+    U4,Marlow,1893-05-03,5,120.5,4
+
+    """
+  expect run(typed, at_600_then_900_km) == CommandResult {
+    exit_code: 1,
+    stdout: """
+      == Cells that couldn't be used ==
+
+      Needs a look: line 3
+        |   line 3  3.5.1893  3.1S, 60W  lost
+        The date can't be read.
+        The coordinates can't be read.
+        The field number can't be read.
+
+      Needs a look: U3
+        | U3  line 4  1893-05-02  120.5, 5  s.n.
+        The coordinates aren't on the globe.
+        U3 would fit with coordinates 5, 120.5 (latitude and longitude swapped).
+            before: U1, 1893-05-01, field number 1, 55 km away
+            after:  U4, 1893-05-03, field number 4, 0 km away
+
+      4 records by 1 collector: 0 probably wrong, 0 in doubt, 2 with unusable cells.
+      Not checked, with no date: line 3.
+      Travel not checked, with no coordinates: U3.
+
+      """,
+  }
+}
+
+test "zeros fill a cell when the rows and columns are chosen" with scenarios {
+  typed = """
+    id,collector,date,latitude,longitude,field_number,decimalLatitude,decimalLongitude
+    Z1,Marlow,1893-05-01,0,0,,-3,-60
+    Z2,Marlow,1893-05-02,0,0,,-3,-60
+    ,,,0,0,,,
+
+    """
+  expect run(typed, at_600_then_900_km) == CommandResult {
+    stdout: """
+      3 records by 1 collector: 0 probably wrong, 0 in doubt, 0 with unusable cells.
+      Not checked, with no collector: line 4.
+      Travel not checked, with no coordinates: Z1 and Z2.
+      Column not read: decimalLatitude, since latitude was read in its place.
+      Column not read: decimalLongitude, since longitude was read in its place.
+
+      """,
+  }
+}

@@ -1,6 +1,6 @@
 // The corrections that the command prints, in their order and with their neighbors.
 import server/scenarios { CommandResult }
-import ./runner { at_100_km, catalog_with, from_1850_to_1929, run }
+import ./runner { at_100_km, at_600_then_900_km, catalog_with, from_1850_to_1929, run }
 
 test "specimens that need one value for different slips are each told their own" with scenarios {
   typed = catalog_with(["a,X,1923-05-25,,,11", "b,X,1923-05-25,,,7", "c,X,1923-05-26,,,1"])
@@ -277,6 +277,47 @@ test "specimens that are blamed together don't share a side that's empty for onl
             after:  e, 1893-01-17, field number 24, 144 km away
 
       6 records by 1 collector: 2 probably wrong, 0 in doubt, 0 with unusable cells.
+
+      """,
+  }
+}
+
+test "a number is corrected within its series, and keeps its prefix and its letter" with scenarios {
+  typed = """
+    id,collector,date,latitude,longitude,field_number,series
+    S1,Marlow,1893-05-01,-3,-60,HB-11,1893
+    S2,Marlow,1893-05-02,-3,-60,HB-122a,1893
+    S3,Marlow,1893-05-03,-3,-60,hb 13,1893
+    S4,Marlow,1893-05-04,-3,-60,HB-14,1893
+    S5,Marlow,1894-05-01,-3,-60,HB-1,1894
+    S6,Marlow,1894-05-02,-3,-60,HB-2,1894
+
+    """
+  expect run(typed, at_600_then_900_km) == CommandResult {
+    exit_code: 1,
+    stdout: """
+      == Marlow ==
+
+      Probably wrong: S2
+        | S2  line 3  1893-05-02  -3, -60  HB-122a
+        | S3  line 4  1893-05-03  -3, -60  hb 13
+        | S4  line 5  1893-05-04  -3, -60  HB-14
+        S2 has a higher field number than S3, but an earlier date.
+        S2 has a higher field number than S4, but an earlier date.
+        S2 would fit with date 1894-05-02 (year off by one).
+            before: S6, 1894-05-02, field number HB-2, 0 km away
+            after:  no record
+        S2 would fit with date 1893-06-02 (Roman month misread).
+            before: S4, 1893-05-04, field number HB-14, 0 km away
+            after:  S5, 1894-05-01, field number HB-1, 0 km away
+        S2 would fit with date 1893-05-20 (two digits swapped).
+            before: S4, 1893-05-04, field number HB-14, 0 km away
+            after:  S5, 1894-05-01, field number HB-1, 0 km away
+        S2 would fit with field number HB-12a (digit typed twice).
+            before: S1, 1893-05-01, field number HB-11, 0 km away
+            after:  S3, 1893-05-03, field number hb 13, 0 km away
+
+      6 records by 1 collector: 1 probably wrong, 0 in doubt, 0 with unusable cells.
 
       """,
   }

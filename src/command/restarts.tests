@@ -330,3 +330,44 @@ test "ten records get no hint, and nor do eleven whose reasons are about travel"
       """,
   }
 }
+
+test "after a restart, travel is still checked, and an odd prefix gets no note" with scenarios {
+  var typed = "{headings}\n"
+  for n in 1..=30 {
+    typed.add("A{n},Marlow,1892-05-{n.zero_pad(2)},-3.1,-60,{100 + n}\n")
+  }
+
+  for n in 1..=14 {
+    typed.add("B{n},Marlow,1893-05-{n.zero_pad(2)},-3.1,-60,{n}\n")
+  }
+
+  typed.add("C1,Marlow,1893-05-15,-3.1,60,X-1\n")
+  expect run(typed, at_600_then_900_km) == CommandResult {
+    exit_code: 1,
+    stdout: """
+      == Marlow ==
+
+      So many field numbers are out of order that this collector probably started them again.
+      See B1, B2, B3, B4, B5 and 9 more.
+      Only travel was checked. To check the numbers, name each run of them in a series column.
+
+      Probably wrong: C1
+        | C1   line 46  1893-05-15  -3.1, 60   X-1
+        | B14  line 45  1893-05-14  -3.1, -60  14
+        | B13  line 44  1893-05-13  -3.1, -60  13
+        C1 is 13,311 km from B14, but their dates allow only 1,200 km.
+        C1 is 13,311 km from B13, but their dates allow only 1,800 km.
+        C1 would fit with coordinates -3.1, -60 (minus sign lost).
+            before: B14, 1893-05-14, 0 km away
+            after:  no record
+        C1 would fit with coordinates 3.1, -60 (both signs wrong).
+            before: B14, 1893-05-14, 689 km away
+            after:  no record
+        Nothing rules out date 1893-06-15 (Roman month misread) for C1, but no record is near it.
+
+      45 records by 1 collector: 1 probably wrong, 0 in doubt, 0 with unusable cells.
+      Field numbers not checked: Marlow.
+
+      """,
+  }
+}
