@@ -4,7 +4,25 @@ import ./journeys { collector_named }
 // One "would fit" or "Nothing rules out" line, for one of the records that it names.
 pub data Advice { id: Text, field: Text, value: Text }
 
+pub type Kind = blame | doubt | flaw
+
+// A heading, the ids in the table under it, and the lines below the table.
+pub data Block { kind: Kind, heading: Text, ids: List<Text>, below: List<Text> }
+
+// The records that the heading names. It stops at five.
+pub fn Block.named(self) -> List<Text> { ids_in(names_in(@heading)) }
+
+// Each reason, as the record that it's about and any that's cited against it.
+pub fn Block.reasons(self) -> List<List<Text>> {
+  marks = [" field number than ", " km from ", " is outside "]
+  @below.filter(line => marks.any(words => line.contains(words))).map(line => {
+    line.replace(",", "").words().map(word => Text(word)).filter(word => @ids.has(word))
+  })
+}
+
 pub data Printed {
+  blocks: List<Block> = [],
+  ending: List<Text> = [],  // The summary line and the notes
   blamed: Set<Text> = Set(),
   doubted: Set<Text> = Set(),
   flawed: Set<Text> = Set(),
@@ -17,18 +35,22 @@ pub fn Printed.restarters(self) -> Set<Int> {
   Set.of(@restarted.map(name => collector_named(name)))
 }
 
+// The blocks that blame records or put them in doubt.
+pub fn Printed.findings(self) -> List<Block> { @blocks.filter(block => block.kind != :flaw) }
+
 pub fn read(report: Str) -> Printed {
   var printed = Printed {}
   for paragraph in report.split_text("\n\n") {
-    lines = paragraph.lines()
-    heading = lines.first() else continue
-    shown = lines.filter_map(line => line.strip_prefix("  | ").map(row => Text(row.cut(' ').0)))
-    if heading.strip_prefix("Probably wrong: ") is some(list) {
-      printed.blamed.extend(shown[..count_in(list)])
-    } else if heading.contains(" could be wrong: ") {
-      printed.doubted.extend(shown)
-    } else if heading.starts_with("Needs a look: ") {
-      printed.flawed.extend(shown)
+    lines = paragraph.lines().map(line => Text(line))
+    printed.ending = lines
+    if block_in(lines) is some(block) {
+      match block.kind {
+        :blame => printed.blamed.extend(block.ids[..count_in(names_in(block.heading))])
+        :doubt => printed.doubted.extend(block.ids)
+        :flaw => printed.flawed.extend(block.ids)
+      }
+
+      printed.blocks.push(block)
     }
 
     for line in lines {
@@ -45,6 +67,39 @@ pub fn read(report: Str) -> Printed {
 
   printed
 }
+
+// Each collector who has a heading, and all that's under it.
+pub fn sections(report: Str) -> List<(Text, Text)> {
+  var found = List<(Text, Text)>()
+  for part in "\n{report}".split_text("\n== ").list()[1..] {
+    (name, some(body)) = part.cut_text(" ==\n\n") else panic("a heading is closed")
+    if not name.starts_with("Cells") { found.push((name, body)) }
+  }
+
+  found
+}
+
+const row_mark = "  | "
+
+pub fn is_table_row(line: Str) -> Bool { line.starts_with(row_mark) }
+
+fn block_in(lines: [Text]) -> Block? {
+  heading = try lines.first()
+  kind: Kind = if heading.starts_with("Probably wrong: ") {
+    :blame
+  } else if heading.contains(" could be wrong: ") {
+    :doubt
+  } else if heading.starts_with("Needs a look: ") {
+    :flaw
+  } else {
+    return none
+  }
+
+  ids = lines.filter_map(line => line.strip_prefix(row_mark).map(row => Text(row.cut(' ').0)))
+  Block { kind, heading, ids, below: copy lines[1 + ids.size..] }
+}
+
+fn names_in(heading: Str) -> Str { heading.cut_text(": ").1 else panic("a heading has names") }
 
 fn advice_in(line: Str) -> List<Advice> {
   (list, change) = if line.strip_prefix("Nothing rules out ") is some(rest) {
@@ -65,9 +120,9 @@ fn between(text: Str, opening: Str, closing: Str) -> Text {
   rest.cut_text(closing).0
 }
 
-// A list is such as "a, b and c", or "a, b, c, d, e and 2 more".
+// A list is such as "a or b", "a, b and c", or "a, b, c, d, e and 2 more".
 fn parts_of(list: Str) -> List<Text> {
-  list.replace(" and ", ", ").split_text(", ").map(id => Text(id))
+  list.replace(" and ", ", ").replace(" or ", ", ").split_text(", ").map(id => Text(id))
 }
 
 fn ids_in(list: Str) -> List<Text> { parts_of(list).filter(part => not part.ends_with(" more")) }

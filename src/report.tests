@@ -17,13 +17,12 @@ fn model_is_possible(others: [Entry], subject: Entry) -> Bool {
 test "the printed report blames, shows and passes the right records" (sketches: List<Sketch>) {
   specimens = catalog_of(sketches)
   report = check(small_world_speeds(), specimens)
-  paragraphs = report.text.split_text("\n\n")
+  shown = printed.read(report.text)
   entries = specimens.records.filter_map(record => record.entry())
-  blamed = entries.filter(entry => paragraphs.any(text => {
-    text.starts_with("Probably wrong")
-      and text.contains("\n  | r{entry.record} ")
-      and is_named(text, entry)
-  }))
+  blamed = entries.filter(entry => shown.blamed.has("r{entry.record}"))
+  for finding in shown.findings() {
+    expect finding.named() == finding.ids.first_items(finding.named().size)
+  }
 
   expect report.is_clean() == entries.all(entry => model_is_possible(entries, entry))
   for entry in entries {
@@ -35,25 +34,9 @@ test "the printed report blames, shows and passes the right records" (sketches: 
         expect not model_is_possible(others.filter(other => other != rival), entry)
       }
     } else if not model_is_possible(others, entry) {
-      expect paragraphs.any(
-        text => text.contains("could be wrong") and text.contains("\n  | r{entry.record} ")
-      )
+      expect shown.doubted.has("r{entry.record}")
     }
   }
-}
-
-// Whether the finding's heading names the entry. It stops at five names, so the rest have to be
-// from the same stop as the first, which no witness against them can be.
-fn is_named(finding: Str, entry: Entry) -> Bool {
-  lines = finding.lines()
-  row = lines.first_where(line => line.starts_with("  | r{entry.record} ")) else return false
-  lines[0].contains("r{entry.record}")
-    or (lines[0].ends_with("more") and stop_of(row) == stop_of(lines[1]))
-}
-
-fn stop_of(row: Str) -> Text {
-  words = row.words().list()
-  if row.contains("0, ") { words[4..7].join(" ") } else { words[4] }
 }
 
 test "a printed side is only empty if it is for each record that's named" (
@@ -146,6 +129,7 @@ fn model_note(title: Str, names: [Text]) -> List<Text> {
 
 fn expect_every_row_accounted_for(rows: [Damage]) {
   text = check(samples.steady(600), catalog.read(with_rivals(rows), Aliases.empty())).text
+  shown = printed.read(text)
   var no_collector = List<Text>(), no_date = List<Text>(), no_place = List<Text>()
   var alone = List<Text>(), doubts = 0, flawed = 0
   for at, row in rows {
@@ -159,10 +143,10 @@ fn expect_every_row_accounted_for(rows: [Damage]) {
     flaws = [("date", row.date), ("coordinates", row.place), ("field number", row.number)].filter(
       ((_, cell)) => cell is :unreadable | :unreal
     )
-    notice = text.cut_text("Needs a look: {name}\n").1.map(rest => rest.cut_text("\n\n").0)
-    expect (notice is none) == flaws.is_empty()
+    block = shown.blocks.first_where(block => block.heading == "Needs a look: {name}")
+    expect (block is none) == flaws.is_empty()
     for (field, _) in flaws {
-      expect notice is some(said) and said.contains("\n  The {field} ")
+      expect block is some(said) and said.below.any(line => line.starts_with("  The {field} "))
     }
 
     if not flaws.is_empty() { flawed += 1 }
@@ -182,7 +166,7 @@ fn expect_every_row_accounted_for(rows: [Damage]) {
     + model_note("Not checked, with no date", no_date)
     + model_note(no_other, alone)
     + model_note("Travel not checked, with no coordinates", no_place)
-  expect text.split_text("\n\n").last() == "{summary.join("\n")}\n"
+  expect shown.ending == summary and text.ends_with("\n")
 }
 
 test "each row is compared or named as not checked" (rows: Damages) {
@@ -244,9 +228,10 @@ test "of two numbers that are out of order, one is shown or named as not fully c
 
   report = check(samples.steady(600), catalog.read(text, Aliases.empty())).text
   note = report.cut_text("\nField number only compared").1 else ""
+  shown = printed.read(report).blocks.flat_map(block => copy block.ids)
   silent = List
     .filled_by(forms.size, at => "r{at}")
-    .filter(id => not report.contains("  | {id} ") and not note.contains(id))
+    .filter(id => not shown.has(id) and not note.contains(id))
   expect silent.size <= 1
 }
 

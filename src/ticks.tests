@@ -71,7 +71,7 @@ test "ticks leave the others' verdicts alone, and only those are counted" (
     .filter(id => ticked.has(id) and (was.blamed.has(id) or was.doubted.has(id)))
   if left_out.size > 5 { left_out = left_out[..5] + ["{left_out.size - 5} more"] }
 
-  var expected = ending(before)
+  var expected = copy was.ending
   expected[0] = expected[0].replace(
     ": {was.blamed.size} probably wrong, {was.doubted.size} in doubt",
     ": {blamed.size} probably wrong, {doubted.size} in doubt",
@@ -81,7 +81,7 @@ test "ticks leave the others' verdicts alone, and only those are counted" (
     expected.insert(1, "{note}{opening}{last}.")
   }
 
-  expect ending(after) == expected
+  expect now.ending == expected
 
   paragraphs = after.text.split_text("\n\n")
   for at, paragraph in paragraphs {
@@ -89,21 +89,6 @@ test "ticks leave the others' verdicts alone, and only those are counted" (
       expect at + 2 < paragraphs.size and not paragraphs[at + 1].starts_with("== ")
     }
   }
-}
-
-// The summary line and the notes.
-fn ending(checked: Report) -> List<Text> {
-  paragraphs = checked.text.split_text("\n\n")
-  paragraphs[paragraphs.size - 1].lines().map(line => Text(line))
-}
-
-// The record that a reason is about, and any that's cited against it. Other lines have none.
-fn named_in_reason(line: Str, ids: [Text]) -> List<Text> {
-  if not [" field number than ", " km from ", " is outside "].any(words => line.contains(words)) {
-    return []
-  }
-
-  line.replace(",", "").words().map(word => Text(word)).filter(word => ids.has(word))
 }
 
 test "every finding gives reasons, and a ticked record's come last, where they're needed" (
@@ -116,17 +101,13 @@ test "every finding gives reasons, and a ticked record's come last, where they'r
     (specimen.id, held.map(one => (one.days, one.place)))
   })
 
-  for finding in after.text.split_text("\n\n") {
-    lines = finding.lines()
-    is_doubt = finding.contains(" could be wrong: ")
-    if not is_doubt and not finding.starts_with("Probably wrong: ") { continue }
-    ids = lines.filter_map(line => line.strip_prefix("  | ").map(row => Text(row.cut(' ').0)))
-    reasons = lines.map(line => named_in_reason(line, ids)).filter(named => not named.is_empty())
+  for finding in printed.read(after.text).findings() {
+    reasons = finding.reasons()
     expect not reasons.is_empty()
 
     // Specimens from one stop may share the first one's reasons, if they're ticked alike. An
     // unticked lot's may already have been given from the other side.
-    for id in ids {
+    for id in finding.ids {
       expect reasons.any(named => {
         sharers = if ticked.has(id) { named[..1] } else { named[..] }
         named.has(id)
@@ -138,7 +119,10 @@ test "every finding gives reasons, and a ticked record's come last, where they'r
     var explained = Set<Text>()
     for subject, theirs in reasons.group_by(named => named[0]) {
       named = theirs.join([])
-      if ticked.has(subject) { expect is_doubt and not named.all(id => explained.has(id)) }
+      if ticked.has(subject) {
+        expect finding.kind == :doubt and not named.all(id => explained.has(id))
+      }
+
       explained.extend(named)
     }
   }
@@ -201,9 +185,7 @@ const hint =
 fn expect_hints(trial: Trial) -> List<[Bool; 4]> {
   var found = List<[Bool; 4]>()
   Trial { specimens, stints, ticked, after, .. } = trial
-  for part in "\n{after.text}".split_text("\n== ").list()[1..] {
-    (name, some(body)) = part.cut_text(" ==\n\n") else panic("a heading is closed")
-    if name.starts_with("Cells") { continue }
+  for (name, body) in printed.sections(after.text) {
     shown = printed.read(body)
     is_guess_on = specimens.any(specimen => {
       specimen.series.is_empty()

@@ -12,7 +12,7 @@ import ./model {
 }
 import ./periods
 import ./places
-import ./printed { Advice, Printed }
+import ./printed { Advice, Block, Printed }
 import ./report { Report }
 import ./speeds
 import ./typist { draw_typed_catalog, miscopy }
@@ -272,7 +272,7 @@ test "with 0, 0 for each blank place, only the tables change" (seed: u64, stops:
 }
 
 fn without_zeros(line: Str) -> Text {
-  if not line.starts_with("  | ") { return line }
+  if not printed.is_table_row(line) { return line }
   "{line} ".replace(" 0, 0 ", " ").words().list().join(" ")
 }
 
@@ -304,7 +304,7 @@ test "wherever the report names a record, the name leads to just its row" (
   marked_lines = check(marked).text.lines().map(line => Text(line))
   expect lines.size == marked_lines.size
   for at, line in marked_lines {
-    is_table = line.starts_with("  | ")
+    is_table = printed.is_table_row(line)
     parts = line.split_in(ascii_set("<>")).list()
     expected = List.filled_by(parts.size, part => {
       if part % 2 == 0 { return Text(parts[part]) }
@@ -351,13 +351,11 @@ test "periods blame the uncovered, and judge the rest as if only their covered d
   expect (shown.doubted, shown.restarters()) == (plain.doubted, plain.restarters())
   expect text.contains(": {shown.blamed.size} probably wrong, {shown.doubted.size} in doubt, ")
 
-  for finding in text.split_text("\n\n") {
-    lines = finding.lines().map(line => Text(line))
-    ids = lines.filter_map(line => line.strip_prefix("  | ").map(row => Text(row.cut(' ').0)))
-    if ids.is_empty() or finding.starts_with("Needs a look") { continue }
+  for finding in shown.findings() {
+    Block { ids, below, .. } = finding
     expected = ids.filter_map(id => remarks.get(id).map(remark => Text(remark)))
-    expect lines[1 + ids.size..].first_items(expected.size) == expected
-    expect finding.count("By the periods") == expected.size
+    expect below.first_items(expected.size) == expected
+    expect below.sum(line => line.count("By the periods")) == expected.size
 
     // A record with no covered day has no witnesses, and is no witness.
     expect ids.all(id => uncovered.has(id) == uncovered.has(ids[0]))
