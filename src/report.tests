@@ -22,6 +22,10 @@ test "the printed report blames, shows and passes the right records" (sketches: 
   blamed = entries.filter(entry => shown.blamed.has("r{entry.record}"))
   for finding in shown.findings() {
     expect finding.named() == finding.ids.first_items(finding.named().size)
+
+    // Those that are blamed together are from one stop.
+    together = blamed.filter(entry => finding.ids.has("r{entry.record}"))
+    expect Set.of(together.map(entry => (entry.days, entry.place))).size <= 1
   }
 
   expect report.is_clean() == entries.all(entry => model_is_possible(entries, entry))

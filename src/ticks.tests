@@ -1,52 +1,11 @@
 // These tests tick records in drawn catalogs, and compare the printed report with the one before.
-import random { Rng }
-import ./aliases
-import ./catalog
-import ./journeys { Stops, aliases_csv, collector_named, draw_periods, draw_restarts, pick }
-import ./model { Specimen, Stint, csv_of, held_to, is_possible, periods_csv, speeds_csv }
-import ./periods
+import random
+import ./journeys { Stops, collector_named, draw_restarts, pick }
+import ./model { held_to, is_possible }
 import ./printed
-import ./report { Report }
-import ./speeds
-import ./typist { draw_typed_catalog }
+import ./trials { Trial, draw_trial, trial_on }
 
 const note = "Checked against the label, so left out: "
-
-// `ticked` has ids.
-data Trial {
-  specimens: List<Specimen>,
-  stints: List<Stint>,
-  ticked: Set<Text>,
-  before: Report,
-  after: Report,
-}
-
-fn draw_trial(seed: u64, stops: Stops, shares: [F64] = [0.1, 0.5, 0.8, 1.0]) -> Trial {
-  var rng = random.new(seed)
-  specimens = draw_typed_catalog(edit rng, stops)
-  trial_on(edit rng, specimens, shares)
-}
-
-fn trial_on(edit rng: Rng, specimens: List<Specimen>, shares: [F64]) -> Trial {
-  stints = if rng.chance(0.5) { draw_periods(edit rng, specimens) } else { [] }
-  share = pick(edit rng, shares)
-  plain = csv_of(specimens)
-  lines = plain.lines()
-  var ticked = Set<Text>(), typed = "{lines[0]},label_checked\n"
-  for at, specimen in specimens {
-    if rng.chance(share) { ticked.add(specimen.id) }
-    cells = if ticked.has(specimen.id) { ["yes", "YES", "Yes"] } else { ["", "no", "NO"] }
-    typed.add("{lines[at + 1]},{pick(edit rng, cells)}\n")
-  }
-
-  Trial { before: check(plain, stints), after: check(typed, stints), specimens, stints, ticked }
-}
-
-fn check(typed: Str, stints: [Stint]) -> Report {
-  known = aliases.read(aliases_csv)
-  worked = if stints.is_empty() { none } else { some(periods.read(periods_csv(stints), known)) }
-  report.check(speeds.read(speeds_csv), catalog.read(typed, known), worked)
-}
 
 test "a column with no ticks changes nothing" (seed: u64, stops: Stops) {
   Trial { before, after, .. } = draw_trial(seed, stops, [0.0])

@@ -1,31 +1,13 @@
 // These tests draw whole catalogs, and judge the printed report by the rules in NOTES.md.
 import random
 import time
-import ./aliases
-import ./catalog
 import ./dates { TypedDate }
-import ./journeys {
-  Stops, aliases_csv, draw_catalog, draw_journey, draw_periods, draw_restarts, parts_of, pick,
-}
-import ./model {
-  Sighting, Specimen, Stint, csv_of, held_to, is_outnumbered, is_possible, periods_csv, speeds_csv,
-}
-import ./periods
+import ./journeys { Stops, draw_catalog, draw_journey, draw_periods, draw_restarts, parts_of, pick }
+import ./model { Sighting, Specimen, Stint, held_to, is_outnumbered, is_possible }
 import ./places
 import ./printed { Advice, Block, Printed }
-import ./report { Report }
-import ./speeds
+import ./trials { check }
 import ./typist { draw_typed_catalog, miscopy }
-
-fn check(specimens: [Specimen]) -> Report {
-  report.check(speeds.read(speeds_csv), catalog.read(csv_of(specimens), aliases.read(aliases_csv)))
-}
-
-fn check_with(stints: [Stint], specimens: [Specimen]) -> Report {
-  known = aliases.read(aliases_csv)
-  worked = periods.read(periods_csv(stints), known)
-  report.check(speeds.read(speeds_csv), catalog.read(csv_of(specimens), known), worked)
-}
 
 test "journeys that could be made pass, however they're written" (seed: u64, stops: Stops) {
   var rng = random.new(seed)
@@ -201,7 +183,7 @@ test "with periods, it has a covered day too, and fits by the days that they lea
   var rng = random.new(seed)
   specimens = draw_typed_catalog(edit rng, stops)
   stints = draw_periods(edit rng, specimens)
-  expect_advice_to_fit(stints, specimens, printed.read(check_with(stints, specimens).text))
+  expect_advice_to_fit(stints, specimens, printed.read(check(specimens, stints).text))
 }
 
 fn expect_advice_to_fit(stints: [Stint], specimens: [Specimen], shown: Printed) {
@@ -265,7 +247,7 @@ test "with 0, 0 for each blank place, only the tables change" (seed: u64, stops:
   }
 
   filled = blank.map(specimen => Specimen { ..specimen, place: specimen.place else model.zeros })
-  (was, now) = (check_with(stints, blank), check_with(stints, filled))
+  (was, now) = (check(blank, stints), check(filled, stints))
   expect now.is_clean() == was.is_clean()
   expect now.text.lines().map(line => without_zeros(line))
     == was.text.lines().map(line => without_zeros(line))
@@ -345,7 +327,7 @@ test "periods blame the uncovered, and judge the rest as if only their covered d
     }
   }
 
-  text = check_with(stints, specimens).text
+  text = check(specimens, stints).text
   (shown, plain) = (printed.read(text), printed.read(check(retyped).text))
   expect shown.blamed == plain.blamed.union(uncovered)
   expect (shown.doubted, shown.restarters()) == (plain.doubted, plain.restarters())
@@ -376,14 +358,14 @@ test "a slip that takes a record out of true periods is blamed alone, and undone
 
   (from, to) = (parts_of(days[0]), parts_of(days[days.size - 1]))
   stints = [Stint { collector: 0, name: "Bates", from, to, area }]
-  expect check_with(stints, labels).is_clean()
+  expect check(labels, stints).is_clean()
   for _ in 0..8 {
     at = rng.below(labels.size)
     slip = miscopy(edit rng, labels[at]) else continue
     if not (slip.typed.sighting() is some(wrong) and held_to(stints, wrong) is none) { continue }
     var specimens = copy labels
     specimens[at] = slip.typed
-    shown = printed.read(check_with(stints, specimens).text)
+    shown = printed.read(check(specimens, stints).text)
     expect shown.blamed.keys() == [slip.typed.id] and shown.doubted.is_empty()
     expect shown.advice.has(slip.cure)
   }
@@ -394,7 +376,7 @@ test "the drawn periods leave records out, shorten dates and fall on both sides 
   for seed in 0..40 {
     var rng = random.new(seed)
     specimens = draw_typed_catalog(edit rng, 8)
-    reports.push(check_with(draw_periods(edit rng, specimens), specimens).text)
+    reports.push(check(specimens, draw_periods(edit rng, specimens)).text)
   }
 
   for words in ["The nearest is", "but the period", "By the periods", "No periods", "them again"] {
