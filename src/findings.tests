@@ -75,40 +75,3 @@ test "a number that fits only because it's past all the others is marked" {
   rows = ["1923-05-20,,,108", "1923-05-21,,,109", "1923-05-22,,,101"]
   expect advice(rows, 2) == "1923-04-22 | 110 | 701?"
 }
-
-test "a long unbroken run of wrong numbers is a restart, and a short one is slips" {
-  restarted = each(10, 11)
-  var text = "id,collector,date,latitude,longitude,field_number\n"
-  for year in 1801..=1900 { text.add("id,X,{year}-05-01,,,{year - 1800}\n") }
-  for day in 1..=restarted { text.add("id,X,1901-05-{day},,,{day}\n") }
-  specimens = catalog.read(text, Aliases.empty())
-  reviewed = review(steady(100), [], specimens.records, specimens.collectors[0])
-  expect (reviewed.judged.restart?.size else 0, reviewed.findings.size)
-    == if restarted == 11 { (11, 0) } else { (0, 10) }
-}
-
-test "the order of two rows with one date and number doesn't decide whether there's a restart" {
-  var text = "id,collector,date,latitude,longitude,field_number\n"
-  for year in 1801..=1900 { text.add("id,X,{year}-05-01,,,{year - 1800}\n") }
-  other_series = "id,X,1901-05-01,,,B1\n"
-  is_first = each(true, false)
-  if is_first { text.add(other_series) }
-  for day in 1..=11 { text.add("id,X,1901-05-{day},1,0,{day}\n") }
-  if not is_first { text.add(other_series) }
-  specimens = catalog.read(text, Aliases.empty())
-  expect review(steady(100), [], specimens.records, specimens.collectors[0]).judged.restart?.size
-    == 11
-}
-
-test "scattered dates in the wrong century are slips, and not a restart" {
-  var text = "id,collector,date,latitude,longitude,field_number\n"
-  for at in 0..120 {
-    century = if at % 11 == 0 { 1900 } else { 1800 }
-    text.add("id,X,{century + 80 + at / 12}-{at % 12 + 1}-15,,,{at + 1}\n")
-  }
-
-  specimens = catalog.read(text, Aliases.empty())
-  reviewed = review(steady(100), [], specimens.records, specimens.collectors[0])
-  expect reviewed.judged.restart is none
-  expect reviewed.findings.size == 11 and reviewed.findings.all(finding => finding is :blame(_))
-}

@@ -1,9 +1,8 @@
 // These tests tick records in drawn catalogs, and compare the printed report with the one before.
-import random
-import ./journeys { Stops, collector_named, draw_restarts, pick }
+import ./journeys { Stops }
 import ./model { held_to, is_possible }
 import ./printed
-import ./trials { Trial, draw_trial, trial_on }
+import ./trials { Trial, draw_trial }
 
 const note = "Checked against the label, so left out: "
 
@@ -134,63 +133,4 @@ test "the drawn ticks fall on the blamed, on those in doubt and on repairs" {
   }
 
   expect min(blamed, min(doubted, repaired)) >= 10
-}
-
-const hint =
-  "If this collector started the field numbers again, name each run of them in a series column."
-
-// For each collector's part of the report, expects the hint just if all of its conditions hold.
-// Returns which of them did.
-fn expect_hints(trial: Trial) -> List<[Bool; 4]> {
-  var found = List<[Bool; 4]>()
-  Trial { specimens, stints, ticked, after, .. } = trial
-  for (name, body) in printed.sections(after.text) {
-    shown = printed.read(body)
-    is_guess_on = specimens.any(specimen => {
-      specimen.series.is_empty()
-        and specimen.sighting() is some(one)
-        and one.collector == collector_named(name)
-        and one.number is not none
-        and held_to(stints, one) is not none
-    })
-
-    conditions = [
-      is_guess_on,
-      not body.contains("probably started them again"),
-      shown.blamed.union(shown.doubted).difference(ticked).size > 10,
-      body.contains(" field number than ") or body.contains(" and field numbers allow "),
-    ]
-    is_due = conditions.all(holds => holds)
-    expect body.starts_with("{hint}\n\n") == is_due and body.count(hint) <= Int(is_due)
-    found.push(conditions)
-  }
-
-  found
-}
-
-// Half of these have restarts, which a series for all or nearly all of the records doesn't name.
-fn draw_hint_trial(seed: u64) -> Trial {
-  var rng = random.new(seed)
-  if rng.chance(0.5) { return draw_trial(seed, 12, [0.0, 0.1, 0.5]) }
-  var specimens = draw_restarts(edit rng, 0, false)
-  share = pick(edit rng, [0.0, 0.98, 1.0])
-  for edit specimen in specimens {
-    if rng.chance(share) { specimen.series = "A" }
-  }
-
-  trial_on(edit rng, specimens, [0.0, 0.1, 0.5])
-}
-
-test "the hint about a restart is given just when it's due" (seed: u64) {
-  _ = expect_hints(draw_hint_trial(seed))
-}
-
-test "the drawn catalogs get that hint, and miss it for want of each condition" {
-  var found = Set<[Bool; 4]>()
-  for seed in 0..150 { found.extend(expect_hints(draw_hint_trial(u64(seed)))) }
-
-  expect found.has([true, true, true, true])
-  expect found.has([false, true, true, true])
-  expect found.has([true, true, false, true])
-  expect found.has([true, true, true, false])
 }

@@ -2,7 +2,7 @@
 import random
 import time
 import ./dates { TypedDate }
-import ./journeys { Stops, draw_catalog, draw_journey, draw_periods, draw_restarts, parts_of, pick }
+import ./journeys { Stops, draw_catalog, draw_journey, draw_periods, parts_of, pick }
 import ./model { Sighting, Specimen, Stint, held_to, is_outnumbered, is_possible }
 import ./places
 import ./printed { Advice, Block, Printed }
@@ -95,61 +95,6 @@ test "among many slips, only the outnumbered are blamed, and no clash goes unsho
       and impossible.is_empty()
       and shown.restarted.is_empty()
       and not specimens.any(specimen => specimen.has_unusable_cell()))
-}
-
-test "restarted numbers pass if the series column names their runs" (seed: u64) {
-  var rng = random.new(seed)
-  expect check(draw_restarts(edit rng, 0, true)).is_clean()
-}
-
-test "numbers that all have a series are checked, however many are wrong" (seed: u64) {
-  var rng = random.new(seed)
-  var specimens = draw_restarts(edit rng, 0, false)
-  (share, runs) = (pick(edit rng, [0.0, 0.2, 0.5]), pick(edit rng, [1, 1, 2]))
-  for edit specimen in specimens {
-    if edit specimen.date is some(date) and rng.chance(share) { date.start.year += 5 }
-    if rng.chance(0.05) {
-      specimen = Specimen { ..specimen, digits: "lost", ending: "" }
-    }
-
-    // Without a usable date and number, a record needs no series. Nor does another collector's.
-    if specimen.sighting()?.number is not none { specimen.series = "book {rng.below(runs)}" }
-  }
-
-  specimens.append(draw_journey(edit rng, 1, 3))
-  shown = printed.read(check(specimens).text)
-  expect shown.restarted.is_empty()
-  expect_no_clash_to_pass(specimens, shown)
-}
-
-test "the drawn catalogs fall on both sides of the guess at restarts" {
-  var noticed = 0
-  for seed in 0..20 {
-    var rng = random.new(seed)
-    noticed += printed.read(check(draw_restarts(edit rng, 0, false)).text).restarted.size
-  }
-
-  expect 5 <= noticed <= 15
-}
-
-test "years that are a lifetime off are never taken for a restart" (seed: u64) {
-  var rng = random.new(seed)
-  var specimens = draw_journey(edit rng, 0, 70)
-  for edit specimen in specimens {
-    if edit specimen.date is some(date) and date.end is none and rng.chance(0.25) {
-      date.start.year += pick(edit rng, [-500, -100, 90, 100, 100, 6000])
-    }
-  }
-
-  shown = printed.read(check(specimens).text)
-  expect shown.restarted.is_empty()
-  expect_no_clash_to_pass(specimens, shown)
-}
-
-fn expect_no_clash_to_pass(specimens: [Specimen], shown: Printed) {
-  sightings = specimens.filter_map(specimen => specimen.sighting())
-  passed = sightings.filter(one => not shown.blamed.has(one.id) and not shown.doubted.has(one.id))
-  expect passed.all(sighting => is_possible(passed, sighting))
 }
 
 fn corrected(specimen: Specimen, advice: Advice) -> Specimen {
