@@ -7,6 +7,12 @@ import ./speeds { Speeds, in_reach }
 pub data Entry { record: Size, days: Span, place: Place?, number: Number? }
 pub data Number { series: Int, value: Int }
 
+// Specimens with one date and place are one stop on the journey. They're often typed once and
+// copied down, so they count as a single witness.
+pub data Stop { days: Span, place: Place? }
+
+pub fn Entry.stop(self) -> Stop { Stop { days: @days, place: @place } }
+
 // Whether a's field number was given out before b's. Equal numbers say nothing about the order.
 pub fn is_numbered_before(a: Entry, b: Entry) -> Bool {
   a.number is some(mine)

@@ -1,5 +1,5 @@
 // Weighs one record against many. A partial date may be ruled out piece by piece, by several.
-import ./conflicts { Entry, ruled_out_days, rules_out }
+import ./conflicts { Entry, Stop, ruled_out_days, rules_out }
 import ./dates { Day, Span }
 import ./speeds { Speeds }
 
@@ -12,10 +12,6 @@ pub data Leeway { days: Span, limits: List<Entry> }
 
 // An impossible record comes with a few objections that between them cover its date.
 pub type Outcome = possible(Leeway) | impossible(List<Objection>)
-
-// Specimens with one date and place are one stop on the journey. They're often typed once and
-// copied down, so they count as a single witness.
-pub fn is_same_stop(a: Entry, b: Entry) -> Bool { a.days == b.days and a.place == b.place }
 
 // `subject` could be from `day`, as far as any of the witnesses can tell.
 pub spec fn fits_on(speeds: Speeds, witnesses: [Entry], subject: Entry, day: Day) -> Bool {
@@ -152,7 +148,7 @@ pub fn corroborate(speeds: Speeds, witnesses: [Entry], subject: Entry) -> List<O
     }
 
     one = try best_objection(raised, subject, next, none)
-    another = try best_objection(raised, subject, next, one.witness)
+    another = try best_objection(raised, subject, next, one.witness.stop())
     cited.push_unique(one)
     cited.push_unique(another)
     next = min(one.days.last, another.days.last) + 1
@@ -211,7 +207,7 @@ pub spec fn is_ruled_out_twice(
 ) -> Bool {
   any a in witnesses {
     any b in witnesses {
-      not is_same_stop(a, b)
+      a.stop() != b.stop()
         and rules_out(speeds, a, subject, day)
         and rules_out(speeds, b, subject, day)
     }
@@ -220,17 +216,14 @@ pub spec fn is_ruled_out_twice(
 
 // Of the objections to `day`, takes the one that lasts longest, and then the nearest and most exact
 // in date, since a few close neighbors are the easiest evidence for a person to check.
-fn best_objection(raised: [Objection], subject: Entry, day: Day, other_than: Entry?) -> Objection? {
+fn best_objection(raised: [Objection], subject: Entry, day: Day, other_than: Stop?) -> Objection? {
   claim if result is some(best) { raised.has(best) and is_new(best, day, other_than) }
   claim if result is none {
     every objection in raised { not is_new(objection, day, other_than) }
   }
 
   raised
-    .filter(objection => {
-      objection.days.has(day)
-        and not (other_than is some(heard) and is_same_stop(heard, objection.witness))
-    })
+    .filter(objection => objection.days.has(day) and other_than != objection.witness.stop())
     .min_by(objection => {
       dated = objection.witness.days
       (-objection.days.last, dated.days_from(subject.days) + (dated.last - dated.first))
@@ -238,6 +231,6 @@ fn best_objection(raised: [Objection], subject: Entry, day: Day, other_than: Ent
 }
 
 // It's an objection to `day`, from a stop other than the one that's been heard.
-spec fn is_new(objection: Objection, day: Day, heard: Entry?) -> Bool {
-  objection.days.has(day) and not (heard is some(other) and is_same_stop(other, objection.witness))
+spec fn is_new(objection: Objection, day: Day, heard: Stop?) -> Bool {
+  objection.days.has(day) and heard != objection.witness.stop()
 }

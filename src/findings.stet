@@ -135,7 +135,7 @@ spec fn are_its_corrections(
 ) -> Bool {
   opaque
   some(record) = records.get(entry.record) else return false
-  others = witnesses_for(judged, entry)
+  others = witnesses_for(judged, entry.stop())
   (every correction in found { is_good(speeds, periods, others, record, correction) })
     and misses_no_slip(speeds, periods, others, record, found)
 }
@@ -386,10 +386,9 @@ fn corrections_by_stop(
   }
 
   var advice = Map<Entry, List<Correction>>()
-  for _, lot in suspects.group_by(entry => (entry.days, entry.place)) {
-    context = context_for(speeds, judged, lot[0])
+  for stop, lot in suspects.group_by(entry => entry.stop()) {
+    context = context_for(speeds, judged, stop)
     for entry in lot {
-      proof witnesses.one_stop_has_one_set(judged, lot[0], entry, judged.entries.size)
       advice[entry] = corrections.find(speeds, periods, context, records[entry.record])
     }
   }
@@ -462,7 +461,7 @@ pub fn group_alike(suspects: [Suspect]) -> List<List<Suspect>> {
       (candidate.field, candidate.text(), candidate.slip)
     })
 
-    (suspect.entry.days, suspect.entry.place, suspect.cited, advice)
+    (suspect.entry.stop(), suspect.cited, advice)
   })
 
   groups.values()

@@ -2,7 +2,6 @@
 // order by the hundred, through no slip of the typist's.
 import ./conflicts { Entry }
 import ./dates { Span }
-import ./evidence { is_same_stop }
 import ./speeds { Speeds }
 import ./verdicts { Judgment, is_fair }
 
@@ -52,7 +51,7 @@ pub fn judge(speeds: Speeds, entries: [Entry], may_guess: Bool) -> Judged {
       }
     } by {
       prove every entry in kept_by_travel {
-        any other in entries { is_same_stop(entry, other) and career.has(other) }
+        any other in entries { entry.stop() == other.stop() and career.has(other) }
       }
 
       at_most_one_more_stop(kept_by_travel, kept, slip)
@@ -139,18 +138,16 @@ fn last_parted(run: [Entry], partial: [Span], next: Entry) -> Size? {
   run.find_last_where(earlier => earlier.days.last < latest.first)
 }
 
-fn count_stops(entries: [Entry]) -> Int {
-  Set.of(entries.map(entry => (entry.days, entry.place))).size
-}
+fn count_stops(entries: [Entry]) -> Int { Set.of(entries.map(entry => entry.stop())).size }
 
 proof fn at_most_one_more_stop(many: [Entry], few: [Entry], extra: Entry) {
   require every entry in many {
-    is_same_stop(entry, extra) or any other in few { is_same_stop(entry, other) }
+    entry.stop() == extra.stop() or any other in few { entry.stop() == other.stop() }
   }
 
   claim count_stops(many) <= count_stops(few) + 1
 
-  larger = Set.of(many.map(entry => (entry.days, entry.place))).keys()
-  smaller = Set.of(few.map(entry => (entry.days, entry.place))).keys()
-  pigeonhole(larger, stop => stop, smaller + [(extra.days, extra.place)])
+  larger = Set.of(many.map(entry => entry.stop())).keys()
+  smaller = Set.of(few.map(entry => entry.stop())).keys()
+  pigeonhole(larger, stop => stop, smaller + [extra.stop()])
 }

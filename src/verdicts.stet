@@ -2,8 +2,8 @@
 import ./conflicts { Entry, can_both_be_right, rules_out }
 import ./dates { Day }
 import ./evidence {
-  Leeway, Objection, corroborate, examine, fits_on_both_ends, is_corroborated, is_same_stop,
-  is_shown_impossible, more_witnesses_still_show, others_still_corroborate,
+  Leeway, Objection, corroborate, examine, fits_on_both_ends, is_corroborated, is_shown_impossible,
+  more_witnesses_still_show, others_still_corroborate,
 }
 import ./speeds { Speeds }
 import ./votes { is_lone_outlier }
@@ -190,7 +190,7 @@ pub proof fn one_witness_is_not_enough(
 ) {
   require at < entries.size, entries[at].days.has(day)
   require every other in entries {
-    is_same_stop(other, rival) or not rules_out(speeds, other, entries[at], day)
+    other.stop() == rival.stop() or not rules_out(speeds, other, entries[at], day)
   }
 
   claim if judge(speeds, entries) returns judged { judged.verdicts[at] is not :blamed(_) }

@@ -2,12 +2,9 @@
 // which clashes with little else. The verdicts module checks the proposal before anyone is blamed.
 part proofs/votes
 
-import ./conflicts { Entry, agrees_with_itself }
+import ./conflicts { Entry, Stop, agrees_with_itself }
 import ./dates { Span }
-import ./evidence {
-  Objection, is_corroborated, is_same_stop, more_witnesses_still_corroborate, objections,
-}
-import ./places { Place }
+import ./evidence { Objection, is_corroborated, more_witnesses_still_corroborate, objections }
 import ./speeds { Speeds }
 
 // Blame takes at least this many stops, and this many times as many as are against each of them.
@@ -144,10 +141,6 @@ fn is_outvoted(speeds: Speeds, witnesses: [Entry], votes: Map<Entry, Int>, suspe
   fewest_stops(credible, suspect.days) >= margin
 }
 
-type Stop = (Span, Place?)
-
-fn stop_of(objection: Objection) -> Stop { (objection.witness.days, objection.witness.place) }
-
 // A day, an objection, and 1 if it begins or -1 if it ends
 type Change = (Int, Int, Int)
 
@@ -155,7 +148,7 @@ type Change = (Int, Int, Int)
 spec fn is_contested(raised: [Objection], day: Int) -> Bool {
   any a in raised {
     any b in raised {
-      a.days.has(day) and b.days.has(day) and not is_same_stop(a.witness, b.witness)
+      a.days.has(day) and b.days.has(day) and a.witness.stop() != b.witness.stop()
     }
   }
 }
@@ -189,7 +182,7 @@ fn fewest_stops(raised: [Objection], days: Span) -> Int {
     }
 
     today = day
-    stop = stop_of(raised[at])
+    stop = raised[at].witness.stop()
     active.get_or_insert(stop, 0) += step
     if active[stop] == 0 { _ = active.swap_remove(stop) }
   }

@@ -1,70 +1,62 @@
 // Chooses the records that a correction has to fit.
-import ./conflicts { Entry }
+import ./conflicts { Entry, Stop }
 import ./corrections { Context, is_partial, is_settled }
 import ./dates { Span }
-import ./evidence { examine, fits_on_both_ends, has_a_day, is_same_stop, is_shown_impossible }
+import ./evidence { examine, fits_on_both_ends, has_a_day, is_shown_impossible }
 import ./restarts { Judged }
 import ./speeds { Speeds }
 import ./verdicts { is_fair }
 
 // A correction is checked against every record but the blamed, and those in doubt at the suspect's
 // own stop, which may share its slip.
-pub spec fn witnesses_for(judged: Judged, suspect: Entry?) -> [Entry] {
-  witnesses_among(judged, suspect, judged.entries.size)
+pub spec fn witnesses_for(judged: Judged, own_stop: Stop?) -> [Entry] {
+  witnesses_among(judged, own_stop, judged.entries.size)
 }
 
-spec fn witnesses_among(judged: Judged, suspect: Entry?, count: Int) -> [Entry] {
+spec fn witnesses_among(judged: Judged, own_stop: Stop?, count: Int) -> [Entry] {
   claim every entry in result {
     any at in 0..count {
-      judged.entries.get(at) == entry and is_witness(judged, suspect, at)
+      judged.entries.get(at) == entry and is_witness(judged, own_stop, at)
     }
   }
 
   claim every at in 0..count {
-    if is_witness(judged, suspect, at) { result.has(judged.entries[at]) }
+    if is_witness(judged, own_stop, at) { result.has(judged.entries[at]) }
   }
 
   if count <= 0 { return [] }
-  earlier = witnesses_among(judged, suspect, count - 1)
-  if is_witness(judged, suspect, count - 1) {
+  earlier = witnesses_among(judged, own_stop, count - 1)
+  if is_witness(judged, own_stop, count - 1) {
     earlier + [judged.entries[count - 1]]
   } else {
     earlier
   }
 }
 
-spec fn is_witness(judged: Judged, suspect: Entry?, at: Int) -> Bool {
+spec fn is_witness(judged: Judged, own_stop: Stop?, at: Int) -> Bool {
   some(entry) = judged.entries.get(at) else return false
   verdict = judged.judgment.verdicts.get(at)
-  verdict is some(:fits(_)) or (verdict is some(:in_doubt(_)) and not is_at_stop(entry, suspect))
+  verdict is some(:fits(_)) or (verdict is some(:in_doubt(_)) and own_stop != entry.stop())
 }
 
-// Two suspects from one stop have the same witnesses.
-pub proof fn one_stop_has_one_set(judged: Judged, a: Entry, b: Entry, count: Int) {
-  require is_same_stop(a, b)
-  claim witnesses_among(judged, a, count) == witnesses_among(judged, b, count)
-
-  if count > 0 { one_stop_has_one_set(judged, a, b, count - 1) }
-}
-
-pub fn context_for(speeds: Speeds, judged: Judged, suspect: Entry?) -> Context {
+pub fn context_for(speeds: Speeds, judged: Judged, own_stop: Stop?) -> Context {
   proved require is_fair(speeds, judged.entries, judged.judgment)
-  claim result.witnesses == witnesses_for(judged, suspect)
+  claim result.witnesses == witnesses_for(judged, own_stop)
   claim is_settled(speeds, result)
 
   var witnesses = List<Entry>()
   for at, entry in judged.entries {
-    invariant witnesses == witnesses_among(judged, suspect, at)
+    invariant witnesses == witnesses_among(judged, own_stop, at)
 
     match judged.judgment.verdicts[at] {
       :fits(_) => witnesses.push(entry)
-      :in_doubt(_) => if not is_at_stop(entry, suspect) { witnesses.push(entry) }
+      :in_doubt(_) => if own_stop != entry.stop() { witnesses.push(entry) }
       :blamed(_) => {}
     }
   }
 
   prove every witness in judged.judgment.trusted {
-    witnesses.has(witness) or is_at_stop(witness, suspect)
+    witnesses.has(witness) or own_stop == witness.stop()
   }
 
   var settled = List<(Entry, Span)>()
@@ -76,7 +68,7 @@ pub fn context_for(speeds: Speeds, judged: Judged, suspect: Entry?) -> Context {
     }
 
     invariant every done in 0..at {
-      if is_witness(judged, suspect, done)
+      if is_witness(judged, own_stop, done)
           and is_partial(judged.entries[done])
           and has_a_day(speeds, witnesses, judged.entries[done]) {
         any pair in settled { pair.0 == judged.entries[done] }
@@ -86,7 +78,7 @@ pub fn context_for(speeds: Speeds, judged: Judged, suspect: Entry?) -> Context {
     if entry.days.first == entry.days.last { continue }
     match judged.judgment.verdicts[at] {
       // It may have more days, and finding them now spares each correction a search.
-      :fits(leeway) => if leeway.limits.any(limit => is_at_stop(limit, suspect))
+      :fits(leeway) => if leeway.limits.any(limit => own_stop == limit.stop())
           and examine(speeds, witnesses, entry) is :possible(wider) {
         settled.push((entry, wider.days))
       } else {
@@ -94,9 +86,8 @@ pub fn context_for(speeds: Speeds, judged: Judged, suspect: Entry?) -> Context {
       }
 
       // It may have a day again, now that the suspect's stop is left out.
-      :in_doubt(cited) => if cited.any(objection => is_at_stop(objection.witness, suspect)) {
-        if not is_at_stop(entry, suspect)
-            and examine(speeds, witnesses, entry) is :possible(leeway) {
+      :in_doubt(cited) => if cited.any(objection => own_stop == objection.witness.stop()) {
+        if own_stop != entry.stop() and examine(speeds, witnesses, entry) is :possible(leeway) {
           settled.push((entry, leeway.days))
         }
       } else {
@@ -108,8 +99,4 @@ pub fn context_for(speeds: Speeds, judged: Judged, suspect: Entry?) -> Context {
   }
 
   Context { witnesses, settled }
-}
-
-fn is_at_stop(entry: Entry, stop: Entry?) -> Bool {
-  stop is some(other) and is_same_stop(entry, other)
 }

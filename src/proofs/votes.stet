@@ -2,7 +2,11 @@
 part of votes
 
 spec fn step_for(raised: [Objection], change: Change, stop: Stop) -> Int {
-  if raised.get(change.1) is some(objection) and stop_of(objection) == stop { change.2 } else { 0 }
+  if raised.get(change.1) is some(objection) and objection.witness.stop() == stop {
+    change.2
+  } else {
+    0
+  }
 }
 
 // How many of a stop's objections these changes have begun and not ended.
@@ -16,7 +20,7 @@ spec fn net_by(raised: [Objection], changes: [Change], stop: Stop, day: Int) -> 
 }
 
 spec fn open_on(raised: [Objection], stop: Stop, day: Int) -> Int {
-  raised.count(objection => stop_of(objection) == stop and objection.days.has(day))
+  raised.count(objection => objection.witness.stop() == stop and objection.days.has(day))
 }
 
 // On each day, the changes so far give the number of objections that each stop has to it.
@@ -54,7 +58,7 @@ proof fn size_shows_contest(
 
   if active.size < 2 {
     prove every a in raised {
-      if a.days.has(day) { active.has(stop_of(a)) }
+      if a.days.has(day) { active.has(a.witness.stop()) }
     }
   }
 }
