@@ -40,7 +40,7 @@ pub data Record {
   place: Text,
   number: Text,
   label: Label,
-  series: Int,       // The same for all field numbers that belong to one run
+  sequence: Int,     // The same for all records with one prefix and one series
   has_series: Bool,  // Whether its cell in the series column is filled in
 }
 
@@ -62,11 +62,11 @@ pub fn read(text: Str, known: Aliases) -> Catalog {
   for row in typed.rows { rows_by_id.increment(row.cells[0]) }
 
   var records = List<Record>(), names = List<Text?>(), ticked = Set<Size>()
-  var series_ids = Map<(Text, Text?), Int>()
+  var sequences = Map<(Text, Text?), Int>()
   for position, row in typed.rows {
     invariant records.size == position and every at, record in records { record.position == at }
 
-    [id, name, date, latitude, longitude, number, notebook, locality, checked] =
+    [id, name, date, latitude, longitude, number, series, locality, checked] =
       row.cells else panic("there's a cell for each column")
     label = Label {
       date: dates.parse(date),
@@ -80,8 +80,8 @@ pub fn read(text: Str, known: Aliases) -> Catalog {
       "{latitude}, {longitude}"
     }
 
-    series =
-      series_ids.get_or_insert((unicode.name_key(notebook), label.number?.series()), position)
+    sequence =
+      sequences.get_or_insert((unicode.name_key(series), label.number?.prefix_key()), position)
     records.push(Record {
       position,
       line: row.line,
@@ -93,8 +93,8 @@ pub fn read(text: Str, known: Aliases) -> Catalog {
       place,
       number,
       label,
-      series,
-      has_series: not notebook.is_empty(),
+      sequence,
+      has_series: not series.is_empty(),
     })
 
     names.push(known.collector(name))
@@ -157,7 +157,7 @@ pub fn Record.entry_with(self, label: Label) -> Entry? {
     record: @position,
     days: try label.date?.days(),
     place: label.location(),
-    number: label.number?.value().map(value => Number { series: @series, value }),
+    number: label.number?.value().map(value => Number { sequence: @sequence, value }),
   }
 }
 

@@ -13,9 +13,9 @@ test "records are grouped by collector, under any alias" {
   ]
 }
 
-test "a prefix or the series column starts a separate run of numbers" {
+test "a prefix or the series column starts a separate sequence of numbers" {
   found = read_rows(["a,X,,,,7,", "b,X,,,,No. 8,", "c,X,,,,B9,", "d,X,,,,1,Peru", "e,X,,,,2,peru"])
-  expect found.records.map(record => record.series) == [0, 0, 2, 3, 3]
+  expect found.records.map(record => record.sequence) == [0, 0, 2, 3, 3]
 }
 
 test "Darwin Core's headings are understood" {
@@ -26,7 +26,7 @@ test "Darwin Core's headings are understood" {
     record: 0,
     days: dates.Span { first: 0, last: 30 },
     place: places.Place { latitude: -3.1, longitude: -60 },
-    number: Number { series: 0, value: 7 },
+    number: Number { sequence: 0, value: 7 },
   }
 }
 

@@ -5,7 +5,10 @@ import ./speeds { Speeds, in_reach }
 
 // What a record says about its collector's movements. `record` is its position in the catalog.
 pub data Entry { record: Size, days: Span, place: Place?, number: Number? }
-pub data Number { series: Int, value: Int }
+
+// A field number. Its sequence stands for its prefix and its cell in the series column together,
+// and only numbers in one sequence are compared.
+pub data Number { sequence: Int, value: Int }
 
 // Specimens with one date and place are one stop on the journey. They're often typed once and
 // copied down, so they count as a single witness.
@@ -17,7 +20,7 @@ pub fn Entry.stop(self) -> Stop { Stop { days: @days, place: @place } }
 pub fn is_numbered_before(a: Entry, b: Entry) -> Bool {
   a.number is some(mine)
     and b.number is some(theirs)
-    and mine.series == theirs.series
+    and mine.sequence == theirs.sequence
     and mine.value < theirs.value
 }
 

@@ -403,7 +403,7 @@ fn is_near(a: Entry, b: Entry) -> Bool {
 
 fn is_near_in_number(a: Entry, b: Entry) -> Bool {
   (some(x), some(y)) = (a.number, b.number) else return false
-  x.series == y.series and (x.value - y.value).abs() <= near_numbers
+  x.sequence == y.sequence and (x.value - y.value).abs() <= near_numbers
 }
 
 fn Correction.is_stranded(self) -> Bool {

@@ -124,9 +124,9 @@ fn model_neighbors(speeds: Speeds, witnesses: [Entry], entry: Entry) -> (Entry?,
 
 fn number_of(entry: Entry) -> Int { entry.number?.value else 0 }
 
-// How much higher a's field number is than b's, which is 0 unless they're in one series.
+// How much higher a's field number is than b's, which is 0 unless they're in one sequence.
 fn number_lead(a: Entry, b: Entry) -> Int {
-  if a.number?.series == b.number?.series { number_of(a) - number_of(b) } else { 0 }
+  if a.number?.sequence == b.number?.sequence { number_of(a) - number_of(b) } else { 0 }
 }
 
 test "a record is a neighbor however exact its date is" (subject: Sketch, others: List<Sketch>) {

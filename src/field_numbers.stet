@@ -1,7 +1,7 @@
 // A collector's running numbers, such as 105, No. 105a or HB-0105.
 import unicode
 
-// The last run of digits is the running number. What comes before it names a series, and what
+// The last run of digits is the running number. What comes before it is the prefix, and what
 // follows it, such as the letter for one specimen of a lot, has no bearing on the order.
 pub data TypedNumber { prefix: Text, digits: Text, suffix: Text }
 
@@ -21,22 +21,24 @@ fn without_point_zero(text: Str) -> Str {
 // Returns none if there are too many digits for a number.
 pub fn TypedNumber.value(self) -> Int? { @digits.parse_digits(10) }
 
-// Numbers are only compared within a series. Case, punctuation and a "No." don't make a new one.
-pub fn TypedNumber.series(self) -> Text {
-  key = unicode.name_key(@prefix)
+// The same for all ways to write one prefix. It ignores case, spaces, six marks and a final "No.".
+pub fn TypedNumber.prefix_key(self) -> Text {
   var words = unicode
-    .split_where(key, c => c.is_space() or c is '.' | '-' | '_' | '/' | ':' | '#')
+    .split_where(
+      unicode.name_key(@prefix),
+      c => c.is_space() or c is '.' | '-' | '_' | '/' | ':' | '#',
+    )
     .filter(word => not word.is_empty())
   if words.last() is some("no" | "nr") { _ = words.pop() }
 
   // Only numbers are kept apart, since 1.12 isn't 11.2.
-  var series = ""
+  var key = ""
   for word in words {
-    if series.bytes.last() is some('0'..='9') and word[0].is_digit() { series.add(" ") }
-    series.add(word)
+    if key.bytes.last() is some('0'..='9') and word[0].is_digit() { key.add(" ") }
+    key.add(word)
   }
 
-  series
+  key
 }
 
 pub fn TypedNumber.text(self) -> Text { "{@prefix}{@digits}{@suffix}" }

@@ -93,7 +93,7 @@ fn may_hide_restart(speeds: Speeds, specimens: Catalog, review: Review, notices:
 // accident.
 fn without_usual_prefix(records: [Record], entries: [Entry]) -> List<Size> {
   numbered = entries.filter(entry => entry.number is not none).map(entry => entry.record)
-  groups = numbered.group_by(position => records[position].label.number?.series()).values()
+  groups = numbered.group_by(position => records[position].label.number?.prefix_key()).values()
   if groups.is_empty() { return [] }
   groups.sorted_by(group => -group.size)[1..].join([])
 }

@@ -15,7 +15,7 @@ pub fn entry(first: Int, last: Int, longitude: Int?, number: Int? = none) -> Ent
     record: 0,
     days: Span { first, last },
     place: if longitude is some(east) { places.parse("0", "{east}")?.place() } else { none },
-    number: number.map(value => Number { series: 0, value }),
+    number: number.map(value => Number { sequence: 0, value }),
   }
 }
 
@@ -29,7 +29,7 @@ pub data Sketch {
   length: Length,
   longitude: Small?,
   number: Small?,
-  is_series_b: Bool,
+  has_prefix: Bool,
 }
 
 pub type Small = Int where 0 <= it <= 11
@@ -44,7 +44,7 @@ pub fn small_world_speeds() -> Speeds { speeds.read("from,to,km_per_day\n,1969,1
 
 pub fn Sketch.entry(self) -> Entry {
   var sketched = entry(@start - 6, @start - 6 + @length.days, @longitude, @number)
-  if @is_series_b and edit sketched.number is some(number) { number.series = 1 }
+  if @has_prefix and edit sketched.number is some(number) { number.sequence = 1 }
   sketched
 }
 
@@ -56,7 +56,7 @@ pub fn catalog_of(sketches: [Sketch]) -> Catalog {
     date = "{time.Date.from_day_number(days.first)}/{time.Date.from_day_number(days.last)}"
     place: Text = if sketch.longitude is some(east) { "0,{east + 1}" } else { "," }
     number: Text = if sketch.number is some(value) {
-      "{if sketch.is_series_b { "B" } else { "" }}{value}"
+      "{if sketch.has_prefix { "B" } else { "" }}{value}"
     } else {
       ""
     }
@@ -69,7 +69,7 @@ pub fn catalog_of(sketches: [Sketch]) -> Catalog {
 
 // Written from the rule's words, with a day at a time.
 pub fn model_agree(a: Entry, a_day: Int, b: Entry, b_day: Int) -> Bool {
-  if a.number is some(x) and b.number is some(y) and x.series == y.series {
+  if a.number is some(x) and b.number is some(y) and x.sequence == y.sequence {
     if (x.value - y.value) * (a_day - b_day) < 0 { return false }
   }
 
