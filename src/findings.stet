@@ -7,9 +7,9 @@ import ./coverage { has_covered_day, is_narrowed, narrow }
 import ./dates { Day }
 import ./evidence { Objection }
 import ./periods { Period }
-import ./restarts { Judged, as_compared }
+import ./restarts
 import ./speeds { Speeds }
-import ./verdicts { is_fair }
+import ./verdicts { Judgment, is_fair }
 import ./witnesses { context_for, witnesses_for }
 
 // A record that's impossible, the evidence against it, and what would put it right.
@@ -60,9 +60,18 @@ pub spec fn involves(suspect: Suspect, position: Size) -> Bool {
     or any objection in suspect.cited { objection.witness.record == position }
 }
 
-// The findings are in order of date. `repairs` has the corrections for cells that can't be used,
-// such as a 25th month, by the position of their record.
-pub data Review { judged: Judged, findings: List<Finding>, repairs: Map<Size, List<Correction>> }
+pub data Review {
+  judgment: Judgment,       // After a restart, its entries have no numbers.
+  restart: List<Size>?,     // The records that show it, if the numbers seem to have restarted
+  findings: List<Finding>,  // In order of date
+  // For cells that can't be used, such as a 25th month, by record
+  repairs: Map<Size, List<Correction>>,
+}
+
+// Nothing but the number is ever ignored, and only when there's a restart to report.
+spec fn as_compared(entry: Entry, restart: List<Size>?) -> Entry {
+  if restart is none { entry } else { Entry { ..entry, number: none } }
+}
 
 // The entries are just the collector's own records that have a covered day, each from its first
 // such day to its last.
@@ -70,20 +79,19 @@ spec fn is_about(
   periods: [Period],
   records: [Record],
   collector: Collector,
-  judged: Judged,
+  judgment: Judgment,
+  restart: List<Size>?,
 ) -> Bool {
   (every position in collector.records {
     if records.get(position)?.entry() is some(own) and has_covered_day(periods, own) {
-      any entry in judged.entries {
-        is_narrowed(periods, as_compared(own, judged.restart), entry)
-      }
+      any entry in judgment.entries { is_narrowed(periods, as_compared(own, restart), entry) }
     }
   })
-    and every entry in judged.entries {
+    and every entry in judgment.entries {
       collector.records.has(entry.record)
         and records.get(entry.record)?.entry() is some(own)
         and has_covered_day(periods, own)
-        and is_narrowed(periods, as_compared(own, judged.restart), entry)
+        and is_narrowed(periods, as_compared(own, restart), entry)
     }
 }
 
@@ -92,12 +100,12 @@ spec fn is_due_as_uncovered(
   speeds: Speeds,
   periods: [Period],
   records: [Record],
-  judged: Judged,
+  judgment: Judgment,
   suspect: Suspect,
 ) -> Bool {
   opaque
   some(record) = records.get(suspect.entry.record) else return false
-  others = witnesses_for(judged, none)
+  others = witnesses_for(judgment, none)
   record.entry() == suspect.entry
     and not has_covered_day(periods, suspect.entry)
     and (every correction in suspect.corrections {
@@ -111,31 +119,31 @@ spec fn is_due(
   speeds: Speeds,
   periods: [Period],
   records: [Record],
-  judged: Judged,
+  judgment: Judgment,
   suspect: Suspect,
   is_blamed: Bool,
 ) -> Bool {
   opaque
-  (any at, entry in judged.entries {
-    entry == suspect.entry and match judged.judgment.verdicts.get(at) {
+  (any at, entry in judgment.entries {
+    entry == suspect.entry and match judgment.verdicts.get(at) {
       some(:blamed(cited)) => is_blamed and cited == suspect.cited
       some(:in_doubt(cited)) => not is_blamed and cited == suspect.cited
       else => false
     }
-  }) and are_its_corrections(speeds, periods, records, judged, suspect.entry, suspect.corrections)
+  }) and are_its_corrections(speeds, periods, records, judgment, suspect.entry, suspect.corrections)
 }
 
 spec fn are_its_corrections(
   speeds: Speeds,
   periods: [Period],
   records: [Record],
-  judged: Judged,
+  judgment: Judgment,
   entry: Entry,
   found: [Correction],
 ) -> Bool {
   opaque
   some(record) = records.get(entry.record) else return false
-  others = witnesses_for(judged, entry.stop())
+  others = witnesses_for(judgment, entry.stop())
   (every correction in found { is_good(speeds, periods, others, record, correction) })
     and misses_no_slip(speeds, periods, others, record, found)
 }
@@ -144,13 +152,13 @@ spec fn are_good_repairs(
   speeds: Speeds,
   periods: [Period],
   records: [Record],
-  judged: Judged,
+  judgment: Judgment,
   position: Size,
   found: [Correction],
 ) -> Bool {
   opaque
   records.get(position) is some(record) and every correction in found {
-    is_good(speeds, periods, witnesses_for(judged, none), record, correction)
+    is_good(speeds, periods, witnesses_for(judgment, none), record, correction)
   }
 }
 
@@ -161,13 +169,14 @@ pub fn review(
   collector: Collector,
 ) -> Review {
   proved require every at, record in records { record.position == at }
-  claim is_about(periods, records, collector, result.judged)
-  claim result.judged == judge(speeds, periods, records, covered(periods, records, collector))
-  claim is_fair(speeds, result.judged.entries, result.judged.judgment)
-  claim result.judged.judgment == verdicts.judge(speeds, result.judged.entries)
+  claim is_about(periods, records, collector, result.judgment, result.restart)
+  claim (result.judgment, result.restart)
+    == compare(speeds, periods, records, covered(periods, records, collector))
+  claim is_fair(speeds, result.judgment)
+  claim result.judgment == verdicts.judge(speeds, result.judgment.entries)
 
   // If all of the numbers have a series, they're checked, however many are wrong.
-  claim result.judged.restart is none or any position in collector.records {
+  claim result.restart is none or any position in collector.records {
     records.get(position) is some(record)
       and record.entry() is some(own)
       and own.number is not none
@@ -180,9 +189,9 @@ pub fn review(
     every suspect in finding.suspects() {
       if finding is :uncovered(_) {
         collector.records.has(suspect.entry.record)
-          and is_due_as_uncovered(speeds, periods, records, result.judged, suspect)
+          and is_due_as_uncovered(speeds, periods, records, result.judgment, suspect)
       } else {
-        is_due(speeds, periods, records, result.judged, suspect, finding is :blame(_))
+        is_due(speeds, periods, records, result.judgment, suspect, finding is :blame(_))
       }
     }
   }
@@ -195,22 +204,22 @@ pub fn review(
     }
   }
 
-  claim every at, entry in result.judged.entries {
-    result.judged.judgment.verdicts[at] is :fits(_) or any finding in result.findings {
+  claim every at, entry in result.judgment.entries {
+    result.judgment.verdicts[at] is :fits(_) or any finding in result.findings {
       any suspect in finding.suspects() { suspect.entry == entry }
     }
   }
 
   claim every position, found in result.repairs {
-    are_good_repairs(speeds, periods, records, result.judged, position, found)
+    are_good_repairs(speeds, periods, records, result.judgment, position, found)
   }
 
-  judged = judge(speeds, periods, records, covered(periods, records, collector))
-  uncovered = uncovered_suspects(speeds, periods, records, collector, judged)
-  (blamed, doubted) = suspects_in(speeds, periods, records, judged)
+  (judgment, restart) = compare(speeds, periods, records, covered(periods, records, collector))
+  uncovered = uncovered_suspects(speeds, periods, records, collector, judgment)
+  (blamed, doubted) = suspects_in(speeds, periods, records, judgment)
   findings = findings_of(uncovered, blamed, doubted)
-  repairs = repairs_for(speeds, periods, records, collector, judged)
-  Review { judged, findings, repairs }
+  repairs = repairs_for(speeds, periods, records, collector, judgment)
+  Review { judgment, restart, findings, repairs }
 }
 
 // Taking a record with no covered day out of the collector's list changes no verdict on the others,
@@ -229,7 +238,7 @@ pub proof fn an_uncovered_record_has_no_say(
   require records.get(whole.records[at])?.entry() is some(own) and not has_covered_day(periods, own)
   claim if review(speeds, periods, records, whole) returns with_it {
     if review(speeds, periods, records, rest) returns without_it {
-      with_it.judged == without_it.judged
+      with_it.judgment == without_it.judgment and with_it.restart == without_it.restart
     }
   }
 
@@ -251,16 +260,22 @@ spec fn is_in_play(periods: [Period], records: [Record], position: Size) -> Bool
   records.get(position)?.entry() is some(own) and has_covered_day(periods, own)
 }
 
-fn judge(speeds: Speeds, periods: [Period], records: [Record], positions: [Size]) -> Judged {
+fn compare(
+  speeds: Speeds,
+  periods: [Period],
+  records: [Record],
+  positions: [Size],
+) -> (Judgment, List<Size>?) {
   proved require every at, record in records { record.position == at }
-  claim result.restart is none or any position in positions {
+  claim result.1 is none or any position in positions {
     records.get(position) is some(record)
       and record.entry()?.number is not none
       and not record.has_series
   }
 
-  entries = dated_entries(periods, records, positions)
-  restarts.judge(speeds, entries, lacks_a_series(records, positions))
+  judgment = verdicts.judge(speeds, dated_entries(periods, records, positions))
+  restart = restarts.guess(speeds, records, judgment) else return (judgment, none)
+  (restart.by_travel, restart.examples)
 }
 
 // They're in order of date, and each is narrowed to its covered days.
@@ -292,26 +307,18 @@ fn date_order(entry: Entry) -> (Day, Day, Int) {
   (entry.days.first, entry.days.last, entry.number?.value else 0)
 }
 
-// Only then could the numbers have restarted without the catalog saying so.
-pub fn lacks_a_series(records: [Record], positions: [Size]) -> Bool {
-  positions.any(position => {
-    record = records[position]
-    not record.has_series and record.entry()?.number is not none
-  })
-}
-
 fn uncovered_suspects(
   speeds: Speeds,
   periods: [Period],
   records: [Record],
   collector: Collector,
-  judged: Judged,
+  judgment: Judgment,
 ) -> List<Suspect> {
   proved require every at, record in records { record.position == at }
-  proved require is_fair(speeds, judged.entries, judged.judgment)
+  proved require is_fair(speeds, judgment)
   claim every suspect in result { collector.records.has(suspect.entry.record) }
   claim every suspect in result {
-    is_due_as_uncovered(speeds, periods, records, judged, suspect)
+    is_due_as_uncovered(speeds, periods, records, judgment, suspect)
   }
 
   claim every position in collector.records {
@@ -321,12 +328,12 @@ fn uncovered_suspects(
   }
 
   // No record in doubt is at their stops, since it has a covered day. So none is left out.
-  context = context_for(speeds, judged, none)
+  context = context_for(speeds, judgment, none)
   var suspects = List<Suspect>()
   for position in collector.records {
     // Without this, the proof takes a long search.
     invariant every suspect in suspects {
-      is_due_as_uncovered(speeds, periods, records, judged, suspect)
+      is_due_as_uncovered(speeds, periods, records, judgment, suspect)
     }
 
     record = records[position]
@@ -344,21 +351,19 @@ fn suspects_in(
   speeds: Speeds,
   periods: [Period],
   records: [Record],
-  judged: Judged,
+  judgment: Judgment,
 ) -> (List<Suspect>, List<Suspect>) {
-  proved require is_fair(speeds, judged.entries, judged.judgment)
-  claim every suspect in result.0 { is_due(speeds, periods, records, judged, suspect, true) }
-  claim every suspect in result.1 { is_due(speeds, periods, records, judged, suspect, false) }
-  claim every at, entry in judged.entries {
-    judged.judgment.verdicts[at] is :fits(_)
-      or has_entry(result.0, entry)
-      or has_entry(result.1, entry)
+  proved require is_fair(speeds, judgment)
+  claim every suspect in result.0 { is_due(speeds, periods, records, judgment, suspect, true) }
+  claim every suspect in result.1 { is_due(speeds, periods, records, judgment, suspect, false) }
+  claim every at, entry in judgment.entries {
+    judgment.verdicts[at] is :fits(_) or has_entry(result.0, entry) or has_entry(result.1, entry)
   }
 
-  advice = corrections_by_stop(speeds, periods, records, judged)
+  advice = corrections_by_stop(speeds, periods, records, judgment)
   var blamed = List<Suspect>(), doubted = List<Suspect>()
-  for at, entry in judged.entries {
-    verdict = judged.judgment.verdicts[at]
+  for at, entry in judgment.entries {
+    verdict = judgment.verdicts[at]
     (:in_doubt(cited) | :blamed(cited)) = verdict else continue
     suspect = Suspect { entry, cited, corrections: advice[entry] }
     if verdict is :blamed(_) { blamed.push(suspect) } else { doubted.push(suspect) }
@@ -373,21 +378,21 @@ fn corrections_by_stop(
   speeds: Speeds,
   periods: [Period],
   records: [Record],
-  judged: Judged,
+  judgment: Judgment,
 ) -> Map<Entry, List<Correction>> {
-  proved require is_fair(speeds, judged.entries, judged.judgment)
+  proved require is_fair(speeds, judgment)
   claim every entry, found in result {
-    are_its_corrections(speeds, periods, records, judged, entry, found)
+    are_its_corrections(speeds, periods, records, judgment, entry, found)
   }
 
   var suspects = List<Entry>()
-  for at, entry in judged.entries {
-    if judged.judgment.verdicts[at] is not :fits(_) { suspects.push(entry) }
+  for at, entry in judgment.entries {
+    if judgment.verdicts[at] is not :fits(_) { suspects.push(entry) }
   }
 
   var advice = Map<Entry, List<Correction>>()
   for stop, lot in suspects.group_by(entry => entry.stop()) {
-    context = context_for(speeds, judged, stop)
+    context = context_for(speeds, judgment, stop)
     for entry in lot {
       advice[entry] = corrections.find(speeds, periods, context, records[entry.record])
     }
@@ -432,14 +437,14 @@ fn repairs_for(
   periods: [Period],
   records: [Record],
   collector: Collector,
-  judged: Judged,
+  judgment: Judgment,
 ) -> Map<Size, List<Correction>> {
-  proved require is_fair(speeds, judged.entries, judged.judgment)
+  proved require is_fair(speeds, judgment)
   claim every position, found in result {
-    are_good_repairs(speeds, periods, records, judged, position, found)
+    are_good_repairs(speeds, periods, records, judgment, position, found)
   }
 
-  context = context_for(speeds, judged, none)
+  context = context_for(speeds, judgment, none)
   var repairs = Map<Size, List<Correction>>()
   for position in collector.records {
     record = records[position]

@@ -7,6 +7,7 @@ import ./corrections { Correction }
 import ./dates { Span }
 import ./findings { Finding, Review, group_alike, split_by_gaps }
 import ./periods { Period, Periods }
+import ./restarts
 import ./speeds { Speeds }
 import ./ticks { Notice }
 import ./wording { Reason, name, names }
@@ -36,7 +37,7 @@ pub fn check(speeds: Speeds, specimens: Catalog, worked: Periods? = none) -> Rep
   for collector in specimens.collectors.sorted_by(collector => unicode.name_key(collector.name)) {
     periods = worked?.of(collector) else []
     review = findings.review(speeds, periods, specimens.records, collector)
-    for entry in review.judged.entries {
+    for entry in review.judgment.entries {
       if specimens.records[entry.record].entry()?.days != entry.days {
         report.shortened[entry.record] = entry.days
       }
@@ -44,11 +45,9 @@ pub fn check(speeds: Speeds, specimens: Catalog, worked: Periods? = none) -> Rep
 
     for finding in review.findings { report.count(specimens.ticked, finding) }
     notices = review.findings.filter_map(finding => ticks.notice_for(specimens.ticked, finding))
-    if review.judged.restart is not none or not notices.is_empty() {
-      report.add_heading(collector.name)
-    }
+    if review.restart is not none or not notices.is_empty() { report.add_heading(collector.name) }
 
-    if review.judged.restart is some(examples) {
+    if review.restart is some(examples) {
       report.add_restart(collector.name, names(specimens.records, examples))
     } else if may_hide_restart(speeds, specimens, review, notices) {
       report.add(
@@ -65,12 +64,12 @@ pub fn check(speeds: Speeds, specimens: Catalog, worked: Periods? = none) -> Rep
       repairs[position] = found
     }
 
-    if review.judged.restart is none {
+    if review.restart is none {
       as_typed = findings.dated_entries([], specimens.records, collector.records)
       report.odd_numbers.append(without_usual_prefix(specimens.records, as_typed))
     }
 
-    if periods.is_empty() and review.judged.entries is [only] { report.alone.add(only.record) }
+    if periods.is_empty() and review.judgment.entries is [only] { report.alone.add(only.record) }
   }
 
   report.add_flaws(specimens.records, repairs)
@@ -83,7 +82,7 @@ fn may_hide_restart(speeds: Speeds, specimens: Catalog, review: Review, notices:
   records = specimens.records
   counted = review.findings.flat_map(finding => finding.counted())
   counted.count(position => not specimens.ticked.has(position)) > few_records
-    and findings.lacks_a_series(records, review.judged.entries.map(entry => entry.record))
+    and restarts.lacks_a_series(records, review.judgment.entries)
     and notices.any(notice => {
       reasons(speeds, records, notice).any(reason => reason.is_about_numbers)
     })

@@ -1,5 +1,8 @@
 // Notices a collector who began numbering again, say each year. Their records then look out of
 // order by the hundred, through no slip of the typist's.
+part proofs/restarts
+
+import ./catalog { Record }
 import ./conflicts { Entry }
 import ./dates { Span }
 import ./speeds { Speeds }
@@ -11,66 +14,60 @@ const few_stops = 10
 // Nobody collects for longer than this before or after the middle of their records.
 const half_career_days = 60 * 365
 
-// After a restart, the entries have lost their numbers and were judged by travel, and `restart` has
-// the records that show it.
-pub data Judged { entries: List<Entry>, judgment: Judgment, restart: List<Size>? }
+// `examples` has the records that show it. `by_travel` judges all of the collector's entries again,
+// without their numbers.
+pub data Restart { examples: List<Size>, by_travel: Judgment }
 
-// Nothing but the number is ever ignored, and only when there's a restart to report.
-pub spec fn as_compared(entry: Entry, restart: List<Size>?) -> Entry {
-  if restart is none { entry } else { Entry { ..entry, number: none } }
-}
+// Takes the judgment on one collector's entries, with their numbers.
+pub fn guess(speeds: Speeds, records: [Record], judgment: Judgment) -> Restart? {
+  // Nothing but the numbers is ignored.
+  claim if result is some(restart) {
+    restart.by_travel == verdicts.judge(speeds, without_numbers(judgment.entries))
+  }
 
-pub fn judge(speeds: Speeds, entries: [Entry], may_guess: Bool) -> Judged {
-  claim result.entries.size == entries.size
-  claim every at, entry in entries { result.entries[at] == as_compared(entry, result.restart) }
-  claim result.judgment == verdicts.judge(speeds, result.entries)
-  claim is_fair(speeds, result.entries, result.judgment)
-  claim may_guess or result.restart is none
+  // If all of the numbers have a series, they're checked, however many are wrong.
+  claim result is none or any entry in judgment.entries {
+    entry.number is not none and records.get(entry.record) is some(record) and not record.has_series
+  }
 
   // A sound journey isn't taken for a restart, and nor is one with a single record blamed.
   claim every slip: Entry {
-    if trusts_all_but(entries, verdicts.judge(speeds, entries), slip) { result.restart is none }
+    if trusts_all_but(judgment, slip) { result is none }
   }
 
-  judgment = verdicts.judge(speeds, entries)
-  if not may_guess { return Judged { entries, judgment, restart: none } }
-  career = career_of(judgment.trusted) else return Judged { entries, judgment, restart: none }
-  stops = count_stops(during(career, entries))
-  kept = during(career, judgment.trusted)
-  lost = stops - count_stops(kept)
-  run = longest_blamed_run(entries, judgment, career)
+  if not lacks_a_series(records, judgment.entries) { return none }
+  career = try career_of(judgment.trusted)
 
   // Slips are few and scattered. A restart gives one long run, or many short ones.
-  if count_stops(run) > few_stops or (lost > few_stops and lost * 4 > stops) {
-    unnumbered = entries.map(entry => Entry { ..entry, number: none })
-    by_travel = verdicts.judge(speeds, unnumbered)
-    kept_by_travel = during(career, by_travel.trusted)
-    prove every slip: Entry {
-      if trusts_all_but(entries, judgment, slip) {
-        count_stops(kept_by_travel) <= count_stops(kept) + 1
-      }
-    } by {
-      prove every entry in kept_by_travel {
-        any other in entries { entry.stop() == other.stop() and career.has(other) }
-      }
+  run = longest_blamed_run(judgment, career)
+  if count_stops(run) <= few_stops and not has_many_blamed(judgment, career) { return none }
 
-      at_most_one_more_stop(kept_by_travel, kept, slip)
-    }
-
-    if count_stops(kept_by_travel) - count_stops(kept) > few_stops {
-      return Judged {
-        entries: unnumbered,
-        judgment: by_travel,
-        restart: run.map(entry => entry.record),
-      }
-    }
-  }
-
-  Judged { entries, judgment, restart: none }
+  // It also has to be the numbers that get them blamed, and not their travel.
+  by_travel = verdicts.judge(speeds, without_numbers(judgment.entries))
+  cleared = career.stops_in(by_travel.trusted) - career.stops_in(judgment.trusted)
+  proof one_slip_clears_one_stop(speeds, judgment, by_travel, career)
+  if cleared <= few_stops { return none }
+  Restart { examples: run.map(entry => entry.record), by_travel }
 }
 
-spec fn trusts_all_but(entries: [Entry], judgment: Judgment, slip: Entry) -> Bool {
-  every entry in entries { entry == slip or judgment.trusted.has(entry) }
+// Only then could the numbers have restarted without the catalog saying so.
+pub fn lacks_a_series(records: [Record], entries: [Entry]) -> Bool {
+  entries.any(entry => entry.number is not none and not records[entry.record].has_series)
+}
+
+// More than a few of the stops are blamed, and over a quarter of them.
+fn has_many_blamed(judgment: Judgment, career: Career) -> Bool {
+  stops = career.stops_in(judgment.entries)
+  blamed = stops - career.stops_in(judgment.trusted)
+  blamed > few_stops and blamed * 4 > stops
+}
+
+fn without_numbers(entries: [Entry]) -> List<Entry> {
+  entries.map(entry => Entry { ..entry, number: none })
+}
+
+spec fn trusts_all_but(judgment: Judgment, slip: Entry) -> Bool {
+  every entry in judgment.entries { entry == slip or judgment.trusted.has(entry) }
 }
 
 // The days on which the collector could have been at work. Dates beyond them, such as those in the
@@ -85,6 +82,8 @@ fn career_of(trusted: [Entry]) -> Career? {
 
 fn Career.has(self, entry: Entry) -> Bool { @first <= entry.days.first <= @last }
 
+fn Career.stops_in(self, entries: [Entry]) -> Int { count_stops(during(self, entries)) }
+
 fn during(career: Career, entries: [Entry]) -> List<Entry> {
   claim every entry in result { entries.has(entry) and career.has(entry) }
   claim every entry in entries {
@@ -96,7 +95,9 @@ fn during(career: Career, entries: [Entry]) -> List<Entry> {
 
 // A numbered record that fits breaks a run. If its date is partial, it may belong outside the run,
 // so it only parts the blamed records that it lies wholly between.
-fn longest_blamed_run(entries: [Entry], judgment: Judgment, career: Career) -> List<Entry> {
+fn longest_blamed_run(judgment: Judgment, career: Career) -> List<Entry> {
+  entries = judgment.entries
+
   // Within a date, the blamed come last, so that the order of the catalog's rows has no effect.
   by_date = List.filled_by(entries.size, at => at).sorted_by(at => {
     (entries[at].days.first, entries[at].days.last, judgment.verdicts[at] is :blamed(_))
@@ -139,15 +140,3 @@ fn last_parted(run: [Entry], partial: [Span], next: Entry) -> Size? {
 }
 
 fn count_stops(entries: [Entry]) -> Int { Set.of(entries.map(entry => entry.stop())).size }
-
-proof fn at_most_one_more_stop(many: [Entry], few: [Entry], extra: Entry) {
-  require every entry in many {
-    entry.stop() == extra.stop() or any other in few { entry.stop() == other.stop() }
-  }
-
-  claim count_stops(many) <= count_stops(few) + 1
-
-  larger = Set.of(many.map(entry => entry.stop())).keys()
-  smaller = Set.of(few.map(entry => entry.stop())).keys()
-  pigeonhole(larger, stop => stop, smaller + [extra.stop()])
-}

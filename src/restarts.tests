@@ -23,7 +23,7 @@ test "a long unbroken run of wrong numbers is a restart, and a short one is slip
   for year in 1801..=1900 { text.add("id,X,{year}-05-01,,,{year - 1800}\n") }
   for day in 1..=restarted { text.add("id,X,1901-05-{day},,,{day}\n") }
   reviewed = review_of(text)
-  expect (reviewed.judged.restart?.size else 0, reviewed.findings.size)
+  expect (reviewed.restart?.size else 0, reviewed.findings.size)
     == if restarted == 11 { (11, 0) } else { (0, 10) }
 }
 
@@ -35,7 +35,7 @@ test "the order of two rows with one date and number doesn't decide whether ther
   if is_first { text.add(other_series) }
   for day in 1..=11 { text.add("id,X,1901-05-{day},1,0,{day}\n") }
   if not is_first { text.add(other_series) }
-  expect review_of(text).judged.restart?.size == 11
+  expect review_of(text).restart?.size == 11
 }
 
 test "scattered dates in the wrong century are slips, and not a restart" {
@@ -46,7 +46,7 @@ test "scattered dates in the wrong century are slips, and not a restart" {
   }
 
   reviewed = review_of(text)
-  expect reviewed.judged.restart is none
+  expect reviewed.restart is none
   expect reviewed.findings.size == 11 and reviewed.findings.all(finding => finding is :blame(_))
 }
 
@@ -148,8 +148,13 @@ test "the run that's found is unbroken, however exact the dates, and none is lon
     }
   }
 
-  judgment = Judgment { verdicts: judged.map(pair => pair.1), trusted: [] }
-  found = longest_blamed_run(judged.map(pair => pair.0), judgment, Career { first: 0, last: 99 })
+  judgment = Judgment {
+    entries: judged.map(pair => pair.0),
+    verdicts: judged.map(pair => pair.1),
+    trusted: [],
+  }
+
+  found = longest_blamed_run(judgment, Career { first: 0, last: 99 })
   expect found.all(one => blamed.has(one)) and is_unbroken(found, fitting)
   expect count_stops(found) == most
 }

@@ -14,11 +14,11 @@ pub type Verdict =
   | blamed(List<Objection>)
 
 // There's a verdict for each entry. The trusted entries are the ones that aren't blamed.
-pub data Judgment { verdicts: List<Verdict>, trusted: List<Entry> }
+pub data Judgment { entries: List<Entry>, verdicts: List<Verdict>, trusted: List<Entry> }
 
 // Each verdict is justified by the records that aren't blamed.
-pub spec fn is_fair(speeds: Speeds, entries: [Entry], judgment: Judgment) -> Bool {
-  Judgment { verdicts, trusted } = judgment
+pub spec fn is_fair(speeds: Speeds, judgment: Judgment) -> Bool {
+  Judgment { entries, verdicts, trusted } = judgment
   verdicts.size == entries.size
     and (every witness in trusted { entries.has(witness) })
     and every at, entry in entries {
@@ -28,7 +28,7 @@ pub spec fn is_fair(speeds: Speeds, entries: [Entry], judgment: Judgment) -> Boo
 }
 
 pub fn judge(speeds: Speeds, entries: [Entry]) -> Judgment {
-  claim is_fair(speeds, entries, result)
+  claim result.entries == entries and is_fair(speeds, result)
   claim every at, entry in entries {
     if is_lone_outlier(speeds, entries, entry) { result.verdicts[at] is :blamed(_) }
   }
@@ -48,7 +48,7 @@ pub fn judge(speeds: Speeds, entries: [Entry]) -> Judgment {
   }
 
   verdicts = entries.map(entry => verdict_on(speeds, trusted, entry, charges.get(entry)))
-  Judgment { verdicts, trusted }
+  Judgment { entries, verdicts, trusted }
 }
 
 // A record may have been outvoted by some that lost a later round, which isn't enough for blame.
@@ -142,10 +142,10 @@ pub proof fn a_possible_journey_passes(speeds: Speeds, entries: [Entry], diary: 
     can_both_be_right(speeds, entries[at], diary[at], entry, diary[i])
   }
 
-  claim if judge(speeds, entries) returns judged { judged.verdicts[at] is :fits(_) }
+  claim if judge(speeds, entries) returns judgment { judgment.verdicts[at] is :fits(_) }
 
-  if judge(speeds, entries) returns judged and judged.verdicts[at] is not :fits(_) {
-    no_day_is_left(speeds, judged.trusted, entries[at], judged.verdicts[at], diary[at])
+  if judge(speeds, entries) returns judgment and judgment.verdicts[at] is not :fits(_) {
+    no_day_is_left(speeds, judgment.trusted, entries[at], judgment.verdicts[at], diary[at])
   }
 }
 
@@ -166,17 +166,21 @@ pub proof fn a_lone_slip_is_blamed(
     }
   }
 
-  claim if judge(speeds, entries) returns judged {
-    if at == slipped { judged.verdicts[at] is :blamed(_) } else { judged.verdicts[at] is :fits(_) }
+  claim if judge(speeds, entries) returns judgment {
+    if at == slipped {
+      judgment.verdicts[at] is :blamed(_)
+    } else {
+      judgment.verdicts[at] is :fits(_)
+    }
   }
 
   // On its true day, any other record has at most the slipped one against it.
   prove every i, a in entries { i == slipped or not is_corroborated(speeds, entries, a) }
 
-  if judge(speeds, entries) returns judged
+  if judge(speeds, entries) returns judgment
       and at != slipped
-      and judged.verdicts[at] is not :fits(_) {
-    no_day_is_left(speeds, judged.trusted, entries[at], judged.verdicts[at], diary[at])
+      and judgment.verdicts[at] is not :fits(_) {
+    no_day_is_left(speeds, judgment.trusted, entries[at], judgment.verdicts[at], diary[at])
   }
 }
 
@@ -193,11 +197,11 @@ pub proof fn one_witness_is_not_enough(
     other.stop() == rival.stop() or not rules_out(speeds, other, entries[at], day)
   }
 
-  claim if judge(speeds, entries) returns judged { judged.verdicts[at] is not :blamed(_) }
+  claim if judge(speeds, entries) returns judgment { judgment.verdicts[at] is not :blamed(_) }
 
-  if judge(speeds, entries) returns judged {
+  if judge(speeds, entries) returns judgment {
     // Without this step, the proof takes a long search.
-    prove not evidence.is_ruled_out_twice(speeds, judged.trusted, entries[at], day)
+    prove not evidence.is_ruled_out_twice(speeds, judgment.trusted, entries[at], day)
   }
 }
 
@@ -208,7 +212,7 @@ pub proof fn no_clash_is_missed(speeds: Speeds, entries: [Entry], at: Size, othe
     rules_out(speeds, entries[other], entries[at], day)
   }
 
-  claim if judge(speeds, entries) returns judged {
-    judged.verdicts[at] is not :fits(_) or judged.verdicts[other] is :blamed(_)
+  claim if judge(speeds, entries) returns judgment {
+    judgment.verdicts[at] is not :fits(_) or judgment.verdicts[other] is :blamed(_)
   }
 }

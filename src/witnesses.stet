@@ -3,64 +3,61 @@ import ./conflicts { Entry, Stop }
 import ./corrections { Context, is_partial, is_settled }
 import ./dates { Span }
 import ./evidence { examine, fits_on_both_ends, has_a_day, is_shown_impossible }
-import ./restarts { Judged }
 import ./speeds { Speeds }
-import ./verdicts { is_fair }
+import ./verdicts { Judgment, is_fair }
 
 // A correction is checked against every record but the blamed, and those in doubt at the suspect's
 // own stop, which may share its slip.
-pub spec fn witnesses_for(judged: Judged, own_stop: Stop?) -> [Entry] {
-  witnesses_among(judged, own_stop, judged.entries.size)
+pub spec fn witnesses_for(judgment: Judgment, own_stop: Stop?) -> [Entry] {
+  witnesses_among(judgment, own_stop, judgment.entries.size)
 }
 
-spec fn witnesses_among(judged: Judged, own_stop: Stop?, count: Int) -> [Entry] {
+spec fn witnesses_among(judgment: Judgment, own_stop: Stop?, count: Int) -> [Entry] {
   claim every entry in result {
     any at in 0..count {
-      judged.entries.get(at) == entry and is_witness(judged, own_stop, at)
+      judgment.entries.get(at) == entry and is_witness(judgment, own_stop, at)
     }
   }
 
   claim every at in 0..count {
-    if is_witness(judged, own_stop, at) { result.has(judged.entries[at]) }
+    if is_witness(judgment, own_stop, at) { result.has(judgment.entries[at]) }
   }
 
   if count <= 0 { return [] }
-  earlier = witnesses_among(judged, own_stop, count - 1)
-  if is_witness(judged, own_stop, count - 1) {
-    earlier + [judged.entries[count - 1]]
+  earlier = witnesses_among(judgment, own_stop, count - 1)
+  if is_witness(judgment, own_stop, count - 1) {
+    earlier + [judgment.entries[count - 1]]
   } else {
     earlier
   }
 }
 
-spec fn is_witness(judged: Judged, own_stop: Stop?, at: Int) -> Bool {
-  some(entry) = judged.entries.get(at) else return false
-  verdict = judged.judgment.verdicts.get(at)
+spec fn is_witness(judgment: Judgment, own_stop: Stop?, at: Int) -> Bool {
+  some(entry) = judgment.entries.get(at) else return false
+  verdict = judgment.verdicts.get(at)
   verdict is some(:fits(_)) or (verdict is some(:in_doubt(_)) and own_stop != entry.stop())
 }
 
-pub fn context_for(speeds: Speeds, judged: Judged, own_stop: Stop?) -> Context {
-  proved require is_fair(speeds, judged.entries, judged.judgment)
-  claim result.witnesses == witnesses_for(judged, own_stop)
+pub fn context_for(speeds: Speeds, judgment: Judgment, own_stop: Stop?) -> Context {
+  proved require is_fair(speeds, judgment)
+  claim result.witnesses == witnesses_for(judgment, own_stop)
   claim is_settled(speeds, result)
 
   var witnesses = List<Entry>()
-  for at, entry in judged.entries {
-    invariant witnesses == witnesses_among(judged, own_stop, at)
+  for at, entry in judgment.entries {
+    invariant witnesses == witnesses_among(judgment, own_stop, at)
 
-    match judged.judgment.verdicts[at] {
+    match judgment.verdicts[at] {
       :fits(_) => witnesses.push(entry)
       :in_doubt(_) => if own_stop != entry.stop() { witnesses.push(entry) }
       :blamed(_) => {}
     }
   }
 
-  prove every witness in judged.judgment.trusted {
-    witnesses.has(witness) or own_stop == witness.stop()
-  }
+  prove every witness in judgment.trusted { witnesses.has(witness) or own_stop == witness.stop() }
 
   var settled = List<(Entry, Span)>()
-  for at, entry in judged.entries {
+  for at, entry in judgment.entries {
     invariant every pair in settled {
       witnesses.has(pair.0)
         and is_partial(pair.0)
@@ -68,15 +65,15 @@ pub fn context_for(speeds: Speeds, judged: Judged, own_stop: Stop?) -> Context {
     }
 
     invariant every done in 0..at {
-      if is_witness(judged, own_stop, done)
-          and is_partial(judged.entries[done])
-          and has_a_day(speeds, witnesses, judged.entries[done]) {
-        any pair in settled { pair.0 == judged.entries[done] }
+      if is_witness(judgment, own_stop, done)
+          and is_partial(judgment.entries[done])
+          and has_a_day(speeds, witnesses, judgment.entries[done]) {
+        any pair in settled { pair.0 == judgment.entries[done] }
       }
     }
 
     if entry.days.first == entry.days.last { continue }
-    match judged.judgment.verdicts[at] {
+    match judgment.verdicts[at] {
       // It may have more days, and finding them now spares each correction a search.
       :fits(leeway) => if leeway.limits.any(limit => own_stop == limit.stop())
           and examine(speeds, witnesses, entry) is :possible(wider) {
