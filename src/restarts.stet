@@ -4,7 +4,7 @@ part proofs/restarts
 
 import ./catalog { Record }
 import ./conflicts { Entry }
-import ./dates { Span }
+import ./dates { Day, Span }
 import ./speeds { Speeds }
 import ./verdicts { Judgment, is_fair }
 
@@ -93,44 +93,45 @@ fn during(career: Career, entries: [Entry]) -> List<Entry> {
   entries.filter(entry => career.has(entry))
 }
 
-// A numbered record that fits breaks a run. If its date is partial, it may belong outside the run,
-// so it only parts the blamed records that it lies wholly between.
+// The blamed entries are taken in order of date, and a numbered one that fits breaks their run.
 fn longest_blamed_run(judgment: Judgment, career: Career) -> List<Entry> {
-  entries = judgment.entries
-
-  // Within a date, the blamed come last, so that the order of the catalog's rows has no effect.
-  by_date = List.filled_by(entries.size, at => at).sorted_by(at => {
-    (entries[at].days.first, entries[at].days.last, judgment.verdicts[at] is :blamed(_))
-  })
-
-  // A run is a start and an end in `blamed`. The one that's still growing begins at `start`.
-  var blamed = List<Entry>(), partial = List<Span>(), runs = List<(Size, Size)>(), start: Size = 0
-  for at in by_date {
-    entry = entries[at]
+  var blamed = List<Entry>(), fitting = List<Span>()
+  for at, entry in judgment.entries {
     if not career.has(entry) { continue }
     match judgment.verdicts[at] {
-      :blamed(_) => {
-        if last_parted(blamed[start..], partial, entry) is some(parted) {
-          runs.push((start, blamed.size))
-          start += parted + 1
-        }
-
-        blamed.push(entry)
-      }
-      :fits(_) if entry.number is not none => if entry.days.size() == 1 {
-        runs.push((start, blamed.size))
-        start = blamed.size
-      } else {
-        partial.push(entry.days)
-      }
-      :fits(_) | :in_doubt(_) => {}
+      :blamed(_) => blamed.push(entry)
+      :fits(_) => if entry.number is not none { fitting.push(entry.days) }
+      :in_doubt(_) => {}
     }
   }
 
-  runs.push((start, blamed.size))
-  (first, end) =
-    runs.max_by(run => count_stops(blamed[run.0..run.1])) else panic("there's always a run")
-  copy blamed[first..end]
+  blamed.sort_by(entry => (entry.days.first, entry.days.last))
+  exact = fitting.filter(days => days.size() == 1).map(days => days.first).sorted()
+  partial = fitting.filter(days => days.size() > 1)
+  runs = cut_at_days(blamed, exact).flat_map(stretch => unparted_runs(stretch, partial))
+  runs.max_by(run => count_stops(run)) else []
+}
+
+// An exact date parts all that begin before it from all that begin on it or later, so the order of
+// the catalog's rows has no effect.
+fn cut_at_days(blamed: [Entry], days: [Day]) -> List<List<Entry>> {
+  blamed.group_by(entry => days.partition_point(day => day <= entry.days.first)).values()
+}
+
+// A partial date may belong outside a run, so it only parts two entries that it lies wholly
+// between. A vague entry may be parted from neither of them, and so be in both of their runs.
+fn unparted_runs(blamed: [Entry], partial: [Span]) -> List<List<Entry>> {
+  var runs = List<List<Entry>>(), run = List<Entry>()
+  for next in blamed {
+    if last_parted(run, partial, next) is some(at) {
+      runs.push(run)
+      run.remove_range(0, at + 1)
+    }
+
+    run.push(next)
+  }
+
+  runs + [run]
 }
 
 // The last in the run that has one of the partial dates wholly between it and `next`.
