@@ -147,9 +147,13 @@ spec fn must_be_suggested(
           and spares_partial_dates(speeds, witnesses, entry)
           and (candidate.field != :date
             or has_records_around(witnesses, entry)
-            or (record.entry() is some(own) and not has_covered_day(periods, own)))
+            or lacks_a_covered_day(periods, record))
       }
     }
+}
+
+spec fn lacks_a_covered_day(periods: [Period], record: Record) -> Bool {
+  record.entry() is some(own) and not has_covered_day(periods, own)
 }
 
 spec fn has_records_around(witnesses: [Entry], entry: Entry) -> Bool {
@@ -179,13 +183,16 @@ pub spec fn misses_no_slip(
   }
 }
 
-// The likeliest comes first.
+// The likeliest comes first. If the record has no covered day, the periods speak for a corrected
+// date, however far it is from the collector's other records.
 pub fn find(
   speeds: Speeds,
   periods: [Period],
   context: Context,
   record: Record,
+  is_uncovered: Bool,
 ) -> List<Correction> {
+  proved require is_uncovered == lacks_a_covered_day(periods, record)
   claim every correction in result {
     is_sound(speeds, periods, context.witnesses, record, correction)
   }
@@ -230,9 +237,8 @@ pub fn find(
       }
     }
 
-    if try_candidate(speeds, periods, context, record, candidate) is some(correction) {
-      found.push(correction)
-    }
+    correction = try_candidate(speeds, periods, context, record, candidate) else continue
+    if is_uncovered or not correction.is_stranded() { found.push(correction) }
   }
 
   ranked(found, record.label)
@@ -254,6 +260,7 @@ pub fn find_repairs(
   found = slips.candidates(record.label)
     .filter(candidate => record.flaw(candidate.field) is not none)
     .filter_map(candidate => try_candidate(speeds, periods, context, record, candidate))
+    .filter(correction => not correction.is_stranded())
   ranked(found, record.label)
 }
 
@@ -290,7 +297,8 @@ fn try_candidate(
 
   claim if is_settled(speeds, context)
       and must_be_suggested(speeds, periods, context.witnesses, record, candidate) {
-    result is not none
+    result is some(correction)
+      and (not correction.is_stranded() or lacks_a_covered_day(periods, record))
   }
 
   // A value that can't be used would fit only because it says nothing.
@@ -318,13 +326,7 @@ fn try_candidate(
     }
   }
 
-  correction = Correction { candidate, entry, day, before, after }
-  if correction.is_stranded() and not is_uncovered(periods, record) { none } else { correction }
-}
-
-// Then the periods speak for a date, however far it is from the collector's other records.
-fn is_uncovered(periods: [Period], record: Record) -> Bool {
-  record.entry() is some(own) and narrow(periods, own) is none
+  Correction { candidate, entry, day, before, after }
 }
 
 fn is_stretched(typed: Label, corrected: Span) -> Bool {

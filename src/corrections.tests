@@ -16,7 +16,8 @@ fn corrections_for(
     Aliases.empty(),
   ).records
   context = Context { witnesses: records[1..].filter_map(record => record.entry()), settled: [] }
-  (records[0], find(steady(5000), periods, context, records[0]))
+  is_uncovered = records[0].entry() is some(own) and narrow(periods, own) is none
+  (records[0], find(steady(5000), periods, context, records[0], is_uncovered))
 }
 
 fn is_offered(typed: Str, corrected: Str) -> Bool {
@@ -132,7 +133,8 @@ fn number_lead(a: Entry, b: Entry) -> Int {
 test "a record is a neighbor however exact its date is" (subject: Sketch, others: List<Sketch>) {
   records = catalog_of([subject] + others).records
   witnesses = records[1..].filter_map(record => record.entry())
-  for correction in find(small_world_speeds(), [], Context { witnesses, settled: [] }, records[0]) {
+  context = Context { witnesses, settled: [] }
+  for correction in find(small_world_speeds(), [], context, records[0], is_uncovered: false) {
     expect (correction.before, correction.after)
       == model_neighbors(small_world_speeds(), witnesses, correction.entry)
   }

@@ -3,11 +3,11 @@ import graph { UnionFind }
 import ./catalog { Collector, Record }
 import ./conflicts { Entry }
 import ./corrections { Correction, is_good, misses_no_slip }
-import ./coverage { has_covered_day, is_narrowed, narrow }
-import ./dates { Day }
+import ./coverage { has_covered_day, is_narrowed }
 import ./evidence { Objection }
 import ./periods { Period }
 import ./restarts
+import ./selection { select }
 import ./speeds { Speeds }
 import ./verdicts { Judgment, is_fair }
 import ./witnesses { context_for, witnesses_for }
@@ -171,7 +171,7 @@ pub fn review(
   proved require every at, record in records { record.position == at }
   claim is_about(periods, records, collector, result.judgment, result.restart)
   claim (result.judgment, result.restart)
-    == compare(speeds, periods, records, covered(periods, records, collector))
+    == compare(speeds, records, select(periods, records, collector).covered)
   claim is_fair(speeds, result.judgment)
   claim result.judgment == verdicts.judge(speeds, result.judgment.entries)
 
@@ -214,8 +214,9 @@ pub fn review(
     are_good_repairs(speeds, periods, records, result.judgment, position, found)
   }
 
-  (judgment, restart) = compare(speeds, periods, records, covered(periods, records, collector))
-  uncovered = uncovered_suspects(speeds, periods, records, collector, judgment)
+  selected = select(periods, records, collector)
+  (judgment, restart) = compare(speeds, records, selected.covered)
+  uncovered = uncovered_suspects(speeds, periods, records, selected.uncovered, judgment)
   (blamed, doubted) = suspects_in(speeds, periods, records, judgment)
   findings = findings_of(uncovered, blamed, doubted)
   repairs = repairs_for(speeds, periods, records, collector, judgment)
@@ -241,109 +242,48 @@ pub proof fn an_uncovered_record_has_no_say(
       with_it.judgment == without_it.judgment and with_it.restart == without_it.restart
     }
   }
-
-  prove whole.records.filter(position => is_in_play(periods, records, position))
-    == rest.records.filter(position => is_in_play(periods, records, position))
 }
 
-// The positions of the collector's records that have a covered day. No other has a say in who is
-// blamed.
-fn covered(periods: [Period], records: [Record], collector: Collector) -> List<Size> {
-  claim result == collector.records.filter(position => is_in_play(periods, records, position))
-
-  collector.records.filter(position => {
-    records[position].entry() is some(own) and narrow(periods, own) is not none
-  })
-}
-
-spec fn is_in_play(periods: [Period], records: [Record], position: Size) -> Bool {
-  records.get(position)?.entry() is some(own) and has_covered_day(periods, own)
-}
-
-fn compare(
-  speeds: Speeds,
-  periods: [Period],
-  records: [Record],
-  positions: [Size],
-) -> (Judgment, List<Size>?) {
-  proved require every at, record in records { record.position == at }
-  claim result.1 is none or any position in positions {
-    records.get(position) is some(record)
-      and record.entry()?.number is not none
-      and not record.has_series
-  }
-
-  judgment = verdicts.judge(speeds, dated_entries(periods, records, positions))
+// Judges the entries, and does so again by travel alone if their numbers seem to have restarted.
+fn compare(speeds: Speeds, records: [Record], entries: [Entry]) -> (Judgment, List<Size>?) {
+  judgment = verdicts.judge(speeds, entries)
   restart = restarts.guess(speeds, records, judgment) else return (judgment, none)
   (restart.by_travel, restart.examples)
-}
-
-// They're in order of date, and each is narrowed to its covered days.
-pub fn dated_entries(periods: [Period], records: [Record], positions: [Size]) -> List<Entry> {
-  proved require every at, record in records { record.position == at }
-  claim every position in positions {
-    if records.get(position)?.entry() is some(own) and has_covered_day(periods, own) {
-      any entry in result { is_narrowed(periods, own, entry) }
-    }
-  }
-
-  claim every entry in result {
-    positions.has(entry.record)
-      and records.get(entry.record)?.entry() is some(own)
-      and has_covered_day(periods, own)
-      and is_narrowed(periods, own, entry)
-  }
-
-  var entries = List<Entry>()
-  for position in positions {
-    own = records[position].entry() else continue
-    if narrow(periods, own) is some(entry) { entries.push(entry) }
-  }
-
-  entries.sorted_by(entry => date_order(entry))
-}
-
-fn date_order(entry: Entry) -> (Day, Day, Int) {
-  (entry.days.first, entry.days.last, entry.number?.value else 0)
 }
 
 fn uncovered_suspects(
   speeds: Speeds,
   periods: [Period],
   records: [Record],
-  collector: Collector,
+  uncovered: [Entry],
   judgment: Judgment,
 ) -> List<Suspect> {
-  proved require every at, record in records { record.position == at }
   proved require is_fair(speeds, judgment)
-  claim every suspect in result { collector.records.has(suspect.entry.record) }
+  proved require every entry in uncovered {
+    records.get(entry.record)?.entry() == entry and not has_covered_day(periods, entry)
+  }
+
+  claim every suspect in result { uncovered.has(suspect.entry) }
   claim every suspect in result {
     is_due_as_uncovered(speeds, periods, records, judgment, suspect)
   }
 
-  claim every position in collector.records {
-    if records.get(position)?.entry() is some(own) and not has_covered_day(periods, own) {
-      has_entry(result, own)
-    }
-  }
+  claim every entry in uncovered { has_entry(result, entry) }
 
   // No record in doubt is at their stops, since it has a covered day. So none is left out.
   context = context_for(speeds, judgment, none)
   var suspects = List<Suspect>()
-  for position in collector.records {
+  for entry in uncovered {
     // Without this, the proof takes a long search.
     invariant every suspect in suspects {
       is_due_as_uncovered(speeds, periods, records, judgment, suspect)
     }
 
-    record = records[position]
-    entry = record.entry() else continue
-    if narrow(periods, entry) is not none { continue }
-    found = corrections.find(speeds, periods, context, record)
+    found = corrections.find(speeds, periods, context, records[entry.record], is_uncovered: true)
     suspects.push(Suspect { entry, cited: [], corrections: found })
   }
 
-  suspects.sorted_by(suspect => date_order(suspect.entry))
+  suspects
 }
 
 // Returns those that are blamed, and those in doubt.
@@ -354,6 +294,10 @@ fn suspects_in(
   judgment: Judgment,
 ) -> (List<Suspect>, List<Suspect>) {
   proved require is_fair(speeds, judgment)
+  proved require every entry in judgment.entries {
+    records.get(entry.record)?.entry() is some(own) and has_covered_day(periods, own)
+  }
+
   claim every suspect in result.0 { is_due(speeds, periods, records, judgment, suspect, true) }
   claim every suspect in result.1 { is_due(speeds, periods, records, judgment, suspect, false) }
   claim every at, entry in judgment.entries {
@@ -381,6 +325,10 @@ fn corrections_by_stop(
   judgment: Judgment,
 ) -> Map<Entry, List<Correction>> {
   proved require is_fair(speeds, judgment)
+  proved require every entry in judgment.entries {
+    records.get(entry.record)?.entry() is some(own) and has_covered_day(periods, own)
+  }
+
   claim every entry, found in result {
     are_its_corrections(speeds, periods, records, judgment, entry, found)
   }
@@ -394,7 +342,8 @@ fn corrections_by_stop(
   for stop, lot in suspects.group_by(entry => entry.stop()) {
     context = context_for(speeds, judgment, stop)
     for entry in lot {
-      advice[entry] = corrections.find(speeds, periods, context, records[entry.record])
+      advice[entry] =
+        corrections.find(speeds, periods, context, records[entry.record], is_uncovered: false)
     }
   }
 

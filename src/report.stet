@@ -8,6 +8,7 @@ import ./dates { Span }
 import ./findings { Finding, Review, group_alike, split_by_gaps }
 import ./periods { Period, Periods }
 import ./restarts
+import ./selection
 import ./speeds { Speeds }
 import ./ticks { Notice }
 import ./wording { Reason, name, names }
@@ -65,7 +66,7 @@ pub fn check(speeds: Speeds, specimens: Catalog, worked: Periods? = none) -> Rep
     }
 
     if review.restart is none {
-      as_typed = findings.dated_entries([], specimens.records, collector.records)
+      as_typed = selection.as_typed(specimens.records, collector)
       report.odd_numbers.append(without_usual_prefix(specimens.records, as_typed))
     }
 
