@@ -5,13 +5,14 @@ import ./catalog { Catalog, Field, Record }
 import ./conflicts { Entry }
 import ./corrections { Correction }
 import ./dates { Span }
-import ./findings { Finding, Review, group_alike, split_by_gaps }
+import ./findings { Finding, group_alike, split_by_gaps }
 import ./periods { Period, Periods }
 import ./restarts
 import ./selection
 import ./speeds { Speeds }
 import ./ticks { Notice }
 import ./wording { Reason, name, names }
+import ./reviews
 
 // More of one collector's records than this may be the work of a restart that the guess missed.
 const few_records = 10
@@ -37,7 +38,7 @@ pub fn check(speeds: Speeds, specimens: Catalog, worked: Periods? = none) -> Rep
   var report = Report {}, repairs = Map<Size, List<Correction>>()
   for collector in specimens.collectors.sorted_by(collector => unicode.name_key(collector.name)) {
     periods = worked?.of(collector) else []
-    review = findings.review(speeds, periods, specimens.records, collector)
+    review = reviews.review(speeds, periods, specimens.records, collector)
     for entry in review.judgment.entries {
       if specimens.records[entry.record].entry()?.days != entry.days {
         report.shortened[entry.record] = entry.days
@@ -79,7 +80,12 @@ pub fn check(speeds: Speeds, specimens: Catalog, worked: Periods? = none) -> Rep
 }
 
 // Whether findings that the guess took for slips could come from a restart after all.
-fn may_hide_restart(speeds: Speeds, specimens: Catalog, review: Review, notices: [Notice]) -> Bool {
+fn may_hide_restart(
+  speeds: Speeds,
+  specimens: Catalog,
+  review: reviews.Review,
+  notices: [Notice],
+) -> Bool {
   records = specimens.records
   counted = review.findings.flat_map(finding => finding.counted())
   counted.count(position => not specimens.ticked.has(position)) > few_records

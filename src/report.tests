@@ -3,6 +3,7 @@ import ./aliases { Aliases }
 import ./conflicts { Entry }
 import ./printed
 import ./samples { Sketch, Small, catalog_of, model_rules_out, small_world_speeds }
+import ./reviews
 
 const sample: [u8] = embed "../examples/catalog.csv"
 
@@ -51,7 +52,7 @@ test "a printed side is only empty if it is for each record that's named" (
   specimens = catalog_of([stop, Sketch { ..stop, number }] + others)
   records = specimens.records
   lines = check(small_world_speeds(), specimens).text.lines().map(line => Text(line))
-  suspects = findings.review(small_world_speeds(), [], records, specimens.collectors[0]).findings
+  suspects = reviews.review(small_world_speeds(), [], records, specimens.collectors[0]).findings
     .flat_map(finding => copy finding.suspects())
   for at, line in lines {
     (who, some(change)) = line.cut_text(" would fit with ") else continue

@@ -3,10 +3,10 @@ import random { Rng }
 import ./aliases { Aliases }
 import ./catalog
 import ./evidence { Leeway }
-import ./findings { Review }
 import ./journeys { collector_named, draw_journey, draw_restarts, pick }
 import ./model { Specimen, held_to, is_possible }
 import ./printed { Printed }
+import ./reviews { Review }
 import ./samples { entry, steady }
 import ./trials { Trial, check, draw_trial, trial_on }
 import ./verdicts { Verdict }
@@ -14,7 +14,7 @@ import ./verdicts { Verdict }
 // The catalog has one collector.
 fn review_of(text: Str) -> Review {
   specimens = catalog.read(text, Aliases.empty())
-  findings.review(steady(100), [], specimens.records, specimens.collectors[0])
+  reviews.review(steady(100), [], specimens.records, specimens.collectors[0])
 }
 
 test "a long unbroken run of wrong numbers is a restart, and a short one is slips" {

@@ -1,7 +1,8 @@
 // What's left to report, once the records that were checked against their labels are ticked off.
 // It comes after the review, so a tick has no say in any verdict or correction.
+import ./advice { Suspect }
 import ./corrections { Correction }
-import ./findings { Finding, Suspect, involves, with_witnesses }
+import ./findings { Finding, involves, with_witnesses }
 
 // A finding as it's printed. Its suspects get reasons and advice, and `shown` is its table.
 // `explaining` has the ticked suspects whose reasons it also takes to explain that table.
