@@ -22,23 +22,29 @@ const beyond_days = 183
 const most_added_days = 31
 const most_repaired_days = 183
 
-// What a correction has to fit. `settled` has each partial date that the witnesses leave
-// possible, with an early day and a late day that they leave it.
-pub data Context { witnesses: List<Entry>, settled: List<(Entry, Span)> }
+// What a correction has to fit. It mustn't take the last days of any of the partial dates.
+pub data Context { witnesses: List<Entry>, partial_dates: List<PartialDate> }
 
-pub spec fn is_settled(speeds: Speeds, context: Context) -> Bool {
+// A witness whose partial date is still possible. No witness rules out either end of `free_days`.
+pub data PartialDate { entry: Entry, free_days: Span }
+
+// The list has just the witnesses whose dates are partial and still possible.
+pub spec fn lists_partial_dates(speeds: Speeds, witnesses: [Entry], listed: [PartialDate]) -> Bool {
   opaque
-  Context { witnesses, settled } = context
-  (every pair in settled {
-    witnesses.has(pair.0)
-      and is_partial(pair.0)
-      and fits_on_both_ends(speeds, witnesses, pair.0, pair.1)
+  (every partial in listed {
+    witnesses.has(partial.entry)
+      and is_partial(partial.entry)
+      and fits_on_both_ends(speeds, witnesses, partial.entry, partial.free_days)
   })
     and every other in witnesses {
       if is_partial(other) and has_a_day(speeds, witnesses, other) {
-        any pair in settled { pair.0 == other }
+        any partial in listed { partial.entry == other }
       }
     }
+}
+
+spec fn is_complete(speeds: Speeds, context: Context) -> Bool {
+  lists_partial_dates(speeds, context.witnesses, context.partial_dates)
 }
 
 pub spec fn is_partial(entry: Entry) -> Bool { entry.days.first < entry.days.last }
@@ -199,13 +205,13 @@ pub fn find(
 
   claim every correction in result { keeps_range_short(record.label, correction.candidate.label) }
   claim every correction in result { overlooks_nobody(context.witnesses, correction) }
-  claim if is_settled(speeds, context) {
+  claim if is_complete(speeds, context) {
     every correction in result {
       spares_partial_dates(speeds, context.witnesses, correction.entry)
     }
   }
 
-  claim if is_settled(speeds, context) {
+  claim if is_complete(speeds, context) {
     misses_no_slip(speeds, periods, context.witnesses, record, result)
   }
 
@@ -224,14 +230,14 @@ pub fn find(
       keeps_range_short(record.label, correction.candidate.label)
     }
 
-    invariant if is_settled(speeds, context) {
+    invariant if is_complete(speeds, context) {
       every correction in found {
         spares_partial_dates(speeds, context.witnesses, correction.entry)
       }
     }
 
     invariant every earlier in tried[..done] {
-      if is_settled(speeds, context)
+      if is_complete(speeds, context)
           and must_be_suggested(speeds, periods, context.witnesses, record, earlier) {
         any correction in found { correction.candidate == earlier }
       }
@@ -251,7 +257,7 @@ pub fn find_repairs(
   context: Context,
   record: Record,
 ) -> List<Correction> {
-  claim if is_settled(speeds, context) {
+  claim if is_complete(speeds, context) {
     every correction in result {
       is_good(speeds, periods, context.witnesses, record, correction)
     }
@@ -291,11 +297,11 @@ fn try_candidate(
       and overlooks_nobody(context.witnesses, correction)
   }
 
-  claim if is_settled(speeds, context) and result is some(correction) {
+  claim if is_complete(speeds, context) and result is some(correction) {
     spares_partial_dates(speeds, context.witnesses, correction.entry)
   }
 
-  claim if is_settled(speeds, context)
+  claim if is_complete(speeds, context)
       and must_be_suggested(speeds, periods, context.witnesses, record, candidate) {
     result is some(correction)
       and (not correction.is_stranded() or lacks_a_covered_day(periods, record))
@@ -337,13 +343,13 @@ fn is_stretched(typed: Label, corrected: Span) -> Bool {
 
 // The corrected record might rule out the last days that a partial date had left.
 fn crowds_out_another(speeds: Speeds, context: Context, entry: Entry) -> Bool {
-  claim if is_settled(speeds, context) {
+  claim if is_complete(speeds, context) {
     result != spares_partial_dates(speeds, context.witnesses, entry)
   }
 
-  context.settled.any(
-    ((other, free)) => takes_last_days(speeds, context.witnesses, entry, other, free)
-  )
+  context.partial_dates.any(partial => {
+    takes_last_days(speeds, context.witnesses, entry, partial.entry, partial.free_days)
+  })
 }
 
 // There's only a need to search if the entry rules out both ends of `free`, which were known to be

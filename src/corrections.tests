@@ -15,7 +15,11 @@ fn corrections_for(
     "id,collector,date,latitude,longitude,field_number\n{lines}",
     Aliases.empty(),
   ).records
-  context = Context { witnesses: records[1..].filter_map(record => record.entry()), settled: [] }
+  context = Context {
+    witnesses: records[1..].filter_map(record => record.entry()),
+    partial_dates: [],
+  }
+
   is_uncovered = records[0].entry() is some(own) and narrow(periods, own) is none
   (records[0], find(steady(5000), periods, context, records[0], is_uncovered))
 }
@@ -133,7 +137,7 @@ fn number_lead(a: Entry, b: Entry) -> Int {
 test "a record is a neighbor however exact its date is" (subject: Sketch, others: List<Sketch>) {
   records = catalog_of([subject] + others).records
   witnesses = records[1..].filter_map(record => record.entry())
-  context = Context { witnesses, settled: [] }
+  context = Context { witnesses, partial_dates: [] }
   for correction in find(small_world_speeds(), [], context, records[0], is_uncovered: false) {
     expect (correction.before, correction.after)
       == model_neighbors(small_world_speeds(), witnesses, correction.entry)
