@@ -14,8 +14,8 @@ pub fn Finding.suspects(self) -> [Suspect] {
   }
 }
 
-// The records that it counts as probably wrong or in doubt. A doubt falls on the witnesses too.
-pub fn Finding.counted(self) -> List<Size> {
+// The records that it blames or puts in doubt, ticked or not. A doubt falls on the witnesses too.
+pub fn Finding.implicated(self) -> List<Size> {
   match self {
     :uncovered(suspects) | :blame(suspects) => suspects.map(suspect => suspect.entry.record)
     :doubt(suspects) => with_witnesses(suspects).keys()

@@ -62,7 +62,7 @@ pub fn check(speeds: Speeds, specimens: Catalog, worked: Periods? = none) -> Rep
       report.add_finding(speeds, periods, specimens.records, notice)
     }
 
-    for position, found in ticks.repairs_left(specimens.ticked, review.repairs) {
+    for position, found in ticks.unticked_repairs(specimens.ticked, review.repairs) {
       repairs[position] = found
     }
 
@@ -87,8 +87,8 @@ fn may_hide_restart(
   notices: [Notice],
 ) -> Bool {
   records = specimens.records
-  counted = review.findings.flat_map(finding => finding.counted())
-  counted.count(position => not specimens.ticked.has(position)) > few_records
+  implicated = review.findings.flat_map(finding => finding.implicated())
+  implicated.count(position => not specimens.ticked.has(position)) > few_records
     and restarts.lacks_a_series(records, review.judgment.entries)
     and notices.any(notice => {
       reasons(speeds, records, notice).any(reason => reason.is_about_numbers)
@@ -105,7 +105,7 @@ fn without_usual_prefix(records: [Record], entries: [Entry]) -> List<Size> {
 }
 
 fn Report.count(edit self, ticked: Set<Size>, finding: Finding) {
-  for position in finding.counted() {
+  for position in finding.implicated() {
     if ticked.has(position) {
       @left_out.push(position)
     } else if finding is :doubt(_) {
@@ -142,7 +142,7 @@ fn Report.add_finding(
   Notice { finding, shown, .. } = notice
   suspects = finding.suspects()
   match finding {
-    :uncovered(_) | :blame(_) => @add("Probably wrong: {names(records, finding.counted())}")
+    :uncovered(_) | :blame(_) => @add("Probably wrong: {names(records, finding.implicated())}")
     :doubt(_) => {
       which = if shown.size == 2 { "Either" } else { "Any of these" }
       @add("{which} could be wrong: {names(records, shown.keys(), "or")}")
@@ -189,7 +189,7 @@ fn Report.add_table(edit self, records: [Record], positions: [Size]) {
 // When two records rule each other out altogether, it's only said once.
 fn reasons(speeds: Speeds, records: [Record], notice: Notice) -> List<Reason> {
   var given = List<Reason>(), explained = Set<(Size, Size)>()
-  for group in group_alike(notice.finding.suspects()) + group_alike(notice.explaining) {
+  for group in group_alike(notice.finding.suspects()) + group_alike(notice.reasons_only) {
     subject = group[0].entry
     for objection in group[0].cited {
       if explained.has((objection.witness.record, subject.record)) { continue }

@@ -5,8 +5,8 @@ import ./corrections { Correction }
 import ./findings { Finding, involves, with_witnesses }
 
 // A finding as it's printed. Its suspects get reasons and advice, and `shown` is its table.
-// `explaining` has the ticked suspects whose reasons it also takes to explain that table.
-pub data Notice { finding: Finding, shown: Set<Size>, explaining: List<Suspect> }
+// `reasons_only` has ticked suspects, which get no advice, but whose reasons that table needs.
+pub data Notice { finding: Finding, shown: Set<Size>, reasons_only: List<Suspect> }
 
 // Returns none if the finding has nobody left to show.
 pub fn notice_for(ticked: Set<Size>, whole: Finding) -> Notice? {
@@ -49,9 +49,10 @@ pub fn notice_for(ticked: Set<Size>, whole: Finding) -> Notice? {
 
   // There are always reasons to give. They're about all of the records in the table, and no others.
   claim if result is some(notice) {
-    notice.finding.suspects().size + notice.explaining.size > 0 and every position: Size {
+    notice.finding.suspects().size + notice.reasons_only.size > 0 and every position: Size {
       notice.shown.has(position)
-        == (is_named(notice.finding.suspects(), position) or is_named(notice.explaining, position))
+        == (is_named(notice.finding.suspects(), position)
+          or is_named(notice.reasons_only, position))
     }
   }
 
@@ -60,16 +61,16 @@ pub fn notice_for(ticked: Set<Size>, whole: Finding) -> Notice? {
     (result is none) == every suspect in whole.suspects() { ticked.has(suspect.entry.record) }
   }
 
-  left = whole.suspects().filter(suspect => not ticked.has(suspect.entry.record))
-  (finding, staying): (Finding, List<Suspect>) = match whole {
-    :uncovered(_) => (:uncovered(left), [])
-    :blame(_) => (:blame(left), [])
-    :doubt(suspects) => (:doubt(left), still_in_doubt(ticked, suspects, left))
+  unticked = whole.suspects().filter(suspect => not ticked.has(suspect.entry.record))
+  (finding, ticked_in_doubt): (Finding, List<Suspect>) = match whole {
+    :uncovered(_) => (:uncovered(unticked), [])
+    :blame(_) => (:blame(unticked), [])
+    :doubt(suspects) => (:doubt(unticked), ticked_but_shown(ticked, suspects, unticked))
   }
 
-  shown = with_witnesses(left + staying)
+  shown = with_witnesses(unticked + ticked_in_doubt)
   if shown.is_empty() { return none }
-  Notice { finding, shown, explaining: enough_to_explain(left, staying) }
+  Notice { finding, shown, reasons_only: with_needed_reasons(unticked, ticked_in_doubt) }
 }
 
 spec fn is_named(suspects: [Suspect], position: Size) -> Bool {
@@ -83,42 +84,47 @@ spec fn shows_case(shown: Set<Size>, suspect: Suspect) -> Bool {
 
 // A label can itself be wrong, so a tick settles no doubt. Two records that can't both be right are
 // both shown, and so is whatever puts an unticked one in doubt.
-fn still_in_doubt(ticked: Set<Size>, suspects: [Suspect], left: [Suspect]) -> List<Suspect> {
-  explained = with_witnesses(left)
-  suspects.filter(suspect => suspect.cited.any(objection => {
-    witness = objection.witness.record
-    objection.days == suspect.entry.days or not (ticked.has(witness) or explained.has(witness))
-  }))
+fn ticked_but_shown(ticked: Set<Size>, suspects: [Suspect], unticked: [Suspect]) -> List<Suspect> {
+  already_shown = with_witnesses(unticked)
+  suspects.filter(
+    suspect => ticked.has(suspect.entry.record) and suspect.cited.any(objection => {
+      witness = objection.witness.record
+      objection.days == suspect.entry.days
+        or not (ticked.has(witness) or already_shown.has(witness))
+    })
+  )
 }
 
-// Each of `staying` whose reasons name a record that those of `left`, and those before it, don't.
-fn enough_to_explain(left: [Suspect], staying: [Suspect]) -> List<Suspect> {
+// Each ticked suspect whose reasons name a record that no earlier reason does. The unticked
+// suspects' reasons come first.
+fn with_needed_reasons(unticked: [Suspect], ticked_in_doubt: [Suspect]) -> List<Suspect> {
   claim every position: Size {
-    (is_named(left, position) or is_named(result, position))
-      == (is_named(left, position) or is_named(staying, position))
+    (is_named(unticked, position) or is_named(result, position))
+      == (is_named(unticked, position) or is_named(ticked_in_doubt, position))
   }
 
-  var chosen = List<Suspect>(), explained = with_witnesses(left)
-  for done, suspect in staying {
+  var chosen = List<Suspect>(), named = with_witnesses(unticked)
+  for done, suspect in ticked_in_doubt {
     invariant every position: Size {
-      explained.has(position) == (is_named(left, position) or is_named(chosen, position))
+      named.has(position) == (is_named(unticked, position) or is_named(chosen, position))
     }
 
     invariant every position: Size {
-      explained.has(position) == (is_named(left, position) or is_named(staying[..done], position))
+      named.has(position)
+        == (is_named(unticked, position) or is_named(ticked_in_doubt[..done], position))
     }
 
-    named = with_witnesses([suspect])
-    if not explained.has_all(named) {
+    its_records = with_witnesses([suspect])
+    if not named.has_all(its_records) {
       chosen.push(suspect)
-      explained.add_all(named)
+      named.add_all(its_records)
     }
   }
 
   chosen
 }
 
-pub fn repairs_left(
+pub fn unticked_repairs(
   ticked: Set<Size>,
   repairs: Map<Size, List<Correction>>,
 ) -> Map<Size, List<Correction>> {
@@ -127,7 +133,7 @@ pub fn repairs_left(
     ticked.has(position) or identical(result.get(position), repairs.get(position))
   }
 
-  var left = copy repairs
-  left.retain((position, _) => not ticked.has(position))
-  left
+  var kept = copy repairs
+  kept.retain((position, _) => not ticked.has(position))
+  kept
 }
