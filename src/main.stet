@@ -56,5 +56,5 @@ fn main() -> u8 {
     return io.report(3, "labelcheck: the report is incomplete: {e}")
   }
 
-  if checked.is_clean() { 0 } else { 1 }
+  if checked.is_clean { 0 } else { 1 }
 }

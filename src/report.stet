@@ -5,94 +5,36 @@ import ./catalog { Catalog, Field, Record }
 import ./conflicts { Entry }
 import ./corrections { Correction }
 import ./dates { Span }
-import ./findings { Finding, group_alike, split_by_gaps }
-import ./periods { Period, Periods }
-import ./restarts
+import ./findings { group_alike, split_by_gaps }
+import ./periods { Periods }
+import ./sections { Case, Section, section_for }
 import ./selection
 import ./speeds { Speeds }
 import ./ticks { Notice }
-import ./wording { Reason, name, names }
-import ./reviews
+import ./wording { name, names }
 
-// More of one collector's records than this may be the work of a restart that the guess missed.
-const few_records = 10
+pub data Report { text: Text, is_clean: Bool }
 
-// It counts records, and not findings.
-pub type Report {
-  pub readonly text: Text = "",
-  blamed: Int = 0,
-  in_doubt: Int = 0,
-  flawed: Int = 0,
-  left_out: List<Size> = [],           // The records that would be counted but for their ticks
-  restarts: List<Text> = [],           // The collectors whose field numbers were ignored
-  odd_numbers: List<Size> = [],        // The records without their collector's usual prefix
-  alone: Set<Size> = Set(),            // The records with no other dated one or period to go by
-  shortened: Map<Size, Span> = Map(),  // The days left to each date that the periods shorten
-}
-
-pub fn Report.is_clean(self) -> Bool {
-  @blamed == 0 and @in_doubt == 0 and @flawed == 0 and @restarts.is_empty()
-}
+type Page { text: Text = "" }
 
 pub fn check(speeds: Speeds, specimens: Catalog, worked: Periods? = none) -> Report {
-  var report = Report {}, repairs = Map<Size, List<Correction>>()
-  for collector in specimens.collectors.sorted_by(collector => unicode.name_key(collector.name)) {
-    periods = worked?.of(collector) else []
-    review = reviews.review(speeds, periods, specimens.records, collector)
-    for entry in review.judgment.entries {
-      if specimens.records[entry.record].entry()?.days != entry.days {
-        report.shortened[entry.record] = entry.days
-      }
-    }
+  sections = specimens.collectors
+    .sorted_by(collector => unicode.name_key(collector.name))
+    .map(collector => section_for(speeds, worked?.of(collector) else [], specimens, collector))
+  flawed = specimens.records.filter_map(record => if record.is_flawed() {
+    some(record.position)
+  } else {
+    none
+  })
 
-    for finding in review.findings { report.count(specimens.ticked, finding) }
-    notices = review.findings.filter_map(finding => ticks.notice_for(specimens.ticked, finding))
-    if review.restart is not none or not notices.is_empty() { report.add_heading(collector.name) }
-
-    if review.restart is some(examples) {
-      report.add_restart(collector.name, names(specimens.records, examples))
-    } else if may_hide_restart(speeds, specimens, review, notices) {
-      report.add(
-        "If this collector started the field numbers again, name each run of them in a series column."
-      )
-      report.add("")
-    }
-
-    for notice in notices {
-      report.add_finding(speeds, periods, specimens.records, notice)
-    }
-
-    for position, found in ticks.unticked_repairs(specimens.ticked, review.repairs) {
-      repairs[position] = found
-    }
-
-    if review.restart is none {
-      as_typed = selection.as_typed(specimens.records, collector)
-      report.odd_numbers.append(without_usual_prefix(specimens.records, as_typed))
-    }
-
-    if periods.is_empty() and review.judgment.entries is [only] { report.alone.add(only.record) }
+  var page = Page {}
+  for section in sections { page.add_section(specimens.records, section) }
+  page.add_flaws(specimens.records, sections, flawed)
+  page.add_summary(speeds, specimens, worked, sections, flawed.size)
+  Report {
+    text: page.text,
+    is_clean: flawed.is_empty() and sections.all(section => section.is_clean()),
   }
-
-  report.add_flaws(specimens.records, repairs)
-  report.add_summary(speeds, specimens, worked)
-  report
-}
-
-// Whether findings that the guess took for slips could come from a restart after all.
-fn may_hide_restart(
-  speeds: Speeds,
-  specimens: Catalog,
-  review: reviews.Review,
-  notices: [Notice],
-) -> Bool {
-  records = specimens.records
-  implicated = review.findings.flat_map(finding => finding.implicated())
-  implicated.count(position => not specimens.ticked.has(position)) > few_records
-    and restarts.lacks_a_series(records, review.judgment.entries)
-    and notices.any(notice => {
-      reasons(speeds, records, notice).any(reason => reason.is_about_numbers)
-    })
 }
 
 // Numbers are only compared within a prefix, and one such as 105-2 or 1,205 has its own by
@@ -104,42 +46,42 @@ fn without_usual_prefix(records: [Record], entries: [Entry]) -> List<Size> {
   groups.sorted_by(group => -group.size)[1..].join([])
 }
 
-fn Report.count(edit self, ticked: Set<Size>, finding: Finding) {
-  for position in finding.implicated() {
-    if ticked.has(position) {
-      @left_out.push(position)
-    } else if finding is :doubt(_) {
-      @in_doubt += 1
-    } else {
-      @blamed += 1
-    }
-  }
-}
-
 // The catalog's text may have control characters, which mustn't reach the terminal.
-fn Report.add(edit self, line: Str) { @text.add("{printf.replace_control_chars(line)}\n") }
+fn Page.add(edit self, line: Str) { @text.add("{printf.replace_control_chars(line)}\n") }
 
-fn Report.add_heading(edit self, title: Str) {
+fn Page.add_heading(edit self, title: Str) {
   @add("== {title} ==")
   @add("")
 }
 
-fn Report.add_restart(edit self, collector: Str, examples: Str) {
-  @restarts.push(collector)
-  @add("So many field numbers are out of order that this collector probably started them again.")
-  @add("See {examples}.")
-  @add("Only travel was checked. To check the numbers, name each run of them in a series column.")
-  @add("")
+fn Page.add_section(edit self, records: [Record], section: Section) {
+  if section.is_empty() { return }
+  @add_heading(section.collector.name)
+  match section.numbering {
+    :checked => {}
+    :may_have_restarted => {
+      @add(
+        "If this collector started the field numbers again, name each run of them in a series column."
+      )
+      @add("")
+    }
+    :restarted(examples) => {
+      @add(
+        "So many field numbers are out of order that this collector probably started them again."
+      )
+      @add("See {names(records, examples)}.")
+      @add(
+        "Only travel was checked. To check the numbers, name each run of them in a series column."
+      )
+      @add("")
+    }
+  }
+
+  for case in section.cases { @add_case(records, section, case) }
 }
 
-fn Report.add_finding(
-  edit self,
-  speeds: Speeds,
-  periods: [Period],
-  records: [Record],
-  notice: Notice,
-) {
-  Notice { finding, shown, .. } = notice
+fn Page.add_case(edit self, records: [Record], section: Section, case: Case) {
+  Notice { finding, shown, .. } = case.notice
   suspects = finding.suspects()
   match finding {
     :uncovered(_) | :blame(_) => @add("Probably wrong: {names(records, finding.implicated())}")
@@ -151,16 +93,16 @@ fn Report.add_finding(
 
   @add_table(records, shown.keys())
   for position in shown {
-    if @shortened.get(position) is some(days) {
+    if section.shortened.get(position) is some(days) {
       @add("  {wording.shortened(records[position], days)}")
     }
   }
 
   if finding is :uncovered(_) {
-    @add("  {wording.uncovered(periods, records, suspects[0].entry)}")
+    @add("  {wording.uncovered(section.periods, records, suspects[0].entry)}")
   }
 
-  for reason in reasons(speeds, records, notice) { @add("  {reason.text}") }
+  for reason in case.reasons { @add("  {reason.text}") }
   for group in group_alike(suspects).flat_map(alike => split_by_gaps(alike)) {
     who = names(records, group.map(suspect => suspect.entry.record))
     @add_corrections(records, who, group[0].corrections)
@@ -169,7 +111,7 @@ fn Report.add_finding(
   @add("")
 }
 
-fn Report.add_table(edit self, records: [Record], positions: [Size]) {
+fn Page.add_table(edit self, records: [Record], positions: [Size]) {
   rows = positions.map(position => {
     record = records[position]
     row: List<Text> = [
@@ -186,25 +128,7 @@ fn Report.add_table(edit self, records: [Record], positions: [Size]) {
   for line in unicode.format_table(rows, []).lines() { @add("  | {line.trim_end()}") }
 }
 
-// When two records rule each other out altogether, it's only said once.
-fn reasons(speeds: Speeds, records: [Record], notice: Notice) -> List<Reason> {
-  var given = List<Reason>(), explained = Set<(Size, Size)>()
-  for group in group_alike(notice.finding.suspects()) + group_alike(notice.reasons_only) {
-    subject = group[0].entry
-    for objection in group[0].cited {
-      if explained.has((objection.witness.record, subject.record)) { continue }
-      if objection.days == subject.days {
-        explained.add((subject.record, objection.witness.record))
-      }
-
-      given.push(wording.reason(speeds, records, subject, objection))
-    }
-  }
-
-  given
-}
-
-fn Report.add_corrections(edit self, records: [Record], who: Str, found: [Correction]) {
+fn Page.add_corrections(edit self, records: [Record], who: Str, found: [Correction]) {
   if found.is_empty() { @add("  No common slip would make {who} fit.") }
   for correction in found {
     if correction.is_borne_out() {
@@ -217,11 +141,14 @@ fn Report.add_corrections(edit self, records: [Record], who: Str, found: [Correc
   }
 }
 
-fn Report.add_flaws(edit self, records: [Record], repairs: Map<Size, List<Correction>>) {
-  for record in records {
-    if not record.is_flawed() { continue }
-    if @flawed == 0 { @add_heading("Cells that couldn't be used") }
-    @flawed += 1
+fn Page.add_flaws(edit self, records: [Record], sections: [Section], flawed: [Size]) {
+  if flawed.is_empty() { return }
+  @add_heading("Cells that couldn't be used")
+  repairs = Map.of_pairs(
+    sections.flat_map(section => section.repairs.map((position, found) => (position, found)))
+  )
+  for position in flawed {
+    record = records[position]
     @add("Needs a look: {name(record)}")
     @add_table(records, [record.position])
     for field in Field.all {
@@ -236,8 +163,33 @@ fn Report.add_flaws(edit self, records: [Record], repairs: Map<Size, List<Correc
   }
 }
 
-fn Report.add_summary(edit self, speeds: Speeds, specimens: Catalog, worked: Periods?) {
+fn Page.add_summary(
+  edit self,
+  speeds: Speeds,
+  specimens: Catalog,
+  worked: Periods?,
+  sections: [Section],
+  flawed: Int,
+) {
   records = specimens.records
+  var alone = Set<Size>()
+  var shortened = Map<Size, Span>()
+  var odd_numbers = List<Size>()
+  var restarted = List<Text>()
+  for section in sections {
+    typed = selection.as_typed(records, section.collector)
+    if section.periods.is_empty() and typed is [only] { alone.add(only.record) }
+    for position, days in section.shortened { shortened[position] = days }
+    if section.numbering is :restarted(_) {
+      restarted.push(section.collector.name)
+    } else {
+      odd_numbers.append(without_usual_prefix(records, typed))
+    }
+  }
+
+  blamed = sections.sum(section => section.counts.blamed)
+  in_doubt = sections.sum(section => section.counts.in_doubt)
+  left_out = sections.flat_map(section => copy section.counts.left_out)
   credited = Set.of(specimens.collectors.flat_map(collector => collector.records))
   var no_collector = List<Size>(), no_date = List<Size>(), no_place = List<Size>()
   var no_other = List<Size>(), no_speed = List<Size>()
@@ -245,9 +197,9 @@ fn Report.add_summary(edit self, speeds: Speeds, specimens: Catalog, worked: Per
     match record.entry() {
       _ if not credited.has(record.position) => no_collector.push(record.position)
       none => no_date.push(record.position)
-      some(_) if @alone.has(record.position) => no_other.push(record.position)
+      some(_) if alone.has(record.position) => no_other.push(record.position)
       some(entry) if entry.place is none => no_place.push(record.position)
-      some(entry) if not speeds.covers(@shortened.get(record.position) else entry.days) =>
+      some(entry) if not speeds.covers(shortened.get(record.position) else entry.days) =>
         no_speed.push(record.position)
       some(_) => {}
     }
@@ -255,9 +207,9 @@ fn Report.add_summary(edit self, speeds: Speeds, specimens: Catalog, worked: Per
 
   size = records.size.with_noun("record", "records")
   people = specimens.collectors.size.with_noun("collector", "collectors")
-  counts = "{@blamed.with_commas()} probably wrong, {@in_doubt.with_commas()} in doubt"
-  @add("{size} by {people}: {counts}, {@flawed.with_commas()} with unusable cells.")
-  @add_note(records, "Checked against the label, so left out", @left_out.sorted())
+  counts = "{blamed.with_commas()} probably wrong, {in_doubt.with_commas()} in doubt"
+  @add("{size} by {people}: {counts}, {flawed.with_commas()} with unusable cells.")
+  @add_note(records, "Checked against the label, so left out", left_out.sorted())
   @add_note(records, "Not checked, with no collector", no_collector)
   @add_note(records, "Not checked, with no date", no_date)
   @add_note(records, "Not checked, with no other dated record by the collector", no_other)
@@ -267,7 +219,7 @@ fn Report.add_summary(edit self, speeds: Speeds, specimens: Catalog, worked: Per
   @add_note(
     records,
     "Field number only compared with those that have its prefix",
-    @odd_numbers.sorted(),
+    odd_numbers.sorted(),
   )
   broken = records.filter(record => record.has_line_break).map(record => record.position)
   @add_note(records, "Read from several lines, so look for a stray quote mark", broken)
@@ -275,10 +227,10 @@ fn Report.add_summary(edit self, speeds: Speeds, specimens: Catalog, worked: Per
     @add("Column not read: {unread}, since {used} was read in its place.")
   }
 
-  if not @restarts.is_empty() { @add("Field numbers not checked: {@restarts.join("; ")}.") }
+  if not restarted.is_empty() { @add("Field numbers not checked: {restarted.join("; ")}.") }
 }
 
-fn Report.add_period_notes(edit self, specimens: Catalog, worked: Periods) {
+fn Page.add_period_notes(edit self, specimens: Catalog, worked: Periods) {
   no_periods = specimens.collectors
     .filter(collector => worked.of(collector).is_empty())
     .flat_map(collector => collector.records)
@@ -290,6 +242,6 @@ fn Report.add_period_notes(edit self, specimens: Catalog, worked: Periods) {
   }
 }
 
-fn Report.add_note(edit self, records: [Record], note: Str, positions: [Size]) {
+fn Page.add_note(edit self, records: [Record], note: Str, positions: [Size]) {
   if not positions.is_empty() { @add("{note}: {names(records, positions)}.") }
 }

@@ -29,7 +29,7 @@ test "the printed report blames, shows and passes the right records" (sketches: 
     expect Set.of(together.map(entry => (entry.days, entry.place))).size <= 1
   }
 
-  expect report.is_clean() == entries.all(entry => model_is_possible(entries, entry))
+  expect report.is_clean == entries.all(entry => model_is_possible(entries, entry))
   for entry in entries {
     others = entries.filter(other => not blamed.has(other))
     if blamed.has(entry) {
@@ -217,7 +217,7 @@ test "a lone record gets no note about its place or its speed as well" {
   specimens =
     catalog.read("id,collector,date,latitude,longitude,field_number\n{row}", Aliases.empty())
   report = check(speeds.read("from,to,km_per_day\n1800,,100\n"), specimens)
-  expect report.is_clean() and report.text.ends_with("unusable cells.\n{no_other}: a.\n")
+  expect report.is_clean and report.text.ends_with("unusable cells.\n{no_other}: a.\n")
 }
 
 const number_forms: List<Text> = ["N", "no. N", "Na", "N.0", "N-1", "N/2", "1,N", "B-N", "1923/N"]

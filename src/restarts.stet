@@ -1,5 +1,6 @@
 // Notices a collector who began numbering again, say each year. Their records then look out of
-// order by the hundred, through no slip of the typist's.
+// order by the hundred, through no slip of the typist's. All of that is decided here: whether to
+// guess, the guess itself, and whether to hint at a restart that it may have missed.
 part proofs/restarts
 
 import ./catalog { Record }
@@ -10,6 +11,9 @@ import ./verdicts { Judgment, is_fair }
 
 // This many stops with wrong numbers may be plain slips, however they're arranged.
 const few_stops = 10
+
+// More of one collector's records than this may be the work of a restart that the guess missed.
+const few_records = 10
 
 // Nobody collects for longer than this before or after the middle of their records.
 const half_career_days = 60 * 365
@@ -50,8 +54,19 @@ pub fn guess(speeds: Speeds, records: [Record], judgment: Judgment) -> Restart? 
   Restart { examples: run.map(entry => entry.record), by_travel }
 }
 
+// Whether findings that the guess took for slips could come from a restart after all. `counted` is
+// how many of the collector's records the summary counts as probably wrong or in doubt.
+pub fn is_hint_due(
+  records: [Record],
+  entries: [Entry],
+  counted: Int,
+  has_reason_about_numbers: Bool,
+) -> Bool {
+  counted > few_records and has_reason_about_numbers and lacks_a_series(records, entries)
+}
+
 // Only then could the numbers have restarted without the catalog saying so.
-pub fn lacks_a_series(records: [Record], entries: [Entry]) -> Bool {
+fn lacks_a_series(records: [Record], entries: [Entry]) -> Bool {
   entries.any(entry => entry.number is not none and not records[entry.record].has_series)
 }
 

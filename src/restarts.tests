@@ -52,7 +52,7 @@ test "scattered dates in the wrong century are slips, and not a restart" {
 
 test "restarted numbers pass if the series column names their runs" (seed: u64) {
   var rng = random.new(seed)
-  expect check(draw_restarts(edit rng, 0, true)).is_clean()
+  expect check(draw_restarts(edit rng, 0, true)).is_clean
 }
 
 test "numbers that all have a series are checked, however many are wrong" (seed: u64) {

@@ -8,7 +8,7 @@ const note = "Checked against the label, so left out: "
 
 test "a column with no ticks changes nothing" (seed: u64, stops: Stops) {
   Trial { before, after, .. } = draw_trial(seed, stops, [0.0])
-  expect (after.text, after.is_clean()) == (before.text, before.is_clean())
+  expect (after.text, after.is_clean) == (before.text, before.is_clean)
 }
 
 test "ticks leave the others' verdicts alone, and only those are counted" (
@@ -21,8 +21,7 @@ test "ticks leave the others' verdicts alone, and only those are counted" (
   expect now.blamed == blamed and now.doubted.difference(ticked) == doubted
   expect was.doubted.has_all(now.doubted)
   expect (now.flawed, now.restarted) == (was.flawed, was.restarted)
-  expect after.is_clean()
-    == (blamed.size + doubted.size + was.flawed.size + was.restarted.size == 0)
+  expect after.is_clean == (blamed.size + doubted.size + was.flawed.size + was.restarted.size == 0)
 
   var left_out = specimens
     .map(specimen => specimen.id)

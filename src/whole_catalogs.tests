@@ -17,7 +17,7 @@ test "journeys that could be made pass, however they're written" (seed: u64, sto
 
   checked = check(specimens)
   collectors = Set.of(specimens.filter_map(specimen => specimen.collector)).size
-  expect checked.is_clean()
+  expect checked.is_clean
   expect checked.text.starts_with("{specimens.size} records by {collectors} collector")
 }
 
@@ -90,7 +90,7 @@ test "among many slips, only the outnumbered are blamed, and no clash goes unsho
     expect impossible.any(other => model.objects_to(sighting, other))
   }
 
-  expect checked.is_clean()
+  expect checked.is_clean
     == (shown.blamed.is_empty()
       and impossible.is_empty()
       and shown.restarted.is_empty()
@@ -193,7 +193,7 @@ test "with 0, 0 for each blank place, only the tables change" (seed: u64, stops:
 
   filled = blank.map(specimen => Specimen { ..specimen, place: specimen.place else model.zeros })
   (was, now) = (check(blank, stints), check(filled, stints))
-  expect now.is_clean() == was.is_clean()
+  expect now.is_clean == was.is_clean
   expect now.text.lines().map(line => without_zeros(line))
     == was.text.lines().map(line => without_zeros(line))
 }
@@ -303,7 +303,7 @@ test "a slip that takes a record out of true periods is blamed alone, and undone
 
   (from, to) = (parts_of(days[0]), parts_of(days[days.size - 1]))
   stints = [Stint { collector: 0, name: "Bates", from, to, area }]
-  expect check(labels, stints).is_clean()
+  expect check(labels, stints).is_clean
   for _ in 0..8 {
     at = rng.below(labels.size)
     slip = miscopy(edit rng, labels[at]) else continue
