@@ -2,14 +2,12 @@
 import printf
 import unicode
 import ./catalog { Catalog, Field, Record }
-import ./conflicts { Entry }
 import ./corrections { Correction }
-import ./dates { Span }
 import ./findings { group_alike, split_by_gaps }
 import ./periods { Periods }
 import ./sections { Case, Section, section_for }
-import ./selection
 import ./speeds { Speeds }
+import ./summary
 import ./ticks { Notice }
 import ./wording { name, names }
 
@@ -30,20 +28,12 @@ pub fn check(speeds: Speeds, specimens: Catalog, worked: Periods? = none) -> Rep
   var page = Page {}
   for section in sections { page.add_section(specimens.records, section) }
   page.add_flaws(specimens.records, sections, flawed)
-  page.add_summary(speeds, specimens, worked, sections, flawed.size)
+  page.add(summary.totals(specimens, sections, flawed.size))
+  for note in summary.notes(speeds, specimens, worked, sections) { page.add(note) }
   Report {
     text: page.text,
     is_clean: flawed.is_empty() and sections.all(section => section.is_clean()),
   }
-}
-
-// Numbers are only compared within a prefix, and one such as 105-2 or 1,205 has its own by
-// accident.
-fn without_usual_prefix(records: [Record], entries: [Entry]) -> List<Size> {
-  numbered = entries.filter(entry => entry.number is not none).map(entry => entry.record)
-  groups = numbered.group_by(position => records[position].label.number?.prefix_key()).values()
-  if groups.is_empty() { return [] }
-  groups.sorted_by(group => -group.size)[1..].join([])
 }
 
 // The catalog's text may have control characters, which mustn't reach the terminal.
@@ -161,87 +151,4 @@ fn Page.add_flaws(edit self, records: [Record], sections: [Section], flawed: [Si
 
     @add("")
   }
-}
-
-fn Page.add_summary(
-  edit self,
-  speeds: Speeds,
-  specimens: Catalog,
-  worked: Periods?,
-  sections: [Section],
-  flawed: Int,
-) {
-  records = specimens.records
-  var alone = Set<Size>()
-  var shortened = Map<Size, Span>()
-  var odd_numbers = List<Size>()
-  var restarted = List<Text>()
-  for section in sections {
-    typed = selection.as_typed(records, section.collector)
-    if section.periods.is_empty() and typed is [only] { alone.add(only.record) }
-    for position, days in section.shortened { shortened[position] = days }
-    if section.numbering is :restarted(_) {
-      restarted.push(section.collector.name)
-    } else {
-      odd_numbers.append(without_usual_prefix(records, typed))
-    }
-  }
-
-  blamed = sections.sum(section => section.counts.blamed)
-  in_doubt = sections.sum(section => section.counts.in_doubt)
-  left_out = sections.flat_map(section => copy section.counts.left_out)
-  credited = Set.of(specimens.collectors.flat_map(collector => collector.records))
-  var no_collector = List<Size>(), no_date = List<Size>(), no_place = List<Size>()
-  var no_other = List<Size>(), no_speed = List<Size>()
-  for record in records {
-    match record.entry() {
-      _ if not credited.has(record.position) => no_collector.push(record.position)
-      none => no_date.push(record.position)
-      some(_) if alone.has(record.position) => no_other.push(record.position)
-      some(entry) if entry.place is none => no_place.push(record.position)
-      some(entry) if not speeds.covers(shortened.get(record.position) else entry.days) =>
-        no_speed.push(record.position)
-      some(_) => {}
-    }
-  }
-
-  size = records.size.with_noun("record", "records")
-  people = specimens.collectors.size.with_noun("collector", "collectors")
-  counts = "{blamed.with_commas()} probably wrong, {in_doubt.with_commas()} in doubt"
-  @add("{size} by {people}: {counts}, {flawed.with_commas()} with unusable cells.")
-  @add_note(records, "Checked against the label, so left out", left_out.sorted())
-  @add_note(records, "Not checked, with no collector", no_collector)
-  @add_note(records, "Not checked, with no date", no_date)
-  @add_note(records, "Not checked, with no other dated record by the collector", no_other)
-  @add_note(records, "Travel not checked, with no coordinates", no_place)
-  @add_note(records, "Travel not fully checked, with no speed for the date", no_speed)
-  if worked is some(given) { @add_period_notes(specimens, given) }
-  @add_note(
-    records,
-    "Field number only compared with those that have its prefix",
-    odd_numbers.sorted(),
-  )
-  broken = records.filter(record => record.has_line_break).map(record => record.position)
-  @add_note(records, "Read from several lines, so look for a stray quote mark", broken)
-  for (unread, used) in specimens.passed_over {
-    @add("Column not read: {unread}, since {used} was read in its place.")
-  }
-
-  if not restarted.is_empty() { @add("Field numbers not checked: {restarted.join("; ")}.") }
-}
-
-fn Page.add_period_notes(edit self, specimens: Catalog, worked: Periods) {
-  no_periods = specimens.collectors
-    .filter(collector => worked.of(collector).is_empty())
-    .flat_map(collector => collector.records)
-    .filter(position => specimens.records[position].entry() is not none)
-  @add_note(specimens.records, "No periods for the collector", no_periods.sorted())
-  strays = worked.stray_lines(specimens.collectors)
-  if not strays.is_empty() {
-    @add("Periods for nobody in the catalog: {wording.lines(strays)}.")
-  }
-}
-
-fn Page.add_note(edit self, records: [Record], note: Str, positions: [Size]) {
-  if not positions.is_empty() { @add("{note}: {names(records, positions)}.") }
 }
