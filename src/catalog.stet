@@ -56,6 +56,10 @@ pub type Catalog {
 }
   claim every at, record in @records { record.position == at }
 
+pub fn Catalog.positions_where(self, is_wanted: fn(Record) -> Bool) -> List<Size> {
+  @records.map(record => record.position).filter(position => is_wanted(@records[position]))
+}
+
 pub fn read(text: Str, known: Aliases) -> Catalog {
   typed = sheet.read_all(text, columns)
   var rows_by_id = Map<Text, Int>()

@@ -2,8 +2,9 @@ import printf
 import ./aliases { Aliases }
 import ./conflicts { Entry }
 import ./printed
-import ./samples { Sketch, Small, catalog_of, model_rules_out, small_world_speeds }
 import ./reviews
+import ./samples { Sketch, Small, catalog_of, model_rules_out, small_world_speeds }
+import ./wording
 
 const sample: [u8] = embed "../examples/catalog.csv"
 

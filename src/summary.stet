@@ -31,7 +31,7 @@ pub fn notes(
 
   odd_numbers = sections.flat_map(section => without_usual_prefix(records, section))
   lines += note(records, "Field number only compared with those that have its prefix", odd_numbers)
-  broken = records.filter(record => record.has_line_break).map(record => record.position)
+  broken = specimens.positions_where(record => record.has_line_break)
   lines += note(records, "Read from several lines, so look for a stray quote mark", broken)
   for (unread, used) in specimens.passed_over {
     lines.push("Column not read: {unread}, since {used} was read in its place.")
