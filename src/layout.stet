@@ -120,9 +120,11 @@ fn Page.add_corrections(edit self, records: [Record], who: Str, found: [Correcti
 fn Page.add_flaws(edit self, records: [Record], sections: [Section], flawed: [Size]) {
   if flawed.is_empty() { return }
   @add_heading("Cells that couldn't be used")
-  repairs = Map.of_pairs(
-    sections.flat_map(section => section.repairs.map((position, found) => (position, found)))
-  )
+  var repairs = Map<Size, [Correction]>()
+  for section in sections {
+    for position, found in section.repairs { repairs[position] = found }
+  }
+
   for position in flawed {
     record = records[position]
     @add("Needs a look: {name(record)}")
