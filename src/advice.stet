@@ -166,12 +166,23 @@ fn corrections_by_stop(
     if judgment.verdicts[at] is not :fits(_) { suspects.push(entry) }
   }
 
+  prove every entry in suspects { judgment.entries.has(entry) }
+
   var by_entry = Map<Entry, List<Correction>>()
   for stop, lot in suspects.group_by(entry => entry.stop()) {
+    invariant every entry, found in by_entry {
+      are_its_corrections(speeds, periods, records, judgment, entry, found)
+    }
+
     context = context_for(speeds, judgment, stop)
     for entry in lot {
-      by_entry[entry] =
-        corrections.find(speeds, periods, context, records[entry.record], is_uncovered: false)
+      invariant every done, its in by_entry {
+        are_its_corrections(speeds, periods, records, judgment, done, its)
+      }
+
+      prove judgment.entries.has(entry) and entry.stop() == stop
+      found = corrections.find(speeds, periods, context, records[entry.record], is_uncovered: false)
+      by_entry[entry] = found
     }
   }
 

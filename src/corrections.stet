@@ -203,6 +203,7 @@ pub fn find(
     is_sound(speeds, periods, context.witnesses, record, correction)
   }
 
+  claim every correction in result { changes_one_field(record.label, correction.candidate) }
   claim every correction in result { keeps_range_short(record.label, correction.candidate.label) }
   claim every correction in result { overlooks_nobody(context.witnesses, correction) }
   claim if is_complete(speeds, context) {

@@ -8,7 +8,7 @@ import ./coverage { has_covered_day, is_narrowed }
 import ./findings { Finding, findings_of }
 import ./periods { Period }
 import ./restarts
-import ./selection { select }
+import ./selection { select, the_covered_stay_the_same }
 import ./speeds { Speeds }
 import ./verdicts { Judgment, is_fair }
 
@@ -112,6 +112,13 @@ pub fn review(
 
 // Judges the entries, and does so again by travel alone if their numbers seem to have restarted.
 fn compare(speeds: Speeds, records: [Record], entries: [Entry]) -> (Judgment, List<Size>?) {
+  claim result.0.entries.size == entries.size
+  claim every at, entry in entries { result.0.entries[at] == as_compared(entry, result.1) }
+  claim is_fair(speeds, result.0) and result.0 == verdicts.judge(speeds, result.0.entries)
+  claim result.1 is none or any entry in entries {
+    entry.number is not none and records.get(entry.record) is some(record) and not record.has_series
+  }
+
   judgment = verdicts.judge(speeds, entries)
   restart = restarts.guess(speeds, records, judgment) else return (judgment, none)
   (restart.by_travel, restart.examples)
@@ -136,4 +143,6 @@ pub proof fn an_uncovered_record_has_no_say(
       with_it.judgment == without_it.judgment and with_it.restart == without_it.restart
     }
   }
+
+  the_covered_stay_the_same(periods, records, whole, rest, at)
 }
