@@ -176,13 +176,9 @@ fn corrections_by_stop(
 
     context = context_for(speeds, judgment, stop)
     for entry in lot {
-      invariant every done, its in by_entry {
-        are_its_corrections(speeds, periods, records, judgment, done, its)
-      }
-
       prove judgment.entries.has(entry) and entry.stop() == stop
-      found = corrections.find(speeds, periods, context, records[entry.record], is_uncovered: false)
-      by_entry[entry] = found
+      by_entry[entry] =
+        corrections.find(speeds, periods, context, records[entry.record], is_uncovered: false)
     }
   }
 

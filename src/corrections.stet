@@ -219,8 +219,6 @@ pub fn find(
   var found = List<Correction>()
   tried = slips.candidates(record.label)
   for done, candidate in tried {
-    invariant every correction in found { changes_one_field(record.label, correction.candidate) }
-
     // Without this and the next, the proof takes a long search.
     invariant every correction in found {
       is_sound(speeds, periods, context.witnesses, record, correction)

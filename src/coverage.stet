@@ -102,7 +102,11 @@ fn covered_span(rulings: [Ruling]) -> Span? {
   for at, ruling in sorted {
     invariant is_last_day(sorted[..at], :no_area, no_area)
     invariant is_last_day(sorted[..at], :in_area, in_area)
+
+    // The third kind is kept in the same way.
     invariant is_last_day(sorted[..at], :out_of_area, out_of_area)
+
+    // Both ends of the span so far are allowed.
     invariant if covered is some(span) {
       is_allowed(sorted, span.first) and is_allowed(sorted, span.last)
     }
@@ -125,7 +129,10 @@ fn covered_span(rulings: [Ruling]) -> Span? {
     prove every day in first..=last {
       is_allowed(sorted, day) == (day <= in_area or out_of_area < day <= no_area)
     } by {
+      // A ruling of one kind has the day just if that kind's last day isn't before it.
       last_day_decides(sorted, at + 1, :no_area, no_area, day)
+
+      // The same goes for the second kind.
       last_day_decides(sorted, at + 1, :in_area, in_area, day)
 
       // The prover can find this one by itself, but it's the same step for the third kind.

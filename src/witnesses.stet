@@ -54,8 +54,6 @@ fn pick_witnesses(judgment: Judgment, own_stop: Stop?) -> List<Entry> {
 
   var witnesses = List<Entry>()
   for at, entry in judgment.entries {
-    invariant witnesses == witnesses_among(judgment, own_stop, at)
-
     match judgment.verdicts[at] {
       :fits(_) => witnesses.push(entry)
       :in_doubt(_) => if own_stop != entry.stop() { witnesses.push(entry) }

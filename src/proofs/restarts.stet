@@ -13,10 +13,6 @@ proof fn one_slip_clears_one_stop(
       career.stops_in(by_travel.trusted) <= career.stops_in(judgment.trusted) + 1
     }
   } by {
-    prove every entry in during(career, by_travel.trusted) {
-      any other in judgment.entries { entry.stop() == other.stop() and career.has(other) }
-    }
-
     at_most_one_more_stop(during(career, by_travel.trusted), during(career, judgment.trusted), slip)
   }
 }

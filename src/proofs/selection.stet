@@ -7,11 +7,6 @@ spec fn in_play(periods: [Period], records: [Record], positions: [Size]) -> [Siz
   )
 }
 
-proof fn narrows_one_way(periods: [Period], typed: Entry, a: Entry, b: Entry) {
-  require is_narrowed(periods, typed, a), is_narrowed(periods, typed, b)
-  claim a == b
-}
-
 proof fn positions_decide(
   periods: [Period],
   records: [Record],
@@ -23,13 +18,6 @@ proof fn positions_decide(
   require are_the_covered(periods, records, whole, a), are_the_covered(periods, records, rest, b)
   require a.map(entry => entry.record) == b.map(entry => entry.record)
   claim a == b
-
-  prove every at in 0..a.size { a[at] == b[at] } by {
-    prove a[at].record == b[at].record
-    if records.get(a[at].record)?.entry() is some(own) {
-      narrows_one_way(periods, own, a[at], b[at])
-    }
-  }
 }
 
 pub proof fn the_covered_stay_the_same(
