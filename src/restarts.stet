@@ -81,7 +81,7 @@ fn without_numbers(entries: [Entry]) -> List<Entry> {
   entries.map(entry => Entry { ..entry, number: none })
 }
 
-spec fn trusts_all_but(judgment: Judgment, slip: Entry) -> Bool {
+pub spec fn trusts_all_but(judgment: Judgment, slip: Entry) -> Bool {
   every entry in judgment.entries { entry == slip or judgment.trusted.has(entry) }
 }
 

@@ -7,7 +7,7 @@ import ./corrections { Correction }
 import ./coverage { has_covered_day, is_narrowed }
 import ./findings { Finding, findings_of }
 import ./periods { Period }
-import ./restarts
+import ./restarts { trusts_all_but }
 import ./selection { select, the_covered_stay_the_same }
 import ./speeds { Speeds }
 import ./verdicts { Judgment, is_fair }
@@ -117,6 +117,11 @@ fn compare(speeds: Speeds, records: [Record], entries: [Entry]) -> (Judgment, Li
   claim is_fair(speeds, result.0) and result.0 == verdicts.judge(speeds, result.0.entries)
   claim result.1 is none or any entry in entries {
     entry.number is not none and records.get(entry.record) is some(record) and not record.has_series
+  }
+
+  // The guess is made from the judgment on these very entries.
+  claim every slip: Entry {
+    if trusts_all_but(verdicts.judge(speeds, entries), slip) { result.1 is none }
   }
 
   judgment = verdicts.judge(speeds, entries)
