@@ -22,31 +22,33 @@
 - A row of the catalog is a record if any of its cells is filled in, even in a column that's otherwise ignored. In the speeds, the aliases and the periods, a row with only such cells is skipped.
 - A heading with nothing under it gives way to the column's other heading. If both are filled in, `catalogNumber` and `recordNumber` are read, as Darwin Core's `id` and `fieldNumber` mean something else, and for the other columns the plain heading is.
 - A zero fills a cell when the rows and columns are chosen. So a row with nothing but 0, 0 is a record, and `latitude` and `longitude` columns that hold only zeros don't give way to Darwin Core's.
-- Coordinates are rounded to six decimals before they're tested for 0, 0.
+- Coordinates are rounded to six decimals before they're tested for 0, 0, however it's written. One zero alone is a coordinate, and in the periods, 0, 0 is a real point.
 - A month or a day of 00 is unknown, and a date in the year 0000 is reported as off the calendar. A date such as 3.5.1923 or 14.v.23 isn't guessed at, and is reported as unreadable.
-- "s.n." means no field number.
+- "s.n." means no field number. A final ".0" after a digit has no bearing, so `105.0` is 105.
+- `label_checked` is read in any case. Anything but `yes`, `no` or a blank refuses the catalog, with its line.
 - Eras that overlap are refused.
+- A period runs from the first day of `from` to the last of `to`, and each is any date that the catalog takes, except a range. An area needs all of its three cells, and `within_km` is a whole number above 0. Names match as in the catalog, and a collector's rows may overlap.
 - A periods file with no rows is accepted, and then no collector has periods. A row for a name that's nobody, such as "unknown", is noted and not refused.
 
 ### Names
-- A collector called "Oberg" is parted from an "O. Berg" that's someone else's alias. But if both are in the aliases' collector column, they're one person.
-- A blank name, "?", "-", "unknown", "anon", "anonymous", "illegible", "n/a", "NA", "NULL", "no data" and "s. coll." are nobody, and so is any of those inside one pair of square or round brackets. They match as other names do, so the initials "N. A." are nobody too. An alias for "illegible" says nothing about "[illegible]". Brackets don't count around a name that only an alias makes nobody.
+- If the aliases give names that match to different collectors, such a name goes to the one with the same words, split at periods and spaces. Any other, such as "Ob Erg", is nobody's. A collector called "Oberg" is parted from an "O. Berg" that's someone else's alias. But if both are in the aliases' collector column, they're one person.
+- A blank name, "?", "-", "unknown", "anon", "anonymous", "illegible", "n/a", "NA", "NULL", "no data" and "s. coll." are nobody, and so is any of those inside one pair of square or round brackets. They match as other names do, so the initials "N. A." are nobody too. An alias can say whose such a name is, but one for "illegible" says nothing about "[illegible]". Brackets don't count around a name that only an alias makes nobody.
 - A name that would stand for two collectors with the same words is refused, as is an alias of an alias that has the same words in both rows.
 - A party such as "Bates & Wallace" is a collector of its own, unless an alias says whose it is.
 
 ### Comparing records
-- A record is checked by whatever it has: by numbers alone without coordinates, and by travel alone without a number.
+- A record is checked by whatever it has: by numbers alone without coordinates, and by travel alone without a number. Without usable coordinates, it's in any period's area.
 - Travel is by the great circle, in whole km, rounded down. That's also the distance to a period's area. Both days of a journey count in full, each at its own era's speed, so two records on one day may be a day's travel apart. Any journey is allowed if it touches a year that has no speed.
-- Field numbers with one prefix and series run forward for life, so a higher one can't have an earlier date. Equal numbers say nothing about the order, and neither do the letters after a number. A prefix ignores only case, spaces, `. - _ / : #` and a final "No." or "Nr.".
+- Field numbers with one prefix and series run forward for life, so a higher one can't have an earlier date. Equal numbers say nothing about the order, and neither do the letters after a number.
 - Each record is compared with all of its collector's others, but with each of them separately. A lone date that clashes with nothing isn't reported, however far off it is, unless the periods rule it out.
-- A partly covered date's shortened days also decide its stop, its place among the findings and whether it lacks a speed.
+- A partly covered date's shortened days also decide its stop, its place among the findings and whether it lacks a speed. Corrections and repairs are shortened in the same way.
 - A stop has one vote. A record is outvoted if, on each of its days, at least two stops rule it out by records that each have at most half as many stops against them. The worst are set aside first, and the rest counted again. Of those with a covered day, only an outvoted record is blamed: that a slip fits one of two records doesn't make it the wrong one.
 - When several records rule out a partial date between them, they're all shown as in doubt, but slips are tried only on the partial one.
 
 ### Restarts
 - Where a record with a covered day and a usable number has no series, its collector's numbers are taken to have restarted if more than ten stops are blamed, either in an unbroken run or as over a quarter of all stops, and ignoring the numbers clears more than ten. The exit code is then 1. Those counts leave out any date that's over 60 years from the middle one of the collector's unblamed records.
 - A numbered record that fits breaks a run between any two blamed ones that it's dated wholly between, even if its date is partial. An exact date also parts the blamed of its own day from earlier ones.
-- For the hint about a missed restart, a reason is about field numbers if it's printed and mentions them, as "their dates and field numbers allow only" does. The count includes records with no covered day, and leaves out the ticked.
+- If the guess is on but finds no restart, the collector's findings begin with the hint when more than ten of their records are counted as probably wrong or in doubt, and a printed reason mentions field numbers, as "their dates and field numbers allow only" does. That count includes records with no covered day, and leaves out the ticked.
 
 ### Corrections
 - A correction is dropped if it would leave another record's partial date with no possible day. That goes for a partial date in doubt too, unless it has no day even without the records in doubt at the suspect's stop. The repair of an unusable cell is only dropped for a date that passed.
@@ -58,15 +60,16 @@
 - "Would fit" comes before "Nothing rules out". Within each, a range's corrections go by their days as written, fewest first, and a corrected place or number counts the days as typed. After that, and for any other date, those closest to their neighbors come first. A month or a year alone isn't a range.
 
 ### Findings
+- If another row has exactly the same id, the report adds the line, as in `A1 (line 2)`. A record with no id goes by its line.
 - Specimens from one stop with the same trouble and the same corrections, for the same slips, share their advice. It shows the first one's neighbors, and those decide whether it says "no record is near it". If it has an empty side, those with other neighbors get their own lines.
-- For a record with no covered day, the reason gives the nearest period if none includes any of its days, and otherwise the area for any of its days that it misses by the fewest km. Ties go to the first row, and `within_km` is shown as typed. Among findings that begin on one day, it comes first.
-- The lines on shortened dates come just below a finding's table, and in its order. "Needs a look" isn't a finding, and has none.
+- A record with no covered day is blamed with no witnesses. Its reason gives the nearest period if none includes any of its days, and otherwise the area for any of its days that it misses by the fewest km. Ties go to the first row, and `within_km` is shown as typed. Among findings that begin on one day, it comes first.
+- A finding whose table shows a shortened date says so, just below the table and in its order. "Needs a look" isn't a finding, and doesn't.
 
 ### Ticks
-- A ticked record can be an example of a restart.
-- A finding goes if it shows nobody, as does a collector's heading with nothing under it.
+- A ticked record can be a neighbor or an example of a restart. Its unusable cells are still reported and counted.
+- A finding is written for the suspects that are left. It goes if it shows nobody, as does a collector's heading with nothing under it.
 - A ticked record in doubt stays in its finding's heading and table in three cases: one other record rules it out altogether, it's cited against a record that stays, or an unticked record would otherwise drop out of doubt. The unticked suspects come first, and the finding keeps its place.
-- The ticked suspects that stay are taken in order, and each gives all of its reasons if it or one of its witnesses is neither a suspect nor a witness in those so far. Ticked specimens from one stop with the same trouble share the first one's reasons, but never an unticked one's.
+- A ticked record's reasons are given only in a finding of doubt, after the unticked records'. The ticked suspects that stay are taken in order, and each gives all of its reasons if it or one of its witnesses is neither a suspect nor a witness in those so far. Ticked specimens from one stop with the same trouble share the first one's reasons, but never an unticked one's.
 
 ### The notes under the summary
 They come in this order. A list of records or lines names five and counts the rest. No note changes the exit code.
