@@ -58,7 +58,7 @@ Each file is UTF-8 CSV with a header row. Other columns are ignored, and so are 
 A record's day is *covered* if one of its collector's periods includes it. If any of those have an area, a record with coordinates must also be in one of the areas. A record with no covered day is blamed, and has no say about the others. A partly covered date is compared from its first covered day to its last. If a collector has no rows, every day is covered.
 
 ## Ticking records off
-If you've pulled a specimen and its label says just what was typed, put `yes` in `label_checked`. The record then gets no advice, isn't counted as probably wrong or in doubt, and is named in a note at the end. Only an unusable cell of it can still make the exit code 1.
+If you've pulled a specimen and its label says just what was typed, put `yes` in `label_checked`. The record then gets no advice, and isn't counted as probably wrong or in doubt. If it would have been, a note at the end names it. Only an unusable cell of it can still make the exit code 1.
 
 A label can itself be wrong, so a ticked record is still a witness, and a tick settles no doubt. Two records in doubt that can't both be right are still shown, even if both are ticked.
 
@@ -93,7 +93,7 @@ To turn the guess and the hint off, fill in `series` for all of that collector's
 **The time** grows with the square of one collector's records, and with how many of them clash. With a slip in one record of 50, 100,000 records by 100 collectors took 4 seconds, and 20,000 by one collector took 9. With 300 wrong years among 10,000 records, nearly half of them dated by year alone, it took 13.
 
 ## What's proved
-The proofs begin once the files have been read, and end with each collector's findings. They take as given which spellings are one name, a date's days, distances, speeds, the order of field numbers and which records are one stop. They don't rule out a crash. Below, a record's days run from its first covered one to its last, and a *suspect* is a record that's blamed or has no possible day.
+The proofs begin once the files have been read, and end with each collector's findings. They take as given which spellings are one name, a date's days, distances, speeds, the order of field numbers and which records are one stop. They don't rule out a crash. Below, a record's days run from its first covered one to its last, and a *suspect* is a record that the program finds impossible, whether it's blamed or only put in doubt along with its witnesses.
 
 **Which records are compared**
 - A record that has a collector is listed under that collector alone. A name as it's written in an accepted alias file leads to the collector in its row.
@@ -109,10 +109,10 @@ The proofs begin once the files have been read, and end with each collector's fi
 - If the journey is possible but for one record, and two stops rule out each of that one's days, then it's blamed and the others pass.
 
 **What's suggested,** before any ticks
-- A correction leaves its record a covered day. It also has a day that fits all of the collector's other records, except the blamed and the suspects in doubt at its own stop. It leaves each of their partial dates possible, if it was before.
+- A correction leaves its record a covered day. It's checked against all of the collector's records but the blamed, and the suspects in doubt at its own stop. It has a day that none of them rules out, and any of their partial dates that was possible stays so.
 - A correction changes one field. It adds at most 31 days to a range, and makes an unusable range at most 183 days long.
 - Each slip that's tried on a suspect is suggested if it gives a usable value and meets those conditions. For a date, that's proved only if the suspect has no covered day, or if there are records wholly before and wholly after the new date.
-- The "before" and "after" of a correction could stand on those sides. A side is empty only if no record that it has to fit could, other than the one on the other side.
+- The "before" and "after" of a correction could stand on those sides. A side is empty only if no record that it's checked against could, other than the one on the other side.
 
 **What ticks do**
 - Just the unticked suspects get advice, and each keeps its verdict, its witnesses and its corrections. A ticked record's unusable cells get no repairs, and the others keep theirs.
@@ -122,7 +122,8 @@ The proofs begin once the files have been read, and end with each collector's fi
 
 ## What's only tested
 Many of the tests draw whole catalogs, read the printed report, and judge it by a separate model of the rules. Everything that isn't listed above is only tested, which includes these:
-- Reading and refusing files, giving each record its collector, prefix and series, and giving each collector their periods. So is all that the proofs take as given.
+- Everything that the proofs take as given.
+- Reading and refusing files, giving each record its collector, prefix and series, and giving each collector their periods.
 - The printed report, with its reasons, counts, notes and exit code. Each printed correction is put back into the catalog, and has to fit.
 - That each row is compared or counted as not checked, and that each unusable cell is reported.
 - That the slips listed above are the ones that get tried, that a date is suggested at either end of a collector's records, and that an unusable cell gets the repairs that fit.
