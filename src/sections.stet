@@ -7,6 +7,7 @@ import ./findings { Finding, group_alike }
 import ./periods { Period }
 import ./restarts
 import ./reviews
+import ./selection
 import ./speeds { Speeds }
 import ./ticks { Notice }
 import ./wording { Reason }
@@ -19,6 +20,8 @@ pub data Section {
   counts: Counts,
   repairs: Map<Size, List<Correction>>,  // For the unticked records' unusable cells
   shortened: Map<Size, Span>,            // The days left to each date that the periods shorten
+  odd_numbers: List<Size>,               // The records without the collector's usual prefix
+  has_lone_record: Bool,                 // One is dated, with no other and no period to go by.
 }
 
 pub type Numbering =
@@ -61,9 +64,17 @@ pub fn section_for(
     :checked
   }
 
-  repairs = ticks.unticked_repairs(specimens.ticked, review.repairs)
-  shortened = shortened_dates(records, entries)
-  Section { collector, periods, numbering, cases, counts, repairs, shortened }
+  Section {
+    has_lone_record: periods.is_empty() and entries.size == 1,
+    collector,
+    periods,
+    numbering,
+    cases,
+    counts,
+    repairs: ticks.unticked_repairs(specimens.ticked, review.repairs),
+    shortened: shortened_dates(records, entries),
+    odd_numbers: if review.restart is none { without_usual_prefix(records, collector) } else { [] },
+  }
 }
 
 fn count(ticked: Set<Size>, findings: [Finding]) -> Counts {
@@ -109,4 +120,14 @@ fn reasons(speeds: Speeds, records: [Record], notice: Notice) -> List<Reason> {
 fn shortened_dates(records: [Record], compared: [Entry]) -> Map<Size, Span> {
   shorter = compared.filter(entry => records[entry.record].entry()?.days != entry.days)
   Map.of(shorter, entry => (entry.record, entry.days))
+}
+
+// Numbers are only compared within a prefix, and one such as 105-2 or 1,205 has its own by
+// accident.
+fn without_usual_prefix(records: [Record], collector: Collector) -> List<Size> {
+  entries = selection.as_typed(records, collector)
+  numbered = entries.filter(entry => entry.number is not none).map(entry => entry.record)
+  groups = numbered.group_by(position => records[position].label.number?.prefix_key()).values()
+  if groups.is_empty() { return [] }
+  groups.sorted_by(group => -group.size)[1..].join([])
 }

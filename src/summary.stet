@@ -2,7 +2,6 @@
 import ./catalog { Catalog, Record }
 import ./periods { Periods }
 import ./sections { Section }
-import ./selection
 import ./speeds { Speeds }
 import ./wording
 
@@ -29,7 +28,7 @@ pub fn notes(
   lines += gap_notes(speeds, records, sections)
   if worked is some(given) { lines += period_notes(specimens, given, sections) }
 
-  odd_numbers = sections.flat_map(section => without_usual_prefix(records, section))
+  odd_numbers = sections.flat_map(section => copy section.odd_numbers)
   lines += note(records, "Field number only compared with those that have its prefix", odd_numbers)
   broken = specimens.positions_where(record => record.has_line_break)
   lines += note(records, "Read from several lines, so look for a stray quote mark", broken)
@@ -67,11 +66,10 @@ fn gap_notes(speeds: Speeds, records: [Record], sections: [Section]) -> List<Tex
   // A record stays as nobody's unless a section has it.
   var gaps: List<Gap?> = List.filled(records.size, some(Gap.no_collector))
   for section in sections {
-    is_alone = section.periods.is_empty() and dated(records, section).size == 1
     for position in section.collector.records {
       gaps[position] = match records[position].entry() {
         none => :no_date
-        some(_) if is_alone => :no_other
+        some(_) if section.has_lone_record => :no_other
         some(entry) if entry.place is none => :no_place
         some(entry) if not speeds.covers(section.shortened.get(position) else entry.days) =>
           :no_speed
@@ -86,15 +84,13 @@ fn gap_notes(speeds: Speeds, records: [Record], sections: [Section]) -> List<Tex
   )
 }
 
-// The collector's records that have a usable date.
-fn dated(records: [Record], section: Section) -> List<Size> {
-  section.collector.records.filter(position => records[position].entry() is not none)
-}
-
 fn period_notes(specimens: Catalog, worked: Periods, sections: [Section]) -> List<Text> {
   var no_periods = List<Size>()
   for section in sections {
-    if section.periods.is_empty() { no_periods += dated(specimens.records, section) }
+    if not section.periods.is_empty() { continue }
+    no_periods += section.collector.records.filter(
+      position => specimens.records[position].entry() is not none
+    )
   }
 
   var lines = note(specimens.records, "No periods for the collector", no_periods)
@@ -104,15 +100,4 @@ fn period_notes(specimens: Catalog, worked: Periods, sections: [Section]) -> Lis
   }
 
   lines
-}
-
-// Numbers are only compared within a prefix, and one such as 105-2 or 1,205 has its own by
-// accident. After a restart, no numbers are compared at all.
-fn without_usual_prefix(records: [Record], section: Section) -> List<Size> {
-  if section.numbering is :restarted(_) { return [] }
-  entries = selection.as_typed(records, section.collector)
-  numbered = entries.filter(entry => entry.number is not none).map(entry => entry.record)
-  groups = numbered.group_by(position => records[position].label.number?.prefix_key()).values()
-  if groups.is_empty() { return [] }
-  groups.sorted_by(group => -group.size)[1..].join([])
 }
