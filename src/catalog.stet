@@ -57,7 +57,12 @@ pub type Catalog {
   claim every at, record in @records { record.position == at }
 
 pub fn Catalog.positions_where(self, is_wanted: fn(Record) -> Bool) -> List<Size> {
-  @records.map(record => record.position).filter(position => is_wanted(@records[position]))
+  var positions = List<Size>()
+  for position, record in @records {
+    if is_wanted(record) { positions.push(position) }
+  }
+
+  positions
 }
 
 pub fn read(text: Str, known: Aliases) -> Catalog {

@@ -40,6 +40,9 @@ pub fn guess(speeds: Speeds, records: [Record], judgment: Judgment) -> Restart? 
   }
 
   if not lacks_a_series(records, judgment.entries) { return none }
+
+  // Most collectors have too few blamed records for their stops to be worth counting.
+  if judgment.entries.size - judgment.trusted.size <= few_stops { return none }
   career = try career_of(judgment.trusted)
 
   // Slips are few and scattered. A restart gives one long run, or many short ones.

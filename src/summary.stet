@@ -78,10 +78,12 @@ fn gap_notes(speeds: Speeds, records: [Record], sections: [Section]) -> List<Tex
     }
   }
 
-  positions = records.map(record => record.position)
-  Gap.all.flat_map(
-    gap => note(records, gap.title, positions.filter(position => gaps[position] == gap))
-  )
+  var noted = Gap.all.map(_ => List<Size>())
+  for position, found in gaps {
+    if found is some(gap) { noted[Int(gap)].push(position) }
+  }
+
+  Gap.all.flat_map(gap => note(records, gap.title, noted[Int(gap)]))
 }
 
 fn period_notes(specimens: Catalog, worked: Periods, sections: [Section]) -> List<Text> {
